@@ -1,0 +1,33 @@
+# What the bench sends
+
+The bench sends UDP datagrams, and gets no replies. Numbers are unsigned and big-endian. A `u63` takes eight bytes, and its top bit is clear.
+
+## A datagram
+| Field | Type | |
+|-|-|-|
+| magic | 4 bytes | `LATE` |
+| version | u8 | 1 |
+| trace | u32 | Chosen by the bench. **Use a new one whenever the numbering starts again,** as at each boot. |
+| first | u63 | The number of this datagram's first record. A trace's records are numbered 0, 1, 2, … |
+| records | | One or more, numbered on from `first`. |
+
+A datagram with anything wrong in it is dropped whole.
+
+## A record
+Each record is its kind (u8), its tick (u63), and then the fields below. A tick is any unit of time. Ticks never go back, and several records may share one.
+
+An *actor* is a task (u8), its priority (u8) and a run number (u32).
+- A higher priority is more urgent. Send the task's own priority, and not one that it has inherited.
+- Each task numbers its runs 1, 2, 3, …, and finishes them in that order. Run 0 is for work with no deadline, such as an interrupt handler or a background task, and has no `ready`.
+
+| Kind | | Fields | Means |
+|-|-|-|-|
+| 1 | ready | actor, deadline (u63) | A run begins, and has `deadline` ticks to finish. |
+| 2 | switch | actor | It gets the processor. That ends any wait of its task's. |
+| 3 | idle | | No task has the processor. |
+| 4 | take | actor, lock (u16) | It takes the lock or is handed it, which ends its wait. |
+| 5 | release | actor, lock (u16) | It releases the lock. For a recursive lock, send only the outermost take and release. |
+| 6 | wait | actor, lock (u16), holder (u8), holder's priority (u8) | It leaves the processor to wait for a lock. |
+| 7 | give up | actor | It stops waiting without the lock, as at a timeout. |
+| 8 | finish | actor | The run ends, and leaves the processor. |
+| 9 | clock | | Nothing happened. Send one now and then, and at the end of a test, since only a later record can reveal a loss or an overdue run. |

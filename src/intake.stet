@@ -1,0 +1,39 @@
+// Takes the benches' datagrams. It never replies, so a forged sender can't use it to flood anyone.
+import net
+import shared_state
+import tasks
+import server/config
+import ./records
+import ./state { Shared }
+
+const max_datagram_size = 65_535
+
+// Runs until it's canceled or the socket fails. There's one worker, which keeps the datagrams in
+// order. If it panics, only that datagram is dropped, and its records show as lost.
+pub fn collect(socket: net.Socket) {
+  tasks.workers<List<u8>>(
+    max_tasks: 1,
+    limits: tasks.request_limits,
+    () => next_datagram(socket),
+    datagram => handle_datagram(datagram),
+  )
+}
+
+fn next_datagram(socket: net.Socket) -> tasks.Next<List<u8>> {
+  var datagram = List<u8>()
+  match Udp.receive(socket, edit datagram, max_datagram_size) {
+    :ok(_, _) => :ok(datagram)
+    :refused | :timed_out => :not_yet
+    :closed | :canceled | :malformed => :done
+  }
+}
+
+fn handle_datagram(datagram: [u8]) {
+  batch = records.decode(datagram)
+    else return shared_state.change(Shared, (state, _) => state.count_malformed())
+  if config.has_memory_for_growth() {
+    shared_state.change(Shared, (state, _) => state.receive(batch))
+  } else {
+    shared_state.change(Shared, (state, _) => state.count_refused())
+  }
+}

@@ -1,0 +1,29 @@
+// The state that the intake changes and the reports read. A change runs on a draft, so if it
+// panics, the state stays as it was and the collector carries on.
+import shared_state { SharedState, Table, Visitor }
+import ./records { Batch, TraceId }
+
+pub const max_traces = 256
+
+pub shared port Shared = SharedState<State>
+
+pub data Trace { received: Int = 0 }
+
+pub type State {
+  pub readonly traces: Table<TraceId, Trace> = Table(),
+  pub readonly malformed: Int = 0,  // datagrams that couldn't be read
+  pub readonly refused: Int = 0,    // datagrams that there was no room for
+}
+
+fn State.visit_tables(edit self, edit visitor: Visitor) { @traces.visit(edit visitor) }
+
+pub fn new() -> SharedState<State> { shared_state.new(State {}, State.visit_tables) }
+
+pub fn State.receive(edit self, batch: Batch) {
+  if @traces.size() >= max_traces and not @traces.has(batch.trace) { return @count_refused() }
+  @traces.get_or_insert(batch.trace, Trace {}).received += batch.records.size
+}
+
+pub fn State.count_malformed(edit self) { @malformed += 1 }
+
+pub fn State.count_refused(edit self) { @refused += 1 }
