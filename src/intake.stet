@@ -7,10 +7,29 @@ import ./records
 import ./state { Shared }
 
 const max_datagram_size = 65_535
+const sweep_interval = 50ms
 
-// Runs until it's canceled or the socket fails. There's one worker, which keeps the datagrams in
-// order. If it panics, only that datagram is dropped, and its records show as lost.
-pub fn collect(socket: net.Socket) {
+// Runs until it's canceled or the socket fails.
+pub fn collect(socket: net.Socket) { tasks.cancel_when(() => receive_all(socket), sweep) }
+
+// A bench may fall silent just after a loss, so the records that it left waiting need a timer.
+fn sweep() {
+  while tasks.sleep(sweep_interval) is :woke {
+    now = Clock.monotonic()
+    for id in shared_state.read(Shared, state => state.traces_due(now)) {
+      tasks.isolated(
+        limits: tasks.request_limits,
+        () => shared_state.change(Shared, (state, _) => state.catch_up(id, now)),
+      ) catch stop {
+        Log.line("trace {id} couldn't catch up: {stop}")
+      }
+    }
+  }
+}
+
+// There's one worker, which keeps the datagrams in order. If it panics, only that datagram is
+// dropped, and its records show as lost.
+fn receive_all(socket: net.Socket) {
   tasks.workers<List<u8>>(
     max_tasks: 1,
     limits: tasks.request_limits,
@@ -32,7 +51,7 @@ fn handle_datagram(datagram: [u8]) {
   batch = records.decode(datagram)
     else return shared_state.change(Shared, (state, _) => state.count_malformed())
   if config.has_memory_for_growth() {
-    shared_state.change(Shared, (state, _) => state.receive(batch))
+    shared_state.change(Shared, (state, _) => state.receive(batch, Clock.monotonic()))
   } else {
     shared_state.change(Shared, (state, _) => state.count_refused())
   }

@@ -1,5 +1,5 @@
 // These tests run the real main on a simulated network and clock.
-import server/scenarios { checkpoint, send_sigterm, udp_connect_to, write_bytes }
+import server/scenarios { checkpoint, send_sigterm, udp_connect_to, wait, write_bytes }
 import ./bench { at, datagram }
 import ./records { Record }
 
@@ -33,11 +33,19 @@ test "each trace's records are counted, and so is a malformed datagram" {
     send(0, [at(1, :clock), at(2, :idle)])
     send_bytes("hello")
     expect ask("traces") == [
-      "trace 7: received 2",
-      "trace 9: received 1",
+      "trace 7: received 2, lost 0, ignored 0",
+      "trace 9: received 1, lost 0, ignored 0",
       "datagrams dropped: malformed 1, no room 0",
       "ok",
     ]
+  })
+}
+
+test "a loss is declared even if the bench falls silent" {
+  with_collector(() => {
+    send(3, [at(1, :clock)])
+    wait(250ms)
+    expect ask("traces")[0] == "trace 7: received 1, lost 3, ignored 0"
   })
 }
 

@@ -2,12 +2,11 @@
 // panics, the state stays as it was and the collector carries on.
 import shared_state { SharedState, Table, Visitor }
 import ./records { Batch, TraceId }
+import ./trace { Trace }
 
 pub const max_traces = 256
 
 pub shared port Shared = SharedState<State>
-
-pub data Trace { received: Int = 0 }
 
 pub type State {
   pub readonly traces: Table<TraceId, Trace> = Table(),
@@ -19,9 +18,18 @@ fn State.visit_tables(edit self, edit visitor: Visitor) { @traces.visit(edit vis
 
 pub fn new() -> SharedState<State> { shared_state.new(State {}, State.visit_tables) }
 
-pub fn State.receive(edit self, batch: Batch) {
+pub fn State.receive(edit self, take batch: Batch, now: MonotonicTime) {
   if @traces.size() >= max_traces and not @traces.has(batch.trace) { return @count_refused() }
-  @traces.get_or_insert(batch.trace, Trace {}).received += batch.records.size
+  id = batch.trace
+  @traces.get_or_insert(id, Trace()).receive(batch, now)
+}
+
+pub fn State.traces_due(self, now: MonotonicTime) -> List<TraceId> {
+  @traces.keys_where((_, trace) => trace.sequencer.is_due(now))
+}
+
+pub fn State.catch_up(edit self, id: TraceId, now: MonotonicTime) {
+  if edit @traces.get_to_edit(id) is some(trace) { trace.catch_up(now) }
 }
 
 pub fn State.count_malformed(edit self) { @malformed += 1 }

@@ -37,7 +37,9 @@ pub fn handle_connection(edit connection: listener.Connection) {
 fn list_traces(state: State) -> Text {
   var text = ""
   for id in state.traces.keys().sorted() {
-    text.add("trace {id}: received {state.traces.at(id).received}\n")
+    counts = state.traces.at(id).sequencer
+    text.add("trace {id}: received {counts.received}, lost {counts.lost}, ")
+    text.add("ignored {counts.ignored}\n")
   }
 
   text + "datagrams dropped: malformed {state.malformed}, no room {state.refused}\n"
