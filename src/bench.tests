@@ -35,3 +35,9 @@ fn kind_and_fields(event: Event) -> (u8, List<u8>) {
 fn actor_bytes(actor: Actor) -> List<u8> {
   concat([[actor.task.id, actor.task.priority], actor.run.be_bytes()])
 }
+
+pub const high: Task = Task { id: 1, priority: 30 }
+pub const medium: Task = Task { id: 2, priority: 20 }
+pub const low: Task = Task { id: 3, priority: 10 }
+
+pub fn job(task: Task, run: u32 = 1) -> Actor { Actor { task, run } }

@@ -1,0 +1,88 @@
+// Rebuilds who has the flight computer's processor, who holds each lock and who waits for it.
+import bitset { BitSet }
+import ./records { Actor, Event, LockId, RunNumber, Task, TaskId }
+
+pub type Processor = running(Actor) | idle | unknown
+
+// `holder` is none while the lock is free, and its waiter only lacks the processor.
+pub data Wait { run: RunNumber, lock: LockId, holder: Task? }
+
+// All that's needed to say what each run is doing at one moment.
+pub data Scene {
+  processor: Processor = :idle,
+  waits: Map<TaskId, Wait> = Map(),
+  unheard: BitSet = BitSet(),  // tasks that may have begun a wait in records that were lost
+}
+
+pub type Kernel { pub readonly scene: Scene = Scene {}, holders: Map<LockId, TaskId> = Map() }
+
+pub fn Kernel.new() -> Kernel { Kernel {} }
+
+// Lost records could have changed anything, so nothing from before them is kept.
+pub fn Kernel.after_loss() -> Kernel {
+  var unheard = BitSet()
+  _ = unheard.add_range(0, Int(TaskId.max_value()) + 1)
+  Kernel { scene: Scene { processor: :unknown, unheard } }
+}
+
+// Whether the event is possible, as far as is known.
+pub fn Kernel.allows(self, event: Event) -> Bool {
+  match event {
+    :acquire(_, lock) => not @holders.has(lock)
+    :release(actor, lock) => @may_hold(actor.task, lock)
+    :wait(actor, lock, holder) => @may_be_running(actor) and @may_hold(holder, lock)
+    :finish(actor) => @may_be_running(actor)
+    :ready(_, _) | :switch(_) | :idle | :give_up(_) | :clock => true
+  }
+}
+
+fn Kernel.may_hold(self, task: Task, lock: LockId) -> Bool {
+  if @holders.get(lock) is some(holder) { holder == task.id } else { true }
+}
+
+fn Kernel.may_be_running(self, actor: Actor) -> Bool {
+  match @scene.processor {
+    :running(current) => current.task.id == actor.task.id and current.run == actor.run
+    :idle => false
+    :unknown => true
+  }
+}
+
+pub fn Kernel.apply(edit self, event: Event) {
+  match event {
+    :switch(actor) => {
+      @end_wait(actor.task)
+      @scene.processor = :running(actor)
+    }
+    :idle => @scene.processor = :idle
+    :acquire(actor, lock) => {
+      @end_wait(actor.task)
+      @set_holder(lock, actor.task)
+    }
+    :release(_, lock) => @set_holder(lock, none)
+    :wait(actor, lock, holder) => {
+      @end_wait(actor.task)
+      @scene.waits[actor.task.id] = Wait { run: actor.run, lock, holder }
+      @set_holder(lock, holder)
+      @scene.processor = :idle
+    }
+    :give_up(actor) => @end_wait(actor.task)
+    :finish(actor) => {
+      @end_wait(actor.task)
+      @scene.processor = :idle
+    }
+    :ready(_, _) | :clock => {}
+  }
+}
+
+fn Kernel.end_wait(edit self, task: Task) {
+  _ = @scene.waits.swap_remove(task.id)
+  @scene.unheard.remove(task.id)
+}
+
+fn Kernel.set_holder(edit self, lock: LockId, holder: Task?) {
+  if holder is some(task) { @holders[lock] = task.id } else { _ = @holders.swap_remove(lock) }
+  for _, edit wait in @scene.waits {
+    if wait.lock == lock { wait.holder = holder }
+  }
+}
