@@ -1,0 +1,103 @@
+// One run of a task, with an account of every tick since it became ready.
+import ./activity { Activity }
+import ./records { Actor, RecordNumber, Tick }
+
+// What a `ready` record says, and that record's number.
+pub data Start { actor: Actor, tick: Tick, deadline: Tick, record: RecordNumber }
+
+// Why a run couldn't be followed to its end.
+pub table Cause | text: Str {
+  lost_records  | "records were lost"
+  contradiction | "a record contradicted earlier ones"
+  too_long      | "it outlasted the history"
+  backlog       | "its task had too many runs open"
+}
+
+pub type Ending = open | finished | incomplete(Cause)
+pub type Verdict = on_time | late | open | incomplete
+
+pub data Summary {
+  start: Start,
+  ending: Ending = :open,
+  until: Tick,  // when it finished, or else how far it was followed
+  working: Int = 0,
+  interrupted: Int = 0,
+  blocked: Int = 0,
+  inverted: Int = 0,  // the interrupted and blocked ticks that a less urgent task caused
+}
+
+pub fn Summary.response(self) -> Int { @until - @start.tick }
+
+pub fn Summary.margin(self) -> Int { @start.deadline - @response() }
+
+// This can be certain even of a run that's open or incomplete.
+pub fn Summary.has_missed_deadline(self) -> Bool { @margin() < 0 }
+
+pub fn Summary.verdict(self) -> Verdict {
+  claim (result is :on_time) == (@ending is :finished and @until <= @start.tick + @start.deadline)
+  claim (result is :incomplete) == (@ending is :incomplete(_))
+
+  match @ending {
+    :finished => if @has_missed_deadline() { :late } else { :on_time }
+    :open => :open
+    :incomplete(_) => :incomplete
+  }
+}
+
+pub data Step { from: Tick, to: Tick, activity: Activity }
+
+pub type Run { pub readonly summary: Summary, pub readonly steps: List<Step> = [] }
+  // **Adding up.** The three kinds of tick add up exactly to the response time.
+  claim @summary.working + @summary.interrupted + @summary.blocked
+    == @summary.until - @summary.start.tick
+  claim @summary.working >= 0 and @summary.interrupted >= 0 and @summary.blocked >= 0
+  claim 0 <= @summary.inverted <= @summary.interrupted + @summary.blocked
+
+  // **The sequence.** The steps cover the run with no gap or overlap, and agree with its totals.
+  claim covers(@steps, @summary.start.tick, @summary.until)
+  claim @summary.working == @steps.sum(step => working_ticks(step))
+  claim @summary.blocked == @steps.sum(step => blocked_ticks(step))
+
+spec fn covers(steps: [Step], from: Int, to: Int) -> Bool {
+  if steps.size == 0 { return from == to }
+  steps[0].from == from
+    and steps[steps.size - 1].to == to
+    and (every step in steps { step.from < step.to })
+    and (every i in 1..steps.size { steps[i - 1].to == steps[i].from })
+}
+
+spec fn working_ticks(step: Step) -> Int {
+  if step.activity is :working { step.to - step.from } else { 0 }
+}
+
+spec fn blocked_ticks(step: Step) -> Int {
+  if step.activity is :blocked(_) { step.to - step.from } else { 0 }
+}
+
+pub fn Run.new(start: Start) -> Run { Run { summary: Summary { start, until: start.tick } } }
+
+// Records what the run did from where its account ends, up to a tick.
+pub fn Run.extend(edit self, to: Tick, take activity: Activity) {
+  require to >= @summary.until
+  claim @summary.until == to
+  claim @summary.start == old @summary.start and @summary.ending == old @summary.ending
+
+  from = @summary.until
+  if to == from { return }
+  match activity {
+    :working => @summary.working += to - from
+    :queued | :interrupted(_) => @summary.interrupted += to - from
+    :blocked(_) => @summary.blocked += to - from
+  }
+
+  if activity.culprit(@summary.start.actor.task) is not none { @summary.inverted += to - from }
+  @summary.until = to
+  last = @steps.size - 1
+  if last >= 0 and @steps[last].activity == activity {
+    @steps[last].to = to
+  } else {
+    @steps.push(Step { from, to, activity })
+  }
+}
+
+pub fn Run.end(edit self, ending: Ending) { @summary.ending = ending }
