@@ -41,3 +41,27 @@ pub const medium: Task = Task { id: 2, priority: 20 }
 pub const low: Task = Task { id: 3, priority: 10 }
 
 pub fn job(task: Task, run: u32 = 1) -> Actor { Actor { task, run } }
+
+// Mars Pathfinder's bug. The urgent task waits for a lock whose holder is kept off the processor.
+pub fn pathfinder() -> List<Record> {
+  [
+    at(0, :ready(job(low), 200)),
+    at(0, :switch(job(low))),
+    at(5, :acquire(job(low), 5)),
+    at(10, :ready(job(high), 50)),
+    at(12, :switch(job(high))),
+    at(15, :wait(job(high), 5, low)),
+    at(15, :switch(job(low))),
+    at(20, :ready(job(medium), 100)),
+    at(20, :switch(job(medium))),
+    at(80, :finish(job(medium))),
+    at(80, :switch(job(low))),
+    at(85, :release(job(low), 5)),
+    at(85, :acquire(job(high), 5)),
+    at(85, :switch(job(high))),
+    at(90, :release(job(high), 5)),
+    at(95, :finish(job(high))),
+    at(95, :switch(job(low))),
+    at(100, :finish(job(low))),
+  ]
+}

@@ -30,6 +30,14 @@ pub type Event =
   | finish(actor: Actor)
   | clock
 
+pub fn Event.actor(self) -> Actor? {
+  match self {
+    :ready(actor, _) | :switch(actor) | :give_up(actor) | :finish(actor) => actor
+    :acquire(actor, _) | :release(actor, _) | :wait(actor, _, _) => actor
+    :idle | :clock => none
+  }
+}
+
 pub data Record { tick: Tick, event: Event }
 
 // One datagram's records, which are numbered on from `first`.

@@ -1,0 +1,190 @@
+// Follows each run from `ready` to `finish`, and gives up on those that it can't be sure of.
+import shared_state { Visitor }
+import ./history { History }
+import ./kernel { Kernel }
+import ./records { Record, RecordNumber, RunNumber, TaskId, Tick }
+import ./run { Cause, Ending, Run, Start }
+
+// Runs whose `ready` never came, though a later record shows that they began.
+pub data Unseen { task: TaskId, first: RunNumber, last: RunNumber }
+
+pub type Outcome = ended(Run) | unseen(Unseen)
+
+// A task's open runs, oldest first. All but the oldest are queued.
+data Backlog {
+  starts: List<Start>,
+  turn_tick: Tick,     // when the oldest one stopped being queued
+  turn_position: Int,  // where the history ended then
+}
+
+pub type Schedule {
+  pub readonly now: Tick = 0,
+  pub readonly contradictions: Int = 0,
+  next: RecordNumber = 0,
+  unbroken_since: RecordNumber = 0,  // No record has been lost from this one on.
+  kernel: Kernel = Kernel(),
+  history: History = History(),
+  open: Map<TaskId, Backlog> = Map(),
+  latest_runs: Map<TaskId, RunNumber> = Map(),
+}
+  claim @unbroken_since <= @next
+
+  // No open run overlaps a lost record.
+  claim every _, backlog in @open {
+    every start in backlog.starts { start.record >= @unbroken_since }
+  }
+
+pub fn Schedule.new() -> Schedule { Schedule {} }
+
+pub fn Schedule.visit_tables(edit self, edit visitor: Visitor) {
+  @history.visit_tables(edit visitor)
+}
+
+// Whether each run that counts as finished began at this record or later.
+spec fn finished_since(outcomes: [Outcome], record: Int) -> Bool {
+  every outcome in outcomes {
+    if outcome is :ended(run) and run.summary.ending is :finished {
+      run.summary.start.record >= record
+    }
+  }
+}
+
+// Takes in a record, and returns the runs that it settles. Any numbers that are skipped are lost.
+pub fn Schedule.apply(edit self, number: RecordNumber, record: Record) -> List<Outcome> {
+  require @next <= number < Int.max_value()
+
+  // **Losses.** A run counts as finished only if no record was skipped since its `ready`.
+  claim @next == number + 1
+  claim @unbroken_since == if number == old @next { old @unbroken_since } else { number }
+  claim finished_since(result, @unbroken_since)
+
+  var outcomes = List<Outcome>()
+  if number != @next {
+    outcomes = @break_off(:lost_records)
+    @now = record.tick
+    @unbroken_since = number
+  }
+
+  @next = number + 1
+  if not @allows(record) {
+    outcomes.append(@break_off(:contradiction))
+    @contradictions += 1
+  }
+
+  if record.tick > @now and not @open.is_empty() { @history.push(record.tick, @kernel.scene) }
+  @now = record.tick
+  @kernel.apply(record.event)
+
+  actor = record.event.actor() else return outcomes
+  latest = @latest_run(actor.task.id)
+  if actor.run > latest {
+    @latest_runs[actor.task.id] = actor.run
+    last = if record.event is :ready(_, _) { actor.run - 1 } else { actor.run }
+    if last > latest {
+      outcomes.push(:unseen(Unseen { task: actor.task.id, first: latest + 1, last }))
+    }
+
+    if record.event is :ready(_, deadline) {
+      @begin(Start { actor, tick: @now, deadline, record: number })
+    }
+  } else if record.event is :finish(_) and @oldest_open_run(actor.task.id) == actor.run {
+    outcomes.push(:ended(@finish(actor.task.id)))
+  }
+
+  outcomes
+}
+
+fn Schedule.latest_run(self, task: TaskId) -> RunNumber { @latest_runs.get(task) else 0 }
+
+fn Schedule.oldest_open_run(self, task: TaskId) -> RunNumber? {
+  (try @open.get(task)).starts[0].actor.run
+}
+
+// A record that can't follow the earlier ones shows that the bench has left something out.
+fn Schedule.allows(self, record: Record) -> Bool {
+  if record.tick < @now or not @kernel.allows(record.event) { return false }
+  actor = record.event.actor() else return true
+  oldest = @oldest_open_run(actor.task.id)
+  if record.event is :ready(_, _) {
+    ahead = Int(actor.run) - @latest_run(actor.task.id)
+    return ahead == 1 or (ahead > 1 and oldest is none)
+  }
+
+  // An open run began after the last loss, so its switch would have been seen.
+  needs_processor = record.event is :wait(_, _, _) | :finish(_)
+  if needs_processor and oldest == actor.run { return @kernel.scene.processor is not :unknown }
+  if oldest is some(run) { actor.run <= run } else { true }
+}
+
+fn Schedule.begin(edit self, start: Start) {
+  proved require start.record >= @unbroken_since
+
+  fresh = Backlog { starts: [], turn_tick: @now, turn_position: @history.end() }
+  @open.get_or_insert(start.actor.task.id, fresh).starts.push(start)
+}
+
+// Ends a task's oldest run.
+fn Schedule.finish(edit self, task: TaskId) -> Run {
+  claim result.summary.start.record >= @unbroken_since
+
+  run = @explain(task, 0, :finished)
+  edit backlog = @open.get(task) else panic("the task has an open run")
+  _ = backlog.starts.remove(0)
+  backlog.turn_tick = @now
+  backlog.turn_position = @history.end()
+  if backlog.starts.is_empty() { _ = @open.swap_remove(task) }
+  @trim_history()
+  run
+}
+
+// Marks every open run incomplete, and forgets what the kernel was doing.
+fn Schedule.break_off(edit self, cause: Cause) -> List<Outcome> {
+  claim @open.is_empty()
+  claim every outcome in result {
+    outcome is :ended(run) and run.summary.ending is :incomplete(_)
+  }
+
+  outcomes = @open.keys().sorted().flat_map(task => @as_incomplete(task, cause))
+  @open = Map()
+  @kernel = Kernel.after_loss()
+  @trim_history()
+  outcomes
+}
+
+fn Schedule.as_incomplete(self, task: TaskId, cause: Cause) -> List<Outcome> {
+  claim every outcome in result {
+    outcome is :ended(run) and run.summary.ending is :incomplete(_)
+  }
+
+  backlog = @open.get(task) else panic("the task has an open run")
+  var outcomes = List<Outcome>()
+  for place in 0..backlog.starts.size {
+    outcomes.push(:ended(@explain(task, place, :incomplete(cause))))
+  }
+
+  outcomes
+}
+
+// Accounts for an open run up to now.
+fn Schedule.explain(self, task: TaskId, place: Int, ending: Ending) -> Run {
+  claim result.summary.ending == ending
+  claim result.summary.start.record >= @unbroken_since
+
+  backlog = @open.get(task) else panic("the task has an open run")
+  var run = Run(backlog.starts[place])
+  if place == 0 {
+    run.extend(backlog.turn_tick, :queued)
+    @history.replay(backlog.turn_position, edit run)
+  } else {
+    run.extend(@now, :queued)
+  }
+
+  run.end(ending)
+  run
+}
+
+fn Schedule.trim_history(edit self) {
+  var needed_from = @history.end()
+  for _, backlog in @open { needed_from = min(needed_from, backlog.turn_position) }
+  @history.forget_before(needed_from)
+}

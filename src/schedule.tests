@@ -1,0 +1,75 @@
+import ./bench { at, high, job, low, pathfinder }
+
+fn Schedule.play(edit self, first: RecordNumber, batch: [Record]) -> List<Text> {
+  var told = List<Text>()
+  for i, record in batch {
+    for outcome in @apply(first + i, record) { told.push(brief(outcome)) }
+  }
+
+  told
+}
+
+// The task and run, how it ended, and its working, interrupted and blocked ticks.
+fn brief(outcome: Outcome) -> Text {
+  match outcome {
+    :unseen(runs) => "{runs.task}.{runs.first} to {runs.last} unseen"
+    :ended(run) => {
+      it = run.summary
+      ending: Str = if it.ending is :incomplete(cause) { cause.name } else { it.verdict().name }
+      actor = it.start.actor
+      "{actor.task.id}.{actor.run} {ending} {it.working}+{it.interrupted}+{it.blocked}"
+    }
+  }
+}
+
+fn play(batch: [Record]) -> List<Text> {
+  var schedule = Schedule()
+  schedule.play(0, batch)
+}
+
+expect play(pathfinder()) == ["2.1 on_time 60+0+0", "1.1 late 13+2+70", "3.1 on_time 27+73+0"]
+
+test "a run that's ready before the last one ends is queued" {
+  expect play([
+    at(0, :ready(job(high, 1), 10)),
+    at(0, :switch(job(high, 1))),
+    at(2, :wait(job(high, 1), 5, low)),
+    at(10, :ready(job(high, 2), 10)),
+    at(12, :switch(job(high, 1))),
+    at(14, :finish(job(high, 1))),
+    at(15, :switch(job(high, 2))),
+    at(19, :finish(job(high, 2))),
+  ]) == ["1.1 late 4+0+10", "1.2 on_time 4+5+0"]
+}
+
+test "a loss makes the open and the hidden runs incomplete, but not later ones" {
+  var schedule = Schedule()
+  expect schedule.play(0, [at(0, :ready(job(high, 1), 10)), at(1, :switch(job(high, 1)))]) == []
+  expect schedule.play(9, [at(30, :finish(job(high, 3)))])
+    == ["1.1 lost_records 0+1+0", "1.2 to 3 unseen"]
+  expect schedule.play(10, [
+    at(40, :ready(job(high, 4), 10)),
+    at(41, :switch(job(high, 4))),
+    at(45, :finish(job(high, 4))),
+  ]) == ["1.4 on_time 4+1+0"]
+}
+
+test "a record that can't be true makes the open runs incomplete" {
+  var schedule = Schedule()
+  _ = schedule.play(0, [at(5, :ready(job(high), 10)), at(6, :switch(job(high)))])
+  wrong = each(
+    at(5, :finish(job(high))),
+    at(7, :finish(job(low))),
+    at(7, :ready(job(high, 1), 10)),
+    at(7, :ready(job(high, 3), 10)),
+    at(7, :switch(job(high, 2))),
+  )
+  expect schedule.play(2, [wrong]).first() == "1.1 contradiction 0+1+0"
+  expect schedule.contradictions == 1
+}
+
+test "a run can't finish without a switch, even just after a loss" {
+  var schedule = Schedule()
+  expect schedule.play(4, [at(5, :ready(job(high), 10)), at(6, :finish(job(high)))])
+    == ["1.1 contradiction 0+0+0"]
+}
