@@ -1,6 +1,7 @@
 // These tests run the real main on a simulated network and clock.
+import tasks
 import server/scenarios { checkpoint, send_sigterm, udp_connect_to, wait, write_bytes }
-import ./bench { at, datagram }
+import ./bench { at, datagram, high, job, low, medium, pathfinder }
 import ./records { Record }
 
 with scenarios
@@ -33,8 +34,8 @@ test "each trace's records are counted, and so is a malformed datagram" {
     send(0, [at(1, :clock), at(2, :idle)])
     send_bytes("hello")
     expect ask("traces") == [
-      "trace 7: received 2, lost 0, ignored 0",
-      "trace 9: received 1, lost 0, ignored 0",
+      "trace 7: tick 2, received 2, lost 0, ignored 0, contradictions 0",
+      "trace 9: tick 1, received 1, lost 0, ignored 0, contradictions 0",
       "datagrams dropped: malformed 1, no room 0",
       "ok",
     ]
@@ -45,7 +46,79 @@ test "a loss is declared even if the bench falls silent" {
   with_collector(() => {
     send(3, [at(1, :clock)])
     wait(250ms)
-    expect ask("traces")[0] == "trace 7: received 1, lost 3, ignored 0"
+    expect ask("traces")[0] == "trace 7: tick 1, received 1, lost 3, ignored 0, contradictions 0"
+  })
+}
+
+fn pathfinder_explained() -> List<Text> {
+  inversion = "INVERSION: task 3 has priority 10, below 30"
+  [
+    "task 1 run 1: late, ready at 10, deadline 50, response 85, margin -35, "
+      + "working 13, interrupted 2, blocked 70, inverted 72",
+    "  10..12 interrupted by task 3; {inversion}",
+    "  12..15 working",
+    "  15..20 blocked on lock 5 held by task 3, while task 3 ran; {inversion}",
+    "  20..80 blocked on lock 5 held by task 3, while task 2 ran; {inversion}",
+    "  80..85 blocked on lock 5 held by task 3, while task 3 ran; {inversion}",
+    "  85..95 working",
+    "ok",
+  ]
+}
+
+test "each task has its tightest margin, and its worst run is explained" {
+  with_collector(() => {
+    send(0, pathfinder())
+    none_unfinished = "incomplete 0, open 0, overdue 0"
+    expect ask("tasks 7") == [
+      "task 1: on time 0, late 1, {none_unfinished}, inverted 1, tightest margin -35 in run 1",
+      "task 2: on time 1, late 0, {none_unfinished}, inverted 0, tightest margin 40 in run 1",
+      "task 3: on time 1, late 0, {none_unfinished}, inverted 0, tightest margin 100 in run 1",
+      "ok",
+    ]
+    expect ask("worst 7 1") == pathfinder_explained()
+    expect ask("worst 7 4") == ["error: that task has no complete run"]
+    expect ask("tasks 8") == ["error: there's no such trace"]
+  })
+}
+
+test "a chain is told link by link, with what a loss has left unknown" {
+  with_collector(() => {
+    send(50, [
+      at(0, :ready(job(high), 9)),
+      at(1, :switch(job(high))),
+      at(1, :wait(job(high), 5, medium)),
+      at(2, :switch(job(medium, 0))),
+      at(2, :wait(job(medium, 0), 6, high)),
+      at(3, :switch(job(high))),
+      at(3, :finish(job(high))),
+    ])
+    wait(250ms)
+    inversion = "INVERSION: task 2 has priority 20, below 30"
+    expect ask("worst 7 1")[1..] == [
+      "  0..1 interrupted while it's unknown what ran",
+      "  1..2 blocked on lock 5 held by task 2, which may be blocked too, while no task ran; {inversion}",
+      "  2..3 blocked on lock 5 held by task 2, which is blocked on lock 6 held by task 1, "
+        + "in a DEADLOCK; {inversion}",
+      "ok",
+    ]
+  })
+}
+
+test "benches send at once, backward and twice over, while an engineer asks" {
+  with_collector(() => {
+    story = pathfinder()
+    _ = simulate(only: [], () => tasks.map_index(4, trace => {
+      for first in reverse 0..story.size / 3 {
+        if trace == 0 {
+          expect ask("traces").last() == "ok"
+        } else {
+          for _ in 0..2 { send(3 * first, story[3 * first..3 * first + 3], u32(trace)) }
+        }
+      }
+    }))
+
+    wait(250ms)
+    for trace in 1..4 { expect ask("worst {trace} 1") == pathfinder_explained() }
   })
 }
 

@@ -5,6 +5,8 @@ import ./records { Actor, RecordNumber, Tick }
 // What a `ready` record says, and that record's number.
 pub data Start { actor: Actor, tick: Tick, deadline: Tick, record: RecordNumber }
 
+pub fn Start.is_overdue(self, now: Tick) -> Bool { now - @tick > @deadline }
+
 // Why a run couldn't be followed to its end.
 pub table Cause | text: Str {
   lost_records  | "records were lost"
@@ -31,7 +33,7 @@ pub fn Summary.response(self) -> Int { @until - @start.tick }
 pub fn Summary.margin(self) -> Int { @start.deadline - @response() }
 
 // This can be certain even of a run that's open or incomplete.
-pub fn Summary.has_missed_deadline(self) -> Bool { @margin() < 0 }
+pub fn Summary.has_missed_deadline(self) -> Bool { @start.is_overdue(@until) }
 
 pub fn Summary.verdict(self) -> Verdict {
   claim (result is :on_time) == (@ending is :finished and @until <= @start.tick + @start.deadline)

@@ -94,10 +94,18 @@ pub fn Schedule.apply(edit self, number: RecordNumber, record: Record) -> List<O
   outcomes
 }
 
+// The tasks that have had a run, in order.
+pub fn Schedule.tasks(self) -> List<TaskId> { @latest_runs.keys().sorted() }
+
+pub fn Schedule.open_runs(self, task: TaskId) -> [Start] {
+  backlog = @open.get(task) else return []
+  backlog.starts
+}
+
 fn Schedule.latest_run(self, task: TaskId) -> RunNumber { @latest_runs.get(task) else 0 }
 
 fn Schedule.oldest_open_run(self, task: TaskId) -> RunNumber? {
-  (try @open.get(task)).starts[0].actor.run
+  @open_runs(task).first()?.actor.run
 }
 
 // A record that can't follow the earlier ones shows that the bench has left something out.

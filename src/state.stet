@@ -14,7 +14,9 @@ pub type State {
   pub readonly refused: Int = 0,    // datagrams that there was no room for
 }
 
-fn State.visit_tables(edit self, edit visitor: Visitor) { @traces.visit(edit visitor) }
+fn State.visit_tables(edit self, edit visitor: Visitor) {
+  @traces.visit_with_rows(edit visitor, Trace.visit_tables)
+}
 
 pub fn new() -> SharedState<State> { shared_state.new(State {}, State.visit_tables) }
 

@@ -2,24 +2,32 @@
 // `ok` or begins with `error:`.
 import net
 import shared_state
+import tasks
 import server/listener
-import ./state { Shared, State }
+import ./reports { Query }
+import ./state { Shared }
+import ./wording
 
 const max_line_size = 256
+const piece_size = 16 << 10
 
 pub const options: listener.Options = listener.Options {
   files_per_connection: 0,
   shutdown_timeout: 4s,
 }
 
-type Command = traces
-
-fn parse_command(line: [u8]) -> Command? {
+fn parse_query(line: [u8]) -> Query? {
   match (try line.utf8()).words().list() {
     ["traces"] => :traces
+    ["tasks", trace] => :about(try parse_u32(trace), :tasks)
+    ["worst", trace, task] => :about(try parse_u32(trace), :worst(try parse_u8(task)))
     else => none
   }
 }
+
+fn parse_u32(word: Str) -> u32? { u32.of(try word.to_u64()) }
+
+fn parse_u8(word: Str) -> u8? { u8.of(try word.to_u64()) }
 
 pub fn handle_connection(edit connection: listener.Connection) {
   loop {
@@ -27,22 +35,39 @@ pub fn handle_connection(edit connection: listener.Connection) {
     line = connection.read_line(max_line_size)
 
     // A bad line closes the connection, since the client may be speaking some other protocol.
-    command = parse_command(line) else return connection.send("error: that isn't a command\n")
-    match command {
-      :traces => connection.send("{shared_state.read(Shared, list_traces)}ok\n")
-    }
+    query = parse_query(line) else return connection.send("error: that isn't a command\n")
+    answer(edit connection, query)
   }
 }
 
-fn list_traces(state: State) -> Text {
-  var text = ""
-  for id in state.traces.keys().sorted() {
-    counts = state.traces.at(id).sequencer
-    text.add("trace {id}: received {counts.received}, lost {counts.lost}, ")
-    text.add("ignored {counts.ignored}\n")
+fn answer(edit connection: listener.Connection, query: Query) {
+  items = shared_state.read(Shared, state => reports.gather(state, query)) catch missing {
+    return connection.send("error: {missing.text}\n")
   }
 
-  text + "datagrams dropped: malformed {state.malformed}, no room {state.refused}\n"
+  var out = ""
+  for item in items {
+    match item {
+      :line(text) => add_line(edit connection, edit out, text)
+      :sequence(run) => {
+        add_line(edit connection, edit out, wording.summary(run.summary))
+        for step in run.steps {
+          add_line(edit connection, edit out, wording.step(run.summary.start.actor.task, step))
+        }
+      }
+    }
+  }
+
+  connection.send("{out}ok\n")
+}
+
+// A long reply goes in pieces, with a turn for the intake between them, or records would be lost.
+fn add_line(edit connection: listener.Connection, edit out: Text, line: Str) {
+  out.add("{line}\n")
+  if out.size < piece_size { return }
+  connection.send(out)
+  out.clear()
+  if not tasks.yield_now() { fail listener.EndReason.aborted }
 }
 
 pub fn send_goodbye(socket: net.Conn, reason: listener.EndReason) {

@@ -1,0 +1,66 @@
+// Puts runs and their steps into words.
+import ./activity { Activity, Blockage }
+import ./kernel { Processor }
+import ./records { Task }
+import ./run { Step, Summary }
+
+pub fn summary(run: Summary) -> Text {
+  start = run.start
+  verdict: Text = match run.ending {
+    :finished => if run.verdict() is :on_time { "on time" } else { "late" }
+    :open => "open"
+    :incomplete(cause) => "incomplete because {cause.text}"
+  }
+
+  // Only a complete run has a response time and a margin.
+  extent = if run.ending is :finished {
+    "response {run.response()}, margin {run.margin()}"
+  } else if run.has_missed_deadline() {
+    "followed for {run.response()}, already {-run.margin()} overdue"
+  } else {
+    "followed for {run.response()}"
+  }
+
+  "task {start.actor.task.id} run {start.actor.run}: {verdict}, ready at {start.tick}, "
+    + "deadline {start.deadline}, {extent}, working {run.working}, "
+    + "interrupted {run.interrupted}, blocked {run.blocked}, inverted {run.inverted}"
+}
+
+pub fn step(of: Task, part: Step) -> Text {
+  var text = "  {part.from}..{part.to} {doing(part.activity)}"
+  if part.activity.culprit(of) is some(culprit) {
+    text.add("; INVERSION: task {culprit.id} has priority {culprit.priority}, ")
+    text.add("below {of.priority}")
+  }
+
+  text
+}
+
+fn doing(what: Activity) -> Text {
+  match what {
+    :working => "working"
+    :queued => "interrupted by its own earlier run"
+    :interrupted(:running(other)) => "interrupted by task {other.task.id}"
+    :interrupted(processor) => "interrupted {meanwhile(processor)}"
+    :blocked(blockage) => chain(blockage)
+  }
+}
+
+fn chain(blockage: Blockage) -> Text {
+  links = blockage.links.map(link => "lock {link.lock} held by task {link.holder.id}")
+  end: Text = match blockage.end {
+    :unblocked(processor) => meanwhile(processor)
+    :unheard(processor) => "which may be blocked too, {meanwhile(processor)}"
+    :deadlock => "in a DEADLOCK"
+  }
+
+  "blocked on {links.join(", which is blocked on ")}, {end}"
+}
+
+fn meanwhile(processor: Processor) -> Text {
+  match processor {
+    :running(other) => "while task {other.task.id} ran"
+    :idle => "while no task ran"
+    :unknown => "while it's unknown what ran"
+  }
+}
