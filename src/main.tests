@@ -81,6 +81,70 @@ test "each task has its tightest margin, and its worst run is explained" {
   })
 }
 
+test "a miss is listed and explained, and a run that was on time isn't kept" {
+  with_collector(() => {
+    send(0, pathfinder())
+    send(18, [at(100, :ready(job(low, 2), 200)), at(100, :switch(job(low, 2)))])
+    send(20, [at(101, :finish(job(low, 2)))])
+    expect ask("misses 7") == [pathfinder_explained()[0], "ok"]
+    expect ask("explain 7 1 1") == pathfinder_explained()
+    expect ask("explain 7 3 2") == ["error: that run isn't kept"]
+    expect ask("incomplete 7") == ["ok"]
+  })
+}
+
+test "an inversion is caught even if the run is on time" {
+  with_collector(() => {
+    var story = pathfinder()
+    story[3] = at(10, :ready(job(high), 85))
+    send(0, story)
+    expect ask("misses 7") == ["ok"]
+    told = ask("inversions 7")
+    expect told[0].starts_with(
+      "task 1 run 1: on time, ready at 10, deadline 85, response 85, margin 0,"
+    )
+    expect told[1..] == pathfinder_explained()[1..]
+  })
+}
+
+test "a run that never finishes is a miss once it's overdue, and stays one after a loss" {
+  with_collector(() => {
+    send(0, pathfinder()[..9])
+    send(9, [at(60, :clock)])
+    expect ask("misses 7") == ["ok"]
+
+    send(10, [at(61, :clock)])
+    so_far = "ready at 10, deadline 50, followed for 51, already 1 overdue, "
+      + "working 3, interrupted 2, blocked 46, inverted 48"
+    expect ask("misses 7") == ["task 1 run 1: open, {so_far}", "ok"]
+    expect ask("explain 7 1 1")[4].starts_with("  20..61 blocked on lock 5 held by task 3")
+    expect ask("tasks 7")[0]
+      == "task 1: on time 0, late 0, incomplete 0, open 1, overdue 1, inverted 0, no complete run"
+
+    send(12, [at(70, :clock)])
+    wait(250ms)
+    expect ask("misses 7") == ["task 1 run 1: incomplete because records were lost, {so_far}", "ok"]
+    expect ask("tasks 7")[0]
+      == "task 1: on time 0, late 0, incomplete 1, open 0, overdue 1, inverted 1, no complete run"
+  })
+}
+
+test "a run that looks on time across a loss is incomplete" {
+  with_collector(() => {
+    send(0, [at(0, :ready(job(high), 100)), at(0, :switch(job(high)))])
+    send(9, [at(4, :finish(job(high))), at(5, :ready(job(low, 3), 100))])
+    wait(250ms)
+    expect ask("incomplete 7") == [
+      "task 1 run 1: incomplete because records were lost, ready at 0, deadline 100, "
+        + "followed for 0, working 0, interrupted 0, blocked 0, inverted 0",
+      "task 3 runs 1 to 2: incomplete because no ready record came",
+      "ok",
+    ]
+    expect ask("tasks 7")[0]
+      == "task 1: on time 0, late 0, incomplete 1, open 0, overdue 0, inverted 0, no complete run"
+  })
+}
+
 test "a chain is told link by link, with what a loss has left unknown" {
   with_collector(() => {
     send(50, [

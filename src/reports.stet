@@ -1,18 +1,28 @@
 // Gathers what each report shows. The intake waits meanwhile, so the long parts are put into words
 // later, as they're sent.
-import ./records { TaskId, TraceId }
-import ./run { Run }
+import ./journal { Journal }
+import ./records { RunNumber, TaskId, TraceId }
+import ./run { Run, Summary }
+import ./schedule { Unseen }
 import ./state { State }
 import ./trace { Trace }
 
 pub type Query = traces | about(TraceId, Topic)
-pub type Topic = tasks | worst(TaskId)
 
-pub type Item = line(Text) | sequence(Frozen<Run>)
+pub type Topic =
+  | tasks
+  | misses
+  | incomplete
+  | inversions
+  | worst(TaskId)
+  | explain(TaskId, RunNumber)
+
+pub type Item = line(Text) | summary(Summary) | unseen(Unseen) | sequence(Frozen<Run>)
 
 pub table NotFound | text: Str {
   trace            | "there's no such trace"
   complete_run     | "that task has no complete run"
+  run              | "that run isn't kept"
 }
 
 pub fn gather(state: State, query: Query) -> List<Item> fails NotFound {
@@ -20,6 +30,10 @@ pub fn gather(state: State, query: Query) -> List<Item> fails NotFound {
   trace = state.traces.get(id) else fail :trace
   match topic {
     :tasks => trace.schedule.tasks().map(task => Item.line(task_line(trace, task)))
+    :misses => list_journal(trace.misses) + list_overdue(trace)
+    :incomplete => list_journal(trace.incomplete)
+    :inversions => trace.schedule.tasks().filter_map(task => most_inverted(trace, task))
+    :explain(task, number) => [:sequence(trace.find_run(task, number) else fail :run)]
     :worst(task) => [:sequence(trace.tally(task).worst else fail :complete_run)]
   }
 }
@@ -50,4 +64,37 @@ fn task_line(trace: Trace, task: TaskId) -> Text {
 
   "task {task}: on time {tally.on_time}, late {tally.late}, incomplete {tally.incomplete}, "
     + "open {open.size}, overdue {overdue}, inverted {tally.inverted}, {margin}"
+}
+
+fn most_inverted(trace: Trace, task: TaskId) -> Item? {
+  :sequence(try trace.tally(task).most_inverted)
+}
+
+fn list_journal(journal: Journal) -> List<Item> {
+  var items = List<Item>()
+  if journal.dropped > 0 {
+    items.push(:line("older entries dropped: {journal.dropped}"))
+  }
+
+  journal.entries.each(entry => items.push(match entry {
+    :run(run) => :summary(run.summary)
+    :unseen(runs) => :unseen(runs)
+  }))
+
+  items
+}
+
+// A run that never finishes, as in a deadlock, has missed its deadline too.
+fn list_overdue(trace: Trace) -> List<Item> {
+  schedule = trace.schedule
+  var items = List<Item>()
+  for task in schedule.tasks() {
+    for place, start in schedule.open_runs(task) {
+      if start.is_overdue(schedule.now) {
+        items.push(:summary(schedule.explain_open(task, place).summary))
+      }
+    }
+  }
+
+  items
 }

@@ -1,6 +1,6 @@
 // One run of a task, with an account of every tick since it became ready.
 import ./activity { Activity }
-import ./records { Actor, RecordNumber, Tick }
+import ./records { Actor, RecordNumber, RunNumber, TaskId, Tick }
 
 // What a `ready` record says, and that record's number.
 pub data Start { actor: Actor, tick: Tick, deadline: Tick, record: RecordNumber }
@@ -77,6 +77,10 @@ spec fn blocked_ticks(step: Step) -> Int {
 }
 
 pub fn Run.new(start: Start) -> Run { Run { summary: Summary { start, until: start.tick } } }
+
+pub fn Run.is_named(self, task: TaskId, number: RunNumber) -> Bool {
+  @summary.start.actor.task.id == task and @summary.start.actor.run == number
+}
 
 // Records what the run did from where its account ends, up to a tick.
 pub fn Run.extend(edit self, to: Tick, take activity: Activity) {

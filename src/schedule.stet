@@ -102,6 +102,9 @@ pub fn Schedule.open_runs(self, task: TaskId) -> [Start] {
   backlog.starts
 }
 
+// Accounts for one of `open_runs` up to now.
+pub fn Schedule.explain_open(self, task: TaskId, place: Int) -> Run { @explain(task, place, :open) }
+
 fn Schedule.latest_run(self, task: TaskId) -> RunNumber { @latest_runs.get(task) else 0 }
 
 fn Schedule.oldest_open_run(self, task: TaskId) -> RunNumber? {

@@ -20,6 +20,11 @@ fn parse_query(line: [u8]) -> Query? {
   match (try line.utf8()).words().list() {
     ["traces"] => :traces
     ["tasks", trace] => :about(try parse_u32(trace), :tasks)
+    ["misses", trace] => :about(try parse_u32(trace), :misses)
+    ["incomplete", trace] => :about(try parse_u32(trace), :incomplete)
+    ["inversions", trace] => :about(try parse_u32(trace), :inversions)
+    ["explain", trace, task, run] =>
+      :about(try parse_u32(trace), :explain(try parse_u8(task), try parse_u32(run)))
     ["worst", trace, task] => :about(try parse_u32(trace), :worst(try parse_u8(task)))
     else => none
   }
@@ -49,6 +54,8 @@ fn answer(edit connection: listener.Connection, query: Query) {
   for item in items {
     match item {
       :line(text) => add_line(edit connection, edit out, text)
+      :summary(run) => add_line(edit connection, edit out, wording.summary(run))
+      :unseen(runs) => add_line(edit connection, edit out, wording.unseen(runs))
       :sequence(run) => {
         add_line(edit connection, edit out, wording.summary(run.summary))
         for step in run.steps {

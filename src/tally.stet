@@ -9,6 +9,7 @@ pub type Tally {
   pub readonly overdue: Int = 0,   // incomplete runs that had already missed their deadlines
   pub readonly inverted: Int = 0,  // runs that a less urgent task held up
   pub readonly worst: Frozen<Run>? = none,
+  pub readonly most_inverted: Frozen<Run>? = none,
 }
   claim if @worst is some(run) { run.summary.ending is :finished }
 
@@ -34,6 +35,7 @@ pub fn Tally.add(edit self, run: Frozen<Run>) {
 
   summary = run.summary
   if summary.inverted > 0 { @inverted += 1 }
+  if summary.inverted > (@most_inverted?.summary.inverted else 0) { @most_inverted = run }
   if summary.ending is :incomplete(_) {
     @incomplete += 1
     if summary.has_missed_deadline() { @overdue += 1 }

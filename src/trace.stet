@@ -1,6 +1,8 @@
 // All that's known of one trace, which is one boot or test of one bench.
 import shared_state { Table, Visitor }
-import ./records { Batch, TaskId }
+import ./journal { Journal }
+import ./records { Batch, RunNumber, TaskId }
+import ./run { Run }
 import ./schedule { Outcome, Schedule }
 import ./sequencer { Sequencer }
 import ./tally { Tally }
@@ -8,6 +10,8 @@ import ./tally { Tally }
 pub type Trace {
   pub readonly sequencer: Sequencer = Sequencer(),
   pub readonly schedule: Schedule = Schedule(),
+  pub readonly misses: Journal = Journal(),
+  pub readonly incomplete: Journal = Journal(),
   tallies: Table<TaskId, Tally> = Table(),
 }
 
@@ -15,6 +19,8 @@ pub fn Trace.new() -> Trace { Trace {} }
 
 pub fn Trace.visit_tables(edit self, edit visitor: Visitor) {
   @schedule.visit_tables(edit visitor)
+  @misses.visit_tables(edit visitor)
+  @incomplete.visit_tables(edit visitor)
   @tallies.visit(edit visitor)
 }
 
@@ -38,9 +44,28 @@ fn Trace.settle(edit self, take outcome: Outcome) {
     :ended(ended) => {
       run = Frozen.of(ended)
       @tallies.get_or_insert(run.summary.start.actor.task.id, Tally()).add(run)
+      if run.summary.has_missed_deadline() { @misses.add(:run(run)) }
+      if run.summary.verdict() is :incomplete { @incomplete.add(:run(run)) }
     }
-    :unseen(runs) => @tallies.get_or_insert(runs.task, Tally()).add_unseen(runs)
+    :unseen(runs) => {
+      @tallies.get_or_insert(runs.task, Tally()).add_unseen(runs)
+      @incomplete.add(:unseen(runs))
+    }
   }
 }
 
 pub fn Trace.tally(self, task: TaskId) -> Tally { @tallies.get(task) else Tally() }
+
+// Finds a run that's open or has been kept.
+pub fn Trace.find_run(self, task: TaskId, number: RunNumber) -> Frozen<Run>? {
+  if @schedule.open_runs(task).find_where(start => start.actor.run == number) is some(place) {
+    return Frozen.of(@schedule.explain_open(task, place))
+  }
+
+  tally = @tally(task)
+  for kept in [tally.worst, tally.most_inverted] {
+    if kept is some(run) and run.is_named(task, number) { return run }
+  }
+
+  @misses.find(task, number) else @incomplete.find(task, number)
+}

@@ -3,6 +3,7 @@ import ./activity { Activity, Blockage }
 import ./kernel { Processor }
 import ./records { Task }
 import ./run { Step, Summary }
+import ./schedule { Unseen }
 
 pub fn summary(run: Summary) -> Text {
   start = run.start
@@ -24,6 +25,16 @@ pub fn summary(run: Summary) -> Text {
   "task {start.actor.task.id} run {start.actor.run}: {verdict}, ready at {start.tick}, "
     + "deadline {start.deadline}, {extent}, working {run.working}, "
     + "interrupted {run.interrupted}, blocked {run.blocked}, inverted {run.inverted}"
+}
+
+pub fn unseen(runs: Unseen) -> Text {
+  which = if runs.first == runs.last {
+    "run {runs.first}"
+  } else {
+    "runs {runs.first} to {runs.last}"
+  }
+
+  "task {runs.task} {which}: incomplete because no ready record came"
 }
 
 pub fn step(of: Task, part: Step) -> Text {

@@ -1,0 +1,43 @@
+// Keeps runs that an engineer may ask about, and drops the oldest when it's full.
+import shared_state { Queue, Visitor }
+import ./records { RunNumber, TaskId }
+import ./run { Run }
+import ./schedule { Unseen }
+
+const max_weight = 1_000_000
+
+pub type Entry = run(Frozen<Run>) | unseen(Unseen)
+
+pub type Journal {
+  pub readonly entries: Queue<Entry> = Queue(),
+  pub readonly dropped: Int = 0,
+  weight: Int = 0,
+}
+
+pub fn Journal.new() -> Journal { Journal {} }
+
+pub fn Journal.visit_tables(edit self, edit visitor: Visitor) { @entries.visit(edit visitor) }
+
+pub fn Journal.add(edit self, take entry: Entry) {
+  @weight += entry.weight()
+  @entries.push_back(entry)
+  while @weight > max_weight {
+    oldest = @entries.pop_front() else panic("an empty journal weighs nothing")
+    @weight -= oldest.weight()
+    @dropped += 1
+  }
+}
+
+// Roughly its size in memory, counted in steps.
+fn Entry.weight(self) -> Int {
+  :run(run) = self else return 10
+  10 + run.steps.sum(step => if step.activity is :blocked(by) { 1 + by.links.size } else { 1 })
+}
+
+pub fn Journal.find(self, task: TaskId, number: RunNumber) -> Frozen<Run>? {
+  for place in 0..@entries.size() {
+    if @entries.get(place) is some(:run(run)) and run.is_named(task, number) { return run }
+  }
+
+  none
+}

@@ -1,0 +1,24 @@
+import ./bench { high, job }
+import ./run { Start }
+
+fn run_of(number: RunNumber, steps: Size) -> Entry {
+  var made = Run(Start { actor: job(high, number), tick: 0, deadline: 0, record: 0 })
+  for tick in 1..=steps {
+    made.extend(tick, if tick % 2 == 0 { :working } else { :queued })
+  }
+
+  :run(Frozen.of(made))
+}
+
+test "a full journal drops its oldest runs, and counts them" {
+  var journal = Journal()
+  journal.add(run_of(1, steps: 0))
+  filler = run_of(2, steps: 9989)
+  for _ in 0..100 { journal.add(filler) }
+  journal.add(run_of(3, steps: 80))
+  expect journal.dropped == 0 and journal.find(high.id, 1) is not none
+
+  journal.add(run_of(4, steps: 0))
+  expect journal.dropped == 1 and journal.find(high.id, 1) is none
+  expect journal.find(high.id, 4) is not none
+}
