@@ -21,8 +21,8 @@ pub fn Journal.visit_tables(edit self, edit visitor: Visitor) { @entries.visit(e
 pub fn Journal.add(edit self, take entry: Entry) {
   @weight += entry.weight()
   @entries.push_back(entry)
-  while @weight > max_weight {
-    oldest = @entries.pop_front() else panic("an empty journal weighs nothing")
+  while @weight > max_weight and @entries.size() > 1 {
+    oldest = @entries.pop_front() else panic("the journal isn't empty")
     @weight -= oldest.weight()
     @dropped += 1
   }

@@ -1,4 +1,4 @@
-// late --records HOST:PORT --reports HOST:PORT
+// late --records HOST:PORT --reports HOST:PORT [--history ENTRIES]
 //
 // Collects task switches from test benches over UDP, and explains missed deadlines over TCP.
 import cli
@@ -10,8 +10,9 @@ import ./state { Shared }
 import ./talk
 
 data Options is cli.Cli {
-  records: net.Address,  // where benches send their records (UDP)
-  reports: net.Address,  // where engineers ask for reports (TCP)
+  records: net.Address,     // where benches send their records (UDP)
+  reports: net.Address,     // where engineers ask for reports (TCP)
+  history: Size = 100_000,  // how many changes of the schedule a run is followed through
 }
 
 fn collect_or_quit(socket: net.Socket) {
@@ -24,9 +25,9 @@ fn collect_or_quit(socket: net.Socket) {
 
 // The exit code is 2 for a bad option, and 1 for any other failure.
 fn main() {
-  Options { records, reports } = cli.read<Options>("late")
+  Options { records, reports, history } = cli.read<Options>("late")
   socket = net.listen_udp(records.host, records.port)
-  with Shared = state.new() {
+  with Shared = state.new(history) {
     has_listened = listener.serve(
       reports.host,
       reports.port,

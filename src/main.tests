@@ -186,6 +186,17 @@ test "benches send at once, backward and twice over, while an engineer asks" {
   })
 }
 
+test "a trace beyond the 256th is refused, until another is forgotten" {
+  with_collector(() => {
+    for trace in 0..=256 { send_bytes(datagram(u32(trace), 0, [at(1, :clock)])) }
+    expect ask("traces")[256] == "datagrams dropped: malformed 0, no room 1"
+    expect ask("forget 256") == ["error: there's no such trace"]
+    expect ask("forget 0") == ["ok"] and ask("tasks 0") == ["error: there's no such trace"]
+    send(0, [at(1, :clock)], trace: 256)
+    expect ask("tasks 256") == ["ok"]
+  })
+}
+
 test "a line that isn't a command closes the connection" {
   with_collector(() => {
     reply = write_bytes("engineer", "why\ntraces\n", 1s)

@@ -2,8 +2,10 @@
 import shared_state { Visitor }
 import ./history { History }
 import ./kernel { Kernel }
-import ./records { Record, RecordNumber, RunNumber, TaskId, Tick }
+import ./records { Event, Record, RecordNumber, RunNumber, TaskId, Tick }
 import ./run { Cause, Ending, Run, Start }
+
+const max_backlog = 1000
 
 // Runs whose `ready` never came, though a later record shows that they began.
 pub data Unseen { task: TaskId, first: RunNumber, last: RunNumber }
@@ -20,6 +22,7 @@ data Backlog {
 pub type Schedule {
   pub readonly now: Tick = 0,
   pub readonly contradictions: Int = 0,
+  max_history: Size,
   next: RecordNumber = 0,
   unbroken_since: RecordNumber = 0,  // No record has been lost from this one on.
   kernel: Kernel = Kernel(),
@@ -34,7 +37,7 @@ pub type Schedule {
     every start in backlog.starts { start.record >= @unbroken_since }
   }
 
-pub fn Schedule.new() -> Schedule { Schedule {} }
+pub fn Schedule.new(max_history: Size) -> Schedule { Schedule { max_history } }
 
 pub fn Schedule.visit_tables(edit self, edit visitor: Visitor) {
   @history.visit_tables(edit visitor)
@@ -46,6 +49,12 @@ spec fn finished_since(outcomes: [Outcome], record: Int) -> Bool {
     if outcome is :ended(run) and run.summary.ending is :finished {
       run.summary.start.record >= record
     }
+  }
+}
+
+spec fn are_incomplete(outcomes: [Outcome]) -> Bool {
+  every outcome in outcomes {
+    outcome is :ended(run) and run.summary.ending is :incomplete(_)
   }
 }
 
@@ -75,20 +84,38 @@ pub fn Schedule.apply(edit self, number: RecordNumber, record: Record) -> List<O
   @now = record.tick
   @kernel.apply(record.event)
 
-  actor = record.event.actor() else return outcomes
-  latest = @latest_run(actor.task.id)
-  if actor.run > latest {
-    @latest_runs[actor.task.id] = actor.run
-    last = if record.event is :ready(_, _) { actor.run - 1 } else { actor.run }
-    if last > latest {
-      outcomes.push(:unseen(Unseen { task: actor.task.id, first: latest + 1, last }))
-    }
+  outcomes.append(@follow_run(number, record.event))
+  while @history.weight > @max_history {
+    task = @open.keys().min_by(task => @backlog(task).turn_position)
+      else panic("history is kept only for open runs")
+    outcomes.append(@abandon(task, :too_long))
+  }
 
-    if record.event is :ready(_, deadline) {
-      @begin(Start { actor, tick: @now, deadline, record: number })
-    }
-  } else if record.event is :finish(_) and @oldest_open_run(actor.task.id) == actor.run {
-    outcomes.push(:ended(@finish(actor.task.id)))
+  outcomes
+}
+
+// Begins or ends the event's run, and notices any runs that were never announced.
+fn Schedule.follow_run(edit self, number: RecordNumber, event: Event) -> List<Outcome> {
+  proved require number >= @unbroken_since
+  claim finished_since(result, @unbroken_since)
+
+  actor = event.actor() else return []
+  task = actor.task.id
+  if event is :finish(_) and @oldest_open_run(task) == actor.run { return [:ended(@finish(task))] }
+
+  latest = @latest_run(task)
+  if actor.run <= latest { return [] }
+  @latest_runs[task] = actor.run
+
+  var outcomes = List<Outcome>()
+  last = if event is :ready(_, _) { actor.run - 1 } else { actor.run }
+  if last > latest {
+    outcomes.push(:unseen(Unseen { task, first: latest + 1, last }))
+  }
+
+  if event is :ready(_, deadline) {
+    if @open_runs(task).size >= max_backlog { outcomes.append(@abandon(task, :backlog)) }
+    @begin(Start { actor, tick: @now, deadline, record: number })
   }
 
   outcomes
@@ -150,10 +177,7 @@ fn Schedule.finish(edit self, task: TaskId) -> Run {
 
 // Marks every open run incomplete, and forgets what the kernel was doing.
 fn Schedule.break_off(edit self, cause: Cause) -> List<Outcome> {
-  claim @open.is_empty()
-  claim every outcome in result {
-    outcome is :ended(run) and run.summary.ending is :incomplete(_)
-  }
+  claim @open.is_empty() and are_incomplete(result)
 
   outcomes = @open.keys().sorted().flat_map(task => @as_incomplete(task, cause))
   @open = Map()
@@ -162,18 +186,29 @@ fn Schedule.break_off(edit self, cause: Cause) -> List<Outcome> {
   outcomes
 }
 
-fn Schedule.as_incomplete(self, task: TaskId, cause: Cause) -> List<Outcome> {
-  claim every outcome in result {
-    outcome is :ended(run) and run.summary.ending is :incomplete(_)
-  }
+// Marks one task's open runs incomplete.
+fn Schedule.abandon(edit self, task: TaskId, cause: Cause) -> List<Outcome> {
+  claim are_incomplete(result)
 
-  backlog = @open.get(task) else panic("the task has an open run")
+  outcomes = @as_incomplete(task, cause)
+  _ = @open.swap_remove(task)
+  @trim_history()
+  outcomes
+}
+
+fn Schedule.as_incomplete(self, task: TaskId, cause: Cause) -> List<Outcome> {
+  claim are_incomplete(result)
+
   var outcomes = List<Outcome>()
-  for place in 0..backlog.starts.size {
+  for place in 0..@backlog(task).starts.size {
     outcomes.push(:ended(@explain(task, place, :incomplete(cause))))
   }
 
   outcomes
+}
+
+fn Schedule.backlog(self, task: TaskId) -> read Backlog {
+  @open.get(task) else panic("the task has an open run")
 }
 
 // Accounts for an open run up to now.
@@ -181,7 +216,7 @@ fn Schedule.explain(self, task: TaskId, place: Int, ending: Ending) -> Run {
   claim result.summary.ending == ending
   claim result.summary.start.record >= @unbroken_since
 
-  backlog = @open.get(task) else panic("the task has an open run")
+  backlog = @backlog(task)
   var run = Run(backlog.starts[place])
   if place == 0 {
     run.extend(backlog.turn_tick, :queued)

@@ -23,7 +23,7 @@ fn brief(outcome: Outcome) -> Text {
 }
 
 fn play(batch: [Record]) -> List<Text> {
-  var schedule = Schedule()
+  var schedule = Schedule(max_history: 100)
   schedule.play(0, batch)
 }
 
@@ -43,7 +43,7 @@ test "a run that's ready before the last one ends is queued" {
 }
 
 test "a loss makes the open and the hidden runs incomplete, but not later ones" {
-  var schedule = Schedule()
+  var schedule = Schedule(max_history: 100)
   expect schedule.play(0, [at(0, :ready(job(high, 1), 10)), at(1, :switch(job(high, 1)))]) == []
   expect schedule.play(9, [at(30, :finish(job(high, 3)))])
     == ["1.1 lost_records 0+1+0", "1.2 to 3 unseen"]
@@ -55,7 +55,7 @@ test "a loss makes the open and the hidden runs incomplete, but not later ones" 
 }
 
 test "a record that can't be true makes the open runs incomplete" {
-  var schedule = Schedule()
+  var schedule = Schedule(max_history: 100)
   _ = schedule.play(0, [at(5, :ready(job(high), 10)), at(6, :switch(job(high)))])
   wrong = each(
     at(5, :finish(job(high))),
@@ -69,7 +69,29 @@ test "a record that can't be true makes the open runs incomplete" {
 }
 
 test "a run can't finish without a switch, even just after a loss" {
-  var schedule = Schedule()
+  var schedule = Schedule(max_history: 100)
   expect schedule.play(4, [at(5, :ready(job(high), 10)), at(6, :finish(job(high)))])
     == ["1.1 contradiction 0+0+0"]
+}
+
+test "only the run that outlasts the history is given up" {
+  var schedule = Schedule(max_history: 3)
+  expect schedule.play(0, [
+    at(0, :ready(job(low), 100)),
+    at(1, :clock),
+    at(2, :ready(job(high), 100)),
+    at(3, :switch(job(high))),
+  ]) == []
+  expect schedule.play(4, [at(4, :clock)]) == ["3.1 too_long 0+4+0"]
+  expect schedule.play(5, [at(5, :finish(job(high)))]) == ["1.1 on_time 2+1+0"]
+  expect schedule.play(6, [at(6, :switch(job(low))), at(7, :finish(job(low)))]) == []
+  expect schedule.contradictions == 0 and schedule.history.weight == 0
+}
+
+test "a task can have a thousand runs open, and then they're given up" {
+  var schedule = Schedule(max_history: 100)
+  expect schedule.play(0, List.filled_by(1000, i => at(0, :ready(job(high, u32(i + 1)), 1)))) == []
+  told = schedule.play(1000, [at(2, :ready(job(high, 1001), 1))])
+  expect told.size == 1000 and told.last() == "1.1000 backlog 0+2+0"
+  expect schedule.open_runs(high.id).size == 1
 }

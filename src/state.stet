@@ -4,11 +4,12 @@ import shared_state { SharedState, Table, Visitor }
 import ./records { Batch, TraceId }
 import ./trace { Trace }
 
-pub const max_traces = 256
+const max_traces = 256
 
 pub shared port Shared = SharedState<State>
 
 pub type State {
+  max_history: Size,  // for each trace
   pub readonly traces: Table<TraceId, Trace> = Table(),
   pub readonly malformed: Int = 0,  // datagrams that couldn't be read
   pub readonly refused: Int = 0,    // datagrams that there was no room for
@@ -18,12 +19,15 @@ fn State.visit_tables(edit self, edit visitor: Visitor) {
   @traces.visit_with_rows(edit visitor, Trace.visit_tables)
 }
 
-pub fn new() -> SharedState<State> { shared_state.new(State {}, State.visit_tables) }
+pub fn new(max_history: Size) -> SharedState<State> {
+  shared_state.new(State { max_history }, State.visit_tables)
+}
 
 pub fn State.receive(edit self, take batch: Batch, now: MonotonicTime) {
   if @traces.size() >= max_traces and not @traces.has(batch.trace) { return @count_refused() }
   id = batch.trace
-  @traces.get_or_insert(id, Trace()).receive(batch, now)
+  max_history = @max_history
+  @traces.get_or_insert(id, Trace(max_history)).receive(batch, now)
 }
 
 pub fn State.traces_due(self, now: MonotonicTime) -> List<TraceId> {
@@ -32,6 +36,13 @@ pub fn State.traces_due(self, now: MonotonicTime) -> List<TraceId> {
 
 pub fn State.catch_up(edit self, id: TraceId, now: MonotonicTime) {
   if edit @traces.get_to_edit(id) is some(trace) { trace.catch_up(now) }
+}
+
+// Returns false if there's no such trace.
+pub fn State.forget(edit self, id: TraceId) -> Bool {
+  was_there = @traces.has(id)
+  @traces.remove(id)
+  was_there
 }
 
 pub fn State.count_malformed(edit self) { @malformed += 1 }

@@ -4,7 +4,8 @@ import net
 import shared_state
 import tasks
 import server/listener
-import ./reports { Query }
+import ./records { TraceId }
+import ./reports { NotFound, Query }
 import ./state { Shared }
 import ./wording
 
@@ -13,11 +14,23 @@ const piece_size = 16 << 10
 
 pub const options: listener.Options = listener.Options {
   files_per_connection: 0,
+  memory_per_connection: 16 << 20,  // for the longest list of misses
   shutdown_timeout: 4s,
 }
 
-fn parse_query(line: [u8]) -> Query? {
-  match (try line.utf8()).words().list() {
+type Command = ask(Query) | forget(TraceId)
+
+fn parse_command(line: [u8]) -> Command? {
+  words = (try line.utf8()).words().list()
+  if words is ["forget", trace] {
+    :forget(try parse_u32(trace))
+  } else {
+    :ask(try parse_query(words))
+  }
+}
+
+fn parse_query(words: [Str]) -> Query? {
+  match words {
     ["traces"] => :traces
     ["tasks", trace] => :about(try parse_u32(trace), :tasks)
     ["misses", trace] => :about(try parse_u32(trace), :misses)
@@ -40,8 +53,14 @@ pub fn handle_connection(edit connection: listener.Connection) {
     line = connection.read_line(max_line_size)
 
     // A bad line closes the connection, since the client may be speaking some other protocol.
-    query = parse_query(line) else return connection.send("error: that isn't a command\n")
-    answer(edit connection, query)
+    command = parse_command(line) else return connection.send("error: that isn't a command\n")
+    match command {
+      :ask(query) => answer(edit connection, query)
+      :forget(id) => {
+        was_there = shared_state.change(Shared, (state, _) => state.forget(id))
+        connection.send(if was_there { "ok\n" } else { "error: {NotFound.trace.text}\n" })
+      }
+    }
   }
 }
 

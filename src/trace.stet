@@ -9,13 +9,13 @@ import ./tally { Tally }
 
 pub type Trace {
   pub readonly sequencer: Sequencer = Sequencer(),
-  pub readonly schedule: Schedule = Schedule(),
+  pub readonly schedule: Schedule,
   pub readonly misses: Journal = Journal(),
   pub readonly incomplete: Journal = Journal(),
   tallies: Table<TaskId, Tally> = Table(),
 }
 
-pub fn Trace.new() -> Trace { Trace {} }
+pub fn Trace.new(max_history: Size) -> Trace { Trace { schedule: Schedule(max_history) } }
 
 pub fn Trace.visit_tables(edit self, edit visitor: Visitor) {
   @schedule.visit_tables(edit visitor)
