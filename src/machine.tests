@@ -1,0 +1,148 @@
+// A flight computer that acts at random, writes its records, and notes for itself what each run did
+// in every tick. It's the model that the collector is tested against, so it shares none of its
+// code.
+import random
+import ./records { Actor, Event, Record, Task }
+
+pub const task_count = 5
+const lock_count = 3
+
+// Two of the tasks are equally urgent, and the last has no deadlines.
+fn task(id: Int) -> Task { Task { id: u8(id), priority: [u8(40), 30, 30, 20, 10][id] } }
+
+pub type Kind = working | interrupted | blocked
+
+// `chain` has each lock and its holder.
+pub data TrueTick { kind: Kind, chain: List<(Int, Int)> = [], is_inverted: Bool = false }
+
+pub data TrueRun {
+  task: Int,
+  number: u32,
+  deadline: Int,
+  ready_record: Int,
+  finish_record: Int? = none,
+  ticks: List<TrueTick> = [],
+}
+
+pub type Machine {
+  pub readonly records: List<Record> = [],
+  pub readonly runs: List<TrueRun> = [],
+  now: Int = 0,
+  running: Int? = none,
+  holders: Map<Int, Int> = Map(),  // by lock
+  wanted: Map<Int, Int> = Map(),   // by task
+}
+
+pub fn play(edit rng: random.Rng, moves: Int) -> Machine {
+  var machine = Machine {}
+  for _ in 0..moves {
+    id = rng.below(task_count)
+    lock = rng.below(lock_count)
+    match rng.below(20) {
+      0 => if id < task_count - 1 { machine.make_ready(id, deadline: rng.below(20)) }
+      1..=5 => machine.switch_to(id)
+      6..=9 => if machine.running is some(current) { machine.use_lock(current, lock) }
+      10 => machine.hand_over(id)
+      11 => if machine.wanted.swap_remove(id) is not none {
+        machine.log(:give_up(machine.actor(id)))
+      }
+      12..=13 => machine.finish()
+      14 => {
+        machine.running = none
+        machine.log(:idle)
+      }
+      else => machine.tick()
+    }
+  }
+
+  machine.log(:clock)
+  machine
+}
+
+fn Machine.log(edit self, event: Event) { @records.push(Record { tick: @now, event }) }
+
+fn Machine.current_run(self, id: Int) -> Int? {
+  @runs.find_where(run => run.task == id and run.finish_record is none)
+}
+
+fn Machine.actor(self, id: Int) -> Actor {
+  Actor { task: task(id), run: if @current_run(id) is some(at) { @runs[at].number } else { 0 } }
+}
+
+fn Machine.make_ready(edit self, id: Int, deadline: Int) {
+  number = u32(@runs.count(run => run.task == id) + 1)
+  @runs.push(TrueRun { task: id, number, deadline, ready_record: @records.size })
+  @log(:ready(Actor { task: task(id), run: number }, deadline))
+}
+
+fn Machine.switch_to(edit self, id: Int) {
+  if @current_run(id) is none and id != task_count - 1 { return }
+  _ = @wanted.swap_remove(id)
+  @running = id
+  @log(:switch(@actor(id)))
+}
+
+fn Machine.use_lock(edit self, id: Int, lock: Int) {
+  holder = @holders.get(lock) else {
+    @holders[lock] = id
+    return @log(:acquire(@actor(id), u16(lock)))
+  }
+
+  if holder == id {
+    _ = @holders.swap_remove(lock)
+    @log(:release(@actor(id), u16(lock)))
+  } else {
+    @wanted[id] = lock
+    @running = none
+    @log(:wait(@actor(id), u16(lock), task(holder)))
+  }
+}
+
+fn Machine.hand_over(edit self, id: Int) {
+  lock = @wanted.get(id) else return
+  if @holders.has(lock) { return }
+  _ = @wanted.swap_remove(id)
+  @use_lock(id, lock)
+}
+
+fn Machine.finish(edit self) {
+  id = @running else return
+  at = @current_run(id) else return
+  @log(:finish(@actor(id)))
+  @runs[at].finish_record = @records.size - 1
+  @running = none
+}
+
+fn Machine.tick(edit self) {
+  for at in 0..@runs.size {
+    if @runs[at].finish_record is not none { continue }
+    id = @runs[at].task
+    truth = if @current_run(id) == at { @state_of(id) } else { TrueTick { kind: :interrupted } }
+    @runs[at].ticks.push(truth)
+  }
+
+  @now += 1
+}
+
+fn Machine.state_of(self, id: Int) -> TrueTick {
+  if @running == id { return TrueTick { kind: :working } }
+  var chain = List<(Int, Int)>(), visited = Set<Int>(), waiter = id
+  while visited.add(waiter) {
+    lock = @wanted.get(waiter) else break
+    waiter = @holders.get(lock) else break
+    chain.push((lock, waiter))
+  }
+
+  var ahead = chain.map(link => link.1)
+  is_deadlock = chain.size == visited.size
+  if not is_deadlock and @running is some(other) { ahead.push(other) }
+  TrueTick {
+    kind: if chain.is_empty() { :interrupted } else { :blocked },
+    chain,
+    is_inverted: ahead.any(other => task(other).priority < task(id).priority),
+  }
+}
+
+pub fn TrueRun.is_complete(self, lost: Set<Int>) -> Bool {
+  @finish_record is some(end) and not lost.any(number => @ready_record <= number <= end)
+}
