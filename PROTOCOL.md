@@ -33,3 +33,5 @@ An *actor* is a task (u8), its priority (u8) and a run number (u32).
 | 7 | give up | actor | It stops waiting without the lock, as at a timeout. |
 | 8 | finish | actor | The run ends, and leaves the processor. |
 | 9 | clock | | Nothing happened. Send one now and then, and at the end of a test, since only a later record can reveal a loss or an overdue run. |
+| 10 | task name | task (u8), size (u8), name | Optional. A name is 1 to 64 bytes of printable ASCII. Repeat it now and then, in case it's lost. |
+| 11 | lock name | lock (u16), size (u8), name | The same, for a lock. |

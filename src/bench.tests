@@ -29,6 +29,8 @@ fn kind_and_fields(event: Event) -> (u8, List<u8>) {
     :give_up(actor) => (7, actor_bytes(actor))
     :finish(actor) => (8, actor_bytes(actor))
     :clock => (9, [])
+    :name(:task(id), name) => (10, concat([[id, u8(name.size)], name]))
+    :name(:lock(id), name) => (11, concat([id.be_bytes(), [u8(name.size)], name]))
   }
 }
 

@@ -32,7 +32,7 @@ pub fn Kernel.allows(self, event: Event) -> Bool {
     :release(actor, lock) => @may_hold(actor.task, lock)
     :wait(actor, lock, holder) => @may_be_running(actor) and @may_hold(holder, lock)
     :finish(actor) => @may_be_running(actor)
-    :ready(_, _) | :switch(_) | :idle | :give_up(_) | :clock => true
+    :ready(_, _) | :switch(_) | :idle | :give_up(_) | :clock | :name(_, _) => true
   }
 }
 
@@ -71,7 +71,7 @@ pub fn Kernel.apply(edit self, event: Event) {
       @end_wait(actor.task)
       @scene.processor = :idle
     }
-    :ready(_, _) | :clock => {}
+    :ready(_, _) | :clock | :name(_, _) => {}
   }
 }
 

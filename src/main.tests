@@ -145,6 +145,22 @@ test "a run that looks on time across a loss is incomplete" {
   })
 }
 
+test "names are shown beside numbers, even if they come after the run" {
+  with_collector(() => {
+    send(0, pathfinder())
+    send(18, [
+      at(100, :name(:task(3), "old name")),
+      at(100, :name(:task(3), "weather")),
+      at(100, :name(:lock(5), "bus")),
+      at(100, :name(:lock(2), "radio")),
+    ])
+    expect ask("worst 7 1")[4]
+      == "  20..80 blocked on lock 5 (bus) held by task 3 (weather), while task 2 ran; "
+        + "INVERSION: task 3 (weather) has priority 10, below 30"
+    expect ask("tasks 7")[2].starts_with("task 3 (weather): on time 1,")
+  })
+}
+
 test "a chain is told link by link, with what a loss has left unknown" {
   with_collector(() => {
     send(50, [

@@ -19,6 +19,11 @@ pub data Task { id: TaskId, priority: u8 }
 // A task in one of its runs. Run 0 is work that has no deadline.
 pub data Actor { task: Task, run: RunNumber }
 
+pub type Subject = task(TaskId) | lock(LockId)
+
+// A name is printable ASCII, so it can't forge a line of a report or control a terminal.
+pub type Name = Text where 1 <= it.size <= 64 and it.bytes.all(byte => byte is ' '..='~')
+
 pub type Event =
   | ready(actor: Actor, deadline: Tick)
   | switch(actor: Actor)
@@ -29,12 +34,13 @@ pub type Event =
   | give_up(actor: Actor)
   | finish(actor: Actor)
   | clock
+  | name(subject: Subject, name: Name)
 
 pub fn Event.actor(self) -> Actor? {
   match self {
     :ready(actor, _) | :switch(actor) | :give_up(actor) | :finish(actor) => actor
     :acquire(actor, _) | :release(actor, _) | :wait(actor, _, _) => actor
-    :idle | :clock => none
+    :idle | :clock | :name(_, _) => none
   }
 }
 
@@ -80,6 +86,8 @@ fn read_record(edit input: Cursor) -> Record {
     7 => :give_up(read_actor(edit input))
     8 => :finish(read_actor(edit input))
     9 => :clock
+    10 => :name(:task(input.u8()), read_name(edit input))
+    11 => :name(:lock(input.be16()), read_name(edit input))
     else => fail Malformed {}
   }
 
@@ -90,6 +98,12 @@ fn read_task(edit input: Cursor) -> Task { Task { id: input.u8(), priority: inpu
 
 fn read_actor(edit input: Cursor) -> Actor {
   Actor { task: read_task(edit input), run: input.be32() }
+}
+
+fn read_name(edit input: Cursor) -> Name {
+  size = input.u8()
+  text = input.bytes(size).utf8() else fail Malformed {}
+  Name.of(text) else fail Malformed {}
 }
 
 fn read_u63(edit input: Cursor) -> Int {

@@ -34,6 +34,9 @@ test "a datagram with anything wrong is refused whole" {
       "{header} {clock} 00 0000000000000010",
       "{header} {clock} 09 8000000000000000",
       "{header} {clock} 02 0000000000000010 01 09 000000",
+      "{header} 0a 0000000000000010 01 00",
+      "{header} 0a 0000000000000010 01 03 610a62",
+      "{header} 0a 0000000000000010 01 41 {"61".repeat(65)}",
     )
   ) is none
 }

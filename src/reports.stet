@@ -1,6 +1,7 @@
 // Gathers what each report shows. The intake waits meanwhile, so the long parts are put into words
 // later, as they're sent.
 import ./journal { Journal }
+import ./names { Names }
 import ./records { RunNumber, TaskId, TraceId }
 import ./run { Run, Summary }
 import ./schedule { Unseen }
@@ -19,15 +20,21 @@ pub type Topic =
 
 pub type Item = line(Text) | summary(Summary) | unseen(Unseen) | sequence(Frozen<Run>)
 
+pub data Report { items: List<Item>, names: Frozen<Names> = Frozen.of(Names()) }
+
 pub table NotFound | text: Str {
   trace            | "there's no such trace"
   complete_run     | "that task has no complete run"
   run              | "that run isn't kept"
 }
 
-pub fn gather(state: State, query: Query) -> List<Item> fails NotFound {
-  :about(id, topic) = query else return list_traces(state)
+pub fn gather(state: State, query: Query) -> Report fails NotFound {
+  :about(id, topic) = query else return Report { items: list_traces(state) }
   trace = state.traces.get(id) else fail :trace
+  Report { items: items_about(trace, topic), names: trace.names }
+}
+
+fn items_about(trace: Trace, topic: Topic) -> List<Item> fails NotFound {
   match topic {
     :tasks => trace.schedule.tasks().map(task => Item.line(task_line(trace, task)))
     :misses => list_journal(trace.misses) + list_overdue(trace)
@@ -62,7 +69,7 @@ fn task_line(trace: Trace, task: TaskId) -> Text {
     "no complete run"
   }
 
-  "task {task}: on time {tally.on_time}, late {tally.late}, incomplete {tally.incomplete}, "
+  "{trace.names.task(task)}: on time {tally.on_time}, late {tally.late}, incomplete {tally.incomplete}, "
     + "open {open.size}, overdue {overdue}, inverted {tally.inverted}, {margin}"
 }
 

@@ -65,20 +65,25 @@ pub fn handle_connection(edit connection: listener.Connection) {
 }
 
 fn answer(edit connection: listener.Connection, query: Query) {
-  items = shared_state.read(Shared, state => reports.gather(state, query)) catch missing {
+  report = shared_state.read(Shared, state => reports.gather(state, query)) catch missing {
     return connection.send("error: {missing.text}\n")
   }
 
+  names = report.names.value
   var out = ""
-  for item in items {
+  for item in report.items {
     match item {
       :line(text) => add_line(edit connection, edit out, text)
-      :summary(run) => add_line(edit connection, edit out, wording.summary(run))
-      :unseen(runs) => add_line(edit connection, edit out, wording.unseen(runs))
+      :summary(run) => add_line(edit connection, edit out, wording.summary(names, run))
+      :unseen(runs) => add_line(edit connection, edit out, wording.unseen(names, runs))
       :sequence(run) => {
-        add_line(edit connection, edit out, wording.summary(run.summary))
+        add_line(edit connection, edit out, wording.summary(names, run.summary))
         for step in run.steps {
-          add_line(edit connection, edit out, wording.step(run.summary.start.actor.task, step))
+          add_line(
+            edit connection,
+            edit out,
+            wording.step(names, run.summary.start.actor.task, step),
+          )
         }
       }
     }

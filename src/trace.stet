@@ -1,7 +1,8 @@
 // All that's known of one trace, which is one boot or test of one bench.
 import shared_state { Table, Visitor }
 import ./journal { Journal }
-import ./records { Batch, RunNumber, TaskId }
+import ./names { Names }
+import ./records { Batch, Name, RunNumber, Subject, TaskId }
 import ./run { Run }
 import ./schedule { Outcome, Schedule }
 import ./sequencer { Sequencer }
@@ -12,6 +13,7 @@ pub type Trace {
   pub readonly schedule: Schedule,
   pub readonly misses: Journal = Journal(),
   pub readonly incomplete: Journal = Journal(),
+  pub readonly names: Frozen<Names> = Frozen.of(Names()),
   tallies: Table<TaskId, Tally> = Table(),
 }
 
@@ -33,10 +35,16 @@ pub fn Trace.receive(edit self, take batch: Batch, now: MonotonicTime) {
 pub fn Trace.catch_up(edit self, now: MonotonicTime) {
   while @sequencer.pop(now) is some(stretch) {
     for i, record in stretch.records {
+      if record.event is :name(subject, name) { @give_name(subject, name) }
       outcomes = @schedule.apply(stretch.first + i, record)
       for outcome in take outcomes { @settle(outcome) }
     }
   }
+}
+
+// Benches repeat their names in case of loss, and an edit would copy them all.
+fn Trace.give_name(edit self, subject: Subject, name: Name) {
+  if not @names.is_called(subject, name) { @names.edit_value(all => all.give(subject, name)) }
 }
 
 fn Trace.settle(edit self, take outcome: Outcome) {

@@ -1,11 +1,12 @@
 // Puts runs and their steps into words.
 import ./activity { Activity, Blockage }
 import ./kernel { Processor }
+import ./names { Names }
 import ./records { Task }
 import ./run { Step, Summary }
 import ./schedule { Unseen }
 
-pub fn summary(run: Summary) -> Text {
+pub fn summary(names: Names, run: Summary) -> Text {
   start = run.start
   verdict: Text = match run.ending {
     :finished => if run.verdict() is :on_time { "on time" } else { "late" }
@@ -22,55 +23,55 @@ pub fn summary(run: Summary) -> Text {
     "followed for {run.response()}"
   }
 
-  "task {start.actor.task.id} run {start.actor.run}: {verdict}, ready at {start.tick}, "
+  "{names.task(start.actor.task.id)} run {start.actor.run}: {verdict}, ready at {start.tick}, "
     + "deadline {start.deadline}, {extent}, working {run.working}, "
     + "interrupted {run.interrupted}, blocked {run.blocked}, inverted {run.inverted}"
 }
 
-pub fn unseen(runs: Unseen) -> Text {
+pub fn unseen(names: Names, runs: Unseen) -> Text {
   which = if runs.first == runs.last {
     "run {runs.first}"
   } else {
     "runs {runs.first} to {runs.last}"
   }
 
-  "task {runs.task} {which}: incomplete because no ready record came"
+  "{names.task(runs.task)} {which}: incomplete because no ready record came"
 }
 
-pub fn step(of: Task, part: Step) -> Text {
-  var text = "  {part.from}..{part.to} {doing(part.activity)}"
+pub fn step(names: Names, of: Task, part: Step) -> Text {
+  var text = "  {part.from}..{part.to} {doing(names, part.activity)}"
   if part.activity.culprit(of) is some(culprit) {
-    text.add("; INVERSION: task {culprit.id} has priority {culprit.priority}, ")
+    text.add("; INVERSION: {names.task(culprit.id)} has priority {culprit.priority}, ")
     text.add("below {of.priority}")
   }
 
   text
 }
 
-fn doing(what: Activity) -> Text {
+fn doing(names: Names, what: Activity) -> Text {
   match what {
     :working => "working"
     :queued => "interrupted by its own earlier run"
-    :interrupted(:running(other)) => "interrupted by task {other.task.id}"
-    :interrupted(processor) => "interrupted {meanwhile(processor)}"
-    :blocked(blockage) => chain(blockage)
+    :interrupted(:running(other)) => "interrupted by {names.task(other.task.id)}"
+    :interrupted(processor) => "interrupted {meanwhile(names, processor)}"
+    :blocked(blockage) => chain(names, blockage)
   }
 }
 
-fn chain(blockage: Blockage) -> Text {
-  links = blockage.links.map(link => "lock {link.lock} held by task {link.holder.id}")
+fn chain(names: Names, blockage: Blockage) -> Text {
+  links = blockage.links.map(link => "{names.lock(link.lock)} held by {names.task(link.holder.id)}")
   end: Text = match blockage.end {
-    :unblocked(processor) => meanwhile(processor)
-    :unheard(processor) => "which may be blocked too, {meanwhile(processor)}"
+    :unblocked(processor) => meanwhile(names, processor)
+    :unheard(processor) => "which may be blocked too, {meanwhile(names, processor)}"
     :deadlock => "in a DEADLOCK"
   }
 
   "blocked on {links.join(", which is blocked on ")}, {end}"
 }
 
-fn meanwhile(processor: Processor) -> Text {
+fn meanwhile(names: Names, processor: Processor) -> Text {
   match processor {
-    :running(other) => "while task {other.task.id} ran"
+    :running(other) => "while {names.task(other.task.id)} ran"
     :idle => "while no task ran"
     :unknown => "while it's unknown what ran"
   }
