@@ -2,7 +2,7 @@
 import shared_state { Table, Visitor }
 import ./journal { Journal }
 import ./names { Names }
-import ./records { Batch, Name, RunNumber, Subject, TaskId }
+import ./records { Batch, Record, RunNumber, TaskId }
 import ./run { Run }
 import ./schedule { Outcome, Schedule }
 import ./sequencer { Sequencer }
@@ -34,17 +34,25 @@ pub fn Trace.receive(edit self, take batch: Batch, now: MonotonicTime) {
 // Takes in the records that have nothing left to wait for.
 pub fn Trace.catch_up(edit self, now: MonotonicTime) {
   while @sequencer.pop(now) is some(stretch) {
+    @learn_names(stretch.records)
     for i, record in stretch.records {
-      if record.event is :name(subject, name) { @give_name(subject, name) }
       outcomes = @schedule.apply(stretch.first + i, record)
       for outcome in take outcomes { @settle(outcome) }
     }
   }
 }
 
-// Benches repeat their names in case of loss, and an edit would copy them all.
-fn Trace.give_name(edit self, subject: Subject, name: Name) {
-  if not @names.is_called(subject, name) { @names.edit_value(all => all.give(subject, name)) }
+// An edit copies all the names, so there's one for a whole datagram, and none for mere repeats.
+fn Trace.learn_names(edit self, batch: [Record]) {
+  has_news = batch.any(
+    record => record.event is :name(subject, name) and not @names.is_called(subject, name)
+  )
+  if not has_news { return }
+  @names.edit_value(all => {
+    for record in batch {
+      if record.event is :name(subject, name) { all.give(subject, name) }
+    }
+  })
 }
 
 fn Trace.settle(edit self, take outcome: Outcome) {

@@ -3,7 +3,7 @@ import random
 import ./activity { Activity }
 import ./bench
 import ./machine { Machine, TrueRun, TrueTick }
-import ./records { Actor, Event, Record, Task }
+import ./records { Actor, Event, Task }
 import ./run { Summary }
 
 // Loses up to `most` bursts of records, but never the last record, which reveals the losses.

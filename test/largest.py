@@ -1,0 +1,130 @@
+#!/usr/bin/env python3
+# Sends the largest inputs to the built collector over real sockets, and checks its reports.
+# The records are packed here from PROTOCOL.md, with none of the collector's code.
+import os
+import socket
+import struct
+import subprocess
+import time
+
+ADDRESS = ("127.0.0.1", int(os.environ["PORT"]))
+MAX_RECORD_BYTES = 65507 - 17  # the largest datagram, less its header
+
+
+def record(kind, tick, layout="", *fields): return struct.pack(">BQ" + layout, kind, tick, *fields)
+def ready(tick, actor, deadline): return record(1, tick, "BBIQ", *actor, deadline)
+def switch(tick, actor): return record(2, tick, "BBI", *actor)
+def take(tick, actor, lock): return record(4, tick, "BBIH", *actor, lock)
+def release(tick, actor, lock): return record(5, tick, "BBIH", *actor, lock)
+def wait(tick, actor, lock, holder): return record(6, tick, "BBIHBB", *actor, lock, *holder[:2])
+def finish(tick, actor): return record(8, tick, "BBI", *actor)
+def clock(tick): return record(9, tick)
+def lock_name(tick, lock, name): return record(11, tick, "HB", lock, len(name)) + name
+
+
+def ask(command):
+    engineer.write(command + "\n")
+    engineer.flush()
+    lines = []
+    while (line := engineer.readline()) != "ok\n":
+        assert line and not line.startswith("error"), (command, line)
+        lines.append(line.rstrip("\n"))
+    return lines
+
+
+def send(trace, records, first=0):
+    """Waits for each datagram to be taken in, so that a slow machine loses none."""
+    def flush(batch):
+        bench.sendto(b"LATE\1" + struct.pack(">IQ", trace, first) + b"".join(batch), ADDRESS)
+        give_up = time.monotonic() + 60
+        while settled(trace) < first + len(batch):
+            assert time.monotonic() < give_up, ask("traces")
+            time.sleep(0.001)
+        return first + len(batch)
+
+    batch, size = [], 0
+    for item in records:
+        if size + len(item) > MAX_RECORD_BYTES:
+            first, batch, size = flush(batch), [], 0
+        batch.append(item)
+        size += len(item)
+    return flush(batch)
+
+
+def settled(trace):
+    for line in ask("traces"):
+        if line.startswith(f"trace {trace}:"):
+            counts = dict(part.split() for part in line.split(": ")[1].split(", "))
+            assert counts["contradictions"] == "0", line
+            return int(counts["received"]) + int(counts["lost"])
+    return 0
+
+
+def a_million_records():
+    def frames():
+        for run in range(1, 80_001):
+            high, low, at = (1, 30, run), (3, 10, run), run * 100
+            held = 40 if run == 54_321 else 10 + run % 20
+            yield from [
+                ready(at, low, 90), switch(at, low), take(at, low, 5),
+                ready(at + 1, high, 30), switch(at + 1, high), wait(at + 2, high, 5, low),
+                switch(at + 2, low), release(at + 2 + held, low, 5), finish(at + 2 + held, low),
+                switch(at + 2 + held, high), take(at + 2 + held, high, 5),
+                release(at + 3 + held, high, 5), finish(at + 3 + held, high),
+            ]
+
+    send(1, frames())
+    assert ask("tasks 1")[0] == ("task 1: on time 75999, late 4001, incomplete 0, open 0, overdue 0, "
+                                 "inverted 80000, tightest margin -12 in run 54321")
+    assert len(ask("misses 1")) == 4001
+    assert ask("inversions 1") == ask("worst 1 1") == ask("explain 1 1 54321")
+
+
+def the_longest_run():
+    task, handler = (1, 10, 1), (2, 200, 0)
+    switches = (switch(tick, handler if tick % 2 == 0 else task) for tick in range(100_000))
+    send(2, [ready(0, task, 99_999), *switches, finish(100_000, task)])
+    told = ask("worst 2 1")
+    assert told[0].endswith("margin -1, working 50000, interrupted 50000, blocked 0, inverted 0")
+    assert len(told) == 100_001 and told[-1] == "  99999..100000 working"
+
+
+def the_longest_chain():
+    tasks = [(task, 9 if task == 255 else 10, 1) for task in range(256)]
+    records = [ready(0, task, 5) for task in tasks]
+    for waiter, holder in zip(tasks, tasks[1:]):
+        records += [switch(0, waiter), wait(0, waiter, holder[0], holder)]
+    send(3, records + [clock(9)])
+    step = ask("explain 3 0 1")[1]
+    assert step.count("held by") == 255 and step.endswith("task 255 has priority 9, below 10")
+    assert len(ask("misses 3")) == 256
+
+
+def every_backlog_full_and_every_lock_named():
+    names = [lock_name(0, lock, b"%064d" % lock) for lock in range(65_536)]
+    runs = [ready(0, (task, 1, run), 5) for run in range(1, 1001) for task in range(256)]
+    end = send(4, names + runs + [clock(9)])
+    assert len(ask("misses 4")) == 256_000
+
+    send(4, [clock(10)], first=end + 1)
+    assert all("on time 0, late 0, incomplete 1000, open 0" in line for line in ask("tasks 4"))
+    dropped, *kept = ask("incomplete 4")
+    assert int(dropped.split()[-1]) + len(kept) == 256_000
+
+
+address = "%s:%d" % ADDRESS
+server = subprocess.Popen(
+    [os.environ["PROGRAM"], "--records", address, "--reports", address], stdout=subprocess.PIPE)
+try:
+    assert server.stdout.readline(), "the collector didn't start"
+    bench = socket.socket(type=socket.SOCK_DGRAM)
+    engineer = socket.create_connection(ADDRESS, timeout=60).makefile("rw")
+    for check in [a_million_records, the_longest_run, the_longest_chain,
+                  every_backlog_full_and_every_lock_named]:
+        began = time.monotonic()
+        check()
+        print(f"{check.__name__}: {time.monotonic() - began:.1f} s")
+    server.terminate()
+    assert server.wait(10) == 0
+finally:
+    server.kill()
