@@ -15,3 +15,16 @@
 5. A task's tightest margin is the smallest of all its complete runs, and the sequence shown is that run's, with no tick left out.
 6. Datagrams that are repeated, or arrive a little out of order, don't change any run's result.
 7. No run goes missing: each is on time, late, incomplete or still open.
+
+## Other rules
+- A run that finishes exactly at its deadline is on time. Of runs with the same margin, the earliest is the worst.
+- Overlap goes by record numbers: a run is incomplete if any record between its `ready` and its `finish` is lost, whichever task that record was about.
+- An incomplete run has no response time or margin, and is never a task's worst. It's explained up to the last record before the loss.
+- Runs whose `ready` never came are counted as incomplete, once a later run number shows that they began. So are those from before the collector started.
+- A run that begins after a loss is judged as usual. Its sequence says so where the loss has hidden who was running, or whether a holder was blocked too, and an inversion may be missed there.
+- A record that contradicts earlier ones is treated as if records were lost before it. That's a tick that goes back, a lock with two holders, a wait or a finish without the processor, or a run out of order.
+- A waiter is blocked only while someone holds the lock. All other time without the processor is interrupted, even if no task runs.
+- A run that's queued behind an earlier run of its own task is interrupted. Any blockage or inversion then belongs to the earlier run.
+- A tick is inverted if a holder in the run's chain is less urgent, or a less urgent task has the processor. In a deadlock only the holders count, and equal priorities never do.
+- `inversions` and a task's count of inverted runs cover the runs that have ended, complete or not. An open run's inversions show in `explain`, and in `misses` once it's overdue.
+- A trace that's forgotten while its bench is still sending begins again, with its earlier records counted as lost.

@@ -1,3 +1,61 @@
 # Why the task was late
 
-Collects task switches from a test bench over UDP (PROTOCOL.md), and answers questions about them over TCP.
+A collector for a flight computer's test bench. The bench streams numbered records over UDP as tasks become ready, run, take locks and finish ([PROTOCOL.md](PROTOCOL.md)). The collector rebuilds the schedule, and explains each missed deadline in ticks of work, interruption and waiting on locks. It follows chains of waiting, and catches *inversions*, where a task is held up by a less urgent one.
+
+## Try it
+    stet build
+    tmp/main --records 127.0.0.1:7400 --reports 127.0.0.1:7401
+
+Then, in another bash, send a short trace and ask about task 1. Any line client, such as `nc`, can ask too.
+
+    sed 's/#.*//' demo/pathfinder.hex | xxd -r -p > /dev/udp/127.0.0.1/7400
+    ask() { (exec 3<>/dev/tcp/127.0.0.1/7401; echo "$*" >&3; sed -E '/^(ok|error)/q' <&3); }
+    ask worst 7 1
+
+```
+task 1 (control) run 1: late, ready at 10, deadline 50, response 85, margin -35, working 15, interrupted 0, blocked 70, inverted 70
+  10..15 working
+  15..20 blocked on lock 5 (bus) held by task 3 (weather), while task 3 (weather) ran; INVERSION: task 3 (weather) has priority 10, below 30
+  20..80 blocked on lock 5 (bus) held by task 3 (weather), while task 2 (radio) ran; INVERSION: task 3 (weather) has priority 10, below 30
+  80..85 blocked on lock 5 (bus) held by task 3 (weather), while task 3 (weather) ran; INVERSION: task 3 (weather) has priority 10, below 30
+  85..95 working
+ok
+```
+
+Results are kept in memory, and nobody signs in, so listen only on the bench's own network.
+
+## Commands
+A command is one line, and takes numbers. A *trace* is one boot or test of one bench. A reply ends with `ok` or `error: …`, and a line that isn't a command also closes the connection.
+
+| Command | Shows |
+|-|-|
+| `traces` | Each trace's latest tick, its records that were received, lost or ignored (repeated or too late), and those that contradicted earlier ones |
+| `tasks TRACE` | Each task's counts of runs, and its tightest margin |
+| `worst TRACE TASK` | The sequence behind that margin |
+| `misses TRACE` | Each run that missed its deadline, including open and incomplete ones that are known to have |
+| `incomplete TRACE` | Each incomplete run, and why |
+| `inversions TRACE` | The sequence of each task's run that lost the most ticks to inversion, even if it was on time |
+| `explain TRACE TASK RUN` | The sequence of a run that those show, or of an open one |
+| `forget TRACE` | Nothing. It drops the trace |
+
+A run's *margin* is its deadline less its response time. Each run is on time, late, incomplete or open. *Overdue* counts the incomplete and open runs that were seen to pass their deadlines. A run's *inverted* ticks are some of its interrupted and blocked ones, and not a fourth kind.
+
+## Limits
+- An open run is followed through 100,000 entries of history, or as many as `--history` says, and is then marked incomplete. Each tick that has records takes one entry, and one more for each task that's waiting for a lock.
+- If a task has 1,000 runs open and another begins, those 1,000 are marked incomplete.
+- A trace keeps up to 100,000 misses and as many incomplete runs, or fewer if they're long (about a million steps). It then drops the oldest, and says so. Counts and worst runs are never dropped.
+- A datagram is dropped and counted if it would begin a 257th trace, or memory is nearly full. `forget` makes room.
+
+On one core it took in 1.6 million records a second in datagrams of 80, and 100,000 a second sent singly, with no loss. The worst case that we tried was 254 runs that each filled the history. That held up the intake for 1 s to list and 3 s to close, and took 1.2 GB.
+
+## What's proved
+- A run's working, interrupted and blocked ticks add up exactly to its response time. Its sequence covers that time with no gap or overlap, and agrees with those totals.
+- A run is never complete if a record's number was skipped since it became ready. A run is counted as on time exactly when it's complete and met its deadline.
+- A task's worst run is replaced exactly when a complete run has a smaller margin.
+- Every blockage has at least one lock and its holder. Each link is a wait in the rebuilt schedule, and the chain stops only at a holder that isn't known to be blocked, or at a deadlock.
+- A less urgent holder anywhere in the chain makes an inversion, and so does being interrupted by a less urgent task. Only a less urgent task is ever blamed.
+- No record is taken in twice or out of order, and no datagram can crash the decoder.
+
+## What's only tested
+- That the rebuilt schedule is what really happened, that a run which overlaps no loss is complete, and that every run is counted. A simulated flight computer notes the truth of each tick, and the collector has to match it while records are lost, repeated and shuffled.
+- The passing of records and runs between the proved parts, the wording of reports, the limits and the network. test/ runs the largest inputs through the built program.
