@@ -3,7 +3,7 @@ import net
 import shared_state
 import tasks
 import server/config
-import ./records
+import ./records { TraceId }
 import ./state { Shared }
 
 const max_datagram_size = 65_535
@@ -16,13 +16,20 @@ pub fn collect(socket: net.Socket) { tasks.cancel_when(() => receive_all(socket)
 fn sweep() {
   while tasks.sleep(sweep_interval) is :woke {
     now = Clock.monotonic()
-    for id in shared_state.read(Shared, state => state.traces_due(now)) {
-      tasks.isolated(
-        limits: tasks.request_limits,
-        () => shared_state.change(Shared, (state, _) => state.catch_up(id, now)),
-      ) catch stop {
-        Log.line("trace {id} couldn't catch up: {stop}")
-      }
+    for id in shared_state.read(Shared, state => state.traces_due(now)) { catch_up(id, now) }
+  }
+}
+
+// A loss ends all of a trace's open runs at once. If explaining them is too much, it would be too
+// much at every later try, so they're dropped unexplained and the trace goes on.
+fn catch_up(id: TraceId, now: MonotonicTime) {
+  tasks.isolated(
+    limits: tasks.request_limits,
+    () => shared_state.change(Shared, (state, _) => state.catch_up(id, now)),
+  ) catch stop {
+    Log.line("trace {id} couldn't catch up, so its open runs are incomplete: {stop}")
+    tasks.isolated(() => shared_state.change(Shared, (state, _) => state.shed(id))) catch again {
+      Log.line("trace {id} couldn't drop its open runs: {again}")
     }
   }
 }

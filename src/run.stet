@@ -13,6 +13,7 @@ pub table Cause | text: Str {
   contradiction | "a record contradicted earlier ones"
   too_long      | "it outlasted the history"
   backlog       | "its task had too many runs open"
+  overload      | "the collector ran out of memory or time"
 }
 
 pub type Ending = open | finished | incomplete(Cause)

@@ -121,6 +121,24 @@ fn Schedule.follow_run(edit self, number: RecordNumber, event: Event) -> List<Ou
   outcomes
 }
 
+// Marks every open run incomplete without explaining it, for when that would cost too much.
+pub fn Schedule.shed(edit self) -> List<Outcome> {
+  claim @open.is_empty() and are_incomplete(result)
+
+  var outcomes = List<Outcome>()
+  for task in @open.keys().sorted() {
+    for start in @backlog(task).starts {
+      var run = Run(start)
+      run.end(:incomplete(:overload))
+      outcomes.push(:ended(run))
+    }
+  }
+
+  @open = Map()
+  @trim_history()
+  outcomes
+}
+
 // The tasks that have had a run, in order.
 pub fn Schedule.tasks(self) -> List<TaskId> { @latest_runs.keys().sorted() }
 

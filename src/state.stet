@@ -38,6 +38,10 @@ pub fn State.catch_up(edit self, id: TraceId, now: MonotonicTime) {
   if edit @traces.get_to_edit(id) is some(trace) { trace.catch_up(now) }
 }
 
+pub fn State.shed(edit self, id: TraceId) {
+  if edit @traces.get_to_edit(id) is some(trace) { trace.shed() }
+}
+
 // Returns false if there's no such trace.
 pub fn State.forget(edit self, id: TraceId) -> Bool {
   was_there = @traces.has(id)

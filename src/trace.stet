@@ -42,6 +42,11 @@ pub fn Trace.catch_up(edit self, now: MonotonicTime) {
   }
 }
 
+pub fn Trace.shed(edit self) {
+  outcomes = @schedule.shed()
+  for outcome in take outcomes { @settle(outcome) }
+}
+
 // An edit copies all the names, so there's one for a whole datagram, and none for mere repeats.
 fn Trace.learn_names(edit self, batch: [Record]) {
   has_news = batch.any(

@@ -112,19 +112,35 @@ def every_backlog_full_and_every_lock_named():
     assert int(dropped.split()[-1]) + len(kept) == 256_000
 
 
-address = "%s:%d" % ADDRESS
-server = subprocess.Popen(
-    [os.environ["PROGRAM"], "--records", address, "--reports", address], stdout=subprocess.PIPE)
-try:
-    assert server.stdout.readline(), "the collector didn't start"
-    bench = socket.socket(type=socket.SOCK_DGRAM)
-    engineer = socket.create_connection(ADDRESS, timeout=60).makefile("rw")
-    for check in [a_million_records, the_longest_run, the_longest_chain,
-                  every_backlog_full_and_every_lock_named]:
+def a_loss_that_is_too_big_to_explain():
+    starved = [ready(0, (task, 1, 1), 5) for task in range(100)]
+    end = send(5, starved + [switch(tick, (254 + tick % 2, 9, 0)) for tick in range(90_000)])
+    task = (0, 1, 2)
+    send(5, [ready(90_000, task, 5), switch(90_000, task), finish(90_001, task)], first=end + 1)
+    assert sum("ran out of memory" in line for line in ask("incomplete 5")) == 100
+    assert ask("tasks 5")[0].startswith("task 0: on time 1, late 0, incomplete 1, open 0")
+
+
+def run(check, **settings):
+    global engineer
+    address = "%s:%d" % ADDRESS
+    server = subprocess.Popen([os.environ["PROGRAM"], "--records", address, "--reports", address],
+                              stdout=subprocess.PIPE, env=os.environ | settings)
+    try:
+        assert server.stdout.readline(), "the collector didn't start"
         began = time.monotonic()
-        check()
+        with socket.create_connection(ADDRESS, timeout=60) as link, link.makefile("rw") as engineer:
+            check()
         print(f"{check.__name__}: {time.monotonic() - began:.1f} s")
-    server.terminate()
-    assert server.wait(10) == 0
-finally:
-    server.kill()
+        server.terminate()
+        assert server.wait(10) == 0
+    finally:
+        server.kill()
+
+
+bench = socket.socket(type=socket.SOCK_DGRAM)
+run(a_million_records)
+run(the_longest_run)
+run(the_longest_chain)
+run(every_backlog_full_and_every_lock_named)
+run(a_loss_that_is_too_big_to_explain, STET_MEMORY="200M")
