@@ -34,19 +34,25 @@ spec fn is_chain(scene: Scene, task: TaskId, links: [Link]) -> Bool {
     and every i in 1..links.size { waits_behind(scene, links[i - 1].holder.id, links[i]) }
 }
 
-fn follow_chain(scene: Scene, task: TaskId) -> Blockage? {
-  claim (result is not none) == (scene.waits.get(task) is some(wait) and wait.holder is not none)
-  claim if result is some(blockage) { is_chain(scene, task, blockage.links) }
+spec fn is_blocked(scene: Scene, task: TaskId) -> Bool {
+  scene.waits.get(task) is some(wait) and wait.holder is not none
+}
 
-  // **To the end.** A chain stops only at a holder that isn't blocked, or where it comes full
-  // circle.
+// Whether a chain stops only at a holder that isn't blocked, or where it comes full circle.
+spec fn is_whole(scene: Scene, task: TaskId, blockage: Blockage) -> Bool {
+  links = blockage.links
+  last = links[links.size - 1].holder.id
+  if blockage.end is :deadlock {
+    last == task or any i in 0..links.size - 1 { links[i].holder.id == last }
+  } else {
+    not is_blocked(scene, last)
+  }
+}
+
+fn follow_chain(scene: Scene, task: TaskId) -> Blockage? {
+  claim (result is not none) == is_blocked(scene, task)
   claim if result is some(blockage) {
-    last = blockage.links[blockage.links.size - 1].holder.id
-    if blockage.end is :deadlock {
-      last == task or any i in 0..blockage.links.size - 1 { blockage.links[i].holder.id == last }
-    } else {
-      not (scene.waits.get(last) is some(wait) and wait.holder is not none)
-    }
+    is_chain(scene, task, blockage.links) and is_whole(scene, task, blockage)
   }
 
   var link = try obstacle(scene, task), links = List<Link>()
@@ -71,7 +77,13 @@ pub fn of(scene: Scene, actor: Actor) -> Activity {
       and current.run == actor.run)
 
   // **Blockages.** Each link names a lock that's waited for, and the task that holds it.
-  claim if result is :blocked(blockage) { is_chain(scene, actor.task.id, blockage.links) }
+  claim if result is :blocked(blockage) {
+    is_chain(scene, actor.task.id, blockage.links) and is_whole(scene, actor.task.id, blockage)
+  }
+
+  // No blockage is passed off as an interruption.
+  spec is_waiting = scene.waits.get(actor.task.id) is some(wait) and wait.run == actor.run
+  claim if is_waiting and is_blocked(scene, actor.task.id) { result is not :interrupted(_) }
 
   if scene.processor is :running(current) and current.task.id == actor.task.id {
     if current.run == actor.run { return :working }

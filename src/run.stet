@@ -87,6 +87,10 @@ pub fn Run.is_named(self, task: TaskId, number: RunNumber) -> Bool {
 pub fn Run.extend(edit self, to: Tick, take activity: Activity) {
   require to >= @summary.until
   claim @summary.until == to
+
+  spec is_inverted = (old activity).culprit(old @summary.start.actor.task) is not none
+  claim @summary.inverted
+    == old @summary.inverted + if is_inverted { to - old @summary.until } else { 0 }
   claim @summary.start == old @summary.start and @summary.ending == old @summary.ending
 
   from = @summary.until

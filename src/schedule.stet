@@ -34,7 +34,7 @@ pub type Schedule {
 
   // No open run overlaps a lost record.
   claim every _, backlog in @open {
-    every start in backlog.starts { start.record >= @unbroken_since }
+    every start in backlog.starts { @unbroken_since <= start.record < @next }
   }
 
 pub fn Schedule.new(max_history: Size) -> Schedule { Schedule { max_history } }
@@ -96,7 +96,7 @@ pub fn Schedule.apply(edit self, number: RecordNumber, record: Record) -> List<O
 
 // Begins or ends the event's run, and notices any runs that were never announced.
 fn Schedule.follow_run(edit self, number: RecordNumber, event: Event) -> List<Outcome> {
-  proved require number >= @unbroken_since
+  proved require @unbroken_since <= number < @next
   claim finished_since(result, @unbroken_since)
 
   actor = event.actor() else return []
@@ -173,7 +173,7 @@ fn Schedule.allows(self, record: Record) -> Bool {
 }
 
 fn Schedule.begin(edit self, start: Start) {
-  proved require start.record >= @unbroken_since
+  proved require @unbroken_since <= start.record < @next
 
   fresh = Backlog { starts: [], turn_tick: @now, turn_position: @history.end() }
   @open.get_or_insert(start.actor.task.id, fresh).starts.push(start)
