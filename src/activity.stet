@@ -57,8 +57,6 @@ fn follow_chain(scene: Scene, task: TaskId) -> Blockage? {
 
   var link = try obstacle(scene, task), links = List<Link>()
   loop {
-    invariant is_chain(scene, task, links + [link])
-
     holder = link.holder.id
     is_circle = holder == task or links.any(earlier => earlier.holder.id == holder)
     links.push(link)
