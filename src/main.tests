@@ -6,12 +6,9 @@ import ./records { Record }
 
 with scenarios
 
-fn with_collector(scenario: fn()) {
-  scenarios.run(
-    main,
-    settings: ["--records", "127.0.0.1:8091", "--reports", "127.0.0.1:8090"],
-    scenario,
-  )
+fn with_collector(scenario: fn(), options: [Text] = []) {
+  addresses: List<Text> = ["--records", "127.0.0.1:8091", "--reports", "127.0.0.1:8090"]
+  scenarios.run(main, settings: addresses + options, scenario)
 }
 
 // Takes a millisecond, in which no reply may come.
@@ -142,6 +139,80 @@ test "a run that looks on time across a loss is incomplete" {
     ]
     expect ask("tasks 7")[0]
       == "task 1: on time 0, late 0, incomplete 1, open 0, overdue 0, inverted 0, no complete run"
+  })
+}
+
+// Sends records that follow a loss, and waits until it's been declared.
+fn send_after_loss(first: Int, batch: [Record]) {
+  send(first, batch)
+  wait(250ms)
+}
+
+// A run with a deadline of 50 works until tick 5, and then record 3 is lost.
+fn cut_off_then(batch: [Record]) {
+  send(0, [at(0, :ready(job(high), 50)), at(0, :switch(job(high))), at(5, :clock)])
+  send_after_loss(4, batch)
+}
+
+fn expect_cut_off_and_overdue(by: Int) {
+  line = "task 1 run 1: incomplete because records were lost, ready at 0, deadline 50, "
+    + "followed for 5, already {by} overdue, working 5, interrupted 0, blocked 0, inverted 0"
+  expect ask("misses 7") == [line, "ok"] and ask("incomplete 7") == [line, "ok"]
+  expect ask("explain 7 1 1") == [line, "  0..5 working", "ok"]
+  expect ask("tasks 7")[0]
+    == "task 1: on time 0, late 0, incomplete 1, open 0, overdue 1, inverted 0, no complete run"
+}
+
+test "a run that finishes late after a loss is a miss" {
+  with_collector(() => {
+    cut_off_then([at(200, :finish(job(high)))])
+    expect_cut_off_and_overdue(by: 150)
+  })
+}
+
+test "a run that finished in time after a loss, or may have, isn't a miss" {
+  finishes = each(true, false)
+  with_collector(() => {
+    if finishes {
+      cut_off_then([at(50, :finish(job(high))), at(200, :clock)])
+    } else {
+      cut_off_then([at(200, :clock)])
+    }
+
+    expect ask("misses 7") == ["ok"]
+    expect ask("tasks 7")[0]
+      == "task 1: on time 0, late 0, incomplete 1, open 0, overdue 0, inverted 0, no complete run"
+  })
+}
+
+test "a run that hangs after a loss is a miss" {
+  with_collector(() => {
+    cut_off_then([at(9, :wait(job(high), 7, low)), at(10_000, :clock)])
+    expect_cut_off_and_overdue(by: 9950)
+  })
+}
+
+test "a run is known to last until the next loss, and again once it's heard from" {
+  with_collector(() => {
+    cut_off_then([at(9, :wait(job(high), 7, low)), at(60, :clock)])
+    send_after_loss(7, [at(10_000, :clock)])
+    expect_cut_off_and_overdue(by: 10)
+
+    send(8, [at(10_001, :switch(job(high))), at(10_002, :finish(job(high)))])
+    expect_cut_off_and_overdue(by: 9952)
+  })
+}
+
+test "a run that outlasts the history and then its deadline is a miss" {
+  with_collector(options: ["--history", "3"], scenario: () => {
+    send(0, [at(0, :ready(job(high), 50)), at(0, :switch(job(high)))])
+    send(2, List.filled_by(5, i => at(i + 1, :clock)))
+    send(7, [at(80, :finish(job(high)))])
+    expect ask("misses 7") == [
+      "task 1 run 1: incomplete because it outlasted the history, ready at 0, deadline 50, "
+        + "followed for 4, already 30 overdue, working 4, interrupted 0, blocked 0, inverted 0",
+      "ok",
+    ]
   })
 }
 
