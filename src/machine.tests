@@ -146,3 +146,32 @@ fn Machine.state_of(self, id: Int) -> TrueTick {
 pub fn TrueRun.is_complete(self, lost: Set<Int>) -> Bool {
   @finish_record is some(end) and not lost.any(number => @ready_record <= number <= end)
 }
+
+// Loses up to `most` bursts of records, but never the last record, which reveals the losses.
+pub fn Machine.choose_losses(self, edit rng: random.Rng, most: Int) -> Set<Int> {
+  var lost = Set<Int>()
+  for _ in 0..rng.below(most + 1) {
+    first = rng.below(@records.size)
+    for number in first..min(first + 1 + rng.below(6), @records.size - 1) { lost.add(number) }
+  }
+
+  lost
+}
+
+// The latest tick that the records before `end` show a run to have lasted to, if they do. This
+// looks at one run at a time, and knows nothing of which runs the collector has given up.
+pub fn Machine.known_until(self, run: TrueRun, lost: Set<Int>, end: Int) -> Int? {
+  var until: Int? = none, is_known = false
+  for number in run.ready_record..min(end, (run.finish_record else end) + 1) {
+    record = @records[number]
+    if lost.has(number) {
+      is_known = false
+    } else if record.event.actor() is some(actor) and actor.task.id == run.task {
+      if 0 < actor.run <= run.number { is_known = true }
+    }
+
+    if is_known { until = record.tick }
+  }
+
+  until
+}

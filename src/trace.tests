@@ -2,22 +2,9 @@
 import random
 import ./activity { Activity }
 import ./bench
-import ./machine { Machine, TrueRun, TrueTick }
+import ./machine { TrueRun, TrueTick }
 import ./records { Actor, Event, Task }
 import ./run { Summary }
-
-// Loses up to `most` bursts of records, but never the last record, which reveals the losses.
-fn choose_losses(edit rng: random.Rng, computer: Machine, most: Int) -> Set<Int> {
-  var lost = Set<Int>()
-  for _ in 0..rng.below(most + 1) {
-    first = rng.below(computer.records.size)
-    for number in first..min(first + 1 + rng.below(6), computer.records.size - 1) {
-      lost.add(number)
-    }
-  }
-
-  lost
-}
 
 fn as_tick(what: Activity, summary: Summary) -> TrueTick {
   is_inverted = what.culprit(summary.start.actor.task) is not none
@@ -61,7 +48,7 @@ test "every tick is told as it happened, and just the runs that overlap no loss 
 ) {
   var rng = random.new(seed), rebuilt = Schedule(max_history: 10_000), told = List<Run>()
   computer = machine.play(edit rng, moves: 600)
-  lost = choose_losses(edit rng, computer, most: 3)
+  lost = computer.choose_losses(edit rng, most: 3)
   for number, record in computer.records {
     if lost.has(number) { continue }
     for outcome in rebuilt.apply(number, record) {
@@ -85,7 +72,7 @@ test "every tick is told as it happened, and just the runs that overlap no loss 
 test "the tallies are right, whatever is lost, repeated or out of order" (seed: u64) {
   var rng = random.new(seed), trace = Trace(max_history: 10_000), sent = List<Batch>()
   computer = machine.play(edit rng, moves: 600)
-  lost = choose_losses(edit rng, computer, most: 3)
+  lost = computer.choose_losses(edit rng, most: 3)
   for first in 0..computer.records.size {
     size = 1 + rng.below(3)
     end = min(first + size, lost.keys().filter(n => n >= first).min() else computer.records.size)

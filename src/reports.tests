@@ -1,0 +1,81 @@
+// Compares the reports with what the machine really did, partway through a lossy trace and at its
+// end.
+import random
+import ./machine { Machine, TrueRun }
+import ./records { Batch }
+import ./wording
+
+// A trace that has taken in the machine's records before `end`, apart from the lost ones.
+data Trial { computer: Machine, lost: Set<Int>, trace: Trace, end: Int = 0 }
+
+fn run_trial(seed: u64, check: fn(Trial)) {
+  var rng = random.new(seed)
+  computer = machine.play(edit rng, moves: 600)
+  lost = computer.choose_losses(edit rng, most: 12)
+  var trial = Trial { computer, lost, trace: Trace(max_history: [3, 20, 10_000][rng.below(3)]) }
+  now = Clock.monotonic()
+  for first, record in computer.records {
+    if lost.has(first) { continue }
+    trial.trace.receive(Batch { trace: 7, first, records: [record] }, now)
+    trial.trace.catch_up(now + 1s)
+    trial.end = first + 1
+    if rng.below(30) == 0 or trial.end == computer.records.size { check(trial) }
+  }
+}
+
+fn Trial.announced_runs(self) -> List<TrueRun> {
+  @computer.runs.filter(run => run.ready_record < @end and not @lost.has(run.ready_record))
+}
+
+fn Trial.items(self, topic: Topic) -> List<Item> {
+  items_about(@trace, topic) catch _ { [] }
+}
+
+// The lines that a report has about one run.
+fn Trial.lines(self, topic: Topic, run: TrueRun) -> List<Text> {
+  summaries = @items(topic).filter_map(item => match item {
+    :summary(summary) => summary
+    :sequence(told) => told.summary
+    :line(_) | :unseen(_) => none
+  })
+
+  summaries
+    .filter(it => it.start.actor.task.id == run.task and it.start.actor.run == run.number)
+    .map(it => wording.summary(Names(), it))
+}
+
+test "the misses are just the runs that the records show to have passed their deadlines" (
+  seed: u64,
+) {
+  run_trial(seed, trial => {
+    var overdue = List.filled(machine.task_count, 0)
+    for run in trial.announced_runs() {
+      due = trial.computer.records[run.ready_record].tick + run.deadline
+      until = trial.computer.known_until(run, trial.lost, trial.end) else panic("its ready came")
+      misses = trial.lines(:misses, run)
+      expect misses.size == if until > due { 1 } else { 0 }
+
+      // Whatever the rule says, no run that met its deadline is accused, and no late one is hidden
+      // if both of its ends came.
+      is_late = run.ticks.size > run.deadline
+      if not is_late { expect misses.is_empty() }
+      if run.finish_record is some(last) and last < trial.end and not trial.lost.has(last) {
+        expect misses.is_empty() != is_late
+      }
+
+      [line] = misses else continue
+      if not line.contains(": late,") {
+        expect line.contains("already {until - due} overdue")
+        overdue[run.task] += 1
+      }
+
+      expect trial.lines(:explain(u8(run.task), run.number), run) == misses
+      expect trial.lines(:inversions, run).all(other => other == line)
+      if line.contains(": incomplete") { expect trial.lines(:incomplete, run) == misses }
+    }
+
+    for task, count in overdue {
+      expect task_line(trial.trace, u8(task)).contains("overdue {count},")
+    }
+  })
+}
