@@ -15,11 +15,15 @@
 5. A task's tightest margin is the smallest of all its complete runs, and the sequence shown is that run's, with no tick left out.
 6. Datagrams that are repeated, or arrive a little out of order, don't change any run's result.
 7. No run goes missing: each is on time, late, incomplete or still open.
+8. If the records that arrived show that a run passed its deadline, I find it in `misses`, and I never find one there that met its deadline.
 
 ## Other rules
 - A run that finishes exactly at its deadline is on time. Of runs with the same margin, the earliest is the worst.
 - Overlap goes by record numbers: a run is incomplete if any record between its `ready` and its `finish` is lost, whichever task that record was about.
 - An incomplete run has no response time or margin, and is never a task's worst. It's explained up to the last record before the loss.
+- A record shows that its actor's run, and each later run of that task that has begun, lasted up to its tick. From then on such a run is *known to last* until its `finish`, or the last record before the next loss or contradiction. So is a run that's cut off by the history or the backlog, since nothing was lost. Run 0 shows nothing.
+- An incomplete run whose `ready` came is a miss once it's known to have lasted past its deadline. It's listed and counted as overdue once, and `already N overdue` goes up to the latest tick that it's known to have lasted to. Its ticks and sequence still stop where it was cut off.
+- If an incomplete run is known to be going on, and a later run of its task acts, the earlier one is known to last only until the record before. That isn't counted as a contradiction. Once a run's `finish` has come, a record that names it or an earlier run shows nothing about how long any run lasted.
 - Runs whose `ready` never came are counted as incomplete, once a later run number shows that they began. So are those from before the collector started.
 - A run that begins after a loss is judged as usual. Its sequence says so where the loss has hidden who was running, or whether a holder was blocked too, and an inversion may be missed there.
 - A record that contradicts earlier ones is treated as if records were lost before it. That's a tick that goes back, a lock with two holders, a wait or a finish without the processor, or a run out of order.

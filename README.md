@@ -43,9 +43,10 @@ A run's *margin* is its deadline less its response time. Each run is on time, la
 ## Limits
 - An open run is followed through 100,000 entries of history, or as many as `--history` says, and is then marked incomplete. Each tick that has records takes one entry, and one more for each task that's waiting for a lock.
 - If a task has 1,000 runs open and another begins, those 1,000 are marked incomplete.
+- Each task's latest 1,000 incomplete runs are watched for records that show them going on, until they or a later run finish. An older one keeps what was known of it by then. A watched run's sequence stays in memory, however long it is.
 - A trace keeps up to 100,000 misses and as many incomplete runs, or fewer if they're long (about a million steps). It then drops the oldest, and says so. Counts and worst runs are never dropped.
 - A datagram is dropped and counted if it would begin a 257th trace, or memory is nearly full. `forget` makes room.
-- If explaining a trace's open runs after a loss would exceed the memory limit (`STET_MEMORY`) or take 10 s, they're marked incomplete with no sequence, and aren't counted as overdue.
+- If explaining a trace's open runs after a loss would exceed the memory limit (`STET_MEMORY`) or take 10 s, they're marked incomplete with no sequence, and aren't watched or counted as overdue. If that isn't enough, the watch on other runs ends too, a task at a time.
 
 On one core it took in 1.6 million records a second in datagrams of 80, and 100,000 a second sent singly, with no loss. The worst case that we tried was 254 runs that each filled the history. That held up the intake for 1 s to list and 3 s to close, and took 1.2 GB.
 
@@ -59,4 +60,5 @@ On one core it took in 1.6 million records a second in datagrams of 80, and 100,
 
 ## What's only tested
 - That the rebuilt schedule is what really happened, that a run which overlaps no loss is complete, and that every run is counted. A simulated flight computer notes the truth of each tick, and the collector has to match it while records are lost, repeated and shuffled.
+- That `misses` lists just the runs that the records show to have passed their deadlines, and how far overdue each is. This is checked against the same flight computer, with short and long histories.
 - The passing of records and runs between the proved parts, the wording of reports, the limits and the network. test/ runs the largest inputs through the built program.

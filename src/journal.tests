@@ -1,5 +1,5 @@
 import ./bench { high, job }
-import ./run { Start }
+import ./run { Run, Start }
 
 fn run_of(number: RunNumber, steps: Size) -> Entry {
   var made = Run(Start { actor: job(high, number), tick: 0, deadline: 0, record: 0 })
@@ -7,7 +7,7 @@ fn run_of(number: RunNumber, steps: Size) -> Entry {
     made.extend(tick, if tick % 2 == 0 { :working } else { :queued })
   }
 
-  :run(Frozen.of(made))
+  :run(Account(made))
 }
 
 test "a full journal drops its oldest runs, and counts them" {
@@ -21,4 +21,18 @@ test "a full journal drops its oldest runs, and counts them" {
   journal.add(run_of(4, steps: 0))
   expect journal.dropped == 1 and journal.find(high.id, 1) is none
   expect journal.find(high.id, 4) is not none
+}
+
+test "a run is replaced where it stands, and one that was dropped stays dropped" {
+  var journal = Journal()
+  first = journal.add(run_of(1, steps: 0))
+  filler = run_of(2, steps: 9990)
+  for _ in 0..99 { journal.add(filler) }
+  last = journal.add(filler)
+  :run(newer) = run_of(3, steps: 0) else panic("it's a run")
+  journal.replace(first, newer)
+  expect journal.dropped == 1 and journal.find(high.id, 3) is none
+
+  journal.replace(last, newer)
+  expect journal.entries.get(99) == :run(newer) and journal.weight == 990_010
 }

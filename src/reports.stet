@@ -3,7 +3,7 @@
 import ./journal { Journal }
 import ./names { Names }
 import ./records { RunNumber, TaskId, TraceId }
-import ./run { Run, Summary }
+import ./run { Account, Summary }
 import ./schedule { Unseen }
 import ./state { State }
 import ./trace { Trace }
@@ -18,7 +18,7 @@ pub type Topic =
   | worst(TaskId)
   | explain(TaskId, RunNumber)
 
-pub type Item = line(Text) | summary(Summary) | unseen(Unseen) | sequence(Frozen<Run>)
+pub type Item = line(Text) | summary(Summary) | unseen(Unseen) | sequence(Account)
 
 pub data Report { items: List<Item>, names: Frozen<Names> = Frozen.of(Names()) }
 
@@ -37,8 +37,8 @@ pub fn gather(state: State, query: Query) -> Report fails NotFound {
 fn items_about(trace: Trace, topic: Topic) -> List<Item> fails NotFound {
   match topic {
     :tasks => trace.schedule.tasks().map(task => Item.line(task_line(trace, task)))
-    :misses => list_journal(trace.misses) + list_overdue(trace)
-    :incomplete => list_journal(trace.incomplete)
+    :misses => list_journal(trace.all_misses()) + list_overdue(trace)
+    :incomplete => list_journal(trace.all_incomplete())
     :inversions => trace.schedule.tasks().filter_map(task => most_inverted(trace, task))
     :explain(task, number) => [:sequence(trace.find_run(task, number) else fail :run)]
     :worst(task) => [:sequence(trace.tally(task).worst else fail :complete_run)]

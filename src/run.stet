@@ -22,7 +22,8 @@ pub type Verdict = on_time | late | open | incomplete
 pub data Summary {
   start: Start,
   ending: Ending = :open,
-  until: Tick,  // when it finished, or else how far it was followed
+  until: Tick,       // when it finished, or else how far it was followed
+  lasted: Tick = 0,  // how far later records show that it went on, if it's incomplete
   working: Int = 0,
   interrupted: Int = 0,
   blocked: Int = 0,
@@ -33,8 +34,19 @@ pub fn Summary.response(self) -> Int { @until - @start.tick }
 
 pub fn Summary.margin(self) -> Int { @start.deadline - @response() }
 
+// The latest tick that it's known to have lasted to.
+fn Summary.known_until(self) -> Tick {
+  if @ending is :incomplete(_) { max(@until, @lasted) } else { @until }
+}
+
 // This can be certain even of a run that's open or incomplete.
-pub fn Summary.has_missed_deadline(self) -> Bool { @start.is_overdue(@until) }
+pub fn Summary.has_missed_deadline(self) -> Bool { @start.is_overdue(@known_until()) }
+
+pub fn Summary.overdue(self) -> Int { @known_until() - @start.tick - @start.deadline }
+
+pub fn Summary.is_named(self, task: TaskId, number: RunNumber) -> Bool {
+  @start.actor.task.id == task and @start.actor.run == number
+}
 
 pub fn Summary.verdict(self) -> Verdict {
   claim (result is :on_time) == (@ending is :finished and @until <= @start.tick + @start.deadline)
@@ -79,10 +91,6 @@ spec fn blocked_ticks(step: Step) -> Int {
 
 pub fn Run.new(start: Start) -> Run { Run { summary: Summary { start, until: start.tick } } }
 
-pub fn Run.is_named(self, task: TaskId, number: RunNumber) -> Bool {
-  @summary.start.actor.task.id == task and @summary.start.actor.run == number
-}
-
 // Records what the run did from where its account ends, up to a tick.
 pub fn Run.extend(edit self, to: Tick, take activity: Activity) {
   require to >= @summary.until
@@ -112,3 +120,21 @@ pub fn Run.extend(edit self, to: Tick, take activity: Activity) {
 }
 
 pub fn Run.end(edit self, ending: Ending) { @summary.ending = ending }
+
+// A run as it's kept and reported. Copies share the steps, even if their summaries are revised.
+pub type Account { pub readonly summary: Summary, pub readonly steps: Frozen<List<Step>> }
+
+pub fn Account.new(take run: Run) -> Account {
+  claim result.summary == (old run).summary and result.steps.value == (old run).steps
+
+  Run { summary, steps } = take run
+  Account { summary, steps: Frozen.of(steps) }
+}
+
+// Notes that the run was still going on at a tick. Its ticks and steps stay where they stopped.
+pub fn Account.note_lasted(edit self, tick: Tick) {
+  claim @summary == Summary { ..old @summary, lasted: max(old @summary.lasted, tick) }
+  claim @steps == old @steps
+
+  @summary.lasted = max(@summary.lasted, tick)
+}

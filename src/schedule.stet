@@ -2,7 +2,7 @@
 import shared_state { Visitor }
 import ./history { History }
 import ./kernel { Kernel }
-import ./records { Event, Record, RecordNumber, RunNumber, TaskId, Tick }
+import ./records { Actor, Event, Record, RecordNumber, RunNumber, TaskId, Tick }
 import ./run { Cause, Ending, Run, Start }
 
 const max_backlog = 1000
@@ -10,7 +10,14 @@ const max_backlog = 1000
 // Runs whose `ready` never came, though a later record shows that they began.
 pub data Unseen { task: TaskId, first: RunNumber, last: RunNumber }
 
-pub type Outcome = ended(Run) | unseen(Unseen)
+// A task's runs from `first` to `last`, or those of them that had begun, lasted up to a tick.
+pub data Lasted { task: TaskId, first: Int, last: Int, tick: Tick }
+
+pub type Outcome =
+  | ended(Run)
+  | unseen(Unseen)
+  | lasted(Lasted)  // news of runs that aren't open
+  | gone(Actor)     // A run that wasn't open has finished.
 
 // A task's open runs, oldest first. All but the oldest are queued.
 data Backlog {
@@ -29,6 +36,11 @@ pub type Schedule {
   history: History = History(),
   open: Map<TaskId, Backlog> = Map(),
   latest_runs: Map<TaskId, RunNumber> = Map(),
+  finished_runs: Map<TaskId, RunNumber> = Map(),  // the latest whose `finish` came
+
+  // A task's oldest run that's known to be going on, if that isn't an open one. Runs finish in
+  // order, so the later ones that have begun are going on too.
+  lingering: Map<TaskId, Int> = Map(),
 }
   claim @unbroken_since <= @next
 
@@ -52,9 +64,10 @@ spec fn finished_since(outcomes: [Outcome], record: Int) -> Bool {
   }
 }
 
+// Whether each run that they end is incomplete.
 spec fn are_incomplete(outcomes: [Outcome]) -> Bool {
   every outcome in outcomes {
-    outcome is :ended(run) and run.summary.ending is :incomplete(_)
+    if outcome is :ended(run) { run.summary.ending is :incomplete(_) }
   }
 }
 
@@ -80,6 +93,7 @@ pub fn Schedule.apply(edit self, number: RecordNumber, record: Record) -> List<O
     @contradictions += 1
   }
 
+  outcomes.append(@follow_lingering(record))
   if record.tick > @now and not @open.is_empty() { @history.push(record.tick, @kernel.scene) }
   @now = record.tick
   @kernel.apply(record.event)
@@ -91,6 +105,54 @@ pub fn Schedule.apply(edit self, number: RecordNumber, record: Record) -> List<O
     outcomes.append(@abandon(task, :too_long))
   }
 
+  outcomes
+}
+
+// Notes which of its task's runs a record shows to be going on. `now` is still the tick before it.
+fn Schedule.follow_lingering(edit self, record: Record) -> List<Outcome> {
+  claim result.all(outcome => outcome is not :ended(_))
+
+  actor = record.event.actor() else return []
+  task = actor.task.id
+  if actor.run <= (@finished_runs.get(task) else 0) { return [] }
+  if record.event is :ready(_, _) and actor.run > @latest_run(task) { return [] }
+
+  // If the task has moved on to a later run, the bench has left out a `finish`.
+  var outcomes = List<Outcome>()
+  if @lingering.get(task) is some(first) and first < actor.run {
+    outcomes.push(:lasted(Lasted { task, first, last: actor.run, tick: @now }))
+  }
+
+  if record.event is :finish(_) { @finished_runs[task] = actor.run }
+  if @oldest_open_run(task) == actor.run {
+    _ = @lingering.swap_remove(task)
+  } else if record.event is :finish(_) {
+    next = Int(actor.run) + 1
+    outcomes.push(:lasted(Lasted { task, first: actor.run, last: next, tick: record.tick }))
+    outcomes.push(:gone(actor))
+    @lingering[task] = next
+  } else {
+    @lingering[task] = actor.run
+  }
+
+  outcomes
+}
+
+// What's known now of a task's runs that aren't open, and that no outcome has told yet.
+pub fn Schedule.ongoing(self, task: TaskId) -> Lasted? {
+  Lasted { task, first: try @lingering.get(task), last: @latest_run(task), tick: @now }
+}
+
+// From here on, any lingering run may have finished unnoticed.
+fn Schedule.lose_sight(edit self) -> List<Outcome> {
+  claim result.all(outcome => outcome is not :ended(_))
+
+  var outcomes = List<Outcome>()
+  for task in @lingering.keys() {
+    outcomes.push(:lasted(@ongoing(task) else panic("the task has a lingering run")))
+  }
+
+  @lingering = Map()
   outcomes
 }
 
@@ -125,7 +187,7 @@ fn Schedule.follow_run(edit self, number: RecordNumber, event: Event) -> List<Ou
 pub fn Schedule.shed(edit self) -> List<Outcome> {
   claim @open.is_empty() and are_incomplete(result)
 
-  var outcomes = List<Outcome>()
+  var outcomes = @lose_sight()
   for task in @open.keys().sorted() {
     for start in @backlog(task).starts {
       var run = Run(start)
@@ -197,18 +259,20 @@ fn Schedule.finish(edit self, task: TaskId) -> Run {
 fn Schedule.break_off(edit self, cause: Cause) -> List<Outcome> {
   claim @open.is_empty() and are_incomplete(result)
 
-  outcomes = @open.keys().sorted().flat_map(task => @as_incomplete(task, cause))
+  var outcomes = @lose_sight()
+  outcomes.append(@open.keys().sorted().flat_map(task => @as_incomplete(task, cause)))
   @open = Map()
   @kernel = Kernel.after_loss()
   @trim_history()
   outcomes
 }
 
-// Marks one task's open runs incomplete.
+// Marks one task's open runs incomplete. Nothing was lost, so they're known to go on.
 fn Schedule.abandon(edit self, task: TaskId, cause: Cause) -> List<Outcome> {
   claim are_incomplete(result)
 
   outcomes = @as_incomplete(task, cause)
+  if not @lingering.has(task) { @lingering[task] = @backlog(task).starts[0].actor.run }
   _ = @open.swap_remove(task)
   @trim_history()
   outcomes

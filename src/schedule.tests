@@ -3,15 +3,18 @@ import ./bench { at, high, job, low, pathfinder }
 fn Schedule.play(edit self, first: RecordNumber, batch: [Record]) -> List<Text> {
   var told = List<Text>()
   for i, record in batch {
-    for outcome in @apply(first + i, record) { told.push(brief(outcome)) }
+    for outcome in @apply(first + i, record) {
+      if brief(outcome) is some(text) { told.push(text) }
+    }
   }
 
   told
 }
 
 // The task and run, how it ended, and its working, interrupted and blocked ticks.
-fn brief(outcome: Outcome) -> Text {
+fn brief(outcome: Outcome) -> Text? {
   match outcome {
+    :lasted(_) | :gone(_) => none
     :unseen(runs) => "{runs.task}.{runs.first} to {runs.last} unseen"
     :ended(run) => {
       it = run.summary

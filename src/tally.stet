@@ -1,5 +1,5 @@
 // The results of one task's runs that have ended.
-import ./run { Run }
+import ./run { Account }
 import ./schedule { Unseen }
 
 pub type Tally {
@@ -8,29 +8,28 @@ pub type Tally {
   pub readonly incomplete: Int = 0,
   pub readonly overdue: Int = 0,   // incomplete runs that had already missed their deadlines
   pub readonly inverted: Int = 0,  // runs that a less urgent task held up
-  pub readonly worst: Frozen<Run>? = none,
-  pub readonly most_inverted: Frozen<Run>? = none,
+  pub readonly worst: Account? = none,
+  pub readonly most_inverted: Account? = none,
 }
   claim if @worst is some(run) { run.summary.ending is :finished }
 
 pub fn Tally.new() -> Tally { Tally {} }
 
-spec fn spare_ticks(run: Run) -> Int {
+spec fn spare_ticks(run: Account) -> Int {
   run.summary.start.tick + run.summary.start.deadline - run.summary.until
 }
 
-pub fn Tally.add(edit self, run: Frozen<Run>) {
+pub fn Tally.add(edit self, run: Account) {
   require run.summary.ending is not :open
   spec is_complete = run.summary.ending is :finished
 
   // **Counting.** Each run counts once, and as on time only if it's complete and met its deadline.
-  claim @on_time == old @on_time + if is_complete and spare_ticks(run.value) >= 0 { 1 } else { 0 }
-  claim @late == old @late + if is_complete and spare_ticks(run.value) < 0 { 1 } else { 0 }
+  claim @on_time == old @on_time + if is_complete and spare_ticks(run) >= 0 { 1 } else { 0 }
+  claim @late == old @late + if is_complete and spare_ticks(run) < 0 { 1 } else { 0 }
   claim @incomplete == old @incomplete + if is_complete { 0 } else { 1 }
 
   // **The worst run.** It's replaced exactly when a complete run has a smaller margin.
-  spec is_worse =
-    not (old @worst is some(worst) and spare_ticks(worst.value) <= spare_ticks(run.value))
+  spec is_worse = not (old @worst is some(worst) and spare_ticks(worst) <= spare_ticks(run))
   claim if is_complete and is_worse { @worst == run } else { @worst == old @worst }
 
   summary = run.summary

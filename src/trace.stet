@@ -2,19 +2,23 @@
 import shared_state { Table, Visitor }
 import ./journal { Journal }
 import ./names { Names }
-import ./records { Batch, Record, RunNumber, TaskId }
-import ./run { Run }
+import ./records { Actor, Batch, Record, RunNumber, TaskId }
+import ./run { Account }
 import ./schedule { Outcome, Schedule }
 import ./sequencer { Sequencer }
 import ./tally { Tally }
+import ./watch { Watch, Watched }
 
 pub type Trace {
   pub readonly sequencer: Sequencer = Sequencer(),
   pub readonly schedule: Schedule,
-  pub readonly misses: Journal = Journal(),
-  pub readonly incomplete: Journal = Journal(),
   pub readonly names: Frozen<Names> = Frozen.of(Names()),
+
+  // A watched run isn't in the tallies yet, and the journals have it as it was when it was cut off.
+  watch: Watch = Watch(),
   tallies: Table<TaskId, Tally> = Table(),
+  misses: Journal = Journal(),
+  incomplete: Journal = Journal(),
 }
 
 pub fn Trace.new(max_history: Size) -> Trace { Trace { schedule: Schedule(max_history) } }
@@ -24,6 +28,7 @@ pub fn Trace.visit_tables(edit self, edit visitor: Visitor) {
   @misses.visit_tables(edit visitor)
   @incomplete.visit_tables(edit visitor)
   @tallies.visit(edit visitor)
+  @watch.visit_tables(edit visitor)
 }
 
 pub fn Trace.receive(edit self, take batch: Batch, now: MonotonicTime) {
@@ -42,8 +47,14 @@ pub fn Trace.catch_up(edit self, now: MonotonicTime) {
   }
 }
 
+// Makes the next try at catching up cheaper. If the schedule has nothing left to give up, it's the
+// watched runs that cost too much.
 pub fn Trace.shed(edit self) {
   outcomes = @schedule.shed()
+  if outcomes.is_empty() {
+    for watched in @watch.shed() { @conclude(watched) }
+  }
+
   for outcome in take outcomes { @settle(outcome) }
 }
 
@@ -62,12 +73,9 @@ fn Trace.learn_names(edit self, batch: [Record]) {
 
 fn Trace.settle(edit self, take outcome: Outcome) {
   match take outcome {
-    :ended(ended) => {
-      run = Frozen.of(ended)
-      @tallies.get_or_insert(run.summary.start.actor.task.id, Tally()).add(run)
-      if run.summary.has_missed_deadline() { @misses.add(:run(run)) }
-      if run.summary.verdict() is :incomplete { @incomplete.add(:run(run)) }
-    }
+    :ended(run) => @add_run(Account(run))
+    :lasted(news) => @watch.learn(news)
+    :gone(actor) => @release(actor)
     :unseen(runs) => {
       @tallies.get_or_insert(runs.task, Tally()).add_unseen(runs)
       @incomplete.add(:unseen(runs))
@@ -75,17 +83,73 @@ fn Trace.settle(edit self, take outcome: Outcome) {
   }
 }
 
-pub fn Trace.tally(self, task: TaskId) -> Tally { @tallies.get(task) else Tally() }
+fn Trace.add_run(edit self, run: Account) {
+  actor = run.summary.start.actor
+  if run.summary.ending is :finished { @release(actor) }
+  miss_place: Int? = if run.summary.has_missed_deadline() { @misses.add(:run(run)) } else { none }
+  :incomplete(cause) = run.summary.ending else return @count(run)
+  incomplete_place = @incomplete.add(:run(run))
+  if cause is :overload { return @count(run) }
+
+  watched = Watched { run, incomplete_place, miss_place }
+  if @watch.add(watched, @schedule.ongoing(actor.task.id)) is some(oldest) { @conclude(oldest) }
+}
+
+fn Trace.release(edit self, finished: Actor) {
+  for watched in @watch.release(finished) { @conclude(watched) }
+}
+
+// Records the last word on a run that's no longer watched.
+fn Trace.conclude(edit self, watched: Watched) {
+  @count(watched.run)
+  watched.update_misses(edit @misses)
+  watched.update_incomplete(edit @incomplete)
+}
+
+fn Trace.count(edit self, run: Account) {
+  @tallies.get_or_insert(run.summary.start.actor.task.id, Tally()).add(run)
+}
+
+fn Trace.watched(self, task: TaskId) -> List<Watched> { @watch.runs(task, @schedule.ongoing(task)) }
+
+pub fn Trace.tally(self, task: TaskId) -> Tally {
+  var tally = @tallies.get(task) else Tally()
+  for watched in @watched(task) { tally.add(watched.run) }
+  tally
+}
+
+// The runs that aren't open, and are known to have missed their deadlines.
+pub fn Trace.all_misses(self) -> Journal {
+  var misses = @misses
+  for task in @schedule.tasks() {
+    for watched in @watched(task) { watched.update_misses(edit misses) }
+  }
+
+  misses
+}
+
+pub fn Trace.all_incomplete(self) -> Journal {
+  var incomplete = @incomplete
+  for task in @schedule.tasks() {
+    for watched in @watched(task) { watched.update_incomplete(edit incomplete) }
+  }
+
+  incomplete
+}
 
 // Finds a run that's open or has been kept.
-pub fn Trace.find_run(self, task: TaskId, number: RunNumber) -> Frozen<Run>? {
+pub fn Trace.find_run(self, task: TaskId, number: RunNumber) -> Account? {
   if @schedule.open_runs(task).find_where(start => start.actor.run == number) is some(place) {
-    return Frozen.of(@schedule.explain_open(task, place))
+    return Account(@schedule.explain_open(task, place))
+  }
+
+  for watched in @watched(task) {
+    if watched.run.summary.is_named(task, number) { return watched.run }
   }
 
   tally = @tally(task)
   for kept in [tally.worst, tally.most_inverted] {
-    if kept is some(run) and run.is_named(task, number) { return run }
+    if kept is some(run) and run.summary.is_named(task, number) { return run }
   }
 
   @misses.find(task, number) else @incomplete.find(task, number)

@@ -4,7 +4,7 @@ import ./activity { Activity }
 import ./bench
 import ./machine { TrueRun, TrueTick }
 import ./records { Actor, Event, Task }
-import ./run { Summary }
+import ./run { Run, Summary }
 
 fn as_tick(what: Activity, summary: Summary) -> TrueTick {
   is_inverted = what.culprit(summary.start.actor.task) is not none
@@ -62,7 +62,7 @@ test "every tick is told as it happened, and just the runs that overlap no loss 
 
   expect rebuilt.contradictions == 0
   for truth in computer.runs {
-    accounts = told.filter(run => run.is_named(u8(truth.task), truth.number))
+    accounts = told.filter(run => run.summary.is_named(u8(truth.task), truth.number))
     expect accounts.size == if lost.has(truth.ready_record) { 0 } else { 1 }
     expect accounts.any(run => run.summary.ending is :finished) == truth.is_complete(lost)
     for run in accounts { expect_true_account(run, truth, lost) }

@@ -18,7 +18,7 @@ pub fn summary(names: Names, run: Summary) -> Text {
   extent = if run.ending is :finished {
     "response {run.response()}, margin {run.margin()}"
   } else if run.has_missed_deadline() {
-    "followed for {run.response()}, already {-run.margin()} overdue"
+    "followed for {run.response()}, already {run.overdue()} overdue"
   } else {
     "followed for {run.response()}"
   }

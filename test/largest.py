@@ -112,6 +112,27 @@ def every_backlog_full_and_every_lock_named():
     assert int(dropped.split()[-1]) + len(kept) == 256_000
 
 
+def every_task_with_a_thousand_runs_watched():
+    tasks = range(256)
+    end = send(6, [ready(0, (task, 1, run), 50) for run in range(1, 1001) for task in tasks])
+    end = send(6, [switch(9, (task, 1, 1)) for task in tasks] + [clock(60)], first=end + 1)
+
+    def expect_all_overdue(by):
+        assert all("incomplete 1000, open 0, overdue 1000," in line for line in ask("tasks 6"))
+        for report in "misses", "incomplete":
+            dropped, *kept = ask(report + " 6")
+            assert int(dropped.split()[-1]) + len(set(kept)) == 256_000
+            assert all(f"followed for 0, already {by} overdue" in line for line in kept)
+        assert f"already {by} overdue" in ask("explain 6 255 1000")[0]
+
+    expect_all_overdue(by=10)
+    end = send(6, [clock(70)], first=end + 1)
+    expect_all_overdue(by=10)
+    send(6, [kind(80, (task, 1, run))
+             for task in tasks for run in range(1, 1001) for kind in (switch, finish)], first=end)
+    expect_all_overdue(by=30)
+
+
 def a_loss_that_is_too_big_to_explain():
     starved = [ready(0, (task, 1, 1), 5) for task in range(100)]
     end = send(5, starved + [switch(tick, (254 + tick % 2, 9, 0)) for tick in range(90_000)])
@@ -143,4 +164,5 @@ run(a_million_records)
 run(the_longest_run)
 run(the_longest_chain)
 run(every_backlog_full_and_every_lock_named)
+run(every_task_with_a_thousand_runs_watched)
 run(a_loss_that_is_too_big_to_explain, STET_MEMORY="200M")

@@ -1,0 +1,97 @@
+// The odd records and the limits, which the simulated flight computer never reaches.
+import ./bench { at, high, job, low }
+import ./records { Batch, Record }
+import ./trace { Trace }
+
+fn Trace.play(edit self, batch: [Record], lost: Size = 0) {
+  now = Clock.monotonic()
+  @receive(Batch { trace: 7, first: @sequencer.next + lost, records: copy batch }, now)
+  @catch_up(now + 1s)
+}
+
+// Each listed miss's run number, and how far overdue it is.
+fn Trace.overdue_runs(self) -> List<(Int, Int)> {
+  var runs = List<(Int, Int)>()
+  @all_misses().entries.each(entry => {
+    if entry is :run(run) {
+      runs.push((run.summary.start.actor.run, run.summary.overdue()))
+    }
+  })
+
+  expect @tally(high.id).overdue == runs.size
+  runs.sorted()
+}
+
+// These runs become ready at tick 0, with deadlines of 50.
+fn with_open_runs(count: Size) -> Trace {
+  var trace = Trace(max_history: 100)
+  trace.play(List.filled_by(count, i => at(0, :ready(job(high, u32(i + 1)), 50))))
+  trace
+}
+
+test "a record shows that its own run and the later ones go on, and no others" {
+  var trace = with_open_runs(3)
+  trace.play([at(60, :switch(job(high, 0))), at(60, :switch(job(low, 1)))], lost: 1)
+  trace.play([at(60, :ready(job(high, 4), 50))])
+  expect trace.overdue_runs() == []
+  trace.play([at(70, :switch(job(high, 2))), at(75, :finish(job(high, 2))), at(80, :clock)])
+  expect trace.overdue_runs() == [(2, 25), (3, 30)]
+}
+
+test "a contradiction ends what's known, and the record that makes it counts as heard after it" {
+  var trace = with_open_runs(1)
+  trace.play([at(9, :wait(job(high), 7, low)), at(60, :clock)], lost: 1)
+  trace.play([at(each(3, 90), :finish(job(low))), at(100, :clock)])
+  expect trace.overdue_runs() == [(1, 10)]
+  trace.play([at(200, :finish(job(high)))])
+  expect trace.schedule.contradictions == 2 and trace.overdue_runs() == [(1, 150)]
+}
+
+test "a tick that goes back neither excuses a run nor accuses a later one" {
+  var trace = with_open_runs(1)
+  trace.play([at(900, :switch(job(high)))], lost: 1)
+  trace.play([at(5, :ready(job(high, 2), 50))])
+  trace.play([at(6, :switch(job(high))), at(7, :finish(job(high)))], lost: 1)
+  expect trace.overdue_runs() == [(1, 850)]
+}
+
+test "a run isn't accused once its task has moved on, even if its finish was left out" {
+  var trace = with_open_runs(1)
+  trace.play([at(9, :switch(job(high))), at(50, :ready(job(high, 2), 900))], lost: 1)
+  trace.play([at(60, :switch(job(high, 2))), at(100, :clock)])
+  expect trace.overdue_runs() == [] and trace.schedule.contradictions == 0
+}
+
+test "a record that names a finished run shows nothing" {
+  var trace = with_open_runs(2)
+  trace.play([at(9, :finish(job(high)))], lost: 1)
+  trace.play([at(100, :release(job(high), 7)), at(200, :clock)], lost: 1)
+  expect trace.overdue_runs() == []
+}
+
+test "a backlog that's given up is known to go on, and its latest thousand runs are watched" {
+  var trace = with_open_runs(1001)
+  trace.play([at(60, :clock)])
+  expect trace.overdue_runs() == List.filled_by(1000, i => (i + 1, 10))
+
+  trace.play([at(70, :switch(job(high))), at(80, :clock)], lost: 1)
+  expect trace.overdue_runs() == List.filled_by(1001, i => (i + 1, if i == 0 { 20 } else { 30 }))
+}
+
+test "a run that's given up for lack of memory isn't watched, but the others still are" {
+  var trace = with_open_runs(1)
+  trace.play([at(9, :switch(job(high))), at(60, :ready(job(high, 2), 0))], lost: 1)
+  trace.shed()
+  expect trace.overdue_runs() == [(1, 10)]
+  trace.play([at(70, :finish(job(high))), at(80, :clock)], lost: 1)
+  expect trace.overdue_runs() == [(1, 20)]
+}
+
+test "if there's nothing else to give up, watched runs keep what's known of them so far" {
+  var trace = with_open_runs(1)
+  trace.play([at(60, :switch(job(high)))], lost: 1)
+  trace.shed()
+  trace.shed()
+  trace.play([at(70, :finish(job(high)))], lost: 1)
+  expect trace.overdue_runs() == [(1, 10)] and trace.tally(high.id).incomplete == 1
+}
