@@ -216,6 +216,51 @@ test "a run that outlasts the history and then its deadline is a miss" {
   })
 }
 
+// Run 1 is cut off by the loss of record 2, and run 2 becomes ready while a less urgent task runs.
+fn second_run_ready_then(batch: [Record]) {
+  send(0, [at(0, :ready(job(high), 10)), at(0, :switch(job(high)))])
+  send_after_loss(3, [at(5, :switch(job(low, 0))), at(10, :ready(job(high, 2), 10))])
+  send(5, batch)
+}
+
+test "a run behind an incomplete one of its own task isn't given an inversion" {
+  with_collector(() => {
+    second_run_ready_then([
+      at(15, :switch(job(high))),
+      at(16, :finish(job(high))),
+      at(16, :switch(job(high, 2))),
+      at(18, :finish(job(high, 2))),
+    ])
+    expect ask("worst 7 1") == [
+      "task 1 run 2: on time, ready at 10, deadline 10, response 8, margin 2, "
+        + "working 2, interrupted 6, blocked 0, inverted 0",
+      "  10..16 interrupted by its own earlier run",
+      "  16..18 working",
+      "ok",
+    ]
+    expect ask("inversions 7") == ["ok"]
+    expect ask("misses 7") == [
+      "task 1 run 1: incomplete because records were lost, ready at 0, deadline 10, "
+        + "followed for 0, already 6 overdue, working 0, interrupted 0, blocked 0, inverted 0",
+      "ok",
+    ]
+  })
+}
+
+test "a run keeps its inversion if the earlier one is never heard of again" {
+  with_collector(() => {
+    second_run_ready_then([at(15, :switch(job(high, 2))), at(17, :finish(job(high, 2)))])
+    expect ask("misses 7") == ["ok"]
+    expect ask("worst 7 1") == [
+      "task 1 run 2: on time, ready at 10, deadline 10, response 7, margin 3, "
+        + "working 2, interrupted 5, blocked 0, inverted 5",
+      "  10..15 interrupted by task 3; INVERSION: task 3 has priority 10, below 30",
+      "  15..17 working",
+      "ok",
+    ]
+  })
+}
+
 test "names are shown beside numbers, even if they come after the run" {
   with_collector(() => {
     send(0, pathfinder())
