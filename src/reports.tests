@@ -3,6 +3,7 @@
 import random
 import ./machine { Machine, TrueRun }
 import ./records { Batch }
+import ./run { Account }
 import ./wording
 
 // A trace that has taken in the machine's records before `end`, apart from the lost ones.
@@ -76,6 +77,40 @@ test "the misses are just the runs that the records show to have passed their de
 
     for task, count in overdue {
       expect task_line(trial.trace, u8(task)).contains("overdue {count},")
+    }
+  })
+}
+
+// The tick at which a run's sequence stops saying that it's behind an earlier run.
+fn queued_until(run: Account) -> Int {
+  if run.steps.first() is some(step) and step.activity is :queued { return step.to }
+  run.summary.start.tick
+}
+
+test "a run is queued for as long as an earlier one of its task is known to have lasted" (
+  seed: u64,
+) {
+  run_trial(seed, trial => {
+    for run in trial.announced_runs() {
+      told = trial.trace.find_run(u8(run.task), run.number) else continue
+      var known = told.summary.start.tick
+      for earlier in trial.computer.runs {
+        if earlier.task != run.task or earlier.number >= run.number { continue }
+        if trial.computer.known_until(earlier, trial.lost, trial.end) is some(tick) {
+          known = max(known, tick)
+        }
+      }
+
+      // A run that's cut off by a loss needn't be retold.
+      expected = min(known, told.summary.until)
+      expect queued_until(told) <= expected
+      if told.summary.ending is not :incomplete(:lost_records) {
+        expect queued_until(told) == expected
+        expect told.summary.inverted <= told.summary.until - expected
+      }
+
+      line = wording.summary(Names(), told.summary)
+      expect trial.lines(:inversions, run).all(other => other == line)
     }
   })
 }

@@ -26,6 +26,9 @@ fn expect_true_account(run: Run, truth: TrueRun, lost: Set<Int>) {
       actual = truth.ticks[tick - run.summary.start.tick]
       if not is_after_loss { expect told == actual }
 
+      // A loss may hide an inversion, but a complete run is never given one that it didn't have.
+      if run.summary.ending is :finished and told.is_inverted { expect actual.is_inverted }
+
       // After a loss a chain may be cut short, but then it says so.
       may_go_on = step.activity is :blocked(by) and by.end is :unheard(_)
       expect told.kind == actual.kind
