@@ -16,6 +16,7 @@
 6. Datagrams that are repeated, or arrive a little out of order, don't change any run's result.
 7. No run goes missing: each is on time, late, incomplete or still open.
 8. If the records that arrived show that a run passed its deadline, I find it in `misses`, and I never find one there that met its deadline.
+9. A complete run is never given an inversion for ticks that it spent behind an earlier run of its own task.
 
 ## Other rules
 - A run that finishes exactly at its deadline is on time. Of runs with the same margin, the earliest is the worst.
@@ -28,7 +29,7 @@
 - A run that begins after a loss is judged as usual. Its sequence says so where the loss has hidden who was running, or whether a holder was blocked too, and an inversion may be missed there.
 - A record that contradicts earlier ones is treated as if records were lost before it. That's a tick that goes back, a lock with two holders, a wait or a finish without the processor, or a run out of order.
 - A waiter is blocked only while someone holds the lock. All other time without the processor is interrupted, even if no task runs.
-- A run that's queued behind an earlier run of its own task is interrupted. Any blockage or inversion then belongs to the earlier run.
+- A run that's queued behind an earlier run of its own task is interrupted. Any blockage or inversion then belongs to the earlier run. It's queued from its `ready` up to the latest tick that an earlier run is known to have lasted to, even if that run is incomplete or its `ready` never came. So a later record can change the sequence of an open run, or of one that the history or the backlog cut off. A run that a loss or a contradiction cut off isn't retold.
 - A tick is inverted if a holder in the run's chain is less urgent, or a less urgent task has the processor. In a deadlock only the holders count, and equal priorities never do.
 - `inversions` and a task's count of inverted runs cover the runs that have ended, complete or not. An open run's inversions show in `explain`, and in `misses` once it's overdue.
 - A trace that's forgotten while its bench is still sending begins again, with its earlier records counted as lost.

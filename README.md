@@ -61,4 +61,5 @@ On one core it took in 1.6 million records a second in datagrams of 80, and 100,
 ## What's only tested
 - That the rebuilt schedule is what really happened, that a run which overlaps no loss is complete, and that every run is counted. A simulated flight computer notes the truth of each tick, and the collector has to match it while records are lost, repeated and shuffled.
 - That `misses` lists just the runs that the records show to have passed their deadlines, and how far overdue each is. This is checked against the same flight computer, with short and long histories.
+- That a run is queued for as long as an earlier run of its task is known to have lasted, and that no complete run is given an inversion that it didn't have, even after a loss.
 - The passing of records and runs between the proved parts, the wording of reports, the limits and the network. test/ runs the largest inputs through the built program.

@@ -35,12 +35,13 @@ pub fn History.forget_before(edit self, position: Int) {
   }
 }
 
-// Extends a run through all the spans from a position on.
+// Extends a run through the spans from a position on, apart from those that it has accounted for.
 pub fn History.replay(self, from: Int, edit run: Run) {
   claim run.summary.start == old run.summary.start
 
   for position in from..@end() {
     span = @spans.get(position - @start) else panic("an open run's spans are kept")
+    if span.until <= run.summary.until { continue }
     run.extend(span.until, activity.of(span.scene, run.summary.start.actor))
   }
 }

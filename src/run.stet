@@ -138,3 +138,21 @@ pub fn Account.note_lasted(edit self, tick: Tick) {
 
   @summary.lasted = max(@summary.lasted, tick)
 }
+
+// Retells the run as having spent all the ticks that it was followed for behind an earlier run.
+pub fn Account.retell_as_queued(edit self) {
+  claim @summary == Summary {
+    ..old @summary,
+    working: 0,
+    interrupted: (old @summary).response(),
+    blocked: 0,
+    inverted: 0,
+  }
+
+  var run = Run(@summary.start)
+  run.extend(@summary.until, :queued)
+  run.end(@summary.ending)
+  lasted = @summary.lasted
+  self = Account(run)
+  @note_lasted(lasted)
+}

@@ -22,8 +22,8 @@ pub type Outcome =
 // A task's open runs, oldest first. All but the oldest are queued.
 data Backlog {
   starts: List<Start>,
-  turn_tick: Tick,     // when the oldest one stopped being queued
-  turn_position: Int,  // where the history ended then
+  turn_tick: Tick,     // The oldest one was queued until then, at least.
+  turn_position: Int,  // where the history ended when it became the oldest
 }
 
 pub type Schedule {
@@ -120,7 +120,7 @@ fn Schedule.follow_lingering(edit self, record: Record) -> List<Outcome> {
   // If the task has moved on to a later run, the bench has left out a `finish`.
   var outcomes = List<Outcome>()
   if @lingering.get(task) is some(first) and first < actor.run {
-    outcomes.push(:lasted(Lasted { task, first, last: actor.run, tick: @now }))
+    outcomes.push(@note_lasted(Lasted { task, first, last: actor.run, tick: @now }))
   }
 
   if record.event is :finish(_) { @finished_runs[task] = actor.run }
@@ -128,7 +128,7 @@ fn Schedule.follow_lingering(edit self, record: Record) -> List<Outcome> {
     _ = @lingering.swap_remove(task)
   } else if record.event is :finish(_) {
     next = Int(actor.run) + 1
-    outcomes.push(:lasted(Lasted { task, first: actor.run, last: next, tick: record.tick }))
+    outcomes.push(@note_lasted(Lasted { task, first: actor.run, last: next, tick: record.tick }))
     outcomes.push(:gone(actor))
     @lingering[task] = next
   } else {
@@ -136,6 +136,15 @@ fn Schedule.follow_lingering(edit self, record: Record) -> List<Outcome> {
   }
 
   outcomes
+}
+
+// An open run was queued for as long as an earlier run lasted, whatever the history says.
+fn Schedule.note_lasted(edit self, news: Lasted) -> Outcome {
+  if edit @open.get(news.task) is some(backlog) and news.first < backlog.starts[0].actor.run {
+    backlog.turn_tick = news.tick
+  }
+
+  :lasted(news)
 }
 
 // What's known now of a task's runs that aren't open, and that no outcome has told yet.
@@ -149,7 +158,7 @@ fn Schedule.lose_sight(edit self) -> List<Outcome> {
 
   var outcomes = List<Outcome>()
   for task in @lingering.keys() {
-    outcomes.push(:lasted(@ongoing(task) else panic("the task has a lingering run")))
+    outcomes.push(@note_lasted(@ongoing(task) else panic("the task has a lingering run")))
   }
 
   @lingering = Map()
@@ -300,7 +309,8 @@ fn Schedule.explain(self, task: TaskId, place: Int, ending: Ending) -> Run {
 
   backlog = @backlog(task)
   var run = Run(backlog.starts[place])
-  if place == 0 {
+  is_behind = @lingering.get(task) is some(first) and first < run.summary.start.actor.run
+  if place == 0 and not is_behind {
     run.extend(backlog.turn_tick, :queued)
     @history.replay(backlog.turn_position, edit run)
   } else {

@@ -1,5 +1,5 @@
 // Keeps the incomplete runs that may still be going on, since later records can show that they
-// missed their deadlines.
+// missed their deadlines, or were only queued.
 import shared_state { Queue, Table, Visitor }
 import ./journal { Journal }
 import ./records { Actor, TaskId }
@@ -11,12 +11,15 @@ const max_watched = 1000  // for each task
 // A run, and the places that the journals gave it when it was cut off.
 pub data Watched { run: Account, incomplete_place: Int, miss_place: Int? }
 
-fn Watched.is_in(self, news: Lasted) -> Bool {
-  news.first <= @run.summary.start.actor.run <= news.last
-}
-
 fn Watched.learn(edit self, news: Lasted) {
-  if @is_in(news) { @run.note_lasted(news.tick) }
+  number = @run.summary.start.actor.run
+  if not (news.first <= number <= news.last) { return }
+  @run.note_lasted(news.tick)
+
+  // An earlier run was still going on after this one was cut off.
+  if news.first < number and @run.summary.ending is :incomplete(:too_long | :backlog) {
+    @run.retell_as_queued()
+  }
 }
 
 pub fn Watched.update_incomplete(self, edit incomplete: Journal) {

@@ -60,6 +60,7 @@ test "a run isn't accused once its task has moved on, even if its finish was lef
   trace.play([at(9, :switch(job(high))), at(50, :ready(job(high, 2), 900))], lost: 1)
   trace.play([at(60, :switch(job(high, 2))), at(100, :clock)])
   expect trace.overdue_runs() == [] and trace.schedule.contradictions == 0
+  expect trace.find_run(high.id, 2)?.summary.working == 40
 }
 
 test "a record that names a finished run shows nothing" {
@@ -94,4 +95,29 @@ test "if there's nothing else to give up, watched runs keep what's known of them
   trace.shed()
   trace.play([at(70, :finish(job(high)))], lost: 1)
   expect trace.overdue_runs() == [(1, 10)] and trace.tally(high.id).incomplete == 1
+}
+
+test "a run that was given up loses its inversion once an earlier run turns out to have gone on" {
+  var trace = Trace(max_history: 100)
+  trace.play([at(0, :switch(job(low, 0))), at(0, :ready(job(high, 2), 900))], lost: 1)
+  trace.play([at(3, :switch(job(high, 2))), at(4, :finish(job(high, 2)))])
+  trace.play([at(5, :switch(job(low, 0))), at(5, :ready(job(high, 4), 900))], lost: 1)
+  if each(true, false) {
+    trace.play(List.filled_by(101, i => at(6 + i, :clock)))
+  } else {
+    trace.play(List.filled_by(1000, i => at(106, :ready(job(high, u32(5 + i)), 900))))
+  }
+
+  before = trace.tally(high.id)
+  expect before.inverted == 2 and before.most_inverted?.summary.inverted == 101
+
+  trace.play([at(200, :switch(job(high, 3)))])
+  if each(true, false) {
+    trace.play([at(201, :switch(job(high, 4))), at(202, :finish(job(high, 4)))])
+  }
+
+  after = trace.tally(high.id)
+  expect after.inverted == 1 and after.most_inverted?.summary.inverted == 3
+  told = trace.all_incomplete().find(high.id, 4) else panic("it's kept")
+  expect told.steps.map(step => (step.from, step.to, step.activity)) == [(5, 106, :queued)]
 }
