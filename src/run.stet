@@ -123,6 +123,14 @@ pub fn Run.end(edit self, ending: Ending) { @summary.ending = ending }
 
 // A run as it's kept and reported. Copies share the steps, even if their summaries are revised.
 pub type Account { pub readonly summary: Summary, pub readonly steps: Frozen<List<Step>> }
+  // However it's revised, it still adds up as a Run does.
+  claim @summary.working + @summary.interrupted + @summary.blocked
+    == @summary.until - @summary.start.tick
+  claim @summary.working >= 0 and @summary.interrupted >= 0 and @summary.blocked >= 0
+  claim 0 <= @summary.inverted <= @summary.interrupted + @summary.blocked
+  claim covers(@steps.value, @summary.start.tick, @summary.until)
+  claim @summary.working == @steps.sum(step => working_ticks(step))
+  claim @summary.blocked == @steps.sum(step => blocked_ticks(step))
 
 pub fn Account.new(take run: Run) -> Account {
   claim result.summary == (old run).summary and result.steps.value == (old run).steps

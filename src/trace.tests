@@ -156,5 +156,6 @@ test "records that make no sense never cause a panic" (
     trace.catch_up(Clock.monotonic() + 1s)
     first += size + skip / 2
     for run in 1..4 { _ = trace.find_run(u8(task + 1), u32(run)) }
+    _ = (trace.all_misses(), trace.all_incomplete())
   }
 }
