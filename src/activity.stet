@@ -38,14 +38,39 @@ spec fn is_blocked(scene: Scene, task: TaskId) -> Bool {
   scene.waits.get(task) is some(wait) and wait.holder is not none
 }
 
-// Whether a chain stops only at a holder that isn't blocked, or where it comes full circle.
+spec fn has_processor(scene: Scene, actor: Actor) -> Bool {
+  scene.processor is :running(current)
+    and current.task.id == actor.task.id
+    and current.run == actor.run
+}
+
+// Whether an earlier run of its task is running or waiting. Run 0 isn't an earlier run.
+spec fn is_behind(scene: Scene, actor: Actor) -> Bool {
+  (scene.processor is :running(current)
+      and current.task.id == actor.task.id
+      and 0 < current.run < actor.run)
+    or (scene.waits.get(actor.task.id) is some(wait) and 0 < wait.run < actor.run)
+}
+
+// Whether it's this run's turn, and it's off the processor for want of a lock that someone holds.
+spec fn is_held_up(scene: Scene, actor: Actor) -> Bool {
+  not has_processor(scene, actor)
+    and not is_behind(scene, actor)
+    and is_blocked(scene, actor.task.id)
+    and scene.waits.get(actor.task.id)?.run == actor.run
+}
+
+// Whether a chain stops only at a holder that isn't blocked, or where it comes full circle, and
+// its end says truly who is running and whether a loss may have hidden more.
 spec fn is_whole(scene: Scene, task: TaskId, blockage: Blockage) -> Bool {
   links = blockage.links
   last = links[links.size - 1].holder.id
-  if blockage.end is :deadlock {
-    last == task or any i in 0..links.size - 1 { links[i].holder.id == last }
-  } else {
-    not is_blocked(scene, last)
+  match blockage.end {
+    :deadlock => last == task or any i in 0..links.size - 1 { links[i].holder.id == last }
+    :unblocked(processor) =>
+      not is_blocked(scene, last) and not scene.unheard.has(last) and processor == scene.processor
+    :unheard(processor) =>
+      not is_blocked(scene, last) and scene.unheard.has(last) and processor == scene.processor
   }
 }
 
@@ -69,19 +94,16 @@ fn follow_chain(scene: Scene, task: TaskId) -> Blockage? {
 }
 
 pub fn of(scene: Scene, actor: Actor) -> Activity {
-  claim (result is :working)
-    == (scene.processor is :running(current)
-      and current.task.id == actor.task.id
-      and current.run == actor.run)
+  // **Kinds of tick.** None is passed off as another.
+  claim (result is :working) == has_processor(scene, actor)
+  claim (result is :queued) == (is_behind(scene, actor) and not has_processor(scene, actor))
+  claim (result is :blocked(_)) == is_held_up(scene, actor)
+  claim if result is :interrupted(processor) { processor == scene.processor }
 
   // **Blockages.** Each link names a lock that's waited for, and the task that holds it.
   claim if result is :blocked(blockage) {
     is_chain(scene, actor.task.id, blockage.links) and is_whole(scene, actor.task.id, blockage)
   }
-
-  // No blockage is passed off as an interruption.
-  spec is_waiting = scene.waits.get(actor.task.id) is some(wait) and wait.run == actor.run
-  claim if is_waiting and is_blocked(scene, actor.task.id) { result is not :interrupted(_) }
 
   if scene.processor is :running(current) and current.task.id == actor.task.id {
     if current.run == actor.run { return :working }
@@ -100,22 +122,41 @@ pub fn of(scene: Scene, actor: Actor) -> Activity {
 
 fn is_earlier(run: RunNumber, actor: Actor) -> Bool { 0 < run < actor.run }
 
+// Who has the processor while the run is kept from it. In a deadlock that makes no difference.
+spec fn Activity.runner(self) -> Task? {
+  match self {
+    :interrupted(:running(other)) => other.task
+    :blocked(blockage) => match blockage.end {
+      :unblocked(:running(other)) | :unheard(:running(other)) => other.task
+      else => none
+    }
+    else => none
+  }
+}
+
+spec fn Activity.links(self) -> [Link] {
+  if self is :blocked(blockage) { blockage.links } else { [] }
+}
+
 // Returns a less urgent task that holds this one up, which makes this a priority inversion. That's
 // the nearest such holder in the chain, or else the task that has the processor.
 pub fn Activity.culprit(self, victim: Task) -> Task? {
-  // **Inversions.** A less urgent holder is caught anywhere in the chain, and nobody else is blamed
-  // unless they're less urgent too.
-  claim if self is :blocked(blockage) {
-    every link in blockage.links {
-      if link.holder.priority < victim.priority { result is not none }
+  // **Inversions.** The nearest less urgent holder is blamed. If there's none, the task that has
+  // the processor is blamed if it's less urgent, and otherwise nobody is.
+  claim result
+    == if @links().first_where(link => link.holder.priority < victim.priority) is some(link) {
+      some(link.holder)
+    } else if @runner() is some(other) and other.priority < victim.priority {
+      some(other)
+    } else {
+      none
     }
-  }
 
-  claim if self is :interrupted(:running(other)) and other.task.priority < victim.priority {
-    result == other.task
+  // Nobody is blamed who isn't less urgent and in the way.
+  claim if result is some(culprit) {
+    culprit.priority < victim.priority
+      and (@runner() == culprit or @links().any(link => link.holder == culprit))
   }
-
-  claim if result is some(culprit) { culprit.priority < victim.priority }
 
   processor = match self {
     :working | :queued => return none
@@ -134,4 +175,24 @@ pub fn Activity.culprit(self, victim: Task) -> Task? {
 
   :running(other) = processor else return none
   if other.task.priority < victim.priority { other.task } else { none }
+}
+
+// **No inversion is hidden.** If any chain of waiting leads from a run to a less urgent holder,
+// however long it is, someone is blamed.
+pub proof fn no_inversion_is_hidden(scene: Scene, actor: Actor, chain: [Link]) {
+  require is_held_up(scene, actor) and is_chain(scene, actor.task.id, chain)
+  require chain[chain.size - 1].holder.priority < actor.task.priority
+  claim of(scene, actor).culprit(actor.task) is not none
+
+  if of(scene, actor) is :blocked(blockage) {
+    has_every_link(scene, actor.task.id, blockage, chain, chain.size - 1)
+  }
+}
+
+proof fn has_every_link(scene: Scene, task: TaskId, blockage: Blockage, chain: [Link], at: Int) {
+  require is_chain(scene, task, blockage.links) and is_whole(scene, task, blockage)
+  require is_chain(scene, task, chain) and 0 <= at < chain.size
+  claim blockage.links.has(chain[at])
+
+  if at > 0 { has_every_link(scene, task, blockage, chain, at - 1) }
 }
