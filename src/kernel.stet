@@ -15,11 +15,20 @@ pub data Scene {
 }
 
 pub type Kernel { pub readonly scene: Scene = Scene {}, holders: Map<LockId, TaskId> = Map() }
+  // **Holders.** Each wait names whoever holds its lock now, or nobody if it's free.
+  claim every _, wait in @scene.waits { wait.holder?.id == @holders.get(wait.lock) }
+
+  // The task that has the processor isn't waiting.
+  claim if @scene.processor is :running(actor) { not @scene.waits.has(actor.task.id) }
 
 pub fn Kernel.new() -> Kernel { Kernel {} }
 
 // Lost records could have changed anything, so nothing from before them is kept.
 pub fn Kernel.after_loss() -> Kernel {
+  claim result.scene.processor is :unknown
+  claim result.scene.waits.is_empty() and result.holders.is_empty()
+  claim every task: TaskId { result.scene.unheard.has(task) }
+
   var unheard = BitSet()
   _ = unheard.add_range(0, Int(TaskId.max_value()) + 1)
   Kernel { scene: Scene { processor: :unknown, unheard } }
@@ -48,7 +57,62 @@ fn Kernel.may_be_running(self, actor: Actor) -> Bool {
   }
 }
 
+// The lock that an event names, and who holds it afterward.
+spec fn handover(event: Event) -> (LockId, Task?)? {
+  match event {
+    :acquire(actor, lock) => (lock, some(actor.task))
+    :wait(_, lock, holder) => (lock, some(holder))
+    :release(_, lock) => (lock, none)
+    else => none
+  }
+}
+
+// Whether an event shows that a task has stopped waiting, if it was.
+spec fn ends_wait(event: Event, task: TaskId) -> Bool {
+  event is :switch(_) | :acquire(_, _) | :wait(_, _, _) | :give_up(_) | :finish(_)
+    and event.actor()?.task.id == task
+}
+
+spec fn wait_after(event: Event, task: TaskId, before: Wait?) -> Wait? {
+  if event is :wait(actor, lock, holder) and actor.task.id == task {
+    return Wait { run: actor.run, lock, holder }
+  }
+
+  if ends_wait(event, task) { return none }
+  wait = try before
+  if handover(event) is some((lock, holder)) and lock == wait.lock {
+    Wait { ..wait, holder }
+  } else {
+    wait
+  }
+}
+
 pub fn Kernel.apply(edit self, event: Event) {
+  // **Locks.** A lock's holder is the task that last took it, or that a wait last named, until it's
+  // released.
+  claim every lock: LockId {
+    if handover(event) is some((named, holder)) and named == lock {
+      @holders.get(lock) == holder?.id
+    } else {
+      @holders.get(lock) == (old @holders).get(lock)
+    }
+  }
+
+  // **Waits.** A wait lasts until its own task is heard to go on, and follows its lock's holder.
+  claim every task: TaskId {
+    @scene.waits.get(task) == wait_after(event, task, (old @scene).waits.get(task))
+  }
+
+  claim every task: TaskId {
+    @scene.unheard.has(task) == ((old @scene).unheard.has(task) and not ends_wait(event, task))
+  }
+
+  claim match event {
+    :switch(actor) => @scene.processor == :running(actor)
+    :idle | :wait(_, _, _) | :finish(_) => @scene.processor == :idle
+    else => @scene.processor == old @scene.processor
+  }
+
   match event {
     :switch(actor) => {
       @end_wait(actor.task)
@@ -62,8 +126,8 @@ pub fn Kernel.apply(edit self, event: Event) {
     :release(_, lock) => @set_holder(lock, none)
     :wait(actor, lock, holder) => {
       @end_wait(actor.task)
-      @scene.waits[actor.task.id] = Wait { run: actor.run, lock, holder }
       @set_holder(lock, holder)
+      @scene.waits[actor.task.id] = Wait { run: actor.run, lock, holder }
       @scene.processor = :idle
     }
     :give_up(actor) => @end_wait(actor.task)
