@@ -138,6 +138,11 @@ spec fn Activity.links(self) -> [Link] {
   if self is :blocked(blockage) { blockage.links } else { [] }
 }
 
+pub spec fn Activity.is_inversion(self, victim: Task) -> Bool {
+  (any link in @links() { link.holder.priority < victim.priority })
+    or (@runner() is some(other) and other.priority < victim.priority)
+}
+
 // Returns a less urgent task that holds this one up, which makes this a priority inversion. That's
 // the nearest such holder in the chain, or else the task that has the processor.
 pub fn Activity.culprit(self, victim: Task) -> Task? {
@@ -151,6 +156,8 @@ pub fn Activity.culprit(self, victim: Task) -> Task? {
     } else {
       none
     }
+
+  claim (result is not none) == @is_inversion(victim)
 
   // Nobody is blamed who isn't less urgent and in the way.
   claim if result is some(culprit) {

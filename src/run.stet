@@ -1,11 +1,15 @@
 // One run of a task, with an account of every tick since it became ready.
 import ./activity { Activity }
-import ./records { Actor, RecordNumber, RunNumber, TaskId, Tick }
+import ./records { Actor, RecordNumber, RunNumber, Task, TaskId, Tick }
 
 // What a `ready` record says, and that record's number.
 pub data Start { actor: Actor, tick: Tick, deadline: Tick, record: RecordNumber }
 
-pub fn Start.is_overdue(self, now: Tick) -> Bool { now - @tick > @deadline }
+pub fn Start.is_overdue(self, now: Tick) -> Bool {
+  claim result == (now > @tick + @deadline)
+
+  now - @tick > @deadline
+}
 
 // Why a run couldn't be followed to its end.
 pub table Cause | text: Str {
@@ -39,8 +43,17 @@ fn Summary.known_until(self) -> Tick {
   if @ending is :incomplete(_) { max(@until, @lasted) } else { @until }
 }
 
+pub spec fn Summary.is_miss(self) -> Bool {
+  due = @start.tick + @start.deadline
+  @until > due or (@ending is :incomplete(_) and @lasted > due)
+}
+
 // This can be certain even of a run that's open or incomplete.
-pub fn Summary.has_missed_deadline(self) -> Bool { @start.is_overdue(@known_until()) }
+pub fn Summary.has_missed_deadline(self) -> Bool {
+  claim result == @is_miss()
+
+  @start.is_overdue(@known_until())
+}
 
 pub fn Summary.overdue(self) -> Int { @known_until() - @start.tick - @start.deadline }
 
@@ -72,6 +85,7 @@ pub type Run { pub readonly summary: Summary, pub readonly steps: List<Step> = [
   claim covers(@steps, @summary.start.tick, @summary.until)
   claim @summary.working == @steps.sum(step => working_ticks(step))
   claim @summary.blocked == @steps.sum(step => blocked_ticks(step))
+  claim @summary.inverted == @steps.sum(step => inverted_ticks(step, @summary.start.actor.task))
 
 spec fn covers(steps: [Step], from: Int, to: Int) -> Bool {
   if steps.size == 0 { return from == to }
@@ -89,12 +103,26 @@ spec fn blocked_ticks(step: Step) -> Int {
   if step.activity is :blocked(_) { step.to - step.from } else { 0 }
 }
 
+spec fn inverted_ticks(step: Step, victim: Task) -> Int {
+  if step.activity.is_inversion(victim) { step.to - step.from } else { 0 }
+}
+
 pub fn Run.new(start: Start) -> Run { Run { summary: Summary { start, until: start.tick } } }
 
 // Records what the run did from where its account ends, up to a tick.
 pub fn Run.extend(edit self, to: Tick, take activity: Activity) {
   require to >= @summary.until
   claim @summary.until == to
+
+  // The new ticks are told as this activity, and the earlier ones as they were.
+  claim every step in @steps {
+    if step.to > old @summary.until { step.activity == old activity }
+  }
+
+  claim @steps.size >= (old @steps).size
+  claim every i, step in old @steps {
+    @steps[i].from == step.from and @steps[i].to >= step.to and @steps[i].activity == step.activity
+  }
 
   spec is_inverted = (old activity).culprit(old @summary.start.actor.task) is not none
   claim @summary.inverted
@@ -131,6 +159,7 @@ pub type Account { pub readonly summary: Summary, pub readonly steps: Frozen<Lis
   claim covers(@steps.value, @summary.start.tick, @summary.until)
   claim @summary.working == @steps.sum(step => working_ticks(step))
   claim @summary.blocked == @steps.sum(step => blocked_ticks(step))
+  claim @summary.inverted == @steps.sum(step => inverted_ticks(step, @summary.start.actor.task))
 
 pub fn Account.new(take run: Run) -> Account {
   claim result.summary == (old run).summary and result.steps.value == (old run).steps

@@ -13,6 +13,13 @@ pub type Tally {
 }
   claim if @worst is some(run) { run.summary.ending is :finished }
 
+  // A task that has a complete run has a worst one, whose margin is negative if any run was late.
+  claim @on_time >= 0 and @late >= 0 and (@worst is none) == (@on_time + @late == 0)
+  claim (@late > 0) == (@worst is some(run) and spare_ticks(run) < 0)
+
+  // A task that has had an inversion has a run to show for it.
+  claim @inverted >= 0 and (@most_inverted is none) == (@inverted == 0)
+
 pub fn Tally.new() -> Tally { Tally {} }
 
 spec fn spare_ticks(run: Account) -> Int {
@@ -27,6 +34,16 @@ pub fn Tally.add(edit self, run: Account) {
   claim @on_time == old @on_time + if is_complete and spare_ticks(run) >= 0 { 1 } else { 0 }
   claim @late == old @late + if is_complete and spare_ticks(run) < 0 { 1 } else { 0 }
   claim @incomplete == old @incomplete + if is_complete { 0 } else { 1 }
+  claim @overdue == old @overdue + if not is_complete and run.summary.is_miss() { 1 } else { 0 }
+  claim @inverted == old @inverted + if run.summary.inverted > 0 { 1 } else { 0 }
+
+  // **The most inverted run.** It's replaced exactly when a run lost more ticks to inversion.
+  spec most = (old @most_inverted)?.summary.inverted else 0
+  claim if run.summary.inverted > most {
+    @most_inverted == run
+  } else {
+    @most_inverted == old @most_inverted
+  }
 
   // **The worst run.** It's replaced exactly when a complete run has a smaller margin.
   spec is_worse = not (old @worst is some(worst) and spare_ticks(worst) <= spare_ticks(run))
@@ -47,6 +64,7 @@ pub fn Tally.add(edit self, run: Account) {
 }
 
 pub fn Tally.add_unseen(edit self, runs: Unseen) {
+  claim @incomplete == old @incomplete + runs.last - runs.first + 1
   claim identical(self, Tally { ..old self, incomplete: @incomplete })
 
   @incomplete += Int(runs.last) - runs.first + 1
