@@ -33,13 +33,19 @@ pub type Machine {
   wanted: Map<Int, Int> = Map(),   // by task
 }
 
-pub fn play(edit rng: random.Rng, moves: Int) -> Machine {
+// A brisk machine has many short runs, so that some are complete even if its records often break.
+pub fn play(edit rng: random.Rng, moves: Int, is_brisk: Bool = false) -> Machine {
   var machine = Machine {}
   for _ in 0..moves {
     id = rng.below(task_count)
     lock = rng.below(lock_count)
-    match rng.below(20) {
+    match rng.below(if is_brisk { 26 } else { 20 }) {
       0 => if id < task_count - 1 { machine.make_ready(id, deadline: rng.below(20)) }
+      20..=21 => if id < task_count - 1 { machine.make_ready(id, deadline: rng.below(4)) }
+      22..=25 => {
+        machine.switch_to(id)
+        machine.finish()
+      }
       1..=5 => machine.switch_to(id)
       6..=9 => if machine.running is some(current) { machine.use_lock(current, lock) }
       10 => machine.hand_over(id)
@@ -174,4 +180,44 @@ pub fn Machine.known_until(self, run: TrueRun, lost: Set<Int>, end: Int) -> Int?
   }
 
   until
+}
+
+// The records as a faulty bench might send them. About one in `rarity` is left out without a gap in
+// the numbering, sent again, given the wrong tick, or made up.
+pub fn Machine.garbled_records(self, edit rng: random.Rng, rarity: Int) -> List<Record> {
+  var sent = List<Record>()
+  for at, record in @records {
+    if rng.below(rarity) > 0 {
+      sent.push(record)
+      continue
+    }
+
+    match rng.below(6) {
+      0 => {}
+      1 => sent.append([record, Record { ..record, event: @records[rng.below(at + 1)].event }])
+      2 => sent.push(Record { ..record, tick: max(record.tick + rng.below(21) - 10, 0) })
+      else => {
+        near =
+          @records[rng.below(at + 1)..=at].filter_map(it => it.event.actor()).last() else continue
+        run = u32(max(Int(near.run) + rng.below(6) - 2, 0))
+        event = made_up(edit rng, Actor { ..near, run })
+        sent.append([record, Record { ..record, event }])
+      }
+    }
+  }
+
+  sent
+}
+
+fn made_up(edit rng: random.Rng, actor: Actor) -> Event {
+  lock = u16(rng.below(lock_count))
+  match rng.below(9) {
+    0 | 1 => :ready(Actor { ..actor, run: max(actor.run, 1) }, rng.below(20))
+    2 => :switch(actor)
+    3 => :acquire(actor, lock)
+    4 => :release(actor, lock)
+    5 => :wait(actor, lock, task(rng.below(task_count)))
+    6 => :give_up(actor)
+    else => :finish(actor)
+  }
 }

@@ -3,8 +3,9 @@ import random
 import ./activity { Activity }
 import ./bench
 import ./machine { TrueRun, TrueTick }
+import ./plain { Heard }
 import ./records { Actor, Event, Task }
-import ./run { Run, Summary }
+import ./run { Ending, Run, Summary }
 
 fn as_tick(what: Activity, summary: Summary) -> TrueTick {
   is_inverted = what.culprit(summary.start.actor.task) is not none
@@ -158,4 +159,151 @@ test "records that make no sense never cause a panic" (
     for run in 1..4 { _ = trace.find_run(u8(task + 1), u32(run)) }
     _ = (trace.all_misses(), trace.all_incomplete())
   }
+}
+
+// Takes in a faulty bench's records, and loses a few. It calls `check` after each one.
+fn hear_garbled(seed: u64, max_history: Size, check: fn(Trace, [Heard])) {
+  var rng = random.new(seed), trace = Trace(max_history), log = List<Heard>()
+  rarity = [3, 10, 30][rng.below(3)]
+  now = Clock.monotonic()
+  for record in machine.play(edit rng, moves: 300, is_brisk: true)
+      .garbled_records(edit rng, rarity) {
+    lost = if rng.below(60) == 0 { 1 } else { 0 }
+    before = trace.schedule.contradictions
+    trace.receive(Batch { trace: 7, first: trace.sequencer.next + lost, records: [record] }, now)
+    trace.catch_up(now + 1s)
+    contradicts = trace.schedule.contradictions > before
+    log.push(Heard { record, follows_loss: lost > 0, contradicts })
+    check(trace, log)
+  }
+}
+
+test "just the records that can't follow the earlier ones are contradictions" (seed: u64) {
+  hear_garbled(seed, max_history: 10_000, (_, log) => {
+    expect log[log.size - 1].contradicts == plain.ends_in_contradiction(log)
+  })
+}
+
+test "the faulty bench contradicts itself in every way, and still completes runs" {
+  var found = List<Event>(), late = 0
+  for seed in 0..20 {
+    hear_garbled(u64(seed), max_history: 10_000, (trace, log) => {
+      last = log[log.size - 1]
+      if last.contradicts { found.push(last.record.event) }
+      if log.size == 120 and trace.schedule.contradictions > 0 {
+        late += trace.schedule.tasks().sum(task => trace.tally(task).late)
+      }
+    })
+  }
+
+  expect found.has(:idle)  // Only its tick can be wrong.
+  expect found.any(it => it is :ready(_, _)) and found.any(it => it is :switch(_))
+  expect found.any(it => it is :acquire(_, _)) and found.any(it => it is :release(_, _))
+  expect found.any(it => it is :wait(_, _, _)) and found.any(it => it is :finish(_))
+  expect late >= 10
+}
+
+fn Journal.summaries(self, task: Int) -> List<Summary> {
+  var found = List<Summary>()
+  @entries.each(entry => {
+    if entry is :run(run) and run.summary.start.actor.task.id == task { found.push(run.summary) }
+  })
+
+  found.sorted_by(summary => summary.start.actor.run)
+}
+
+// What the plain reading makes of a run. It can't tell where a short history cuts one off.
+data Reading { ending: Str, ticks: List<TrueTick>, overdue: Int }
+
+fn read_plainly(
+  log: [Heard],
+  task: Int,
+  ready: Int,
+  too_long_after: Int?,
+  complete: [Int],
+) -> Reading {
+  :ready(actor, deadline) = log[ready].record.event else panic("it's an announcement")
+  (fate, last) = plain.fate(log, task, ready)
+
+  // Only a run that the history cut off is retold by later records.
+  evidence = if too_long_after is none { log[..=last] } else { log }
+  var queued_to = 0
+  for earlier in 1..Int(actor.run) {
+    queued_to = max(queued_to, plain.known_at(evidence, task, earlier, complete).last() else 0)
+  }
+
+  var ticks = plain.ticks(log, ready, last, queued_to)
+  if too_long_after is some(count) { ticks.truncate(count) }
+  lasted = plain.known_at(log, task, actor.run, complete)
+      .filter(at => at >= ready)
+      .map(at => log[at].record.tick)
+      .max()
+    else panic("its ready came")
+  Reading {
+    ending: if too_long_after is none { fate.name } else { "too_long" },
+    ticks,
+    overdue: lasted - log[ready].record.tick - deadline,
+  }
+}
+
+fn expect_as_read(told: Account, reading: Reading) {
+  summary = told.summary
+  ending: Str = match summary.ending {
+    :incomplete(cause) => cause.name
+    :finished => "finished"
+    :open => "open"
+  }
+
+  expect ending == reading.ending and summary.overdue() == reading.overdue
+  expect reading.ticks == told.steps.flat_map(
+    step => List.filled(step.to - step.from, as_tick(step.activity, summary))
+  )
+}
+
+fn expect_task_as_read(trace: Trace, log: [Heard], task: Int, has_short_history: Bool) {
+  var ended = List<Reading>(), misses = List<Summary>(), incomplete = List<Summary>()
+  var finished = List<Int>()
+  announced = plain.announcements(log, task)
+  for ready in announced {
+    number = log[ready].record.event.actor()?.run else panic("a ready has an actor")
+    told = trace.find_run(u8(task), number)
+    is_too_long = has_short_history and told?.summary.ending == Ending.incomplete(:too_long)
+    too_long_after = if is_too_long { told?.summary.response() } else { none }
+    reading = read_plainly(log, task, ready, too_long_after, finished)
+    if reading.ending != "open" { ended.push(reading) }
+    if reading.ending == "finished" { finished.push(number) }
+    run = told else {
+      expect reading.ending == "finished" and reading.overdue <= 0
+      continue
+    }
+
+    expect_as_read(run, reading)
+    if reading.ending != "open" and reading.overdue > 0 { misses.push(run.summary) }
+    if run.summary.ending is :incomplete(_) { incomplete.push(run.summary) }
+  }
+
+  expect trace.all_misses().summaries(task) == misses
+  expect trace.all_incomplete().summaries(task) == incomplete
+
+  tally = trace.tally(u8(task))
+  complete = ended.filter(run => run.ending == "finished")
+  inverted = ended.map(run => run.ticks.count(tick => tick.is_inverted)).filter(count => count > 0)
+  expect tally.on_time == complete.count(run => run.overdue <= 0)
+  expect tally.late == complete.count(run => run.overdue > 0)
+  expect tally.incomplete == incomplete.size + plain.latest_run(log, task) - announced.size
+  expect tally.overdue == misses.size - tally.late
+  expect tally.inverted == inverted.size and tally.most_inverted?.summary.inverted == inverted.max()
+  expect tally.worst?.summary.margin() == complete.map(run => -run.overdue).min()
+}
+
+test "after contradictions too, each run is told, counted and listed as NOTES.md says" (
+  seed: u64,
+  has_short_history: Bool,
+) {
+  hear_garbled(seed, max_history: if has_short_history { 4 } else { 10_000 }, (trace, log) => {
+    // Each task takes its turn, since the plain reading is slow.
+    if log.size % 3 == 0 {
+      expect_task_as_read(trace, log, log.size / 3 % machine.task_count, has_short_history)
+    }
+  })
 }

@@ -70,6 +70,14 @@ test "a record that names a finished run shows nothing" {
   expect trace.overdue_runs() == []
 }
 
+test "a run is queued behind one whose ready was lost, though nothing else was heard of it" {
+  var trace = with_open_runs(1)
+  trace.play([at(9, :finish(job(high))), at(10, :switch(job(low, 0)))], lost: 1)
+  trace.play([at(10, :ready(job(high, 3), 50)), at(15, :clock)])
+  told = trace.find_run(high.id, 3) else panic("it's open")
+  expect told.steps.map(step => (step.from, step.to, step.activity)) == [(10, 15, :queued)]
+}
+
 test "a backlog that's given up is known to go on, and its latest thousand runs are watched" {
   var trace = with_open_runs(1001)
   trace.play([at(60, :clock)])
