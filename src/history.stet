@@ -1,7 +1,8 @@
 // The recent schedule, which all open runs share. A run is explained from it when it ends, so a
 // record costs the same however many runs are open.
-import shared_state { Queue, Visitor }
+import shared_state { Visitor }
 import ./activity
+import ./fifo { Fifo }
 import ./kernel { Scene }
 import ./records { Tick }
 import ./run { Run }
@@ -10,7 +11,7 @@ import ./run { Run }
 data Span { until: Tick, scene: Scene }
 
 pub type History {
-  spans: Queue<Span> = Queue(),
+  spans: Fifo<Span> = Fifo(),
   start: Int = 0,                // the position of the first span that's still kept
   pub readonly weight: Int = 0,  // one for each span, and one for each wait in it
 }
@@ -22,14 +23,26 @@ pub fn History.visit_tables(edit self, edit visitor: Visitor) { @spans.visit(edi
 // The position that the next span will have.
 pub fn History.end(self) -> Int { @start + @spans.size() }
 
+// Whether the spans from a position on take a run from one tick to exactly another.
+pub spec fn History.leads(self, position: Int, from: Int, to: Int) -> Bool {
+  spans = @spans.items
+  @start <= position <= @start + spans.size
+    and from <= to
+    and (every i in position - @start..spans.size { spans[i].until <= to })
+    and (from == to or (position < @start + spans.size and spans[spans.size - 1].until == to))
+}
+
 pub fn History.push(edit self, until: Tick, take scene: Scene) {
   @weight += 1 + scene.waits.size
   @spans.push_back(Span { until, scene })
 }
 
 pub fn History.forget_before(edit self, position: Int) {
+  claim @start == max(old @start, position)
+  claim identical(@spans.items, (old @spans).items[@start - old @start..])
+
   while @start < position {
-    span = @spans.pop_front() else panic("the position is past the end")
+    span = @spans.pop_front()
     @weight -= 1 + span.scene.waits.size
     @start += 1
   }
@@ -38,9 +51,16 @@ pub fn History.forget_before(edit self, position: Int) {
 // Extends a run through the spans from a position on, apart from those that it has accounted for.
 pub fn History.replay(self, from: Int, edit run: Run) {
   claim run.summary.start == old run.summary.start
+  claim every to: Int {
+    if @leads(from, old run.summary.until, to) { run.summary.until == to }
+  }
 
   for position in from..@end() {
-    span = @spans.get(position - @start) else panic("an open run's spans are kept")
+    invariant every to: Int {
+      if @leads(from, old run.summary.until, to) { @leads(position, run.summary.until, to) }
+    }
+
+    span = @spans.at(position - @start)
     if span.until <= run.summary.until { continue }
     run.extend(span.until, activity.of(span.scene, run.summary.start.actor))
   }

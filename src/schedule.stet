@@ -31,7 +31,7 @@ pub type Schedule {
   pub readonly contradictions: Int = 0,
   max_history: Size,
   next: RecordNumber = 0,
-  unbroken_since: RecordNumber = 0,  // No record has been lost from this one on.
+  unbroken_since: RecordNumber = 0,  // the record that followed the last loss or contradiction
   kernel: Kernel = Kernel(),
   history: History = History(),
   open: Map<TaskId, Backlog> = Map(),
@@ -41,13 +41,31 @@ pub type Schedule {
   // A task's oldest run that's known to be going on, if that isn't an open one. Runs finish in
   // order, so the later ones that have begun are going on too.
   lingering: Map<TaskId, Int> = Map(),
+  heard: ProofOnly<SpecMap<Int, Record>> = proof_only(SpecMap<Int, Record>()),  // by number
 }
   claim @unbroken_since <= @next
 
-  // No open run overlaps a lost record.
+  // No open run overlaps a loss or a contradiction, and each began as its `ready` said.
   claim every _, backlog in @open {
-    every start in backlog.starts { @unbroken_since <= start.record < @next }
+    every start in backlog.starts {
+      @unbroken_since <= start.record < @next and is_announced(start, @heard)
+    }
   }
+
+  claim every task, backlog in @open {
+    every start in backlog.starts { start.actor.task.id == task }
+  }
+
+  // The history takes each task's oldest run up to now, and no further.
+  claim every _, backlog in @open {
+    @history.leads(backlog.turn_position, backlog.turn_tick, @now)
+  }
+
+spec fn is_announced(start: Start, heard: SpecMap<Int, Record>) -> Bool {
+  heard.get(start.record) is some(record)
+    and record.tick == start.tick
+    and record.event == :ready(start.actor, start.deadline)
+}
 
 pub fn Schedule.new(max_history: Size) -> Schedule { Schedule { max_history } }
 
@@ -55,13 +73,33 @@ pub fn Schedule.visit_tables(edit self, edit visitor: Visitor) {
   @history.visit_tables(edit visitor)
 }
 
-// Whether each run that counts as finished began at this record or later.
-spec fn finished_since(outcomes: [Outcome], record: Int) -> Bool {
+// Whether a run was followed without a break, from its `ready` up to now.
+spec fn Schedule.has_followed(self, run: Run) -> Bool {
+  run.summary.start.record >= @unbroken_since
+    and is_announced(run.summary.start, @heard)
+    and run.summary.until == @now
+}
+
+// Whether an outcome says that the run which an event finishes is complete.
+spec fn completes(outcome: Outcome, event: Event) -> Bool {
+  outcome is :ended(run)
+    and run.summary.ending is :finished
+    and event is :finish(actor)
+    and run.summary.start.actor.task.id == actor.task.id
+    and run.summary.start.actor.run == actor.run
+}
+
+// Whether each run that they end is incomplete, or else was followed all the way to this `finish`.
+spec fn Schedule.vouches_for(self, outcomes: [Outcome], event: Event) -> Bool {
   every outcome in outcomes {
-    if outcome is :ended(run) and run.summary.ending is :finished {
-      run.summary.start.record >= record
+    if outcome is :ended(run) and run.summary.ending is not :incomplete(_) {
+      completes(outcome, event) and @has_followed(run)
     }
   }
+}
+
+spec fn Schedule.has_turn(self, event: Event) -> Bool {
+  event is :finish(actor) and @oldest_open_run(actor.task.id) == actor.run
 }
 
 // Whether each run that they end is incomplete.
@@ -75,10 +113,24 @@ spec fn are_incomplete(outcomes: [Outcome]) -> Bool {
 pub fn Schedule.apply(edit self, number: RecordNumber, record: Record) -> List<Outcome> {
   require @next <= number < Int.max_value()
 
-  // **Losses.** A run counts as finished only if no record was skipped since its `ready`.
-  claim @next == number + 1
-  claim @unbroken_since == if number == old @next { old @unbroken_since } else { number }
-  claim finished_since(result, @unbroken_since)
+  claim @next == number + 1 and @now == record.tick
+  claim @heard == (old @heard).with_entry(number, record)
+
+  // **Breaks.** A skipped number, a contradiction or a tick that goes back is a break.
+  claim if number == old @next and @contradictions == old @contradictions {
+    @unbroken_since == old @unbroken_since and record.tick >= old @now
+  } else {
+    @unbroken_since == number
+  }
+
+  // **Complete runs.** A run is complete only at its own `finish`, with no break since its `ready`.
+  // It begins at the tick of the one, and ends at the tick of the other.
+  claim @vouches_for(result, record.event)
+
+  // A task's oldest open run is complete if its `finish` comes with no break.
+  claim if @unbroken_since < number and (old self).has_turn(record.event) {
+    any outcome in result { completes(outcome, record.event) }
+  }
 
   var outcomes = List<Outcome>()
   if number != @next {
@@ -88,14 +140,18 @@ pub fn Schedule.apply(edit self, number: RecordNumber, record: Record) -> List<O
   }
 
   @next = number + 1
+  @heard = proof_only(@heard.with_entry(number, record))
   if not @allows(record) {
     outcomes.append(@break_off(:contradiction))
     @contradictions += 1
+    @unbroken_since = number
   }
 
-  outcomes.append(@follow_lingering(record))
+  witness = @witness(record.event)
+  if witness is some(actor) { outcomes.append(@leave_behind(actor)) }
   if record.tick > @now and not @open.is_empty() { @history.push(record.tick, @kernel.scene) }
   @now = record.tick
+  if witness is some(actor) { outcomes.append(@follow_lingering(actor, record.event)) }
   @kernel.apply(record.event)
 
   outcomes.append(@follow_run(number, record.event))
@@ -108,43 +164,51 @@ pub fn Schedule.apply(edit self, number: RecordNumber, record: Record) -> List<O
   outcomes
 }
 
-// Notes which of its task's runs a record shows to be going on. `now` is still the tick before it.
-fn Schedule.follow_lingering(edit self, record: Record) -> List<Outcome> {
+// The run that an event shows to be going on, unless it only begins there or has finished already.
+fn Schedule.witness(self, event: Event) -> Actor? {
+  actor = try event.actor()
+  if actor.run <= (@finished_runs.get(actor.task.id) else 0) { return none }
+  if event is :ready(_, _) and actor.run > @latest_run(actor.task.id) { return none }
+  actor
+}
+
+// If a task has moved on to a later run, the bench has left out a `finish`. The earlier runs lasted
+// until the record before, so call this before `now` moves on.
+fn Schedule.leave_behind(edit self, actor: Actor) -> List<Outcome> {
   claim result.all(outcome => outcome is not :ended(_))
 
-  actor = record.event.actor() else return []
   task = actor.task.id
-  if actor.run <= (@finished_runs.get(task) else 0) { return [] }
-  if record.event is :ready(_, _) and actor.run > @latest_run(task) { return [] }
+  first = @lingering.get(task) else return []
+  if first < actor.run { [@note_lasted(task, first, last: actor.run)] } else { [] }
+}
 
-  // If the task has moved on to a later run, the bench has left out a `finish`.
-  var outcomes = List<Outcome>()
-  if @lingering.get(task) is some(first) and first < actor.run {
-    outcomes.push(@note_lasted(Lasted { task, first, last: actor.run, tick: @now }))
-  }
+// Notes which of its task's runs are going on, now that this one has acted.
+fn Schedule.follow_lingering(edit self, actor: Actor, event: Event) -> List<Outcome> {
+  claim result.all(outcome => outcome is not :ended(_))
 
-  if record.event is :finish(_) { @finished_runs[task] = actor.run }
+  task = actor.task.id
+  if event is :finish(_) { @finished_runs[task] = actor.run }
   if @oldest_open_run(task) == actor.run {
     _ = @lingering.swap_remove(task)
-  } else if record.event is :finish(_) {
+  } else if event is :finish(_) {
     next = Int(actor.run) + 1
-    outcomes.push(@note_lasted(Lasted { task, first: actor.run, last: next, tick: record.tick }))
-    outcomes.push(:gone(actor))
     @lingering[task] = next
+    return [@note_lasted(task, first: actor.run, last: next), :gone(actor)]
   } else {
     @lingering[task] = actor.run
   }
 
-  outcomes
+  []
 }
 
-// An open run was queued for as long as an earlier run lasted, whatever the history says.
-fn Schedule.note_lasted(edit self, news: Lasted) -> Outcome {
-  if edit @open.get(news.task) is some(backlog) and news.first < backlog.starts[0].actor.run {
-    backlog.turn_tick = news.tick
+// Notes that some of a task's runs have lasted until now. An open run was queued for as long as an
+// earlier run lasted, whatever the history says.
+fn Schedule.note_lasted(edit self, task: TaskId, first: Int, last: Int) -> Outcome {
+  if edit @open.get(task) is some(backlog) and first < backlog.starts[0].actor.run {
+    backlog.turn_tick = @now
   }
 
-  :lasted(news)
+  :lasted(Lasted { task, first, last, tick: @now })
 }
 
 // What's known now of a task's runs that aren't open, and that no outcome has told yet.
@@ -158,7 +222,7 @@ fn Schedule.lose_sight(edit self) -> List<Outcome> {
 
   var outcomes = List<Outcome>()
   for task in @lingering.keys() {
-    outcomes.push(@note_lasted(@ongoing(task) else panic("the task has a lingering run")))
+    outcomes.push(@note_lasted(task, first: @lingering[task], last: @latest_run(task)))
   }
 
   @lingering = Map()
@@ -168,7 +232,11 @@ fn Schedule.lose_sight(edit self) -> List<Outcome> {
 // Begins or ends the event's run, and notices any runs that were never announced.
 fn Schedule.follow_run(edit self, number: RecordNumber, event: Event) -> List<Outcome> {
   proved require @unbroken_since <= number < @next
-  claim finished_since(result, @unbroken_since)
+  proved require @heard.get(number) == Record { tick: @now, event }
+  claim @vouches_for(result, event)
+  claim if (old self).has_turn(event) {
+    any outcome in result { completes(outcome, event) }
+  }
 
   actor = event.actor() else return []
   task = actor.task.id
@@ -244,7 +312,7 @@ fn Schedule.allows(self, record: Record) -> Bool {
 }
 
 fn Schedule.begin(edit self, start: Start) {
-  proved require @unbroken_since <= start.record < @next
+  proved require @unbroken_since <= start.record < @next and is_announced(start, @heard)
 
   fresh = Backlog { starts: [], turn_tick: @now, turn_position: @history.end() }
   @open.get_or_insert(start.actor.task.id, fresh).starts.push(start)
@@ -252,7 +320,8 @@ fn Schedule.begin(edit self, start: Start) {
 
 // Ends a task's oldest run.
 fn Schedule.finish(edit self, task: TaskId) -> Run {
-  claim result.summary.start.record >= @unbroken_since
+  claim @has_followed(result) and result.summary.ending is :finished
+  claim result.summary.start == (old self).open_runs(task)[0]
 
   run = @explain(task, 0, :finished)
   edit backlog = @open.get(task) else panic("the task has an open run")
@@ -305,7 +374,7 @@ fn Schedule.backlog(self, task: TaskId) -> read Backlog {
 // Accounts for an open run up to now.
 fn Schedule.explain(self, task: TaskId, place: Int, ending: Ending) -> Run {
   claim result.summary.ending == ending
-  claim result.summary.start.record >= @unbroken_since
+  claim @has_followed(result) and result.summary.start == @open_runs(task)[place]
 
   backlog = @backlog(task)
   var run = Run(backlog.starts[place])
