@@ -2,7 +2,7 @@
 import shared_state { Queue, Visitor }
 import ./records { RunNumber, TaskId }
 import ./run { Account }
-import ./schedule { Unseen }
+import ./outcome { Unseen }
 
 const max_weight = 1_000_000
 

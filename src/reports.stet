@@ -4,7 +4,7 @@ import ./journal { Journal }
 import ./names { Names }
 import ./records { RunNumber, TaskId, TraceId }
 import ./run { Account, Summary }
-import ./schedule { Unseen }
+import ./outcome { Unseen }
 import ./state { State }
 import ./trace { Trace }
 

@@ -2,22 +2,11 @@
 import shared_state { Visitor }
 import ./history { History }
 import ./kernel { Kernel }
+import ./outcome { Lasted, Outcome, Unseen }
 import ./records { Actor, Event, Record, RecordNumber, RunNumber, TaskId, Tick }
-import ./run { Cause, Ending, Run, Start }
+import ./run { Cause, Run, Start }
 
 const max_backlog = 1000
-
-// Runs whose `ready` never came, though a later record shows that they began.
-pub data Unseen { task: TaskId, first: RunNumber, last: RunNumber }
-
-// A task's runs from `first` to `last`, or those of them that had begun, lasted up to a tick.
-pub data Lasted { task: TaskId, first: Int, last: Int, tick: Tick }
-
-pub type Outcome =
-  | ended(Run)
-  | unseen(Unseen)
-  | lasted(Lasted)  // news of runs that aren't open
-  | gone(Actor)     // A run that wasn't open has finished.
 
 // A task's open runs, oldest first. All but the oldest are queued.
 data Backlog {
@@ -52,8 +41,12 @@ pub type Schedule {
     }
   }
 
+  // A task's open runs are its latest ones, in order and with none left out.
   claim every task, backlog in @open {
-    every start in backlog.starts { start.actor.task.id == task }
+    latest = @latest_runs.get(task) else 0
+    backlog.starts.size > 0 and every i, start in backlog.starts {
+      start.actor.task.id == task and start.actor.run == latest - backlog.starts.size + i + 1
+    }
   }
 
   // The history takes each task's oldest run up to now, and no further.
@@ -81,8 +74,8 @@ spec fn Schedule.has_followed(self, run: Run) -> Bool {
 }
 
 // Whether an outcome says that the run which an event finishes is complete.
-spec fn completes(outcome: Outcome, event: Event) -> Bool {
-  outcome is :ended(run)
+spec fn completes(told: Outcome, event: Event) -> Bool {
+  told is :ended(run)
     and run.summary.ending is :finished
     and event is :finish(actor)
     and run.summary.start.actor.task.id == actor.task.id
@@ -91,9 +84,9 @@ spec fn completes(outcome: Outcome, event: Event) -> Bool {
 
 // Whether each run that they end is incomplete, or else was followed all the way to this `finish`.
 spec fn Schedule.vouches_for(self, outcomes: [Outcome], event: Event) -> Bool {
-  every outcome in outcomes {
-    if outcome is :ended(run) and run.summary.ending is not :incomplete(_) {
-      completes(outcome, event) and @has_followed(run)
+  every told in outcomes {
+    if told is :ended(run) and run.summary.ending is not :incomplete(_) {
+      completes(told, event) and @has_followed(run)
     }
   }
 }
@@ -104,8 +97,20 @@ spec fn Schedule.has_turn(self, event: Event) -> Bool {
 
 // Whether each run that they end is incomplete.
 spec fn are_incomplete(outcomes: [Outcome]) -> Bool {
-  every outcome in outcomes {
-    if outcome is :ended(run) { run.summary.ending is :incomplete(_) }
+  every told in outcomes {
+    if told is :ended(run) { run.summary.ending is :incomplete(_) }
+  }
+}
+
+// How many of a task's runs have begun and are no longer open.
+pub spec fn Schedule.settled(self, task: TaskId) -> Int {
+  (@latest_runs.get(task) else 0) - (@open.get(task)?.starts.size else 0)
+}
+
+// Whether the outcomes tell of each run that was settled since `before`, once and in order.
+pub spec fn Schedule.reports(self, outcomes: [Outcome], before: Schedule) -> Bool {
+  every task: TaskId {
+    outcome.settle_in_turn(outcomes, task, before.settled(task), @settled(task))
   }
 }
 
@@ -129,8 +134,21 @@ pub fn Schedule.apply(edit self, number: RecordNumber, record: Record) -> List<O
 
   // A task's oldest open run is complete if its `finish` comes with no break.
   claim if @unbroken_since < number and (old self).has_turn(record.event) {
-    any outcome in result { completes(outcome, record.event) }
+    any told in result { completes(told, record.event) }
   }
+
+  // **Every run.** A run begins once it or a later one is mentioned, and is then open or settled.
+  claim every task: TaskId {
+    mentioned = if record.event.actor() is some(actor) and actor.task.id == task {
+      actor.run
+    } else {
+      0
+    }
+
+    @latest_run(task) == max((old self).latest_run(task), mentioned)
+  }
+
+  claim @reports(result, old self)
 
   var outcomes = List<Outcome>()
   if number != @next {
@@ -142,23 +160,28 @@ pub fn Schedule.apply(edit self, number: RecordNumber, record: Record) -> List<O
   @next = number + 1
   @heard = proof_only(@heard.with_entry(number, record))
   if not @allows(record) {
-    outcomes.append(@break_off(:contradiction))
+    outcome.append(edit outcomes, @break_off(:contradiction))
     @contradictions += 1
     @unbroken_since = number
   }
 
   witness = @witness(record.event)
-  if witness is some(actor) { outcomes.append(@leave_behind(actor)) }
+  if witness is some(actor) { outcome.append(edit outcomes, @leave_behind(actor)) }
   if record.tick > @now and not @open.is_empty() { @history.push(record.tick, @kernel.scene) }
   @now = record.tick
-  if witness is some(actor) { outcomes.append(@follow_lingering(actor, record.event)) }
+  if witness is some(actor) {
+    outcome.append(edit outcomes, @follow_lingering(actor, record.event))
+  }
+
   @kernel.apply(record.event)
 
-  outcomes.append(@follow_run(number, record.event))
+  outcome.append(edit outcomes, @follow_run(number, record.event))
   while @history.weight > @max_history {
+    invariant @reports(outcomes, old self)
+
     task = @open.keys().min_by(task => @backlog(task).turn_position)
       else panic("history is kept only for open runs")
-    outcomes.append(@abandon(task, :too_long))
+    outcome.append(edit outcomes, @abandon(task, :too_long))
   }
 
   outcomes
@@ -175,7 +198,8 @@ fn Schedule.witness(self, event: Event) -> Actor? {
 // If a task has moved on to a later run, the bench has left out a `finish`. The earlier runs lasted
 // until the record before, so call this before `now` moves on.
 fn Schedule.leave_behind(edit self, actor: Actor) -> List<Outcome> {
-  claim result.all(outcome => outcome is not :ended(_))
+  claim result.all(it => it is :lasted(_) | :gone(_))
+  claim @reports(result, old self)
 
   task = actor.task.id
   first = @lingering.get(task) else return []
@@ -184,7 +208,8 @@ fn Schedule.leave_behind(edit self, actor: Actor) -> List<Outcome> {
 
 // Notes which of its task's runs are going on, now that this one has acted.
 fn Schedule.follow_lingering(edit self, actor: Actor, event: Event) -> List<Outcome> {
-  claim result.all(outcome => outcome is not :ended(_))
+  claim result.all(it => it is :lasted(_) | :gone(_))
+  claim @reports(result, old self)
 
   task = actor.task.id
   if event is :finish(_) { @finished_runs[task] = actor.run }
@@ -218,7 +243,8 @@ pub fn Schedule.ongoing(self, task: TaskId) -> Lasted? {
 
 // From here on, any lingering run may have finished unnoticed.
 fn Schedule.lose_sight(edit self) -> List<Outcome> {
-  claim result.all(outcome => outcome is not :ended(_))
+  claim result.all(it => it is :lasted(_) | :gone(_))
+  claim @reports(result, old self)
 
   var outcomes = List<Outcome>()
   for task in @lingering.keys() {
@@ -233,10 +259,13 @@ fn Schedule.lose_sight(edit self) -> List<Outcome> {
 fn Schedule.follow_run(edit self, number: RecordNumber, event: Event) -> List<Outcome> {
   proved require @unbroken_since <= number < @next
   proved require @heard.get(number) == Record { tick: @now, event }
+  proved require @is_in_order(event)
   claim @vouches_for(result, event)
   claim if (old self).has_turn(event) {
-    any outcome in result { completes(outcome, event) }
+    any told in result { completes(told, event) }
   }
+
+  claim @reports(result, old self)
 
   actor = event.actor() else return []
   task = actor.task.id
@@ -244,38 +273,34 @@ fn Schedule.follow_run(edit self, number: RecordNumber, event: Event) -> List<Ou
 
   latest = @latest_run(task)
   if actor.run <= latest { return [] }
-  @latest_runs[task] = actor.run
+  :ready(_, deadline) = event else return [@skip_to(task, actor.run)]
 
   var outcomes = List<Outcome>()
-  last = if event is :ready(_, _) { actor.run - 1 } else { actor.run }
-  if last > latest {
-    outcomes.push(:unseen(Unseen { task, first: latest + 1, last }))
+  if actor.run - 1 > latest {
+    outcomes = [@skip_to(task, actor.run - 1)]
+  } else if @open_runs(task).size >= max_backlog {
+    outcomes = @abandon(task, :backlog)
   }
 
-  if event is :ready(_, deadline) {
-    if @open_runs(task).size >= max_backlog { outcomes.append(@abandon(task, :backlog)) }
-    @begin(Start { actor, tick: @now, deadline, record: number })
-  }
-
+  @begin(Start { actor, tick: @now, deadline, record: number })
   outcomes
+}
+
+// Passes over a task's runs that were never announced.
+fn Schedule.skip_to(edit self, task: TaskId, last: RunNumber) -> Outcome {
+  proved require not @open.has(task)
+
+  first = @latest_run(task) + 1
+  @latest_runs[task] = last
+  :unseen(Unseen { task, first, last })
 }
 
 // Marks every open run incomplete without explaining it, for when that would cost too much.
 pub fn Schedule.shed(edit self) -> List<Outcome> {
   claim @open.is_empty() and are_incomplete(result)
+  claim @reports(result, old self)
 
-  var outcomes = @lose_sight()
-  for task in @open.keys().sorted() {
-    for start in @backlog(task).starts {
-      var run = Run(start)
-      run.end(:incomplete(:overload))
-      outcomes.push(:ended(run))
-    }
-  }
-
-  @open = Map()
-  @trim_history()
-  outcomes
+  @close_all(:overload)
 }
 
 // The tasks that have had a run, in order.
@@ -286,13 +311,17 @@ pub fn Schedule.open_runs(self, task: TaskId) -> [Start] {
   backlog.starts
 }
 
-// Accounts for one of `open_runs` up to now.
-pub fn Schedule.explain_open(self, task: TaskId, place: Int) -> Run { @explain(task, place, :open) }
-
 fn Schedule.latest_run(self, task: TaskId) -> RunNumber { @latest_runs.get(task) else 0 }
 
 fn Schedule.oldest_open_run(self, task: TaskId) -> RunNumber? {
   @open_runs(task).first()?.actor.run
+}
+
+// Whether an event leaves no gap in the run numbers after an open run.
+spec fn Schedule.is_in_order(self, event: Event) -> Bool {
+  actor = event.actor() else return true
+  latest = @latest_runs.get(actor.task.id) else 0
+  not @open.has(actor.task.id) or actor.run <= latest + if event is :ready(_, _) { 1 } else { 0 }
 }
 
 // A record that can't follow the earlier ones shows that the bench has left something out.
@@ -313,7 +342,9 @@ fn Schedule.allows(self, record: Record) -> Bool {
 
 fn Schedule.begin(edit self, start: Start) {
   proved require @unbroken_since <= start.record < @next and is_announced(start, @heard)
+  proved require start.actor.run == @latest_run(start.actor.task.id) + 1
 
+  @latest_runs[start.actor.task.id] = start.actor.run
   fresh = Backlog { starts: [], turn_tick: @now, turn_position: @history.end() }
   @open.get_or_insert(start.actor.task.id, fresh).starts.push(start)
 }
@@ -323,7 +354,8 @@ fn Schedule.finish(edit self, task: TaskId) -> Run {
   claim @has_followed(result) and result.summary.ending is :finished
   claim result.summary.start == (old self).open_runs(task)[0]
 
-  run = @explain(task, 0, :finished)
+  var run = @explain_open(task, 0)
+  run.end(:finished)
   edit backlog = @open.get(task) else panic("the task has an open run")
   _ = backlog.starts.remove(0)
   backlog.turn_tick = @now
@@ -336,11 +368,23 @@ fn Schedule.finish(edit self, task: TaskId) -> Run {
 // Marks every open run incomplete, and forgets what the kernel was doing.
 fn Schedule.break_off(edit self, cause: Cause) -> List<Outcome> {
   claim @open.is_empty() and are_incomplete(result)
+  claim @reports(result, old self)
+
+  @kernel = Kernel.after_loss()
+  @close_all(cause)
+}
+
+fn Schedule.close_all(edit self, cause: Cause) -> List<Outcome> {
+  claim @open.is_empty() and are_incomplete(result)
+  claim @reports(result, old self)
 
   var outcomes = @lose_sight()
-  outcomes.append(@open.keys().sorted().flat_map(task => @as_incomplete(task, cause)))
-  @open = Map()
-  @kernel = Kernel.after_loss()
+  while @open.keys().min() is some(task) {
+    invariant are_incomplete(outcomes) and @reports(outcomes, old self)
+
+    outcome.append(edit outcomes, @close(task, cause))
+  }
+
   @trim_history()
   outcomes
 }
@@ -348,22 +392,31 @@ fn Schedule.break_off(edit self, cause: Cause) -> List<Outcome> {
 // Marks one task's open runs incomplete. Nothing was lost, so they're known to go on.
 fn Schedule.abandon(edit self, task: TaskId, cause: Cause) -> List<Outcome> {
   claim are_incomplete(result)
+  claim @reports(result, old self)
 
-  outcomes = @as_incomplete(task, cause)
-  if not @lingering.has(task) { @lingering[task] = @backlog(task).starts[0].actor.run }
-  _ = @open.swap_remove(task)
+  oldest = @backlog(task).starts[0].actor.run
+  outcomes = @close(task, cause)
+  if not @lingering.has(task) { @lingering[task] = oldest }
   @trim_history()
   outcomes
 }
 
-fn Schedule.as_incomplete(self, task: TaskId, cause: Cause) -> List<Outcome> {
+fn Schedule.close(edit self, task: TaskId, cause: Cause) -> List<Outcome> {
   claim are_incomplete(result)
+  claim @reports(result, old self)
 
   var outcomes = List<Outcome>()
-  for place in 0..@backlog(task).starts.size {
-    outcomes.push(:ended(@explain(task, place, :incomplete(cause))))
+  for place, start in @backlog(task).starts {
+    invariant outcomes.size == place and every i, told in outcomes {
+      told is :ended(run) and run.summary.start == @backlog(task).starts[i]
+    }
+
+    var run = if cause is :overload { Run(start) } else { @explain_open(task, place) }
+    run.end(:incomplete(cause))
+    outcomes.push(:ended(run))
   }
 
+  _ = @open.swap_remove(task)
   outcomes
 }
 
@@ -371,9 +424,9 @@ fn Schedule.backlog(self, task: TaskId) -> read Backlog {
   @open.get(task) else panic("the task has an open run")
 }
 
-// Accounts for an open run up to now.
-fn Schedule.explain(self, task: TaskId, place: Int, ending: Ending) -> Run {
-  claim result.summary.ending == ending
+// Accounts for one of `open_runs` up to now.
+pub fn Schedule.explain_open(self, task: TaskId, place: Int) -> Run {
+  claim result.summary.ending is :open
   claim @has_followed(result) and result.summary.start == @open_runs(task)[place]
 
   backlog = @backlog(task)
@@ -386,7 +439,6 @@ fn Schedule.explain(self, task: TaskId, place: Int, ending: Ending) -> Run {
     run.extend(@now, :queued)
   }
 
-  run.end(ending)
   run
 }
 

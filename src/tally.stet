@@ -1,6 +1,6 @@
 // The results of one task's runs that have ended.
 import ./run { Account }
-import ./schedule { Unseen }
+import ./outcome { Unseen }
 
 pub type Tally {
   pub readonly on_time: Int = 0,

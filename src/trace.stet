@@ -4,7 +4,8 @@ import ./journal { Journal }
 import ./names { Names }
 import ./records { Actor, Batch, Record, RunNumber, TaskId }
 import ./run { Account }
-import ./schedule { Outcome, Schedule }
+import ./outcome { Outcome }
+import ./schedule { Schedule }
 import ./sequencer { Sequencer }
 import ./tally { Tally }
 import ./watch { Watch, Watched }

@@ -4,7 +4,7 @@ import shared_state { Queue, Table, Visitor }
 import ./journal { Journal }
 import ./records { Actor, TaskId }
 import ./run { Account }
-import ./schedule { Lasted }
+import ./outcome { Lasted }
 
 const max_watched = 1000  // for each task
 

@@ -4,7 +4,7 @@ import ./kernel { Processor }
 import ./names { Names }
 import ./records { Task }
 import ./run { Step, Summary }
-import ./schedule { Unseen }
+import ./outcome { Unseen }
 
 pub fn summary(names: Names, run: Summary) -> Text {
   start = run.start

@@ -1,0 +1,58 @@
+// What the schedule tells the rest of a trace, as records settle its runs.
+import ./records { Actor, RunNumber, TaskId, Tick }
+import ./run { Run }
+
+// Runs whose `ready` never came, though a later record shows that they began.
+pub data Unseen { task: TaskId, first: RunNumber, last: RunNumber }
+
+// A task's runs from `first` to `last`, or those of them that had begun, lasted up to a tick.
+pub data Lasted { task: TaskId, first: Int, last: Int, tick: Tick }
+
+pub type Outcome =
+  | ended(Run)
+  | unseen(Unseen)
+  | lasted(Lasted)  // news of runs that aren't open
+  | gone(Actor)     // A run that wasn't open has finished.
+
+// How many of a task's runs it settles.
+pub spec fn Outcome.run_count(self, task: TaskId) -> Int {
+  match self {
+    :ended(run) if run.summary.start.actor.task.id == task => 1
+    :unseen(runs) if runs.task == task => runs.last - runs.first + 1
+    else => 0
+  }
+}
+
+// Whether it takes up a task's runs just after the first `settled` of them, or leaves them alone.
+pub spec fn Outcome.comes_after(self, task: TaskId, settled: Int) -> Bool {
+  match self {
+    :ended(run) if run.summary.start.actor.task.id == task =>
+      run.summary.start.actor.run == settled + 1
+    :unseen(runs) if runs.task == task => runs.first == settled + 1 and runs.first <= runs.last
+    else => true
+  }
+}
+
+pub spec fn run_count(outcomes: [Outcome], task: TaskId) -> Int {
+  outcomes.sum(outcome => outcome.run_count(task))
+}
+
+// Whether they settle a task's runs after `from` and up to `to`, once each and in order.
+pub spec fn settle_in_turn(outcomes: [Outcome], task: TaskId, from: Int, to: Int) -> Bool {
+  opaque
+  to == from + run_count(outcomes, task) and every i in 0..outcomes.size {
+    outcomes[i].comes_after(task, from + run_count(outcomes[..i], task))
+  }
+}
+
+pub fn append(edit outcomes: List<Outcome>, take more: List<Outcome>) {
+  claim outcomes == old outcomes + old more
+  claim every task: TaskId, from: Int, middle: Int, to: Int {
+    if settle_in_turn(old outcomes, task, from, middle)
+        and settle_in_turn(old more, task, middle, to) {
+      settle_in_turn(outcomes, task, from, to)
+    }
+  }
+
+  outcomes.append(more)
+}
