@@ -37,6 +37,20 @@ pub fn Fifo.at(self, place: Int) -> read T {
   @queue.get(place) else panic("the place is in the queue")
 }
 
+pub inline fn Fifo.update<T: Copy + Owned, R: Owned>(
+  edit self,
+  place: Int,
+  change: fn(edit T) -> R,
+) -> R {
+  require 0 <= place < @size()
+
+  prove agree_at(@queue, @items, place)
+  edit item = @queue.get_to_edit(place) else panic("the place is in the queue")
+  answer = change(edit item)
+  @items = proof_only(@items[..place] + [item] + @items[place + 1..])
+  answer
+}
+
 pub fn Fifo.push_back(edit self, take item: T) {
   claim identical(@items, old @items + [old item])
 

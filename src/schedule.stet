@@ -311,7 +311,8 @@ pub fn Schedule.open_runs(self, task: TaskId) -> [Start] {
   backlog.starts
 }
 
-fn Schedule.latest_run(self, task: TaskId) -> RunNumber { @latest_runs.get(task) else 0 }
+// The highest of a task's run numbers that any record has mentioned.
+pub fn Schedule.latest_run(self, task: TaskId) -> RunNumber { @latest_runs.get(task) else 0 }
 
 fn Schedule.oldest_open_run(self, task: TaskId) -> RunNumber? {
   @open_runs(task).first()?.actor.run

@@ -1,5 +1,5 @@
 // The results of one task's runs that have ended.
-import ./run { Account }
+import ./run { Account, Summary }
 import ./outcome { Unseen }
 
 pub type Tally {
@@ -24,6 +24,22 @@ pub fn Tally.new() -> Tally { Tally {} }
 
 spec fn spare_ticks(run: Account) -> Int {
   run.summary.start.tick + run.summary.start.deadline - run.summary.until
+}
+
+pub spec fn Tally.run_count(self) -> Int { @on_time + @late + @incomplete }
+
+// Whether it has the same complete runs as before, apart from this one if it's complete.
+pub spec fn Tally.has_judged(self, before: Tally, run: Summary?) -> Bool {
+  worst = @worst?.summary
+  if run is some(it) and it.ending is :finished {
+    spare = it.start.tick + it.start.deadline - it.until
+    is_worse = not (before.worst is some(other) and spare_ticks(other) <= spare)
+    @on_time == before.on_time + (if spare >= 0 { 1 } else { 0 })
+      and @late == before.late + (if spare < 0 { 1 } else { 0 })
+      and worst == if is_worse { run } else { before.worst?.summary }
+  } else {
+    @on_time == before.on_time and @late == before.late and worst == before.worst?.summary
+  }
 }
 
 pub fn Tally.add(edit self, run: Account) {

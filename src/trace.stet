@@ -1,35 +1,29 @@
 // All that's known of one trace, which is one boot or test of one bench.
-import shared_state { Table, Visitor }
+import shared_state { Visitor }
 import ./journal { Journal }
 import ./names { Names }
-import ./records { Actor, Batch, Record, RunNumber, TaskId }
+import ./records { Batch, Record, RunNumber, TaskId }
+import ./results { Results }
 import ./run { Account }
-import ./outcome { Outcome }
 import ./schedule { Schedule }
 import ./sequencer { Sequencer }
 import ./tally { Tally }
-import ./watch { Watch, Watched }
+import ./watch { Watched }
 
 pub type Trace {
   pub readonly sequencer: Sequencer = Sequencer(),
   pub readonly schedule: Schedule,
   pub readonly names: Frozen<Names> = Frozen.of(Names()),
-
-  // A watched run isn't in the tallies yet, and the journals have it as it was when it was cut off.
-  watch: Watch = Watch(),
-  tallies: Table<TaskId, Tally> = Table(),
-  misses: Journal = Journal(),
-  incomplete: Journal = Journal(),
+  results: Results = Results(),
 }
+  // **No run goes missing.** Each run that has begun is open, or else counted once.
+  claim every task: TaskId { @results.run_count(task) == @schedule.settled(task) }
 
 pub fn Trace.new(max_history: Size) -> Trace { Trace { schedule: Schedule(max_history) } }
 
 pub fn Trace.visit_tables(edit self, edit visitor: Visitor) {
   @schedule.visit_tables(edit visitor)
-  @misses.visit_tables(edit visitor)
-  @incomplete.visit_tables(edit visitor)
-  @tallies.visit(edit visitor)
-  @watch.visit_tables(edit visitor)
+  @results.visit_tables(edit visitor)
 }
 
 pub fn Trace.receive(edit self, take batch: Batch, now: MonotonicTime) {
@@ -43,7 +37,7 @@ pub fn Trace.catch_up(edit self, now: MonotonicTime) {
     @learn_names(stretch.records)
     for i, record in stretch.records {
       outcomes = @schedule.apply(stretch.first + i, record)
-      for outcome in take outcomes { @settle(outcome) }
+      @results.settle_all(outcomes, @schedule)
     }
   }
 }
@@ -52,11 +46,8 @@ pub fn Trace.catch_up(edit self, now: MonotonicTime) {
 // watched runs that cost too much.
 pub fn Trace.shed(edit self) {
   outcomes = @schedule.shed()
-  if outcomes.is_empty() {
-    for watched in @watch.shed() { @conclude(watched) }
-  }
-
-  for outcome in take outcomes { @settle(outcome) }
+  if outcomes.is_empty() { @results.shed() }
+  @results.settle_all(outcomes, @schedule)
 }
 
 // An edit copies all the names, so there's one for a whole datagram, and none for mere repeats.
@@ -72,56 +63,19 @@ fn Trace.learn_names(edit self, batch: [Record]) {
   })
 }
 
-fn Trace.settle(edit self, take outcome: Outcome) {
-  match take outcome {
-    :ended(run) => @add_run(Account(run))
-    :lasted(news) => @watch.learn(news)
-    :gone(actor) => @release(actor)
-    :unseen(runs) => {
-      @tallies.get_or_insert(runs.task, Tally()).add_unseen(runs)
-      @incomplete.add(:unseen(runs))
-    }
-  }
+fn Trace.watched(self, task: TaskId) -> List<Watched> {
+  @results.watch.runs(task, @schedule.ongoing(task))
 }
-
-fn Trace.add_run(edit self, run: Account) {
-  actor = run.summary.start.actor
-  if run.summary.ending is :finished { @release(actor) }
-  miss_place: Int? = if run.summary.has_missed_deadline() { @misses.add(:run(run)) } else { none }
-  :incomplete(cause) = run.summary.ending else return @count(run)
-  incomplete_place = @incomplete.add(:run(run))
-  if cause is :overload { return @count(run) }
-
-  watched = Watched { run, incomplete_place, miss_place }
-  if @watch.add(watched, @schedule.ongoing(actor.task.id)) is some(oldest) { @conclude(oldest) }
-}
-
-fn Trace.release(edit self, finished: Actor) {
-  for watched in @watch.release(finished) { @conclude(watched) }
-}
-
-// Records the last word on a run that's no longer watched.
-fn Trace.conclude(edit self, watched: Watched) {
-  @count(watched.run)
-  watched.update_misses(edit @misses)
-  watched.update_incomplete(edit @incomplete)
-}
-
-fn Trace.count(edit self, run: Account) {
-  @tallies.get_or_insert(run.summary.start.actor.task.id, Tally()).add(run)
-}
-
-fn Trace.watched(self, task: TaskId) -> List<Watched> { @watch.runs(task, @schedule.ongoing(task)) }
 
 pub fn Trace.tally(self, task: TaskId) -> Tally {
-  var tally = @tallies.get(task) else Tally()
-  for watched in @watched(task) { tally.add(watched.run) }
-  tally
+  claim result.run_count() + @schedule.open_runs(task).size == @schedule.latest_run(task)
+
+  @results.tally(task, @schedule.ongoing(task))
 }
 
 // The runs that aren't open, and are known to have missed their deadlines.
 pub fn Trace.all_misses(self) -> Journal {
-  var misses = @misses
+  var misses = @results.misses
   for task in @schedule.tasks() {
     for watched in @watched(task) { watched.update_misses(edit misses) }
   }
@@ -130,7 +84,7 @@ pub fn Trace.all_misses(self) -> Journal {
 }
 
 pub fn Trace.all_incomplete(self) -> Journal {
-  var incomplete = @incomplete
+  var incomplete = @results.incomplete
   for task in @schedule.tasks() {
     for watched in @watched(task) { watched.update_incomplete(edit incomplete) }
   }
@@ -153,5 +107,5 @@ pub fn Trace.find_run(self, task: TaskId, number: RunNumber) -> Account? {
     if kept is some(run) and run.summary.is_named(task, number) { return run }
   }
 
-  @misses.find(task, number) else @incomplete.find(task, number)
+  @results.misses.find(task, number) else @results.incomplete.find(task, number)
 }

@@ -102,7 +102,7 @@ test "the tallies are right, whatever is lost, repeated or out of order" (seed: 
     expect tally.worst?.summary.start.actor.run == worst?.number
     expect tally.worst?.summary.margin() == worst.map(run => run.deadline - run.ticks.size)
     for run in complete.filter(run => run.ticks.size > run.deadline) {
-      expect trace.misses.find(u8(task), run.number) is not none
+      expect trace.results.misses.find(u8(task), run.number) is not none
     }
 
     // Every run is counted, up to the last that any record mentioned.

@@ -1,25 +1,47 @@
 // Keeps the incomplete runs that may still be going on, since later records can show that they
 // missed their deadlines, or were only queued.
-import shared_state { Queue, Table, Visitor }
+import shared_state { Table, Visitor }
+import ./fifo { Fifo }
 import ./journal { Journal }
-import ./records { Actor, TaskId }
-import ./run { Account }
 import ./outcome { Lasted }
-
-const max_watched = 1000  // for each task
+import ./records { RunNumber, TaskId }
+import ./run { Account }
 
 // A run, and the places that the journals gave it when it was cut off.
 pub data Watched { run: Account, incomplete_place: Int, miss_place: Int? }
 
+pub fn Watched.task(self) -> TaskId { @run.summary.start.actor.task.id }
+
+pub fn Watched.number(self) -> RunNumber { @run.summary.start.actor.run }
+
+// Whether this is the same run as `before`, known to have lasted as long as any news of it says.
+pub spec fn Watched.has_learned(self, before: Watched, news: Lasted?) -> Bool {
+  after = @run.summary
+  was = before.run.summary
+  heard = if news is some(it) and it.first <= was.start.actor.run <= it.last { it.tick } else { 0 }
+  after.start == was.start
+    and after.ending == was.ending
+    and after.until == was.until
+    and after.lasted == max(was.lasted, heard)
+    and @incomplete_place == before.incomplete_place
+    and @miss_place == before.miss_place
+}
+
 fn Watched.learn(edit self, news: Lasted) {
-  number = @run.summary.start.actor.run
-  if not (news.first <= number <= news.last) { return }
+  claim @has_learned(old self, news)
+
+  if not (news.first <= @number() <= news.last) { return }
   @run.note_lasted(news.tick)
 
   // An earlier run was still going on after this one was cut off.
-  if news.first < number and @run.summary.ending is :incomplete(:too_long | :backlog) {
+  if news.first < @number() and @run.summary.ending is :incomplete(:too_long | :backlog) {
     @run.retell_as_queued()
   }
+}
+
+pub fn Watched.told(take self, ongoing: Lasted?) -> Watched {
+  if ongoing is some(news) { @learn(news) }
+  self
 }
 
 pub fn Watched.update_incomplete(self, edit incomplete: Journal) {
@@ -34,61 +56,96 @@ pub fn Watched.update_misses(self, edit misses: Journal) {
   }
 }
 
-// Each task's runs are in order, oldest first.
-pub type Watch { tasks: Table<TaskId, Queue<Watched>> = Table() }
+pub type Watch { tasks: Table<TaskId, Fifo<Watched>> = Table() }
+  // Each task's runs are incomplete, and in order, oldest first.
+  claim every task: TaskId {
+    runs = runs_of(@tasks, task)
+    (every it in runs {
+      it.task() == task and it.run.summary.ending is :incomplete(_)
+    }) and every i in 0..runs.size, j in i + 1..runs.size { runs[i].number() < runs[j].number() }
+  }
 
-pub fn Watch.new() -> Watch { Watch {} }
-
-pub fn Watch.visit_tables(edit self, edit visitor: Visitor) {
-  @tasks.visit_with_rows(edit visitor, Queue.visit)
+spec fn runs_of(tasks: Table<TaskId, Fifo<Watched>>, task: TaskId) -> [Watched] {
+  if tasks.get(task) is some(runs) { runs.items } else { [] }
 }
 
-// Returns the task's oldest run if that has to make room, after telling it what's `ongoing`.
-pub fn Watch.add(edit self, take watched: Watched, ongoing: Lasted?) -> Watched? {
-  edit runs = @tasks.get_or_insert(watched.run.summary.start.actor.task.id, Queue())
-  runs.push_back(watched)
-  if runs.size() <= max_watched { return none }
-  up_to_date(try runs.pop_front(), ongoing)
+pub spec fn Watch.of(self, task: TaskId) -> [Watched] { runs_of(@tasks, task) }
+
+spec fn Watch.differs_only_in(self, before: Watch, changed: TaskId) -> Bool {
+  every task: TaskId { task == changed or identical(@of(task), before.of(task)) }
+}
+
+pub fn Watch.new() -> Watch {
+  claim every task: TaskId { result.of(task).size == 0 }
+
+  Watch {}
+}
+
+pub fn Watch.visit_tables(edit self, edit visitor: Visitor) {
+  claim every task: TaskId { identical(@of(task), (old self).of(task)) }
+
+  @tasks.visit_with_rows(edit visitor, Fifo.visit)
+}
+
+pub fn Watch.size(self, task: TaskId) -> Size {
+  claim result == @of(task).size
+
+  @tasks.get(task)?.size() else 0
+}
+
+pub fn Watch.oldest_run(self, task: TaskId) -> RunNumber? {
+  if @size(task) > 0 { @tasks.at(task).at(0).number() } else { none }
+}
+
+pub fn Watch.busiest_task(self) -> TaskId? { @tasks.keys().max_by(task => @size(task)) }
+
+pub fn Watch.add(edit self, take watched: Watched) {
+  proved require watched.run.summary.ending is :incomplete(_)
+  proved require every earlier in @of(watched.task()) { earlier.number() < watched.number() }
+  spec added = old watched
+  claim identical(@of(added.task()), (old self).of(added.task()) + [added])
+  claim @differs_only_in(old self, added.task())
+
+  @tasks.get_or_insert(watched.task(), Fifo()).push_back(watched)
+}
+
+pub fn Watch.remove_oldest(edit self, task: TaskId) -> Watched {
+  claim (old self).of(task).size > 0 and identical(result, (old self).of(task)[0])
+  claim identical(@of(task), (old self).of(task)[1..]) and @differs_only_in(old self, task)
+
+  oldest = @tasks.at_to_edit(task).pop_front()
+  if @tasks.at(task).size() == 0 { @tasks.remove(task) }
+  oldest
 }
 
 pub fn Watch.learn(edit self, news: Lasted) {
+  claim have_learned(@of(news.task), (old self).of(news.task), news)
+  claim @differs_only_in(old self, news.task)
+
   edit runs = @tasks.get_to_edit(news.task) else return
+  spec before = runs.items
   for place in 0..runs.size() {
-    edit watched = runs.get_to_edit(place) else panic("the place is in the queue")
-    if watched.run.summary.start.actor.run > news.last { break }
-    watched.learn(news)
+    invariant runs.items.size == before.size
+    invariant every i in 0..place { runs.items[i].has_learned(before[i], news) }
+    invariant every i in place..before.size { identical(runs.items[i], before[i]) }
+
+    number = runs.update(place, watched => {
+      watched.learn(news)
+      watched.number()
+    })
+
+    if number >= news.last { break }
   }
 }
 
-// Removes a run that has finished, and its task's earlier runs, which finished before it.
-pub fn Watch.release(edit self, finished: Actor) -> List<Watched> {
-  edit runs = @tasks.get_to_edit(finished.task.id) else return []
-  var released = List<Watched>()
-  while runs.first() is some(oldest) and oldest.run.summary.start.actor.run <= finished.run {
-    released.push(runs.pop_front() else panic("the queue has a first run"))
-  }
-
-  if runs.is_empty() { @tasks.remove(finished.task.id) }
-  released
-}
-
-// Removes the runs of the task that has most. Removing every task's could cost too much at once.
-pub fn Watch.shed(edit self) -> List<Watched> {
-  task = @tasks.keys().max_by(task => @tasks.at(task).size()) else return []
-  runs = @runs(task, ongoing: none)
-  @tasks.remove(task)
-  runs
+pub spec fn have_learned(runs: [Watched], before: [Watched], news: Lasted?) -> Bool {
+  runs.size == before.size and every i in 0..runs.size { runs[i].has_learned(before[i], news) }
 }
 
 // A task's runs, as they would be if they were told what's `ongoing`.
 pub fn Watch.runs(self, task: TaskId, ongoing: Lasted?) -> List<Watched> {
-  runs = @tasks.get(task) else return []
-  var all = List<Watched>()
-  runs.each(watched => all.push(up_to_date(watched, ongoing)))
-  all
-}
+  claim have_learned(result, @of(task), ongoing)
 
-fn up_to_date(take watched: Watched, ongoing: Lasted?) -> Watched {
-  if ongoing is some(news) { watched.learn(news) }
-  watched
+  runs = @tasks.get(task) else return []
+  List.filled_by(runs.size(), place => runs.at(place).told(ongoing))
 }
