@@ -37,6 +37,8 @@ pub fn Fifo.at(self, place: Int) -> read T {
   @queue.get(place) else panic("the place is in the queue")
 }
 
+pub fn Fifo.each(self, visit: fn(T)) { @queue.each(visit) }
+
 pub inline fn Fifo.update<T: Copy + Owned, R: Owned>(
   edit self,
   place: Int,

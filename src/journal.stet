@@ -1,5 +1,6 @@
 // Keeps runs that an engineer may ask about, and drops the oldest when it's full.
-import shared_state { Queue, Visitor }
+import shared_state { Visitor }
+import ./fifo { Fifo }
 import ./records { RunNumber, TaskId }
 import ./run { Account }
 import ./outcome { Unseen }
@@ -8,10 +9,43 @@ const max_weight = 1_000_000
 
 pub type Entry = run(Account) | unseen(Unseen)
 
+pub data RunId { task: TaskId, number: RunNumber }
+
+pub spec fn id_of(run: Account) -> RunId {
+  RunId { task: run.summary.start.actor.task.id, number: run.summary.start.actor.run }
+}
+
+pub spec fn Entry.id(self) -> RunId {
+  match self {
+    :run(run) => id_of(run)
+    :unseen(runs) => RunId { task: runs.task, number: runs.first }
+  }
+}
+
+pub spec fn Entry.is_miss(self) -> Bool { self is :run(run) and run.summary.is_miss() }
+
 pub type Journal {
-  pub readonly entries: Queue<Entry> = Queue(),
+  pub readonly entries: Fifo<Entry> = Fifo(),
   pub readonly dropped: Int = 0,
   weight: Int = 0,
+  pub readonly listed: ProofOnly<List<RunId>> = proof_only([]),  // by place, even if dropped
+}
+  // Each run that was listed is still there, or is counted as dropped.
+  claim @dropped >= 0 and @listed.size == @dropped + @entries.items.size
+  claim every i, entry in @entries.items { entry.id() == @listed[@dropped + i] }
+
+pub spec fn Journal.has_no_repeats(self) -> Bool {
+  every i in 0..@listed.size, j in i + 1..@listed.size { @listed[i] != @listed[j] }
+}
+
+pub spec fn Journal.has_only_misses(self) -> Bool {
+  every entry in @entries.items { entry.is_miss() }
+}
+
+pub spec fn Journal.run_count(self, task: TaskId) -> Int { @listed.count(id => id.task == task) }
+
+pub spec fn Journal.has_at(self, place: Int, id: RunId) -> Bool {
+  0 <= place < @listed.size and @listed[place] == id
 }
 
 pub fn Journal.new() -> Journal { Journal {} }
@@ -20,12 +54,15 @@ pub fn Journal.visit_tables(edit self, edit visitor: Visitor) { @entries.visit(e
 
 // Returns the entry's place, which counts the entries that have been dropped too.
 pub fn Journal.add(edit self, take entry: Entry) -> ignorable Int {
+  claim @listed == old @listed + [(old entry).id()] and result == (old @listed).size
+  claim if (old self).has_only_misses() and (old entry).is_miss() { @has_only_misses() }
+
   place = @dropped + @entries.size()
   @weight += entry.weight()
+  @listed = proof_only(@listed + [entry.id()])
   @entries.push_back(entry)
   while @weight > max_weight and @entries.size() > 1 {
-    oldest = @entries.pop_front() else panic("the journal isn't empty")
-    @weight -= oldest.weight()
+    @weight -= @entries.pop_front().weight()
     @dropped += 1
   }
 
@@ -34,10 +71,17 @@ pub fn Journal.add(edit self, take entry: Entry) -> ignorable Int {
 
 // Puts a newer account of a run in its place, unless that has been dropped.
 pub fn Journal.replace(edit self, place: Int, run: Account) {
-  edit entry = @entries.get_to_edit(place - @dropped) else return
-  @weight -= entry.weight()
-  entry = :run(run)
-  @weight += entry.weight()
+  proved require @has_at(place, id_of(run))
+  claim @listed == old @listed and @dropped == old @dropped
+  claim if place >= @dropped { @entries.items[place - @dropped] == :run(run) }
+  claim if (old self).has_only_misses() and run.summary.is_miss() { @has_only_misses() }
+
+  if place < @dropped { return }
+  @weight += @entries.update(place - @dropped, entry => {
+    before = entry.weight()
+    entry = :run(run)
+    entry.weight() - before
+  })
 }
 
 // Roughly its size in memory, counted in steps.
@@ -48,7 +92,7 @@ fn Entry.weight(self) -> Int {
 
 pub fn Journal.find(self, task: TaskId, number: RunNumber) -> Account? {
   for place in 0..@entries.size() {
-    if @entries.get(place) is some(:run(run)) and run.summary.is_named(task, number) { return run }
+    if @entries.at(place) is :run(run) and run.summary.is_named(task, number) { return run }
   }
 
   none

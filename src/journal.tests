@@ -34,5 +34,5 @@ test "a run is replaced where it stands, and one that was dropped stays dropped"
   expect journal.dropped == 1 and journal.find(high.id, 3) is none
 
   journal.replace(last, newer)
-  expect journal.entries.get(99) == :run(newer) and journal.weight == 990_010
+  expect journal.entries.at(99) == :run(newer) and journal.weight == 990_010
 }

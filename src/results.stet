@@ -1,6 +1,6 @@
 // The runs of a trace that are no longer open: their counts, and those that are kept to be shown.
 import shared_state { Table, Visitor }
-import ./journal { Journal }
+import ./journal { Journal, id_of }
 import ./outcome { Lasted, Outcome }
 import ./records { Actor, TaskId }
 import ./run { Account, Summary }
@@ -18,7 +18,22 @@ pub type Results {
   pub readonly incomplete: Journal = Journal(),
 }
   claim every task: TaskId {
-    every watched in @watch.of(task) { watched.number() <= settled_runs(@tallies, @watch, task) }
+    every watched in @watch.of(task) {
+      watched.number() <= settled_runs(@tallies, @watch, task)
+        and watched.is_filed(@misses, @incomplete)
+    }
+  }
+
+  // **Listing.** No run is listed twice, and none among the misses unless it passed its deadline.
+  claim @misses.has_no_repeats() and @misses.has_only_misses() and @incomplete.has_no_repeats()
+  claim every id in @misses.listed { id.number <= settled_runs(@tallies, @watch, id.task) }
+  claim every id in @incomplete.listed { id.number <= settled_runs(@tallies, @watch, id.task) }
+
+  // No miss is counted without being listed.
+  claim every task: TaskId {
+    @misses.run_count(task)
+      == stored_tally(@tallies, task).miss_count()
+        + @watch.of(task).count(it => it.miss_place is not none)
   }
 
 spec fn stored_tally(tallies: Table<TaskId, Tally>, task: TaskId) -> Tally {
@@ -31,6 +46,11 @@ spec fn settled_runs(tallies: Table<TaskId, Tally>, watch: Watch, task: TaskId) 
 
 // How many of a task's runs are in its tally, or will be once they're no longer watched.
 pub spec fn Results.run_count(self, task: TaskId) -> Int { settled_runs(@tallies, @watch, task) }
+
+// How many of those are known to have passed their deadlines, given what's `ongoing`.
+pub spec fn Results.miss_count(self, task: TaskId, ongoing: Lasted?) -> Int {
+  stored_tally(@tallies, task).miss_count() + @watch.of(task).count(it => it.is_miss_given(ongoing))
+}
 
 // Whether every task has the same complete runs as before, apart from this one if it's complete.
 spec fn Results.has_judged(self, before: Results, run: Summary?) -> Bool {
@@ -96,7 +116,7 @@ fn Results.settle(edit self, take news: Outcome, schedule: Schedule) {
 
 fn Results.add_run(edit self, run: Account, schedule: Schedule) {
   spec actor = run.summary.start.actor
-  proved require actor.run == @run_count(actor.task.id) + 1
+  proved require @is_next(run)
   claim every task: TaskId {
     @run_count(task) == (old self).run_count(task) + if task == actor.task.id { 1 } else { 0 }
   }
@@ -105,13 +125,51 @@ fn Results.add_run(edit self, run: Account, schedule: Schedule) {
 
   task = run.summary.start.actor.task.id
   if run.summary.ending is :finished { @release(run.summary.start.actor) }
-  miss_place: Int? = if run.summary.has_missed_deadline() { @misses.add(:run(run)) } else { none }
-  :incomplete(cause) = run.summary.ending else return count(edit @tallies, run)
-  incomplete_place = @incomplete.add(:run(run))
-  if cause is :overload { return count(edit @tallies, run) }
+  if run.summary.ending is :incomplete(cause) and cause is not :overload {
+    @begin_watching(run)
+    if @watch.size(task) > max_watched { @conclude_oldest(task, schedule.ongoing(task)) }
+  } else {
+    @add_final(run)
+  }
+}
 
-  @watch.add(Watched { run, incomplete_place, miss_place })
-  if @watch.size(task) > max_watched { @conclude_oldest(task, schedule.ongoing(task)) }
+spec fn Results.is_next(self, run: Account) -> Bool {
+  id_of(run).number == @run_count(id_of(run).task) + 1
+}
+
+// Whether it has one more run than before, which is listed if it's a miss, and if it's incomplete.
+spec fn Results.has_added(self, before: Results, run: Account) -> Bool {
+  id = id_of(run)
+  is_incomplete = run.summary.ending is :incomplete(_)
+  (every task: TaskId {
+    @run_count(task) == before.run_count(task) + if task == id.task { 1 } else { 0 }
+  })
+    and @misses.listed
+      == (if run.summary.is_miss() { before.misses.listed + [id] } else { before.misses.listed })
+    and @incomplete.listed
+      == (if is_incomplete { before.incomplete.listed + [id] } else { before.incomplete.listed })
+}
+
+// Adds a run that no later record can change.
+fn Results.add_final(edit self, run: Account) {
+  proved require @is_next(run)
+  claim @has_added(old self, run) and @has_judged(old self, run.summary)
+
+  _ = list_if_missed(edit @misses, run)
+  if run.summary.ending is :incomplete(_) { @incomplete.add(:run(run)) }
+  count(edit @tallies, run)
+}
+
+fn Results.begin_watching(edit self, run: Account) {
+  proved require @is_next(run) and run.summary.ending is :incomplete(_)
+  claim @has_added(old self, run) and @has_judged(old self, none)
+
+  miss_place = list_if_missed(edit @misses, run)
+  @watch.add(Watched { run, incomplete_place: @incomplete.add(:run(run)), miss_place })
+}
+
+fn list_if_missed(edit misses: Journal, run: Account) -> Int? {
+  if run.summary.has_missed_deadline() { misses.add(:run(run)) } else { none }
 }
 
 // Stops watching a run that has finished, and its task's earlier runs, which finished before it.
@@ -145,15 +203,97 @@ fn Results.conclude_oldest(edit self, task: TaskId, ongoing: Lasted?) {
 }
 
 fn count(edit tallies: Table<TaskId, Tally>, run: Account) {
+  spec task = id_of(run).task
+  spec before = stored_tally(old tallies, task)
+  claim stored_tally(tallies, task).run_count() == before.run_count() + 1
+  claim stored_tally(tallies, task).miss_count()
+    == before.miss_count() + if run.summary.is_miss() { 1 } else { 0 }
+  claim stored_tally(tallies, task).has_judged(before, run.summary)
+  claim every other: TaskId {
+    other == task or identical(tallies.get(other), (old tallies).get(other))
+  }
+
   tallies.get_or_insert(run.summary.start.actor.task.id, Tally()).add(run)
 }
 
 // A task's counts, with its watched runs as they would be if they were told what's `ongoing`.
 pub fn Results.tally(self, task: TaskId, ongoing: Lasted?) -> Tally {
   claim result.run_count() == @run_count(task)
+  claim result.miss_count() == @miss_count(task, ongoing)
   claim result.has_judged(stored_tally(@tallies, task), none)
 
   var tally = @tallies.get(task) else Tally()
   for watched in @watch.runs(task, ongoing) { tally.add(watched.run) }
   tally
+}
+
+// The misses, with the watched runs brought up to date.
+pub fn Results.all_misses(self, schedule: Schedule) -> Journal {
+  claim result.has_no_repeats() and result.has_only_misses()
+  claim every task: TaskId {
+    result.run_count(task) == @miss_count(task, schedule.ongoing(task))
+  }
+
+  var misses = @misses
+  for next in 0..Int(TaskId.max_value()) + 1 {
+    invariant misses.has_no_repeats() and misses.has_only_misses()
+    invariant every task: TaskId {
+      if task < next {
+        misses.run_count(task) == @miss_count(task, schedule.ongoing(task))
+      } else {
+        @has_filed(task, misses)
+      }
+    }
+
+    @list_misses(u8(next), schedule.ongoing(u8(next)), edit misses)
+  }
+
+  misses
+}
+
+// Whether a copy of the misses has a task's runs just as the original does.
+spec fn Results.has_filed(self, task: TaskId, misses: Journal) -> Bool {
+  misses.run_count(task) == @misses.run_count(task)
+    and every watched in @watch.of(task) { watched.is_filed_in(misses) }
+}
+
+fn Results.list_misses(self, task: TaskId, ongoing: Lasted?, edit misses: Journal) {
+  proved require misses.has_no_repeats() and misses.has_only_misses() and @has_filed(task, misses)
+  claim misses.has_no_repeats() and misses.has_only_misses()
+  claim misses.run_count(task) == @miss_count(task, ongoing)
+  claim every other: TaskId {
+    other == task
+      or (misses.run_count(other) == (old misses).run_count(other)
+        and (not @has_filed(other, old misses) or @has_filed(other, misses)))
+  }
+
+  runs = @watch.runs(task, ongoing)
+  for at, watched in runs {
+    invariant misses.has_no_repeats() and misses.has_only_misses()
+    invariant every i in at..runs.size { runs[i].is_filed_in(misses) }
+    invariant misses.run_count(task)
+      == stored_tally(@tallies, task).miss_count()
+        + @watch.of(task)[..at].count(it => it.is_miss_given(ongoing))
+        + @watch.of(task)[at..].count(it => it.miss_place is not none)
+    invariant every other: TaskId {
+      other == task
+        or (misses.run_count(other) == (old misses).run_count(other)
+          and (not @has_filed(other, old misses) or @has_filed(other, misses)))
+    }
+
+    watched.update_misses(edit misses)
+  }
+}
+
+pub fn Results.all_incomplete(self, schedule: Schedule) -> Journal {
+  claim result.listed == @incomplete.listed
+
+  var incomplete = @incomplete
+  for task in schedule.tasks() {
+    for watched in @watch.runs(task, schedule.ongoing(task)) {
+      watched.update_incomplete(edit incomplete)
+    }
+  }
+
+  incomplete
 }

@@ -28,6 +28,8 @@ spec fn spare_ticks(run: Account) -> Int {
 
 pub spec fn Tally.run_count(self) -> Int { @on_time + @late + @incomplete }
 
+pub spec fn Tally.miss_count(self) -> Int { @late + @overdue }
+
 // Whether it has the same complete runs as before, apart from this one if it's complete.
 pub spec fn Tally.has_judged(self, before: Tally, run: Summary?) -> Bool {
   worst = @worst?.summary

@@ -8,7 +8,6 @@ import ./run { Account }
 import ./schedule { Schedule }
 import ./sequencer { Sequencer }
 import ./tally { Tally }
-import ./watch { Watched }
 
 pub type Trace {
   pub readonly sequencer: Sequencer = Sequencer(),
@@ -63,10 +62,6 @@ fn Trace.learn_names(edit self, batch: [Record]) {
   })
 }
 
-fn Trace.watched(self, task: TaskId) -> List<Watched> {
-  @results.watch.runs(task, @schedule.ongoing(task))
-}
-
 pub fn Trace.tally(self, task: TaskId) -> Tally {
   claim result.run_count() + @schedule.open_runs(task).size == @schedule.latest_run(task)
 
@@ -75,21 +70,19 @@ pub fn Trace.tally(self, task: TaskId) -> Tally {
 
 // The runs that aren't open, and are known to have missed their deadlines.
 pub fn Trace.all_misses(self) -> Journal {
-  var misses = @results.misses
-  for task in @schedule.tasks() {
-    for watched in @watched(task) { watched.update_misses(edit misses) }
+  // **Misses.** Each run that a tally counts as late or overdue is listed once, and no other is.
+  claim result.has_no_repeats() and result.has_only_misses()
+  claim every task: TaskId {
+    if @tally(task) returns counts { result.run_count(task) == counts.miss_count() }
   }
 
-  misses
+  @results.all_misses(@schedule)
 }
 
 pub fn Trace.all_incomplete(self) -> Journal {
-  var incomplete = @results.incomplete
-  for task in @schedule.tasks() {
-    for watched in @watched(task) { watched.update_incomplete(edit incomplete) }
-  }
+  claim result.has_no_repeats()
 
-  incomplete
+  @results.all_incomplete(@schedule)
 }
 
 // Finds a run that's open or has been kept.
@@ -98,7 +91,7 @@ pub fn Trace.find_run(self, task: TaskId, number: RunNumber) -> Account? {
     return Account(@schedule.explain_open(task, place))
   }
 
-  for watched in @watched(task) {
+  for watched in @results.watch.runs(task, @schedule.ongoing(task)) {
     if watched.run.summary.is_named(task, number) { return watched.run }
   }
 

@@ -2,7 +2,7 @@
 // missed their deadlines, or were only queued.
 import shared_state { Table, Visitor }
 import ./fifo { Fifo }
-import ./journal { Journal }
+import ./journal { Journal, id_of }
 import ./outcome { Lasted }
 import ./records { RunNumber, TaskId }
 import ./run { Account }
@@ -27,6 +27,14 @@ pub spec fn Watched.has_learned(self, before: Watched, news: Lasted?) -> Bool {
     and @miss_place == before.miss_place
 }
 
+pub spec fn Watched.is_miss_given(self, news: Lasted?) -> Bool {
+  start = @run.summary.start
+  @run.summary.is_miss()
+    or (news is some(it)
+      and it.first <= start.actor.run <= it.last
+      and it.tick > start.tick + start.deadline)
+}
+
 fn Watched.learn(edit self, news: Lasted) {
   claim @has_learned(old self, news)
 
@@ -44,11 +52,34 @@ pub fn Watched.told(take self, ongoing: Lasted?) -> Watched {
   self
 }
 
+// Whether its places in the journals are its own. If it has none among the misses, it's not there.
+pub spec fn Watched.is_filed(self, misses: Journal, incomplete: Journal) -> Bool {
+  incomplete.has_at(@incomplete_place, id_of(@run)) and @is_filed_in(misses)
+}
+
+pub spec fn Watched.is_filed_in(self, misses: Journal) -> Bool {
+  if @miss_place is some(place) {
+    misses.has_at(place, id_of(@run)) and @run.summary.is_miss()
+  } else {
+    not misses.listed.has(id_of(@run))
+  }
+}
+
+// Whether it has turned out to be a miss since it was cut off.
+pub spec fn Watched.is_new_miss(self) -> Bool { @miss_place is none and @run.summary.is_miss() }
+
 pub fn Watched.update_incomplete(self, edit incomplete: Journal) {
+  proved require incomplete.has_at(@incomplete_place, id_of(@run))
+
   incomplete.replace(@incomplete_place, @run)
 }
 
 pub fn Watched.update_misses(self, edit misses: Journal) {
+  proved require @is_filed_in(misses) and misses.has_no_repeats() and misses.has_only_misses()
+  claim misses.listed
+    == if @is_new_miss() { old misses.listed + [id_of(@run)] } else { old misses.listed }
+  claim misses.has_no_repeats() and misses.has_only_misses()
+
   if @miss_place is some(place) {
     misses.replace(place, @run)
   } else if @run.summary.has_missed_deadline() {
