@@ -114,3 +114,28 @@ test "a run is queued for as long as an earlier one of its task is known to have
     }
   })
 }
+
+test "repeated and shuffled datagrams change no report, even a faulty bench's" (seed: u64) {
+  var rng = random.new(seed), batches = List<Batch>()
+  sent = machine.play(edit rng, moves: 300, is_brisk: true).garbled_records(edit rng, rarity: 20)
+  for first in 0..sent.size {
+    end = min(first + 1 + rng.below(4), sent.size)
+    batches.push(Batch { trace: 7, first, records: copy sent[first..end] })
+  }
+
+  rng.shuffle(edit batches)
+  now = Clock.monotonic()
+  var tidy = Trace(max_history: 20), untidy = Trace(max_history: 20)
+  tidy.receive(Batch { trace: 7, first: 0, records: sent }, now)
+  for batch in batches { untidy.receive(batch, now) }
+
+  var topics: List<Topic> = [:tasks, :misses, :incomplete, :inversions]
+  for task in tidy.schedule.tasks() {
+    topics.push(:worst(task))
+    for run in 1..=tidy.schedule.latest_run(task) { topics.push(:explain(task, run)) }
+  }
+
+  for topic in topics {
+    expect (items_about(untidy, topic) catch _ { [] }) == (items_about(tidy, topic) catch _ { [] })
+  }
+}

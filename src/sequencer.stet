@@ -15,6 +15,14 @@ pub type Sequencer {
   held: List<Held> = [],          // in order of their first records
 }
   claim @received >= 0 and @lost >= 0 and @received + @lost == @next
+  claim every i in 0..@held.size, j in i..@held.size {
+    @held[i].batch.first <= @held[j].batch.first
+  }
+
+// Whether a held datagram has this record.
+spec fn Held.has(self, number: Int) -> Bool {
+  @batch.first <= number < @batch.first + @batch.records.size
+}
 
 // Records that are numbered on from `first`.
 pub data Stretch { first: RecordNumber, records: List<Record> }
@@ -22,6 +30,13 @@ pub data Stretch { first: RecordNumber, records: List<Record> }
 pub fn Sequencer.new() -> Sequencer { Sequencer {} }
 
 pub fn Sequencer.push(edit self, take batch: Batch, now: MonotonicTime) {
+  claim @next == old @next
+  claim every number: Int {
+    (any held in @held { held.has(number) })
+      == ((any held in old @held { held.has(number) })
+        or (old batch).first <= number < (old batch).first + (old batch).records.size)
+  }
+
   place = @held.partition_point(held => held.batch.first <= batch.first)
   @held.insert(place, Held { batch: Frozen.of(batch), arrived: now })
 }
@@ -41,7 +56,32 @@ pub fn Sequencer.pop(edit self, now: MonotonicTime) -> Stretch? {
     @next == old @next
   }
 
+  // Each record is passed on under the number that it came with.
+  claim if result is some(stretch) {
+    any held in old @held {
+      held.has(stretch.first)
+        and stretch.records[..] == held.batch.records[stretch.first - held.batch.first..]
+    }
+  }
+
+  // **Losses.** No record that's here is called lost, and a gap is waited for first.
+  claim if result is some(stretch) and stretch.first > old @next {
+    (every held in old @held, number in old @next..stretch.first { not held.has(number) })
+      and ((old @held).size > max_held or any held in old @held { now - held.arrived >= patience })
+  }
+
+  // A datagram is let go only when none of its records is still to come.
+  claim every held in old @held {
+    held.batch.first + held.batch.records.size <= @next or @held.has(held)
+  }
+
   while @is_due(now) {
+    invariant @next == old @next and @held.size <= (old @held).size
+    invariant identical(@held[..], (old @held)[(old @held).size - @held.size..])
+    invariant every i in 0..(old @held).size - @held.size {
+      (old @held)[i].batch.first + (old @held)[i].batch.records.size <= @next
+    }
+
     batch = @held.remove(0).batch
     first = max(batch.first, @next)
     repeats = min(first - batch.first, batch.records.size)
