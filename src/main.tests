@@ -2,7 +2,7 @@
 import tasks
 import server/scenarios { checkpoint, send_sigterm, udp_connect_to, wait, write_bytes }
 import ./bench { at, datagram, high, job, low, medium, pathfinder }
-import ./records { Record }
+import ./records { Record, Task }
 
 with scenarios
 
@@ -101,6 +101,61 @@ test "an inversion is caught even if the run is on time" {
       "task 1 run 1: on time, ready at 10, deadline 85, response 85, margin 0,"
     )
     expect told[1..] == pathfinder_explained()[1..]
+  })
+}
+
+// A run that waits for some ticks while a less urgent task runs, and then works for some.
+fn delayed_run(number: u32, ready: Int, delay: Int, work: Int) -> List<Record> {
+  [
+    at(ready, :switch(job(low, 0))),
+    at(ready, :ready(job(high, number), 50)),
+    at(ready + delay, :switch(job(high, number))),
+    at(ready + delay + work, :finish(job(high, number))),
+  ]
+}
+
+test "the worst run and the most inverted one are each shown, and the earlier wins a tie" {
+  with_collector(() => {
+    for i, (delay, work) in [(1, 5), (2, 40), (9, 1), (0, 42), (9, 2), (0, 3)] {
+      send(4 * i, delayed_run(u32(i + 1), ready: 100 * i, delay, work))
+    }
+
+    worst = ask("worst 7 1")
+    expect worst[0]
+      == "task 1 run 2: on time, ready at 100, deadline 50, response 42, margin 8, "
+        + "working 40, interrupted 2, blocked 0, inverted 2"
+    inverted = ask("inversions 7")
+    expect inverted[0]
+      == "task 1 run 3: on time, ready at 200, deadline 50, response 10, margin 40, "
+        + "working 1, interrupted 9, blocked 0, inverted 9"
+    expect ask("explain 7 1 2") == worst and ask("explain 7 1 3") == inverted
+    expect ask("tasks 7")[0]
+      == "task 1: on time 6, late 0, incomplete 0, open 0, overdue 0, "
+        + "inverted 4, tightest margin 8 in run 2"
+  })
+}
+
+test "a contradiction is counted, and named as what cut its runs off" {
+  with_collector(() => {
+    story = [
+      at(0, :ready(job(high, 1), 50)),
+      at(0, :ready(job(high, 2), 50)),
+      at(0, :switch(job(high, 1))),
+      at(5, :acquire(job(high, 1), 5)),
+      at(6, :acquire(job(low, 0), 5)),
+      at(7, :finish(job(high, 1))),
+    ]
+    send(0, story)
+    send(0, story[..2])
+    expect ask("traces")[0] == "trace 7: tick 7, received 6, lost 0, ignored 2, contradictions 1"
+    why = "incomplete because a record contradicted earlier ones, ready at 0, deadline 50"
+    expect ask("incomplete 7") == [
+      "task 1 run 1: {why}, followed for 5, working 5, interrupted 0, blocked 0, inverted 0",
+      "task 1 run 2: {why}, followed for 5, working 0, interrupted 5, blocked 0, inverted 0",
+      "ok",
+    ]
+    expect ask("tasks 7")[0]
+      == "task 1: on time 0, late 0, incomplete 2, open 0, overdue 0, inverted 0, no complete run"
   })
 }
 
@@ -297,6 +352,23 @@ test "a chain is told link by link, with what a loss has left unknown" {
         + "in a DEADLOCK; {inversion}",
       "ok",
     ]
+  })
+}
+
+test "each link of a long chain names its own lock and holder" {
+  with_collector(() => {
+    chain = [high, Task { id: 8, priority: 30 }, Task { id: 9, priority: 40 }, low]
+    send(0, [at(0, :ready(job(high), 9))])
+    for i in 0..3 {
+      waiter = job(chain[i])
+      send(1 + 2 * i, [at(0, :switch(waiter)), at(0, :wait(waiter, u16(5 + i), chain[i + 1]))])
+    }
+
+    send(7, [at(4, :clock)])
+    expect ask("explain 7 1 1")[1]
+      == "  0..4 blocked on lock 5 held by task 8, which is blocked on lock 6 held by task 9, "
+        + "which is blocked on lock 7 held by task 3, while no task ran; "
+        + "INVERSION: task 3 has priority 10, below 30"
   })
 }
 
