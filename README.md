@@ -51,15 +51,35 @@ A run's *margin* is its deadline less its response time. Each run is on time, la
 On one core it took in 1.6 million records a second in datagrams of 80, and 100,000 a second sent singly, with no loss. The worst case that we tried was 254 runs that each filled the history. That held up the intake for 1 s to list and 3 s to close, and took 1.2 GB.
 
 ## What's proved
-- A run's working, interrupted and blocked ticks add up exactly to its response time. Its sequence covers that time with no gap or overlap, and agrees with those totals.
-- A run is never complete if a record's number was skipped since it became ready. A run is counted as on time exactly when it's complete and met its deadline.
-- A task's worst run is replaced exactly when a complete run has a smaller margin.
+These hold for any records, even senseless ones. They're about calls that return. Only the decoder is proved never to panic, and a panic elsewhere undoes its change and leaves the collector running.
+
+**Ticks**
+- A run's working, interrupted and blocked ticks add up exactly to its response time. Its sequence covers that time with no gap or overlap, and agrees with those totals and with its inverted ticks.
+- A complete run lasts from the tick of its `ready` to the tick of its own `finish`, and has the deadline that its `ready` gave. An open run is explained up to the latest tick.
+
+**Losses and counts**
+- A run is never complete if a record's number was skipped, a tick went back or a contradiction was found since it became ready. If none of those happened, and it's its task's oldest open run when its `finish` comes, it's complete.
+- A run is counted as on time exactly when it's complete and met its deadline.
+- Each run, up to the latest that a record mentions, is open or else counted exactly once, as on time, late or incomplete.
+- A task's worst run is replaced exactly when a complete run has a smaller margin. Its most inverted run is replaced exactly when a run that lost more ticks to inversion is counted.
+- No run that has ended is listed twice among the misses, or among the incomplete runs. Each listed miss is past its deadline, going by how long the collector knows it to have lasted. A task has as many there, kept or dropped, as it has late runs and overdue incomplete ones.
+
+**Locks and inversions**
+- In the rebuilt schedule, a wait names the task that last took its lock, or that a wait last named as the holder, until the lock is released. A wait ends only when its own task is heard to go on, or at a loss or a contradiction.
+- At any one moment of that schedule, a run is working exactly when it has the processor, and otherwise queued exactly when an earlier run of its task is running or waiting. Failing those, it's blocked exactly when it waits for a lock that someone holds.
 - Every blockage has at least one lock and its holder. Each link is a wait in the rebuilt schedule, and the chain stops only at a holder that isn't known to be blocked, or at a deadlock.
-- A less urgent holder anywhere in the chain makes an inversion, and so does being interrupted by a less urgent task. Only a less urgent task is ever blamed.
-- No record is taken in twice or out of order, and no datagram can crash the decoder.
+- If a blocked run's chain of waiting leads to a less urgent holder, however long it is, that's an inversion, and the nearest such holder is blamed. Otherwise, except in a deadlock, a less urgent task that has the processor is blamed for a blocked or interrupted run. Nobody else ever is.
+
+**Datagrams**
+- No record is passed on twice, out of order or under another number. A record that's waiting its turn is never called lost, and nor is a missing one until a datagram has waited 200 ms or more than 1,024 are waiting.
+- No datagram can crash the decoder.
 
 ## What's only tested
-- That the rebuilt schedule is what really happened, that a run which overlaps no loss is complete, and that every run is counted. A simulated flight computer notes the truth of each tick, and the collector has to match it while records are lost, repeated and shuffled.
-- That `misses` lists just the runs that the records show to have passed their deadlines, and how far overdue each is. This is checked against the same flight computer, with short and long histories.
+Drawn tests compare the collector with two models. A simulated flight computer notes the truth of each tick, while its records are lost, repeated and shuffled. A plain reading of NOTES.md says what to expect when they're also left out, mistimed and made up.
+
+- That each tick of a run is told from the right moment of the rebuilt schedule, and that this is what really happened. The proofs cover each record's effect and each moment, but not the history that joins them.
+- Which records are contradictions, apart from a tick that goes back, and that nothing from before one is trusted.
+- How long an incomplete run is known to have lasted, and so whether it's a miss and how far overdue. Also that `misses` lists the open runs that are overdue, and that `incomplete` leaves no run out.
 - That a run is queued for as long as an earlier run of its task is known to have lasted, and that no complete run is given an inversion that it didn't have, even after a loss.
-- The passing of records and runs between the proved parts, the wording of reports, the limits and the network. test/ runs the largest inputs through the built program.
+- That repeated and shuffled datagrams change no report.
+- What the decoder reads, which run each command shows, the wording of reports, the limits and the network. That includes giving up an open run only at a limit. test/ runs the largest inputs through the built program.
