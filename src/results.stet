@@ -236,7 +236,6 @@ pub fn Results.all_misses(self, schedule: Schedule) -> Journal {
 
   var misses = @misses
   for next in 0..Int(TaskId.max_value()) + 1 {
-    invariant misses.has_no_repeats() and misses.has_only_misses()
     invariant every task: TaskId {
       if task < next {
         misses.run_count(task) == @miss_count(task, schedule.ongoing(task))

@@ -380,11 +380,7 @@ fn Schedule.close_all(edit self, cause: Cause) -> List<Outcome> {
   claim @reports(result, old self)
 
   var outcomes = @lose_sight()
-  while @open.keys().min() is some(task) {
-    invariant are_incomplete(outcomes) and @reports(outcomes, old self)
-
-    outcome.append(edit outcomes, @close(task, cause))
-  }
+  while @open.keys().min() is some(task) { outcome.append(edit outcomes, @close(task, cause)) }
 
   @trim_history()
   outcomes

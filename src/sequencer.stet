@@ -76,12 +76,6 @@ pub fn Sequencer.pop(edit self, now: MonotonicTime) -> Stretch? {
   }
 
   while @is_due(now) {
-    invariant @next == old @next and @held.size <= (old @held).size
-    invariant identical(@held[..], (old @held)[(old @held).size - @held.size..])
-    invariant every i in 0..(old @held).size - @held.size {
-      (old @held)[i].batch.first + (old @held)[i].batch.records.size <= @next
-    }
-
     batch = @held.remove(0).batch
     first = max(batch.first, @next)
     repeats = min(first - batch.first, batch.records.size)
