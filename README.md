@@ -51,7 +51,7 @@ A run's *margin* is its deadline less its response time. Each run is on time, la
 On one core it took in 1.6 million records a second in datagrams of 80, and 100,000 a second sent singly, with no loss. The worst case that we tried was 254 runs that each filled the history. That held up the intake for 1 s to list and 3 s to close, and took 1.2 GB.
 
 ## What's proved
-These hold for any records, even senseless ones. They're about calls that return. Only the decoder is proved never to panic, and a panic elsewhere undoes its change and leaves the collector running.
+These hold for any records, even senseless ones. They're about calls that return, and only the decoder is proved never to panic.
 
 **Ticks**
 - A run's working, interrupted and blocked ticks add up exactly to its response time. Its sequence covers that time with no gap or overlap, and agrees with those totals and with its inverted ticks.
@@ -77,7 +77,7 @@ These hold for any records, even senseless ones. They're about calls that return
 ## What's only tested
 Drawn tests compare the collector with two models. A simulated flight computer notes the truth of each tick, while its records are lost, repeated and shuffled. A plain reading of NOTES.md says what to expect when they're also left out, mistimed and made up.
 
-- That each tick of a run is told from the right moment of the rebuilt schedule, and that this is what really happened. The proofs cover each record's effect and each moment, but not the history that joins them.
+- That each tick of a run is told from the right moment of the rebuilt schedule, and that this is what really happened. The proofs cover each record's effect and each moment, but not the history that joins them, or the handing of records from the sequencer to the schedule and on to its picture of the locks.
 - Which records are contradictions, apart from a tick that goes back, and that nothing from before one is trusted.
 - How long an incomplete run is known to have lasted, and so whether it's a miss and how far overdue. Also that `misses` lists the open runs that are overdue, and that `incomplete` leaves no run out.
 - That a run is queued for as long as an earlier run of its task is known to have lasted, and that no complete run is given an inversion that it didn't have, even after a loss.

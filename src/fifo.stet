@@ -1,4 +1,4 @@
-// A shared_state Queue that claims can read as a list. It holds nothing more when it's built.
+// A shared_state Queue that claims can read as a list. The list exists only in proofs.
 import shared_state { Queue, Visitor }
 
 pub type Fifo<T: Copy + Owned> {
@@ -67,6 +67,8 @@ pub fn Fifo.pop_front(edit self) -> T {
 
   spec before = @queue
   first = @queue.pop_front() else panic("the queue isn't empty")
+
+  // Each place takes what the next one had, and a Queue's places wrap around at the top.
   prove every place: Int { agree_at(@queue, @items[1..], place) } by {
     prove agree_at(before, @items, place + 1)
     prove agree_at(before, @items, Int.min_value())
