@@ -92,7 +92,13 @@ spec fn Schedule.vouches_for(self, outcomes: [Outcome], event: Event) -> Bool {
 }
 
 spec fn Schedule.has_turn(self, event: Event) -> Bool {
-  event is :finish(actor) and @oldest_open_run(actor.task.id) == actor.run
+  event is :finish(actor)
+    and @open.get(actor.task.id) is some(backlog)
+    and backlog.starts.first()?.actor.run == actor.run
+}
+
+spec fn Schedule.has_same_open_runs(self, before: Schedule) -> Bool {
+  every task: TaskId { @open.get(task)?.starts == before.open.get(task)?.starts }
 }
 
 // Whether each run that they end is incomplete.
@@ -198,6 +204,7 @@ fn Schedule.witness(self, event: Event) -> Actor? {
 // If a task has moved on to a later run, the bench has left out a `finish`. The earlier runs lasted
 // until the record before, so call this before `now` moves on.
 fn Schedule.leave_behind(edit self, actor: Actor) -> List<Outcome> {
+  claim @has_same_open_runs(old self)
   claim result.all(it => it is :lasted(_) | :gone(_))
   claim @reports(result, old self)
 
@@ -208,6 +215,7 @@ fn Schedule.leave_behind(edit self, actor: Actor) -> List<Outcome> {
 
 // Notes which of its task's runs are going on, now that this one has acted.
 fn Schedule.follow_lingering(edit self, actor: Actor, event: Event) -> List<Outcome> {
+  claim @has_same_open_runs(old self)
   claim result.all(it => it is :lasted(_) | :gone(_))
   claim @reports(result, old self)
 
