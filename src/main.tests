@@ -271,6 +271,21 @@ test "a run that outlasts the history and then its deadline is a miss" {
   })
 }
 
+test "a run that's queued behind one that outlasts the history is still judged" {
+  with_collector(options: ["--history", "3"], scenario: () => {
+    send(0, [at(0, :ready(job(high), 50)), at(0, :switch(job(high))), at(1, :clock), at(2, :clock)])
+    send(4, [at(3, :ready(job(high, 2), 50)), at(4, :clock), at(5, :finish(job(high)))])
+    send(7, [at(5, :switch(job(high, 2))), at(8, :finish(job(high, 2)))])
+    expect ask("worst 7 1") == [
+      "task 1 run 2: on time, ready at 3, deadline 50, response 5, margin 45, "
+        + "working 3, interrupted 2, blocked 0, inverted 0",
+      "  3..5 interrupted by its own earlier run",
+      "  5..8 working",
+      "ok",
+    ]
+  })
+}
+
 // Run 1 is cut off by the loss of record 2, and run 2 becomes ready while a less urgent task runs.
 fn second_run_ready_then(batch: [Record]) {
   send(0, [at(0, :ready(job(high), 10)), at(0, :switch(job(high)))])
