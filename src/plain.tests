@@ -181,3 +181,19 @@ fn doing(log: [Heard], actor: Actor) -> TrueTick {
     is_inverted: ahead.any(task => task.priority < actor.task.priority),
   }
 }
+
+// How many entries of history a run takes from its `ready` up to a tick, as README.md counts them.
+pub fn entries(log: [Heard], ready: Int, until: Int) -> Int {
+  var count = 0
+  for at in ready + 1..log.size {
+    if log[at - 1].record.tick >= until { break }
+    if log[at].record.tick > log[at - 1].record.tick { count += 1 + waiter_count(log[..at]) }
+  }
+
+  count
+}
+
+fn waiter_count(log: [Heard]) -> Int {
+  tasks = Set.of(log.filter_map(it => it.record.event.actor()?.task.id))
+  tasks.count(task => waiting(log, task) is not none)
+}

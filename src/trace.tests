@@ -307,3 +307,19 @@ test "after contradictions too, each run is told, counted and listed as NOTES.md
     }
   })
 }
+
+test "no run is given up until it has taken more than the whole history itself" (seed: u64) {
+  hear_garbled(seed, max_history: 4, (trace, log) => {
+    if log.size % 10 == 0 {
+      for task in 0..machine.task_count {
+        for run in trace.all_incomplete().summaries(task) {
+          if run.ending is :incomplete(:lost_records | :contradiction) { continue }
+          ready = plain.announcements(log, task)
+              .first_where(at => log[at].record.event.actor() == run.start.actor)
+            else panic("its ready came")
+          expect plain.entries(log, ready, run.until) > 4
+        }
+      }
+    }
+  })
+}
