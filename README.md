@@ -41,7 +41,7 @@ A command is one line, and takes numbers. A *trace* is one boot or test of one b
 A run's *margin* is its deadline less its response time. Each run is on time, late, incomplete or open. *Overdue* counts the incomplete and open runs that were seen to pass their deadlines. A run's *inverted* ticks are some of its interrupted and blocked ones, and not a fourth kind.
 
 ## Limits
-- An open run is followed through 100,000 entries of history, or as many as `--history` says, and is then marked incomplete. Each tick that has records takes one entry, and one more for each task that's waiting for a lock.
+- An open run is followed through 100,000 entries of history, or as many as `--history` says, and is then marked incomplete. They're counted from when it's its task's oldest open run. Each tick that has records takes one entry, and one more for each task that's waiting for a lock.
 - If a task has 1,000 runs open and another begins, those 1,000 are marked incomplete.
 - Each task's latest 1,000 incomplete runs are watched for records that show them going on, until they or a later run finish. An older one keeps what was known of it by then. A watched run's sequence stays in memory, however long it is.
 - A trace keeps up to 100,000 misses and as many incomplete runs, or fewer if they're long (about a million steps). It then drops the oldest, and says so. Counts and worst runs are never dropped.

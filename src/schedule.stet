@@ -4,7 +4,7 @@ import ./history { History }
 import ./kernel { Kernel }
 import ./outcome { Lasted, Outcome, Unseen }
 import ./records { Actor, Event, Record, RecordNumber, RunNumber, TaskId, Tick }
-import ./run { Cause, Run, Start }
+import ./run { Cause, Ending, Run, Start }
 
 const max_backlog = 1000
 
@@ -187,7 +187,7 @@ pub fn Schedule.apply(edit self, number: RecordNumber, record: Record) -> List<O
 
     task = @open.keys().min_by(task => @backlog(task).turn_position)
       else panic("history is kept only for open runs")
-    outcome.append(edit outcomes, @abandon(task, :too_long))
+    outcome.append(edit outcomes, @abandon_oldest(task))
   }
 
   outcomes
@@ -277,7 +277,9 @@ fn Schedule.follow_run(edit self, number: RecordNumber, event: Event) -> List<Ou
 
   actor = event.actor() else return []
   task = actor.task.id
-  if event is :finish(_) and @oldest_open_run(task) == actor.run { return [:ended(@finish(task))] }
+  if event is :finish(_) and @oldest_open_run(task) == actor.run {
+    return [:ended(@end_oldest(task, :finished))]
+  }
 
   latest = @latest_run(task)
   if actor.run <= latest { return [] }
@@ -287,7 +289,7 @@ fn Schedule.follow_run(edit self, number: RecordNumber, event: Event) -> List<Ou
   if actor.run - 1 > latest {
     outcomes = [@skip_to(task, actor.run - 1)]
   } else if @open_runs(task).size >= max_backlog {
-    outcomes = @abandon(task, :backlog)
+    outcomes = @abandon_backlog(task)
   }
 
   @begin(Start { actor, tick: @now, deadline, record: number })
@@ -358,13 +360,13 @@ fn Schedule.begin(edit self, start: Start) {
   @open.get_or_insert(start.actor.task.id, fresh).starts.push(start)
 }
 
-// Ends a task's oldest run.
-fn Schedule.finish(edit self, task: TaskId) -> Run {
-  claim @has_followed(result) and result.summary.ending is :finished
+// Ends a task's oldest run, which gives the next one its turn.
+fn Schedule.end_oldest(edit self, task: TaskId, ending: Ending) -> Run {
+  claim @has_followed(result) and result.summary.ending == ending
   claim result.summary.start == (old self).open_runs(task)[0]
 
   var run = @explain_open(task, 0)
-  run.end(:finished)
+  run.end(ending)
   edit backlog = @open.get(task) else panic("the task has an open run")
   _ = backlog.starts.remove(0)
   backlog.turn_tick = @now
@@ -394,16 +396,29 @@ fn Schedule.close_all(edit self, cause: Cause) -> List<Outcome> {
   outcomes
 }
 
-// Marks one task's open runs incomplete. Nothing was lost, so they're known to go on.
-fn Schedule.abandon(edit self, task: TaskId, cause: Cause) -> List<Outcome> {
+// Gives up the run that has outlasted the history. Those that are queued behind it have used none.
+fn Schedule.abandon_oldest(edit self, task: TaskId) -> List<Outcome> {
   claim are_incomplete(result)
   claim @reports(result, old self)
 
-  oldest = @backlog(task).starts[0].actor.run
-  outcomes = @close(task, cause)
-  if not @lingering.has(task) { @lingering[task] = oldest }
+  run = @end_oldest(task, :incomplete(:too_long))
+  @let_linger(run.summary.start.actor)
+  [:ended(run)]
+}
+
+fn Schedule.abandon_backlog(edit self, task: TaskId) -> List<Outcome> {
+  claim are_incomplete(result)
+  claim @reports(result, old self)
+
+  @let_linger(@backlog(task).starts[0].actor)
+  outcomes = @close(task, :backlog)
   @trim_history()
   outcomes
+}
+
+// A run that's given up with nothing lost is known to go on.
+fn Schedule.let_linger(edit self, actor: Actor) {
+  if not @lingering.has(actor.task.id) { @lingering[actor.task.id] = actor.run }
 }
 
 fn Schedule.close(edit self, task: TaskId, cause: Cause) -> List<Outcome> {
