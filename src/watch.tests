@@ -96,6 +96,13 @@ test "a run that's given up for lack of memory isn't watched, but the others sti
   expect trace.overdue_runs() == [(1, 20)]
 }
 
+test "a run that's overdue when it's given up for lack of memory is still a miss" {
+  var trace = with_open_runs(1)
+  trace.play([at(10, :ready(job(high, 2), 50)), at(60, :clock)])
+  trace.shed()
+  expect trace.overdue_runs() == [(1, 10)]
+}
+
 test "if there's nothing else to give up, watched runs keep what's known of them so far" {
   var trace = with_open_runs(1)
   trace.play([at(60, :switch(job(high)))], lost: 1)

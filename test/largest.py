@@ -139,7 +139,8 @@ def a_loss_that_is_too_big_to_explain():
     task = (0, 1, 2)
     send(5, [ready(90_000, task, 5), switch(90_000, task), finish(90_001, task)], first=end + 1)
     assert sum("ran out of memory" in line for line in ask("incomplete 5")) == 100
-    assert ask("tasks 5")[0].startswith("task 0: on time 1, late 0, incomplete 1, open 0")
+    assert sum("already 89994 overdue" in line for line in ask("misses 5")) == 100
+    assert ask("tasks 5")[0].startswith("task 0: on time 1, late 0, incomplete 1, open 0, overdue 1")
 
 
 def run(check, **settings):
