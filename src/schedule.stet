@@ -101,10 +101,14 @@ spec fn Schedule.has_same_open_runs(self, before: Schedule) -> Bool {
   every task: TaskId { @open.get(task)?.starts == before.open.get(task)?.starts }
 }
 
-// Whether each run that they end is incomplete.
-spec fn are_incomplete(outcomes: [Outcome]) -> Bool {
+// Whether each run that they end is incomplete, and is a miss exactly if it's overdue by now.
+spec fn are_given_up(outcomes: [Outcome], now: Tick) -> Bool {
   every told in outcomes {
-    if told is :ended(run) { run.summary.ending is :incomplete(_) }
+    if told is :ended(run) {
+      start = run.summary.start
+      run.summary.ending is :incomplete(_)
+        and run.summary.is_miss() == (now > start.tick + start.deadline)
+    }
   }
 }
 
@@ -307,7 +311,7 @@ fn Schedule.skip_to(edit self, task: TaskId, last: RunNumber) -> Outcome {
 
 // Marks every open run incomplete without explaining it, for when that would cost too much.
 pub fn Schedule.shed(edit self) -> List<Outcome> {
-  claim @open.is_empty() and are_incomplete(result)
+  claim @open.is_empty() and are_given_up(result, @now)
   claim @reports(result, old self)
 
   @close_all(:overload)
@@ -378,7 +382,7 @@ fn Schedule.end_oldest(edit self, task: TaskId, ending: Ending) -> Run {
 
 // Marks every open run incomplete, and forgets what the kernel was doing.
 fn Schedule.break_off(edit self, cause: Cause) -> List<Outcome> {
-  claim @open.is_empty() and are_incomplete(result)
+  claim @open.is_empty() and are_given_up(result, @now)
   claim @reports(result, old self)
 
   @kernel = Kernel.after_loss()
@@ -386,7 +390,7 @@ fn Schedule.break_off(edit self, cause: Cause) -> List<Outcome> {
 }
 
 fn Schedule.close_all(edit self, cause: Cause) -> List<Outcome> {
-  claim @open.is_empty() and are_incomplete(result)
+  claim @open.is_empty() and are_given_up(result, @now)
   claim @reports(result, old self)
 
   var outcomes = @lose_sight()
@@ -398,7 +402,7 @@ fn Schedule.close_all(edit self, cause: Cause) -> List<Outcome> {
 
 // Gives up the run that has outlasted the history. Those that are queued behind it have used none.
 fn Schedule.abandon_oldest(edit self, task: TaskId) -> List<Outcome> {
-  claim are_incomplete(result)
+  claim are_given_up(result, @now)
   claim @reports(result, old self)
 
   run = @end_oldest(task, :incomplete(:too_long))
@@ -407,7 +411,7 @@ fn Schedule.abandon_oldest(edit self, task: TaskId) -> List<Outcome> {
 }
 
 fn Schedule.abandon_backlog(edit self, task: TaskId) -> List<Outcome> {
-  claim are_incomplete(result)
+  claim are_given_up(result, @now)
   claim @reports(result, old self)
 
   @let_linger(@backlog(task).starts[0].actor)
@@ -422,11 +426,12 @@ fn Schedule.let_linger(edit self, actor: Actor) {
 }
 
 fn Schedule.close(edit self, task: TaskId, cause: Cause) -> List<Outcome> {
-  claim are_incomplete(result)
+  claim are_given_up(result, @now)
   claim @reports(result, old self)
 
   var outcomes = List<Outcome>()
   for place, start in @backlog(task).starts {
+    invariant are_given_up(outcomes, @now)
     invariant outcomes.size == place and every i, told in outcomes {
       told is :ended(run) and run.summary.start == @backlog(task).starts[i]
     }
