@@ -27,7 +27,7 @@ pub data Summary {
   start: Start,
   ending: Ending = :open,
   until: Tick,       // when it finished, or else how far it was followed
-  lasted: Tick = 0,  // how far later records show that it went on, if it's incomplete
+  lasted: Tick = 0,  // how far the records show that it went on, if it's incomplete
   working: Int = 0,
   interrupted: Int = 0,
   blocked: Int = 0,
@@ -147,7 +147,11 @@ pub fn Run.extend(edit self, to: Tick, take activity: Activity) {
   }
 }
 
-pub fn Run.end(edit self, ending: Ending) { @summary.ending = ending }
+// It may have lasted beyond where its account ends.
+pub fn Run.end(edit self, ending: Ending, lasted: Tick) {
+  @summary.ending = ending
+  @summary.lasted = lasted
+}
 
 // A run as it's kept and reported. Copies share the steps, even if their summaries are revised.
 pub type Account { pub readonly summary: Summary, pub readonly steps: Frozen<List<Step>> }
@@ -188,8 +192,6 @@ pub fn Account.retell_as_queued(edit self) {
 
   var run = Run(@summary.start)
   run.extend(@summary.until, :queued)
-  run.end(@summary.ending)
-  lasted = @summary.lasted
+  run.end(@summary.ending, @summary.lasted)
   self = Account(run)
-  @note_lasted(lasted)
 }

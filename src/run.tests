@@ -19,7 +19,7 @@ test "like steps are joined, and empty ones are left out" {
 fn verdict_at(until: Tick, deadline: Tick, ending: Ending) -> Verdict {
   var run = ready_at_10(deadline)
   run.extend(until, :working)
-  run.end(ending)
+  run.end(ending, lasted: run.summary.until)
   run.summary.verdict()
 }
 

@@ -367,10 +367,10 @@ fn Schedule.begin(edit self, start: Start) {
 // Ends a task's oldest run, which gives the next one its turn.
 fn Schedule.end_oldest(edit self, task: TaskId, ending: Ending) -> Run {
   claim @has_followed(result) and result.summary.ending == ending
-  claim result.summary.start == (old self).open_runs(task)[0]
+  claim result.summary.start == (old self).open_runs(task)[0] and result.summary.lasted == @now
 
   var run = @explain_open(task, 0)
-  run.end(ending)
+  run.end(ending, lasted: @now)
   edit backlog = @open.get(task) else panic("the task has an open run")
   _ = backlog.starts.remove(0)
   backlog.turn_tick = @now
@@ -437,7 +437,7 @@ fn Schedule.close(edit self, task: TaskId, cause: Cause) -> List<Outcome> {
     }
 
     var run = if cause is :overload { Run(start) } else { @explain_open(task, place) }
-    run.end(:incomplete(cause))
+    run.end(:incomplete(cause), lasted: @now)
     outcomes.push(:ended(run))
   }
 
