@@ -1,6 +1,7 @@
 #!/usr/bin/env python3
 # Holds the built collector up for longer than it waits for a missing datagram, as a long report or
 # a busy machine does, while datagrams arrive out of order.
+import itertools
 import signal
 import time
 
@@ -34,13 +35,20 @@ def stall_between(cases):
 
 
 def expect_no_loss(cases):
-    for case, told in zip(cases, stall_between(cases)):
-        assert told == ["task 1: on time 1, late 0, incomplete 0, open 0, overdue 0, inverted 0, "
-                        "tightest margin 41 in run 1"], (case, told)
+    on_time = ["task 1: on time 1, late 0, incomplete 0, open 0, overdue 0, inverted 0, "
+               "tightest margin 41 in run 1"]
+    wrong = [(case, told) for case, told in zip(cases, stall_between(cases)) if told != on_time]
+    assert not wrong, f"{len(wrong)} of {len(cases)} are wrong, such as {wrong[0]}"
 
 
 def a_datagram_that_came_in_time_isnt_lost():
     expect_no_loss([((0, 2), (3, 1))])
 
 
+def no_order_of_arrival_around_a_stall_changes_a_result():
+    orders = itertools.permutations(range(len(RECORDS)))
+    expect_no_loss([(order[:at], order[at:]) for order in orders for at in range(1, len(order))])
+
+
 run(a_datagram_that_came_in_time_isnt_lost)
+run(no_order_of_arrival_around_a_stall_changes_a_result)
