@@ -7,25 +7,58 @@ import ./records { TraceId }
 import ./state { Shared }
 
 const max_datagram_size = 65_535
+const max_unread = 8192  // more datagrams than the socket's buffer can hold
 const sweep_interval = 50ms
 
 // Runs until it's canceled or the socket fails.
-pub fn collect(socket: net.Socket) { tasks.cancel_when(() => receive_all(socket), sweep) }
+pub fn collect(socket: net.Socket) {
+  // Every datagram that came before this has been read. A wait for a missing one is timed by it,
+  // and not by the clock, which runs on while the collector is too busy to read.
+  var read_until = Clock.monotonic()
+  while tasks.yield_now() {
+    var datagram = List<u8>()
+    until_sweep = max(read_until + sweep_interval - Clock.monotonic(), 1ms)
+    match tasks.limit_waits(
+      until_sweep,
+      () => Udp.receive(socket, edit datagram, max_datagram_size),
+    ) {
+      :ok(_, _) => handle_datagram(datagram, read_until)
+      :refused | :timed_out => {}
+      :closed | :canceled | :malformed => return
+    }
+
+    now = Clock.monotonic()
+    if now - read_until >= sweep_interval {
+      handle_unread(socket, read_until)
+      read_until = now
+      sweep(read_until)
+    }
+  }
+}
+
+fn handle_unread(socket: net.Socket, read_until: MonotonicTime) {
+  for _ in 0..max_unread {
+    var datagram = List<u8>()
+    :ok(_, _) = Udp.receive_now(socket, edit datagram, max_datagram_size) else return
+    handle_datagram(datagram, read_until)
+    if not tasks.yield_now() { return }
+  }
+}
 
 // A bench may fall silent just after a loss, so the records that it left waiting need a timer.
-fn sweep() {
-  while tasks.sleep(sweep_interval) is :woke {
-    now = Clock.monotonic()
-    for id in shared_state.read(Shared, state => state.traces_due(now)) { catch_up(id, now) }
+fn sweep(read_until: MonotonicTime) {
+  for id in shared_state.read(Shared, state => state.traces_due(read_until)) {
+    if not tasks.yield_now() { return }
+    catch_up(id, read_until)
   }
 }
 
 // A loss ends all of a trace's open runs at once. If explaining them is too much, it would be too
 // much at every later try, so they're dropped unexplained and the trace goes on.
-fn catch_up(id: TraceId, now: MonotonicTime) {
+fn catch_up(id: TraceId, read_until: MonotonicTime) {
   tasks.isolated(
     limits: tasks.request_limits,
-    () => shared_state.change(Shared, (state, _) => state.catch_up(id, now)),
+    () => shared_state.change(Shared, (state, _) => state.catch_up(id, read_until)),
   ) catch stop {
     Log.line("trace {id} couldn't catch up, so its open runs are incomplete: {stop}")
     tasks.isolated(() => shared_state.change(Shared, (state, _) => state.shed(id))) catch again {
@@ -34,32 +67,20 @@ fn catch_up(id: TraceId, now: MonotonicTime) {
   }
 }
 
-// There's one worker, which keeps the datagrams in order. If it panics, only that datagram is
-// dropped, and its records show as lost.
-fn receive_all(socket: net.Socket) {
-  tasks.workers<List<u8>>(
-    max_tasks: 1,
-    limits: tasks.request_limits,
-    () => next_datagram(socket),
-    datagram => handle_datagram(datagram),
-  )
-}
-
-fn next_datagram(socket: net.Socket) -> tasks.Next<List<u8>> {
-  var datagram = List<u8>()
-  match Udp.receive(socket, edit datagram, max_datagram_size) {
-    :ok(_, _) => :ok(datagram)
-    :refused | :timed_out => :not_yet
-    :closed | :canceled | :malformed => :done
-  }
-}
-
-fn handle_datagram(datagram: [u8]) {
-  batch = records.decode(datagram)
-    else return shared_state.change(Shared, (state, _) => state.count_malformed())
-  if config.has_memory_for_growth() {
-    shared_state.change(Shared, (state, _) => state.receive(batch, Clock.monotonic()))
-  } else {
-    shared_state.change(Shared, (state, _) => state.count_refused())
+// If this is stopped, only that datagram is dropped, and its records show as lost.
+fn handle_datagram(datagram: [u8], read_until: MonotonicTime) {
+  tasks.isolated(limits: tasks.request_limits, () => {
+    batch = records.decode(datagram)
+      else return shared_state.change(Shared, (state, _) => state.count_malformed())
+    if config.has_memory_for_growth() {
+      shared_state.change(Shared, (state, _) => {
+        state.receive(batch, Clock.monotonic())
+        state.catch_up(batch.trace, read_until)
+      })
+    } else {
+      shared_state.change(Shared, (state, _) => state.count_refused())
+    }
+  }) catch stop {
+    Log.line("a datagram was dropped: {stop}")
   }
 }

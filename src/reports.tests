@@ -127,7 +127,13 @@ test "repeated and shuffled datagrams change no report, even a faulty bench's" (
   now = Clock.monotonic()
   var tidy = Trace(max_history: 20), untidy = Trace(max_history: 20)
   tidy.receive(Batch { trace: 7, first: 0, records: sent }, now)
-  for batch in batches { untidy.receive(batch, now) }
+  tidy.catch_up(now)
+  for batch in batches {
+    untidy.receive(batch, now)
+    untidy.catch_up(now)
+  }
+
+  expect tidy.sequencer.received == sent.size
 
   var topics: List<Topic> = [:tasks, :misses, :incomplete, :inversions]
   for task in tidy.schedule.tasks() {

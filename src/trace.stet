@@ -25,9 +25,9 @@ pub fn Trace.visit_tables(edit self, edit visitor: Visitor) {
   @results.visit_tables(edit visitor)
 }
 
+// Holds a datagram until `catch_up` takes it in.
 pub fn Trace.receive(edit self, take batch: Batch, now: MonotonicTime) {
   @sequencer.push(batch, now)
-  @catch_up(now)
 }
 
 // Takes in the records that have nothing left to wait for.

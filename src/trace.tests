@@ -87,7 +87,11 @@ test "the tallies are right, whatever is lost, repeated or out of order" (seed: 
 
   rng.shuffle(edit sent)
   now = Clock.monotonic()
-  for batch in sent { trace.receive(batch, now) }
+  for batch in sent {
+    trace.receive(batch, now)
+    trace.catch_up(now)
+  }
+
   trace.catch_up(now + 1s)
 
   expect trace.sequencer.lost == lost.size
