@@ -1,6 +1,6 @@
 #!/usr/bin/env python3
 # Sends the largest inputs to the built collector over real sockets, and checks its reports.
-from rig import ask, clock, finish, lock_name, ready, release, run, send, switch, take, wait
+from rig import ask, clock, finish, lock_name, post, ready, release, run, send, switch, take, wait
 
 
 def a_million_records():
@@ -76,14 +76,47 @@ def every_task_with_a_thousand_runs_watched():
     expect_all_overdue(by=30)
 
 
+def starve(tasks, ticks):
+    return ([ready(0, (task, 1, 1), 5) for task in range(tasks)]
+            + [switch(tick, (254 + tick % 2, 9, 0)) for tick in range(ticks)])
+
+
 def a_loss_that_is_too_big_to_explain():
-    starved = [ready(0, (task, 1, 1), 5) for task in range(100)]
-    end = send(5, starved + [switch(tick, (254 + tick % 2, 9, 0)) for tick in range(90_000)])
+    end = send(5, starve(tasks=100, ticks=90_000))
     task = (0, 1, 2)
     send(5, [ready(90_000, task, 5), switch(90_000, task), finish(90_001, task)], first=end + 1)
     assert sum("ran out of memory" in line for line in ask("incomplete 5")) == 100
     assert sum("already 89994 overdue" in line for line in ask("misses 5")) == 100
     assert ask("tasks 5")[0].startswith("task 0: on time 1, late 0, incomplete 1, open 0, overdue 1")
+
+
+def expect_to_go_on(first, lost, refused):
+    task = (0, 1, 2)
+    end = send(5, [ready(200_000, task, 5), switch(200_000, task), finish(200_001, task)], first)
+    assert ask("tasks 5")[0].startswith("task 0: on time 1, late 0, incomplete 1, open 0")
+    assert ask("traces")[0].startswith(f"trace 5: tick 200001, received {end - lost}, lost {lost},")
+    assert ask("traces")[-1] == f"datagrams dropped: malformed 0, no room {refused}"
+
+
+def too_much_to_explain_with_no_loss():
+    end = send(5, starve(tasks=100, ticks=110_000))
+    expect_to_go_on(end, lost=0, refused=0)
+    assert len(ask("misses 5")) == 100
+
+
+def too_much_to_explain_behind_a_loss():
+    records = starve(tasks=100, ticks=110_000)
+    for count, at in enumerate(range(0, len(records), 4000)):
+        post(5, 1 + at, records[at:at + 4000])
+        send(6, [clock(0)], first=count)  # Once this is in, the other has been read.
+    expect_to_go_on(1 + len(records), lost=1, refused=0)
+    assert len(ask("misses 5")) == 100
+
+
+def too_much_to_explain_in_one_datagram():
+    records = starve(tasks=254, ticks=3900) + [clock(0)]
+    post(5, 1, records)
+    expect_to_go_on(1 + len(records), lost=1 + len(records), refused=1)
 
 
 run(a_million_records)
@@ -92,3 +125,6 @@ run(the_longest_chain)
 run(every_backlog_full_and_every_lock_named)
 run(every_task_with_a_thousand_runs_watched)
 run(a_loss_that_is_too_big_to_explain, STET_MEMORY="200M")
+run(too_much_to_explain_with_no_loss, STET_MEMORY="200M")
+run(too_much_to_explain_behind_a_loss, STET_MEMORY="200M")
+run(too_much_to_explain_in_one_datagram, STET_MEMORY="50M")
