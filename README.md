@@ -46,7 +46,7 @@ A run's *margin* is its deadline less its response time. Each run is on time, la
 - Each task's latest 1,000 incomplete runs are watched for records that show them going on, until they or a later run finish. An older one keeps what was known of it by then. A watched run's sequence stays in memory, however long it is.
 - A trace keeps up to 100,000 misses and as many incomplete runs, or fewer if they're long (about a million steps). It then drops the oldest, and says so. Counts and worst runs are never dropped.
 - A datagram is dropped and counted if it would begin a 257th trace, or memory is nearly full. `forget` makes room.
-- If explaining a trace's open runs after a loss would exceed the memory limit (`STET_MEMORY`) or take 10 s, they're marked incomplete with no sequence, and aren't watched. Those that are already overdue are still misses. If that isn't enough, the watch on other runs ends too, a task at a time.
+- If taking in a datagram would exceed the memory limit (`STET_MEMORY`) or take 10 s, as when a loss ends many long runs, its trace's open runs are marked incomplete with no sequence, and aren't watched. Those that are already overdue are still misses. If that isn't enough, the watch on other runs ends too, a task at a time, and last of all that datagram is dropped and counted.
 
 On one core it took in 1.6 million records a second in datagrams of 80, and 100,000 a second sent singly, with no loss. The worst case that we tried was 254 runs that each filled the history. That held up the intake for 1 s to list and 3 s to close, and took 1.2 GB.
 

@@ -4,7 +4,7 @@ import shared_state
 import tasks
 import server/config
 import ./records { TraceId }
-import ./state { Shared }
+import ./state { Shared, State }
 
 const max_datagram_size = 65_535
 const max_unread = 8192  // more datagrams than the socket's buffer can hold
@@ -48,39 +48,43 @@ fn handle_unread(socket: net.Socket, read_until: MonotonicTime) {
 // A bench may fall silent just after a loss, so the records that it left waiting need a timer.
 fn sweep(read_until: MonotonicTime) {
   for id in shared_state.read(Shared, state => state.traces_due(read_until)) {
-    if not tasks.yield_now() { return }
     catch_up(id, read_until)
   }
 }
 
-// A loss ends all of a trace's open runs at once. If explaining them is too much, it would be too
-// much at every later try, so they're dropped unexplained and the trace goes on.
-fn catch_up(id: TraceId, read_until: MonotonicTime) {
-  tasks.isolated(
-    limits: tasks.request_limits,
-    () => shared_state.change(Shared, (state, _) => state.catch_up(id, read_until)),
-  ) catch stop {
-    Log.line("trace {id} couldn't catch up, so its open runs are incomplete: {stop}")
-    tasks.isolated(() => shared_state.change(Shared, (state, _) => state.shed(id))) catch again {
-      Log.line("trace {id} couldn't drop its open runs: {again}")
-    }
+fn handle_datagram(datagram: [u8], read_until: MonotonicTime) {
+  batch = records.decode(datagram)
+    else return shared_state.change(Shared, (state, _) => state.count_malformed())
+  now = Clock.monotonic()
+  if config.has_memory_for_growth()
+      and try_change(batch.trace, state => state.receive(batch, now)) {
+    catch_up(batch.trace, read_until)
+  } else {
+    shared_state.change(Shared, (state, _) => state.count_refused())
   }
 }
 
-// If this is stopped, only that datagram is dropped, and its records show as lost.
-fn handle_datagram(datagram: [u8], read_until: MonotonicTime) {
-  tasks.isolated(limits: tasks.request_limits, () => {
-    batch = records.decode(datagram)
-      else return shared_state.change(Shared, (state, _) => state.count_malformed())
-    if config.has_memory_for_growth() {
-      shared_state.change(Shared, (state, _) => {
-        state.receive(batch, Clock.monotonic())
-        state.catch_up(batch.trace, read_until)
-      })
-    } else {
-      shared_state.change(Shared, (state, _) => state.count_refused())
-    }
-  }) catch stop {
-    Log.line("a datagram was dropped: {stop}")
+// Takes in the datagrams that are due, each in a change of its own. One record can end all of a
+// trace's open runs. If explaining them is too much, it would be too much at every later try, so
+// something is given up each time.
+fn catch_up(id: TraceId, read_until: MonotonicTime) {
+  while tasks.yield_now() and shared_state.read(Shared, state => state.is_due(id, read_until)) {
+    has_moved_on = try_change(id, state => state.take_next(id, read_until))
+      or try_change(id, state => state.shed(id))
+      or try_change(id, state => state.drop_next(id))
+    if not has_moved_on { return }
   }
+}
+
+// Returns false, with the state as it was, if the change runs out of memory or time, or panics.
+fn try_change(id: TraceId, change: pure fn(edit State)) -> Bool {
+  tasks.isolated(
+    limits: tasks.request_limits,
+    () => shared_state.change(Shared, (state, _) => change(edit state)),
+  ) catch stop {
+    Log.line("trace {id} couldn't take in its records: {stop}")
+    return false
+  }
+
+  true
 }

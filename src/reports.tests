@@ -18,7 +18,7 @@ fn run_trial(seed: u64, check: fn(Trial)) {
   for first, record in computer.records {
     if lost.has(first) { continue }
     trial.trace.receive(Batch { trace: 7, first, records: [record] }, now)
-    trial.trace.catch_up(now + 1s)
+    trial.trace.take_next(now + 1s)
     trial.end = first + 1
     if rng.below(30) == 0 or trial.end == computer.records.size { check(trial) }
   }
@@ -127,10 +127,10 @@ test "repeated and shuffled datagrams change no report, even a faulty bench's" (
   now = Clock.monotonic()
   var tidy = Trace(max_history: 20), untidy = Trace(max_history: 20)
   tidy.receive(Batch { trace: 7, first: 0, records: sent }, now)
-  tidy.catch_up(now)
+  tidy.take_next(now)
   for batch in batches {
     untidy.receive(batch, now)
-    untidy.catch_up(now)
+    while untidy.sequencer.is_due(now) { untidy.take_next(now) }
   }
 
   expect tidy.sequencer.received == sent.size

@@ -183,12 +183,14 @@ fn Results.release(edit self, finished: Actor) {
 }
 
 // Stops watching the task that has most runs. Stopping for every task could cost too much at once.
-pub fn Results.shed(edit self) {
+// Returns false if no run is watched.
+pub fn Results.shed(edit self) -> Bool {
   claim every task: TaskId { @run_count(task) == (old self).run_count(task) }
   claim @has_judged(old self, none)
 
-  busiest = @watch.busiest_task() else return
+  busiest = @watch.busiest_task() else return false
   while @watch.size(busiest) > 0 { @conclude_oldest(busiest, ongoing: none) }
+  true
 }
 
 // Stops watching a task's oldest run, and records the last word on it.

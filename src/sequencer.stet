@@ -91,3 +91,11 @@ pub fn Sequencer.pop(edit self, now: MonotonicTime) -> Stretch? {
 
   none
 }
+
+// Lets go of the lowest held datagram, as if it had never come.
+pub fn Sequencer.drop_lowest(edit self) {
+  require @held.size > 0
+  claim @next == old @next and @held[..] == (old @held)[1..]
+
+  _ = @held.remove(0)
+}

@@ -34,12 +34,24 @@ pub fn State.traces_due(self, now: MonotonicTime) -> List<TraceId> {
   @traces.keys_where((_, trace) => trace.sequencer.is_due(now))
 }
 
-pub fn State.catch_up(edit self, id: TraceId, now: MonotonicTime) {
-  if edit @traces.get_to_edit(id) is some(trace) { trace.catch_up(now) }
+pub fn State.is_due(self, id: TraceId, now: MonotonicTime) -> Bool {
+  @traces.get(id) is some(trace) and trace.sequencer.is_due(now)
 }
 
+pub fn State.take_next(edit self, id: TraceId, now: MonotonicTime) {
+  if edit @traces.get_to_edit(id) is some(trace) { trace.take_next(now) }
+}
+
+// Gives something up because a trace's next datagram cost too much, and in the end that datagram.
 pub fn State.shed(edit self, id: TraceId) {
-  if edit @traces.get_to_edit(id) is some(trace) { trace.shed() }
+  edit trace = @traces.get_to_edit(id) else return
+  if not trace.shed() { @drop_next(id) }
+}
+
+pub fn State.drop_next(edit self, id: TraceId) {
+  edit trace = @traces.get_to_edit(id) else return
+  trace.drop_next()
+  @count_refused()
 }
 
 // Returns false if there's no such trace.

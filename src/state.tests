@@ -9,7 +9,7 @@ fn State.struggle(edit self, costs: [Cost], now: MonotonicTime) {
   for _ in 0..1000 {
     if @traces_due(now).is_empty() { return }
     var draft = copy self
-    draft.catch_up(7, now)
+    draft.take_next(7, now)
     before = @traces.at(7)
     after = draft.traces.at(7).sequencer
     taken = costs[after.next - (after.received - before.sequencer.received)..after.next]

@@ -25,29 +25,31 @@ pub fn Trace.visit_tables(edit self, edit visitor: Visitor) {
   @results.visit_tables(edit visitor)
 }
 
-// Holds a datagram until `catch_up` takes it in.
+// Holds a datagram until `take_next` takes it in.
 pub fn Trace.receive(edit self, take batch: Batch, now: MonotonicTime) {
   @sequencer.push(batch, now)
 }
 
-// Takes in the records that have nothing left to wait for.
-pub fn Trace.catch_up(edit self, now: MonotonicTime) {
-  while @sequencer.pop(now) is some(stretch) {
-    @learn_names(stretch.records)
-    for i, record in stretch.records {
-      outcomes = @schedule.apply(stretch.first + i, record)
-      @results.settle_all(outcomes, @schedule)
-    }
+// Takes in the next datagram's records, if they have nothing left to wait for.
+pub fn Trace.take_next(edit self, now: MonotonicTime) {
+  stretch = @sequencer.pop(now) else return
+  @learn_names(stretch.records)
+  for i, record in stretch.records {
+    outcomes = @schedule.apply(stretch.first + i, record)
+    @results.settle_all(outcomes, @schedule)
   }
 }
 
-// Makes the next try at catching up cheaper. If the schedule has nothing left to give up, it's the
-// watched runs that cost too much.
-pub fn Trace.shed(edit self) {
+// Makes the next datagram cheaper to take in, by giving up the open runs, or else some of the
+// watched ones. Returns false if there's nothing left to give up.
+pub fn Trace.shed(edit self) -> ignorable Bool {
   outcomes = @schedule.shed()
-  if outcomes.is_empty() { @results.shed() }
+  if outcomes.is_empty() { return @results.shed() }
   @results.settle_all(outcomes, @schedule)
+  true
 }
+
+pub fn Trace.drop_next(edit self) { @sequencer.drop_lowest() }
 
 // An edit copies all the names, so there's one for a whole datagram, and none for mere repeats.
 fn Trace.learn_names(edit self, batch: [Record]) {

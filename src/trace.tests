@@ -89,10 +89,10 @@ test "the tallies are right, whatever is lost, repeated or out of order" (seed: 
   now = Clock.monotonic()
   for batch in sent {
     trace.receive(batch, now)
-    trace.catch_up(now)
+    while trace.sequencer.is_due(now) { trace.take_next(now) }
   }
 
-  trace.catch_up(now + 1s)
+  while trace.sequencer.is_due(now + 1s) { trace.take_next(now + 1s) }
 
   expect trace.sequencer.lost == lost.size
   for task in 0..machine.task_count {
@@ -158,7 +158,7 @@ test "records that make no sense never cause a panic" (
     records = [Record { tick, event: crowded(record.event, task, number, lock) }, record]
     size = if keeps_time { 1 } else { 2 }
     trace.receive(Batch { trace: 7, first, records: copy records[..size] }, Clock.monotonic())
-    trace.catch_up(Clock.monotonic() + 1s)
+    trace.take_next(Clock.monotonic() + 1s)
     first += size + skip / 2
     for run in 1..4 { _ = trace.find_run(u8(task + 1), u32(run)) }
     _ = (trace.all_misses(), trace.all_incomplete())
@@ -175,7 +175,7 @@ fn hear_garbled(seed: u64, max_history: Size, check: fn(Trace, [Heard])) {
     lost = if rng.below(60) == 0 { 1 } else { 0 }
     before = trace.schedule.contradictions
     trace.receive(Batch { trace: 7, first: trace.sequencer.next + lost, records: [record] }, now)
-    trace.catch_up(now + 1s)
+    trace.take_next(now + 1s)
     contradicts = trace.schedule.contradictions > before
     log.push(Heard { record, follows_loss: lost > 0, contradicts })
     check(trace, log)

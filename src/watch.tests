@@ -6,7 +6,7 @@ import ./trace { Trace }
 fn Trace.play(edit self, batch: [Record], lost: Size = 0) {
   now = Clock.monotonic()
   @receive(Batch { trace: 7, first: @sequencer.next + lost, records: copy batch }, now)
-  @catch_up(now + 1s)
+  @take_next(now + 1s)
 }
 
 // Each listed miss's run number, and how far overdue it is.
