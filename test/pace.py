@@ -5,44 +5,67 @@ import itertools
 import time
 
 import rig
-from rig import ask, finish, post, ready, release, run, send, switch, take
+from rig import ask, clock, finish, lock_name, post, ready, release, run, send, switch, take
 
 MARKER = 1000  # a trace that shows when all that was sent before has been read
+TICK = 100_000  # later than anything that a trace is filled with
 
 
-def frames(count, first_run=1):
-    for number in range(first_run, first_run + count):
+def frames():
+    for number in range(1, 1501):
         task = (0, 30, number)
-        yield from [ready(0, task, 50), switch(0, task), take(0, task, 0), release(0, task, 0),
-                    finish(0, task)]
+        yield from [ready(TICK, task, 50), switch(TICK, task), lock_name(TICK, 0, b"%d" % number),
+                    take(TICK, task, 0), release(TICK, task, 0), finish(TICK, task)]
 
 
 def cpu_seconds():
     return time.clock_gettime(~rig.server.pid << 3 | 2)  # Linux's CPU clock for that process
 
 
-def cost(trace, records, first=0, lose_every=None):
+def cost(trace, first=0, lose_every=None):
     """Sends each record in a datagram of its own, and returns the processor time for each."""
+    records = list(frames())
     marks = itertools.count(rig.settled(MARKER))
     began = cpu_seconds()
     for at, record in enumerate(records):
         if not lose_every or at % lose_every > 0: post(trace, first + at, [record])
-        if at % 200 == 199: send(MARKER, [rig.clock(0)], first=next(marks))
+        if at % 200 == 199: send(MARKER, [clock(0)], first=next(marks))
     return (cpu_seconds() - began) / len(records)
 
 
-def expect_usual_cost(measure):
+def slowdown(fill=(), lose_every=None):
     """Noise only ever adds time, so the best of a few tries is the one to go by."""
     usual, tried = [], []
     for _ in range(3):
-        usual.append(cost(1, list(frames(2000))))
-        tried.append(measure(2))
+        usual.append(cost(1))
+        first = 0
+        for stretch in fill: first = send(2, stretch, first + 1)  # Each follows a loss.
+        tried.append(cost(2, first, lose_every))
         for trace in 1, 2: ask(f"forget {trace}")
-    assert min(tried) < 3 * min(usual), f"{min(tried) * 1e6:.0f} us, not {min(usual) * 1e6:.0f}"
+    return min(tried) / min(usual)
 
 
 def a_few_losses_dont_slow_the_intake():
-    expect_usual_cost(lambda trace: cost(trace, list(frames(2000)), lose_every=500))
+    ratio = slowdown(lose_every=500)
+    assert ratio < 3, ratio
+
+
+def nothing_that_a_trace_holds_slows_the_intake():
+    backlogs = [ready(0, (task, 1, number), 5) for task in range(1, 51) for number in range(1, 1001)]
+    switches = [switch(tick, (254 + tick % 2, 9, 0)) for tick in range(90_000)]
+    late = [record for number in range(1, 30_001) for task in [(1, 1, number)] for record in
+            (ready(number, task, 0), switch(number, task), finish(number + 1, task))]
+    ratios = {name: round(slowdown(fill), 1) for name, fill in {
+        "open runs": [backlogs],
+        "watched and incomplete runs": [backlogs, [clock(0)]],
+        "history": [backlogs[:1] + switches],
+        "misses": [late],
+        "held locks": [[take(0, (1, 1, 0), lock) for lock in range(1, 65_536)]],
+        "names": [[lock_name(0, lock, b"lock %d" % lock) for lock in range(10_000)]],
+    }.items()}
+    print(ratios)
+    assert max(ratios.values()) < 3, ratios
 
 
 run(a_few_losses_dont_slow_the_intake)
+run(nothing_that_a_trace_holds_slows_the_intake)
