@@ -3,11 +3,12 @@ import net
 import shared_state
 import tasks
 import server/config
-import ./records { TraceId }
+import ./records { Batch, TraceId }
 import ./state { Shared, State }
 
 const max_datagram_size = 65_535
 const max_unread = 8192  // more datagrams than the socket's buffer can hold
+const datagrams_per_change = 16
 const sweep_interval = 50ms
 
 // Runs until it's canceled or the socket fails.
@@ -55,25 +56,50 @@ fn sweep(read_until: MonotonicTime) {
 fn handle_datagram(datagram: [u8], read_until: MonotonicTime) {
   batch = records.decode(datagram)
     else return shared_state.change(Shared, (state, _) => state.count_malformed())
-  now = Clock.monotonic()
-  if config.has_memory_for_growth()
-      and try_change(batch.trace, state => state.receive(batch, now)) {
+  if config.has_memory_for_growth() and receive(batch, read_until) {
     catch_up(batch.trace, read_until)
   } else {
     shared_state.change(Shared, (state, _) => state.count_refused())
   }
 }
 
-// Takes in the datagrams that are due, each in a change of its own. One record can end all of a
-// trace's open runs. If explaining them is too much, it would be too much at every later try, so
-// something is given up each time.
+// A change costs more than a small datagram does, so one change both holds it and takes it in. If
+// that's too much, it's only held. Returns false if even that is.
+fn receive(batch: Batch, read_until: MonotonicTime) -> Bool {
+  now = Clock.monotonic()
+  is_done = try_change(batch.trace, state => {
+    state.receive(batch, now)
+    state.take_next(batch.trace, read_until)
+  })
+
+  is_done or try_change(batch.trace, state => state.receive(batch, now))
+}
+
+// Takes in the datagrams that are due, a few in each change.
 fn catch_up(id: TraceId, read_until: MonotonicTime) {
-  while tasks.yield_now() and shared_state.read(Shared, state => state.is_due(id, read_until)) {
+  while is_due(id, read_until) {
+    is_done = try_change(id, state => {
+      for _ in 0..datagrams_per_change { state.take_next(id, read_until) }
+    })
+
+    if not is_done { return catch_up_singly(id, read_until) }
+  }
+}
+
+// One record can end all of a trace's open runs. If explaining them is too much, it would be too
+// much at every later try, so something is given up each time.
+fn catch_up_singly(id: TraceId, read_until: MonotonicTime) {
+  while is_due(id, read_until) {
     has_moved_on = try_change(id, state => state.take_next(id, read_until))
       or try_change(id, state => state.shed(id))
       or try_change(id, state => state.drop_next(id))
     if not has_moved_on { return }
   }
+}
+
+// Gives the engineers a turn first. Nothing is due once the intake is canceled.
+fn is_due(id: TraceId, read_until: MonotonicTime) -> Bool {
+  tasks.yield_now() and shared_state.read(Shared, state => state.is_due(id, read_until))
 }
 
 // Returns false, with the state as it was, if the change runs out of memory or time, or panics.

@@ -1,5 +1,6 @@
 // Rebuilds who has the flight computer's processor, who holds each lock and who waits for it.
 import bitset { BitSet }
+import shared_state { Table, Visitor }
 import ./records { Actor, Event, LockId, RunNumber, Task, TaskId }
 
 pub type Processor = running(Actor) | idle | unknown
@@ -14,7 +15,7 @@ pub data Scene {
   unheard: BitSet = BitSet(),  // tasks that may have begun a wait in records that were lost
 }
 
-pub type Kernel { pub readonly scene: Scene = Scene {}, holders: Map<LockId, TaskId> = Map() }
+pub type Kernel { pub readonly scene: Scene = Scene {}, holders: Table<LockId, TaskId> = Table() }
   // **Holders.** Each wait names whoever holds its lock now, or nobody if it's free.
   claim every _, wait in @scene.waits { wait.holder?.id == @holders.get(wait.lock) }
 
@@ -22,6 +23,8 @@ pub type Kernel { pub readonly scene: Scene = Scene {}, holders: Map<LockId, Tas
   claim if @scene.processor is :running(actor) { not @scene.waits.has(actor.task.id) }
 
 pub fn Kernel.new() -> Kernel { Kernel {} }
+
+pub fn Kernel.visit_tables(edit self, edit visitor: Visitor) { @holders.visit(edit visitor) }
 
 // Lost records could have changed anything, so nothing from before them is kept.
 pub fn Kernel.after_loss() -> Kernel {
@@ -145,7 +148,7 @@ fn Kernel.end_wait(edit self, task: Task) {
 }
 
 fn Kernel.set_holder(edit self, lock: LockId, holder: Task?) {
-  if holder is some(task) { @holders[lock] = task.id } else { _ = @holders.swap_remove(lock) }
+  if holder is some(task) { @holders.put(lock, task.id) } else { @holders.remove(lock) }
   for _, edit wait in @scene.waits {
     if wait.lock == lock { wait.holder = holder }
   }

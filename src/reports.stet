@@ -20,7 +20,7 @@ pub type Topic =
 
 pub type Item = line(Text) | summary(Summary) | unseen(Unseen) | sequence(Account)
 
-pub data Report { items: List<Item>, names: Frozen<Names> = Frozen.of(Names()) }
+pub data Report { items: List<Item>, names: Names = Names() }
 
 pub table NotFound | text: Str {
   trace            | "there's no such trace"

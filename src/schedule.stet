@@ -10,9 +10,9 @@ const max_backlog = 1000
 
 // A task's open runs, oldest first. All but the oldest are queued.
 data Backlog {
-  starts: List<Start>,
-  turn_tick: Tick,     // The oldest one was queued until then, at least.
-  turn_position: Int,  // where the history ended when it became the oldest
+  starts: Frozen<List<Start>>,  // A change copies only those of the tasks that it begins or ends.
+  turn_tick: Tick,              // The oldest one was queued until then, at least.
+  turn_position: Int,           // where the history ended when it became the oldest
 }
 
 pub type Schedule {
@@ -63,6 +63,7 @@ spec fn is_announced(start: Start, heard: SpecMap<Int, Record>) -> Bool {
 pub fn Schedule.new(max_history: Size) -> Schedule { Schedule { max_history } }
 
 pub fn Schedule.visit_tables(edit self, edit visitor: Visitor) {
+  @kernel.visit_tables(edit visitor)
   @history.visit_tables(edit visitor)
 }
 
@@ -360,8 +361,8 @@ fn Schedule.begin(edit self, start: Start) {
   proved require start.actor.run == @latest_run(start.actor.task.id) + 1
 
   @latest_runs[start.actor.task.id] = start.actor.run
-  fresh = Backlog { starts: [], turn_tick: @now, turn_position: @history.end() }
-  @open.get_or_insert(start.actor.task.id, fresh).starts.push(start)
+  fresh = Backlog { starts: Frozen.of([]), turn_tick: @now, turn_position: @history.end() }
+  @open.get_or_insert(start.actor.task.id, fresh).starts.edit_value(it => it.push(start))
 }
 
 // Ends a task's oldest run, which gives the next one its turn.
@@ -372,7 +373,7 @@ fn Schedule.end_oldest(edit self, task: TaskId, ending: Ending) -> Run {
   var run = @explain_open(task, 0)
   run.end(ending, lasted: @now)
   edit backlog = @open.get(task) else panic("the task has an open run")
-  _ = backlog.starts.remove(0)
+  _ = backlog.starts.edit_value(it => it.remove(0))
   backlog.turn_tick = @now
   backlog.turn_position = @history.end()
   if backlog.starts.is_empty() { _ = @open.swap_remove(task) }

@@ -1,33 +1,51 @@
 // Puts a trace's datagrams back in order, drops repeats, and decides when records are lost.
+import shared_state { Table, Visitor }
 import ./records { Batch, Record, RecordNumber }
 
 // An early datagram waits this long for the ones before it, unless too many are waiting.
 pub const patience = 200ms
 pub const max_held = 1024
 
-data Held { batch: Frozen<Batch>, arrived: MonotonicTime }
+// A held datagram's place in line. Its records are kept apart, since every change copies the line.
+data Held { first: RecordNumber, size: Size, arrived: MonotonicTime, ticket: Int }
 
 pub type Sequencer {
   pub readonly next: RecordNumber = 0,  // the first record that's neither passed on nor lost
   pub readonly received: Int = 0,
   pub readonly lost: Int = 0,
   pub readonly ignored: Int = 0,  // repeats, and records that came after they were given up
-  held: List<Held> = [],          // in order of their first records
+  held: List<Held> = [],  // in order of their first records
+  batches: Table<Int, Frozen<Batch>> = Table(),  // by ticket
+  next_ticket: Int = 0,
 }
   claim @received >= 0 and @lost >= 0 and @received + @lost == @next
-  claim every i in 0..@held.size, j in i..@held.size {
-    @held[i].batch.first <= @held[j].batch.first
+  claim every i in 0..@held.size, j in i + 1..@held.size {
+    @held[i].first <= @held[j].first and @held[i].ticket != @held[j].ticket
+  }
+
+  claim every held in @held {
+    held.ticket < @next_ticket
+      and @batches.get(held.ticket) is some(batch)
+      and batch.first == held.first
+      and batch.records.size == held.size
   }
 
 // Whether a held datagram has this record.
-spec fn Held.has(self, number: Int) -> Bool {
-  @batch.first <= number < @batch.first + @batch.records.size
+spec fn Held.has(self, number: Int) -> Bool { @first <= number < @first + @size }
+
+// Whether each datagram that's still held has the records that it had.
+spec fn Sequencer.keeps_records(self, before: Sequencer) -> Bool {
+  every held in @held {
+    not before.held.has(held) or @batches.get(held.ticket) == before.batches.get(held.ticket)
+  }
 }
 
 // Records that are numbered on from `first`.
 pub data Stretch { first: RecordNumber, records: List<Record> }
 
 pub fn Sequencer.new() -> Sequencer { Sequencer {} }
+
+pub fn Sequencer.visit_tables(edit self, edit visitor: Visitor) { @batches.visit(edit visitor) }
 
 pub fn Sequencer.push(edit self, take batch: Batch, now: MonotonicTime) {
   claim @next == old @next
@@ -37,14 +55,26 @@ pub fn Sequencer.push(edit self, take batch: Batch, now: MonotonicTime) {
         or (old batch).first <= number < (old batch).first + (old batch).records.size)
   }
 
-  place = @held.partition_point(held => held.batch.first <= batch.first)
-  @held.insert(place, Held { batch: Frozen.of(batch), arrived: now })
+  claim @keeps_records(old self) and any held in @held {
+    held.arrived == now and @batches.get(held.ticket)?.value == old batch
+  }
+
+  place = @held.partition_point(held => held.first <= batch.first)
+  @held.insert(place, Held {
+    first: batch.first,
+    size: batch.records.size,
+    arrived: now,
+    ticket: @next_ticket,
+  })
+
+  @batches.put(@next_ticket, Frozen.of(batch))
+  @next_ticket += 1
 }
 
 // Whether the lowest held datagram has nothing left to wait for.
 pub fn Sequencer.is_due(self, now: MonotonicTime) -> Bool {
   lowest = @held.first() else return false
-  lowest.batch.first <= @next or now - lowest.arrived >= patience or @held.size > max_held
+  lowest.first <= @next or now - lowest.arrived >= patience or @held.size > max_held
 }
 
 // Returns the next records that are due. Any that it skips are lost for good.
@@ -60,9 +90,12 @@ pub fn Sequencer.pop(edit self, now: MonotonicTime) -> Stretch? {
   claim if result is some(stretch) {
     any held in old @held {
       held.has(stretch.first)
-        and stretch.records[..] == held.batch.records[stretch.first - held.batch.first..]
+        and (old @batches).get(held.ticket) is some(batch)
+        and stretch.records[..] == batch.records[stretch.first - held.first..]
     }
   }
+
+  claim @keeps_records(old self)
 
   // **Losses.** No record that's here is called lost, and a gap is waited for first.
   claim if result is some(stretch) and stretch.first > old @next {
@@ -71,12 +104,10 @@ pub fn Sequencer.pop(edit self, now: MonotonicTime) -> Stretch? {
   }
 
   // A datagram is let go only when none of its records is still to come.
-  claim every held in old @held {
-    held.batch.first + held.batch.records.size <= @next or @held.has(held)
-  }
+  claim every held in old @held { held.first + held.size <= @next or @held.has(held) }
 
   while @is_due(now) {
-    batch = @held.remove(0).batch
+    batch = @take_lowest()
     first = max(batch.first, @next)
     repeats = min(first - batch.first, batch.records.size)
     @ignored += repeats
@@ -95,7 +126,14 @@ pub fn Sequencer.pop(edit self, now: MonotonicTime) -> Stretch? {
 // Lets go of the lowest held datagram, as if it had never come.
 pub fn Sequencer.drop_lowest(edit self) {
   require @held.size > 0
-  claim @next == old @next and @held[..] == (old @held)[1..]
+  claim @next == old @next and @held[..] == (old @held)[1..] and @keeps_records(old self)
 
-  _ = @held.remove(0)
+  _ = @take_lowest()
+}
+
+fn Sequencer.take_lowest(edit self) -> Frozen<Batch> {
+  ticket = @held.remove(0).ticket
+  batch = copy @batches.at(ticket)
+  @batches.remove(ticket)
+  batch
 }

@@ -1,5 +1,6 @@
 // The state that the intake changes and the reports read. A change runs on a draft, so if it
-// panics, the state stays as it was and the collector carries on.
+// panics, the state stays as it was and the collector carries on. The draft copies a trace's fields
+// for every datagram, so whatever grows belongs in a Table, a Fifo or a Frozen (test/pace.py).
 import shared_state { SharedState, Table, Visitor }
 import ./records { Batch, TraceId }
 import ./trace { Trace }
@@ -24,10 +25,13 @@ pub fn new(max_history: Size) -> SharedState<State> {
 }
 
 pub fn State.receive(edit self, take batch: Batch, now: MonotonicTime) {
-  if @traces.size() >= max_traces and not @traces.has(batch.trace) { return @count_refused() }
   id = batch.trace
-  max_history = @max_history
-  @traces.get_or_insert(id, Trace(max_history)).receive(batch, now)
+  if not @traces.has(id) {
+    if @traces.size() >= max_traces { return @count_refused() }
+    @traces.put(id, Trace(@max_history))
+  }
+
+  @traces.at_to_edit(id).receive(batch, now)
 }
 
 pub fn State.traces_due(self, now: MonotonicTime) -> List<TraceId> {

@@ -69,7 +69,7 @@ fn answer(edit connection: listener.Connection, query: Query) {
     return connection.send("error: {missing.text}\n")
   }
 
-  names = report.names.value
+  names = report.names
   var out = ""
   for item in report.items {
     match item {

@@ -2,7 +2,7 @@
 import shared_state { Visitor }
 import ./journal { Journal }
 import ./names { Names }
-import ./records { Batch, Record, RunNumber, TaskId }
+import ./records { Batch, RunNumber, TaskId }
 import ./results { Results }
 import ./run { Account }
 import ./schedule { Schedule }
@@ -12,7 +12,7 @@ import ./tally { Tally }
 pub type Trace {
   pub readonly sequencer: Sequencer = Sequencer(),
   pub readonly schedule: Schedule,
-  pub readonly names: Frozen<Names> = Frozen.of(Names()),
+  pub readonly names: Names = Names(),
   results: Results = Results(),
 }
   // **No run goes missing.** Each run that has begun is open, or else counted once.
@@ -21,7 +21,9 @@ pub type Trace {
 pub fn Trace.new(max_history: Size) -> Trace { Trace { schedule: Schedule(max_history) } }
 
 pub fn Trace.visit_tables(edit self, edit visitor: Visitor) {
+  @sequencer.visit_tables(edit visitor)
   @schedule.visit_tables(edit visitor)
+  @names.visit_tables(edit visitor)
   @results.visit_tables(edit visitor)
 }
 
@@ -33,8 +35,8 @@ pub fn Trace.receive(edit self, take batch: Batch, now: MonotonicTime) {
 // Takes in the next datagram's records, if they have nothing left to wait for.
 pub fn Trace.take_next(edit self, now: MonotonicTime) {
   stretch = @sequencer.pop(now) else return
-  @learn_names(stretch.records)
   for i, record in stretch.records {
+    if record.event is :name(subject, name) { @names.give(subject, name) }
     outcomes = @schedule.apply(stretch.first + i, record)
     @results.settle_all(outcomes, @schedule)
   }
@@ -50,19 +52,6 @@ pub fn Trace.shed(edit self) -> ignorable Bool {
 }
 
 pub fn Trace.drop_next(edit self) { @sequencer.drop_lowest() }
-
-// An edit copies all the names, so there's one for a whole datagram, and none for mere repeats.
-fn Trace.learn_names(edit self, batch: [Record]) {
-  has_news = batch.any(
-    record => record.event is :name(subject, name) and not @names.is_called(subject, name)
-  )
-  if not has_news { return }
-  @names.edit_value(all => {
-    for record in batch {
-      if record.event is :name(subject, name) { all.give(subject, name) }
-    }
-  })
-}
 
 pub fn Trace.tally(self, task: TaskId) -> Tally {
   claim result.run_count() + @schedule.open_runs(task).size == @schedule.latest_run(task)

@@ -4,7 +4,7 @@ import ./activity { Activity }
 import ./bench
 import ./machine { TrueRun, TrueTick }
 import ./plain { Heard }
-import ./records { Actor, Event, Task }
+import ./records { Actor, Event, Record, Task }
 import ./run { Ending, Run, Summary }
 
 fn as_tick(what: Activity, summary: Summary) -> TrueTick {
