@@ -71,7 +71,8 @@ These hold for any records, even senseless ones. They're about calls that return
 - If a blocked run's chain of waiting leads to a less urgent holder, however long it is, that's an inversion, and the nearest such holder is blamed. Otherwise, except in a deadlock, a less urgent task that has the processor is blamed for a blocked or interrupted run. Nobody else ever is.
 
 **Datagrams**
-- No record is passed on twice, out of order or under another number. A record that's waiting its turn is never called lost, and nor is a missing one until a datagram has waited 200 ms or more than 1,024 are waiting.
+- No record is passed on twice, out of order or under another number, and none is held back once its turn has come.
+- Only skipped records are counted as lost. A record that's waiting its turn is never skipped, unless its datagram is dropped at a limit. Nor is a missing one, until a datagram has waited 200 ms or more than 1,024 are waiting.
 - No datagram can crash the decoder.
 
 ## What's only tested

@@ -103,6 +103,13 @@ pub fn Sequencer.pop(edit self, now: MonotonicTime) -> Stretch? {
       and ((old @held).size > max_held or any held in old @held { now - held.arrived >= patience })
   }
 
+  // **No delay.** A record whose turn has come isn't kept waiting, and only skipped ones are lost.
+  claim if result is none {
+    every held in @held { held.first > @next }
+  }
+
+  claim @lost == old @lost + (result?.first else old @next) - old @next
+
   // A datagram is let go only when none of its records is still to come.
   claim every held in old @held { held.first + held.size <= @next or @held.has(held) }
 
