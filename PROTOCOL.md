@@ -18,6 +18,8 @@ Datagrams may be repeated, and may overlap. One that comes early waits 200 ms fo
 ## A record
 Each record is its kind (u8), its tick (u63), and then the fields below. A tick is any unit of time. Ticks never go back, and several records may share one.
 
+A trace begins with no task running and no lock held or waited for. If a test starts while some are, send their `take`, `switch` and `wait` records first.
+
 An *actor* is a task (u8), its priority (u8) and a run number (u32).
 - A higher priority is more urgent. Send the task's own priority, and not one that it has inherited.
 - Each task numbers its runs 1, 2, 3, …, and finishes them in that order. Run 0 is for work with no deadline, such as an interrupt handler or a background task, and has no `ready`.

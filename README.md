@@ -48,7 +48,7 @@ A run's *margin* is its deadline less its response time. Each run is on time, la
 - A datagram is dropped and counted if it would begin a 257th trace, or memory is nearly full. `forget` makes room.
 - If taking in a datagram would exceed the memory limit (`STET_MEMORY`) or take 10 s, as when a loss ends many long runs, its trace's open runs are marked incomplete with no sequence, and aren't watched. Those that are already overdue are still misses. If that isn't enough, the watch on other runs ends too, a task at a time, and last of all that datagram is dropped and counted.
 
-On one core it took in 1.6 million records a second in datagrams of 80, and 100,000 a second sent singly, with no loss. The worst case that we tried was 254 runs that each filled the history. That held up the intake for 1 s to list and 3 s to close, and took 1.2 GB.
+On one core it took in 1.6 million records a second in datagrams of 80, with no loss. It kept up with 100,000 a second sent singly, even when one in a thousand was lost on the way. The worst case that we tried was 254 runs that each filled the history. That held up the intake for 1 s to list and 3 s to close, and took 1.2 GB.
 
 ## What's proved
 These hold for any records, even senseless ones. They're about calls that return, and only the decoder is proved never to panic.
@@ -61,6 +61,7 @@ These hold for any records, even senseless ones. They're about calls that return
 - A run is never complete if a record's number was skipped, a tick went back or a contradiction was found since it became ready. If none of those happened, and it's its task's oldest open run when its `finish` comes, it's complete.
 - A run is counted as on time exactly when it's complete and met its deadline.
 - Each run, up to the latest that a record mentions, is open or else counted exactly once, as on time, late or incomplete.
+- A run that's given up, for any reason, is a miss if it's overdue by then.
 - A task's worst run is replaced exactly when a complete run has a smaller margin. Its most inverted run is replaced exactly when a run that lost more ticks to inversion is counted.
 - No run that has ended is listed twice among the misses, or among the incomplete runs. Each listed miss is past its deadline, going by how long the collector knows it to have lasted. A task has as many there, kept or dropped, as it has late runs and overdue incomplete ones.
 
@@ -80,7 +81,7 @@ Drawn tests compare the collector with two models. A simulated flight computer n
 
 - That each tick of a run is told from the right moment of the rebuilt schedule, and that this is what really happened. The proofs cover each record's effect and each moment, but not the history that joins them, or the handing of records from the sequencer to the schedule and on to its picture of the locks.
 - Which records are contradictions, apart from a tick that goes back, and that nothing from before one is trusted.
-- How long an incomplete run is known to have lasted, and so whether it's a miss and how far overdue. Also that `misses` lists the open runs that are overdue, and that `incomplete` leaves no run out.
+- How long an incomplete run is known to have lasted after it's given up, and so whether it becomes a miss and how far overdue. Also that `misses` lists the open runs that are overdue, and that `incomplete` leaves no run out.
 - That a run is queued for as long as an earlier run of its task is known to have lasted, and that no complete run is given an inversion that it didn't have, even after a loss.
-- That repeated and shuffled datagrams change no report.
-- What the decoder reads, which run each command shows, the wording of reports, the limits and the network. That includes giving up an open run only at a limit. test/ runs the largest inputs through the built program.
+- That repeated and shuffled datagrams change no report, even if the collector is held up while they arrive.
+- What the decoder reads, which run each command shows, the wording of reports, the limits and the network. That includes giving up an open run only at a limit, and going on after a datagram that's too costly. test/ runs the largest inputs through the built program, and checks that a datagram costs about the same whatever its trace holds.
