@@ -181,6 +181,77 @@ test "a run that never finishes is a miss once it's overdue, and stays one after
   })
 }
 
+const behind_low = "blocked on lock 5 held by task 3, while task 3 ran; "
+  + "INVERSION: task 3 has priority 10, below 30"
+
+// The urgent task begins to wait for the lock at tick 15, and is still waiting at 100.
+fn get_stuck() {
+  send(0, [
+    at(0, :switch(job(low, 0))),
+    at(1, :acquire(job(low, 0), 5)),
+    at(10, :ready(job(high), 50)),
+    at(10, :switch(job(high))),
+    at(15, :wait(job(high), 5, low)),
+    at(15, :switch(job(low, 0))),
+    at(100, :clock),
+  ])
+}
+
+test "a task that's still stuck is among the inversions" {
+  with_collector(() => {
+    get_stuck()
+    expect ask("inversions 7") == [
+      "task 1 run 1: open, ready at 10, deadline 50, followed for 90, already 40 overdue, "
+        + "working 5, interrupted 0, blocked 85, inverted 85",
+      "  10..15 working",
+      "  15..100 {behind_low}",
+      "ok",
+    ]
+    expect ask("tasks 7")[0]
+      == "task 1: on time 0, late 0, incomplete 0, open 1, overdue 1, inverted 1, no complete run"
+  })
+}
+
+test "an open run is shown once it has lost more ticks than an earlier one, and each counts once" {
+  with_collector(() => {
+    get_stuck()
+    send(7, [
+      at(100, :release(job(low, 0), 5)),
+      at(100, :switch(job(high))),
+      at(100, :acquire(job(high), 5)),
+      at(105, :release(job(high), 5)),
+      at(105, :finish(job(high))),
+      at(105, :switch(job(low, 0))),
+      at(105, :acquire(job(low, 0), 5)),
+      at(200, :ready(job(high, 2), 500)),
+      at(200, :switch(job(high, 2))),
+      at(200, :wait(job(high, 2), 5, low)),
+      at(200, :switch(job(low, 0))),
+      at(285, :clock),
+    ])
+    counts = "task 1: on time 0, late 1, incomplete 0, open 1, overdue 0, inverted 2, "
+      + "tightest margin -45 in run 1"
+    expect ask("inversions 7") == [
+      "task 1 run 1: late, ready at 10, deadline 50, response 95, margin -45, "
+        + "working 10, interrupted 0, blocked 85, inverted 85",
+      "  10..15 working",
+      "  15..100 {behind_low}",
+      "  100..105 working",
+      "ok",
+    ]
+    expect ask("tasks 7")[0] == counts
+
+    send(19, [at(286, :clock)])
+    expect ask("inversions 7") == [
+      "task 1 run 2: open, ready at 200, deadline 500, followed for 86, "
+        + "working 0, interrupted 0, blocked 86, inverted 86",
+      "  200..286 {behind_low}",
+      "ok",
+    ]
+    expect ask("tasks 7")[0] == counts
+  })
+}
+
 test "a run that looks on time across a loss is incomplete" {
   with_collector(() => {
     send(0, [at(0, :ready(job(high), 100)), at(0, :switch(job(high)))])
