@@ -9,11 +9,12 @@ import ./wording
 // A trace that has taken in the machine's records before `end`, apart from the lost ones.
 data Trial { computer: Machine, lost: Set<Int>, trace: Trace, end: Int = 0 }
 
-fn run_trial(seed: u64, check: fn(Trial)) {
+fn run_trial(seed: u64, check: fn(Trial), is_faultless: Bool = false) {
   var rng = random.new(seed)
   computer = machine.play(edit rng, moves: 600)
-  lost = computer.choose_losses(edit rng, most: 12)
-  var trial = Trial { computer, lost, trace: Trace(max_history: [3, 20, 10_000][rng.below(3)]) }
+  lost = computer.choose_losses(edit rng, most: if is_faultless { 0 } else { 12 })
+  max_history = if is_faultless { 10_000 } else { [3, 20, 10_000][rng.below(3)] }
+  var trial = Trial { computer, lost, trace: Trace(max_history) }
   now = Clock.monotonic()
   for first, record in computer.records {
     if lost.has(first) { continue }
@@ -77,6 +78,47 @@ test "the misses are just the runs that the records show to have passed their de
 
     for task, count in overdue {
       expect task_line(trial.trace, u8(task)).contains("overdue {count},")
+    }
+  })
+}
+
+// The run of a task's that `inversions` shows.
+fn Trial.most_inverted(self, task: Int) -> Summary? {
+  @items(:inversions)
+    .filter_map(item => if item is :sequence(told) { some(told.summary) } else { none })
+    .first_where(it => it.start.actor.task.id == task)
+}
+
+// How many of a run's ticks so far were really inverted.
+fn Trial.inverted_ticks(self, run: TrueRun) -> Int {
+  elapsed = @computer.records[@end - 1].tick - @computer.records[run.ready_record].tick
+  run.ticks.first_items(elapsed).count(tick => tick.is_inverted)
+}
+
+test "whenever it's asked, each run that has been held up is counted, and the worst is shown" (
+  seed: u64,
+) {
+  run_trial(seed, is_faultless: true, check: trial => {
+    for task in 0..machine.task_count {
+      held_up =
+        trial.announced_runs().filter(it => it.task == task and trial.inverted_ticks(it) > 0)
+      expect task_line(trial.trace, u8(task)).contains("inverted {held_up.size},")
+
+      worst = held_up.min_by(run => (-trial.inverted_ticks(run), run.number))
+      expect trial.most_inverted(task).map(it => (it.start.actor.run, it.inverted))
+        == worst.map(run => (run.number, trial.inverted_ticks(run)))
+    }
+  })
+}
+
+test "whatever is lost, no run that can be explained has a worse inversion than the one shown" (
+  seed: u64,
+) {
+  run_trial(seed, trial => {
+    shown = List.filled_by(machine.task_count, task => trial.most_inverted(task)?.inverted else 0)
+    for run in trial.announced_runs() {
+      told = trial.trace.find_run(u8(run.task), run.number) else continue
+      expect told.summary.inverted <= shown[run.task]
     }
   })
 }
