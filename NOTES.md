@@ -6,7 +6,6 @@
 - **Can a task sleep in the middle of a run?** The spec has only three kinds of tick, so such time counts as interrupted, and as an inversion if a less urgent task runs meanwhile.
 - **Must results outlive the collector?** We assume not. They're kept in memory, so fetch the reports before stopping it.
 - **Is the bench's network trusted?** We assume so. Nobody signs in, on either port, and one stray datagram with a far higher record number makes the rest of its trace be ignored.
-- **Should `inversions` show runs that are still open?** It doesn't, and nor does `inverted` in `tasks`. So if a test ends with an urgent task still stuck behind a less urgent one, `inversions` is empty, and only `misses` and `explain` tell. Including them would make both commands as slow as `misses`.
 - **Should a run be explained again after a loss?** It's explained only up to the loss. An inversion that it suffers afterward is in no report, though the records show it, which falls short of rule 4. A run that a loss cut off also keeps an inversion for ticks that turn out to have been spent behind an earlier run. The alternative is a sequence with holes in it.
 - **Can numbering start again within a trace?** We assume not. If a bench reboots and keeps its trace number, its records are ignored as repeats until their numbers pass the old ones. If a task restarts at run 1, each `ready` is a contradiction until it passes its old runs. Either way those runs are in no report, even late ones, and only the counts in `traces` hint at it.
 - **May a miss go unlisted at a limit?** It can, which falls short of rule 8. A run isn't watched once it's dropped for lack of memory, or its task has 1,000 later incomplete runs. If it passes its deadline only after that, it's incomplete but not a miss. Watching them all would take memory without bound.
@@ -16,7 +15,7 @@
 1. A run's working, interrupted and blocked ticks add up exactly to its response time.
 2. A run that overlaps lost records is marked incomplete, and is never counted as on time.
 3. Every reported blockage names the lock and the task that held it then.
-4. When my task is held up by a less urgent one, I'm told, however long the chain of waiting.
+4. When my task is held up by a less urgent one, I'm told, however long the chain of waiting, and even if its run is still open.
 5. A task's tightest margin is the smallest of all its complete runs, and the sequence shown is that run's, with no tick left out.
 6. Datagrams that are repeated, or arrive a little out of order, don't change any run's result.
 7. No run goes missing: each is on time, late, incomplete or still open.
@@ -36,6 +35,6 @@
 - A waiter is blocked only while someone holds the lock. All other time without the processor is interrupted, even if no task runs.
 - A run that's queued behind an earlier run of its own task is interrupted. Any blockage or inversion then belongs to the earlier run. It's queued from its `ready` up to the latest tick that an earlier run is known to have lasted to, even if that run is incomplete or its `ready` never came. So a later record can change the sequence of an open run, or of one that the history or the backlog cut off. A run that a loss or a contradiction cut off isn't retold. Later means in the order of the records, even if the ticks have gone back.
 - A tick is inverted if a holder in the run's chain is less urgent, or a less urgent task has the processor. In a deadlock only the holders count, and equal priorities never do.
-- `inversions` and a task's count of inverted runs cover the runs that have ended, complete or not. An open run's inversions show in `explain`, and in `misses` once it's overdue.
+- `inversions` and a task's count of inverted runs cover every run once, whether it has ended or not. An open run counts up to the latest tick. Of a task's runs that lost equally many ticks, the earliest is shown.
 - Dropping a trace's open runs for lack of memory or time also ends what's known of its incomplete runs, as a loss does.
 - A trace that's forgotten while its bench is still sending begins again, with its earlier records counted as lost.

@@ -34,7 +34,7 @@ A command is one line, and takes numbers. A *trace* is one boot or test of one b
 | `worst TRACE TASK` | The sequence behind that margin |
 | `misses TRACE` | Each run that missed its deadline, including open and incomplete ones that are known to have |
 | `incomplete TRACE` | Each incomplete run, and why |
-| `inversions TRACE` | The sequence of each task's run that lost the most ticks to inversion, even if it was on time |
+| `inversions TRACE` | The sequence of each task's run that lost the most ticks to inversion, even if it was on time or is still open |
 | `explain TRACE TASK RUN` | The sequence of a run that those show, or of an open one |
 | `forget TRACE` | Nothing. It drops the trace |
 

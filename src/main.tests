@@ -171,7 +171,7 @@ test "a run that never finishes is a miss once it's overdue, and stays one after
     expect ask("misses 7") == ["task 1 run 1: open, {so_far}", "ok"]
     expect ask("explain 7 1 1")[4].starts_with("  20..61 blocked on lock 5 held by task 3")
     expect ask("tasks 7")[0]
-      == "task 1: on time 0, late 0, incomplete 0, open 1, overdue 1, inverted 0, no complete run"
+      == "task 1: on time 0, late 0, incomplete 0, open 1, overdue 1, inverted 1, no complete run"
 
     send(12, [at(70, :clock)])
     wait(250ms)

@@ -60,7 +60,7 @@ fn trace_line(id: TraceId, trace: Trace) -> Text {
 }
 
 fn task_line(trace: Trace, task: TaskId) -> Text {
-  tally = trace.tally(task)
+  tally = trace.tally_so_far(task)
   open = trace.schedule.open_runs(task)
   overdue = tally.overdue + open.count(start => start.is_overdue(trace.schedule.now))
   margin: Text = if tally.worst is some(worst) {
@@ -74,7 +74,7 @@ fn task_line(trace: Trace, task: TaskId) -> Text {
 }
 
 fn most_inverted(trace: Trace, task: TaskId) -> Item? {
-  :sequence(try trace.tally(task).most_inverted)
+  :sequence(try trace.tally_so_far(task).most_inverted)
 }
 
 fn list_journal(journal: Journal) -> List<Item> {

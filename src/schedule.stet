@@ -454,6 +454,7 @@ fn Schedule.backlog(self, task: TaskId) -> read Backlog {
 pub fn Schedule.explain_open(self, task: TaskId, place: Int) -> Run {
   claim result.summary.ending is :open
   claim @has_followed(result) and result.summary.start == @open_runs(task)[place]
+  claim place == 0 or result.summary.inverted == 0
 
   backlog = @backlog(task)
   var run = Run(backlog.starts[place])

@@ -1,4 +1,4 @@
-// The results of one task's runs that have ended.
+// The results of one task's runs. An open run counts only toward the inversions.
 import ./run { Account, Summary }
 import ./outcome { Unseen }
 
@@ -53,23 +53,14 @@ pub fn Tally.add(edit self, run: Account) {
   claim @late == old @late + if is_complete and spare_ticks(run) < 0 { 1 } else { 0 }
   claim @incomplete == old @incomplete + if is_complete { 0 } else { 1 }
   claim @overdue == old @overdue + if not is_complete and run.summary.is_miss() { 1 } else { 0 }
-  claim @inverted == old @inverted + if run.summary.inverted > 0 { 1 } else { 0 }
-
-  // **The most inverted run.** It's replaced exactly when a run lost more ticks to inversion.
-  spec most = (old @most_inverted)?.summary.inverted else 0
-  claim if run.summary.inverted > most {
-    @most_inverted == run
-  } else {
-    @most_inverted == old @most_inverted
-  }
+  claim @has_counted_inversion(old self, run)
 
   // **The worst run.** It's replaced exactly when a complete run has a smaller margin.
   spec is_worse = not (old @worst is some(worst) and spare_ticks(worst) <= spare_ticks(run))
   claim if is_complete and is_worse { @worst == run } else { @worst == old @worst }
 
+  @count_inversion(run)
   summary = run.summary
-  if summary.inverted > 0 { @inverted += 1 }
-  if summary.inverted > (@most_inverted?.summary.inverted else 0) { @most_inverted = run }
   if summary.ending is :incomplete(_) {
     @incomplete += 1
     if summary.has_missed_deadline() { @overdue += 1 }
@@ -79,6 +70,21 @@ pub fn Tally.add(edit self, run: Account) {
   if summary.verdict() is :on_time { @on_time += 1 } else { @late += 1 }
   if @worst is some(worst) and worst.summary.margin() <= summary.margin() { return }
   @worst = run
+}
+
+// **The most inverted run.** It's replaced exactly when a run lost more ticks to inversion.
+spec fn Tally.has_counted_inversion(self, before: Tally, run: Account) -> Bool {
+  most = before.most_inverted?.summary.inverted else 0
+  @inverted == before.inverted + (if run.summary.inverted > 0 { 1 } else { 0 })
+    and @most_inverted == if run.summary.inverted > most { some(run) } else { before.most_inverted }
+}
+
+// Call this in the order of the runs, so that the earliest wins a tie.
+pub fn Tally.count_inversion(edit self, run: Account) {
+  claim @has_counted_inversion(old self, run)
+
+  if run.summary.inverted > 0 { @inverted += 1 }
+  if run.summary.inverted > (@most_inverted?.summary.inverted else 0) { @most_inverted = run }
 }
 
 pub fn Tally.add_unseen(edit self, runs: Unseen) {

@@ -59,6 +59,27 @@ pub fn Trace.tally(self, task: TaskId) -> Tally {
   @results.tally(task, @schedule.ongoing(task))
 }
 
+// The same, with the open runs' inversions too. It costs more, since one has to be explained.
+pub fn Trace.tally_so_far(self, task: TaskId) -> Tally {
+  claim result.run_count() + @schedule.open_runs(task).size == @schedule.latest_run(task)
+
+  // **Open runs.** None has lost more ticks to inversion than the run that's shown.
+  claim every place in 0..@schedule.open_runs(task).size {
+    if @schedule.explain_open(task, place) returns run {
+      run.summary.inverted <= (result.most_inverted?.summary.inverted else 0)
+    }
+  }
+
+  var tally = @tally(task)
+
+  // Only the oldest can have any, since the others are queued behind it.
+  if @schedule.open_runs(task).size > 0 {
+    tally.count_inversion(Account(@schedule.explain_open(task, 0)))
+  }
+
+  tally
+}
+
 // The runs that aren't open, and are known to have missed their deadlines.
 pub fn Trace.all_misses(self) -> Journal {
   // **Misses.** Each run that a tally counts as late or overdue is listed once, and no other is.

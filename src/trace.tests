@@ -265,7 +265,7 @@ fn expect_as_read(told: Account, reading: Reading) {
 }
 
 fn expect_task_as_read(trace: Trace, log: [Heard], task: Int, has_short_history: Bool) {
-  var ended = List<Reading>(), misses = List<Summary>(), incomplete = List<Summary>()
+  var readings = List<Reading>(), misses = List<Summary>(), incomplete = List<Summary>()
   var finished = List<Int>()
   announced = plain.announcements(log, task)
   for ready in announced {
@@ -274,7 +274,7 @@ fn expect_task_as_read(trace: Trace, log: [Heard], task: Int, has_short_history:
     is_too_long = has_short_history and told?.summary.ending == Ending.incomplete(:too_long)
     too_long_after = if is_too_long { told?.summary.response() } else { none }
     reading = read_plainly(log, task, ready, too_long_after, finished)
-    if reading.ending != "open" { ended.push(reading) }
+    readings.push(reading)
     if reading.ending == "finished" { finished.push(number) }
     run = told else {
       expect reading.ending == "finished" and reading.overdue <= 0
@@ -289,9 +289,10 @@ fn expect_task_as_read(trace: Trace, log: [Heard], task: Int, has_short_history:
   expect trace.all_misses().summaries(task) == misses
   expect trace.all_incomplete().summaries(task) == incomplete
 
-  tally = trace.tally(u8(task))
-  complete = ended.filter(run => run.ending == "finished")
-  inverted = ended.map(run => run.ticks.count(tick => tick.is_inverted)).filter(count => count > 0)
+  tally = trace.tally_so_far(u8(task))
+  complete = readings.filter(run => run.ending == "finished")
+  inverted =
+    readings.map(run => run.ticks.count(tick => tick.is_inverted)).filter(count => count > 0)
   expect tally.on_time == complete.count(run => run.overdue <= 0)
   expect tally.late == complete.count(run => run.overdue > 0)
   expect tally.incomplete == incomplete.size + plain.latest_run(log, task) - announced.size
