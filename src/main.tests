@@ -402,6 +402,39 @@ test "a run keeps its inversion if the earlier one is never heard of again" {
   })
 }
 
+// Run 2 seems to wait for a less urgent task from 30 to 40, and then a loss cuts it off too.
+fn second_run_cut_off_then(batch: [Record]) {
+  send(0, [at(0, :ready(job(high), 50)), at(0, :switch(job(high)))])
+  send_after_loss(3, [at(20, :switch(job(low, 0))), at(30, :ready(job(high, 2), 50))])
+  send(5, [at(40, :clock)])
+  send_after_loss(7, batch)
+}
+
+const cut_off = "incomplete because records were lost"
+
+test "a run that a loss cut off loses its inversion once an earlier run turns out to have gone on" {
+  finishes = each(true, false)
+  with_collector(() => {
+    second_run_cut_off_then([at(45, :switch(job(high)))])
+    if finishes { send(8, [at(48, :finish(job(high)))]) }
+    expect ask("inversions 7") == ["ok"]
+    expect ask("explain 7 1 2") == [
+      "task 1 run 2: {cut_off}, ready at 30, deadline 50, followed for 10, "
+        + "working 0, interrupted 10, blocked 0, inverted 0",
+      "  30..40 interrupted by its own earlier run",
+      "ok",
+    ]
+  })
+}
+
+test "a run that a contradiction came after isn't retold" {
+  with_collector(() => {
+    second_run_cut_off_then([at(44, :clock), at(43, :clock), at(45, :switch(job(high)))])
+    expect ask("inversions 7")[1..]
+      == ["  30..40 interrupted by task 3; INVERSION: task 3 has priority 10, below 30", "ok"]
+  })
+}
+
 test "names are shown beside numbers, even if they come after the run" {
   with_collector(() => {
     send(0, pathfinder())
