@@ -77,6 +77,12 @@ pub fn fate(log: [Heard], task: Int, ready: Int) -> (Fate, Int) {
   (:open, log.size - 1)
 }
 
+// The records up to the first contradiction that comes after a run's `ready`.
+pub fn until_contradiction(log: [Heard], ready: Int) -> [Heard] {
+  count = log[ready + 1..].find_where(it => it.contradicts) else return log
+  log[..ready + 1 + count]
+}
+
 // Whether the last record contradicts those before it, if the history is long enough.
 pub fn ends_in_contradiction(log: [Heard]) -> Bool {
   before = log[..log.size - 1]

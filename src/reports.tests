@@ -143,13 +143,9 @@ test "a run is queued for as long as an earlier one of its task is known to have
         }
       }
 
-      // A run that's cut off by a loss needn't be retold.
       expected = min(known, told.summary.until)
-      expect queued_until(told) <= expected
-      if told.summary.ending is not :incomplete(:lost_records) {
-        expect queued_until(told) == expected
-        expect told.summary.inverted <= told.summary.until - expected
-      }
+      expect queued_until(told) == expected
+      expect told.summary.inverted <= told.summary.until - expected
 
       line = wording.summary(Names(), told.summary)
       expect trial.lines(:inversions, run).all(other => other == line)

@@ -229,8 +229,8 @@ fn read_plainly(
   :ready(actor, deadline) = log[ready].record.event else panic("it's an announcement")
   (fate, last) = plain.fate(log, task, ready)
 
-  // Only a run that the history cut off is retold by later records.
-  evidence = if too_long_after is none { log[..=last] } else { log }
+  // Later records retell a run, but after a contradiction only one that the history cut off.
+  evidence = if too_long_after is none { plain.until_contradiction(log, ready) } else { log }
   var queued_to = 0
   for earlier in 1..Int(actor.run) {
     queued_to = max(queued_to, plain.known_at(evidence, task, earlier, complete).last() else 0)
