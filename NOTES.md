@@ -6,7 +6,7 @@
 - **Can a task sleep in the middle of a run?** The spec has only three kinds of tick, so such time counts as interrupted, and as an inversion if a less urgent task runs meanwhile.
 - **Must results outlive the collector?** We assume not. They're kept in memory, so fetch the reports before stopping it.
 - **Is the bench's network trusted?** We assume so. Nobody signs in, on either port, and one stray datagram with a far higher record number makes the rest of its trace be ignored.
-- **Should a run be explained again after a loss?** It's explained only up to the loss. An inversion that it suffers afterward is in no report, though the records show it, which falls short of rule 4. A run that a loss cut off also keeps an inversion for ticks that turn out to have been spent behind an earlier run. The alternative is a sequence with holes in it.
+- **Should a run be explained again after a loss?** It's explained only up to the loss. An inversion that it suffers afterward is in no report, though the records show it, which falls short of rule 4. The alternative is a sequence with holes in it.
 - **Can numbering start again within a trace?** We assume not. If a bench reboots and keeps its trace number, its records are ignored as repeats until their numbers pass the old ones. If a task restarts at run 1, each `ready` is a contradiction until it passes its old runs. Either way those runs are in no report, even late ones, and only the counts in `traces` hint at it.
 - **May a miss go unlisted at a limit?** It can, which falls short of rule 8. A run isn't watched once it's dropped for lack of memory, or its task has 1,000 later incomplete runs. If it passes its deadline only after that, it's incomplete but not a miss. Watching them all would take memory without bound.
 - **May a report make the collector lose records?** It can. Nothing is read while a report is gathered, and `misses` takes 0.3 s with 100 overdue runs that nearly fill the history. What overflows the socket's buffer meanwhile is lost. The alternative is to gather from a copy, on another core.
@@ -20,7 +20,7 @@
 6. Datagrams that are repeated, or arrive a little out of order, don't change any run's result.
 7. No run goes missing: each is on time, late, incomplete or still open.
 8. If the records that arrived show that a run passed its deadline, I find it in `misses`, and I never find one there that met its deadline.
-9. A complete run is never given an inversion for ticks that it spent behind an earlier run of its own task.
+9. A complete run is never given an inversion for ticks that it spent behind an earlier run of its own task. Short of a contradiction, no run keeps one for ticks that the records show it spent there.
 
 ## Other rules
 - A run that finishes exactly at its deadline is on time. Of runs with the same margin, the earliest is the worst.
@@ -33,7 +33,7 @@
 - A run that begins after a loss is judged as usual. Its sequence says so where the loss has hidden who was running, or whether a holder was blocked too, and an inversion may be missed there.
 - A record that contradicts earlier ones is treated as if records were lost before it. That's a tick that goes back, a lock with two holders, a wait or a finish without the processor, or a run out of order: a `ready` for a run that was already mentioned, a `ready` that skips run numbers while a run is open, or any other record from a run that's behind an open one.
 - A waiter is blocked only while someone holds the lock. All other time without the processor is interrupted, even if no task runs.
-- A run that's queued behind an earlier run of its own task is interrupted. Any blockage or inversion then belongs to the earlier run. It's queued from its `ready` up to the latest tick that an earlier run is known to have lasted to, even if that run is incomplete or its `ready` never came. So a later record can change the sequence of an open run, or of one that the history or the backlog cut off. A run that a loss or a contradiction cut off isn't retold. Later means in the order of the records, even if the ticks have gone back.
+- A run that's queued behind an earlier run of its own task is interrupted. Any blockage or inversion then belongs to the earlier run. It's queued from its `ready` up to the latest tick that an earlier run is known to have lasted to, even if that run is incomplete or its `ready` never came. So a later record can change the sequence of an open run, or of one that a loss, the history or the backlog cut off. A run that a contradiction came after isn't retold, unless the history or the backlog had already cut it off. Later means in the order of the records, even if the ticks have gone back.
 - A tick is inverted if a holder in the run's chain is less urgent, or a less urgent task has the processor. In a deadlock only the holders count, and equal priorities never do.
 - `inversions` and a task's count of inverted runs cover every run once, whether it has ended or not. An open run counts up to the latest tick. Of a task's runs that lost equally many ticks, the earliest is shown.
 - Dropping a trace's open runs for lack of memory or time also ends what's known of its incomplete runs, as a loss does.

@@ -1,12 +1,18 @@
 // What the schedule tells the rest of a trace, as records settle its runs.
-import ./records { Actor, RunNumber, TaskId, Tick }
+import ./records { Actor, RecordNumber, RunNumber, TaskId, Tick }
 import ./run { Run }
 
 // Runs whose `ready` never came, though a later record shows that they began.
 pub data Unseen { task: TaskId, first: RunNumber, last: RunNumber }
 
 // A task's runs from `first` to `last`, or those of them that had begun, lasted up to a tick.
-pub data Lasted { task: TaskId, first: Int, last: Int, tick: Tick }
+pub data Lasted {
+  task: TaskId,
+  first: Int,
+  last: Int,
+  tick: Tick,
+  consistent_since: RecordNumber,  // the last contradiction before this was known, or else 0
+}
 
 pub type Outcome =
   | ended(Run)

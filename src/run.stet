@@ -190,6 +190,9 @@ pub fn Account.retell_as_queued(edit self) {
     inverted: 0,
   }
 
+  // Every loss brings the same news of a task that's hung, so this is the usual case.
+  if @steps.all(step => step.activity is :queued) { return }
+
   var run = Run(@summary.start)
   run.extend(@summary.until, :queued)
   run.end(@summary.ending, @summary.lasted)

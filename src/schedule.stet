@@ -20,7 +20,8 @@ pub type Schedule {
   pub readonly contradictions: Int = 0,
   max_history: Size,
   next: RecordNumber = 0,
-  unbroken_since: RecordNumber = 0,  // the record that followed the last loss or contradiction
+  unbroken_since: RecordNumber = 0,    // the record that followed the last loss or contradiction
+  consistent_since: RecordNumber = 0,  // the last contradiction
   kernel: Kernel = Kernel(),
   history: History = History(),
   open: Map<TaskId, Backlog> = Map(),
@@ -174,6 +175,7 @@ pub fn Schedule.apply(edit self, number: RecordNumber, record: Record) -> List<O
     outcome.append(edit outcomes, @break_off(:contradiction))
     @contradictions += 1
     @unbroken_since = number
+    @consistent_since = number
   }
 
   witness = @witness(record.event)
@@ -246,12 +248,16 @@ fn Schedule.note_lasted(edit self, task: TaskId, first: Int, last: Int) -> Outco
     backlog.turn_tick = @now
   }
 
-  :lasted(Lasted { task, first, last, tick: @now })
+  :lasted(@lasted_until_now(task, first, last))
 }
 
 // What's known now of a task's runs that aren't open, and that no outcome has told yet.
 pub fn Schedule.ongoing(self, task: TaskId) -> Lasted? {
-  Lasted { task, first: try @lingering.get(task), last: @latest_run(task), tick: @now }
+  @lasted_until_now(task, first: try @lingering.get(task), last: @latest_run(task))
+}
+
+fn Schedule.lasted_until_now(self, task: TaskId, first: Int, last: Int) -> Lasted {
+  Lasted { task, first, last, tick: @now, consistent_since: @consistent_since }
 }
 
 // From here on, any lingering run may have finished unnoticed.

@@ -42,9 +42,9 @@ fn Watched.learn(edit self, news: Lasted) {
   @run.note_lasted(news.tick)
 
   // An earlier run was still going on after this one was cut off.
-  if news.first < @number() and @run.summary.ending is :incomplete(:too_long | :backlog) {
-    @run.retell_as_queued()
-  }
+  is_retold = @run.summary.ending is :incomplete(:too_long | :backlog)
+    or @run.summary.start.record >= news.consistent_since
+  if news.first < @number() and is_retold { @run.retell_as_queued() }
 }
 
 pub fn Watched.told(take self, ongoing: Lasted?) -> Watched {
