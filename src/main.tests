@@ -411,6 +411,7 @@ fn second_run_cut_off_then(batch: [Record]) {
 }
 
 const cut_off = "incomplete because records were lost"
+const unknown = "unknown, because records were lost"
 
 test "a run that a loss cut off loses its inversion once an earlier run turns out to have gone on" {
   finishes = each(true, false)
@@ -427,11 +428,107 @@ test "a run that a loss cut off loses its inversion once an earlier run turns ou
   })
 }
 
+test "a run that's retold keeps its unknown ticks, and is explained again in its turn" {
+  with_collector(() => {
+    second_run_cut_off_then([
+      at(45, :switch(job(high))),
+      at(48, :finish(job(high))),
+      at(48, :switch(job(high, 2))),
+      at(55, :finish(job(high, 2))),
+    ])
+    expect ask("inversions 7") == ["ok"] and ask("misses 7") == ["ok"]
+    expect ask("tasks 7")[0].contains("incomplete 2, open 0, overdue 0, inverted 0,")
+    expect ask("explain 7 1 1") == [
+      "task 1 run 1: {cut_off}, ready at 0, deadline 50, followed for 3, "
+        + "working 3, interrupted 0, blocked 0, inverted 0",
+      "  0..45 {unknown}",
+      "  45..48 working",
+      "ok",
+    ]
+    expect ask("explain 7 1 2") == [
+      "task 1 run 2: {cut_off}, ready at 30, deadline 50, followed for 17, "
+        + "working 7, interrupted 10, blocked 0, inverted 0",
+      "  30..40 interrupted by its own earlier run",
+      "  40..48 {unknown}",
+      "  48..55 working",
+      "ok",
+    ]
+  })
+}
+
 test "a run that a contradiction came after isn't retold" {
   with_collector(() => {
     second_run_cut_off_then([at(44, :clock), at(43, :clock), at(45, :switch(job(high)))])
     expect ask("inversions 7")[1..]
       == ["  30..40 interrupted by task 3; INVERSION: task 3 has priority 10, below 30", "ok"]
+  })
+}
+
+// A run works from 10 to 12, and then record 3 is lost.
+fn work_then_lose_one(batch: [Record]) {
+  send(0, [at(10, :ready(job(high), 50)), at(10, :switch(job(high))), at(12, :clock)])
+  send_after_loss(4, batch)
+}
+
+// Its wait at 15 arrives, and so does a `clock` at a later tick.
+fn wait_after_loss(until: Int) {
+  work_then_lose_one([
+    at(15, :wait(job(high), 5, low)),
+    at(15, :switch(job(low, 0))),
+    at(until, :clock),
+  ])
+}
+
+fn steps_after_loss(until: Int) -> List<Text> {
+  ["  10..12 working", "  12..15 {unknown}", "  15..{until} {behind_low}"]
+}
+
+test "an inversion that begins after a loss is in every report" {
+  with_collector(() => {
+    wait_after_loss(until: 200)
+    line = "task 1 run 1: {cut_off}, ready at 10, deadline 50, followed for 187, "
+      + "already 140 overdue, working 2, interrupted 0, blocked 185, inverted 185"
+    expect ask("inversions 7") == [line] + steps_after_loss(until: 200) + ["ok"]
+    expect ask("explain 7 1 1") == ask("inversions 7")
+    expect ask("misses 7") == [line, "ok"] and ask("incomplete 7") == [line, "ok"]
+    expect ask("tasks 7")[0]
+      == "task 1: on time 0, late 0, incomplete 1, open 0, overdue 1, inverted 1, no complete run"
+  })
+}
+
+test "a run is explained again after each loss" {
+  with_collector(() => {
+    wait_after_loss(until: 30)
+    send_after_loss(8, [at(35, :clock), at(40, :switch(job(high))), at(45, :finish(job(high)))])
+    line = "task 1 run 1: {cut_off}, ready at 10, deadline 50, followed for 22, "
+      + "working 7, interrupted 0, blocked 15, inverted 15"
+    expect ask("inversions 7")
+      == [line] + steps_after_loss(until: 30) + ["  30..40 {unknown}", "  40..45 working", "ok"]
+    expect ask("misses 7") == ["ok"]
+    expect ask("tasks 7")[0]
+      == "task 1: on time 0, late 0, incomplete 1, open 0, overdue 0, inverted 1, no complete run"
+  })
+}
+
+test "only a switch or a wait has a run explained again" {
+  with_collector(() => {
+    work_then_lose_one([at(15, :release(job(high), 5)), at(90, :finish(job(high)))])
+    expect ask("explain 7 1 1") == [
+      "task 1 run 1: {cut_off}, ready at 10, deadline 50, followed for 2, already 30 overdue, "
+        + "working 2, interrupted 0, blocked 0, inverted 0",
+      "  10..12 working",
+      "ok",
+    ]
+  })
+}
+
+test "a contradiction ends a run's account for good" {
+  with_collector(() => {
+    wait_after_loss(until: 30)
+    send(7, [at(20, :clock), at(40, :switch(job(high))), at(45, :finish(job(high)))])
+    line = "task 1 run 1: {cut_off}, ready at 10, deadline 50, followed for 17, "
+      + "working 2, interrupted 0, blocked 15, inverted 15"
+    expect ask("explain 7 1 1") == [line] + steps_after_loss(until: 30) + ["ok"]
   })
 }
 
