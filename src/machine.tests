@@ -10,7 +10,8 @@ const lock_count = 3
 // Two of the tasks are equally urgent, and the last has no deadlines.
 fn task(id: Int) -> Task { Task { id: u8(id), priority: [u8(40), 30, 30, 20, 10][id] } }
 
-pub type Kind = working | interrupted | blocked
+// No tick is really unknown, but an account of it may be.
+pub type Kind = working | interrupted | blocked | unknown
 
 // `chain` has each lock and its holder.
 pub data TrueTick { kind: Kind, chain: List<(Int, Int)> = [], is_inverted: Bool = false }
@@ -180,6 +181,24 @@ pub fn Machine.known_until(self, run: TrueRun, lost: Set<Int>, end: Int) -> Int?
   }
 
   until
+}
+
+// The ticks of a run that the records leave no doubt of: those from a `switch` or a `wait` of its
+// own up to the next loss. They count from its `ready`.
+pub fn Machine.evident_ticks(self, run: TrueRun, lost: Set<Int>) -> List<Int> {
+  start = @records[run.ready_record].tick
+  var evident = List<Int>(), is_evident = false
+  for number in run.ready_record + 1..=(run.finish_record else @records.size - 1) {
+    if lost.has(number) {
+      is_evident = false
+    } else if is_evident {
+      for tick in @records[number - 1].tick..@records[number].tick { evident.push(tick - start) }
+    } else if @records[number].event is :switch(actor) | :wait(actor, _, _) {
+      is_evident = actor.task.id == run.task and actor.run == run.number
+    }
+  }
+
+  evident
 }
 
 // The records as a faulty bench might send them. About one in `rarity` is left out without a gap in

@@ -141,15 +141,37 @@ pub fn known_at(log: [Heard], task: Int, number: Int, complete: [Int]) -> List<I
   known
 }
 
-// What a run did in each tick, up to a record. It's queued up to record `queued_to`.
-pub fn ticks(log: [Heard], ready: Int, last: Int, queued_to: Int) -> List<TrueTick> {
+// The records that a run is explained up to again, each from the one before, once a loss has cut it
+// off at record `last`. It's `known` to have lasted to some records.
+pub fn resumed_at(log: [Heard], ready: Int, last: Int, known: [Int], max_history: Int) -> List<Int> {
   actor = log[ready].record.event.actor() else panic("a ready has an actor")
+  var resumed = List<Int>(), is_followed = false, taken = 0
+  for at in last + 1..until_contradiction(log, ready).size {
+    is_followed = is_followed and known.has(at) and not log[at].follows_loss
+    if is_followed {
+      resumed.push(at)
+      taken += entries_at(log, at)
+      if taken > max_history { break }
+    } else if log[at].record.event is :switch(_) | :wait(_, _, _) {
+      is_followed = known.has(at) and log[at].run_of(actor.task.id) == actor.run
+    }
+  }
+
+  resumed
+}
+
+// What a run did in each tick, if it's `explained` up to some records, each from the one before.
+// It's queued up to record `queued_to`. If the ticks have gone back, none is told twice.
+pub fn ticks(log: [Heard], ready: Int, explained: [Int], queued_to: Int) -> List<TrueTick> {
+  actor = log[ready].record.event.actor() else panic("a ready has an actor")
+  start = log[ready].record.tick
   var all = List<TrueTick>()
-  for at in ready + 1..=last {
-    count = log[at].record.tick - log[at - 1].record.tick
-    if count == 0 { continue }
-    all.grow_by(
-      count,
+  for at in explained {
+    from = max(log[at - 1].record.tick, start + all.size)
+    if log[at].record.tick <= from { continue }
+    all.grow_to(from - start, TrueTick { kind: :unknown })
+    all.grow_to(
+      log[at].record.tick - start,
       if at <= queued_to { TrueTick { kind: :interrupted } } else { doing(log[..at], actor) },
     )
   }
@@ -193,10 +215,14 @@ pub fn entries(log: [Heard], ready: Int, until: Int) -> Int {
   var count = 0
   for at in ready + 1..log.size {
     if log[at - 1].record.tick >= until { break }
-    if log[at].record.tick > log[at - 1].record.tick { count += 1 + waiter_count(log[..at]) }
+    count += entries_at(log, at)
   }
 
   count
+}
+
+fn entries_at(log: [Heard], at: Int) -> Int {
+  if log[at].record.tick > log[at - 1].record.tick { 1 + waiter_count(log[..at]) } else { 0 }
 }
 
 fn waiter_count(log: [Heard]) -> Int {

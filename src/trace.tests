@@ -7,6 +7,8 @@ import ./plain { Heard }
 import ./records { Actor, Event, Record, Task }
 import ./run { Ending, Run, Summary }
 
+const ample_history = 10_000
+
 fn as_tick(what: Activity, summary: Summary) -> TrueTick {
   is_inverted = what.culprit(summary.start.actor.task) is not none
   match what {
@@ -17,6 +19,12 @@ fn as_tick(what: Activity, summary: Summary) -> TrueTick {
       TrueTick { kind: :blocked, chain, is_inverted }
     }
   }
+}
+
+fn as_ticks(told: Account) -> List<TrueTick> {
+  told.steps.flat_map(
+    step => List.filled(step.to - step.from, as_tick(step.activity, told.summary))
+  )
 }
 
 fn expect_true_account(run: Run, truth: TrueRun, lost: Set<Int>) {
@@ -50,7 +58,7 @@ fn expect_true_account(run: Run, truth: TrueRun, lost: Set<Int>) {
 test "every tick is told as it happened, and just the runs that overlap no loss are complete" (
   seed: u64,
 ) {
-  var rng = random.new(seed), rebuilt = Schedule(max_history: 10_000), told = List<Run>()
+  var rng = random.new(seed), rebuilt = Schedule(max_history: ample_history), told = List<Run>()
   computer = machine.play(edit rng, moves: 600)
   lost = computer.choose_losses(edit rng, most: 3)
   for number, record in computer.records {
@@ -73,8 +81,39 @@ test "every tick is told as it happened, and just the runs that overlap no loss 
   }
 }
 
+test "however much is lost, each tick that the records leave no doubt of is told as it happened" (
+  seed: u64,
+) {
+  var rng = random.new(seed), trace = Trace(max_history: ample_history)
+  computer = machine.play(edit rng, moves: 600)
+  lost = computer.choose_losses(edit rng, most: 20)
+  now = Clock.monotonic()
+  for first, record in computer.records {
+    if lost.has(first) { continue }
+    trace.receive(Batch { trace: 7, first, records: [record] }, now)
+    trace.take_next(now + 1s)
+  }
+
+  for truth in computer.runs {
+    if lost.has(truth.ready_record) or truth.is_complete(lost) { continue }
+    told = as_ticks(trace.find_run(u8(truth.task), truth.number) else panic("it's kept"))
+    for tick in computer.evident_ticks(truth, lost) {
+      actual = truth.ticks[tick]
+      expect told.get(tick)?.kind == actual.kind
+      expect told[tick].chain.first() == actual.chain.first()
+
+      // A loss may hide the rest of a chain, but never a less urgent task that's in the way itself.
+      if told[tick].chain == actual.chain { expect told[tick].is_inverted == actual.is_inverted }
+    }
+
+    for tick, it in told {
+      expect it.kind is :unknown or it.kind == truth.ticks[tick].kind
+    }
+  }
+}
+
 test "the tallies are right, whatever is lost, repeated or out of order" (seed: u64) {
-  var rng = random.new(seed), trace = Trace(max_history: 10_000), sent = List<Batch>()
+  var rng = random.new(seed), trace = Trace(max_history: ample_history), sent = List<Batch>()
   computer = machine.play(edit rng, moves: 600)
   lost = computer.choose_losses(edit rng, most: 3)
   for first in 0..computer.records.size {
@@ -183,7 +222,7 @@ fn hear_garbled(seed: u64, max_history: Size, check: fn(Trace, [Heard])) {
 }
 
 test "just the records that can't follow the earlier ones are contradictions" (seed: u64) {
-  hear_garbled(seed, max_history: 10_000, (_, log) => {
+  hear_garbled(seed, max_history: ample_history, (_, log) => {
     expect log[log.size - 1].contradicts == plain.ends_in_contradiction(log)
   })
 }
@@ -191,7 +230,7 @@ test "just the records that can't follow the earlier ones are contradictions" (s
 test "the faulty bench contradicts itself in every way, and still completes runs" {
   var found = List<Event>(), late = 0
   for seed in 0..20 {
-    hear_garbled(u64(seed), max_history: 10_000, (trace, log) => {
+    hear_garbled(u64(seed), max_history: ample_history, (trace, log) => {
       last = log[log.size - 1]
       if last.contradicts { found.push(last.record.event) }
       if log.size == 120 and trace.schedule.contradictions > 0 {
@@ -225,6 +264,7 @@ fn read_plainly(
   ready: Int,
   too_long_after: Int?,
   complete: [Int],
+  max_history: Size,
 ) -> Reading {
   :ready(actor, deadline) = log[ready].record.event else panic("it's an announcement")
   (fate, last) = plain.fate(log, task, ready)
@@ -236,13 +276,15 @@ fn read_plainly(
     queued_to = max(queued_to, plain.known_at(evidence, task, earlier, complete).last() else 0)
   }
 
-  var ticks = plain.ticks(log, ready, last, queued_to)
+  known = plain.known_at(log, task, actor.run, complete).filter(at => at >= ready)
+  var explained = List.filled_by(last - ready, i => ready + 1 + i)
+  if fate is :lost_records and too_long_after is none {
+    explained.append(plain.resumed_at(log, ready, last, known, max_history))
+  }
+
+  var ticks = plain.ticks(log, ready, explained, queued_to)
   if too_long_after is some(count) { ticks.truncate(count) }
-  lasted = plain.known_at(log, task, actor.run, complete)
-      .filter(at => at >= ready)
-      .map(at => log[at].record.tick)
-      .max()
-    else panic("its ready came")
+  lasted = known.map(at => log[at].record.tick).max() else panic("its ready came")
   Reading {
     ending: if too_long_after is none { fate.name } else { "too_long" },
     ticks,
@@ -259,21 +301,20 @@ fn expect_as_read(told: Account, reading: Reading) {
   }
 
   expect ending == reading.ending and summary.overdue() == reading.overdue
-  expect reading.ticks == told.steps.flat_map(
-    step => List.filled(step.to - step.from, as_tick(step.activity, summary))
-  )
+  expect reading.ticks == as_ticks(told)
 }
 
-fn expect_task_as_read(trace: Trace, log: [Heard], task: Int, has_short_history: Bool) {
+fn expect_task_as_read(trace: Trace, log: [Heard], task: Int, max_history: Size) {
   var readings = List<Reading>(), misses = List<Summary>(), incomplete = List<Summary>()
   var finished = List<Int>()
   announced = plain.announcements(log, task)
   for ready in announced {
     number = log[ready].record.event.actor()?.run else panic("a ready has an actor")
     told = trace.find_run(u8(task), number)
-    is_too_long = has_short_history and told?.summary.ending == Ending.incomplete(:too_long)
+    is_too_long =
+      max_history < ample_history and told?.summary.ending == Ending.incomplete(:too_long)
     too_long_after = if is_too_long { told?.summary.response() } else { none }
-    reading = read_plainly(log, task, ready, too_long_after, finished)
+    reading = read_plainly(log, task, ready, too_long_after, finished, max_history)
     readings.push(reading)
     if reading.ending == "finished" { finished.push(number) }
     run = told else {
@@ -305,10 +346,11 @@ test "after contradictions too, each run is told, counted and listed as NOTES.md
   seed: u64,
   has_short_history: Bool,
 ) {
-  hear_garbled(seed, max_history: if has_short_history { 4 } else { 10_000 }, (trace, log) => {
+  max_history = if has_short_history { 4 } else { ample_history }
+  hear_garbled(seed, max_history, (trace, log) => {
     // Each task takes its turn, since the plain reading is slow.
     if log.size % 3 == 0 {
-      expect_task_as_read(trace, log, log.size / 3 % machine.task_count, has_short_history)
+      expect_task_as_read(trace, log, log.size / 3 % machine.task_count, max_history)
     }
   })
 }
