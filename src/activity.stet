@@ -7,6 +7,7 @@ pub type Activity =
   | queued                  // behind an earlier run of its own task, which counts as interrupted
   | interrupted(Processor)  // able to run, but without the processor
   | blocked(Blockage)
+  | unknown                 // because records were lost
 
 pub data Link { lock: LockId, holder: Task }
 
@@ -99,6 +100,7 @@ pub fn of(scene: Scene, actor: Actor) -> Activity {
   claim (result is :queued) == (is_behind(scene, actor) and not has_processor(scene, actor))
   claim (result is :blocked(_)) == is_held_up(scene, actor)
   claim if result is :interrupted(processor) { processor == scene.processor }
+  claim result is not :unknown
 
   // **Blockages.** Each link names a lock that's waited for, and the task that holds it.
   claim if result is :blocked(blockage) {
@@ -166,7 +168,7 @@ pub fn Activity.culprit(self, victim: Task) -> Task? {
   }
 
   processor = match self {
-    :working | :queued => return none
+    :working | :queued | :unknown => return none
     :interrupted(processor) => processor
     :blocked(blockage) => {
       for link in blockage.links {

@@ -32,9 +32,12 @@ pub data Summary {
   interrupted: Int = 0,
   blocked: Int = 0,
   inverted: Int = 0,  // the interrupted and blocked ticks that a less urgent task caused
+  unknown: Int = 0,   // the ticks before `until` that it wasn't followed for
 }
 
 pub fn Summary.response(self) -> Int { @until - @start.tick }
+
+pub fn Summary.followed(self) -> Int { @working + @interrupted + @blocked }
 
 pub fn Summary.margin(self) -> Int { @start.deadline - @response() }
 
@@ -74,6 +77,7 @@ pub fn Summary.verdict(self) -> Verdict {
 
 pub data Step { from: Tick, to: Tick, activity: Activity }
 
+// A run that has been followed without a break.
 pub type Run { pub readonly summary: Summary, pub readonly steps: List<Step> = [] }
   // **Adding up.** The three kinds of tick add up exactly to the response time.
   claim @summary.working + @summary.interrupted + @summary.blocked
@@ -86,6 +90,7 @@ pub type Run { pub readonly summary: Summary, pub readonly steps: List<Step> = [
   claim @summary.working == @steps.sum(step => working_ticks(step))
   claim @summary.blocked == @steps.sum(step => blocked_ticks(step))
   claim @summary.inverted == @steps.sum(step => inverted_ticks(step, @summary.start.actor.task))
+  claim @summary.unknown == 0 and every step in @steps { step.activity is not :unknown }
 
 spec fn covers(steps: [Step], from: Int, to: Int) -> Bool {
   if steps.size == 0 { return from == to }
@@ -103,6 +108,10 @@ spec fn blocked_ticks(step: Step) -> Int {
   if step.activity is :blocked(_) { step.to - step.from } else { 0 }
 }
 
+spec fn unknown_ticks(step: Step) -> Int {
+  if step.activity is :unknown { step.to - step.from } else { 0 }
+}
+
 spec fn inverted_ticks(step: Step, victim: Task) -> Int {
   if step.activity.is_inversion(victim) { step.to - step.from } else { 0 }
 }
@@ -112,6 +121,7 @@ pub fn Run.new(start: Start) -> Run { Run { summary: Summary { start, until: sta
 // Records what the run did from where its account ends, up to a tick.
 pub fn Run.extend(edit self, to: Tick, take activity: Activity) {
   require to >= @summary.until
+  proved require activity is not :unknown
   claim @summary.until == to
 
   // The new ticks are told as this activity, and the earlier ones as they were.
@@ -129,21 +139,28 @@ pub fn Run.extend(edit self, to: Tick, take activity: Activity) {
     == old @summary.inverted + if is_inverted { to - old @summary.until } else { 0 }
   claim @summary.start == old @summary.start and @summary.ending == old @summary.ending
 
-  from = @summary.until
+  add_ticks(edit @summary, edit @steps, to, activity)
+}
+
+fn add_ticks(edit summary: Summary, edit steps: List<Step>, to: Tick, take activity: Activity) {
+  require to >= summary.until
+
+  from = summary.until
   if to == from { return }
   match activity {
-    :working => @summary.working += to - from
-    :queued | :interrupted(_) => @summary.interrupted += to - from
-    :blocked(_) => @summary.blocked += to - from
+    :working => summary.working += to - from
+    :queued | :interrupted(_) => summary.interrupted += to - from
+    :blocked(_) => summary.blocked += to - from
+    :unknown => summary.unknown += to - from
   }
 
-  if activity.culprit(@summary.start.actor.task) is not none { @summary.inverted += to - from }
-  @summary.until = to
-  last = @steps.size - 1
-  if last >= 0 and @steps[last].activity == activity {
-    @steps[last].to = to
+  if activity.culprit(summary.start.actor.task) is not none { summary.inverted += to - from }
+  summary.until = to
+  last = steps.size - 1
+  if last >= 0 and steps[last].activity == activity {
+    steps[last].to = to
   } else {
-    @steps.push(Step { from, to, activity })
+    steps.push(Step { from, to, activity })
   }
 }
 
@@ -155,15 +172,31 @@ pub fn Run.end(edit self, ending: Ending, lasted: Tick) {
 
 // A run as it's kept and reported. Copies share the steps, even if their summaries are revised.
 pub type Account { pub readonly summary: Summary, pub readonly steps: Frozen<List<Step>> }
-  // However it's revised, it still adds up as a Run does.
-  claim @summary.working + @summary.interrupted + @summary.blocked
-    == @summary.until - @summary.start.tick
-  claim @summary.working >= 0 and @summary.interrupted >= 0 and @summary.blocked >= 0
-  claim 0 <= @summary.inverted <= @summary.interrupted + @summary.blocked
-  claim covers(@steps.value, @summary.start.tick, @summary.until)
-  claim @summary.working == @steps.sum(step => working_ticks(step))
-  claim @summary.blocked == @steps.sum(step => blocked_ticks(step))
-  claim @summary.inverted == @steps.sum(step => inverted_ticks(step, @summary.start.actor.task))
+  // However it's revised, it still adds up as a Run does, apart from its unknown ticks.
+  claim adds_up(@summary, @steps.value)
+
+  // **Unknown ticks.** Only a run that a loss cut off has any, and they never come last.
+  claim @summary.ending is :incomplete(:lost_records)
+    or (@summary.unknown == 0 and every step in @steps.value { step.activity is not :unknown })
+  claim ends_known(@steps.value)
+
+spec fn adds_up(summary: Summary, steps: [Step]) -> Bool {
+  summary.working + summary.interrupted + summary.blocked + summary.unknown
+      == summary.until - summary.start.tick
+    and summary.working >= 0
+    and summary.interrupted >= 0
+    and summary.blocked >= 0
+    and 0 <= summary.inverted <= summary.interrupted + summary.blocked
+    and covers(steps, summary.start.tick, summary.until)
+    and summary.working == steps.sum(step => working_ticks(step))
+    and summary.blocked == steps.sum(step => blocked_ticks(step))
+    and summary.unknown == steps.sum(step => unknown_ticks(step))
+    and summary.inverted == steps.sum(step => inverted_ticks(step, summary.start.actor.task))
+}
+
+spec fn ends_known(steps: [Step]) -> Bool {
+  steps.size == 0 or steps[steps.size - 1].activity is not :unknown
+}
 
 pub fn Account.new(take run: Run) -> Account {
   claim result.summary == (old run).summary and result.steps.value == (old run).steps
@@ -180,8 +213,38 @@ pub fn Account.note_lasted(edit self, tick: Tick) {
   @summary.lasted = max(@summary.lasted, tick)
 }
 
+// Adds steps that were explained after a loss, in order. The ticks that they skip are unknown.
+pub fn Account.resume(edit self, later: [Step]) {
+  require @summary.ending is :incomplete(:lost_records)
+  require every step in later {
+    step.from < step.to <= @summary.lasted and step.activity is not :unknown
+  }
+
+  // It's the same run, and is known to have lasted just as long.
+  claim @summary.start == old @summary.start and @summary.ending == old @summary.ending
+  claim @summary.lasted == old @summary.lasted
+  claim old @summary.until <= @summary.until <= max(old @summary.until, @summary.lasted)
+
+  // Each of its new inverted ticks counts.
+  claim @summary.inverted
+    == old @summary.inverted + later.sum(step => inverted_ticks(step, @summary.start.actor.task))
+
+  var summary = @summary, steps = copy @steps.value
+  for at, step in later {
+    invariant adds_up(summary, steps) and ends_known(steps)
+    invariant summary.inverted
+      == @summary.inverted + later[..at].sum(it => inverted_ticks(it, @summary.start.actor.task))
+
+    add_ticks(edit summary, edit steps, step.from, :unknown)
+    add_ticks(edit summary, edit steps, step.to, step.activity)
+  }
+
+  self = Account { summary, steps: Frozen.of(steps) }
+}
+
 // Retells the run as having spent all the ticks that it was followed for behind an earlier run.
 pub fn Account.retell_as_queued(edit self) {
+  require @summary.unknown == 0
   claim @summary == Summary {
     ..old @summary,
     working: 0,

@@ -16,6 +16,21 @@ test "like steps are joined, and empty ones are left out" {
   expect (run.summary.working, run.summary.interrupted, run.summary.inverted) == (8, 9, 7)
 }
 
+test "a run that's explained again has one unknown step for each gap, and none where there's no gap" {
+  var run = ready_at_10(deadline: 50)
+  run.extend(12, :working)
+  run.end(:incomplete(:lost_records), lasted: 90)
+  var told = Account(run)
+  told.resume([
+    Step { from: 12, to: 15, activity: :working },
+    Step { from: 20, to: 27, activity: :interrupted(:running(job(low))) },
+    Step { from: 27, to: 30, activity: :working },
+  ])
+  expect told.steps.map(step => (step.from, step.to)) == [(10, 15), (15, 20), (20, 27), (27, 30)]
+  expect told.steps[1].activity == :unknown
+  expect (told.summary.followed(), told.summary.inverted, told.summary.overdue()) == (15, 7, 30)
+}
+
 fn verdict_at(until: Tick, deadline: Tick, ending: Ending) -> Verdict {
   var run = ready_at_10(deadline)
   run.extend(until, :working)

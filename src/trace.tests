@@ -14,6 +14,7 @@ fn as_tick(what: Activity, summary: Summary) -> TrueTick {
   match what {
     :working => TrueTick { kind: :working, is_inverted }
     :queued | :interrupted(_) => TrueTick { kind: :interrupted, is_inverted }
+    :unknown => TrueTick { kind: :unknown, is_inverted }
     :blocked(by) => {
       chain = by.links.map(link => (Int(link.lock), Int(link.holder.id)))
       TrueTick { kind: :blocked, chain, is_inverted }

@@ -18,9 +18,9 @@ pub fn summary(names: Names, run: Summary) -> Text {
   extent = if run.ending is :finished {
     "response {run.response()}, margin {run.margin()}"
   } else if run.has_missed_deadline() {
-    "followed for {run.response()}, already {run.overdue()} overdue"
+    "followed for {run.followed()}, already {run.overdue()} overdue"
   } else {
-    "followed for {run.response()}"
+    "followed for {run.followed()}"
   }
 
   "{names.task(start.actor.task.id)} run {start.actor.run}: {verdict}, ready at {start.tick}, "
@@ -55,6 +55,7 @@ fn doing(names: Names, what: Activity) -> Text {
     :interrupted(:running(other)) => "interrupted by {names.task(other.task.id)}"
     :interrupted(processor) => "interrupted {meanwhile(names, processor)}"
     :blocked(blockage) => chain(names, blockage)
+    :unknown => "unknown, because records were lost"
   }
 }
 
