@@ -7,7 +7,7 @@ pub type Activity =
   | queued                  // behind an earlier run of its own task, which counts as interrupted
   | interrupted(Processor)  // able to run, but without the processor
   | blocked(Blockage)
-  | unknown                 // because records were lost
+  | unknown  // because records were lost
 
 pub data Link { lock: LockId, holder: Task }
 

@@ -14,6 +14,7 @@ pub type History {
   spans: Fifo<Span> = Fifo(),
   start: Int = 0,                // the position of the first span that's still kept
   pub readonly weight: Int = 0,  // one for each span, and one for each wait in it
+  pub readonly total: Int = 0,   // the weight of all that it has ever held
 }
 
 pub fn History.new() -> History { History {} }
@@ -34,6 +35,7 @@ pub spec fn History.leads(self, position: Int, from: Int, to: Int) -> Bool {
 
 pub fn History.push(edit self, until: Tick, take scene: Scene) {
   @weight += 1 + scene.waits.size
+  @total += 1 + scene.waits.size
   @spans.push_back(Span { until, scene })
 }
 

@@ -268,6 +268,9 @@ test "a run that looks on time across a loss is incomplete" {
   })
 }
 
+const cut_off = "incomplete because records were lost"
+const unknown = "unknown, because records were lost"
+
 // Sends records that follow a loss, and waits until it's been declared.
 fn send_after_loss(first: Int, batch: [Record]) {
   send(first, batch)
@@ -280,13 +283,24 @@ fn cut_off_then(batch: [Record]) {
   send_after_loss(4, batch)
 }
 
-fn expect_cut_off_and_overdue(by: Int) {
+// `steps` tell of the ticks that it was blocked or worked for after the loss.
+fn expect_cut_off_and_overdue(by: Int, blocked: Int = 0, worked: Int = 0, steps: [Text] = []) {
   line = "task 1 run 1: incomplete because records were lost, ready at 0, deadline 50, "
-    + "followed for 5, already {by} overdue, working 5, interrupted 0, blocked 0, inverted 0"
+    + "followed for {5 + blocked + worked}, already {by} overdue, working {5 + worked}, "
+    + "interrupted 0, blocked {blocked}, inverted {blocked}"
   expect ask("misses 7") == [line, "ok"] and ask("incomplete 7") == [line, "ok"]
-  expect ask("explain 7 1 1") == [line, "  0..5 working", "ok"]
+  expect ask("explain 7 1 1") == [line, "  0..5 working"] + steps + ["ok"]
   expect ask("tasks 7")[0]
-    == "task 1: on time 0, late 0, incomplete 1, open 0, overdue 1, inverted 0, no complete run"
+    == "task 1: on time 0, late 0, incomplete 1, open 0, overdue 1, "
+      + "inverted {min(blocked, 1)}, no complete run"
+}
+
+fn hung_from_9(until: Int) -> List<Text> {
+  [
+    "  5..9 {unknown}",
+    "  9..{until} blocked on lock 7 held by task 3, which may be blocked too, while no task ran; "
+      + "INVERSION: task 3 has priority 10, below 30",
+  ]
 }
 
 test "a run that finishes late after a loss is a miss" {
@@ -314,7 +328,7 @@ test "a run that finished in time after a loss, or may have, isn't a miss" {
 test "a run that hangs after a loss is a miss" {
   with_collector(() => {
     cut_off_then([at(9, :wait(job(high), 7, low)), at(10_000, :clock)])
-    expect_cut_off_and_overdue(by: 9950)
+    expect_cut_off_and_overdue(by: 9950, blocked: 9991, steps: hung_from_9(until: 10_000))
   })
 }
 
@@ -322,10 +336,11 @@ test "a run is known to last until the next loss, and again once it's heard from
   with_collector(() => {
     cut_off_then([at(9, :wait(job(high), 7, low)), at(60, :clock)])
     send_after_loss(7, [at(10_000, :clock)])
-    expect_cut_off_and_overdue(by: 10)
+    expect_cut_off_and_overdue(by: 10, blocked: 51, steps: hung_from_9(until: 60))
 
     send(8, [at(10_001, :switch(job(high))), at(10_002, :finish(job(high)))])
-    expect_cut_off_and_overdue(by: 9952)
+    steps = hung_from_9(until: 60) + ["  60..10001 {unknown}", "  10001..10002 working"]
+    expect_cut_off_and_overdue(by: 9952, blocked: 51, worked: 1, steps)
   })
 }
 
@@ -382,7 +397,7 @@ test "a run behind an incomplete one of its own task isn't given an inversion" {
     expect ask("inversions 7") == ["ok"]
     expect ask("misses 7") == [
       "task 1 run 1: incomplete because records were lost, ready at 0, deadline 10, "
-        + "followed for 0, already 6 overdue, working 0, interrupted 0, blocked 0, inverted 0",
+        + "followed for 1, already 6 overdue, working 1, interrupted 0, blocked 0, inverted 0",
       "ok",
     ]
   })
@@ -409,9 +424,6 @@ fn second_run_cut_off_then(batch: [Record]) {
   send(5, [at(40, :clock)])
   send_after_loss(7, batch)
 }
-
-const cut_off = "incomplete because records were lost"
-const unknown = "unknown, because records were lost"
 
 test "a run that a loss cut off loses its inversion once an earlier run turns out to have gone on" {
   finishes = each(true, false)

@@ -1,6 +1,6 @@
 // What the schedule tells the rest of a trace, as records settle its runs.
 import ./records { Actor, RecordNumber, RunNumber, TaskId, Tick }
-import ./run { Run }
+import ./run { Run, Step }
 
 // Runs whose `ready` never came, though a later record shows that they began.
 pub data Unseen { task: TaskId, first: RunNumber, last: RunNumber }
@@ -14,9 +14,18 @@ pub data Lasted {
   consistent_since: RecordNumber,  // the last contradiction before this was known, or else 0
 }
 
+// What a run that a loss had cut off did, from when it was taken up again until it was let go.
+pub data Stretch {
+  actor: Actor,
+  steps: List<Step>,
+  // the history that all its stretches have taken, or none if a limit ended this one
+  entries: Size?,
+}
+
 pub type Outcome =
   | ended(Run)
   | unseen(Unseen)
+  | resumed(Stretch)
   | lasted(Lasted)  // news of runs that aren't open
   | gone(Actor)     // A run that wasn't open has finished.
 

@@ -143,7 +143,13 @@ pub fn known_at(log: [Heard], task: Int, number: Int, complete: [Int]) -> List<I
 
 // The records that a run is explained up to again, each from the one before, once a loss has cut it
 // off at record `last`. It's `known` to have lasted to some records.
-pub fn resumed_at(log: [Heard], ready: Int, last: Int, known: [Int], max_history: Int) -> List<Int> {
+pub fn resumed_at(
+  log: [Heard],
+  ready: Int,
+  last: Int,
+  known: [Int],
+  max_history: Int,
+) -> List<Int> {
   actor = log[ready].record.event.actor() else panic("a ready has an actor")
   var resumed = List<Int>(), is_followed = false, taken = 0
   for at in last + 1..until_contradiction(log, ready).size {

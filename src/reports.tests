@@ -3,7 +3,6 @@
 import random
 import ./machine { Machine, TrueRun }
 import ./records { Batch }
-import ./run { Account }
 import ./wording
 
 // A trace that has taken in the machine's records before `end`, apart from the lost ones.
@@ -123,12 +122,6 @@ test "whatever is lost, no run that can be explained has a worse inversion than 
   })
 }
 
-// The tick at which a run's sequence stops saying that it's behind an earlier run.
-fn queued_until(run: Account) -> Int {
-  if run.steps.first() is some(step) and step.activity is :queued { return step.to }
-  run.summary.start.tick
-}
-
 test "a run is queued for as long as an earlier one of its task is known to have lasted" (
   seed: u64,
 ) {
@@ -143,9 +136,12 @@ test "a run is queued for as long as an earlier one of its task is known to have
         }
       }
 
-      expected = min(known, told.summary.until)
-      expect queued_until(told) == expected
-      expect told.summary.inverted <= told.summary.until - expected
+      for step in told.steps {
+        if step.activity is :unknown { continue }
+        expect if step.activity is :queued { step.to <= known } else { step.from >= known }
+      }
+
+      expect told.summary.inverted <= told.summary.until - min(known, told.summary.until)
 
       line = wording.summary(Names(), told.summary)
       expect trial.lines(:inversions, run).all(other => other == line)

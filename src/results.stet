@@ -106,7 +106,8 @@ fn Results.settle(edit self, take news: Outcome, schedule: Schedule) {
   match take news {
     :ended(run) => @add_run(Account(run), schedule)
     :lasted(lasted) => @watch.learn(lasted)
-    :gone(actor) => @release(actor)
+    :resumed(stretch) => @watch.add_stretch(stretch)
+    :gone(actor) => @release(actor, schedule)
     :unseen(runs) => {
       @tallies.get_or_insert(runs.task, Tally()).add_unseen(runs)
       @incomplete.add(:unseen(runs))
@@ -124,10 +125,10 @@ fn Results.add_run(edit self, run: Account, schedule: Schedule) {
   claim @has_judged(old self, run.summary)
 
   task = run.summary.start.actor.task.id
-  if run.summary.ending is :finished { @release(run.summary.start.actor) }
+  if run.summary.ending is :finished { @release(run.summary.start.actor, schedule) }
   if run.summary.ending is :incomplete(cause) and cause is not :overload {
     @begin_watching(run)
-    if @watch.size(task) > max_watched { @conclude_oldest(task, schedule.ongoing(task)) }
+    if @watch.size(task) > max_watched { @conclude_oldest(task, schedule) }
   } else {
     @add_final(run)
   }
@@ -165,7 +166,13 @@ fn Results.begin_watching(edit self, run: Account) {
   claim @has_added(old self, run) and @has_judged(old self, none)
 
   miss_place = list_if_missed(edit @misses, run)
-  @watch.add(Watched { run, incomplete_place: @incomplete.add(:run(run)), miss_place })
+  @watch.add(Watched {
+    run,
+    incomplete_place: @incomplete.add(:run(run)),
+    miss_place,
+    explained_until: run.summary.until,
+    entries: if run.summary.ending is :incomplete(:lost_records) { 0 } else { none },
+  })
 }
 
 fn list_if_missed(edit misses: Journal, run: Account) -> Int? {
@@ -173,32 +180,32 @@ fn list_if_missed(edit misses: Journal, run: Account) -> Int? {
 }
 
 // Stops watching a run that has finished, and its task's earlier runs, which finished before it.
-fn Results.release(edit self, finished: Actor) {
+fn Results.release(edit self, finished: Actor, schedule: Schedule) {
   claim every task: TaskId { @run_count(task) == (old self).run_count(task) }
   claim @has_judged(old self, none)
 
   while @watch.oldest_run(finished.task.id) is some(oldest) and oldest <= finished.run {
-    @conclude_oldest(finished.task.id, ongoing: none)
+    @conclude_oldest(finished.task.id, schedule)
   }
 }
 
 // Stops watching the task that has most runs. Stopping for every task could cost too much at once.
 // Returns false if no run is watched.
-pub fn Results.shed(edit self) -> Bool {
+pub fn Results.shed(edit self, schedule: Schedule) -> Bool {
   claim every task: TaskId { @run_count(task) == (old self).run_count(task) }
   claim @has_judged(old self, none)
 
   busiest = @watch.busiest_task() else return false
-  while @watch.size(busiest) > 0 { @conclude_oldest(busiest, ongoing: none) }
+  while @watch.size(busiest) > 0 { @conclude_oldest(busiest, schedule) }
   true
 }
 
 // Stops watching a task's oldest run, and records the last word on it.
-fn Results.conclude_oldest(edit self, task: TaskId, ongoing: Lasted?) {
+fn Results.conclude_oldest(edit self, task: TaskId, schedule: Schedule) {
   claim every any_task: TaskId { @run_count(any_task) == (old self).run_count(any_task) }
   claim @has_judged(old self, none)
 
-  watched = @watch.remove_oldest(task).told(ongoing)
+  watched = @watch.remove_oldest(task, schedule)
   count(edit @tallies, watched.run)
   watched.update_misses(edit @misses)
   watched.update_incomplete(edit @incomplete)
@@ -218,14 +225,14 @@ fn count(edit tallies: Table<TaskId, Tally>, run: Account) {
   tallies.get_or_insert(run.summary.start.actor.task.id, Tally()).add(run)
 }
 
-// A task's counts, with its watched runs as they would be if they were told what's `ongoing`.
-pub fn Results.tally(self, task: TaskId, ongoing: Lasted?) -> Tally {
+// A task's counts, with its watched runs brought up to date.
+pub fn Results.tally(self, task: TaskId, schedule: Schedule) -> Tally {
   claim result.run_count() == @run_count(task)
-  claim result.miss_count() == @miss_count(task, ongoing)
+  claim result.miss_count() == @miss_count(task, schedule.ongoing(task))
   claim result.has_judged(stored_tally(@tallies, task), none)
 
   var tally = @tallies.get(task) else Tally()
-  for watched in @watch.runs(task, ongoing) { tally.add(watched.run) }
+  for watched in @watch.runs(task, schedule) { tally.add(watched.run) }
   tally
 }
 
@@ -246,7 +253,7 @@ pub fn Results.all_misses(self, schedule: Schedule) -> Journal {
       }
     }
 
-    @list_misses(u8(next), schedule.ongoing(u8(next)), edit misses)
+    @list_misses(u8(next), schedule, edit misses)
   }
 
   misses
@@ -258,7 +265,8 @@ spec fn Results.has_filed(self, task: TaskId, misses: Journal) -> Bool {
     and every watched in @watch.of(task) { watched.is_filed_in(misses) }
 }
 
-fn Results.list_misses(self, task: TaskId, ongoing: Lasted?, edit misses: Journal) {
+fn Results.list_misses(self, task: TaskId, schedule: Schedule, edit misses: Journal) {
+  spec ongoing = schedule.ongoing(task)
   proved require misses.has_no_repeats() and misses.has_only_misses() and @has_filed(task, misses)
   claim misses.has_no_repeats() and misses.has_only_misses()
   claim misses.run_count(task) == @miss_count(task, ongoing)
@@ -268,7 +276,7 @@ fn Results.list_misses(self, task: TaskId, ongoing: Lasted?, edit misses: Journa
         and (not @has_filed(other, old misses) or @has_filed(other, misses)))
   }
 
-  runs = @watch.runs(task, ongoing)
+  runs = @watch.runs(task, schedule)
   for at, watched in runs {
     invariant misses.has_no_repeats() and misses.has_only_misses()
     invariant every i in at..runs.size { runs[i].is_filed_in(misses) }
@@ -291,9 +299,7 @@ pub fn Results.all_incomplete(self, schedule: Schedule) -> Journal {
 
   var incomplete = @incomplete
   for task in schedule.tasks() {
-    for watched in @watch.runs(task, schedule.ongoing(task)) {
-      watched.update_incomplete(edit incomplete)
-    }
+    for watched in @watch.runs(task, schedule) { watched.update_incomplete(edit incomplete) }
   }
 
   incomplete

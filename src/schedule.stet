@@ -2,9 +2,10 @@
 import shared_state { Visitor }
 import ./history { History }
 import ./kernel { Kernel }
-import ./outcome { Lasted, Outcome, Unseen }
+import ./outcome { Lasted, Outcome, Stretch, Unseen }
 import ./records { Actor, Event, Record, RecordNumber, RunNumber, TaskId, Tick }
-import ./run { Cause, Ending, Run, Start }
+import ./resumed { Resumed, Resumption }
+import ./run { Cause, Ending, Run, Start, Step }
 
 const max_backlog = 1000
 
@@ -31,6 +32,7 @@ pub type Schedule {
   // A task's oldest run that's known to be going on, if that isn't an open one. Runs finish in
   // order, so the later ones that have begun are going on too.
   lingering: Map<TaskId, Int> = Map(),
+  resumed: Resumed = Resumed(),  // the lingering runs that are being explained again
   heard: ProofOnly<SpecMap<Int, Record>> = proof_only(SpecMap<Int, Record>()),  // by number
 }
   claim @unbroken_since <= @next
@@ -180,12 +182,14 @@ pub fn Schedule.apply(edit self, number: RecordNumber, record: Record) -> List<O
 
   witness = @witness(record.event)
   if witness is some(actor) { outcome.append(edit outcomes, @leave_behind(actor)) }
-  if record.tick > @now and not @open.is_empty() { @history.push(record.tick, @kernel.scene) }
+  is_following = not @open.is_empty() or not @resumed.is_empty()
+  if record.tick > @now and is_following { @history.push(record.tick, @kernel.scene) }
   @now = record.tick
   if witness is some(actor) {
     outcome.append(edit outcomes, @follow_lingering(actor, record.event))
   }
 
+  outcome.append(edit outcomes, @end_overlong_stretches())
   @kernel.apply(record.event)
 
   outcome.append(edit outcomes, @follow_run(number, record.event))
@@ -193,7 +197,7 @@ pub fn Schedule.apply(edit self, number: RecordNumber, record: Record) -> List<O
     invariant @reports(outcomes, old self)
 
     task = @open.keys().min_by(task => @backlog(task).turn_position)
-      else panic("history is kept only for open runs")
+      else panic("only an open run can still need that much history")
     outcome.append(edit outcomes, @abandon_oldest(task))
   }
 
@@ -212,18 +216,21 @@ fn Schedule.witness(self, event: Event) -> Actor? {
 // until the record before, so call this before `now` moves on.
 fn Schedule.leave_behind(edit self, actor: Actor) -> List<Outcome> {
   claim @has_same_open_runs(old self)
-  claim result.all(it => it is :lasted(_) | :gone(_))
+  claim result.all(it => it is :resumed(_) | :lasted(_) | :gone(_))
   claim @reports(result, old self)
 
   task = actor.task.id
   first = @lingering.get(task) else return []
-  if first < actor.run { [@note_lasted(task, first, last: actor.run)] } else { [] }
+  if first >= actor.run { return [] }
+  var outcomes: List<Outcome> = [@note_lasted(task, first, last: actor.run)]
+  outcome.append(edit outcomes, @end_stretches(task, it => it.number() < actor.run))
+  outcomes
 }
 
 // Notes which of its task's runs are going on, now that this one has acted.
 fn Schedule.follow_lingering(edit self, actor: Actor, event: Event) -> List<Outcome> {
   claim @has_same_open_runs(old self)
-  claim result.all(it => it is :lasted(_) | :gone(_))
+  claim result.all(it => it is :resumed(_) | :lasted(_) | :gone(_))
   claim @reports(result, old self)
 
   task = actor.task.id
@@ -233,7 +240,9 @@ fn Schedule.follow_lingering(edit self, actor: Actor, event: Event) -> List<Outc
   } else if event is :finish(_) {
     next = Int(actor.run) + 1
     @lingering[task] = next
-    return [@note_lasted(task, first: actor.run, last: next), :gone(actor)]
+    var outcomes = @end_stretches(task, it => it.number() == actor.run)
+    outcome.append(edit outcomes, [@note_lasted(task, first: actor.run, last: next), :gone(actor)])
+    return outcomes
   } else {
     @lingering[task] = actor.run
   }
@@ -241,13 +250,14 @@ fn Schedule.follow_lingering(edit self, actor: Actor, event: Event) -> List<Outc
   []
 }
 
-// Notes that some of a task's runs have lasted until now. An open run was queued for as long as an
+// Notes that some of a task's runs have lasted until now. A later run was queued for as long as an
 // earlier run lasted, whatever the history says.
 fn Schedule.note_lasted(edit self, task: TaskId, first: Int, last: Int) -> Outcome {
   if edit @open.get(task) is some(backlog) and first < backlog.starts[0].actor.run {
     backlog.turn_tick = @now
   }
 
+  @resumed.note_lasted(task, first, @now)
   :lasted(@lasted_until_now(task, first, last))
 }
 
@@ -261,16 +271,85 @@ fn Schedule.lasted_until_now(self, task: TaskId, first: Int, last: Int) -> Laste
 }
 
 // From here on, any lingering run may have finished unnoticed.
-fn Schedule.lose_sight(edit self) -> List<Outcome> {
-  claim result.all(it => it is :lasted(_) | :gone(_))
+fn Schedule.lose_sight(edit self, cause: Cause) -> List<Outcome> {
+  claim result.all(it => it is :resumed(_) | :lasted(_) | :gone(_))
   claim @reports(result, old self)
 
   var outcomes = List<Outcome>()
   for task in @lingering.keys() {
     outcomes.push(@note_lasted(task, first: @lingering[task], last: @latest_run(task)))
+    outcome.append(edit outcomes, @end_stretches(task, _ => true, is_shed: cause is :overload))
   }
 
   @lingering = Map()
+  outcomes
+}
+
+// The run that the latest record has switched to or made wait, if it's going on unexplained.
+pub fn Schedule.reappearance(self, latest: Event) -> Actor? {
+  :switch(actor) | :wait(actor, _, _) = latest else return none
+  is_lingering = @lingering.get(actor.task.id) == Int(actor.run)
+  if is_lingering and @resumed.find(actor.task.id, actor.run) is none { actor } else { none }
+}
+
+// Takes up a run that has reappeared, unless a contradiction has come since it began. It has been
+// explained up to a tick, and its earlier stretches have taken some entries of history.
+pub fn Schedule.resume(edit self, start: Start, explained_until: Tick, entries: Size) {
+  if start.record < @consistent_since { return }
+  @resumed.add(Resumption {
+    start: Start { ..start, tick: max(@now, explained_until) },
+    position: @history.end(),
+    queued_until: @now,
+    limit: @history.total + @max_history - entries,
+  })
+}
+
+// What a run has done since it was taken up again, if it's still being followed.
+pub fn Schedule.stretch_so_far(self, task: TaskId, number: RunNumber) -> List<Step> {
+  if @resumed.find(task, number) is some(run) { @explain_resumed(run) } else { [] }
+}
+
+fn Schedule.explain_resumed(self, run: Resumption) -> List<Step> {
+  queued_until = if @is_behind(run.start.actor) { @now } else { run.queued_until }
+  Resumption { ..run, queued_until }.steps(@history)
+}
+
+// Lets go of some of a task's resumed runs. If they're shed, their stretches aren't explained.
+fn Schedule.end_stretches(
+  edit self,
+  task: TaskId,
+  ends: fn(Resumption) -> Bool,
+  is_shed: Bool = false,
+) -> List<Outcome> {
+  claim @has_same_open_runs(old self)
+  claim result.all(it => it is :resumed(_))
+  claim @reports(result, old self)
+
+  var outcomes = List<Outcome>()
+  for run in @resumed.remove_where(task, ends) {
+    spare = run.limit - @history.total
+    outcomes.push(:resumed(Stretch {
+      actor: run.start.actor,
+      steps: if is_shed { [] } else { @explain_resumed(run) },
+      entries: if is_shed or spare < 0 { none } else { @max_history - spare },
+    }))
+  }
+
+  if not outcomes.is_empty() { @trim_history() }
+  outcomes
+}
+
+fn Schedule.end_overlong_stretches(edit self) -> List<Outcome> {
+  claim @has_same_open_runs(old self)
+  claim result.all(it => it is :resumed(_))
+  claim @reports(result, old self)
+
+  var outcomes = List<Outcome>()
+  total = @history.total
+  while @resumed.overlong_task(@history) is some(task) {
+    outcome.append(edit outcomes, @end_stretches(task, it => total > it.limit))
+  }
+
   outcomes
 }
 
@@ -400,7 +479,7 @@ fn Schedule.close_all(edit self, cause: Cause) -> List<Outcome> {
   claim @open.is_empty() and are_given_up(result, @now)
   claim @reports(result, old self)
 
-  var outcomes = @lose_sight()
+  var outcomes = @lose_sight(cause)
   while @open.keys().min() is some(task) { outcome.append(edit outcomes, @close(task, cause)) }
 
   @trim_history()
@@ -464,8 +543,7 @@ pub fn Schedule.explain_open(self, task: TaskId, place: Int) -> Run {
 
   backlog = @backlog(task)
   var run = Run(backlog.starts[place])
-  is_behind = @lingering.get(task) is some(first) and first < run.summary.start.actor.run
-  if place == 0 and not is_behind {
+  if place == 0 and not @is_behind(run.summary.start.actor) {
     run.extend(backlog.turn_tick, :queued)
     @history.replay(backlog.turn_position, edit run)
   } else {
@@ -475,8 +553,13 @@ pub fn Schedule.explain_open(self, task: TaskId, place: Int) -> Run {
   run
 }
 
+// Whether an earlier run of its task, which isn't open, is known to be going on.
+fn Schedule.is_behind(self, actor: Actor) -> Bool {
+  @lingering.get(actor.task.id) is some(first) and first < actor.run
+}
+
 fn Schedule.trim_history(edit self) {
-  var needed_from = @history.end()
+  var needed_from = @resumed.needed_from(@history)
   for _, backlog in @open { needed_from = min(needed_from, backlog.turn_position) }
   @history.forget_before(needed_from)
 }

@@ -14,7 +14,7 @@ fn Schedule.play(edit self, first: RecordNumber, batch: [Record]) -> List<Text> 
 // The task and run, how it ended, and its working, interrupted and blocked ticks.
 fn brief(outcome: Outcome) -> Text? {
   match outcome {
-    :lasted(_) | :gone(_) => none
+    :resumed(_) | :lasted(_) | :gone(_) => none
     :unseen(runs) => "{runs.task}.{runs.first} to {runs.last} unseen"
     :ended(run) => {
       it = run.summary

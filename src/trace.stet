@@ -2,7 +2,7 @@
 import shared_state { Visitor }
 import ./journal { Journal }
 import ./names { Names }
-import ./records { Batch, RunNumber, TaskId }
+import ./records { Actor, Batch, RunNumber, TaskId }
 import ./results { Results }
 import ./run { Account }
 import ./schedule { Schedule }
@@ -39,14 +39,22 @@ pub fn Trace.take_next(edit self, now: MonotonicTime) {
     if record.event is :name(subject, name) { @names.give(subject, name) }
     outcomes = @schedule.apply(stretch.first + i, record)
     @results.settle_all(outcomes, @schedule)
+    if @schedule.reappearance(record.event) is some(actor) { @resume(actor) }
   }
+}
+
+// Has a run explained again, if a loss cut it off and it's still within the limits.
+fn Trace.resume(edit self, actor: Actor) {
+  watched = @results.watch.find(actor.task.id, actor.run) else return
+  entries = watched.entries else return
+  @schedule.resume(watched.run.summary.start, watched.explained_until, entries)
 }
 
 // Makes the next datagram cheaper to take in, by giving up the open runs, or else some of the
 // watched ones. Returns false if there's nothing left to give up.
 pub fn Trace.shed(edit self) -> ignorable Bool {
   outcomes = @schedule.shed()
-  if outcomes.is_empty() { return @results.shed() }
+  if outcomes.is_empty() { return @results.shed(@schedule) }
   @results.settle_all(outcomes, @schedule)
   true
 }
@@ -56,7 +64,7 @@ pub fn Trace.drop_next(edit self) { @sequencer.drop_lowest() }
 pub fn Trace.tally(self, task: TaskId) -> Tally {
   claim result.run_count() + @schedule.open_runs(task).size == @schedule.latest_run(task)
 
-  @results.tally(task, @schedule.ongoing(task))
+  @results.tally(task, @schedule)
 }
 
 // The same, with the open runs' inversions too. It costs more, since one has to be explained.
@@ -103,8 +111,8 @@ pub fn Trace.find_run(self, task: TaskId, number: RunNumber) -> Account? {
     return Account(@schedule.explain_open(task, place))
   }
 
-  for watched in @results.watch.runs(task, @schedule.ongoing(task)) {
-    if watched.run.summary.is_named(task, number) { return watched.run }
+  if @results.watch.find(task, number) is some(watched) {
+    return @results.watch.told(watched, @schedule).run
   }
 
   tally = @tally(task)

@@ -1,14 +1,22 @@
 // Keeps the incomplete runs that may still be going on, since later records can show that they
-// missed their deadlines, or were only queued.
-import shared_state { Table, Visitor }
+// missed their deadlines, were only queued, or what they did after a loss.
+import shared_state { Queue, Table, Visitor }
 import ./fifo { Fifo }
 import ./journal { Journal, id_of }
-import ./outcome { Lasted }
-import ./records { RunNumber, TaskId }
-import ./run { Account }
+import ./outcome { Lasted, Stretch }
+import ./records { RunNumber, TaskId, Tick }
+import ./run { Account, Step }
+import ./schedule { Schedule }
 
 // A run, and the places that the journals gave it when it was cut off.
-pub data Watched { run: Account, incomplete_place: Int, miss_place: Int? }
+pub data Watched {
+  run: Account,  // It has the stretches that were explained after losses only once it's `told`.
+  incomplete_place: Int,
+  miss_place: Int?,
+  explained_until: Tick,   // the end of its latest stretch, or else of its run's sequence
+  queued_until: Tick = 0,  // Its stretches up to here turned out to be behind an earlier run.
+  entries: Size?,          // the history that they've taken, or none if it can have no more
+}
 
 pub fn Watched.task(self) -> TaskId { @run.summary.start.actor.task.id }
 
@@ -21,7 +29,7 @@ pub spec fn Watched.has_learned(self, before: Watched, news: Lasted?) -> Bool {
   heard = if news is some(it) and it.first <= was.start.actor.run <= it.last { it.tick } else { 0 }
   after.start == was.start
     and after.ending == was.ending
-    and after.until == was.until
+    and was.until <= after.until <= max(was.until, after.lasted)
     and after.lasted == max(was.lasted, heard)
     and @incomplete_place == before.incomplete_place
     and @miss_place == before.miss_place
@@ -44,12 +52,10 @@ fn Watched.learn(edit self, news: Lasted) {
   // An earlier run was still going on after this one was cut off.
   is_retold = @run.summary.ending is :incomplete(:too_long | :backlog)
     or @run.summary.start.record >= news.consistent_since
-  if news.first < @number() and is_retold { @run.retell_as_queued() }
-}
-
-pub fn Watched.told(take self, ongoing: Lasted?) -> Watched {
-  if ongoing is some(news) { @learn(news) }
-  self
+  if news.first < @number() and is_retold {
+    @run.retell_as_queued()
+    @queued_until = @explained_until
+  }
 }
 
 // Whether its places in the journals are its own. If it has none among the misses, it's not there.
@@ -87,7 +93,12 @@ pub fn Watched.update_misses(self, edit misses: Journal) {
   }
 }
 
-pub type Watch { tasks: Table<TaskId, Fifo<Watched>> = Table() }
+pub type Watch {
+  tasks: Table<TaskId, Fifo<Watched>> = Table(),
+
+  // These are kept apart from their runs, or each loss would copy all of a long run's sequence.
+  stretches: Table<(TaskId, RunNumber), Queue<Frozen<List<Step>>>> = Table(),
+}
   // Each task's runs are incomplete, and in order, oldest first.
   claim every task: TaskId {
     runs = runs_of(@tasks, task)
@@ -116,6 +127,7 @@ pub fn Watch.visit_tables(edit self, edit visitor: Visitor) {
   claim every task: TaskId { identical(@of(task), (old self).of(task)) }
 
   @tasks.visit_with_rows(edit visitor, Fifo.visit)
+  @stretches.visit_with_rows(edit visitor, Queue.visit)
 }
 
 pub fn Watch.size(self, task: TaskId) -> Size {
@@ -140,11 +152,15 @@ pub fn Watch.add(edit self, take watched: Watched) {
   @tasks.get_or_insert(watched.task(), Fifo()).push_back(watched)
 }
 
-pub fn Watch.remove_oldest(edit self, task: TaskId) -> Watched {
-  claim (old self).of(task).size > 0 and identical(result, (old self).of(task)[0])
+// Returns the last word on it.
+pub fn Watch.remove_oldest(edit self, task: TaskId, schedule: Schedule) -> Watched {
+  claim (old self).of(task).size > 0
+  claim result.has_learned((old self).of(task)[0], schedule.ongoing(task))
   claim identical(@of(task), (old self).of(task)[1..]) and @differs_only_in(old self, task)
 
-  oldest = @tasks.at_to_edit(task).pop_front()
+  first = @tasks.at_to_edit(task).pop_front()
+  oldest = @told(first, schedule)
+  @stretches.remove((task, oldest.number()))
   if @tasks.at(task).size() == 0 { @tasks.remove(task) }
   oldest
 }
@@ -173,10 +189,66 @@ pub spec fn have_learned(runs: [Watched], before: [Watched], news: Lasted?) -> B
   runs.size == before.size and every i in 0..runs.size { runs[i].has_learned(before[i], news) }
 }
 
-// A task's runs, as they would be if they were told what's `ongoing`.
-pub fn Watch.runs(self, task: TaskId, ongoing: Lasted?) -> List<Watched> {
-  claim have_learned(result, @of(task), ongoing)
+// Keeps what a run did after a loss, unless it's no longer watched.
+pub fn Watch.add_stretch(edit self, take stretch: Stretch) {
+  spec changed = (old stretch).actor.task.id
+  claim have_learned(@of(changed), (old self).of(changed), none)
+  claim @differs_only_in(old self, changed)
+
+  Stretch { actor, steps, entries } = take stretch
+  place = @place_of(actor.task.id, actor.run) else return
+  @tasks.at_to_edit(actor.task.id).update(place, watched => {
+    watched.entries = entries
+    if steps.last() is some(step) { watched.explained_until = step.to }
+  })
+
+  if steps.is_empty() { return }
+  @stretches.get_or_insert((actor.task.id, actor.run), Queue()).push_back(Frozen.of(steps))
+}
+
+fn Watch.place_of(self, task: TaskId, number: RunNumber) -> Int? {
+  runs = try @tasks.get(task)
+  var low = 0, high = Int(runs.size())
+  while low < high {
+    middle = (low + high) / 2
+    found = runs.at(middle).number()
+    if found == number { return middle }
+    if found < number { low = middle + 1 } else { high = middle }
+  }
+
+  none
+}
+
+pub fn Watch.find(self, task: TaskId, number: RunNumber) -> Watched? {
+  place = try @place_of(task, number)
+  @tasks.at(task).at(place)
+}
+
+// A run with all that's known of it now, and all its stretches in its sequence.
+pub fn Watch.told(self, take watched: Watched, schedule: Schedule) -> Watched {
+  claim result.has_learned(old watched, schedule.ongoing((old watched).task()))
+
+  task = watched.task()
+  if schedule.ongoing(task) is some(news) { watched.learn(news) }
+
+  var later = List<Step>()
+  if @stretches.get((task, watched.number())) is some(stretches) {
+    stretches.each(steps => later.extend(steps))
+  }
+
+  for edit step in later {
+    if step.to <= watched.queued_until { step.activity = :queued }
+  }
+
+  later.append(schedule.stretch_so_far(task, watched.number()))
+  if not later.is_empty() { watched.run.resume(later) }
+  watched
+}
+
+// A task's runs, each `told`.
+pub fn Watch.runs(self, task: TaskId, schedule: Schedule) -> List<Watched> {
+  claim have_learned(result, @of(task), schedule.ongoing(task))
 
   runs = @tasks.get(task) else return []
-  List.filled_by(runs.size(), place => runs.at(place).told(ongoing))
+  List.filled_by(runs.size(), place => @told(runs.at(place), schedule))
 }

@@ -1,6 +1,8 @@
 // The odd records and the limits, which the simulated flight computer never reaches.
+import ./activity { Activity }
 import ./bench { at, high, job, low }
 import ./records { Batch, Record }
+import ./run { Ending }
 import ./trace { Trace }
 
 fn Trace.play(edit self, batch: [Record], lost: Size = 0) {
@@ -135,4 +137,78 @@ test "a run that was given up loses its inversion once an earlier run turns out 
   expect after.inverted == 1 and after.most_inverted?.summary.inverted == 3
   told = trace.all_incomplete().find(high.id, 4) else panic("it's kept")
   expect told.steps.map(step => (step.from, step.to, step.activity)) == [(5, 106, :queued)]
+}
+
+// Where each of a run's steps ends, and what it is.
+fn Trace.sequence(self, number: RunNumber) -> List<(Int, Activity)> {
+  told = @find_run(high.id, number) else panic("it's kept")
+  told.steps.map(step => (step.to, step.activity))
+}
+
+test "a resumed run is let go when its task moves on, and queued if an earlier run comes back" {
+  var trace = with_open_runs(2)
+  trace.play([at(5, :switch(job(high))), at(7, :clock), at(9, :switch(job(high, 2)))], lost: 1)
+  trace.play([at(12, :clock)])
+  expect trace.sequence(1) == [(5, :unknown), (7, :working)]
+  expect trace.sequence(2) == [(9, :unknown), (12, :working)]
+
+  trace.play([at(14, :switch(job(high))), at(16, :finish(job(high))), at(18, :clock)])
+  expect trace.sequence(1) == [(5, :unknown), (7, :working), (14, :unknown), (16, :working)]
+  expect trace.sequence(2) == [(9, :unknown), (16, :queued), (18, :interrupted(:idle))]
+}
+
+test "what a run did between two losses is retold too" {
+  var trace = with_open_runs(2)
+  trace.play([at(5, :wait(job(high, 2), 7, low)), at(9, :clock)], lost: 1)
+  trace.play([at(20, :switch(job(high, 2))), at(22, :clock)], lost: 1)
+  expect trace.tally(high.id).inverted == 1
+
+  trace.play([at(30, :finish(job(high))), at(31, :switch(job(high, 2))), at(33, :clock)], lost: 1)
+  expect trace.tally(high.id).inverted == 0
+  expect trace.sequence(2)
+    == [(5, :unknown), (9, :queued), (20, :unknown), (22, :queued), (31, :unknown), (33, :working)]
+}
+
+test "if the ticks go back in a loss, none is told twice" {
+  var trace = with_open_runs(1)
+  trace.play([at(0, :switch(job(low, 0))), at(20, :clock)])
+  before = trace.sequence(1)
+  trace.play([at(5, :switch(job(high))), at(each(10, 20), :clock)], lost: 1)
+  expect trace.sequence(1) == before
+
+  trace.play([at(25, :clock)])
+  expect trace.sequence(1) == before + [(25, :working)]
+}
+
+test "a run's stretches after losses share one history, and it's still watched once that's used up" {
+  var trace = with_open_runs(1)
+  for from in [100, 200, 300] {
+    trace.play([at(from, :switch(job(high)))], lost: 1)
+    trace.play(List.filled_by(60, i => at(from + 1 + i, :clock)))
+  }
+
+  expect trace.sequence(1) == [(100, :unknown), (160, :working), (200, :unknown), (241, :working)]
+  expect trace.overdue_runs() == [(1, 310)]
+  expect trace.find_run(high.id, 1)?.summary.ending == Ending.incomplete(:lost_records)
+}
+
+test "a resumed run that's no longer watched keeps what it had been told by then" {
+  var trace = with_open_runs(1)
+  trace.play([at(5, :switch(job(high)))], lost: 1)
+  trace.play(List.filled_by(1001, i => at(9, :ready(job(high, u32(2 + i)), 900))))
+  trace.play([at(20, :clock)])
+  trace.play([at(30, :switch(job(high))), at(40, :finish(job(high)))], lost: each(0, 1))
+  expect trace.sequence(1) == [(5, :unknown), (9, :working)]
+}
+
+test "for lack of memory, a resumed run loses its latest stretch, and isn't explained again" {
+  var trace = with_open_runs(1)
+  trace.play([at(5, :switch(job(high))), at(9, :clock)], lost: 1)
+  trace.play([at(20, :switch(job(high))), at(60, :clock)], lost: 1)
+  trace.shed()
+  if each(true, false) { trace.shed() }
+  expect trace.overdue_runs() == [(1, 10)]
+
+  trace.play([at(70, :switch(job(high))), at(80, :clock)], lost: each(0, 1))
+  expect trace.sequence(1) == [(5, :unknown), (9, :working)]
 }
