@@ -2,12 +2,12 @@
 import shared_state { Visitor }
 import ./fifo { Fifo }
 import ./records { RunNumber, TaskId }
-import ./run { Account }
+import ./run { Account, Summary }
 import ./outcome { Unseen }
 
 const max_weight = 1_000_000
 
-pub type Entry = run(Account) | unseen(Unseen)
+pub type Entry = run(Account) | brief(Summary) | unseen(Unseen)
 
 pub data RunId { task: TaskId, number: RunNumber }
 
@@ -18,16 +18,26 @@ pub spec fn id_of(run: Account) -> RunId {
 pub spec fn Entry.id(self) -> RunId {
   match self {
     :run(run) => id_of(run)
+    :brief(it) => RunId { task: it.start.actor.task.id, number: it.start.actor.run }
     :unseen(runs) => RunId { task: runs.task, number: runs.first }
   }
 }
 
-pub spec fn Entry.is_miss(self) -> Bool { self is :run(run) and run.summary.is_miss() }
+pub fn Entry.summary(self) -> Summary? {
+  match self {
+    :run(run) => run.summary
+    :brief(summary) => summary
+    :unseen(_) => none
+  }
+}
+
+pub spec fn Entry.is_miss(self) -> Bool { @summary() is some(it) and it.is_miss() }
 
 pub type Journal {
   pub readonly entries: Fifo<Entry> = Fifo(),
   pub readonly dropped: Int = 0,
   weight: Int = 0,
+  is_brief: Bool = false,  // whether runs that are put in leave their sequences behind
   pub readonly listed: ProofOnly<List<RunId>> = proof_only([]),  // by place, even if dropped
 }
   // Each run that was listed is still there, or is counted as dropped.
@@ -50,6 +60,14 @@ pub spec fn Journal.has_at(self, place: Int, id: RunId) -> Bool {
 
 pub fn Journal.new() -> Journal { Journal {} }
 
+// A copy to bring up to date for a report. A list shows no sequences, so those of the runs that are
+// still going on needn't all be in memory at once, or crowd others out.
+pub fn Journal.brief_copy(self) -> Journal { Journal { ..self, is_brief: true } }
+
+fn Journal.as_kept(self, take entry: Entry) -> Entry {
+  if @is_brief and entry is :run(run) { :brief(run.summary) } else { entry }
+}
+
 pub fn Journal.visit_tables(edit self, edit visitor: Visitor) { @entries.visit(edit visitor) }
 
 // Returns the entry's place, which counts the entries that have been dropped too.
@@ -58,30 +76,40 @@ pub fn Journal.add(edit self, take entry: Entry) -> ignorable Int {
   claim if (old self).has_only_misses() and (old entry).is_miss() { @has_only_misses() }
 
   place = @dropped + @entries.size()
-  @weight += entry.weight()
-  @listed = proof_only(@listed + [entry.id()])
-  @entries.push_back(entry)
+  kept = @as_kept(entry)
+  @weight += kept.weight()
+  @listed = proof_only(@listed + [kept.id()])
+  @entries.push_back(kept)
+  @make_room()
+  place
+}
+
+fn Journal.make_room(edit self) {
+  claim @listed == old @listed and @dropped >= old @dropped
+  claim identical(@entries.items, (old @entries).items[@dropped - old @dropped..])
+
   while @weight > max_weight and @entries.size() > 1 {
     @weight -= @entries.pop_front().weight()
     @dropped += 1
   }
-
-  place
 }
 
-// Puts a newer account of a run in its place, unless that has been dropped.
+// Puts a newer account of a run in its place, unless that has been dropped. It may be a longer one.
 pub fn Journal.replace(edit self, place: Int, run: Account) {
   proved require @has_at(place, id_of(run))
-  claim @listed == old @listed and @dropped == old @dropped
-  claim if place >= @dropped { @entries.items[place - @dropped] == :run(run) }
+  claim @listed == old @listed
+  claim if place >= @dropped { @entries.items[place - @dropped] == @as_kept(:run(run)) }
   claim if (old self).has_only_misses() and run.summary.is_miss() { @has_only_misses() }
 
   if place < @dropped { return }
+  kept = @as_kept(:run(run))
   @weight += @entries.update(place - @dropped, entry => {
     before = entry.weight()
-    entry = :run(run)
+    entry = kept
     entry.weight() - before
   })
+
+  @make_room()
 }
 
 // Roughly its size in memory, counted in steps.

@@ -36,3 +36,19 @@ test "a run is replaced where it stands, and one that was dropped stays dropped"
   journal.replace(last, newer)
   expect journal.entries.at(99) == :run(newer) and journal.weight == 990_010
 }
+
+test "a run that has grown makes room for itself, but not in a report's copy" {
+  var journal = Journal()
+  filler = run_of(1, steps: 9990)
+  for _ in 0..99 { journal.add(filler) }
+  last = journal.add(run_of(2, steps: 0))
+  :run(longer) = run_of(2, steps: 9991) else panic("it's a run")
+
+  var listing = journal.brief_copy()
+  listing.replace(last, longer)
+  listing.add(run_of(3, steps: 9991))
+  expect listing.dropped == 0 and listing.entries.at(last) == :brief(longer.summary)
+
+  journal.replace(last, longer)
+  expect journal.dropped == 1 and journal.entries.at(98) == :run(longer)
+}

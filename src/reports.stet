@@ -85,6 +85,7 @@ fn list_journal(journal: Journal) -> List<Item> {
 
   journal.entries.each(entry => items.push(match entry {
     :run(run) => :summary(run.summary)
+    :brief(summary) => :summary(summary)
     :unseen(runs) => :unseen(runs)
   }))
 

@@ -243,7 +243,7 @@ pub fn Results.all_misses(self, schedule: Schedule) -> Journal {
     result.run_count(task) == @miss_count(task, schedule.ongoing(task))
   }
 
-  var misses = @misses
+  var misses = @misses.brief_copy()
   for next in 0..Int(TaskId.max_value()) + 1 {
     invariant every task: TaskId {
       if task < next {
@@ -297,7 +297,7 @@ fn Results.list_misses(self, task: TaskId, schedule: Schedule, edit misses: Jour
 pub fn Results.all_incomplete(self, schedule: Schedule) -> Journal {
   claim result.listed == @incomplete.listed
 
-  var incomplete = @incomplete
+  var incomplete = @incomplete.brief_copy()
   for task in schedule.tasks() {
     for watched in @watch.runs(task, schedule) { watched.update_incomplete(edit incomplete) }
   }

@@ -250,7 +250,7 @@ test "the faulty bench contradicts itself in every way, and still completes runs
 fn Journal.summaries(self, task: Int) -> List<Summary> {
   var found = List<Summary>()
   @entries.each(entry => {
-    if entry is :run(run) and run.summary.start.actor.task.id == task { found.push(run.summary) }
+    if entry.summary() is some(it) and it.start.actor.task.id == task { found.push(it) }
   })
 
   found.sorted_by(summary => summary.start.actor.run)

@@ -15,9 +15,7 @@ fn Trace.play(edit self, batch: [Record], lost: Size = 0) {
 fn Trace.overdue_runs(self) -> List<(Int, Int)> {
   var runs = List<(Int, Int)>()
   @all_misses().entries.each(entry => {
-    if entry is :run(run) {
-      runs.push((run.summary.start.actor.run, run.summary.overdue()))
-    }
+    if entry.summary() is some(it) { runs.push((it.start.actor.run, it.overdue())) }
   })
 
   expect @tally(high.id).overdue == runs.size
@@ -135,7 +133,7 @@ test "a run that was given up loses its inversion once an earlier run turns out 
 
   after = trace.tally(high.id)
   expect after.inverted == 1 and after.most_inverted?.summary.inverted == 3
-  told = trace.all_incomplete().find(high.id, 4) else panic("it's kept")
+  told = trace.find_run(high.id, 4) else panic("it's kept")
   expect told.steps.map(step => (step.from, step.to, step.activity)) == [(5, 106, :queued)]
 }
 

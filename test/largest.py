@@ -65,7 +65,8 @@ def every_task_with_a_thousand_runs_watched():
         for report in "misses", "incomplete":
             dropped, *kept = ask(report + " 6")
             assert int(dropped.split()[-1]) + len(set(kept)) == 256_000
-            assert all(f"followed for 0, already {by} overdue" in line for line in kept)
+            assert all(f"followed for {51 if ' run 1:' in line else 0}, already {by} overdue" in line
+                       for line in kept)
         assert f"already {by} overdue" in ask("explain 6 255 1000")[0]
 
     expect_all_overdue(by=10)
@@ -74,6 +75,18 @@ def every_task_with_a_thousand_runs_watched():
     send(6, [kind(80, (task, 1, run))
              for task in tasks for run in range(1, 1001) for kind in (switch, finish)], first=end)
     expect_all_overdue(by=30)
+
+
+def the_longest_run_after_a_loss():
+    task, handler = (1, 10, 1), (2, 5, 0)
+    switches = [switch(tick, handler if tick % 2 else task) for tick in range(220_000)]
+    end = send(2, [ready(0, task, 5), *switches[:100_000]])
+    for at in range(100_000, len(switches), 40_000):
+        end = send(2, switches[at + 1:at + 40_000], first=end + 1)
+    send(2, [finish(220_000, task)], first=end + 1)
+    told = ask("inversions 2")
+    assert "were lost, ready at 0, deadline 5, followed for 200000, already 219995 overdue" in told[0]
+    assert len(told) == 1 + 200_000 + 3 and ask("misses 2") == ask("incomplete 2") == told[:1]
 
 
 def starve(tasks, ticks):
@@ -88,6 +101,41 @@ def a_loss_that_is_too_big_to_explain():
     assert sum("ran out of memory" in line for line in ask("incomplete 5")) == 100
     assert sum("already 89994 overdue" in line for line in ask("misses 5")) == 100
     assert ask("tasks 5")[0].startswith("task 0: on time 1, late 0, incomplete 1, open 0, overdue 1")
+
+
+def many_long_runs_that_are_still_open():
+    send(5, starve(tasks=100, ticks=90_000))
+    assert len(ask("misses 5")) == 100
+    assert all("open 1, overdue 1, inverted 0" in line for line in ask("tasks 5")[:100])
+    assert ask("inversions 5") == []
+
+
+def starve_after_a_loss(tasks, ticks):
+    records = starve(tasks, ticks)
+    end = send(5, records[:tasks])
+    return send(5, [switch(0, (task, 1, 1)) for task in range(tasks)] + records[tasks:], end + 1)
+
+
+def many_long_runs_after_a_loss():
+    end = starve_after_a_loss(tasks=100, ticks=90_000)
+
+    def expect_all_listed(followed):
+        for report in "misses", "incomplete":
+            told = ask(report + " 5")
+            assert len(told) == 100, told[0]
+            assert all(f"followed for {followed}, already 89994 overdue" in line for line in told)
+        assert all("incomplete 1, open 0, overdue 1," in line for line in ask("tasks 5")[:100])
+
+    expect_all_listed(followed=89_999)
+    send(5, [clock(90_000)], first=end + 1)  # Explaining them all at this loss is too much.
+    expect_all_listed(followed=0)
+
+
+def long_runs_after_a_loss_dont_stay_for_ever():
+    end = starve_after_a_loss(tasks=20, ticks=90_000)
+    send(5, [kind(90_000, (task, 1, 1)) for task in range(20) for kind in (switch, finish)], end)
+    dropped, *kept = ask("incomplete 5")
+    assert dropped == "older entries dropped: 9" and len(kept) == 11
 
 
 def expect_to_go_on(first, lost, refused):
@@ -121,9 +169,13 @@ def too_much_to_explain_in_one_datagram():
 
 run(a_million_records)
 run(the_longest_run)
+run(the_longest_run_after_a_loss)
 run(the_longest_chain)
 run(every_backlog_full_and_every_lock_named)
 run(every_task_with_a_thousand_runs_watched)
+run(long_runs_after_a_loss_dont_stay_for_ever)
+run(many_long_runs_that_are_still_open, STET_MEMORY="200M")
+run(many_long_runs_after_a_loss, STET_MEMORY="200M")
 run(a_loss_that_is_too_big_to_explain, STET_MEMORY="200M")
 run(too_much_to_explain_with_no_loss, STET_MEMORY="200M")
 run(too_much_to_explain_behind_a_loss, STET_MEMORY="200M")
