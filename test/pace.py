@@ -50,6 +50,26 @@ def a_few_losses_dont_slow_the_intake():
     assert ratio < 3, ratio
 
 
+def a_long_run_doesnt_make_each_loss_cost_more():
+    def cost_of_losses(ticks):
+        task, handler = (1, 10, 1), (2, 200, 0)
+        first = send(3, [ready(0, task, 5)])
+        first = send(3, [switch(at, handler if at % 2 else task) for at in range(ticks)], first + 1)
+        began = cpu_seconds()
+        for at in range(0, 3000, 3):  # Each datagram follows a loss.
+            post(3, first + at + 1, [switch(TICK + at, task), clock(TICK + at + 1)])
+            if at % 300 == 0: send(MARKER, [clock(0)], first=rig.settled(MARKER))
+        send(3, [clock(TICK + 2998)], first + 3000)
+        spent = cpu_seconds() - began
+        assert f"followed for {ticks - 1 + 1000}," in ask("incomplete 3")[0]
+        ask("forget 3")
+        return spent
+
+    short, long = (min(cost_of_losses(ticks) for _ in range(3)) for ticks in (2, 20_000))
+    print(long / short)
+    assert long / short < 3, long / short
+
+
 def nothing_that_a_trace_holds_slows_the_intake():
     backlogs = [ready(0, (task, 1, number), 5) for task in range(1, 51) for number in range(1, 1001)]
     switches = [switch(tick, (254 + tick % 2, 9, 0)) for tick in range(90_000)]
@@ -58,6 +78,7 @@ def nothing_that_a_trace_holds_slows_the_intake():
     ratios = {name: round(slowdown(fill), 1) for name, fill in {
         "open runs": [backlogs],
         "watched and incomplete runs": [backlogs, [clock(0)]],
+        "resumed runs": [backlogs, [switch(0, (task, 1, 1)) for task in range(1, 51)]],
         "history": [backlogs[:1] + switches],
         "misses": [late],
         "held locks": [[take(0, (1, 1, 0), lock) for lock in range(1, 65_536)]],
@@ -68,4 +89,5 @@ def nothing_that_a_trace_holds_slows_the_intake():
 
 
 run(a_few_losses_dont_slow_the_intake)
+run(a_long_run_doesnt_make_each_loss_cost_more)
 run(nothing_that_a_trace_holds_slows_the_intake)
