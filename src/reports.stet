@@ -15,10 +15,16 @@ pub type Topic =
   | misses
   | incomplete
   | inversions
+  | most_inverted(TaskId)  // one task's part of `inversions`
   | worst(TaskId)
   | explain(TaskId, RunNumber)
 
-pub type Item = line(Text) | summary(Summary) | unseen(Unseen) | sequence(Account)
+pub type Item =
+  | line(Text)
+  | summary(Summary)
+  | unseen(Unseen)
+  | sequence(Account)
+  | later(Query)  // gathered only when its turn comes, since all of them may not fit in memory
 
 pub data Report { items: List<Item>, names: Names = Names() }
 
@@ -31,15 +37,16 @@ pub table NotFound | text: Str {
 pub fn gather(state: State, query: Query) -> Report fails NotFound {
   :about(id, topic) = query else return Report { items: list_traces(state) }
   trace = state.traces.get(id) else fail :trace
-  Report { items: items_about(trace, topic), names: trace.names }
+  Report { items: items_about(id, trace, topic), names: trace.names }
 }
 
-fn items_about(trace: Trace, topic: Topic) -> List<Item> fails NotFound {
+fn items_about(id: TraceId, trace: Trace, topic: Topic) -> List<Item> fails NotFound {
   match topic {
     :tasks => trace.schedule.tasks().map(task => Item.line(task_line(trace, task)))
     :misses => list_journal(trace.all_misses()) + list_overdue(trace)
     :incomplete => list_journal(trace.all_incomplete())
-    :inversions => trace.schedule.tasks().filter_map(task => most_inverted(trace, task))
+    :inversions => trace.schedule.tasks().map(task => Item.later(:about(id, :most_inverted(task))))
+    :most_inverted(task) => most_inverted(trace, task)
     :explain(task, number) => [:sequence(trace.find_run(task, number) else fail :run)]
     :worst(task) => [:sequence(trace.tally(task).worst else fail :complete_run)]
   }
@@ -73,8 +80,9 @@ fn task_line(trace: Trace, task: TaskId) -> Text {
     + "open {open.size}, overdue {overdue}, inverted {tally.inverted}, {margin}"
 }
 
-fn most_inverted(trace: Trace, task: TaskId) -> Item? {
-  :sequence(try trace.tally_so_far(task).most_inverted)
+fn most_inverted(trace: Trace, task: TaskId) -> List<Item> {
+  run = trace.tally_so_far(task).most_inverted else return []
+  [:sequence(run)]
 }
 
 fn list_journal(journal: Journal) -> List<Item> {

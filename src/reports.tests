@@ -28,16 +28,23 @@ fn Trial.announced_runs(self) -> List<TrueRun> {
   @computer.runs.filter(run => run.ready_record < @end and not @lost.has(run.ready_record))
 }
 
-fn Trial.items(self, topic: Topic) -> List<Item> {
-  items_about(@trace, topic) catch _ { [] }
+fn all_items(trace: Trace, topic: Topic) -> List<Item> {
+  items = items_about(7, trace, topic) catch _ { [] }
+  items.flat_map(item => if item is :later(:about(_, rest)) {
+    all_items(trace, rest)
+  } else {
+    [item]
+  })
 }
+
+fn Trial.items(self, topic: Topic) -> List<Item> { all_items(@trace, topic) }
 
 // The lines that a report has about one run.
 fn Trial.lines(self, topic: Topic, run: TrueRun) -> List<Text> {
   summaries = @items(topic).filter_map(item => match item {
     :summary(summary) => summary
     :sequence(told) => told.summary
-    :line(_) | :unseen(_) => none
+    :line(_) | :unseen(_) | :later(_) => none
   })
 
   summaries
@@ -175,7 +182,5 @@ test "repeated and shuffled datagrams change no report, even a faulty bench's" (
     for run in 1..=tidy.schedule.latest_run(task) { topics.push(:explain(task, run)) }
   }
 
-  for topic in topics {
-    expect (items_about(untidy, topic) catch _ { [] }) == (items_about(tidy, topic) catch _ { [] })
-  }
+  for topic in topics { expect all_items(untidy, topic) == all_items(tidy, topic) }
 }

@@ -65,12 +65,17 @@ pub fn handle_connection(edit connection: listener.Connection) {
 }
 
 fn answer(edit connection: listener.Connection, query: Query) {
-  report = shared_state.read(Shared, state => reports.gather(state, query)) catch missing {
-    return connection.send("error: {missing.text}\n")
+  var out = ""
+  add_report(edit connection, edit out, query) catch NotFound(missing) {
+    return connection.send("{out}error: {missing.text}\n")
   }
 
+  connection.send("{out}ok\n")
+}
+
+fn add_report(edit connection: listener.Connection, edit out: Text, query: Query) {
+  report = shared_state.read(Shared, state => reports.gather(state, query))
   names = report.names
-  var out = ""
   for item in report.items {
     match item {
       :line(text) => add_line(edit connection, edit out, text)
@@ -86,10 +91,9 @@ fn answer(edit connection: listener.Connection, query: Query) {
           )
         }
       }
+      :later(rest) => add_report(edit connection, edit out, rest)
     }
   }
-
-  connection.send("{out}ok\n")
 }
 
 // A long reply goes in pieces, with a turn for the intake between them, or records would be lost.

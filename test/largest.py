@@ -89,8 +89,8 @@ def the_longest_run_after_a_loss():
     assert len(told) == 1 + 200_000 + 3 and ask("misses 2") == ask("incomplete 2") == told[:1]
 
 
-def starve(tasks, ticks):
-    return ([ready(0, (task, 1, 1), 5) for task in range(tasks)]
+def starve(tasks, ticks, priority=1):
+    return ([ready(0, (task, priority, 1), 5) for task in range(tasks)]
             + [switch(tick, (254 + tick % 2, 9, 0)) for tick in range(ticks)])
 
 
@@ -108,6 +108,12 @@ def many_long_runs_that_are_still_open():
     assert len(ask("misses 5")) == 100
     assert all("open 1, overdue 1, inverted 0" in line for line in ask("tasks 5")[:100])
     assert ask("inversions 5") == []
+
+
+def more_open_inversions_than_fit_in_memory():
+    send(5, starve(tasks=40, ticks=40_000, priority=20))
+    assert all("open 1, overdue 1, inverted 1" in line for line in ask("tasks 5")[:40])
+    assert len(ask("inversions 5")) == 40 * 40_000
 
 
 def starve_after_a_loss(tasks, ticks):
@@ -175,6 +181,7 @@ run(every_backlog_full_and_every_lock_named)
 run(every_task_with_a_thousand_runs_watched)
 run(long_runs_after_a_loss_dont_stay_for_ever)
 run(many_long_runs_that_are_still_open, STET_MEMORY="200M")
+run(more_open_inversions_than_fit_in_memory, STET_MEMORY="50M")
 run(many_long_runs_after_a_loss, STET_MEMORY="200M")
 run(a_loss_that_is_too_big_to_explain, STET_MEMORY="200M")
 run(too_much_to_explain_with_no_loss, STET_MEMORY="200M")
