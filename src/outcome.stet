@@ -18,8 +18,7 @@ pub data Lasted {
 pub data Stretch {
   actor: Actor,
   steps: List<Step>,
-  // the history that all its stretches have taken, or none if a limit ended this one
-  entries: Size?,
+  entries: Size?,  // the history that its stretches have taken, or none if a limit ended this one
 }
 
 pub type Outcome =

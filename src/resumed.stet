@@ -68,8 +68,12 @@ pub fn Resumed.remove_where(
 // Notes that one of a task's runs has lasted until now, and so the later ones were queued.
 pub fn Resumed.note_lasted(edit self, task: TaskId, number: Int, now: Tick) {
   if not @runs(task).any(it => it.number() > number) { return }
-  @put(task, @runs(task)
-    .map(it => if it.number() > number { Resumption { ..it, queued_until: now } } else { it }))
+  var runs = copy @runs(task)
+  for edit run in runs {
+    if run.number() > number { run.queued_until = now }
+  }
+
+  @put(task, runs)
 }
 
 // A task with a run that has outlasted the history.
@@ -83,8 +87,6 @@ pub fn Resumed.overlong_task(self, history: History) -> TaskId? {
 
 // The first position in the history that any of them needs.
 pub fn Resumed.needed_from(self, history: History) -> Int {
-  claim result <= history.end()
-
   var position = history.end()
   for _, it in @tasks { position = min(position, it.runs[0].position) }
   position

@@ -205,7 +205,7 @@ pub fn Account.new(take run: Run) -> Account {
   Account { summary, steps: Frozen.of(steps) }
 }
 
-// Notes that the run was still going on at a tick. Its ticks and steps stay where they stopped.
+// Notes that the run was still going on at a tick. That adds nothing to its ticks or steps.
 pub fn Account.note_lasted(edit self, tick: Tick) {
   claim @summary == Summary { ..old @summary, lasted: max(old @summary.lasted, tick) }
   claim @steps == old @steps

@@ -189,7 +189,7 @@ pub fn Schedule.apply(edit self, number: RecordNumber, record: Record) -> List<O
     outcome.append(edit outcomes, @follow_lingering(actor, record.event))
   }
 
-  outcome.append(edit outcomes, @end_overlong_stretches())
+  if not @resumed.is_empty() { outcome.append(edit outcomes, @end_overlong_stretches()) }
   @kernel.apply(record.event)
 
   outcome.append(edit outcomes, @follow_run(number, record.event))

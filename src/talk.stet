@@ -91,6 +91,7 @@ fn add_report(edit connection: listener.Connection, edit out: Text, query: Query
           )
         }
       }
+      // allow(may-not-terminate): a part that's gathered later has no such parts of its own.
       :later(rest) => add_report(edit connection, edit out, rest)
     }
   }

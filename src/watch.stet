@@ -1,5 +1,5 @@
-// Keeps the incomplete runs that may still be going on, since later records can show that they
-// missed their deadlines, were only queued, or what they did after a loss.
+// Keeps the incomplete runs that may still be going on, since later records can show what they did
+// after a loss, that they missed their deadlines, or that they were only queued.
 import shared_state { Queue, Table, Visitor }
 import ./fifo { Fifo }
 import ./journal { Journal, id_of }
