@@ -40,21 +40,35 @@ A command is one line, and takes numbers. A *trace* is one boot or test of one b
 
 A run's *margin* is its deadline less its response time. Each run is on time, late, incomplete or open. *Overdue* counts the incomplete and open runs that were seen to pass their deadlines. A run's *inverted* ticks are some of its interrupted and blocked ones, and not a fourth kind.
 
+A run that a loss cut off stays incomplete, but is explained again from its next `switch` or `wait`. The ticks between are `unknown, because records were lost`, and count toward no total. Its inversions count like any other run's, and so do an open run's.
+
 ## Limits
+These can hide a late run:
+- **A reboot under the same trace number.** Its records are ignored as repeats until their numbers pass the old ones. Only `ignored` in `traces` hints at it.
+- **A task that restarts at run 1.** Each `ready` is a contradiction until it passes the task's old runs, and those runs are in no report.
+- **A stray high record number.** One such datagram makes the rest of its trace be ignored.
+- **A run that's no longer watched,** at one of the limits below. It isn't a miss if it passes its deadline only after that. Nor is it explained any further, or retold.
+- **Records that overflow during a long report.** Nothing is read while a report is gathered, and what overflows the socket's buffer meanwhile is lost. With 100 unfinished runs that nearly fill the history, `misses`, `tasks` and `incomplete` take up to 0.9 s. `inversions` is gathered a task at a time as it's sent, so in a long reply a later task may be shown at a later tick.
+
+The others:
+- The flight computer has one processor.
 - An open run is followed through 100,000 entries of history, or as many as `--history` says, and is then marked incomplete. They're counted from when it's its task's oldest open run. Each tick that has records takes one entry, and one more for each task that's waiting for a lock.
+- A run that a loss cut off is followed through as many entries again, which all its stretches after losses share. Then its account ends for good. It keeps its reason, and is still watched.
 - If a task has 1,000 runs open and another begins, those 1,000 are marked incomplete.
-- Each task's latest 1,000 incomplete runs are watched for records that show them going on, until they or a later run finish. An older one keeps what was known of it by then. A watched run's sequence stays in memory, however long it is.
+- Each task's latest 1,000 incomplete runs are watched for records that show them going on, until they or a later run finish. An older one keeps what was known and explained of it by then. A watched run's sequence stays in memory, however long it is.
 - A trace keeps up to 100,000 misses and as many incomplete runs, or fewer if they're long (about a million steps). It then drops the oldest, and says so. Counts and worst runs are never dropped.
 - A datagram is dropped and counted if it would begin a 257th trace, or memory is nearly full. `forget` makes room.
-- If taking in a datagram would exceed the memory limit (`STET_MEMORY`) or take 10 s, as when a loss ends many long runs, its trace's open runs are marked incomplete with no sequence, and aren't watched. Those that are already overdue are still misses. If that isn't enough, the watch on other runs ends too, a task at a time, and last of all that datagram is dropped and counted.
+- If taking in a datagram would exceed the memory limit (`STET_MEMORY`) or take 10 s, as when a loss ends many long runs, its trace's open runs are marked incomplete with no sequence, and aren't watched. Those that are already overdue are still misses. A run that was being explained again after a loss loses that stretch, and its account ends for good, though it's still watched. If that isn't enough, the watch on other runs ends too, a task at a time, and last of all that datagram is dropped and counted.
 
-On one core it took in 1.6 million records a second in datagrams of 80, with no loss. It kept up with 100,000 a second sent singly, even when one in a thousand was lost on the way. The worst case that we tried was 254 runs that each filled the history. That held up the intake for 1 s to list and 3 s to close, and took 1.2 GB.
+On one core it took in 1.6 million records a second in datagrams of 80, with no loss. It kept up with 100,000 a second sent singly, even when one in a thousand was lost on the way. The worst case that we tried was 254 runs that each filled the history. That held up the intake for 1 to 2 s to list and 3 s to close, and took 1.2 GB.
 
 ## What's proved
 These hold for any records, even senseless ones. They're about calls that return, and only the decoder is proved never to panic.
 
 **Ticks**
-- A run's working, interrupted and blocked ticks add up exactly to its response time. Its sequence covers that time with no gap or overlap, and agrees with those totals and with its inverted ticks.
+- A run's working, interrupted and blocked ticks add up exactly to its response time. Its sequence covers that time with no gap, overlap or empty step, and agrees with those totals and with its inverted ticks.
+- Only a run that a loss cut off has unknown ticks. They make up the rest of its time, are never inverted, and never end its sequence.
+- Explaining a run again doesn't change its ending, whether it's a miss or how far overdue. That no new step goes past how long it's known to have lasted is checked on every call.
 - A complete run lasts from the tick of its `ready` to the tick of its own `finish`, and has the deadline that its `ready` gave. An open run is explained up to the latest tick.
 
 **Losses and counts**
@@ -62,7 +76,7 @@ These hold for any records, even senseless ones. They're about calls that return
 - A run is counted as on time exactly when it's complete and met its deadline.
 - Each run, up to the latest that a record mentions, is open or else counted exactly once, as on time, late or incomplete.
 - A run that's given up, for any reason, is a miss if it's overdue by then.
-- A task's worst run is replaced exactly when a complete run has a smaller margin. Its most inverted run is replaced exactly when a run that lost more ticks to inversion is counted.
+- A task's worst run is replaced exactly when a complete run has a smaller margin. Its most inverted run is replaced exactly when a run that lost more ticks to inversion is counted, and none of its open runs has lost more.
 - No run that has ended is listed twice among the misses, or among the incomplete runs. Each listed miss is past its deadline, going by how long the collector knows it to have lasted. A task has as many there, kept or dropped, as it has late runs and overdue incomplete ones.
 
 **Locks and inversions**
@@ -80,8 +94,9 @@ These hold for any records, even senseless ones. They're about calls that return
 Drawn tests compare the collector with two models. A simulated flight computer notes the truth of each tick, while its records are lost, repeated and shuffled. A plain reading of NOTES.md says what to expect when they're also left out, mistimed and made up.
 
 - That each tick of a run is told from the right moment of the rebuilt schedule, and that this is what really happened. The proofs cover each record's effect and each moment, but not the history that joins them, or the handing of records from the sequencer to the schedule and on to its picture of the locks.
+- Which runs are explained again after a loss, and for which ticks. Also which run `inversions` shows when several tie, and that `tasks` counts each inverted run once.
 - Which records are contradictions, apart from a tick that goes back, and that nothing from before one is trusted.
 - How long an incomplete run is known to have lasted after it's given up, and so whether it becomes a miss and how far overdue. Also that `misses` lists the open runs that are overdue, and that `incomplete` leaves no run out.
-- That a run is queued for as long as an earlier run of its task is known to have lasted, and that no complete run is given an inversion that it didn't have, even after a loss.
+- That a run is queued for as long as an earlier run of its task is known to have lasted, whether or not it has been cut off, and that no complete run is given an inversion that it didn't have, even after a loss.
 - That repeated and shuffled datagrams change no report, even if the collector is held up while they arrive.
 - What the decoder reads, which run each command shows, the wording of reports, the limits and the network. That includes giving up an open run only at a limit, and going on after a datagram that's too costly. test/ runs the largest inputs through the built program, and checks that a datagram costs about the same whatever its trace holds.
