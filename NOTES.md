@@ -28,7 +28,7 @@ Rules 4 and 8, and the second half of rule 9, hold within README.md's limits.
 - An incomplete run whose `ready` came is a miss once it's known to have lasted past its deadline. It's listed and counted as overdue once, and `already N overdue` goes up to the latest tick that it's known to have lasted to.
 - If an incomplete run is known to be going on, and a later run of its task acts, the earlier one is known to last only until the record before. That isn't counted as a contradiction. Once a run's `finish` has come, a record that names it or an earlier run shows nothing about how long any run lasted.
 - Runs whose `ready` never came are counted as incomplete, once a later run number shows that they began. If an incomplete run finishes and its task's next `ready` skips some, with no loss or contradiction between, they're taken to have begun in an earlier loss and to be going on still. Runs from before the collector started are incomplete too.
-- A run that begins after a loss is judged as usual. Its sequence says so where the loss has hidden who was running, or whether a holder was blocked too, and an inversion may be missed there.
+- A run that begins after a loss is judged as usual. Its sequence says so where the loss has hidden who was running, or whether a holder was blocked too, and an inversion may be missed there. If the loss hid a deadlock, a less urgent task that has the processor is still blamed.
 - A record that contradicts earlier ones is treated as if records were lost before it. That's a tick that goes back, a lock with two holders, a wait or a finish without the processor, or a run out of order: a `ready` for a run that was already mentioned, a `ready` that skips run numbers while a run is open, or any other record from a run that's behind an open one.
 - A waiter is blocked only while someone holds the lock. All other time without the processor is interrupted, even if no task runs. So is a sleep in the middle of a run, which is an inversion if a less urgent task runs meanwhile.
 - A run that's queued behind an earlier run of its own task is interrupted. Any blockage or inversion then belongs to the earlier run. It's queued from its `ready` up to the latest tick that an earlier run is known to have lasted to, even if that run is incomplete or its `ready` never came. So a later record can change the sequence of an open run, or of one that a loss, the history or the backlog cut off. Unknown ticks stay unknown. A run that a contradiction came after isn't retold, unless the history or the backlog had already cut it off. Later means in the order of the records, even if the ticks have gone back.

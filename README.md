@@ -97,6 +97,6 @@ Drawn tests compare the collector with two models. A simulated flight computer n
 - Which runs are explained again after a loss, and for which ticks. Also which run `inversions` shows when several tie, and that `tasks` counts each inverted run once.
 - Which records are contradictions, apart from a tick that goes back, and that nothing from before one is trusted.
 - How long an incomplete run is known to have lasted after it's given up, and so whether it becomes a miss and how far overdue. Also that `misses` lists the open runs that are overdue, and that `incomplete` leaves no run out.
-- That a run is queued for as long as an earlier run of its task is known to have lasted, whether or not it has been cut off, and that no complete run is given an inversion that it didn't have, even after a loss.
+- That a run is queued for as long as an earlier run of its task is known to have lasted, whether or not it has been cut off, and that no complete run is given an inversion that it didn't have, even after a loss, unless that hid a deadlock.
 - That repeated and shuffled datagrams change no report, even if the collector is held up while they arrive.
 - What the decoder reads, which run each command shows, the wording of reports, the limits and the network. That includes giving up an open run only at a limit, and going on after a datagram that's too costly. test/ runs the largest inputs through the built program, and checks that a datagram costs about the same whatever its trace holds.

@@ -583,6 +583,22 @@ test "a chain is told link by link, with what a loss has left unknown" {
   })
 }
 
+test "if a loss may have hidden a deadlock, a less urgent task that runs is still blamed" {
+  with_collector(() => {
+    send_after_loss(1, [
+      at(0, :ready(job(high), 9)),
+      at(0, :switch(job(high))),
+      at(0, :wait(job(high), 5, Task { id: 8, priority: 30 })),
+      at(0, :switch(job(low, 0))),
+      at(1, :switch(job(high))),
+      at(1, :finish(job(high))),
+    ])
+    expect ask("worst 7 1")[1]
+      == "  0..1 blocked on lock 5 held by task 8, which may be blocked too, while task 3 ran; "
+        + "INVERSION: task 3 has priority 10, below 30"
+  })
+}
+
 test "each link of a long chain names its own lock and holder" {
   with_collector(() => {
     chain = [high, Task { id: 8, priority: 30 }, Task { id: 9, priority: 40 }, low]

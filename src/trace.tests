@@ -28,6 +28,11 @@ fn as_ticks(told: Account) -> List<TrueTick> {
   )
 }
 
+fn is_deadlock(tick: TrueTick, task: Int) -> Bool {
+  (_, last) = tick.chain.last() else return false
+  last == task or tick.chain.count(link => link.1 == last) > 1
+}
+
 fn expect_true_account(run: Run, truth: TrueRun, lost: Set<Int>) {
   is_after_loss = lost.any(number => number < truth.ready_record)
   for step in run.steps {
@@ -36,14 +41,17 @@ fn expect_true_account(run: Run, truth: TrueRun, lost: Set<Int>) {
       actual = truth.ticks[tick - run.summary.start.tick]
       if not is_after_loss { expect told == actual }
 
-      // A loss may hide an inversion, but a complete run is never given one that it didn't have.
-      if run.summary.ending is :finished and told.is_inverted { expect actual.is_inverted }
-
       // After a loss a chain may be cut short, but then it says so.
       may_go_on = step.activity is :blocked(by) and by.end is :unheard(_)
       expect told.kind == actual.kind
       expect told.chain[..]
         == actual.chain.first_items(if may_go_on { told.chain.size } else { 99 })
+
+      // A loss may hide an inversion, but a complete run is never given one that it didn't have,
+      // unless the loss hid a deadlock, in which it makes no difference who has the processor.
+      if run.summary.ending is :finished and told.is_inverted {
+        expect actual.is_inverted or (may_go_on and is_deadlock(actual, truth.task))
+      }
     }
   }
 
