@@ -1,9 +1,7 @@
 # Notes
 
 ## Open questions about the spec
-- **How much history does a run get after a loss?** One whole history, shared by all its stretches after losses, and then it's never explained again. So a run that never ends can suffer an inversion later that no report shows, as an open one can. A fresh history after each loss would let its sequence grow without bound.
-- **What if the ticks go back in a loss?** That isn't a contradiction, so the run is explained again, but only past the tick where its account had ended. An inversion in the ticks that come twice isn't told.
-- **What if a task's runs act out of order after a loss?** When a later run acts, the earlier one's account stops, and its next `switch` or `wait` takes it up again. The ticks between are called unknown because records were lost, though none went missing just then.
+- **When has a cause come too late to fit?** A block takes its runs in order, and keeps the first 1,000 causes that it meets. So the cause with the most ticks can be among the `other causes`, and so can `working`.
 
 ## Rules that must always hold
 Rules 4 and 8, and the second half of rule 9, hold within README.md's limits.
@@ -17,13 +15,18 @@ Rules 4 and 8, and the second half of rule 9, hold within README.md's limits.
 7. No run goes missing: each is on time, late, incomplete or still open.
 8. If the records that arrived show that a run passed its deadline, I find it in `misses`, and I never find one there that met its deadline.
 9. A complete run is never given an inversion for ticks that it spent behind an earlier run of its own task. Short of a contradiction, no run keeps one for ticks that the records show it spent there.
+10. Each explained tick of a block's runs is charged to exactly one cause, so the block's ticks and inverted ticks add up exactly to its runs' own.
+11. A queued tick is never charged to something that no earlier run of its task was doing then.
 
 ## Other rules
 - A run that finishes exactly at its deadline is on time. Of runs with the same margin, the earliest is the worst.
 - Overlap goes by record numbers: a run is incomplete if any record between its `ready` and its `finish` is lost, whichever task that record was about.
 - An incomplete run has no response time or margin, and is never a task's worst. It's explained up to the last record before it was cut off.
 - A run that a loss cut off is explained again from the next `switch` or `wait` whose actor is that run, for as long as it's known to last, and so after each further loss. It's told there as a run that began after the loss would be. It stays incomplete, and isn't open. A contradiction ends the account of every earlier run for good, and no other incomplete run is explained again.
-- The ticks between are one unknown step, which counts toward no total. A sequence may begin with one but never ends with one, and no step is empty.
+- All of a run's stretches after losses share one history. Once that's used up it's never explained again, so a later inversion of its isn't shown.
+- Ticks that go back in a loss aren't a contradiction. The run is explained again only past the tick where its account had ended, so an inversion in the ticks that come twice isn't told.
+- If a later run of its task acts, a run's account stops, and its next `switch` or `wait` takes it up again. The ticks between are called unknown because records were lost, though none went missing just then.
+- The ticks between two stretches are one unknown step, which counts toward no total. A sequence may begin with one but never ends with one, and no step is empty.
 - A record shows that its actor's run, and each later run of that task that has begun, lasted up to its tick. From then on such a run is *known to last* until its `finish`, or the last record before the next loss or contradiction. So is a run that's cut off by the history or the backlog, since nothing was lost. Run 0 shows nothing.
 - An incomplete run whose `ready` came is a miss once it's known to have lasted past its deadline. It's listed and counted as overdue once, and `already N overdue` goes up to the latest tick that it's known to have lasted to.
 - If an incomplete run is known to be going on, and a later run of its task acts, the earlier one is known to last only until the record before. That isn't counted as a contradiction. Once a run's `finish` has come, a record that names it or an earlier run shows nothing about how long any run lasted.
@@ -36,3 +39,8 @@ Rules 4 and 8, and the second half of rule 9, hold within README.md's limits.
 - `inversions` and a task's count of inverted runs cover every run once, whether it has ended or not. An open run counts up to the latest tick. Of a task's runs that lost equally many ticks, the earliest is shown.
 - Dropping a trace's open runs for lack of memory or time also ends what's known of its incomplete runs, as a loss does.
 - A trace that's forgotten while its bench is still sending begins again, with its earlier records counted as lost.
+- A task's block in `causes` covers each of its misses once, as it's told now, whether it's late, open or incomplete, and even if `misses` has dropped it. A miss with no explained tick counts only in the first line.
+- A tick's cause is its step's wording, without any INVERSION remark, and for a blockage up to the last holder. Names, priorities and run numbers never tell causes apart. Unknown ticks have no cause.
+- A queued tick takes the cause of the same tick in the earlier run that was under way then, however far back that run is and however it ended. It's never inverted. If no earlier run's sequence explains it, it stays `interrupted by its own earlier run`. If the ticks have gone back, a tick that comes again isn't the same tick.
+- A cause is `enough for` a late run if it has at least as many of the run's ticks as the run was late by.
+- Causes, and the lines under a blockage, go by most ticks, and then by their wording without names, byte by byte. None has 0 ticks.
