@@ -16,6 +16,11 @@ pub type Kind = working | interrupted | blocked | unknown
 // `chain` has each lock and its holder.
 pub data TrueTick { kind: Kind, chain: List<(Int, Int)> = [], is_inverted: Bool = false }
 
+pub fn TrueTick.is_deadlock(self, task: Int) -> Bool {
+  (_, last) = @chain.last() else return false
+  last == task or @chain.count(link => link.1 == last) > 1
+}
+
 pub data TrueRun {
   task: Int,
   number: u32,

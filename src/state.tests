@@ -56,11 +56,20 @@ test "a trace gets past whatever is too costly, and loses only what it can never
 
   // Whatever was shed, a run that's judged or listed as a miss is judged rightly.
   for truth in computer.runs {
-    told = trace.find_run(u8(truth.task), truth.number)?.summary else continue
+    run = trace.find_run(u8(truth.task), truth.number) else continue
+    told = run.summary
     if told.has_missed_deadline() { expect truth.ticks.size > truth.deadline }
     if told.ending is :finished {
       expect truth.is_complete(lost) and told.response() == truth.ticks.size
-      expect told.inverted <= truth.ticks.count(tick => tick.is_inverted)
+      for step in run.steps {
+        if step.activity.culprit(told.start.actor.task) is none { continue }
+
+        // If a loss hid a deadlock, a less urgent task that has the processor is still blamed.
+        may_go_on = step.activity is :blocked(by) and by.end is :unheard(_)
+        for actual in truth.ticks[step.from - told.start.tick..step.to - told.start.tick] {
+          expect actual.is_inverted or (may_go_on and actual.is_deadlock(truth.task))
+        }
+      }
     }
   }
 }

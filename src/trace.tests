@@ -28,11 +28,6 @@ fn as_ticks(told: Account) -> List<TrueTick> {
   )
 }
 
-fn is_deadlock(tick: TrueTick, task: Int) -> Bool {
-  (_, last) = tick.chain.last() else return false
-  last == task or tick.chain.count(link => link.1 == last) > 1
-}
-
 fn expect_true_account(run: Run, truth: TrueRun, lost: Set<Int>) {
   is_after_loss = lost.any(number => number < truth.ready_record)
   for step in run.steps {
@@ -50,7 +45,7 @@ fn expect_true_account(run: Run, truth: TrueRun, lost: Set<Int>) {
       // A loss may hide an inversion, but a complete run is never given one that it didn't have,
       // unless the loss hid a deadlock, in which it makes no difference who has the processor.
       if run.summary.ending is :finished and told.is_inverted {
-        expect actual.is_inverted or (may_go_on and is_deadlock(actual, truth.task))
+        expect actual.is_inverted or (may_go_on and actual.is_deadlock(truth.task))
       }
     }
   }
