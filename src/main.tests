@@ -616,6 +616,81 @@ test "each link of a long chain names its own lock and holder" {
   })
 }
 
+test "a run's ticks are added up by cause, and a blockage's by what ran" {
+  with_collector(() => {
+    send(0, pathfinder())
+    expect ask("causes 7 1 1") == [
+      pathfinder_explained()[0],
+      "  blocked on lock 5 held by task 3: ticks 70, queued 0, inverted 70, runs 1, enough for 1",
+      "    while task 2 ran: ticks 60",
+      "    while task 3 ran: ticks 10",
+      "  working: ticks 13, queued 0, inverted 0, runs 1, enough for 0",
+      "  interrupted by task 3: ticks 2, queued 0, inverted 2, runs 1, enough for 0",
+      "ok",
+    ]
+    expect ask("causes 7 2 1") == [
+      ask("explain 7 2 1")[0],
+      "  working: ticks 60, queued 0, inverted 0, runs 1, enough for 0",
+      "ok",
+    ]
+    expect ask("causes 7 1 99") == ["error: that run isn't kept"]
+    expect ask("causes 8 1 1") == ["error: there's no such trace"]
+  })
+}
+
+test "only the wording without names tells causes apart, and breaks their ties" {
+  with_collector(() => {
+    tenth = Task { id: 10, priority: 40 }
+    send_after_loss(1, [
+      at(0, :name(:task(2), "a")),
+      at(0, :name(:task(10), "a")),
+      at(0, :ready(job(high), 99)),
+      at(2, :switch(job(medium, 0))),
+      at(3, :switch(job(Task { ..medium, priority: 50 }, 4))),
+      at(4, :switch(job(tenth, 0))),
+      at(6, :switch(job(high))),
+      at(6, :wait(job(high), 5, low)),
+      at(8, :switch(job(medium, 0))),
+      at(9, :give_up(job(low, 0))),  // It's known from here on that the holder isn't blocked.
+      at(10, :switch(job(tenth, 0))),
+      at(12, :clock),
+    ])
+    expect ask("causes 7 1 1")[1..] == [
+      "  blocked on lock 5 held by task 3: ticks 6, queued 0, inverted 6, runs 1, enough for 0",
+      "    while no task ran: ticks 2",
+      "    while task 10 (a) ran: ticks 2",
+      "    while task 2 (a) ran: ticks 2",
+      "  interrupted by task 10 (a): ticks 2, queued 0, inverted 0, runs 1, enough for 0",
+      "  interrupted by task 2 (a): ticks 2, queued 0, inverted 1, runs 1, enough for 0",
+      "  interrupted while it's unknown what ran: ticks 2, queued 0, inverted 0, runs 1, enough for 0",
+      "ok",
+    ]
+  })
+}
+
+// Run 1 begins at tick 0, and then works for a tick and waits for a tick for each lock in turn.
+fn wait_for_locks(count: Size) -> List<Record> {
+  [at(0, :ready(job(high), 9))]
+    + List
+      .filled_by(count, lock => [
+        at(2 * lock, :switch(job(high))),
+        at(2 * lock + 1, :wait(job(high), u16(lock), low)),
+      ])
+      .flat_map(pair => copy pair[..])
+}
+
+test "the causes after the thousandth share a line, and the others go on adding up" {
+  locks = each(999, 1002)
+  with_collector(() => {
+    send(0, wait_for_locks(locks) + [at(2 * locks, :clock)])
+    told = ask("causes 7 1 1")
+    expect told[1] == "  working: ticks {locks}, queued 0, inverted 0, runs 1, enough for 0"
+    expect told[1998].starts_with("  blocked on lock 998 held by task 3: ticks 1,")
+    expect told[2000..]
+      == if locks == 999 { ["ok"] } else { ["  other causes: ticks 3, queued 0, inverted 3", "ok"] }
+  })
+}
+
 test "benches send at once, backward and twice over, while an engineer asks" {
   with_collector(() => {
     story = pathfinder()

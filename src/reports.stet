@@ -1,5 +1,6 @@
 // Gathers what each report shows. The intake waits meanwhile, so the long parts are put into words
 // later, as they're sent.
+import ./block { Block, Line, Ticks }
 import ./journal { Journal }
 import ./names { Names }
 import ./records { RunNumber, TaskId, TraceId }
@@ -18,12 +19,14 @@ pub type Topic =
   | most_inverted(TaskId)  // one task's part of `inversions`
   | worst(TaskId)
   | explain(TaskId, RunNumber)
+  | run_causes(TaskId, RunNumber)
 
 pub type Item =
   | line(Text)
   | summary(Summary)
   | unseen(Unseen)
   | sequence(Account)
+  | causes(lines: List<Line>, other: Ticks)
   | later(Query)  // gathered only when its turn comes, since all of them may not fit in memory
 
 pub data Report { items: List<Item>, names: Names = Names() }
@@ -49,6 +52,7 @@ fn items_about(id: TraceId, trace: Trace, topic: Topic) -> List<Item> fails NotF
     :most_inverted(task) => most_inverted(trace, task)
     :explain(task, number) => [:sequence(trace.find_run(task, number) else fail :run)]
     :worst(task) => [:sequence(trace.tally(task).worst else fail :complete_run)]
+    :run_causes(task, number) => run_causes(trace.find_run(task, number) else fail :run)
   }
 }
 
@@ -83,6 +87,16 @@ fn task_line(trace: Trace, task: TaskId) -> Text {
 fn most_inverted(trace: Trace, task: TaskId) -> List<Item> {
   run = trace.tally_so_far(task).most_inverted else return []
   [:sequence(run)]
+}
+
+fn run_causes(run: Account) -> List<Item> {
+  var block = Block()
+  block.add(run)
+  [:summary(run.summary), causes(block)]
+}
+
+fn causes(block: Block) -> Item {
+  :causes(List.filled_by(block.lines.size(), place => block.lines.at(place)), block.other)
 }
 
 fn list_journal(journal: Journal) -> List<Item> {

@@ -44,7 +44,7 @@ fn Trial.lines(self, topic: Topic, run: TrueRun) -> List<Text> {
   summaries = @items(topic).filter_map(item => match item {
     :summary(summary) => summary
     :sequence(told) => told.summary
-    :line(_) | :unseen(_) | :later(_) => none
+    :line(_) | :unseen(_) | :causes(_, _) | :later(_) => none
   })
 
   summaries

@@ -39,6 +39,8 @@ fn parse_query(words: [Str]) -> Query? {
     ["explain", trace, task, run] =>
       :about(try parse_u32(trace), :explain(try parse_u8(task), try parse_u32(run)))
     ["worst", trace, task] => :about(try parse_u32(trace), :worst(try parse_u8(task)))
+    ["causes", trace, task, run] =>
+      :about(try parse_u32(trace), :run_causes(try parse_u8(task), try parse_u32(run)))
     else => none
   }
 }
@@ -89,6 +91,15 @@ fn add_report(edit connection: listener.Connection, edit out: Text, query: Query
             edit out,
             wording.step(names, run.summary.start.actor.task, step),
           )
+        }
+      }
+      :causes(lines, other) => {
+        for line in wording.ranked(lines) {
+          for text in wording.cause_lines(names, line) { add_line(edit connection, edit out, text) }
+        }
+
+        if other.all > 0 {
+          add_line(edit connection, edit out, wording.other_causes(other))
         }
       }
       // allow(may-not-terminate): a part that's gathered later has no such parts of its own.

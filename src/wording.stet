@@ -1,6 +1,7 @@
-// Puts runs and their steps into words.
-import ./activity { Activity, Blockage }
-import ./kernel { Processor }
+// Puts runs, their steps and their causes into words.
+import ./activity { Activity }
+import ./block { Line, Ticks }
+import ./charge { Meanwhile, TickCause }
 import ./names { Names }
 import ./records { Task }
 import ./run { Step, Summary }
@@ -49,31 +50,55 @@ pub fn step(names: Names, of: Task, part: Step) -> Text {
 }
 
 fn doing(names: Names, what: Activity) -> Text {
-  match what {
+  charged = charge.of(what) else return "unknown, because records were lost"
+  var text = cause_text(names, charged.cause)
+  if what is :blocked(by) and by.end is :unheard(_) { text.add(", which may be blocked too") }
+  if charged.meanwhile is some(it) { text.add(", {meanwhile(names, it)}") }
+  text
+}
+
+fn cause_text(names: Names, cause: TickCause) -> Text {
+  match cause {
     :working => "working"
     :queued => "interrupted by its own earlier run"
-    :interrupted(:running(other)) => "interrupted by {names.task(other.task.id)}"
-    :interrupted(processor) => "interrupted {meanwhile(names, processor)}"
-    :blocked(blockage) => chain(names, blockage)
-    :unknown => "unknown, because records were lost"
+    :interrupted(:ran(other)) => "interrupted by {names.task(other)}"
+    :interrupted(during) => "interrupted {meanwhile(names, during)}"
+    :blocked(chain) => {
+      links = chain.map(link => "{names.lock(link.lock)} held by {names.task(link.holder)}")
+      "blocked on {links.join(", which is blocked on ")}"
+    }
   }
 }
 
-fn chain(names: Names, blockage: Blockage) -> Text {
-  links = blockage.links.map(link => "{names.lock(link.lock)} held by {names.task(link.holder.id)}")
-  end: Text = match blockage.end {
-    :unblocked(processor) => meanwhile(names, processor)
-    :unheard(processor) => "which may be blocked too, {meanwhile(names, processor)}"
-    :deadlock => "in a DEADLOCK"
-  }
-
-  "blocked on {links.join(", which is blocked on ")}, {end}"
-}
-
-fn meanwhile(names: Names, processor: Processor) -> Text {
-  match processor {
-    :running(other) => "while {names.task(other.task.id)} ran"
+fn meanwhile(names: Names, during: Meanwhile) -> Text {
+  match during {
+    :ran(other) => "while {names.task(other)} ran"
     :idle => "while no task ran"
     :unknown => "while it's unknown what ran"
+    :deadlock => "in a DEADLOCK"
   }
+}
+
+// The most ticks come first, and ties go by the wording without names.
+pub fn ranked(lines: [Line]) -> List<Line> {
+  unnamed = Names()
+  keyed = lines.map(line => (-line.ticks.all, cause_text(unnamed, line.cause), line))
+  keyed.sorted_by(it => (it.0, it.1[..])).map(it => it.2)
+}
+
+// A cause's line, and for a blockage the lines that split it, ranked in the same way.
+pub fn cause_lines(names: Names, line: Line) -> List<Text> {
+  unnamed = Names()
+  splits = line.splits.map((during, ticks) => (-ticks, meanwhile(unnamed, during), during))
+  first = "  {cause_text(names, line.cause)}: {counts(line.ticks)}, runs {line.runs}, "
+    + "enough for {line.enough_for}"
+  [first] + splits
+    .sorted_by(it => (it.0, it.1[..]))
+    .map(it => "    {meanwhile(names, it.2)}: ticks {-it.0}")
+}
+
+pub fn other_causes(ticks: Ticks) -> Text { "  other causes: {counts(ticks)}" }
+
+fn counts(ticks: Ticks) -> Text {
+  "ticks {ticks.all}, queued {ticks.queued}, inverted {ticks.inverted}"
 }
