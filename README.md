@@ -22,6 +22,17 @@ task 1 (control) run 1: late, ready at 10, deadline 50, response 85, margin -35,
 ok
 ```
 
+To learn what to fix, `ask causes 7` adds up all the misses by cause:
+
+```
+task 1 (control): late 1, overdue 0, followed for 85
+  blocked on lock 5 (bus) held by task 3 (weather): ticks 70, queued 0, inverted 70, runs 1, enough for 1
+    while task 2 (radio) ran: ticks 60
+    while task 3 (weather) ran: ticks 10
+  working: ticks 15, queued 0, inverted 0, runs 1, enough for 0
+ok
+```
+
 Results are kept in memory, and nobody signs in, so listen only on the bench's own network.
 
 ## Commands
@@ -36,6 +47,9 @@ A command is one line, and takes numbers. A *trace* is one boot or test of one b
 | `incomplete TRACE` | Each incomplete run, and why |
 | `inversions TRACE` | The sequence of each task's run that lost the most ticks to inversion, even if it was on time or is still open |
 | `explain TRACE TASK RUN` | The sequence of a run that those show, or of an open one |
+| `causes TRACE` | A block for each task that has a miss, which ranks the causes of all its misses' ticks |
+| `causes TRACE TASK` | That task's block, if it has one |
+| `causes TRACE TASK RUN` | A block for any one run that `explain` shows, even if it's on time |
 | `forget TRACE` | Nothing. It drops the trace |
 
 A run's *margin* is its deadline less its response time. Each run is on time, late, incomplete or open. *Overdue* counts the incomplete and open runs that were seen to pass their deadlines. A run's *inverted* ticks are some of its interrupted and blocked ones, and not a fourth kind.

@@ -1,5 +1,5 @@
 // The ticks of some of a task's runs, added up by cause.
-import shared_state { Table }
+import shared_state { Table, Visitor }
 import ./charge { Charge, Meanwhile, TickCause }
 import ./fifo { Fifo }
 import ./run { Account, Summary }
@@ -40,6 +40,9 @@ fn Line.add(edit self, run: Summary, meanwhile: Meanwhile?, more: Ticks) {
 }
 
 pub type Block {
+  pub readonly late: Int = 0,
+  pub readonly overdue: Int = 0,  // open and incomplete runs that have missed their deadlines
+  pub readonly followed: i128 = 0,
   pub readonly lines: Fifo<Line> = Fifo(),  // in the order that their causes came
   places: Table<TickCause, Int> = Table(),
   pub readonly other: Ticks = Ticks {},  // those of the causes that came too late to fit
@@ -47,8 +50,20 @@ pub type Block {
 
 pub fn Block.new() -> Block { Block {} }
 
+pub fn Block.visit_tables(edit self, edit visitor: Visitor) {
+  @lines.visit(edit visitor)
+  @places.visit(edit visitor)
+}
+
 pub fn Block.add(edit self, run: Account) {
   summary = run.summary
+  if summary.verdict() is :late {
+    @late += 1
+  } else if summary.has_missed_deadline() {
+    @overdue += 1
+  }
+
+  @followed += summary.followed()
   for step in run.steps {
     charged = charge.of(step.activity) else continue
     length = step.to - step.from

@@ -19,6 +19,8 @@ pub type Topic =
   | most_inverted(TaskId)  // one task's part of `inversions`
   | worst(TaskId)
   | explain(TaskId, RunNumber)
+  | causes
+  | task_causes(TaskId)
   | run_causes(TaskId, RunNumber)
 
 pub type Item =
@@ -52,6 +54,8 @@ fn items_about(id: TraceId, trace: Trace, topic: Topic) -> List<Item> fails NotF
     :most_inverted(task) => most_inverted(trace, task)
     :explain(task, number) => [:sequence(trace.find_run(task, number) else fail :run)]
     :worst(task) => [:sequence(trace.tally(task).worst else fail :complete_run)]
+    :causes => trace.schedule.tasks().map(task => Item.later(:about(id, :task_causes(task))))
+    :task_causes(task) => task_causes(trace, task)
     :run_causes(task, number) => run_causes(trace.find_run(task, number) else fail :run)
   }
 }
@@ -87,6 +91,13 @@ fn task_line(trace: Trace, task: TaskId) -> Text {
 fn most_inverted(trace: Trace, task: TaskId) -> List<Item> {
   run = trace.tally_so_far(task).most_inverted else return []
   [:sequence(run)]
+}
+
+fn task_causes(trace: Trace, task: TaskId) -> List<Item> {
+  block = trace.block(task) else return []
+  heading = "{trace.names.task(task)}: late {block.late}, overdue {block.overdue}, "
+    + "followed for {block.followed}"
+  [:line(heading), causes(block)]
 }
 
 fn run_causes(run: Account) -> List<Item> {

@@ -176,10 +176,12 @@ test "repeated and shuffled datagrams change no report, even a faulty bench's" (
 
   expect tidy.sequencer.received == sent.size
 
-  var topics: List<Topic> = [:tasks, :misses, :incomplete, :inversions]
+  var topics: List<Topic> = [:tasks, :misses, :incomplete, :inversions, :causes]
   for task in tidy.schedule.tasks() {
     topics.push(:worst(task))
-    for run in 1..=tidy.schedule.latest_run(task) { topics.push(:explain(task, run)) }
+    for run in 1..=tidy.schedule.latest_run(task) {
+      topics.append([:explain(task, run), :run_causes(task, run)])
+    }
   }
 
   for topic in topics { expect all_items(untidy, topic) == all_items(tidy, topic) }

@@ -1,5 +1,6 @@
 // The runs of a trace that are no longer open: their counts, and those that are kept to be shown.
 import shared_state { Table, Visitor }
+import ./causes { Causes }
 import ./journal { Journal, id_of }
 import ./outcome { Lasted, Outcome }
 import ./records { Actor, TaskId }
@@ -10,10 +11,12 @@ import ./watch { Watch, Watched }
 
 const max_watched = 1000  // for each task
 
-// A watched run isn't in the tallies yet, and the journals have it as it was when it was cut off.
+// A watched run isn't in the tallies or the causes yet, and the journals have it as it was when it
+// was cut off.
 pub type Results {
   pub readonly watch: Watch = Watch(),
   tallies: Table<TaskId, Tally> = Table(),
+  pub readonly causes: Causes = Causes(),
   pub readonly misses: Journal = Journal(),
   pub readonly incomplete: Journal = Journal(),
 }
@@ -74,6 +77,7 @@ pub fn Results.visit_tables(edit self, edit visitor: Visitor) {
   @misses.visit_tables(edit visitor)
   @incomplete.visit_tables(edit visitor)
   @tallies.visit(edit visitor)
+  @causes.visit_tables(edit visitor)
   @watch.visit_tables(edit visitor)
 }
 
@@ -156,6 +160,7 @@ fn Results.add_final(edit self, run: Account) {
   proved require @is_next(run)
   claim @has_added(old self, run) and @has_judged(old self, run.summary)
 
+  @causes.add(run)
   _ = list_if_missed(edit @misses, run)
   if run.summary.ending is :incomplete(_) { @incomplete.add(:run(run)) }
   count(edit @tallies, run)
@@ -206,6 +211,7 @@ fn Results.conclude_oldest(edit self, task: TaskId, schedule: Schedule) {
   claim @has_judged(old self, none)
 
   watched = @watch.remove_oldest(task, schedule)
+  @causes.add(watched.run)
   count(edit @tallies, watched.run)
   watched.update_misses(edit @misses)
   watched.update_incomplete(edit @incomplete)

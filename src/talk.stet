@@ -39,6 +39,8 @@ fn parse_query(words: [Str]) -> Query? {
     ["explain", trace, task, run] =>
       :about(try parse_u32(trace), :explain(try parse_u8(task), try parse_u32(run)))
     ["worst", trace, task] => :about(try parse_u32(trace), :worst(try parse_u8(task)))
+    ["causes", trace] => :about(try parse_u32(trace), :causes)
+    ["causes", trace, task] => :about(try parse_u32(trace), :task_causes(try parse_u8(task)))
     ["causes", trace, task, run] =>
       :about(try parse_u32(trace), :run_causes(try parse_u8(task), try parse_u32(run)))
     else => none

@@ -1,5 +1,6 @@
 // All that's known of one trace, which is one boot or test of one bench.
 import shared_state { Visitor }
+import ./block { Block }
 import ./journal { Journal }
 import ./names { Names }
 import ./records { Actor, Batch, RunNumber, TaskId }
@@ -103,6 +104,17 @@ pub fn Trace.all_incomplete(self) -> Journal {
   claim result.has_no_repeats()
 
   @results.all_incomplete(@schedule)
+}
+
+// A task's misses by cause, with its watched and open runs as they're told now.
+pub fn Trace.block(self, task: TaskId) -> Block? {
+  var causes = copy @results.causes
+  for watched in @results.watch.runs(task, @schedule) { causes.add(watched.run) }
+  for place in 0..@schedule.open_runs(task).size {
+    causes.add(Account(@schedule.explain_open(task, place)))
+  }
+
+  causes.block(task)
 }
 
 // Finds a run that's open or has been kept.

@@ -16,4 +16,5 @@ for _ in {1..100}; do
   sleep 0.1
 done
 
-diff <(ask worst 7 1) <(sed -n '/^task 1 /,/^ok$/p' "$project/README.md")
+diff <(ask worst 7 1; ask causes 7) <(sed -n '/^task 1 /,/^ok$/p' "$project/README.md")
+diff <(ask causes 7) <(ask causes 7 1)

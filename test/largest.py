@@ -89,6 +89,15 @@ def the_longest_run_after_a_loss():
     assert len(told) == 1 + 200_000 + 3 and ask("misses 2") == ask("incomplete 2") == told[:1]
 
 
+def more_misses_than_are_kept():
+    send(7, (record for run in range(1, 100_501) for task in [(1, 30, run)] for record in
+             (ready(10 * run, task, 1), switch(10 * run, task), finish(10 * run + 2, task))))
+    assert ask("misses 7")[0].startswith("older entries dropped:")
+    assert ask("causes 7 1") == [
+        "task 1: late 100500, overdue 0, followed for 201000",
+        "  working: ticks 201000, queued 0, inverted 0, runs 100500, enough for 100500"]
+
+
 def starve(tasks, ticks, priority=1):
     return ([ready(0, (task, priority, 1), 5) for task in range(tasks)]
             + [switch(tick, (254 + tick % 2, 9, 0)) for tick in range(ticks)])
@@ -174,6 +183,7 @@ def too_much_to_explain_in_one_datagram():
 
 
 run(a_million_records)
+run(more_misses_than_are_kept)
 run(the_longest_run)
 run(the_longest_run_after_a_loss)
 run(the_longest_chain)
