@@ -3,6 +3,7 @@ import shared_state { Table, Visitor }
 import ./charge { Charge, Meanwhile, TickCause }
 import ./fifo { Fifo }
 import ./run { Account, Summary }
+import ./records { Tick }
 
 const max_causes = 1000
 
@@ -64,13 +65,28 @@ pub fn Block.add(edit self, run: Account) {
   }
 
   @followed += summary.followed()
+
+  // The queued ticks that no earlier run explains are left as they're told.
+  var left: Tick =
+    run.steps.sum(step => if step.activity is :queued { step.to - step.from } else { 0 })
+  if run.inherited is some(shares) {
+    for share in shares {
+      @add_ticks(summary, share.charge, Ticks { all: share.ticks, queued: share.ticks })
+      left -= share.ticks
+    }
+  }
+
+  if left > 0 {
+    @add_ticks(summary, Charge { cause: :queued }, Ticks { all: left, queued: left })
+  }
+
   for step in run.steps {
+    if step.activity is :queued { continue }
     charged = charge.of(step.activity) else continue
     length = step.to - step.from
     is_inverted = step.activity.culprit(summary.start.actor.task) is not none
     @add_ticks(summary, charged, Ticks {
       all: length,
-      queued: if step.activity is :queued { length } else { 0 },
       inverted: if is_inverted { length } else { 0 },
     })
   }

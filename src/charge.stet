@@ -2,7 +2,7 @@
 // such as priorities and run numbers, so two ticks have the same cause just if they read the same.
 import ./activity { Activity }
 import ./kernel { Processor }
-import ./records { LockId, TaskId }
+import ./records { LockId, TaskId, Tick }
 
 pub data Hold { lock: LockId, holder: TaskId }
 
@@ -12,6 +12,8 @@ pub type TickCause = working | queued | interrupted(Meanwhile) | blocked(Frozen<
 
 // Only a blockage has a `meanwhile`, by which its ticks are split.
 pub data Charge { cause: TickCause, meanwhile: Meanwhile? = none }
+
+pub data Share { charge: Charge, ticks: Tick }
 
 // Unknown ticks have no cause.
 pub fn of(what: Activity) -> Charge? {

@@ -17,6 +17,7 @@ pub data Lasted {
 // What a run that a loss had cut off did, from when it was taken up again until it was let go.
 pub data Stretch {
   actor: Actor,
+  era: Int,
   steps: List<Step>,
   entries: Size?,  // the history that its stretches have taken, or none if a limit ended this one
 }

@@ -56,7 +56,7 @@ fn items_about(id: TraceId, trace: Trace, topic: Topic) -> List<Item> fails NotF
     :worst(task) => [:sequence(trace.tally(task).worst else fail :complete_run)]
     :causes => trace.schedule.tasks().map(task => Item.later(:about(id, :task_causes(task))))
     :task_causes(task) => task_causes(trace, task)
-    :run_causes(task, number) => run_causes(trace.find_run(task, number) else fail :run)
+    :run_causes(task, number) => run_causes(trace.find_run_with_causes(task, number) else fail :run)
   }
 }
 

@@ -134,7 +134,7 @@ fn Results.add_run(edit self, run: Account, schedule: Schedule) {
     @begin_watching(run)
     if @watch.size(task) > max_watched { @conclude_oldest(task, schedule) }
   } else {
-    @add_final(run)
+    @add_final(run, schedule)
   }
 }
 
@@ -156,11 +156,11 @@ spec fn Results.has_added(self, before: Results, run: Account) -> Bool {
 }
 
 // Adds a run that no later record can change.
-fn Results.add_final(edit self, run: Account) {
+fn Results.add_final(edit self, take run: Account, schedule: Schedule) {
   proved require @is_next(run)
-  claim @has_added(old self, run) and @has_judged(old self, run.summary)
+  claim @has_added(old self, old run) and @has_judged(old self, old run.summary)
 
-  @causes.add(run)
+  @causes.add(edit run, schedule)
   _ = list_if_missed(edit @misses, run)
   if run.summary.ending is :incomplete(_) { @incomplete.add(:run(run)) }
   count(edit @tallies, run)
@@ -210,8 +210,8 @@ fn Results.conclude_oldest(edit self, task: TaskId, schedule: Schedule) {
   claim every any_task: TaskId { @run_count(any_task) == (old self).run_count(any_task) }
   claim @has_judged(old self, none)
 
-  watched = @watch.remove_oldest(task, schedule)
-  @causes.add(watched.run)
+  var watched = @watch.remove_oldest(task, schedule)
+  @causes.add(edit watched.run, schedule, watched.rewinds)
   count(edit @tallies, watched.run)
   watched.update_misses(edit @misses)
   watched.update_incomplete(edit @incomplete)

@@ -1,9 +1,14 @@
 // One run of a task, with an account of every tick since it became ready.
 import ./activity { Activity }
+import ./charge { Share }
 import ./records { Actor, RecordNumber, RunNumber, Task, TaskId, Tick }
 
-// What a `ready` record says, and that record's number.
-pub data Start { actor: Actor, tick: Tick, deadline: Tick, record: RecordNumber }
+// What a `ready` record says, and that record's number. A new era begins whenever the ticks go
+// back.
+pub data Start { actor: Actor, tick: Tick, deadline: Tick, record: RecordNumber, era: Int = 0 }
+
+// From this tick on, a run's sequence is from a later era than before.
+pub data Rewind { from: Tick, era: Int }
 
 pub fn Start.is_overdue(self, now: Tick) -> Bool {
   claim result == (now > @tick + @deadline)
@@ -171,7 +176,13 @@ pub fn Run.end(edit self, ending: Ending, lasted: Tick) {
 }
 
 // A run as it's kept and reported. Copies share the steps, even if their summaries are revised.
-pub type Account { pub readonly summary: Summary, pub readonly steps: Frozen<List<Step>> }
+pub type Account {
+  pub readonly summary: Summary,
+  pub readonly steps: Frozen<List<Step>>,
+
+  // What earlier runs were doing in its queued ticks, once the causes have taken it in.
+  pub inherited: Frozen<List<Share>>? = none,
+}
   // However it's revised, it still adds up as a Run does, apart from its unknown ticks.
   claim adds_up(@summary, @steps.value)
 

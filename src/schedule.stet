@@ -19,6 +19,7 @@ data Backlog {
 pub type Schedule {
   pub readonly now: Tick = 0,
   pub readonly contradictions: Int = 0,
+  pub readonly era: Int = 0,  // how many times the ticks have gone back
   max_history: Size,
   next: RecordNumber = 0,
   unbroken_since: RecordNumber = 0,    // the record that followed the last loss or contradiction
@@ -165,6 +166,7 @@ pub fn Schedule.apply(edit self, number: RecordNumber, record: Record) -> List<O
   claim @reports(result, old self)
 
   var outcomes = List<Outcome>()
+  goes_back = record.tick < @now
   if number != @next {
     outcomes = @break_off(:lost_records)
     @now = record.tick
@@ -180,6 +182,7 @@ pub fn Schedule.apply(edit self, number: RecordNumber, record: Record) -> List<O
     @consistent_since = number
   }
 
+  if goes_back { @era += 1 }
   witness = @witness(record.event)
   if witness is some(actor) { outcome.append(edit outcomes, @leave_behind(actor)) }
   is_following = not @open.is_empty() or not @resumed.is_empty()
@@ -330,6 +333,7 @@ fn Schedule.end_stretches(
     spare = run.limit - @history.total
     outcomes.push(:resumed(Stretch {
       actor: run.start.actor,
+      era: @era,
       steps: if is_shed { [] } else { @explain_resumed(run) },
       entries: if is_shed or spare < 0 { none } else { @max_history - spare },
     }))
@@ -382,7 +386,7 @@ fn Schedule.follow_run(edit self, number: RecordNumber, event: Event) -> List<Ou
     outcomes = @abandon_backlog(task)
   }
 
-  @begin(Start { actor, tick: @now, deadline, record: number })
+  @begin(Start { actor, tick: @now, deadline, record: number, era: @era })
   outcomes
 }
 

@@ -1,6 +1,7 @@
 // All that's known of one trace, which is one boot or test of one bench.
 import shared_state { Visitor }
 import ./block { Block }
+import ./causes { Causes }
 import ./journal { Journal }
 import ./names { Names }
 import ./records { Actor, Batch, RunNumber, TaskId }
@@ -106,17 +107,6 @@ pub fn Trace.all_incomplete(self) -> Journal {
   @results.all_incomplete(@schedule)
 }
 
-// A task's misses by cause, with its watched and open runs as they're told now.
-pub fn Trace.block(self, task: TaskId) -> Block? {
-  var causes = copy @results.causes
-  for watched in @results.watch.runs(task, @schedule) { causes.add(watched.run) }
-  for place in 0..@schedule.open_runs(task).size {
-    causes.add(Account(@schedule.explain_open(task, place)))
-  }
-
-  causes.block(task)
-}
-
 // Finds a run that's open or has been kept.
 pub fn Trace.find_run(self, task: TaskId, number: RunNumber) -> Account? {
   if @schedule.open_runs(task).find_where(start => start.actor.run == number) is some(place) {
@@ -133,4 +123,34 @@ pub fn Trace.find_run(self, task: TaskId, number: RunNumber) -> Account? {
   }
 
   @results.misses.find(task, number) else @results.incomplete.find(task, number)
+}
+
+// The same, with what it inherits from its task's earlier runs.
+pub fn Trace.find_run_with_causes(self, task: TaskId, number: RunNumber) -> Account? {
+  var found: Account? = none
+  _ = @causes_so_far(task, run => if run.summary.is_named(task, number) { found = run })
+  found else @find_run(task, number)
+}
+
+// A task's misses by cause.
+pub fn Trace.block(self, task: TaskId) -> Block? {
+  @causes_so_far(task, _ => {}).block(task)
+}
+
+// The causes, with a task's watched and open runs added as they're told now. Each is then visited.
+fn Trace.causes_so_far(self, task: TaskId, visit: fn(Account)) -> Causes {
+  var causes = copy @results.causes
+  for watched in @results.watch.runs(task, @schedule) {
+    var run = copy watched.run
+    causes.add(edit run, @schedule, watched.rewinds)
+    visit(run)
+  }
+
+  for place in 0..@schedule.open_runs(task).size {
+    var run = Account(@schedule.explain_open(task, place))
+    causes.add(edit run, @schedule)
+    visit(run)
+  }
+
+  causes
 }

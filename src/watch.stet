@@ -5,7 +5,7 @@ import ./fifo { Fifo }
 import ./journal { Journal, id_of }
 import ./outcome { Lasted, Stretch }
 import ./records { RunNumber, TaskId, Tick }
-import ./run { Account, Step }
+import ./run { Account, Rewind, Step }
 import ./schedule { Schedule }
 
 // A run, and the places that the journals gave it when it was cut off.
@@ -13,9 +13,10 @@ pub data Watched {
   run: Account,  // It has the stretches that were explained after losses only once it's `told`.
   incomplete_place: Int,
   miss_place: Int?,
-  explained_until: Tick,   // the end of its latest stretch, or else of its run's sequence
-  queued_until: Tick = 0,  // Its stretches up to here turned out to be behind an earlier run.
-  entries: Size?,          // the history that they've taken, or none if it can have no more
+  explained_until: Tick,       // the end of its latest stretch, or else of its run's sequence
+  queued_until: Tick = 0,      // Its stretches up to here turned out to be behind an earlier run.
+  entries: Size?,              // the history that they've taken, or none if it can have no more
+  rewinds: List<Rewind> = [],  // Like the stretches, these are there only once it's `told`.
 }
 
 pub fn Watched.task(self) -> TaskId { @run.summary.start.actor.task.id }
@@ -58,6 +59,14 @@ fn Watched.learn(edit self, news: Lasted) {
   }
 }
 
+// Notes the era of its next stretch.
+fn Watched.note_era(edit self, era: Int, stretch: [Step]) {
+  first = stretch.first() else return
+  if era > (@rewinds.last()?.era else @run.summary.start.era) {
+    @rewinds.push(Rewind { from: first.from, era })
+  }
+}
+
 // Whether its places in the journals are its own. If it has none among the misses, it's not there.
 pub spec fn Watched.is_filed(self, misses: Journal, incomplete: Journal) -> Bool {
   incomplete.has_at(@incomplete_place, id_of(@run)) and @is_filed_in(misses)
@@ -97,7 +106,7 @@ pub type Watch {
   tasks: Table<TaskId, Fifo<Watched>> = Table(),
 
   // These are kept apart from their runs, or each loss would copy all of a long run's sequence.
-  stretches: Table<(TaskId, RunNumber), Queue<Frozen<List<Step>>>> = Table(),
+  stretches: Table<(TaskId, RunNumber), Queue<Frozen<Stretch>>> = Table(),
 }
   // Each task's runs are incomplete, and in order, oldest first.
   claim every task: TaskId {
@@ -195,15 +204,15 @@ pub fn Watch.add_stretch(edit self, take stretch: Stretch) {
   claim have_learned(@of(changed), (old self).of(changed), none)
   claim @differs_only_in(old self, changed)
 
-  Stretch { actor, steps, entries } = take stretch
+  actor = stretch.actor
   place = @place_of(actor.task.id, actor.run) else return
   @tasks.at_to_edit(actor.task.id).update(place, watched => {
-    watched.entries = entries
-    if steps.last() is some(step) { watched.explained_until = step.to }
+    watched.entries = stretch.entries
+    if stretch.steps.last() is some(step) { watched.explained_until = step.to }
   })
 
-  if steps.is_empty() { return }
-  @stretches.get_or_insert((actor.task.id, actor.run), Queue()).push_back(Frozen.of(steps))
+  if stretch.steps.is_empty() { return }
+  @stretches.get_or_insert((actor.task.id, actor.run), Queue()).push_back(Frozen.of(stretch))
 }
 
 fn Watch.place_of(self, task: TaskId, number: RunNumber) -> Int? {
@@ -233,14 +242,19 @@ pub fn Watch.told(self, take watched: Watched, schedule: Schedule) -> Watched {
 
   var later = List<Step>()
   if @stretches.get((task, watched.number())) is some(stretches) {
-    stretches.each(steps => later.extend(steps))
+    stretches.each(stretch => {
+      watched.note_era(stretch.era, stretch.steps)
+      later.extend(stretch.steps)
+    })
   }
 
   for edit step in later {
     if step.to <= watched.queued_until { step.activity = :queued }
   }
 
-  later.append(schedule.stretch_so_far(task, watched.number()))
+  so_far = schedule.stretch_so_far(task, watched.number())
+  watched.note_era(schedule.era, so_far)
+  later.append(so_far)
   if not later.is_empty() { watched.run.resume(later) }
   watched
 }
