@@ -20,8 +20,10 @@ fn State.visit_tables(edit self, edit visitor: Visitor) {
   @traces.visit_with_rows(edit visitor, Trace.visit_tables)
 }
 
+pub fn State.new(max_history: Size) -> State { State { max_history } }
+
 pub fn new(max_history: Size) -> SharedState<State> {
-  shared_state.new(State { max_history }, State.visit_tables)
+  shared_state.new(State(max_history), State.visit_tables)
 }
 
 pub fn State.receive(edit self, take batch: Batch, now: MonotonicTime) {
