@@ -41,6 +41,6 @@ Rules 4 and 8, and the second half of rule 9, hold within README.md's limits.
 - A trace that's forgotten while its bench is still sending begins again, with its earlier records counted as lost.
 - A task's block in `causes` covers each of its misses once, as it's told now, whether it's late, open or incomplete, and even if `misses` has dropped it. A miss with no explained tick counts only in the first line.
 - A tick's cause is its step's wording, without any INVERSION remark, and for a blockage up to the last holder. Names, priorities and run numbers never tell causes apart. Unknown ticks have no cause.
-- A queued tick takes the cause of the same tick in the earlier run that was under way then, however far back that run is and however it ended. It's never inverted. If no earlier run's sequence explains it, it stays `interrupted by its own earlier run`. If the ticks have gone back, a tick that comes again isn't the same tick.
+- A queued tick takes the cause of the same tick in the earlier run that was under way then, however far back that run is and however it ended. It's never inverted. If no earlier run's sequence explains it, it stays `interrupted by its own earlier run`. If the ticks have gone back, a tick that comes again isn't the same tick. If a loss has hidden that a still earlier run was going on, the sequence that's told is gone by, until it's retold.
 - A cause is `enough for` a late run if it has at least as many of the run's ticks as the run was late by.
 - Causes, and the lines under a blockage, go by most ticks, and then by their wording without names, byte by byte. None has 0 ticks.

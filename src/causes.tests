@@ -170,9 +170,19 @@ test "each block is what its runs' sequences add up to, even for a faulty bench"
   var rng = random.new(seed)
   var notebook = Notebook { state: State([4, 10_000][rng.below(2)]) }
   rarity = [5, 30, 1000][rng.below(3)]
-  sent = machine.play(edit rng, moves: 400, is_brisk).garbled_records(edit rng, rarity)
+  var sent = machine.play(edit rng, moves: 400, is_brisk).garbled_records(edit rng, rarity)
+  for _ in 0..rng.below(3) {
+    by = rng.below(15)
+    for edit record in sent[..rng.below(sent.size)] { record.tick += by }
+  }
+
   for at, record in sent {
-    notebook.hear(record, lost: if rng.below(2 * rarity) < 2 { 1 } else { 0 })
+    // If the ticks go back in a loss, a run's sequence can go on in the next era.
+    goes_back = at > 0 and record.tick < sent[at - 1].tick
+    notebook.hear(
+      record,
+      lost: if rng.below(if goes_back { 2 } else { rarity }) == 0 { 1 } else { 0 },
+    )
     if at % 8 == 0 { notebook.expect_as_added_up(u8(at / 8 % machine.task_count)) }
   }
 }
@@ -206,25 +216,28 @@ test "a queued tick is charged to nothing that the machine's earlier runs weren'
   for truth in computer.runs {
     run = trace.find_run_with_causes(u8(truth.task), truth.number) else continue
 
-    // The run that's under way is the first that hasn't finished.
-    var behind = List<TrueTick>()
+    // The run that's under way is the first that hasn't finished, unless a loss has hidden that
+    // one.
+    earlier = computer.runs.filter(it => it.task == truth.task and it.number < truth.number)
+    var behind = List<List<TrueTick>>()
     for step in run.steps.filter(step => step.activity is :queued) {
       for tick in step.from..step.to {
-        for earlier in computer.runs.filter(
-          it => it.task == truth.task and it.number < truth.number
-        ) {
-          actual =
-            earlier.ticks.get(tick - computer.records[earlier.ready_record].tick) else continue
-          behind.push(actual)
-          break
+        var actual = List<TrueTick>()
+        for it in earlier {
+          if it.ticks.get(tick - computer.records[it.ready_record].tick) is some(then) {
+            actual.push(then)
+          }
         }
+
+        if lost.is_empty() { actual.truncate(1) }
+        behind.push(actual)
       }
     }
 
     var block = Block()
     block.add(run)
     block.lines.each(line => {
-      possible = behind.count(tick => fits(line.cause, tick, is_whole: lost.is_empty()))
+      possible = behind.count(it => it.any(tick => fits(line.cause, tick, lost.is_empty())))
       if line.cause is :queued {
         expect not lost.is_empty()
       } else {

@@ -885,6 +885,28 @@ test "the earlier run may be incomplete, and its unknown ticks explain nothing" 
   })
 }
 
+test "if a loss has hidden the run that was under way, the next one's sequence is gone by" {
+  with_collector(() => {
+    send(0, [
+      at(0, :ready(job(high), 99)),
+      at(0, :switch(job(high))),
+      at(1, :wait(job(high), 5, low)),
+    ])
+    send_after_loss(4, [
+      at(2, :idle),
+      at(2, :ready(job(high, 2), 99)),
+      at(3, :ready(job(high, 3), 99)),
+    ])
+    send(7, [at(7, :clock)])
+    expect ask("causes 7 1 3")[1]
+      == "  interrupted while no task ran: ticks 4, queued 4, inverted 0, runs 1, enough for 0"
+
+    send(8, [at(7, :switch(job(high)))])
+    expect ask("causes 7 1 3")[1]
+      == "  interrupted by its own earlier run: ticks 4, queued 4, inverted 0, runs 1, enough for 0"
+  })
+}
+
 test "a tick that comes again isn't charged to what was done when it first came" {
   with_collector(() => {
     send(0, [at(0, :ready(job(high), 99)), at(0, :switch(job(low, 0))), at(20, :clock)])
