@@ -1,11 +1,12 @@
 // Keeps runs that an engineer may ask about, and drops the oldest when it's full.
-import shared_state { Visitor }
+import shared_state { Queue, Visitor }
 import ./fifo { Fifo }
 import ./records { RunNumber, TaskId }
 import ./run { Account, Summary }
 import ./outcome { Unseen }
 
 const max_weight = 1_000_000
+const max_shares = 2_000_000  // that its runs have inherited, which never makes it drop one
 
 pub type Entry = run(Account) | brief(Summary) | unseen(Unseen)
 
@@ -33,10 +34,15 @@ pub fn Entry.summary(self) -> Summary? {
 
 pub spec fn Entry.is_miss(self) -> Bool { @summary() is some(it) and it.is_miss() }
 
+// The place of a run that has inherited some shares, and how many.
+data Heir { place: Int, shares: Size }
+
 pub type Journal {
   pub readonly entries: Fifo<Entry> = Fifo(),
   pub readonly dropped: Int = 0,
   weight: Int = 0,
+  heirs: Queue<Heir> = Queue(),
+  shares: Int = 0,
   is_brief: Bool = false,  // whether runs that are put in leave their sequences behind
   pub readonly listed: ProofOnly<List<RunId>> = proof_only([]),  // by place, even if dropped
 }
@@ -68,7 +74,10 @@ fn Journal.as_kept(self, take entry: Entry) -> Entry {
   if @is_brief and entry is :run(run) { :brief(run.summary) } else { entry }
 }
 
-pub fn Journal.visit_tables(edit self, edit visitor: Visitor) { @entries.visit(edit visitor) }
+pub fn Journal.visit_tables(edit self, edit visitor: Visitor) {
+  @entries.visit(edit visitor)
+  @heirs.visit(edit visitor)
+}
 
 // Returns the entry's place, which counts the entries that have been dropped too.
 pub fn Journal.add(edit self, take entry: Entry) -> ignorable Int {
@@ -77,6 +86,7 @@ pub fn Journal.add(edit self, take entry: Entry) -> ignorable Int {
 
   place = @dropped + @entries.size()
   kept = @as_kept(entry)
+  @make_room_for_shares(place, kept)
   @weight += kept.weight()
   @listed = proof_only(@listed + [kept.id()])
   @entries.push_back(kept)
@@ -94,6 +104,31 @@ fn Journal.make_room(edit self) {
   }
 }
 
+// The oldest runs give up what they inherited, if an entry that's about to be put in needs the
+// room.
+fn Journal.make_room_for_shares(edit self, place: Int, entry: Entry) {
+  claim @listed == old @listed and @dropped == old @dropped
+  claim if (old self).has_only_misses() { @has_only_misses() }
+
+  :run(run) = entry else return
+  shares = run.inherited?.size else return
+  @shares += shares
+  while @heirs.first() is some(oldest) and (oldest.place < @dropped or @shares > max_shares) {
+    @shares -= oldest.shares
+    if oldest.place >= @dropped {
+      @entries.update(oldest.place - @dropped, it => it.disinherit())
+    }
+
+    @heirs.pop_front()
+  }
+
+  @heirs.push_back(Heir { place, shares })
+}
+
+fn Entry.disinherit(edit self) {
+  if edit self is :run(run) { run.inherited = none }
+}
+
 // Puts a newer account of a run in its place, unless that has been dropped. It may be a longer one.
 pub fn Journal.replace(edit self, place: Int, run: Account) {
   proved require @has_at(place, id_of(run))
@@ -103,6 +138,7 @@ pub fn Journal.replace(edit self, place: Int, run: Account) {
 
   if place < @dropped { return }
   kept = @as_kept(:run(run))
+  @make_room_for_shares(place, kept)
   @weight += @entries.update(place - @dropped, entry => {
     before = entry.weight()
     entry = kept

@@ -1,4 +1,5 @@
 import ./bench { high, job }
+import ./charge { Charge, Share }
 import ./run { Run, Start }
 
 fn run_of(number: RunNumber, steps: Size) -> Entry {
@@ -51,4 +52,21 @@ test "a run that has grown makes room for itself, but not in a report's copy" {
 
   journal.replace(last, longer)
   expect journal.dropped == 1 and journal.entries.at(98) == :run(longer)
+}
+
+test "the oldest runs give up what they inherited at the limit, and none is dropped for it" {
+  var journal = Journal()
+  share = Share { charge: Charge { cause: :working }, ticks: 1 }
+  shares = Frozen.of(List.filled(10_000, share))
+  is_replaced = each(false, true)
+  for number in 1..=201 {
+    entry = run_of(u32(number), steps: 0)
+    :run(plain) = entry else panic("it's a run")
+    var heir = copy plain
+    heir.inherited = shares
+    if is_replaced { journal.replace(journal.add(entry), heir) } else { journal.add(:run(heir)) }
+  }
+
+  kept = List.filled_by(201, at => journal.find(high.id, u32(at + 1))?.inherited is not none)
+  expect journal.dropped == 0 and kept == [false] + List.filled(200, true)
 }

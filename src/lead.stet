@@ -15,7 +15,10 @@ data Period { era: Int, from: Tick, to: Tick }
 data Part { period: Period, steps: Frozen<List<Step>> }
 
 pub type Lead {
+  max_steps: Size = 1_000_000,   // in the parts, which bounds its memory
+  max_charges: Size = 10_000,    // in the totals, which bounds what each run costs
   parts: Queue<Part> = Queue(),  // in order, with no overlap
+  step_count: Int = 0,
   window: Period = Period { era: 0, from: 0, to: 0 },
   totals: Map<Charge, Tick> = Map(),  // of the parts within the window
 }
@@ -82,11 +85,15 @@ fn Lead.append(edit self, period: Period, steps: Frozen<List<Step>>) {
     if last.era == period.era { rest.from = max(period.from, last.to) }
   }
 
-  if not rest.is_empty() { @parts.push_back(Part { period: rest, steps }) }
+  if steps_in(steps, rest).all(step => step.activity is :queued | :unknown) { return }
+  @step_count += steps.size
+  @parts.push_back(Part { period: rest, steps })
+  while @step_count > @max_steps and @parts.size() > 1 { @drop_oldest() }
 }
 
 fn Lead.drop_oldest(edit self) {
-  oldest = @parts.first()?.period else panic("there's a part")
+  oldest = part_at(@parts, 0).period
+  @step_count -= part_at(@parts, 0).steps.size
   if oldest.era == @window.era { @subtract(@window.clip(oldest.from, oldest.to)) }
   @parts.pop_front()
 }
@@ -103,18 +110,24 @@ fn Lead.slide_to(edit self, wanted: Period) {
 
   @totals.retain((_, ticks) => ticks > 0)
   each_share(@parts, Period { ..wanted, from: @window.to }, (share, until) => {
+    if @totals.size >= @max_charges and not @totals.has(share.charge) { return false }
     @totals.get_or_insert(share.charge, 0) += share.ticks
     @window.to = until
+    true
   })
 }
 
 fn Lead.subtract(edit self, period: Period) {
-  each_share(@parts, period, (share, _) => { @totals[share.charge] -= share.ticks })
+  each_share(@parts, period, (share, _) => {
+    @totals[share.charge] -= share.ticks
+    true
+  })
 }
 
-// Visits what the runs were doing in a period, with the tick at which each share ends. A run that
-// was queued itself, or whose ticks are unknown, explains nothing.
-fn each_share(parts: Queue<Part>, period: Period, visit: fn(Share, Tick)) {
+// Visits what the runs were doing in a period, with the tick at which each share ends, until
+// `visit` returns false. A run that was queued itself, or whose ticks are unknown, explains
+// nothing.
+fn each_share(parts: Queue<Part>, period: Period, visit: fn(Share, Tick) -> Bool) {
   for place in first_after(parts, period.era, period.from)..parts.size() {
     part = part_at(parts, place)
     if period.ends_by(part.period.era, part.period.from) { return }
@@ -123,7 +136,7 @@ fn each_share(parts: Queue<Part>, period: Period, visit: fn(Share, Tick)) {
       if step.activity is :queued { continue }
       charged = charge.of(step.activity) else continue
       ticks = within.clip(step.from, step.to)
-      visit(Share { charge: charged, ticks: ticks.to - ticks.from }, ticks.to)
+      if not visit(Share { charge: charged, ticks: ticks.to - ticks.from }, ticks.to) { return }
     }
   }
 }
