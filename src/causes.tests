@@ -193,7 +193,7 @@ fn fits(cause: TickCause, tick: TrueTick, is_whole: Bool) -> Bool {
     :working => tick.kind is :working
     :interrupted(_) => tick.kind is :interrupted
     :blocked(holds) => {
-      chain = holds.map(it => (Int(it.lock), Int(it.holder)))
+      chain = holds.links().map(it => (Int(it.lock), Int(it.holder)))
       chain[..] == tick.chain.first_items(if is_whole { 99 } else { chain.size })
     }
     :queued => false

@@ -1,14 +1,33 @@
 // What a tick is charged to. That's its step's activity, less what the step's wording leaves out,
 // such as priorities and run numbers, so two ticks have the same cause just if they read the same.
-import ./activity { Activity }
+import ./activity { Activity, Blockage, Link }
 import ./kernel { Processor }
 import ./records { LockId, TaskId, Tick }
 
 pub data Hold { lock: LockId, holder: TaskId }
 
+// Most chains have just one link, and then they cost no allocation to make or to copy.
+pub type Chain { first: Hold, rest: Frozen<List<Hold>>? }
+
+fn Chain.new(blockage: Blockage) -> Chain {
+  rest = blockage.links[1..]
+  Chain {
+    first: hold_of(blockage.links[0]),
+    rest: if rest.is_empty() { none } else { Frozen.of(rest.map(hold_of)) },
+  }
+}
+
+fn hold_of(link: Link) -> Hold { Hold { lock: link.lock, holder: link.holder.id } }
+
+pub fn Chain.links(self) -> List<Hold> {
+  var links: List<Hold> = [@first]
+  if @rest is some(rest) { links.extend(rest) }
+  links
+}
+
 pub type Meanwhile = ran(TaskId) | idle | unknown | deadlock
 
-pub type TickCause = working | queued | interrupted(Meanwhile) | blocked(Frozen<List<Hold>>)
+pub type TickCause = working | queued | interrupted(Meanwhile) | blocked(Chain)
 
 // Only a blockage has a `meanwhile`, by which its ticks are split.
 pub data Charge { cause: TickCause, meanwhile: Meanwhile? = none }
@@ -22,13 +41,12 @@ pub fn of(what: Activity) -> Charge? {
     :queued => Charge { cause: :queued }
     :interrupted(processor) => Charge { cause: :interrupted(meanwhile_on(processor)) }
     :blocked(blockage) => {
-      chain = blockage.links.map(link => Hold { lock: link.lock, holder: link.holder.id })
       meanwhile: Meanwhile = match blockage.end {
         :unblocked(processor) | :unheard(processor) => meanwhile_on(processor)
         :deadlock => :deadlock
       }
 
-      Charge { cause: :blocked(Frozen.of(chain)), meanwhile }
+      Charge { cause: :blocked(Chain(blockage)), meanwhile }
     }
     :unknown => none
   }

@@ -64,7 +64,7 @@ fn cause_text(names: Names, cause: TickCause) -> Text {
     :interrupted(:ran(other)) => "interrupted by {names.task(other)}"
     :interrupted(during) => "interrupted {meanwhile(names, during)}"
     :blocked(chain) => {
-      links = chain.map(link => "{names.lock(link.lock)} held by {names.task(link.holder)}")
+      links = chain.links().map(link => "{names.lock(link.lock)} held by {names.task(link.holder)}")
       "blocked on {links.join(", which is blocked on ")}"
     }
   }
