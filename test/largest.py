@@ -1,6 +1,22 @@
 #!/usr/bin/env python3
 # Sends the largest inputs to the built collector over real sockets, and checks its reports.
+import re
+
 from rig import ask, clock, finish, lock_name, post, ready, release, run, send, switch, take, wait
+
+
+def blocks(command):
+    """Returns each block's lines, once it has checked that they add up."""
+    def field(line, name): return int(re.findall(name + r" (\d+)", line)[-1])
+
+    found = []
+    for line in ask(command):
+        if line.startswith("task"): found.append([])
+        found[-1].append(line)
+    for heading, *lines in found:
+        whole = field(heading, "(?:followed for|response)")
+        assert sum(field(line, "ticks") for line in lines if line[2] != " ") == whole, heading
+    return found
 
 
 def a_million_records():
@@ -21,6 +37,7 @@ def a_million_records():
                                  "inverted 80000, tightest margin -12 in run 54321")
     assert len(ask("misses 1")) == 4001
     assert ask("inversions 1") == ask("worst 1 1") == ask("explain 1 1 54321")
+    assert blocks("causes 1 1")[0][1].endswith("runs 4001, enough for 4001")
 
 
 def the_longest_run():
@@ -30,6 +47,7 @@ def the_longest_run():
     told = ask("worst 2 1")
     assert told[0].endswith("margin -1, working 50000, interrupted 50000, blocked 0, inverted 0")
     assert len(told) == 100_001 and told[-1] == "  99999..100000 working"
+    assert blocks("causes 2")[0][1:] == blocks("causes 2 1 1")[0][1:]
 
 
 def the_longest_chain():
@@ -40,7 +58,7 @@ def the_longest_chain():
     send(3, records + [clock(9)])
     step = ask("explain 3 0 1")[1]
     assert step.count("held by") == 255 and step.endswith("task 255 has priority 9, below 10")
-    assert len(ask("misses 3")) == 256
+    assert len(ask("misses 3")) == len(blocks("causes 3")) == 256
 
 
 def every_backlog_full_and_every_lock_named():
@@ -48,6 +66,8 @@ def every_backlog_full_and_every_lock_named():
     runs = [ready(0, (task, 1, run), 5) for run in range(1, 1001) for task in range(256)]
     end = send(4, names + runs + [clock(9)])
     assert len(ask("misses 4")) == 256_000
+    assert [block[1] for block in blocks("causes 4")] == 256 * [
+        "  interrupted while no task ran: ticks 9000, queued 8991, inverted 0, runs 1000, enough for 0"]
 
     send(4, [clock(10)], first=end + 1)
     assert all("on time 0, late 0, incomplete 1000, open 0" in line for line in ask("tasks 4"))
@@ -68,6 +88,7 @@ def every_task_with_a_thousand_runs_watched():
             assert all(f"followed for {51 if ' run 1:' in line else 0}, already {by} overdue" in line
                        for line in kept)
         assert f"already {by} overdue" in ask("explain 6 255 1000")[0]
+        assert sum("late 0, overdue 1000," in block[0] for block in blocks("causes 6")) == 256
 
     expect_all_overdue(by=10)
     end = send(6, [clock(70)], first=end + 1)
@@ -87,6 +108,7 @@ def the_longest_run_after_a_loss():
     told = ask("inversions 2")
     assert "were lost, ready at 0, deadline 5, followed for 200000, already 219995 overdue" in told[0]
     assert len(told) == 1 + 200_000 + 3 and ask("misses 2") == ask("incomplete 2") == told[:1]
+    assert blocks("causes 2")[0][0] == "task 1: late 0, overdue 1, followed for 200000"
 
 
 def more_misses_than_are_kept():
@@ -96,6 +118,67 @@ def more_misses_than_are_kept():
     assert ask("causes 7 1") == [
         "task 1: late 100500, overdue 0, followed for 201000",
         "  working: ticks 201000, queued 0, inverted 0, runs 100500, enough for 100500"]
+
+
+def a_full_backlog_behind_more_causes_than_fit():
+    runs, low = [(1, 30, run) for run in range(1, 1001)], (3, 10, 0)
+    waits = (record for lock in range(30_000) for record in
+             (switch(2 * lock, runs[0]), wait(2 * lock + 1, runs[0], lock, low)))
+    end = send(8, [*(ready(0, run, 5) for run in runs), *waits, clock(60_000)])
+
+    def expect_traced(heading):
+        [block] = blocks("causes 8")
+        assert block[0].startswith(heading) and len(block) == 1 + 1000 + 999 + 1
+        assert block[2].startswith("  blocked on lock 0 held by task 3: ticks 1000, queued 999,")
+        assert blocks("causes 8 1 1000")[0][1].startswith("  working: ticks 10000, queued 10000,")
+
+    expect_traced("task 1: late 0, overdue 1000,")
+    send(8, [kind(60_000, run) for run in runs for kind in (switch, finish)], end)
+    expect_traced("task 1: late 1000, overdue 0,")
+    assert blocks("causes 8 1 2")[0][1].startswith("  interrupted by its own earlier run: ticks 60000,")
+
+
+def the_widest_block():
+    tasks = [(task, 10, 0) for task in range(256)]
+
+    def records():
+        for lock in range(1000):
+            yield lock_name(0, lock, b"%064d" % lock)
+        for waiter, holder in zip(tasks[1:], tasks[2:]):
+            yield from [switch(0, waiter), wait(0, waiter, 2000 + holder[0], holder)]
+        for lock in range(1000):
+            run = (0, 10, lock + 1)
+            yield from [ready(lock, run, 0), switch(lock, run), wait(lock, run, lock, tasks[1]),
+                        switch(lock + 1, run), finish(lock + 1, run)]
+
+    send(9, records())
+    [block] = blocks("causes 9")
+    assert len(block) == 2001 and block[1].count("held by") == 255
+
+
+def the_tallest_block():
+    def records():
+        for lock in range(1000):
+            run, at = (0, 10, lock + 1), 256 * lock
+            yield from [ready(at, run, 0), switch(at, run), wait(at, run, lock, (1, 10))]
+            yield from (switch(at + task, (task, 10, 0)) for task in range(1, 256))
+            yield from [switch(at + 256, run), finish(at + 256, run)]
+
+    send(9, records())
+    assert len(blocks("causes 9")[0]) == 1 + 1000 * 257
+
+
+def a_backlog_of_long_runs_doesnt_stay_in_memory():
+    def records():
+        yield from (ready(0, (1, 30, run), 5) for run in range(1, 1001))
+        for number in range(1, 1001):
+            run, handler = (1, 30, number), (4, 40, 0)
+            yield from (switch(tick, handler if tick % 2 else run)
+                        for tick in range(3000 * (number - 1), 3000 * number + 1))
+            yield finish(3000 * number, run)
+
+    send(10, records())
+    assert blocks("causes 10")[0][0].startswith("task 1: late 1000, overdue 0,")
 
 
 def starve(tasks, ticks, priority=1):
@@ -116,7 +199,7 @@ def many_long_runs_that_are_still_open():
     send(5, starve(tasks=100, ticks=90_000))
     assert len(ask("misses 5")) == 100
     assert all("open 1, overdue 1, inverted 0" in line for line in ask("tasks 5")[:100])
-    assert ask("inversions 5") == []
+    assert ask("inversions 5") == [] and len(blocks("causes 5")) == 100
 
 
 def more_open_inversions_than_fit_in_memory():
@@ -140,6 +223,7 @@ def many_long_runs_after_a_loss():
             assert len(told) == 100, told[0]
             assert all(f"followed for {followed}, already 89994 overdue" in line for line in told)
         assert all("incomplete 1, open 0, overdue 1," in line for line in ask("tasks 5")[:100])
+        assert len(blocks("causes 5")) == 100
 
     expect_all_listed(followed=89_999)
     send(5, [clock(90_000)], first=end + 1)  # Explaining them all at this loss is too much.
@@ -190,6 +274,10 @@ run(the_longest_chain)
 run(every_backlog_full_and_every_lock_named)
 run(every_task_with_a_thousand_runs_watched)
 run(long_runs_after_a_loss_dont_stay_for_ever)
+run(the_widest_block)
+run(the_tallest_block)
+run(a_full_backlog_behind_more_causes_than_fit, STET_MEMORY="200M")
+run(a_backlog_of_long_runs_doesnt_stay_in_memory, STET_MEMORY="120M")
 run(many_long_runs_that_are_still_open, STET_MEMORY="200M")
 run(more_open_inversions_than_fit_in_memory, STET_MEMORY="50M")
 run(many_long_runs_after_a_loss, STET_MEMORY="200M")

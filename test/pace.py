@@ -5,7 +5,7 @@ import itertools
 import time
 
 import rig
-from rig import ask, clock, finish, lock_name, post, ready, release, run, send, switch, take
+from rig import ask, clock, finish, lock_name, post, ready, release, run, send, switch, take, wait
 
 MARKER = 1000  # a trace that shows when all that was sent before has been read
 TICK = 100_000  # later than anything that a trace is filled with
@@ -70,6 +70,31 @@ def a_long_run_doesnt_make_each_loss_cost_more():
     assert long / short < 3, long / short
 
 
+def late_runs_cost_the_same_whatever_came_before():
+    def cost_of_backlog(waits, locks, are_queued):
+        runs, low = [(1, 30, number) for number in range(1, 1001)], (3, 10, 0)
+        blocked = [record for at in range(waits) for record in
+                   (switch(at, runs[0]), wait(at, runs[0], at % locks, low))]
+        later = [ready(0 if are_queued else TICK, run, 0) for run in runs[1:]]
+        first = send(3, [ready(0, runs[0], 0), *(later + blocked if are_queued else blocked + later),
+                         switch(TICK, runs[0]), finish(TICK, runs[0])])
+        began = cpu_seconds()
+        for at, run in enumerate(runs[1:]):
+            post(3, first + 2 * at, [switch(TICK + at, run), finish(TICK + at + 1, run)])
+            if at % 200 == 0: send(MARKER, [clock(0)], first=rig.settled(MARKER))
+        send(3, [clock(TICK + 999)], first + 2 * 999)
+        spent = cpu_seconds() - began
+        assert ask("causes 3")[0].startswith("task 1: late 1000,")
+        ask("forget 3")
+        return spent
+
+    usual, behind_a_long_run, in_a_full_block = (
+        min(cost_of_backlog(*case) for _ in range(3))
+        for case in [(5, 5, True), (40_000, 5, True), (2000, 2000, False)])
+    print(behind_a_long_run / usual, in_a_full_block / usual)
+    assert max(behind_a_long_run, in_a_full_block) / usual < 3
+
+
 def nothing_that_a_trace_holds_slows_the_intake():
     backlogs = [ready(0, (task, 1, number), 5) for task in range(1, 51) for number in range(1, 1001)]
     switches = [switch(tick, (254 + tick % 2, 9, 0)) for tick in range(90_000)]
@@ -90,4 +115,5 @@ def nothing_that_a_trace_holds_slows_the_intake():
 
 run(a_few_losses_dont_slow_the_intake)
 run(a_long_run_doesnt_make_each_loss_cost_more)
+run(late_runs_cost_the_same_whatever_came_before)
 run(nothing_that_a_trace_holds_slows_the_intake)
