@@ -2,7 +2,7 @@
 import shared_state { Table, Visitor }
 import ./charge { Charge, Meanwhile, TickCause }
 import ./fifo { Fifo }
-import ./run { Account, Summary }
+import ./run { Account, Step, Summary, inverted_ticks, unknown_ticks }
 import ./records { Tick }
 
 const max_causes = 1000
@@ -48,6 +48,27 @@ pub type Block {
   places: Table<TickCause, Int> = Table(),
   pub readonly other: Ticks = Ticks {},  // those of the causes that came too late to fit
 }
+  // **Adding up.** Its lines and its other causes have all the ticks that its runs were followed
+  // for.
+  claim @lines.items.sum(line => line.ticks.all) + @other.all == @followed
+
+  // **Causes.** Each has one line at most, and none goes without until the block is full.
+  claim every place, line in @lines.items { @places.get(line.cause) == place }
+  claim every cause: TickCause {
+    if @places.get(cause) is some(place) { @lines.items.get(place)?.cause == cause }
+  }
+
+  claim @other.all == 0 or @lines.items.size >= 1000
+
+pub spec fn Block.inverted(self) -> Int {
+  @lines.items.sum(line => line.ticks.inverted) + @other.inverted
+}
+
+// Whether it has just one run's ticks and inverted ticks more than before.
+pub spec fn Block.has_added(self, before: Block, run: Summary) -> Bool {
+  @followed == before.followed + run.working + run.interrupted + run.blocked
+    and @inverted() == before.inverted() + run.inverted
+}
 
 pub fn Block.new() -> Block { Block {} }
 
@@ -57,6 +78,8 @@ pub fn Block.visit_tables(edit self, edit visitor: Visitor) {
 }
 
 pub fn Block.add(edit self, run: Account) {
+  claim @has_added(old self, run.summary)
+
   summary = run.summary
   if summary.verdict() is :late {
     @late += 1
@@ -64,13 +87,13 @@ pub fn Block.add(edit self, run: Account) {
     @overdue += 1
   }
 
-  @followed += summary.followed()
-
   // The queued ticks that no earlier run explains are left as they're told.
-  var left: Tick =
-    run.steps.sum(step => if step.activity is :queued { step.to - step.from } else { 0 })
+  var left: Tick = run.steps.sum(step => queued_ticks(step))
+  spec queued = left
   if run.inherited is some(shares) {
     for share in shares {
+      invariant @followed + left == old @followed + queued and @inverted() == (old self).inverted()
+
       @add_ticks(summary, share.charge, Ticks { all: share.ticks, queued: share.ticks })
       left -= share.ticks
     }
@@ -80,7 +103,17 @@ pub fn Block.add(edit self, run: Account) {
     @add_ticks(summary, Charge { cause: :queued }, Ticks { all: left, queued: left })
   }
 
-  for step in run.steps {
+  for at, step in run.steps.value {
+    invariant @followed
+        - old @followed
+        - queued
+        + run.steps.value[..at].sum(it => queued_ticks(it))
+        + run.steps.value[..at].sum(it => unknown_ticks(it))
+      == if at == 0 { 0 } else { run.steps[at - 1].to - summary.start.tick }
+    invariant @inverted()
+      == (old self).inverted()
+        + run.steps.value[..at].sum(it => inverted_ticks(it, summary.start.actor.task))
+
     if step.activity is :queued { continue }
     charged = charge.of(step.activity) else continue
     length = step.to - step.from
@@ -92,9 +125,21 @@ pub fn Block.add(edit self, run: Account) {
   }
 }
 
+fn queued_ticks(step: Step) -> Int {
+  if step.activity is :queued { step.to - step.from } else { 0 }
+}
+
 fn Block.add_ticks(edit self, run: Summary, charged: Charge, ticks: Ticks) {
-  place = @place_for(charged.cause) else return @other.add(ticks)
-  @lines.update(place, line => line.add(run, charged.meanwhile, ticks))
+  claim @followed == old @followed + ticks.all
+  claim @inverted() == (old self).inverted() + ticks.inverted
+
+  if @place_for(charged.cause) is some(place) {
+    @lines.update(place, line => line.add(run, charged.meanwhile, ticks))
+  } else {
+    @other.add(ticks)
+  }
+
+  @followed += ticks.all
 }
 
 // Finds a cause's line, or else begins one if there's room.

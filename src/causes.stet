@@ -20,6 +20,16 @@ pub fn Causes.visit_tables(edit self, edit visitor: Visitor) {
 pub fn Causes.add(edit self, edit run: Account, schedule: Schedule, rewinds: [Rewind] = []) {
   claim run.summary == old run.summary and run.steps == old run.steps
 
+  // **Misses.** A miss adds its own ticks to its own task's block, and nothing else changes one.
+  claim every task: TaskId {
+    before = (old @blocks).get(task)
+    if task == run.summary.start.actor.task.id and run.summary.is_miss() {
+      @blocks.get(task) is some(after) and after.has_added(before else Block(), run.summary)
+    } else {
+      identical(@blocks.get(task), before)
+    }
+  }
+
   task = run.summary.start.actor.task.id
 
   // A run that hasn't begun yet can't have been queued in any tick that has been told.

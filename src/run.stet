@@ -113,11 +113,11 @@ spec fn blocked_ticks(step: Step) -> Int {
   if step.activity is :blocked(_) { step.to - step.from } else { 0 }
 }
 
-spec fn unknown_ticks(step: Step) -> Int {
+pub spec fn unknown_ticks(step: Step) -> Int {
   if step.activity is :unknown { step.to - step.from } else { 0 }
 }
 
-spec fn inverted_ticks(step: Step, victim: Task) -> Int {
+pub spec fn inverted_ticks(step: Step, victim: Task) -> Int {
   if step.activity.is_inversion(victim) { step.to - step.from } else { 0 }
 }
 
