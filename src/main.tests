@@ -941,6 +941,7 @@ test "benches send at once, backward and twice over, while an engineer asks" {
       for first in reverse 0..story.size / 3 {
         if trace == 0 {
           expect ask("traces").last() == "ok"
+          expect ask("causes 1").last() is some("ok" | "error: there's no such trace")
         } else {
           for _ in 0..2 { send(3 * first, story[3 * first..3 * first + 3], u32(trace)) }
         }
@@ -948,7 +949,10 @@ test "benches send at once, backward and twice over, while an engineer asks" {
     }))
 
     wait(250ms)
-    for trace in 1..4 { expect ask("worst {trace} 1") == pathfinder_explained() }
+    for trace in 1..4 {
+      expect ask("worst {trace} 1") == pathfinder_explained()
+      expect ask("causes {trace}")[0] == "task 1: late 1, overdue 0, followed for 85"
+    }
   })
 }
 
