@@ -2,6 +2,7 @@
 
 ## Open questions about the spec
 - **When has a cause come too late to fit?** A block takes its runs in order, and keeps the first 1,000 causes that it meets. So the cause with the most ticks can be among the `other causes`, and so can `working`.
+- **Which limits may leave a queued tick untraced?** The ticket allows some and names none. README.md has the three that bound memory and the intake's time. A block doesn't say when one was reached, so its `interrupted by its own earlier run` looks just like a loss's.
 
 ## Rules that must always hold
 Rules 4 and 8, and the second half of rule 9, hold within README.md's limits.

@@ -56,13 +56,36 @@ A run's *margin* is its deadline less its response time. Each run is on time, la
 
 A run that a loss cut off stays incomplete, but is explained again from its next `switch` or `wait`. The ticks between are `unknown, because records were lost`, and count toward no total. Its inversions count like any other run's, and so do an open run's.
 
+## Causes
+A task's block covers all its misses as they're told now: late, open or incomplete, even those that `misses` has dropped. A tick's *cause* is the wording of its step, up to a blockage's last holder. A queued tick takes the cause of the same tick in the earlier run that was under way then. If no earlier run's sequence explains it, it stays `interrupted by its own earlier run`. Unknown ticks have no cause.
+
+The cause with the most ticks comes first, and a blockage's ticks are split by what ran.
+
+| On a cause's line | Counts |
+|-|-|
+| `ticks` | Its ticks |
+| `queued` | Those of them that were queued. So queued `working` ticks are the work of earlier runs |
+| `inverted` | Those that are inverted in the runs' own sequences, which a queued tick never is |
+| `runs` | The runs that have this cause |
+| `enough for` | The late runs that would have been on time with its ticks taken off |
+
+A block has up to 1,000 causes, which are the first that it meets. The rest share its last line. If a run works between waits of one tick for each of 1,002 locks, all held by a less urgent task, its block ends
+
+      other causes: ticks 3, queued 0, inverted 3
+
+Queued ticks also stay `interrupted by its own earlier run` at these limits:
+- A tick that comes again after the ticks have gone back isn't charged to what was done the time before.
+- A task's latest million steps are kept for the runs that are queued behind them.
+- A queued step is traced through up to 10,000 different causes, where a blockage counts once for each thing that ran.
+- A trace's kept misses hold up to 2 million of those between them, and so do its incomplete runs. The oldest runs' own blocks then lose theirs, though a task's block and its worst runs never do.
+
 ## Limits
 These can hide a late run:
 - **A reboot under the same trace number.** Its records are ignored as repeats until their numbers pass the old ones. Only `ignored` in `traces` hints at it.
 - **A task that restarts at run 1.** Each `ready` is a contradiction until it passes the task's old runs, and those runs are in no report.
 - **A stray high record number.** One such datagram makes the rest of its trace be ignored.
 - **A run that's no longer watched,** at one of the limits below. It isn't a miss if it passes its deadline only after that. Nor is it explained any further, or retold.
-- **Records that overflow during a long report.** Nothing is read while a report is gathered, and what overflows the socket's buffer meanwhile is lost. With 100 unfinished runs that nearly fill the history, `misses`, `tasks` and `incomplete` take up to 0.9 s. `inversions` is gathered a task at a time as it's sent, so in a long reply a later task may be shown at a later tick.
+- **Records that overflow during a long report.** Nothing is read while a report is gathered, and what overflows the socket's buffer meanwhile is lost. With 100 unfinished runs that nearly fill the history, `misses`, `tasks` and `incomplete` take up to 0.9 s. `inversions` is gathered a task at a time as it's sent, so in a long reply a later task may be shown at a later tick. So is `causes`, which takes up to twice as long as `misses` for such runs.
 
 The others:
 - The flight computer has one processor.
@@ -75,6 +98,8 @@ The others:
 - If taking in a datagram would exceed the memory limit (`STET_MEMORY`) or take 10 s, as when a loss ends many long runs, its trace's open runs are marked incomplete with no sequence, and aren't watched. Those that are already overdue are still misses. A run that was being explained again after a loss loses that stretch, and its account ends for good, though it's still watched. If that isn't enough, the watch on other runs ends too, a task at a time, and last of all that datagram is dropped and counted.
 
 On one core it took in 1.6 million records a second in datagrams of 80, with no loss. It kept up with 100,000 a second sent singly, even when one in a thousand was lost on the way. The worst case that we tried was 254 runs that each filled the history. That held up the intake for 1 to 2 s to list and 3 s to close, and took 1.2 GB.
+
+To add up causes, batched intake takes about 20% more processor time if every run is late, and about twice as much if they're all queued too. A queued run costs more the more different causes it waited through. With 900 runs always queued, each blocked on a lock of its own, it took in 70,000 records a second.
 
 ## What's proved
 These hold for any records, even senseless ones. They're about calls that return, and only the decoder is proved never to panic.
@@ -99,6 +124,10 @@ These hold for any records, even senseless ones. They're about calls that return
 - Every blockage has at least one lock and its holder. Each link is a wait in the rebuilt schedule, and the chain stops only at a holder that isn't known to be blocked, or at a deadlock.
 - If a blocked run's chain of waiting leads to a less urgent holder, however long it is, that's an inversion, and the nearest such holder is blamed. Otherwise, except in a deadlock, a less urgent task that has the processor is blamed for a blocked or interrupted run. Nobody else ever is.
 
+**Causes**
+- A block's lines and its `other causes` add up exactly to the ticks that its runs were followed for, and to their inverted ticks. No cause has two lines, and there are no `other causes` until it has 1,000.
+- A run that's handed to the blocks adds its ticks to its own task's block exactly when it's a miss, and to no other. That each run is handed over once is only tested.
+
 **Datagrams**
 - No record is passed on twice, out of order or under another number, and none is held back once its turn has come.
 - Only skipped records are counted as lost. A record that's waiting its turn is never skipped, unless its datagram is dropped at a limit. Nor is a missing one, until a datagram has waited 200 ms or more than 1,024 are waiting.
@@ -112,5 +141,6 @@ Drawn tests compare the collector with two models. A simulated flight computer n
 - Which records are contradictions, apart from a tick that goes back, and that nothing from before one is trusted.
 - How long an incomplete run is known to have lasted after it's given up, and so whether it becomes a miss and how far overdue. Also that `misses` lists the open runs that are overdue, and that `incomplete` leaves no run out.
 - That a run is queued for as long as an earlier run of its task is known to have lasted, whether or not it has been cut off, and that no complete run is given an inversion that it didn't have, even after a loss, unless that hid a deadlock.
+- Which cause each tick is charged to, and so that a queued tick is never charged to something that no earlier run was doing then. Also the rest of a block: its counts of runs and of queued ticks, `enough for`, the lines under a blockage, and their order. Each block is compared with adding up by hand what `explain` says.
 - That repeated and shuffled datagrams change no report, even if the collector is held up while they arrive.
 - What the decoder reads, which run each command shows, the wording of reports, the limits and the network. That includes giving up an open run only at a limit, and going on after a datagram that's too costly. test/ runs the largest inputs through the built program, and checks that a datagram costs about the same whatever its trace holds.
