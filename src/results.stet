@@ -119,14 +119,14 @@ fn Results.settle(edit self, take news: Outcome, schedule: Schedule) {
   }
 }
 
-fn Results.add_run(edit self, run: Account, schedule: Schedule) {
-  spec actor = run.summary.start.actor
+fn Results.add_run(edit self, take run: Account, schedule: Schedule) {
+  spec actor = (old run).summary.start.actor
   proved require @is_next(run)
   claim every task: TaskId {
     @run_count(task) == (old self).run_count(task) + if task == actor.task.id { 1 } else { 0 }
   }
 
-  claim @has_judged(old self, run.summary)
+  claim @has_judged(old self, (old run).summary)
 
   task = run.summary.start.actor.task.id
   if run.summary.ending is :finished { @release(run.summary.start.actor, schedule) }
@@ -134,7 +134,8 @@ fn Results.add_run(edit self, run: Account, schedule: Schedule) {
     @begin_watching(run)
     if @watch.size(task) > max_watched { @conclude_oldest(task, schedule) }
   } else {
-    @add_final(run, schedule)
+    @causes.add(edit run, schedule)
+    @add_final(run)
   }
 }
 
@@ -156,11 +157,10 @@ spec fn Results.has_added(self, before: Results, run: Account) -> Bool {
 }
 
 // Adds a run that no later record can change.
-fn Results.add_final(edit self, take run: Account, schedule: Schedule) {
+fn Results.add_final(edit self, run: Account) {
   proved require @is_next(run)
-  claim @has_added(old self, old run) and @has_judged(old self, old run.summary)
+  claim @has_added(old self, run) and @has_judged(old self, run.summary)
 
-  @causes.add(edit run, schedule)
   _ = list_if_missed(edit @misses, run)
   if run.summary.ending is :incomplete(_) { @incomplete.add(:run(run)) }
   count(edit @tallies, run)
