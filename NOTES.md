@@ -1,8 +1,8 @@
 # Notes
 
 ## Open questions about the spec
-- **When has a cause come too late to fit?** A block takes its runs in order, and keeps the first 1,000 causes that it meets. So the cause with the most ticks can be among the `other causes`, and so can `working`.
-- **Which limits may leave a queued tick untraced?** The ticket allows some and names none. README.md has the three that bound memory and the intake's time. A block doesn't say when one was reached, so its `interrupted by its own earlier run` looks just like a loss's.
+- **Is a run asleep if its task went to sleep in run 0?** No, just as it isn't blocked by a wait in run 0. So a run that becomes ready meanwhile is interrupted, and can be inverted. A `ready` doesn't end the sleep, though, so for a chain of waiting that task still slept.
+- **May a `wake` name a run that's queued, or hasn't begun?** It's taken like any other record of that run's. So it's a contradiction if the run is behind an open one, and a later `ready` for that run is one too.
 
 ## Rules that must always hold
 Rules 4 and 8, and the second half of rule 9, hold within README.md's limits.
@@ -18,30 +18,37 @@ Rules 4 and 8, and the second half of rule 9, hold within README.md's limits.
 9. A complete run is never given an inversion for ticks that it spent behind an earlier run of its own task. Short of a contradiction, no run keeps one for ticks that the records show it spent there.
 10. Each explained tick of a block's runs is charged to exactly one cause, so the block's ticks and inverted ticks add up exactly to its runs' own.
 11. A queued tick is never charged to something that no earlier run of its task was doing then.
+12. The ticks in which a run is known to be asleep are never told as an inversion of that run.
+13. A trace with no `sleep` or `wake` gets the same reports as it did before there were such records.
 
 ## Other rules
 - A run that finishes exactly at its deadline is on time. Of runs with the same margin, the earliest is the worst.
 - Overlap goes by record numbers: a run is incomplete if any record between its `ready` and its `finish` is lost, whichever task that record was about.
 - An incomplete run has no response time or margin, and is never a task's worst. It's explained up to the last record before it was cut off.
-- A run that a loss cut off is explained again from the next `switch` or `wait` whose actor is that run, for as long as it's known to last, and so after each further loss. It's told there as a run that began after the loss would be. It stays incomplete, and isn't open. A contradiction ends the account of every earlier run for good, and no other incomplete run is explained again.
+- A run that a loss cut off is explained again from the next `switch`, `wait` or `sleep` whose actor is that run, for as long as it's known to last, and so after each further loss. It's told there as a run that began after the loss would be. It stays incomplete, and isn't open. A contradiction ends the account of every earlier run for good, and no other incomplete run is explained again.
 - All of a run's stretches after losses share one history. Once that's used up it's never explained again, so a later inversion of its isn't shown.
 - Ticks that go back in a loss aren't a contradiction. The run is explained again only past the tick where its account had ended, so an inversion in the ticks that come twice isn't told.
-- If a later run of its task acts, a run's account stops, and its next `switch` or `wait` takes it up again. The ticks between are called unknown because records were lost, though none went missing just then.
+- If a later run of its task acts, a run's account stops, and its next `switch`, `wait` or `sleep` takes it up again. The ticks between are called unknown because records were lost, though none went missing just then.
 - The ticks between two stretches are one unknown step, which counts toward no total. A sequence may begin with one but never ends with one, and no step is empty.
 - A record shows that its actor's run, and each later run of that task that has begun, lasted up to its tick. From then on such a run is *known to last* until its `finish`, or the last record before the next loss or contradiction. So is a run that's cut off by the history or the backlog, since nothing was lost. Run 0 shows nothing.
 - An incomplete run whose `ready` came is a miss once it's known to have lasted past its deadline. It's listed and counted as overdue once, and `already N overdue` goes up to the latest tick that it's known to have lasted to.
 - If an incomplete run is known to be going on, and a later run of its task acts, the earlier one is known to last only until the record before. That isn't counted as a contradiction. Once a run's `finish` has come, a record that names it or an earlier run shows nothing about how long any run lasted.
 - Runs whose `ready` never came are counted as incomplete, once a later run number shows that they began. If an incomplete run finishes and its task's next `ready` skips some, with no loss or contradiction between, they're taken to have begun in an earlier loss and to be going on still. Runs from before the collector started are incomplete too.
-- A run that begins after a loss is judged as usual. Its sequence says so where the loss has hidden who was running, or whether a holder was blocked too, and an inversion may be missed there. If the loss hid a deadlock, a less urgent task that has the processor is still blamed.
-- A record that contradicts earlier ones is treated as if records were lost before it. That's a tick that goes back, a lock with two holders, a wait or a finish without the processor, or a run out of order: a `ready` for a run that was already mentioned, a `ready` that skips run numbers while a run is open, or any other record from a run that's behind an open one.
-- A waiter is blocked only while someone holds the lock. All other time without the processor is interrupted, even if no task runs. So is a sleep in the middle of a run, which is an inversion if a less urgent task runs meanwhile.
+- A run that begins after a loss is judged as usual. Its sequence says so where the loss has hidden who was running, or whether a holder was blocked too, and an inversion may be missed there. If the loss hid a deadlock or a holder's sleep, a less urgent task that has the processor is still blamed.
+- A record that contradicts earlier ones is treated as if records were lost before it. That's a tick that goes back, a lock with two holders, a wait, a sleep or a finish without the processor, or a run out of order: a `ready` for a run that was already mentioned, a `ready` that skips run numbers while a run is open, or any other record from a run that's behind an open one.
+- A waiter is blocked only while someone holds the lock. All other time without the processor is interrupted, even if no task runs. So is a sleep, whose step reads `asleep` whatever ran meanwhile.
+- A sleep ends at its task's `wake`, whichever run that names, or at anything that would end a wait: its task's `switch`, `take`, `wait`, `give up` or `finish`, a loss or a contradiction. A sleeping task takes no entries of history.
+- A `wake` for a task that isn't known to be asleep ends nothing, and isn't in itself a contradiction. So after a loss, a holder that has only sent a `wake` may still be blocked too.
+- If a chain of waiting ends at a holder that's asleep, in whichever run, the step says that it slept in place of what ran.
 - A run that's queued behind an earlier run of its own task is interrupted. Any blockage or inversion then belongs to the earlier run. It's queued from its `ready` up to the latest tick that an earlier run is known to have lasted to, even if that run is incomplete or its `ready` never came. So a later record can change the sequence of an open run, or of one that a loss, the history or the backlog cut off. Unknown ticks stay unknown. A run that a contradiction came after isn't retold, unless the history or the backlog had already cut it off. Later means in the order of the records, even if the ticks have gone back.
-- A tick is inverted if a holder in the run's chain is less urgent, or a less urgent task has the processor. In a deadlock only the holders count, and equal priorities never do.
+- A tick is inverted if a holder in the run's chain is less urgent, or a less urgent task has the processor. In a deadlock, or if the last holder is asleep, only the holders count. Equal priorities never do, and a run that's asleep isn't inverted.
 - `inversions` and a task's count of inverted runs cover every run once, whether it has ended or not. An open run counts up to the latest tick. Of a task's runs that lost equally many ticks, the earliest is shown.
 - Dropping a trace's open runs for lack of memory or time also ends what's known of its incomplete runs, as a loss does.
 - A trace that's forgotten while its bench is still sending begins again, with its earlier records counted as lost.
 - A task's block in `causes` covers each of its misses once, as it's told now, whether it's late, open or incomplete, and even if `misses` has dropped it. A miss with no explained tick counts only in the first line.
 - A tick's cause is its step's wording, without any INVERSION remark, and for a blockage up to the last holder. Names, priorities and run numbers never tell causes apart. Unknown ticks have no cause.
 - A queued tick takes the cause of the same tick in the earlier run that was under way then, however far back that run is and however it ended. It's never inverted. If no earlier run's sequence explains it, it stays `interrupted by its own earlier run`. If the ticks have gone back, a tick that comes again isn't the same tick. If a loss has hidden that a still earlier run was going on, the sequence that's told is gone by, until it's retold.
+- A block takes its runs in order, and keeps the first 1,000 causes that it meets. So the cause with the most ticks can be among the `other causes`, and so can `working`.
+- A block doesn't say when one of README.md's limits left a queued tick untraced, so its `interrupted by its own earlier run` looks just like a loss's.
 - A cause is `enough for` a late run if it has at least as many of the run's ticks as the run was late by.
 - Causes, and the lines under a blockage, go by most ticks, and then by their wording without names, byte by byte. None has 0 ticks.
