@@ -18,7 +18,7 @@ Datagrams may be repeated, and may overlap. One that comes early waits 200 ms fo
 ## A record
 Each record is its kind (u8), its tick (u63), and then the fields below. A tick is any unit of time. Ticks never go back, and several records may share one.
 
-A trace begins with no task running and no lock held or waited for. If a test starts while some are, send their `take`, `switch` and `wait` records first.
+A trace begins with no task running or asleep, and no lock held or waited for. If a test starts while some are, send their `take`, `switch`, `wait` and `sleep` records first.
 
 An *actor* is a task (u8), its priority (u8) and a run number (u32).
 - A higher priority is more urgent. Send the task's own priority, and not one that it has inherited.
@@ -27,7 +27,7 @@ An *actor* is a task (u8), its priority (u8) and a run number (u32).
 | Kind | | Fields | Means |
 |-|-|-|-|
 | 1 | ready | actor, deadline (u63) | A run begins, and has `deadline` ticks to finish. |
-| 2 | switch | actor | It gets the processor. That ends any wait of its task's. |
+| 2 | switch | actor | It gets the processor. That ends any wait or sleep of its task's. |
 | 3 | idle | | No task has the processor. |
 | 4 | take | actor, lock (u16) | It takes the lock or is handed it, which ends its wait. |
 | 5 | release | actor, lock (u16) | It releases the lock. For a recursive lock, send only the outermost take and release. |
@@ -37,3 +37,7 @@ An *actor* is a task (u8), its priority (u8) and a run number (u32).
 | 9 | clock | | Nothing happened. Send one now and then, and at the end of a test, since only a later record can reveal a loss or an overdue run. |
 | 10 | task name | task (u8), size (u8), name | Optional. A name is 1 to 64 bytes of printable ASCII. Repeat it now and then, in case it's lost. |
 | 11 | lock name | lock (u16), size (u8), name | The same, for a lock. |
+| 12 | sleep | actor | It leaves the processor to sleep. |
+| 13 | wake | actor | It wants the processor again. If its task isn't asleep, that ends nothing. |
+
+A sleep ends at its task's `wake`, or at any record that would end a wait: its `switch`, `take`, `wait`, `give up` or `finish`. Without a `wake`, the time that it spends wanting the processor again is told as part of the sleep.

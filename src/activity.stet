@@ -6,6 +6,7 @@ pub type Activity =
   | working
   | queued                  // behind an earlier run of its own task, which counts as interrupted
   | interrupted(Processor)  // able to run, but without the processor
+  | asleep                  // whatever runs meanwhile, which counts as interrupted too
   | blocked(Blockage)
   | unknown  // because records were lost
 
@@ -45,18 +46,27 @@ spec fn has_processor(scene: Scene, actor: Actor) -> Bool {
     and current.run == actor.run
 }
 
-// Whether an earlier run of its task is running or waiting. Run 0 isn't an earlier run.
+// Whether an earlier run of its task is running, waiting or asleep. Run 0 isn't an earlier run.
 spec fn is_behind(scene: Scene, actor: Actor) -> Bool {
   (scene.processor is :running(current)
       and current.task.id == actor.task.id
       and 0 < current.run < actor.run)
     or (scene.waits.get(actor.task.id) is some(wait) and 0 < wait.run < actor.run)
+    or (scene.sleepers.get(actor.task.id) is some(run) and 0 < run < actor.run)
+}
+
+// Whether it's this run's turn, and it has left the processor to sleep.
+spec fn is_asleep(scene: Scene, actor: Actor) -> Bool {
+  not has_processor(scene, actor)
+    and not is_behind(scene, actor)
+    and scene.sleepers.get(actor.task.id) == actor.run
 }
 
 // Whether it's this run's turn, and it's off the processor for want of a lock that someone holds.
 spec fn is_held_up(scene: Scene, actor: Actor) -> Bool {
   not has_processor(scene, actor)
     and not is_behind(scene, actor)
+    and not is_asleep(scene, actor)
     and is_blocked(scene, actor.task.id)
     and scene.waits.get(actor.task.id)?.run == actor.run
 }
@@ -98,6 +108,7 @@ pub fn of(scene: Scene, actor: Actor) -> Activity {
   // **Kinds of tick.** None is passed off as another.
   claim (result is :working) == has_processor(scene, actor)
   claim (result is :queued) == (is_behind(scene, actor) and not has_processor(scene, actor))
+  claim (result is :asleep) == is_asleep(scene, actor)
   claim (result is :blocked(_)) == is_held_up(scene, actor)
   claim if result is :interrupted(processor) { processor == scene.processor }
   claim result is not :unknown
@@ -112,11 +123,15 @@ pub fn of(scene: Scene, actor: Actor) -> Activity {
     if is_earlier(current.run, actor) { return :queued }
   }
 
-  if scene.waits.get(actor.task.id) is some(wait) {
-    if is_earlier(wait.run, actor) { return :queued }
-    if wait.run == actor.run and follow_chain(scene, actor.task.id) is some(blockage) {
-      return :blocked(blockage)
-    }
+  waits_in = scene.waits.get(actor.task.id)?.run
+  if waits_in is some(run) and is_earlier(run, actor) { return :queued }
+  if scene.sleepers.get(actor.task.id) is some(run) {
+    if is_earlier(run, actor) { return :queued }
+    if run == actor.run { return :asleep }
+  }
+
+  if waits_in == actor.run and follow_chain(scene, actor.task.id) is some(blockage) {
+    return :blocked(blockage)
   }
 
   :interrupted(scene.processor)
@@ -168,7 +183,7 @@ pub fn Activity.culprit(self, victim: Task) -> Task? {
   }
 
   processor = match self {
-    :working | :queued | :unknown => return none
+    :working | :queued | :asleep | :unknown => return none
     :interrupted(processor) => processor
     :blocked(blockage) => {
       for link in blockage.links {

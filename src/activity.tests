@@ -47,7 +47,30 @@ test "a deadlock ends the chain, even if the run is outside the circle" {
 }
 
 test "a run is queued while its task is busy with an earlier one" {
-  expect after([each(:switch(job(high)), :wait(job(high), 5, low))], job(high, 2)) == :queued
+  busy: Event = each(:switch(job(high)), :wait(job(high), 5, low), :sleep(job(high)))
+  expect after([busy], job(high, 2)) == :queued
+}
+
+test "a sleep ends at its task's wake or at what would end a wait, and at nothing else" {
+  asleep: List<Event> = [:sleep(job(high)), :switch(job(low))]
+  if each(true, false) {
+    end: Event =
+      each(:wake(job(high)), :wake(job(high, 0)), :acquire(job(high), 5), :give_up(job(high)))
+    expect after(asleep + [end], job(high)) == :interrupted(:running(job(low)))
+  } else {
+    other: Event = each(:wake(job(low)), :release(job(high), 5), :ready(job(high, 2), 9), :idle)
+    expect after(asleep + [other], job(high)) == :asleep
+  }
+}
+
+test "a sleep in run 0 isn't a run's own" {
+  expect after([:sleep(job(high, 0)), :switch(job(low))], job(high)).culprit(high) == low
+}
+
+test "a wake ends no wait, nor the doubt that a loss left" {
+  events: List<Event> = [:wait(job(high), 5, low), :wake(job(high)), :wake(job(low))]
+  expect after(events, job(high)) == blocked([(5, low)], :unblocked(:idle))
+  expect after(events, job(high), Kernel.after_loss()) == blocked([(5, low)], :unheard(:idle))
 }
 
 test "after a loss, a chain may go on until its last holder is heard from" {

@@ -31,6 +31,8 @@ fn kind_and_fields(event: Event) -> (u8, List<u8>) {
     :clock => (9, [])
     :name(:task(id), name) => (10, concat([[id, u8(name.size)], name]))
     :name(:lock(id), name) => (11, concat([id.be_bytes(), [u8(name.size)], name]))
+    :sleep(actor) => (12, actor_bytes(actor))
+    :wake(actor) => (13, actor_bytes(actor))
   }
 }
 

@@ -192,6 +192,7 @@ fn fits(cause: TickCause, tick: TrueTick, is_whole: Bool) -> Bool {
   match cause {
     :working => tick.kind is :working
     :interrupted(_) => tick.kind is :interrupted
+    :asleep => tick.kind is :asleep
     :blocked(holds) => {
       chain = holds.links().map(it => (Int(it.lock), Int(it.holder)))
       chain[..] == tick.chain.first_items(if is_whole { 99 } else { chain.size })

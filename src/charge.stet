@@ -27,7 +27,7 @@ pub fn Chain.links(self) -> List<Hold> {
 
 pub type Meanwhile = ran(TaskId) | idle | unknown | deadlock
 
-pub type TickCause = working | queued | interrupted(Meanwhile) | blocked(Chain)
+pub type TickCause = working | queued | interrupted(Meanwhile) | asleep | blocked(Chain)
 
 // Only a blockage has a `meanwhile`, by which its ticks are split.
 pub data Charge { cause: TickCause, meanwhile: Meanwhile? = none }
@@ -40,6 +40,7 @@ pub fn of(what: Activity) -> Charge? {
     :working => Charge { cause: :working }
     :queued => Charge { cause: :queued }
     :interrupted(processor) => Charge { cause: :interrupted(meanwhile_on(processor)) }
+    :asleep => Charge { cause: :asleep }
     :blocked(blockage) => {
       meanwhile: Meanwhile = match blockage.end {
         :unblocked(processor) | :unheard(processor) => meanwhile_on(processor)

@@ -1,4 +1,5 @@
-// Rebuilds who has the flight computer's processor, who holds each lock and who waits for it.
+// Rebuilds who has the flight computer's processor, who holds each lock, who waits for it and who
+// is asleep.
 import bitset { BitSet }
 import shared_state { Table, Visitor }
 import ./records { Actor, Event, LockId, RunNumber, Task, TaskId }
@@ -12,7 +13,8 @@ pub data Wait { run: RunNumber, lock: LockId, holder: Task? }
 pub data Scene {
   processor: Processor = :idle,
   waits: Map<TaskId, Wait> = Map(),
-  unheard: BitSet = BitSet(),  // tasks that may have begun a wait in records that were lost
+  sleepers: Map<TaskId, RunNumber> = Map(),
+  unheard: BitSet = BitSet(),  // tasks that may have begun a wait or a sleep in lost records
 }
 
 pub type Kernel { pub readonly scene: Scene = Scene {}, holders: Table<LockId, TaskId> = Table() }
@@ -22,6 +24,13 @@ pub type Kernel { pub readonly scene: Scene = Scene {}, holders: Table<LockId, T
   // The task that has the processor isn't waiting.
   claim if @scene.processor is :running(actor) { not @scene.waits.has(actor.task.id) }
 
+  // A task that's asleep neither has the processor nor is waiting.
+  claim every task: TaskId {
+    if @scene.sleepers.get(task) is not none {
+      not @scene.waits.has(task) and not (@scene.processor is :running(it) and it.task.id == task)
+    }
+  }
+
 pub fn Kernel.new() -> Kernel { Kernel {} }
 
 pub fn Kernel.visit_tables(edit self, edit visitor: Visitor) { @holders.visit(edit visitor) }
@@ -30,7 +39,9 @@ pub fn Kernel.visit_tables(edit self, edit visitor: Visitor) { @holders.visit(ed
 pub fn Kernel.after_loss() -> Kernel {
   claim result.scene.processor is :unknown
   claim result.scene.waits.is_empty() and result.holders.is_empty()
-  claim every task: TaskId { result.scene.unheard.has(task) }
+  claim every task: TaskId {
+    result.scene.unheard.has(task) and result.scene.sleepers.get(task) is none
+  }
 
   var unheard = BitSet()
   _ = unheard.add_range(0, Int(TaskId.max_value()) + 1)
@@ -43,8 +54,8 @@ pub fn Kernel.allows(self, event: Event) -> Bool {
     :acquire(_, lock) => not @holders.has(lock)
     :release(actor, lock) => @may_hold(actor.task, lock)
     :wait(actor, lock, holder) => @may_be_running(actor) and @may_hold(holder, lock)
-    :finish(actor) => @may_be_running(actor)
-    :ready(_, _) | :switch(_) | :idle | :give_up(_) | :clock | :name(_, _) => true
+    :sleep(actor) | :finish(actor) => @may_be_running(actor)
+    :ready(_, _) | :switch(_) | :idle | :give_up(_) | :wake(_) | :clock | :name(_, _) => true
   }
 }
 
@@ -70,9 +81,9 @@ spec fn handover(event: Event) -> (LockId, Task?)? {
   }
 }
 
-// Whether an event shows that a task has stopped waiting, if it was.
+// Whether an event shows that a task has stopped waiting or sleeping, if it was.
 spec fn ends_wait(event: Event, task: TaskId) -> Bool {
-  event is :switch(_) | :acquire(_, _) | :wait(_, _, _) | :give_up(_) | :finish(_)
+  event is :switch(_) | :acquire(_, _) | :wait(_, _, _) | :give_up(_) | :finish(_) | :sleep(_)
     and event.actor()?.task.id == task
 }
 
@@ -88,6 +99,13 @@ spec fn wait_after(event: Event, task: TaskId, before: Wait?) -> Wait? {
   } else {
     wait
   }
+}
+
+// The run in which a task is asleep after an event.
+spec fn sleep_after(event: Event, task: TaskId, before: RunNumber?) -> RunNumber? {
+  if event is :sleep(actor) and actor.task.id == task { return actor.run }
+  if event is :wake(actor) and actor.task.id == task { return none }
+  if ends_wait(event, task) { none } else { before }
 }
 
 pub fn Kernel.apply(edit self, event: Event) {
@@ -106,13 +124,18 @@ pub fn Kernel.apply(edit self, event: Event) {
     @scene.waits.get(task) == wait_after(event, task, (old @scene).waits.get(task))
   }
 
+  // **Sleeps.** A sleep lasts until its own task wakes, or does what would end a wait.
+  claim every task: TaskId {
+    @scene.sleepers.get(task) == sleep_after(event, task, (old @scene).sleepers.get(task))
+  }
+
   claim every task: TaskId {
     @scene.unheard.has(task) == ((old @scene).unheard.has(task) and not ends_wait(event, task))
   }
 
   claim match event {
     :switch(actor) => @scene.processor == :running(actor)
-    :idle | :wait(_, _, _) | :finish(_) => @scene.processor == :idle
+    :idle | :wait(_, _, _) | :sleep(_) | :finish(_) => @scene.processor == :idle
     else => @scene.processor == old @scene.processor
   }
 
@@ -134,6 +157,12 @@ pub fn Kernel.apply(edit self, event: Event) {
       @scene.processor = :idle
     }
     :give_up(actor) => @end_wait(actor.task)
+    :sleep(actor) => {
+      @end_wait(actor.task)
+      @scene.sleepers.put(actor.task.id, actor.run)
+      @scene.processor = :idle
+    }
+    :wake(actor) => _ = @scene.sleepers.swap_remove(actor.task.id)
     :finish(actor) => {
       @end_wait(actor.task)
       @scene.processor = :idle
@@ -142,8 +171,10 @@ pub fn Kernel.apply(edit self, event: Event) {
   }
 }
 
+// Whatever ends a wait ends a sleep too.
 fn Kernel.end_wait(edit self, task: Task) {
   _ = @scene.waits.swap_remove(task.id)
+  _ = @scene.sleepers.swap_remove(task.id)
   @scene.unheard.remove(task.id)
 }
 

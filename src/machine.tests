@@ -11,7 +11,7 @@ const lock_count = 3
 fn task(id: Int) -> Task { Task { id: u8(id), priority: [u8(40), 30, 30, 20, 10][id] } }
 
 // No tick is really unknown, but an account of it may be.
-pub type Kind = working | interrupted | blocked | unknown
+pub type Kind = working | interrupted | asleep | blocked | unknown
 
 // `chain` has each lock and its holder.
 pub data TrueTick { kind: Kind, chain: List<(Int, Int)> = [], is_inverted: Bool = false }

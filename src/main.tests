@@ -934,6 +934,127 @@ test "a block's ticks may add up to more than a tick can be" {
   })
 }
 
+const urgent: Task = Task { id: 4, priority: 40 }
+
+// Run 1 is ready at tick 0, and works until it goes to sleep.
+fn work_then_sleep(deadline: Int, tick: Int) -> List<Record> {
+  [at(0, :ready(job(high), deadline)), at(0, :switch(job(high))), at(tick, :sleep(job(high)))]
+}
+
+test "a sleep is no inversion, whatever runs meanwhile, and needs no wake" {
+  has_wake = each(true, false)
+  with_collector(() => {
+    var story =
+      work_then_sleep(deadline: 50, tick: 5) + [at(5, :switch(job(low, 0))), at(15, :idle)]
+    if has_wake { story.push(at(20, :wake(job(high)))) }
+    send(0, story + [at(20, :switch(job(high))), at(25, :finish(job(high)))])
+    expect ask("inversions 7") == ["ok"]
+    expect ask("worst 7 1") == [
+      "task 1 run 1: on time, ready at 0, deadline 50, response 25, margin 25, "
+        + "working 10, interrupted 15, blocked 0, inverted 0",
+      "  0..5 working",
+      "  5..20 asleep",
+      "  20..25 working",
+      "ok",
+    ]
+  })
+}
+
+test "a run is interrupted from its wake on, and its sleep is a cause of its own" {
+  with_collector(() => {
+    send(0, work_then_sleep(deadline: 20, tick: 5))
+    send(3, [
+      at(10, :switch(job(urgent, 0))),
+      at(20, :wake(job(high))),
+      at(28, :switch(job(high))),
+      at(30, :finish(job(high))),
+    ])
+    expect ask("worst 7 1") == [
+      "task 1 run 1: late, ready at 0, deadline 20, response 30, margin -10, "
+        + "working 7, interrupted 23, blocked 0, inverted 0",
+      "  0..5 working",
+      "  5..20 asleep",
+      "  20..28 interrupted by task 4",
+      "  28..30 working",
+      "ok",
+    ]
+    expect ask("causes 7") == [
+      "task 1: late 1, overdue 0, followed for 30",
+      "  asleep: ticks 15, queued 0, inverted 0, runs 1, enough for 1",
+      "  interrupted by task 4: ticks 8, queued 0, inverted 0, runs 1, enough for 0",
+      "  working: ticks 7, queued 0, inverted 0, runs 1, enough for 0",
+      "ok",
+    ]
+  })
+}
+
+test "a run behind one that's asleep is queued, and its ticks are charged to the sleep" {
+  with_collector(() => {
+    send(0, work_then_sleep(deadline: 10, tick: 2))
+    send(3, [
+      at(10, :ready(job(high, 2), 10)),
+      at(18, :switch(job(high))),
+      at(20, :finish(job(high))),
+      at(20, :switch(job(high, 2))),
+      at(23, :finish(job(high, 2))),
+    ])
+    expect ask("explain 7 1 2") == [
+      "task 1 run 2: late, ready at 10, deadline 10, response 13, margin -3, "
+        + "working 3, interrupted 10, blocked 0, inverted 0",
+      "  10..20 interrupted by its own earlier run",
+      "  20..23 working",
+      "ok",
+    ]
+    expect ask("causes 7") == [
+      "task 1: late 2, overdue 0, followed for 33",
+      "  asleep: ticks 24, queued 8, inverted 0, runs 2, enough for 2",
+      "  working: ticks 9, queued 2, inverted 0, runs 2, enough for 1",
+      "ok",
+    ]
+  })
+}
+
+test "a run that sleeps past its deadline is a miss, with no inversion" {
+  with_collector(() => {
+    send(0, work_then_sleep(deadline: 10, tick: 2) + [at(4, :switch(job(low, 0))), at(30, :clock)])
+    expect ask("misses 7") == [
+      "task 1 run 1: open, ready at 0, deadline 10, followed for 30, already 20 overdue, "
+        + "working 2, interrupted 28, blocked 0, inverted 0",
+      "ok",
+    ]
+  })
+}
+
+test "a wake with no sleep is harmless, but a sleep without the processor is a contradiction" {
+  with_collector(() => {
+    send(0, [
+      at(0, :ready(job(high), 10)),
+      at(0, :switch(job(high))),
+      at(3, :wake(job(high))),
+      at(5, :finish(job(high))),
+    ])
+    told = ask("worst 7 1")
+    expect told[0].starts_with("task 1 run 1: on time,") and told[1..] == ["  0..5 working", "ok"]
+    expect ask("traces")[0].ends_with("contradictions 0")
+
+    send(4, [
+      at(10, :ready(job(high, 2), 10)),
+      at(10, :switch(job(urgent, 0))),
+      at(12, :sleep(job(high, 2))),
+    ])
+    expect ask("incomplete 7")[0].starts_with("task 1 run 2: incomplete because a record contra")
+
+    var kind_14 = datagram(7, 7, [at(13, :wake(job(high, 2)))])
+    kind_14[17] = 14
+    send_bytes(kind_14)
+    expect ask("traces") == [
+      "trace 7: tick 12, received 7, lost 0, ignored 0, contradictions 1",
+      "datagrams dropped: malformed 1, no room 0",
+      "ok",
+    ]
+  })
+}
+
 test "benches send at once, backward and twice over, while an engineer asks" {
   with_collector(() => {
     story = pathfinder()

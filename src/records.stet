@@ -35,11 +35,14 @@ pub type Event =
   | finish(actor: Actor)
   | clock
   | name(subject: Subject, name: Name)
+  | sleep(actor: Actor)
+  | wake(actor: Actor)
 
 pub fn Event.actor(self) -> Actor? {
   match self {
     :ready(actor, _) | :switch(actor) | :give_up(actor) | :finish(actor) => actor
     :acquire(actor, _) | :release(actor, _) | :wait(actor, _, _) => actor
+    :sleep(actor) | :wake(actor) => actor
     :idle | :clock | :name(_, _) => none
   }
 }
@@ -88,6 +91,8 @@ fn read_record(edit input: Cursor) -> Record {
     9 => :clock
     10 => :name(:task(input.u8()), read_name(edit input))
     11 => :name(:lock(input.be16()), read_name(edit input))
+    12 => :sleep(read_actor(edit input))
+    13 => :wake(read_actor(edit input))
     else => fail Malformed {}
   }
 

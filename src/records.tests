@@ -12,6 +12,14 @@ test "a datagram is laid out as PROTOCOL.md says" {
   wait = at(16, :wait(actor, 0x0405, Task { id: 2, priority: 6 }))
   expect decode_hex("{header} 06 0000000000000010 01 09 00000003 0405 02 06")
     == Batch { trace: 7, first: 258, records: [wait] }
+  expect decode_hex(
+    "{header} 0c 0000000000000010 01 09 00000003 0d 0000000000000011 01 09 00000000"
+  )
+    == Batch {
+      trace: 7,
+      first: 258,
+      records: [at(16, :sleep(actor)), at(17, :wake(Actor { ..actor, run: 0 }))],
+    }
 }
 
 test "what a bench writes is read back" (batch: Batch) {
@@ -32,6 +40,8 @@ test "a datagram with anything wrong is refused whole" {
       "4c415445 01 00000007 8000000000000000 {clock}",
       "4c415445 01 00000007 7fffffffffffffff {clock}",
       "{header} {clock} 00 0000000000000010",
+      "{header} {clock} 0e 0000000000000010",
+      "{header} {clock} 0e 0000000000000010 01 09 00000003",
       "{header} {clock} 09 8000000000000000",
       "{header} {clock} 02 0000000000000010 01 09 000000",
       "{header} 0a 0000000000000010 01 00",

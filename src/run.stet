@@ -154,7 +154,7 @@ fn add_ticks(edit summary: Summary, edit steps: List<Step>, to: Tick, take activ
   if to == from { return }
   match activity {
     :working => summary.working += to - from
-    :queued | :interrupted(_) => summary.interrupted += to - from
+    :queued | :interrupted(_) | :asleep => summary.interrupted += to - from
     :blocked(_) => summary.blocked += to - from
     :unknown => summary.unknown += to - from
   }

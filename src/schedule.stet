@@ -440,7 +440,7 @@ fn Schedule.allows(self, record: Record) -> Bool {
   }
 
   // An open run began after the last loss, so its switch would have been seen.
-  needs_processor = record.event is :wait(_, _, _) | :finish(_)
+  needs_processor = record.event is :wait(_, _, _) | :sleep(_) | :finish(_)
   if needs_processor and oldest == actor.run { return @kernel.scene.processor is not :unknown }
   if oldest is some(run) { actor.run <= run } else { true }
 }

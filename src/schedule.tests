@@ -63,17 +63,20 @@ test "a record that can't be true makes the open runs incomplete" {
   wrong = each(
     at(5, :finish(job(high))),
     at(7, :finish(job(low))),
+    at(7, :sleep(job(low, 0))),
     at(7, :ready(job(high, 1), 10)),
     at(7, :ready(job(high, 3), 10)),
     at(7, :switch(job(high, 2))),
+    at(7, :wake(job(high, 2))),
   )
   expect schedule.play(2, [wrong]).first() == "1.1 contradiction 0+1+0"
   expect schedule.contradictions == 1
 }
 
-test "a run can't finish without a switch, even just after a loss" {
+test "a run can't finish or sleep without a switch, even just after a loss" {
   var schedule = Schedule(max_history: 100)
-  expect schedule.play(4, [at(5, :ready(job(high), 10)), at(6, :finish(job(high)))])
+  event: Event = each(:finish(job(high)), :sleep(job(high)))
+  expect schedule.play(4, [at(5, :ready(job(high), 10)), at(6, event)])
     == ["1.1 contradiction 0+0+0"]
 }
 

@@ -14,6 +14,7 @@ fn as_tick(what: Activity, summary: Summary) -> TrueTick {
   match what {
     :working => TrueTick { kind: :working, is_inverted }
     :queued | :interrupted(_) => TrueTick { kind: :interrupted, is_inverted }
+    :asleep => TrueTick { kind: :asleep, is_inverted }
     :unknown => TrueTick { kind: :unknown, is_inverted }
     :blocked(by) => {
       chain = by.links.map(link => (Int(link.lock), Int(link.holder.id)))
@@ -186,6 +187,8 @@ fn crowded(event: Event, task: Few, number: Few, lock: Few) -> Event {
     :release(_, _) => :release(actor, u16(lock))
     :wait(_, _, holder) => :wait(actor, u16(lock), Task { ..holder, id: holder.id % 4 })
     :give_up(_) => :give_up(actor)
+    :sleep(_) => :sleep(actor)
+    :wake(_) => :wake(actor)
     :finish(_) => :finish(actor)
     else => event
   }

@@ -63,6 +63,7 @@ fn cause_text(names: Names, cause: TickCause) -> Text {
     :queued => "interrupted by its own earlier run"
     :interrupted(:ran(other)) => "interrupted by {names.task(other)}"
     :interrupted(during) => "interrupted {meanwhile(names, during)}"
+    :asleep => "asleep"
     :blocked(chain) => {
       links = chain.links().map(link => "{names.lock(link.lock)} held by {names.task(link.holder)}")
       "blocked on {links.join(", which is blocked on ")}"
