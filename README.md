@@ -54,7 +54,7 @@ A command is one line, and takes numbers. A *trace* is one boot or test of one b
 
 A run's *margin* is its deadline less its response time. Each run is on time, late, incomplete or open. *Overdue* counts the incomplete and open runs that were seen to pass their deadlines. A run's *inverted* ticks are some of its interrupted and blocked ones, and not a fourth kind.
 
-A run that a loss cut off stays incomplete, but is explained again from its next `switch` or `wait`. The ticks between are `unknown, because records were lost`, and count toward no total. Its inversions count like any other run's, and so do an open run's.
+A run that a loss cut off stays incomplete, but is explained again from its next `switch`, `wait` or `sleep`. The ticks between are `unknown, because records were lost`, and count toward no total. Its inversions count like any other run's, and so do an open run's.
 
 ## Causes
 A task's block covers all its misses as they're told now: late, open or incomplete, even those that `misses` has dropped. A tick's *cause* is the wording of its step, up to a blockage's last holder. A queued tick takes the cause of the same tick in the earlier run that was under way then. If no earlier run's sequence explains it, it stays `interrupted by its own earlier run`. Unknown ticks have no cause.

@@ -522,9 +522,13 @@ test "a run is explained again after each loss" {
   })
 }
 
-test "only a switch or a wait has a run explained again" {
+test "only a switch, a wait or a sleep has a run explained again" {
   with_collector(() => {
-    work_then_lose_one([at(15, :release(job(high), 5)), at(90, :finish(job(high)))])
+    work_then_lose_one([
+      at(15, :release(job(high), 5)),
+      at(16, :wake(job(high))),
+      at(90, :finish(job(high))),
+    ])
     expect ask("explain 7 1 1") == [
       "task 1 run 1: {cut_off}, ready at 10, deadline 50, followed for 2, already 30 overdue, "
         + "working 2, interrupted 0, blocked 0, inverted 0",
@@ -1020,6 +1024,27 @@ test "a run that sleeps past its deadline is a miss, with no inversion" {
     expect ask("misses 7") == [
       "task 1 run 1: open, ready at 0, deadline 10, followed for 30, already 20 overdue, "
         + "working 2, interrupted 28, blocked 0, inverted 0",
+      "ok",
+    ]
+  })
+}
+
+test "a run that a loss cut off is explained again from its sleep" {
+  with_collector(() => {
+    send(0, [at(0, :ready(job(high), 100)), at(0, :switch(job(high))), at(2, :clock)])
+    send_after_loss(4, [
+      at(10, :sleep(job(high))),
+      at(20, :wake(job(high))),
+      at(20, :switch(job(high))),
+      at(25, :finish(job(high))),
+    ])
+    expect ask("explain 7 1 1") == [
+      "task 1 run 1: {cut_off}, ready at 0, deadline 100, followed for 17, "
+        + "working 7, interrupted 10, blocked 0, inverted 0",
+      "  0..2 working",
+      "  2..10 {unknown}",
+      "  10..20 asleep",
+      "  20..25 working",
       "ok",
     ]
   })

@@ -3,7 +3,7 @@ import ./history { History }
 import ./records { RunNumber, TaskId, Tick }
 import ./run { Run, Start, Step }
 
-// One of them, from the `switch` or `wait` at which it was taken up.
+// One of them, from the `switch`, `wait` or `sleep` at which it was taken up.
 pub data Resumption {
   start: Start,        // Its tick is the first that's still to be explained.
   position: Int,       // where the history ended then

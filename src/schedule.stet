@@ -288,9 +288,10 @@ fn Schedule.lose_sight(edit self, cause: Cause) -> List<Outcome> {
   outcomes
 }
 
-// The run that the latest record has switched to or made wait, if it's going on unexplained.
+// The run that the latest record has switched to, made wait or put to sleep, if it's going on
+// unexplained.
 pub fn Schedule.reappearance(self, latest: Event) -> Actor? {
-  :switch(actor) | :wait(actor, _, _) = latest else return none
+  :switch(actor) | :wait(actor, _, _) | :sleep(actor) = latest else return none
   is_lingering = @lingering.get(actor.task.id) == Int(actor.run)
   if is_lingering and @resumed.find(actor.task.id, actor.run) is none { actor } else { none }
 }
