@@ -17,7 +17,8 @@ pub data Blockage { links: List<Link>, end: ChainEnd } where links.size > 0
 
 pub type ChainEnd =
   | unblocked(Processor)  // The last holder could run, and this is who does.
-  | unheard(Processor)    // It's not known whether the last holder is waiting too.
+  | unheard(Processor)    // It's not known whether the last holder is waiting too, or asleep.
+  | asleep                // The last holder is, so it makes no difference who runs.
   | deadlock              // The last holder is already in the chain.
 
 // The lock that keeps a task from running, and its holder.
@@ -72,16 +73,23 @@ spec fn is_held_up(scene: Scene, actor: Actor) -> Bool {
 }
 
 // Whether a chain stops only at a holder that isn't blocked, or where it comes full circle, and
-// its end says truly who is running and whether a loss may have hidden more.
+// its end says truly whether that holder is asleep, or else who is running and whether a loss may
+// have hidden more.
 spec fn is_whole(scene: Scene, task: TaskId, blockage: Blockage) -> Bool {
   links = blockage.links
   last = links[links.size - 1].holder.id
+  sleeps = scene.sleepers.get(last) is not none
   match blockage.end {
     :deadlock => last == task or any i in 0..links.size - 1 { links[i].holder.id == last }
-    :unblocked(processor) =>
-      not is_blocked(scene, last) and not scene.unheard.has(last) and processor == scene.processor
-    :unheard(processor) =>
-      not is_blocked(scene, last) and scene.unheard.has(last) and processor == scene.processor
+    :asleep => not is_blocked(scene, last) and sleeps
+    :unblocked(processor) => not is_blocked(scene, last)
+      and not sleeps
+      and not scene.unheard.has(last)
+      and processor == scene.processor
+    :unheard(processor) => not is_blocked(scene, last)
+      and not sleeps
+      and scene.unheard.has(last)
+      and processor == scene.processor
   }
 }
 
@@ -98,6 +106,7 @@ fn follow_chain(scene: Scene, task: TaskId) -> Blockage? {
     links.push(link)
     if is_circle { return Blockage { links, end: :deadlock } }
     link = obstacle(scene, holder) else {
+      if scene.sleepers.get(holder) is not none { return Blockage { links, end: :asleep } }
       if scene.unheard.has(holder) { return Blockage { links, end: :unheard(scene.processor) } }
       return Blockage { links, end: :unblocked(scene.processor) }
     }
@@ -139,7 +148,8 @@ pub fn of(scene: Scene, actor: Actor) -> Activity {
 
 fn is_earlier(run: RunNumber, actor: Actor) -> Bool { 0 < run < actor.run }
 
-// Who has the processor while the run is kept from it. In a deadlock that makes no difference.
+// Who has the processor while the run is kept from it. That makes no difference in a deadlock, or
+// if the run or its last holder is asleep.
 spec fn Activity.runner(self) -> Task? {
   match self {
     :interrupted(:running(other)) => other.task
@@ -192,7 +202,7 @@ pub fn Activity.culprit(self, victim: Task) -> Task? {
 
       match blockage.end {
         :unblocked(processor) | :unheard(processor) => processor
-        :deadlock => return none
+        :asleep | :deadlock => return none
       }
     }
   }

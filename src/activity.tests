@@ -67,6 +67,15 @@ test "a sleep in run 0 isn't a run's own" {
   expect after([:sleep(job(high, 0)), :switch(job(low))], job(high)).culprit(high) == low
 }
 
+test "if the last holder is asleep, only the holders can be blamed" {
+  start = each(Kernel(), Kernel.after_loss())
+  asleep: List<Event> = [:sleep(job(high, 0)), :wait(job(medium), 5, high), :switch(job(low))]
+  expect after(asleep, job(medium), start) == blocked([(5, high)], :asleep)
+  expect after(asleep, job(medium), start).culprit(medium) is none
+  expect after(asleep + [:wake(job(high, 0))], job(medium), start).culprit(medium) == low
+  expect after([:sleep(job(low)), :wait(job(high), 5, low)], job(high), start).culprit(high) == low
+}
+
 test "a wake ends no wait, nor the doubt that a loss left" {
   events: List<Event> = [:wait(job(high), 5, low), :wake(job(high)), :wake(job(low))]
   expect after(events, job(high)) == blocked([(5, low)], :unblocked(:idle))

@@ -25,7 +25,7 @@ pub fn Chain.links(self) -> List<Hold> {
   links
 }
 
-pub type Meanwhile = ran(TaskId) | idle | unknown | deadlock
+pub type Meanwhile = ran(TaskId) | slept(TaskId) | idle | unknown | deadlock
 
 pub type TickCause = working | queued | interrupted(Meanwhile) | asleep | blocked(Chain)
 
@@ -44,6 +44,7 @@ pub fn of(what: Activity) -> Charge? {
     :blocked(blockage) => {
       meanwhile: Meanwhile = match blockage.end {
         :unblocked(processor) | :unheard(processor) => meanwhile_on(processor)
+        :asleep => :slept(blockage.links[blockage.links.size - 1].holder.id)
         :deadlock => :deadlock
       }
 

@@ -992,6 +992,64 @@ test "a run is interrupted from its wake on, and its sleep is a cause of its own
   })
 }
 
+test "a blockage says that its holder slept, and what ran meanwhile isn't blamed" {
+  with_collector(() => {
+    send(0, [
+      at(0, :name(:task(4), "imu")),
+      at(0, :switch(job(urgent, 0))),
+      at(1, :acquire(job(urgent, 0), 5)),
+      at(2, :sleep(job(urgent, 0))),
+      at(3, :ready(job(high), 10)),
+      at(3, :switch(job(high))),
+      at(5, :wait(job(high), 5, urgent)),
+      at(6, :switch(job(low, 0))),
+      at(20, :wake(job(urgent, 0))),
+      at(20, :switch(job(urgent, 0))),
+      at(22, :release(job(urgent, 0), 5)),
+      at(22, :switch(job(high))),
+      at(22, :acquire(job(high), 5)),
+      at(24, :release(job(high), 5)),
+      at(24, :finish(job(high))),
+    ])
+    expect ask("worst 7 1") == [
+      "task 1 run 1: late, ready at 3, deadline 10, response 21, margin -11, "
+        + "working 4, interrupted 0, blocked 17, inverted 0",
+      "  3..5 working",
+      "  5..20 blocked on lock 5 held by task 4 (imu), while task 4 (imu) slept",
+      "  20..22 blocked on lock 5 held by task 4 (imu), while task 4 (imu) ran",
+      "  22..24 working",
+      "ok",
+    ]
+    expect ask("causes 7") == [
+      "task 1: late 1, overdue 0, followed for 21",
+      "  blocked on lock 5 held by task 4 (imu): "
+        + "ticks 17, queued 0, inverted 0, runs 1, enough for 1",
+      "    while task 4 (imu) slept: ticks 15",
+      "    while task 4 (imu) ran: ticks 2",
+      "  working: ticks 4, queued 0, inverted 0, runs 1, enough for 0",
+      "ok",
+    ]
+  })
+}
+
+test "it's the last holder that slept, and a less urgent holder is still blamed" {
+  with_collector(() => {
+    send(0, [
+      at(0, :switch(job(low, 0))),
+      at(0, :sleep(job(low, 0))),
+      at(0, :switch(job(urgent, 0))),
+      at(0, :wait(job(urgent, 0), 6, low)),
+      at(0, :ready(job(high), 10)),
+      at(0, :switch(job(high))),
+      at(0, :wait(job(high), 5, urgent)),
+      at(4, :clock),
+    ])
+    expect ask("inversions 7")[1]
+      == "  0..4 blocked on lock 5 held by task 4, which is blocked on lock 6 held by task 3, "
+        + "while task 3 slept; INVERSION: task 3 has priority 10, below 30"
+  })
+}
+
 test "a run behind one that's asleep is queued, and its ticks are charged to the sleep" {
   with_collector(() => {
     send(0, work_then_sleep(deadline: 10, tick: 2))

@@ -74,6 +74,7 @@ fn cause_text(names: Names, cause: TickCause) -> Text {
 fn meanwhile(names: Names, during: Meanwhile) -> Text {
   match during {
     :ran(other) => "while {names.task(other)} ran"
+    :slept(holder) => "while {names.task(holder)} slept"
     :idle => "while no task ran"
     :unknown => "while it's unknown what ran"
     :deadlock => "in a DEADLOCK"
