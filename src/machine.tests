@@ -13,10 +13,17 @@ fn task(id: Int) -> Task { Task { id: u8(id), priority: [u8(40), 30, 30, 20, 10]
 // No tick is really unknown, but an account of it may be.
 pub type Kind = working | interrupted | asleep | blocked | unknown
 
-// `chain` has each lock and its holder.
-pub data TrueTick { kind: Kind, chain: List<(Int, Int)> = [], is_inverted: Bool = false }
+pub data TrueTick {
+  kind: Kind,
+  chain: List<(Int, Int)> = [],  // each lock and its holder
+  last_holder_sleeps: Bool = false,
+  is_inverted: Bool = false,
+}
 
-pub fn TrueTick.is_deadlock(self, task: Int) -> Bool {
+// Whether its chain ends so that it makes no difference who has the processor.
+pub fn TrueTick.is_stuck(self, task: Int) -> Bool { @last_holder_sleeps or @is_deadlock(task) }
+
+fn TrueTick.is_deadlock(self, task: Int) -> Bool {
   (_, last) = @chain.last() else return false
   last == task or @chain.count(link => link.1 == last) > 1
 }
@@ -37,6 +44,7 @@ pub type Machine {
   running: Int? = none,
   holders: Map<Int, Int> = Map(),  // by lock
   wanted: Map<Int, Int> = Map(),   // by task
+  asleep: Set<Int> = Set(),
 }
 
 // A brisk machine has many short runs, so that some are complete even if its records often break.
@@ -45,10 +53,10 @@ pub fn play(edit rng: random.Rng, moves: Int, is_brisk: Bool = false) -> Machine
   for _ in 0..moves {
     id = rng.below(task_count)
     lock = rng.below(lock_count)
-    match rng.below(if is_brisk { 26 } else { 20 }) {
+    match rng.below(if is_brisk { 28 } else { 22 }) {
       0 => if id < task_count - 1 { machine.make_ready(id, deadline: rng.below(20)) }
-      20..=21 => if id < task_count - 1 { machine.make_ready(id, deadline: rng.below(4)) }
-      22..=25 => {
+      22..=23 => if id < task_count - 1 { machine.make_ready(id, deadline: rng.below(4)) }
+      24..=27 => {
         machine.switch_to(id)
         machine.finish()
       }
@@ -63,6 +71,8 @@ pub fn play(edit rng: random.Rng, moves: Int, is_brisk: Bool = false) -> Machine
         machine.running = none
         machine.log(:idle)
       }
+      15 => machine.sleep()
+      16 => machine.wake(id)
       else => machine.tick()
     }
   }
@@ -90,8 +100,22 @@ fn Machine.make_ready(edit self, id: Int, deadline: Int) {
 fn Machine.switch_to(edit self, id: Int) {
   if @current_run(id) is none and id != task_count - 1 { return }
   _ = @wanted.swap_remove(id)
+  _ = @asleep.swap_remove(id)
   @running = id
   @log(:switch(@actor(id)))
+}
+
+fn Machine.sleep(edit self) {
+  id = @running else return
+  @asleep.add(id)
+  @running = none
+  @log(:sleep(@actor(id)))
+}
+
+// The task needn't be asleep.
+fn Machine.wake(edit self, id: Int) {
+  _ = @asleep.swap_remove(id)
+  @log(:wake(@actor(id)))
 }
 
 fn Machine.use_lock(edit self, id: Int, lock: Int) {
@@ -138,6 +162,7 @@ fn Machine.tick(edit self) {
 
 fn Machine.state_of(self, id: Int) -> TrueTick {
   if @running == id { return TrueTick { kind: :working } }
+  if @asleep.has(id) { return TrueTick { kind: :asleep } }
   var chain = List<(Int, Int)>(), visited = Set<Int>(), waiter = id
   while visited.add(waiter) {
     lock = @wanted.get(waiter) else break
@@ -147,10 +172,12 @@ fn Machine.state_of(self, id: Int) -> TrueTick {
 
   var ahead = chain.map(link => link.1)
   is_deadlock = chain.size == visited.size
-  if not is_deadlock and @running is some(other) { ahead.push(other) }
+  last_holder_sleeps = @asleep.has(waiter)
+  if not is_deadlock and not last_holder_sleeps and @running is some(other) { ahead.push(other) }
   TrueTick {
     kind: if chain.is_empty() { :interrupted } else { :blocked },
     chain,
+    last_holder_sleeps,
     is_inverted: ahead.any(other => task(other).priority < task(id).priority),
   }
 }
@@ -188,8 +215,8 @@ pub fn Machine.known_until(self, run: TrueRun, lost: Set<Int>, end: Int) -> Int?
   until
 }
 
-// The ticks of a run that the records leave no doubt of: those from a `switch` or a `wait` of its
-// own up to the next loss. They count from its `ready`.
+// The ticks of a run that the records leave no doubt of: those from a `switch`, `wait` or `sleep`
+// of its own up to the next loss. They count from its `ready`.
 pub fn Machine.evident_ticks(self, run: TrueRun, lost: Set<Int>) -> List<Int> {
   start = @records[run.ready_record].tick
   var evident = List<Int>(), is_evident = false
@@ -198,7 +225,7 @@ pub fn Machine.evident_ticks(self, run: TrueRun, lost: Set<Int>) -> List<Int> {
       is_evident = false
     } else if is_evident {
       for tick in @records[number - 1].tick..@records[number].tick { evident.push(tick - start) }
-    } else if @records[number].event is :switch(actor) | :wait(actor, _, _) {
+    } else if @records[number].event is :switch(actor) | :wait(actor, _, _) | :sleep(actor) {
       is_evident = actor.task.id == run.task and actor.run == run.number
     }
   }
@@ -235,13 +262,15 @@ pub fn Machine.garbled_records(self, edit rng: random.Rng, rarity: Int) -> List<
 
 fn made_up(edit rng: random.Rng, actor: Actor) -> Event {
   lock = u16(rng.below(lock_count))
-  match rng.below(9) {
+  match rng.below(11) {
     0 | 1 => :ready(Actor { ..actor, run: max(actor.run, 1) }, rng.below(20))
     2 => :switch(actor)
     3 => :acquire(actor, lock)
     4 => :release(actor, lock)
     5 => :wait(actor, lock, task(rng.below(task_count)))
     6 => :give_up(actor)
+    7 => :sleep(actor)
+    8 => :wake(actor)
     else => :finish(actor)
   }
 }

@@ -1108,6 +1108,22 @@ test "a run that a loss cut off is explained again from its sleep" {
   })
 }
 
+test "if a loss may have hidden a holder's wake, it isn't said to have slept" {
+  with_collector(() => {
+    send(0, [at(0, :switch(job(urgent, 0))), at(0, :sleep(job(urgent, 0)))])
+    send_after_loss(3, [
+      at(0, :ready(job(high), 9)),
+      at(0, :switch(job(high))),
+      at(0, :wait(job(high), 5, urgent)),
+      at(0, :switch(job(low, 0))),
+      at(1, :clock),
+    ])
+    expect ask("explain 7 1 1")[1]
+      == "  0..1 blocked on lock 5 held by task 4, which may be blocked too, while task 3 ran; "
+        + "INVERSION: task 3 has priority 10, below 30"
+  })
+}
+
 test "a wake with no sleep is harmless, but a sleep without the processor is a contradiction" {
   with_collector(() => {
     send(0, [

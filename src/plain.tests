@@ -22,7 +22,7 @@ fn last_event(log: [Heard], matches: fn(Event) -> Bool) -> Event? {
 }
 
 fn last_dispatch(log: [Heard]) -> Event? {
-  last_event(log, event => event is :switch(_) | :idle | :wait(_, _, _) | :finish(_))
+  last_event(log, event => event is :switch(_) | :idle | :wait(_, _, _) | :sleep(_) | :finish(_))
 }
 
 fn running(log: [Heard]) -> Actor? {
@@ -42,13 +42,26 @@ fn holder(log: [Heard], lock: u16) -> Task? {
   }
 }
 
+// A task's last record of a kind that ends a wait, or also a sleep if `or_wake`.
+fn last_move(log: [Heard], task: u8, or_wake: Bool = false) -> Event? {
+  last_event(
+    log,
+    event => event.actor()?.task.id == task and match event {
+      :ready(_, _) | :release(_, _) => false
+      :wake(_) => or_wake
+      else => true
+    },
+  )
+}
+
+// The run in which a task is asleep.
+fn sleeping(log: [Heard], task: u8) -> u32? {
+  if last_move(log, task, or_wake: true) is some(:sleep(actor)) { actor.run } else { none }
+}
+
 // The run in which a task is waiting, and the lock that it waits for.
 fn waiting(log: [Heard], task: u8) -> (u32, u16)? {
-  last = last_event(
-    log,
-    event => event.actor()?.task.id == task and event is not :ready(_, _) | :release(_, _),
-  )
-  if last is some(:wait(actor, lock, _)) { (actor.run, lock) } else { none }
+  if last_move(log, task) is some(:wait(actor, lock, _)) { (actor.run, lock) } else { none }
 }
 
 // Where each of a task's runs was announced. A `ready` for an old run number announces nothing.
@@ -113,7 +126,7 @@ pub fn ends_in_contradiction(log: [Heard]) -> Bool {
     :release(_, lock) => holder(before, lock) is some(task) and task.id != actor.task.id
     :wait(_, lock, named) =>
       not may_be_running or (holder(before, lock) is some(task) and task.id != named.id)
-    :finish(_) => not may_be_running
+    :sleep(_) | :finish(_) => not may_be_running
     else => false
   }
 }
@@ -158,7 +171,7 @@ pub fn resumed_at(
       resumed.push(at)
       taken += entries_at(log, at)
       if taken > max_history { break }
-    } else if log[at].record.event is :switch(_) | :wait(_, _, _) {
+    } else if log[at].record.event is :switch(_) | :wait(_, _, _) | :sleep(_) {
       is_followed = known.has(at) and log[at].run_of(actor.task.id) == actor.run
     }
   }
@@ -190,13 +203,15 @@ fn doing(log: [Heard], actor: Actor) -> TrueTick {
   own_run = if current?.task.id == actor.task.id {
     current?.run
   } else {
-    waiting(log, actor.task.id)?.0
+    waiting(log, actor.task.id)?.0 else sleeping(log, actor.task.id)
   }
 
   if own_run is some(run) and 0 < run < actor.run { return TrueTick { kind: :interrupted } }
   if own_run == actor.run and current?.task.id == actor.task.id {
     return TrueTick { kind: :working }
   }
+
+  if sleeping(log, actor.task.id) == actor.run { return TrueTick { kind: :asleep } }
 
   var chain = List<(Int, Int)>(), ahead = List<Task>(), visited = Set<u8>(), waiter = actor.task.id
   while own_run == actor.run and visited.add(waiter) {
@@ -208,10 +223,15 @@ fn doing(log: [Heard], actor: Actor) -> TrueTick {
   }
 
   is_deadlock = chain.size > 0 and chain.size == visited.size
-  if not is_deadlock and current is some(other) { ahead.push(other.task) }
+  last_holder_sleeps = chain.size > 0 and sleeping(log, waiter) is not none
+  if not is_deadlock and not last_holder_sleeps and current is some(other) {
+    ahead.push(other.task)
+  }
+
   TrueTick {
     kind: if chain.is_empty() { :interrupted } else { :blocked },
     chain,
+    last_holder_sleeps,
     is_inverted: ahead.any(task => task.priority < actor.task.priority),
   }
 }

@@ -64,10 +64,11 @@ test "a trace gets past whatever is too costly, and loses only what it can never
       for step in run.steps {
         if step.activity.culprit(told.start.actor.task) is none { continue }
 
-        // If a loss hid a deadlock, a less urgent task that has the processor is still blamed.
+        // If a loss hid a deadlock or a holder's sleep, a less urgent task that has the processor
+        // is still blamed.
         may_go_on = step.activity is :blocked(by) and by.end is :unheard(_)
         for actual in truth.ticks[step.from - told.start.tick..step.to - told.start.tick] {
-          expect actual.is_inverted or (may_go_on and actual.is_deadlock(truth.task))
+          expect actual.is_inverted or (may_go_on and actual.is_stuck(truth.task))
         }
       }
     }

@@ -18,7 +18,7 @@ fn as_tick(what: Activity, summary: Summary) -> TrueTick {
     :unknown => TrueTick { kind: :unknown, is_inverted }
     :blocked(by) => {
       chain = by.links.map(link => (Int(link.lock), Int(link.holder.id)))
-      TrueTick { kind: :blocked, chain, is_inverted }
+      TrueTick { kind: :blocked, chain, last_holder_sleeps: by.end is :asleep, is_inverted }
     }
   }
 }
@@ -42,18 +42,20 @@ fn expect_true_account(run: Run, truth: TrueRun, lost: Set<Int>) {
       expect told.kind == actual.kind
       expect told.chain[..]
         == actual.chain.first_items(if may_go_on { told.chain.size } else { 99 })
+      expect may_go_on or told.last_holder_sleeps == actual.last_holder_sleeps
 
       // A loss may hide an inversion, but a complete run is never given one that it didn't have,
-      // unless the loss hid a deadlock, in which it makes no difference who has the processor.
+      // unless the loss hid a deadlock or a holder's sleep, when it makes no difference who has the
+      // processor.
       if run.summary.ending is :finished and told.is_inverted {
-        expect actual.is_inverted or (may_go_on and actual.is_deadlock(truth.task))
+        expect actual.is_inverted or (may_go_on and actual.is_stuck(truth.task))
       }
     }
   }
 
   if run.summary.ending is :finished {
     expect run.summary.response() == truth.ticks.size
-    expect run.summary.interrupted == truth.ticks.count(tick => tick.kind is :interrupted)
+    expect run.summary.interrupted == truth.ticks.count(tick => tick.kind is :interrupted | :asleep)
     if not is_after_loss {
       expect run.summary.inverted == truth.ticks.count(tick => tick.is_inverted)
     }
@@ -107,8 +109,14 @@ test "however much is lost, each tick that the records leave no doubt of is told
       expect told.get(tick)?.kind == actual.kind
       expect told[tick].chain.first() == actual.chain.first()
 
-      // A loss may hide the rest of a chain, but never a less urgent task that's in the way itself.
-      if told[tick].chain == actual.chain { expect told[tick].is_inverted == actual.is_inverted }
+      // A loss may hide the rest of a chain or its last holder's sleep, but never a less urgent
+      // task that's in the way itself.
+      if told[tick].chain != actual.chain { continue }
+      if actual.last_holder_sleeps and not told[tick].last_holder_sleeps {
+        expect told[tick].is_inverted or not actual.is_inverted
+      } else {
+        expect told[tick] == actual
+      }
     }
 
     for tick, it in told {
@@ -166,13 +174,16 @@ test "the tallies are right, whatever is lost, repeated or out of order" (seed: 
   }
 }
 
-test "the machine reaches long chains, deadlocks and both verdicts" {
+test "the machine reaches long chains, deadlocks, sleeps and both verdicts" {
   var rng = random.new(1)
   runs = machine.play(edit rng, moves: 6000).runs.filter(run => run.finish_record is not none)
   expect runs.any(run => run.ticks.size > run.deadline)
   expect runs.any(run => run.ticks.size <= run.deadline)
   expect runs.any(run => run.ticks.any(tick => tick.chain.size >= 2))
   expect runs.any(run => run.ticks.any(tick => tick.chain.last()?.1 == run.task))
+  expect runs.any(run => run.ticks.any(tick => tick.kind is :asleep))
+  expect runs.any(run => run.ticks.any(tick => tick.last_holder_sleeps and tick.is_inverted))
+  expect runs.any(run => run.ticks.any(tick => tick.last_holder_sleeps and not tick.is_inverted))
 }
 
 type Few = Int where 0 <= it < 3
@@ -250,6 +261,7 @@ test "the faulty bench contradicts itself in every way, and still completes runs
   expect found.any(it => it is :ready(_, _)) and found.any(it => it is :switch(_))
   expect found.any(it => it is :acquire(_, _)) and found.any(it => it is :release(_, _))
   expect found.any(it => it is :wait(_, _, _)) and found.any(it => it is :finish(_))
+  expect found.any(it => it is :sleep(_)) and found.any(it => it is :wake(_))
   expect late >= 10
 }
 
