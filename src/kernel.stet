@@ -3,6 +3,7 @@
 import bitset { BitSet }
 import shared_state { Table, Visitor }
 import ./records { Actor, Event, LockId, RunNumber, Task, TaskId }
+import ./sleepers { Sleepers }
 
 pub type Processor = running(Actor) | idle | unknown
 
@@ -13,7 +14,7 @@ pub data Wait { run: RunNumber, lock: LockId, holder: Task? }
 pub data Scene {
   processor: Processor = :idle,
   waits: Map<TaskId, Wait> = Map(),
-  sleepers: Map<TaskId, RunNumber> = Map(),
+  sleepers: Sleepers = Sleepers(),
   unheard: BitSet = BitSet(),  // tasks that may have begun a wait or a sleep in lost records
 }
 
@@ -159,10 +160,10 @@ pub fn Kernel.apply(edit self, event: Event) {
     :give_up(actor) => @end_wait(actor.task)
     :sleep(actor) => {
       @end_wait(actor.task)
-      @scene.sleepers.put(actor.task.id, actor.run)
+      @scene.sleepers.set(actor.task.id, actor.run)
       @scene.processor = :idle
     }
-    :wake(actor) => _ = @scene.sleepers.swap_remove(actor.task.id)
+    :wake(actor) => @scene.sleepers.set(actor.task.id, none)
     :finish(actor) => {
       @end_wait(actor.task)
       @scene.processor = :idle
@@ -174,7 +175,7 @@ pub fn Kernel.apply(edit self, event: Event) {
 // Whatever ends a wait ends a sleep too.
 fn Kernel.end_wait(edit self, task: Task) {
   _ = @scene.waits.swap_remove(task.id)
-  _ = @scene.sleepers.swap_remove(task.id)
+  @scene.sleepers.set(task.id, none)
   @scene.unheard.remove(task.id)
 }
 

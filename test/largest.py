@@ -2,7 +2,8 @@
 # Sends the largest inputs to the built collector over real sockets, and checks its reports.
 import re
 
-from rig import ask, clock, finish, lock_name, post, ready, release, run, send, switch, take, wait
+from rig import (ask, clock, finish, lock_name, post, ready, release, run, send, sleep, switch, take,
+                 wait)
 
 
 def blocks(command):
@@ -59,6 +60,21 @@ def the_longest_chain():
     step = ask("explain 3 0 1")[1]
     assert step.count("held by") == 255 and step.endswith("task 255 has priority 9, below 10")
     assert len(ask("misses 3")) == len(blocks("causes 3")) == 256
+
+
+def every_task_asleep_through_the_longest_run():
+    tasks = [(task, 255 - task, 1) for task in range(256)]
+    first, *others = tasks
+    records = [ready(0, task, 5) for task in tasks]
+    records += [kind(0, task) for task in tasks for kind in (switch, sleep)]
+    for tick in range(100_000):
+        records += [switch(tick, others[tick % 255]), sleep(tick + 1, others[tick % 255])]
+    send(3, records + [switch(100_000, first), finish(100_000, first)])
+    assert ask("worst 3 0") == [
+        "task 0 run 1: late, ready at 0, deadline 5, response 100000, margin -99995, "
+        "working 0, interrupted 100000, blocked 0, inverted 0", "  0..100000 asleep"]
+    assert ask("inversions 3") == []
+    assert blocks("causes 3 255")[0][1].startswith("  asleep: ticks 99608, queued 0, inverted 0,")
 
 
 def every_backlog_full_and_every_lock_named():
@@ -277,6 +293,7 @@ run(long_runs_after_a_loss_dont_stay_for_ever)
 run(the_widest_block)
 run(the_tallest_block)
 run(a_full_backlog_behind_more_causes_than_fit, STET_MEMORY="200M")
+run(every_task_asleep_through_the_longest_run, STET_MEMORY="120M")
 run(a_backlog_of_long_runs_doesnt_stay_in_memory, STET_MEMORY="120M")
 run(many_long_runs_that_are_still_open, STET_MEMORY="200M")
 run(more_open_inversions_than_fit_in_memory, STET_MEMORY="50M")

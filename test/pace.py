@@ -5,7 +5,8 @@ import itertools
 import time
 
 import rig
-from rig import ask, clock, finish, lock_name, post, ready, release, run, send, switch, take, wait
+from rig import (ask, clock, finish, lock_name, post, ready, release, run, send, sleep, switch, take,
+                 wait)
 
 MARKER = 1000  # a trace that shows when all that was sent before has been read
 TICK = 100_000  # later than anything that a trace is filled with
@@ -107,6 +108,7 @@ def nothing_that_a_trace_holds_slows_the_intake():
         "history": [backlogs[:1] + switches],
         "misses": [late],
         "held locks": [[take(0, (1, 1, 0), lock) for lock in range(1, 65_536)]],
+        "sleepers": [[kind(0, (task, 1, 0)) for task in range(256) for kind in (switch, sleep)]],
         "names": [[lock_name(0, lock, b"lock %d" % lock) for lock in range(10_000)]],
     }.items()}
     print(ratios)

@@ -21,6 +21,7 @@ def wait(tick, actor, lock, holder): return record(6, tick, "BBIHBB", *actor, lo
 def finish(tick, actor): return record(8, tick, "BBI", *actor)
 def clock(tick): return record(9, tick)
 def lock_name(tick, lock, name): return record(11, tick, "HB", lock, len(name)) + name
+def sleep(tick, actor): return record(12, tick, "BBI", *actor)
 
 
 def ask(command):
