@@ -211,6 +211,21 @@ pub fn Activity.culprit(self, victim: Task) -> Task? {
   if other.task.priority < victim.priority { other.task } else { none }
 }
 
+// **A sleep is no inversion.** Nobody is blamed while a run is asleep, whatever else is going on.
+pub proof fn no_sleep_is_an_inversion(scene: Scene, actor: Actor) {
+  require scene.sleepers.get(actor.task.id) == actor.run
+  claim of(scene, actor).culprit(actor.task) is none
+}
+
+// **Sleeping holders.** If a run's chain ends at one, nobody outside the chain is blamed.
+pub proof fn no_bystander_is_blamed(scene: Scene, actor: Actor, blockage: Blockage) {
+  require of(scene, actor) == :blocked(blockage)
+  require scene.sleepers.get(blockage.links[blockage.links.size - 1].holder.id) is not none
+  claim if of(scene, actor).culprit(actor.task) is some(culprit) {
+    blockage.links.any(link => link.holder == culprit)
+  }
+}
+
 // **No inversion is hidden.** If any chain of waiting leads from a run to a less urgent holder,
 // however long it is, someone is blamed.
 pub proof fn no_inversion_is_hidden(scene: Scene, actor: Actor, chain: [Link]) {
