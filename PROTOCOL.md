@@ -40,4 +40,4 @@ An *actor* is a task (u8), its priority (u8) and a run number (u32).
 | 12 | sleep | actor | It leaves the processor to sleep. |
 | 13 | wake | actor | It wants the processor again. If its task isn't asleep, that ends nothing. |
 
-A sleep ends at its task's `wake`, or at any record that would end a wait: its `switch`, `take`, `wait`, `give up` or `finish`. Without a `wake`, the time that it spends wanting the processor again is told as part of the sleep.
+A sleep ends at its task's `wake`, or at any record that would end a wait: its `switch`, `take`, `wait`, `give up` or `finish`. Without a `wake`, the time that it spends wanting the processor again is told as part of the sleep. Send no `sleep` for the time between runs, since a `finish` has already left the processor.

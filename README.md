@@ -1,6 +1,6 @@
 # Why the task was late
 
-A collector for a flight computer's test bench. The bench streams numbered records over UDP as tasks become ready, run, take locks and finish ([PROTOCOL.md](PROTOCOL.md)). The collector rebuilds the schedule, and explains each missed deadline in ticks of work, interruption and waiting on locks. It follows chains of waiting, and catches *inversions*, where a task is held up by a less urgent one.
+A collector for a flight computer's test bench. The bench streams numbered records over UDP as tasks become ready, run, take locks, sleep and finish ([PROTOCOL.md](PROTOCOL.md)). The collector rebuilds the schedule, and explains each missed deadline in ticks of work, interruption and waiting on locks. It follows chains of waiting, and catches *inversions*, where a task is held up by a less urgent one.
 
 ## Try it
     stet build
@@ -56,6 +56,14 @@ A run's *margin* is its deadline less its response time. Each run is on time, la
 
 A run that a loss cut off stays incomplete, but is explained again from its next `switch`, `wait` or `sleep`. The ticks between are `unknown, because records were lost`, and count toward no total. Its inversions count like any other run's, and so do an open run's.
 
+## Sleeps
+If the bench sends a `sleep`, the run's step reads `asleep`, whatever ran meanwhile. Those ticks count as interrupted, and are never inverted. If a chain of waiting ends at a holder that's asleep, its step says so in place of what ran, which isn't blamed. A less urgent holder still is.
+
+      5..20 asleep
+      22..30 blocked on lock 5 held by task 4 (imu), while task 4 (imu) slept
+
+In `causes`, `asleep` is a cause, and `while task 4 (imu) slept` is a line under a blockage. A loss or a contradiction ends every sleep that was known. So a holder that hasn't gone on since then `may be blocked too`, even if it's really asleep, and a less urgent task that runs is blamed.
+
 ## Causes
 A task's block covers all its misses as they're told now: late, open or incomplete, even those that `misses` has dropped. A tick's *cause* is the wording of its step, up to a blockage's last holder. A queued tick takes the cause of the same tick in the earlier run that was under way then. If no earlier run's sequence explains it, it stays `interrupted by its own earlier run`. Unknown ticks have no cause.
 
@@ -89,7 +97,7 @@ These can hide a late run:
 
 The others:
 - The flight computer has one processor.
-- An open run is followed through 100,000 entries of history, or as many as `--history` says, and is then marked incomplete. They're counted from when it's its task's oldest open run. Each tick that has records takes one entry, and one more for each task that's waiting for a lock.
+- An open run is followed through 100,000 entries of history, or as many as `--history` says, and is then marked incomplete. They're counted from when it's its task's oldest open run. Each tick that has records takes one entry, and one more for each task that's waiting for a lock. A sleeping task takes none.
 - A run that a loss cut off is followed through as many entries again, which all its stretches after losses share. Then its account ends for good. It keeps its reason, and is still watched.
 - If a task has 1,000 runs open and another begins, those 1,000 are marked incomplete.
 - Each task's latest 1,000 incomplete runs are watched for records that show them going on, until they or a later run finish. An older one keeps what was known and explained of it by then. A watched run's sequence stays in memory, however long it is.
@@ -120,9 +128,11 @@ These hold for any records, even senseless ones. They're about calls that return
 
 **Locks and inversions**
 - In the rebuilt schedule, a wait names the task that last took its lock, or that a wait last named as the holder, until the lock is released. A wait ends only when its own task is heard to go on, or at a loss or a contradiction.
-- At any one moment of that schedule, a run is working exactly when it has the processor, and otherwise queued exactly when an earlier run of its task is running or waiting. Failing those, it's blocked exactly when it waits for a lock that someone holds.
-- Every blockage has at least one lock and its holder. Each link is a wait in the rebuilt schedule, and the chain stops only at a holder that isn't known to be blocked, or at a deadlock.
-- If a blocked run's chain of waiting leads to a less urgent holder, however long it is, that's an inversion, and the nearest such holder is blamed. Otherwise, except in a deadlock, a less urgent task that has the processor is blamed for a blocked or interrupted run. Nobody else ever is.
+- A sleep lasts from its `sleep` until its own task's `wake`, or what would end a wait. A task that's asleep neither has the processor nor is waiting, and a `wake` ends no wait.
+- At any one moment of that schedule, a run is working exactly when it has the processor, and otherwise queued exactly when an earlier run of its task is running, waiting or asleep. Failing those, it's asleep exactly when its task is asleep in that run, and otherwise blocked exactly when it waits for a lock that someone holds.
+- Every blockage has at least one lock and its holder. Each link is a wait in the rebuilt schedule, and the chain stops only at a holder that isn't known to be blocked, or at a deadlock. Short of a deadlock, it ends at a sleeper exactly when its last holder is asleep.
+- If a blocked run's chain of waiting leads to a less urgent holder, however long it is, that's an inversion, and the nearest such holder is blamed. Otherwise, except in a deadlock or if the last holder is asleep, a less urgent task that has the processor is blamed for a run that's blocked or able to run. Nobody else ever is.
+- Nobody is blamed for a run at a moment when it's asleep in that schedule.
 
 **Causes**
 - A block's lines and its `other causes` add up exactly to the ticks that its runs were followed for, and to their inverted ticks. No cause has two lines, and there are no `other causes` until it has 1,000.
@@ -140,7 +150,8 @@ Drawn tests compare the collector with two models. A simulated flight computer n
 - Which runs are explained again after a loss, and for which ticks. Also which run `inversions` shows when several tie, and that `tasks` counts each inverted run once.
 - Which records are contradictions, apart from a tick that goes back, and that nothing from before one is trusted.
 - How long an incomplete run is known to have lasted after it's given up, and so whether it becomes a miss and how far overdue. Also that `misses` lists the open runs that are overdue, and that `incomplete` leaves no run out.
-- That a run is queued for as long as an earlier run of its task is known to have lasted, whether or not it has been cut off, and that no complete run is given an inversion that it didn't have, even after a loss, unless that hid a deadlock.
+- That a run is queued for as long as an earlier run of its task is known to have lasted, whether or not it has been cut off, and that no complete run is given an inversion that it didn't have, even after a loss, unless that hid a deadlock or a holder's sleep.
 - Which cause each tick is charged to, and so that a queued tick is never charged to something that no earlier run was doing then. Also the rest of a block: its counts of runs and of queued ticks, `enough for`, the lines under a blockage, and their order. Each block is compared with adding up by hand what `explain` says.
+- That a trace with no `sleep` or `wake` gets the reports that it did before there were such records. The older examples are such traces.
 - That repeated and shuffled datagrams change no report, even if the collector is held up while they arrive.
 - What the decoder reads, which run each command shows, the wording of reports, the limits and the network. That includes giving up an open run only at a limit, and going on after a datagram that's too costly. test/ runs the largest inputs through the built program, and checks that a datagram costs about the same whatever its trace holds.
