@@ -115,32 +115,41 @@ These hold for any records, even senseless ones. They're about calls that return
 **Ticks**
 - A run's working, interrupted and blocked ticks add up exactly to its response time. Its sequence covers that time with no gap, overlap or empty step, and agrees with those totals and with its inverted ticks.
 - Only a run that a loss cut off has unknown ticks. They make up the rest of its time, are never inverted, and never end its sequence.
-- Explaining a run again doesn't change its ending, whether it's a miss or how far overdue. That no new step goes past how long it's known to have lasted is checked on every call.
+- A run that's explained again after a loss stays incomplete, and is no more or less overdue for it. That its new steps stop at the latest tick it's known to have lasted to is checked on every call.
 - A complete run lasts from the tick of its `ready` to the tick of its own `finish`, and has the deadline that its `ready` gave. An open run is explained up to the latest tick.
 
 **Losses and counts**
 - A run is never complete if a record's number was skipped, a tick went back or a contradiction was found since it became ready. If none of those happened, and it's its task's oldest open run when its `finish` comes, it's complete.
 - A run is counted as on time exactly when it's complete and met its deadline.
 - Each run, up to the latest that a record mentions, is open or else counted exactly once, as on time, late or incomplete.
-- A run that's given up, for any reason, is a miss if it's overdue by then.
-- A task's worst run is replaced exactly when a complete run has a smaller margin. Its most inverted run is replaced exactly when a run that lost more ticks to inversion is counted, and none of its open runs has lost more.
-- No run that has ended is listed twice among the misses, or among the incomplete runs. Each listed miss is past its deadline, going by how long the collector knows it to have lasted. A task has as many there, kept or dropped, as it has late runs and overdue incomplete ones.
+- An open run that's marked incomplete, for any reason, is a miss if it's overdue by then.
+- A task's worst run is replaced exactly when a complete run has a smaller margin.
+- A task's most inverted run is replaced exactly when another has lost more ticks to inversion. No open run has lost more than the one that's chosen.
+- Of the runs that are no longer open, none is listed twice in `misses` or in `incomplete`, and each one in `misses` is known to have passed its deadline. Counting those that were dropped, a task has as many there as it has late runs and overdue incomplete ones. Which open runs `misses` lists is only tested.
 
-**Locks and inversions**
-- In the rebuilt schedule, a wait names the task that last took its lock, or that a wait last named as the holder, until the lock is released. A wait ends only when its own task is heard to go on, or at a loss or a contradiction.
+**Locks, sleeps and inversions**
+
+These are about any one moment of the schedule, as it's rebuilt from the records. That a report tells each tick from the right moment is only tested.
+- A wait names the task that last took its lock, or that a wait last named as the holder, until the lock is released. A wait ends only when its own task is heard to go on, or at a loss or a contradiction.
 - A sleep lasts from its `sleep` until its own task's `wake`, or what would end a wait. A task that's asleep neither has the processor nor is waiting, and a `wake` ends no wait.
-- At any one moment of that schedule, a run is working exactly when it has the processor, and otherwise queued exactly when an earlier run of its task is running, waiting or asleep. Failing those, it's asleep exactly when its task is asleep in that run, and otherwise blocked exactly when it waits for a lock that someone holds.
-- Every blockage has at least one lock and its holder. Each link is a wait in the rebuilt schedule, and the chain stops only at a holder that isn't known to be blocked, or at a deadlock. Short of a deadlock, it ends at a sleeper exactly when its last holder is asleep.
+- A run is the first of these that applies, and otherwise it's interrupted:
+  1. *Working,* if it has the processor.
+  2. *Queued,* if its task is running, waiting or asleep in an earlier run. That includes one that has finished, which can hide an inversion ([REVIEWS.md](REVIEWS.md)).
+  3. *Asleep,* if its task is asleep in this run.
+  4. *Blocked,* if it waits for a lock that someone holds.
+- Every blockage has at least one lock and its holder. Each link is a wait that's going on, and the chain stops only at a holder that isn't known to be blocked, or at a deadlock. Short of a deadlock, it ends at a sleeper exactly when its last holder is asleep.
 - If a blocked run's chain of waiting leads to a less urgent holder, however long it is, that's an inversion, and the nearest such holder is blamed. Otherwise, except in a deadlock or if the last holder is asleep, a less urgent task that has the processor is blamed for a run that's blocked or able to run. Nobody else ever is.
-- Nobody is blamed for a run at a moment when it's asleep in that schedule.
+- Nobody is blamed for a run while it's asleep.
 
 **Causes**
-- A block's lines and its `other causes` add up exactly to the ticks that its runs were followed for, and to their inverted ticks. No cause has two lines, and there are no `other causes` until it has 1,000.
-- A run that's handed to the blocks adds its ticks to its own task's block exactly when it's a miss, and to no other. That each run is handed over once is only tested.
+- A block's lines and its `other causes` add up exactly to the ticks that its runs were followed for, and to their inverted ticks. That a run takes no more ticks from earlier runs than it was queued for is checked on every call.
+- No cause has two lines in a block, and there are no `other causes` until it has 1,000.
+- Counting a miss adds its ticks to its own task's block, and to no other. Counting any other run adds nothing. That each run is counted there just once is only tested.
 
 **Datagrams**
-- No record is passed on twice, out of order or under another number, and none is held back once its turn has come.
-- Only skipped records are counted as lost. A record that's waiting its turn is never skipped, unless its datagram is dropped at a limit. Nor is a missing one, until a datagram has waited 200 ms or more than 1,024 are waiting.
+- No record is passed on twice, out of order or under another number, and none is held back once all before it have been passed on or lost.
+- Only skipped records are counted as lost. A record that's waiting its turn is never skipped, unless its datagram is dropped at a limit.
+- A missing record isn't skipped until a datagram has waited its time, or too many are waiting. That those limits are 200 ms and 1,024, and that the collector does go on then, is only tested.
 - No datagram can crash the decoder.
 
 ## What's only tested
@@ -148,8 +157,8 @@ Drawn tests compare the collector with two models. A simulated flight computer n
 
 - That each tick of a run is told from the right moment of the rebuilt schedule, and that this is what really happened. The proofs cover each record's effect and each moment, but not the history that joins them, or the handing of records from the sequencer to the schedule and on to its picture of the locks.
 - Which runs are explained again after a loss, and for which ticks. Also which run `inversions` shows when several tie, and that `tasks` counts each inverted run once.
-- Which records are contradictions, apart from a tick that goes back, and that nothing from before one is trusted.
-- How long an incomplete run is known to have lasted after it's given up, and so whether it becomes a miss and how far overdue. Also that `misses` lists the open runs that are overdue, and that `incomplete` leaves no run out.
+- Which records are contradictions, apart from a tick that goes back, and that nothing from before a contradiction or a loss is trusted.
+- How long an incomplete run is known to have lasted after it's given up, and so whether it becomes a miss and how far overdue. Also that `misses` lists just those open runs that are overdue, and that `incomplete` leaves no run out.
 - That a run is queued for as long as an earlier run of its task is known to have lasted, whether or not it has been cut off, and that no complete run is given an inversion that it didn't have, even after a loss, unless that hid a deadlock or a holder's sleep.
 - Which cause each tick is charged to, and so that a queued tick is never charged to something that no earlier run was doing then. Also the rest of a block: its counts of runs and of queued ticks, `enough for`, the lines under a blockage, and their order. Each block is compared with adding up by hand what `explain` says.
 - That a trace with no `sleep` or `wake` gets the reports that it did before there were such records. The older examples are such traces.
