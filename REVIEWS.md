@@ -51,3 +51,51 @@ I saw each of these. They follow the documents, but could hurt a user.
 - The largest ticks, deadlines, priorities and run numbers, `--history` from 0 to 2^48, empty and full-size bad datagrams, and odd command lines.
 - Four benches and two engineers at once, beside a client that never reads. A collector that starts in the middle of a trace.
 - 12.8 million records in one trace, in a steady 31 MB. 255 sleeping runs that nearly fill the history, 255 full backlogs, and a chain of 255 locks that ends at a sleeper. The slowest report took 4 s, for 97,000 long lines.
+
+## 2027-01-08, at 6c55870
+A second review of the same code, so the bug above is still there. I looked at timing, losses, the limits and the network. Tasks, priorities and deadlines are as above, unless they're given.
+
+### Bug: a few losses in a backlogged trace make the collector lose many more, for every bench
+Two benches send for 10 s, one record to a datagram. Together they send about a ninth of the 100,000 a second that README.md says it kept up with.
+- **Trace 1** has tasks 0 to 29, all of priority 30. Each begins with 900 runs `ready`. Then they take turns: a `ready` for the task's next run, a `switch` to its oldest, and that one's `finish` a tick later. It sends 10,000 records a second, and one in a hundred is lost on the way.
+- **Trace 2** sends 1,000 records a second, and none is lost on the way. Its 2,000 runs are all on time.
+
+**The right answer** is `lost 1000` for trace 1, and `lost 0` for trace 2, with all its runs on time. The backlogs are within the limits, and nobody asks for a report meanwhile. README.md says that "a datagram costs about the same whatever its trace holds".
+
+**The program** falls behind, and drops over a third of what both benches send. Three tries gave about the same. It does count them as lost.
+
+| Trace 1 has | Lost in trace 1 | Lost in trace 2 | Task 0 of trace 2 |
+|-|-|-|-|
+| The losses alone | 1,000 | 0 | on time 250 |
+| The backlogs alone | 0 | 0 | on time 250 |
+| Both | 36,945 | 3,629 | on time 143, incomplete 106 |
+
+It recovers once the losses stop. It takes several backlogged tasks: at 20,000 records a second, three were fine, and with ten, 2,000 losses became 3,193.
+
+### For the owner to decide
+I saw each of these. They follow the documents, or the documents don't say, but they could hurt a user.
+
+**A wrong answer**
+- **One lost record makes a deadlock read as an inversion.** Run 1 deadlocks with task 4 at 3, and both `wait` records arrive. A `clock` is lost at 4, run 2 is `ready` at 101, and task 3 runs until 1000. Run 1 isn't in `misses`, run 2 has `inverted 898`, and `causes` blames task 3 for those ticks, with no doubt shown. Without the loss, both are misses, `in a DEADLOCK`, and neither is inverted. A run that's stuck for good sends nothing that could put this right. README.md's list of what can hide a late run leaves it out.
+- **One stray high tick makes a false miss.** Run 1 is `ready` at 0 and finishes at 5, but a `clock` between them says 2^32 + 2. It stays in `misses` as `already 4294967288 overdue`, and those ticks swamp its task's block in `causes`. Its line does say that there was a contradiction.
+- **A holder that keeps its lock between runs gets a bystander blamed.** Task 4 takes lock 5 in one run, and releases it in its next. Run 1 waits for it meanwhile, and is inverted by task 3, which made no difference. That's what the ticket mended for sleeps, but PROTOCOL.md says to send no `sleep` between runs.
+- **A run is judged by the priority in its `ready`,** which no document says. One that's `ready` at priority 5, and is then raised to 30, is blocked by task 3 for 37 ticks with `inverted 0`.
+- **A new name applies to old runs too.** If lock 5 is `bus` and is later named `log`, an earlier blockage reads `lock 5 (log)`.
+
+**An inversion can be hidden**
+- A run whose `ready` is lost is never explained, though all its other records arrive. It waits 495 ticks for task 3's lock, and `inversions` is empty. Rule 4 promises to tell of a run that "began to wait after a loss", and README.md's limits don't have this exception.
+
+**Records that needn't be lost**
+- **Repeats count toward the 1,024 that may wait.** A datagram comes after 401 later ones, a few milliseconds late. If those are sent once, the run is on time. If each is sent three times, it's incomplete. Rule 6 says that repeats change no result.
+- **Near the top rate, one loss sets off many.** At 1.6 million records a second in datagrams of 400, nothing was lost in 4 s. With one datagram left out, about a million records were. In datagrams of 80, with every run on time, just that one was.
+- **A small backlog slows the intake far more than README.md's "twice" suggests.** With the turns of trace 1 above, in large datagrams, 30 tasks that keep up go in at 2.2 million records a second. If each is two runs behind, it's 220,000, and for 100 such tasks it's 81,000. One task that's 900 behind, and only ever works, gives 260,000.
+
+**Others**
+- Asking `explain` for each of 80,000 misses takes 48 s, where `misses` lists them in 0.1 s. No record was lost meanwhile.
+- A last command with no newline, as from `printf traces`, gets no reply.
+
+### Tried, with nothing wrong
+- 82,000 random traces with losses, ticks that go back and wrong run numbers, at `--history` 6, 25 and 100,000, and 104 more with bursts of up to 1,000 `ready` records. Nothing panicked. `tasks`, `misses`, `incomplete`, `inversions` and `explain` agreed with each other, and each task's block was the sum of its runs' own. This compared the reports with each other, and not with the truth.
+- Steady streams for 25 s with every run late, at 100,000 records a second singly and 800,000 in datagrams of 80. One lost datagram in streams of up to 1.2 million a second, in datagrams of 80 and 400.
+- A datagram that's 190 ms late, which is taken, and one that's 210 ms late, which is lost. Runs on each side of the history's limit.
+- A second collector on the same UDP port, which is refused. Pipelined commands, half-closed connections, CR LF, tabs and overlong lines.
