@@ -17,6 +17,13 @@ pub fn datagram(trace: u32, first: records.RecordNumber, batch: [Record]) -> Lis
   out
 }
 
+// A datagram with one `wake`, which has the same fields as a `switch`.
+pub fn wake_datagram(trace: u32, first: records.RecordNumber, tick: Int, actor: Actor) -> List<u8> {
+  var out = datagram(trace, first, [at(tick, :switch(actor))])
+  out[17] = 13
+  out
+}
+
 fn kind_and_fields(event: Event) -> (u8, List<u8>) {
   match event {
     :ready(actor, deadline) => (1, concat([actor_bytes(actor), u64(deadline).be_bytes()]))

@@ -2,7 +2,7 @@
 import tasks
 import server/scenarios { checkpoint, send_sigterm, udp_connect_to, wait, write_bytes }
 import ./bench { at, datagram, high, job, low, medium, pathfinder }
-import ./records { Record, Task }
+import ./records { Actor, Record, Task }
 
 with scenarios
 
@@ -1149,6 +1149,73 @@ test "a wake with no sleep is harmless, but a sleep without the processor is a c
     expect ask("traces") == [
       "trace 7: tick 12, received 7, lost 0, ignored 0, contradictions 1",
       "datagrams dropped: malformed 1, no room 0",
+      "ok",
+    ]
+  })
+}
+
+fn send_wake(first: Int, tick: Int, actor: Actor) {
+  send_bytes(bench.wake_datagram(7, first, tick, actor), "bench-7")
+}
+
+test "a wake just before each ready hides no miss" {
+  with_collector(() => {
+    for i in 0..3 {
+      run = job(high, u32(i + 1))
+      tick = 100 * (i + 1)
+      send_wake(4 * i, tick, run)
+      send(4 * i + 1, [
+        at(tick, :ready(run, 10)),
+        at(tick, :switch(run)),
+        at(tick + 45, :finish(run)),
+      ])
+    }
+
+    late = "deadline 10, response 45, margin -35, working 45, interrupted 0, blocked 0, inverted 0"
+    expect ask("traces")[0].ends_with("contradictions 0")
+    expect ask("misses 7") == [
+      "task 1 run 1: late, ready at 100, {late}",
+      "task 1 run 2: late, ready at 200, {late}",
+      "task 1 run 3: late, ready at 300, {late}",
+      "ok",
+    ]
+  })
+}
+
+test "a wake that names a queued run ends its task's sleep, and is no contradiction" {
+  with_collector(() => {
+    send(0, work_then_sleep(deadline: 10, tick: 2))
+    send(3, [at(2, :switch(job(low, 0))), at(10, :ready(job(high, 2), 10))])
+    send_wake(5, 12, job(high, 2))
+    send(6, [
+      at(14, :switch(job(high))),
+      at(15, :finish(job(high))),
+      at(15, :switch(job(high, 2))),
+      at(18, :finish(job(high, 2))),
+    ])
+    expect ask("traces")[0].ends_with("contradictions 0")
+    expect ask("tasks 7")[0].starts_with("task 1: on time 1, late 1, incomplete 0,")
+    expect ask("worst 7 1") == [
+      "task 1 run 1: late, ready at 0, deadline 10, response 15, margin -5, "
+        + "working 3, interrupted 12, blocked 0, inverted 2",
+      "  0..2 working",
+      "  2..12 asleep",
+      "  12..14 interrupted by task 3; INVERSION: task 3 has priority 10, below 30",
+      "  14..15 working",
+      "ok",
+    ]
+  })
+}
+
+test "a wake doesn't make a miss of a run whose finish was lost" {
+  with_collector(() => {
+    send(0, [at(0, :ready(job(high), 10)), at(0, :switch(job(high)))])
+    send_after_loss(3, [at(5, :idle)])
+    send_wake(4, 100, job(high))
+    expect ask("misses 7") == ["ok"]
+    expect ask("incomplete 7") == [
+      "task 1 run 1: {cut_off}, ready at 0, deadline 10, followed for 0, "
+        + "working 0, interrupted 0, blocked 0, inverted 0",
       "ok",
     ]
   })
