@@ -1,8 +1,9 @@
 // Compares the reports with what the machine really did, partway through a lossy trace and at its
 // end.
 import random
+import ./bench
 import ./machine { Machine, TrueRun }
-import ./records { Batch }
+import ./records { Actor, Batch }
 import ./wording
 
 // A trace that has taken in the machine's records before `end`, apart from the lost ones.
@@ -175,6 +176,11 @@ test "repeated and shuffled datagrams change no report, even a faulty bench's" (
   }
 
   expect tidy.sequencer.received == sent.size
+  expect_same_reports(untidy, tidy)
+}
+
+fn expect_same_reports(untidy: Trace, tidy: Trace) {
+  expect untidy.schedule.contradictions == tidy.schedule.contradictions
 
   var topics: List<Topic> = [:tasks, :misses, :incomplete, :inversions, :causes]
   for task in tidy.schedule.tasks() {
@@ -185,4 +191,28 @@ test "repeated and shuffled datagrams change no report, even a faulty bench's" (
   }
 
   for topic in topics { expect all_items(untidy, topic) == all_items(tidy, topic) }
+}
+
+fn Trace.take_datagram(edit self, datagram: [u8]) {
+  now = Clock.monotonic()
+  @receive(records.decode(datagram) else panic("it's well formed"), now)
+  @take_next(now + 1s)
+}
+
+test "the run number in a wake never changes any report" (seed: u64) {
+  var rng = random.new(seed), tidy = Trace(max_history: 20), untidy = Trace(max_history: 20)
+  sent = machine.play(edit rng, moves: 300, is_brisk: true).garbled_records(edit rng, rarity: 20)
+  for first, record in sent {
+    if rng.below(30) == 0 { continue }
+    if record.event is :wake(_) and record.event.actor() is some(actor) {
+      run = u32(rng.below(tidy.schedule.latest_run(actor.task.id) + 3))
+      tidy.take_datagram(bench.wake_datagram(7, first, record.tick, Actor { ..actor, run: 0 }))
+      untidy.take_datagram(bench.wake_datagram(7, first, record.tick, Actor { ..actor, run }))
+    } else {
+      tidy.take_datagram(bench.datagram(7, first, [record]))
+      untidy.take_datagram(bench.datagram(7, first, [record]))
+    }
+  }
+
+  expect_same_reports(untidy, tidy)
 }
