@@ -2,7 +2,6 @@
 
 ## Open questions about the spec
 - **Is a run asleep if its task went to sleep in run 0?** No, just as it isn't blocked by a wait in run 0. So a run that becomes ready meanwhile is interrupted, and can be inverted. A `ready` doesn't end the sleep, though, so for a chain of waiting that task still slept.
-- **May a `wake` name a run that's queued, or hasn't begun?** It's taken like any other record of that run's. So it's a contradiction if the run is behind an open one, and a later `ready` for that run is one too.
 
 ## Rules that must always hold
 Rules 4 and 8, and the second half of rule 9, hold within README.md's limits.
@@ -20,6 +19,7 @@ Rules 4 and 8, and the second half of rule 9, hold within README.md's limits.
 11. A queued tick is never charged to something that no earlier run of its task was doing then.
 12. The ticks in which a run is known to be asleep are never told as an inversion of that run.
 13. A trace with no `sleep` or `wake` gets the same reports as it did before there were such records.
+14. The run number in a `wake` never changes any report.
 
 ## Other rules
 - A run that finishes exactly at its deadline is on time. Of runs with the same margin, the earliest is the worst.
@@ -30,14 +30,14 @@ Rules 4 and 8, and the second half of rule 9, hold within README.md's limits.
 - Ticks that go back in a loss aren't a contradiction. The run is explained again only past the tick where its account had ended, so an inversion in the ticks that come twice isn't told.
 - If a later run of its task acts, a run's account stops, and its next `switch`, `wait` or `sleep` takes it up again. The ticks between are called unknown because records were lost, though none went missing just then.
 - The ticks between two stretches are one unknown step, which counts toward no total. A sequence may begin with one but never ends with one, and no step is empty.
-- A record shows that its actor's run, and each later run of that task that has begun, lasted up to its tick. From then on such a run is *known to last* until its `finish`, or the last record before the next loss or contradiction. So is a run that's cut off by the history or the backlog, since nothing was lost. Run 0 shows nothing.
+- A record shows that its actor's run, and each later run of that task that has begun, lasted up to its tick. From then on such a run is *known to last* until its `finish`, or the last record before the next loss or contradiction. So is a run that's cut off by the history or the backlog, since nothing was lost. Run 0 shows nothing, and so nor does a `wake`.
 - An incomplete run whose `ready` came is a miss once it's known to have lasted past its deadline. It's listed and counted as overdue once, and `already N overdue` goes up to the latest tick that it's known to have lasted to.
 - If an incomplete run is known to be going on, and a later run of its task acts, the earlier one is known to last only until the record before. That isn't counted as a contradiction. Once a run's `finish` has come, a record that names it or an earlier run shows nothing about how long any run lasted.
 - Runs whose `ready` never came are counted as incomplete, once a later run number shows that they began. If an incomplete run finishes and its task's next `ready` skips some, with no loss or contradiction between, they're taken to have begun in an earlier loss and to be going on still. Runs from before the collector started are incomplete too.
 - A run that begins after a loss is judged as usual. Its sequence says so where the loss has hidden who was running, or whether a holder was blocked too, and an inversion may be missed there. If the loss hid a deadlock or a holder's sleep, a less urgent task that has the processor is still blamed.
 - A record that contradicts earlier ones is treated as if records were lost before it. That's a tick that goes back, a lock with two holders, a wait, a sleep or a finish without the processor, or a run out of order: a `ready` for a run that was already mentioned, a `ready` that skips run numbers while a run is open, or any other record from a run that's behind an open one.
 - A waiter is blocked only while someone holds the lock. All other time without the processor is interrupted, even if no task runs. So is a sleep, whose step reads `asleep` whatever ran meanwhile.
-- A sleep ends at its task's `wake`, whichever run that names, or at anything that would end a wait: its task's `switch`, `take`, `wait`, `give up` or `finish`, a loss or a contradiction. A sleeping task takes no entries of history.
+- A sleep ends at its task's `wake`, or at anything that would end a wait: its task's `switch`, `take`, `wait`, `give up` or `finish`, a loss or a contradiction. A sleeping task takes no entries of history.
 - A `wake` for a task that isn't known to be asleep ends nothing, and isn't in itself a contradiction. So after a loss, a holder that has only sent a `wake` may still be blocked too.
 - If a chain of waiting ends at a holder that's asleep, in whichever run, the step says that it slept in place of what ran.
 - A run that's queued behind an earlier run of its own task is interrupted. Any blockage or inversion then belongs to the earlier run. It's queued from its `ready` up to the latest tick that an earlier run is known to have lasted to, even if that run is incomplete or its `ready` never came. So a later record can change the sequence of an open run, or of one that a loss, the history or the backlog cut off. Unknown ticks stay unknown. A run that a contradiction came after isn't retold, unless the history or the backlog had already cut it off. Later means in the order of the records, even if the ticks have gone back.

@@ -92,6 +92,7 @@ These can hide a late run:
 - **A reboot under the same trace number.** Its records are ignored as repeats until their numbers pass the old ones. Only `ignored` in `traces` hints at it.
 - **A task that restarts at run 1.** Each `ready` is a contradiction until it passes the task's old runs, and those runs are in no report.
 - **A stray high record number.** One such datagram makes the rest of its trace be ignored.
+- **A `wake` after a loss.** It's taken as if it named run 0, so it doesn't show that a run is overdue. Another record of that run's has to.
 - **A run that's no longer watched,** at one of the limits below. It isn't a miss if it passes its deadline only after that. Nor is it explained any further, or retold.
 - **Records that overflow during a long report.** Nothing is read while a report is gathered, and what overflows the socket's buffer meanwhile is lost. With 100 unfinished runs that nearly fill the history, `misses`, `tasks` and `incomplete` take up to 0.9 s. `inversions` is gathered a task at a time as it's sent, so in a long reply a later task may be shown at a later tick. So is `causes`, which takes up to twice as long as `misses` for such runs.
 

@@ -54,11 +54,10 @@ test "a run is queued while its task is busy with an earlier one" {
 test "a sleep ends at its task's wake or at what would end a wait, and at nothing else" {
   asleep: List<Event> = [:sleep(job(high)), :switch(job(low))]
   if each(true, false) {
-    end: Event =
-      each(:wake(job(high)), :wake(job(high, 0)), :acquire(job(high), 5), :give_up(job(high)))
+    end: Event = each(:wake(high), :acquire(job(high), 5), :give_up(job(high)))
     expect after(asleep + [end], job(high)) == :interrupted(:running(job(low)))
   } else {
-    other: Event = each(:wake(job(low)), :release(job(high), 5), :ready(job(high, 2), 9), :idle)
+    other: Event = each(:wake(low), :release(job(high), 5), :ready(job(high, 2), 9), :idle)
     expect after(asleep + [other], job(high)) == :asleep
   }
 }
@@ -72,12 +71,12 @@ test "if the last holder is asleep, only the holders can be blamed" {
   asleep: List<Event> = [:sleep(job(high, 0)), :wait(job(medium), 5, high), :switch(job(low))]
   expect after(asleep, job(medium), start) == blocked([(5, high)], :asleep)
   expect after(asleep, job(medium), start).culprit(medium) is none
-  expect after(asleep + [:wake(job(high, 0))], job(medium), start).culprit(medium) == low
+  expect after(asleep + [:wake(high)], job(medium), start).culprit(medium) == low
   expect after([:sleep(job(low)), :wait(job(high), 5, low)], job(high), start).culprit(high) == low
 }
 
 test "a wake ends no wait, nor the doubt that a loss left" {
-  events: List<Event> = [:wait(job(high), 5, low), :wake(job(high)), :wake(job(low))]
+  events: List<Event> = [:wait(job(high), 5, low), :wake(high), :wake(low)]
   expect after(events, job(high)) == blocked([(5, low)], :unblocked(:idle))
   expect after(events, job(high), Kernel.after_loss()) == blocked([(5, low)], :unheard(:idle))
 }

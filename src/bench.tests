@@ -17,7 +17,7 @@ pub fn datagram(trace: u32, first: records.RecordNumber, batch: [Record]) -> Lis
   out
 }
 
-// A datagram with one `wake`, which has the same fields as a `switch`.
+// A datagram with one `wake` that names a run, as an Event can't. Its fields are a `switch`'s.
 pub fn wake_datagram(trace: u32, first: records.RecordNumber, tick: Int, actor: Actor) -> List<u8> {
   var out = datagram(trace, first, [at(tick, :switch(actor))])
   out[17] = 13
@@ -39,7 +39,7 @@ fn kind_and_fields(event: Event) -> (u8, List<u8>) {
     :name(:task(id), name) => (10, concat([[id, u8(name.size)], name]))
     :name(:lock(id), name) => (11, concat([id.be_bytes(), [u8(name.size)], name]))
     :sleep(actor) => (12, actor_bytes(actor))
-    :wake(actor) => (13, actor_bytes(actor))
+    :wake(task) => (13, actor_bytes(job(task, 0)))
   }
 }
 

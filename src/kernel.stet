@@ -105,7 +105,7 @@ spec fn wait_after(event: Event, task: TaskId, before: Wait?) -> Wait? {
 // The run in which a task is asleep after an event.
 spec fn sleep_after(event: Event, task: TaskId, before: RunNumber?) -> RunNumber? {
   if event is :sleep(actor) and actor.task.id == task { return actor.run }
-  if event is :wake(actor) and actor.task.id == task { return none }
+  if event is :wake(woken) and woken.id == task { return none }
   if ends_wait(event, task) { none } else { before }
 }
 
@@ -163,7 +163,7 @@ pub fn Kernel.apply(edit self, event: Event) {
       @scene.sleepers.set(actor.task.id, actor.run)
       @scene.processor = :idle
     }
-    :wake(actor) => @scene.sleepers.set(actor.task.id, none)
+    :wake(task) => @scene.sleepers.set(task.id, none)
     :finish(actor) => {
       @end_wait(actor.task)
       @scene.processor = :idle

@@ -6,7 +6,7 @@ test "what's known rules some events out, until records are lost" {
   kernel.apply(:acquire(job(low), 5))
   kernel.apply(:switch(job(high)))
   expect kernel.allows(:wait(job(high), 5, low)) and kernel.allows(:finish(job(high)))
-  expect kernel.allows(:sleep(job(high))) and kernel.allows(:wake(job(each(high, low))))
+  expect kernel.allows(:sleep(job(high))) and kernel.allows(:wake(each(high, low)))
 
   impossible: Event = each(
     :acquire(job(high), 5),

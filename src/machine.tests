@@ -115,7 +115,7 @@ fn Machine.sleep(edit self) {
 // The task needn't be asleep.
 fn Machine.wake(edit self, id: Int) {
   _ = @asleep.swap_remove(id)
-  @log(:wake(@actor(id)))
+  @log(:wake(task(id)))
 }
 
 fn Machine.use_lock(edit self, id: Int, lock: Int) {
@@ -270,7 +270,7 @@ fn made_up(edit rng: random.Rng, actor: Actor) -> Event {
     5 => :wait(actor, lock, task(rng.below(task_count)))
     6 => :give_up(actor)
     7 => :sleep(actor)
-    8 => :wake(actor)
+    8 => :wake(actor.task)
     else => :finish(actor)
   }
 }

@@ -526,7 +526,7 @@ test "only a switch, a wait or a sleep has a run explained again" {
   with_collector(() => {
     work_then_lose_one([
       at(15, :release(job(high), 5)),
-      at(16, :wake(job(high))),
+      at(16, :wake(high)),
       at(90, :finish(job(high))),
     ])
     expect ask("explain 7 1 1") == [
@@ -950,7 +950,7 @@ test "a sleep is no inversion, whatever runs meanwhile, and needs no wake" {
   with_collector(() => {
     var story =
       work_then_sleep(deadline: 50, tick: 5) + [at(5, :switch(job(low, 0))), at(15, :idle)]
-    if has_wake { story.push(at(20, :wake(job(high)))) }
+    if has_wake { story.push(at(20, :wake(high))) }
     send(0, story + [at(20, :switch(job(high))), at(25, :finish(job(high)))])
     expect ask("inversions 7") == ["ok"]
     expect ask("worst 7 1") == [
@@ -969,7 +969,7 @@ test "a run is interrupted from its wake on, and its sleep is a cause of its own
     send(0, work_then_sleep(deadline: 20, tick: 5))
     send(3, [
       at(10, :switch(job(urgent, 0))),
-      at(20, :wake(job(high))),
+      at(20, :wake(high)),
       at(28, :switch(job(high))),
       at(30, :finish(job(high))),
     ])
@@ -1003,7 +1003,7 @@ test "a blockage says that its holder slept, and what ran meanwhile isn't blamed
       at(3, :switch(job(high))),
       at(5, :wait(job(high), 5, urgent)),
       at(6, :switch(job(low, 0))),
-      at(20, :wake(job(urgent, 0))),
+      at(20, :wake(urgent)),
       at(20, :switch(job(urgent, 0))),
       at(22, :release(job(urgent, 0), 5)),
       at(22, :switch(job(high))),
@@ -1092,7 +1092,7 @@ test "a run that a loss cut off is explained again from its sleep" {
     send(0, [at(0, :ready(job(high), 100)), at(0, :switch(job(high))), at(2, :clock)])
     send_after_loss(4, [
       at(10, :sleep(job(high))),
-      at(20, :wake(job(high))),
+      at(20, :wake(high)),
       at(20, :switch(job(high))),
       at(25, :finish(job(high))),
     ])
@@ -1129,7 +1129,7 @@ test "a wake with no sleep is harmless, but a sleep without the processor is a c
     send(0, [
       at(0, :ready(job(high), 10)),
       at(0, :switch(job(high))),
-      at(3, :wake(job(high))),
+      at(3, :wake(high)),
       at(5, :finish(job(high))),
     ])
     told = ask("worst 7 1")
@@ -1143,7 +1143,7 @@ test "a wake with no sleep is harmless, but a sleep without the processor is a c
     ])
     expect ask("incomplete 7")[0].starts_with("task 1 run 2: incomplete because a record contra")
 
-    var kind_14 = datagram(7, 7, [at(13, :wake(job(high, 2)))])
+    var kind_14 = datagram(7, 7, [at(13, :wake(high))])
     kind_14[17] = 14
     send_bytes(kind_14)
     expect ask("traces") == [

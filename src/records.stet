@@ -36,13 +36,14 @@ pub type Event =
   | clock
   | name(subject: Subject, name: Name)
   | sleep(actor: Actor)
-  | wake(actor: Actor)
+  | wake(task: Task)  // A bench can't always tell which run it's for, so it's taken as run 0's.
 
 pub fn Event.actor(self) -> Actor? {
   match self {
     :ready(actor, _) | :switch(actor) | :give_up(actor) | :finish(actor) => actor
     :acquire(actor, _) | :release(actor, _) | :wait(actor, _, _) => actor
-    :sleep(actor) | :wake(actor) => actor
+    :sleep(actor) => actor
+    :wake(task) => Actor { task, run: 0 }
     :idle | :clock | :name(_, _) => none
   }
 }
@@ -92,7 +93,7 @@ fn read_record(edit input: Cursor) -> Record {
     10 => :name(:task(input.u8()), read_name(edit input))
     11 => :name(:lock(input.be16()), read_name(edit input))
     12 => :sleep(read_actor(edit input))
-    13 => :wake(read_actor(edit input))
+    13 => :wake(read_actor(edit input).task)
     else => fail Malformed {}
   }
 

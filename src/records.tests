@@ -14,12 +14,7 @@ test "a datagram is laid out as PROTOCOL.md says" {
     == Batch { trace: 7, first: 258, records: [wait] }
   expect decode_hex(
     "{header} 0c 0000000000000010 01 09 00000003 0d 0000000000000011 01 09 00000000"
-  )
-    == Batch {
-      trace: 7,
-      first: 258,
-      records: [at(16, :sleep(actor)), at(17, :wake(Actor { ..actor, run: 0 }))],
-    }
+  ) == Batch { trace: 7, first: 258, records: [at(16, :sleep(actor)), at(17, :wake(actor.task))] }
 }
 
 test "what a bench writes is read back" (batch: Batch) {

@@ -204,12 +204,11 @@ test "the run number in a wake never changes any report" (seed: u64) {
   sent = machine.play(edit rng, moves: 300, is_brisk: true).garbled_records(edit rng, rarity: 20)
   for first, record in sent {
     if rng.below(30) == 0 { continue }
-    if record.event is :wake(_) and record.event.actor() is some(actor) {
-      run = u32(rng.below(tidy.schedule.latest_run(actor.task.id) + 3))
-      tidy.take_datagram(bench.wake_datagram(7, first, record.tick, Actor { ..actor, run: 0 }))
-      untidy.take_datagram(bench.wake_datagram(7, first, record.tick, Actor { ..actor, run }))
+    tidy.take_datagram(bench.datagram(7, first, [record]))
+    if record.event is :wake(task) {
+      run = u32(rng.below(tidy.schedule.latest_run(task.id) + 3))
+      untidy.take_datagram(bench.wake_datagram(7, first, record.tick, Actor { task, run }))
     } else {
-      tidy.take_datagram(bench.datagram(7, first, [record]))
       untidy.take_datagram(bench.datagram(7, first, [record]))
     }
   }

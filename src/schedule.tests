@@ -67,7 +67,6 @@ test "a record that can't be true makes the open runs incomplete" {
     at(7, :ready(job(high, 1), 10)),
     at(7, :ready(job(high, 3), 10)),
     at(7, :switch(job(high, 2))),
-    at(7, :wake(job(high, 2))),
   )
   expect schedule.play(2, [wrong]).first() == "1.1 contradiction 0+1+0"
   expect schedule.contradictions == 1

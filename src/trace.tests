@@ -199,7 +199,7 @@ fn crowded(event: Event, task: Few, number: Few, lock: Few) -> Event {
     :wait(_, _, holder) => :wait(actor, u16(lock), Task { ..holder, id: holder.id % 4 })
     :give_up(_) => :give_up(actor)
     :sleep(_) => :sleep(actor)
-    :wake(_) => :wake(actor)
+    :wake(_) => :wake(actor.task)
     :finish(_) => :finish(actor)
     else => event
   }
