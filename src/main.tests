@@ -2,7 +2,7 @@
 import tasks
 import server/scenarios { checkpoint, send_sigterm, udp_connect_to, wait, write_bytes }
 import ./bench { at, datagram, high, job, low, medium, pathfinder }
-import ./records { Actor, Record, Task }
+import ./records { Actor, Event, Record, Task }
 
 with scenarios
 
@@ -1218,6 +1218,64 @@ test "a wake doesn't make a miss of a run whose finish was lost" {
         + "working 0, interrupted 0, blocked 0, inverted 0",
       "ok",
     ]
+  })
+}
+
+// Task 3 takes lock 5. Run 1 finishes at tick 5, and then has another `switch`.
+fn go_on_after_finish() -> List<Record> {
+  [
+    at(0, :switch(job(low, 0))),
+    at(0, :acquire(job(low, 0), 5)),
+    at(0, :ready(job(high), 10)),
+    at(0, :switch(job(high))),
+    at(5, :finish(job(high))),
+    at(5, :switch(job(high))),
+  ]
+}
+
+test "a run isn't queued behind a finished one that waits or sleeps, and its inversion is told" {
+  leaves: Event = each(:wait(job(high), 5, low), :sleep(job(high)))
+  with_collector(() => {
+    send(0, go_on_after_finish())
+    send(6, [
+      at(6, leaves),
+      at(6, :switch(job(low, 0))),
+      at(10, :ready(job(high, 2), 10)),
+      at(50, :release(job(low, 0), 5)),
+      at(50, :switch(job(high, 2))),
+      at(55, :finish(job(high, 2))),
+    ])
+    expect ask("worst 7 1") == [
+      "task 1 run 2: late, ready at 10, deadline 10, response 45, margin -35, "
+        + "working 5, interrupted 40, blocked 0, inverted 40",
+      "  10..50 interrupted by task 3; INVERSION: task 3 has priority 10, below 30",
+      "  50..55 working",
+      "ok",
+    ]
+    expect ask("inversions 7") == ask("worst 7 1")
+    expect ask("traces")[0].ends_with("contradictions 0")
+  })
+}
+
+test "a run is interrupted by its own task while a finished one keeps the processor" {
+  with_collector(() => {
+    send(0, go_on_after_finish())
+    send(6, [
+      at(10, :ready(job(high, 2), 10)),
+      at(50, :switch(job(high, 2))),
+      at(55, :finish(job(high, 2))),
+    ])
+    expect ask("worst 7 1")[1..] == ["  10..50 interrupted by task 1", "  50..55 working", "ok"]
+    expect ask("inversions 7") == ["ok"]
+  })
+}
+
+test "a sleep straight after a finish is a contradiction, but queues no run" {
+  with_collector(() => {
+    send(0, go_on_after_finish()[..5])
+    send(5, [at(5, :sleep(job(high))), at(10, :ready(job(high, 2), 10)), at(15, :clock)])
+    expect ask("traces")[0].ends_with("contradictions 1")
+    expect ask("explain 7 1 2")[1..] == ["  10..15 interrupted while no task ran", "ok"]
   })
 }
 
