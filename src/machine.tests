@@ -234,12 +234,17 @@ pub fn Machine.evident_ticks(self, run: TrueRun, lost: Set<Int>) -> List<Int> {
 }
 
 // The records as a faulty bench might send them. About one in `rarity` is left out without a gap in
-// the numbering, sent again, given the wrong tick, or made up.
+// the numbering, sent again, given the wrong tick, or made up. A task may also go on after a
+// `finish`, in run 0 or under an old run number.
 pub fn Machine.garbled_records(self, edit rng: random.Rng, rarity: Int) -> List<Record> {
   var sent = List<Record>()
   for at, record in @records {
     if rng.below(rarity) > 0 {
       sent.push(record)
+      if record.event is :finish(actor) and rng.below(rarity) < 2 {
+        for event in afterthought(edit rng, actor) { sent.push(Record { ..record, event }) }
+      }
+
       continue
     }
 
@@ -258,6 +263,13 @@ pub fn Machine.garbled_records(self, edit rng: random.Rng, rarity: Int) -> List<
   }
 
   sent
+}
+
+fn afterthought(edit rng: random.Rng, finished: Actor) -> List<Event> {
+  runs = [0, finished.run - 1, finished.run, finished.run]
+  first = Actor { ..finished, run: runs[rng.below(4)] }
+  second = Actor { ..finished, run: runs[rng.below(4)] }
+  [:switch(first), if rng.below(3) == 0 { :sleep(second) } else { made_up(edit rng, second) }]
 }
 
 fn made_up(edit rng: random.Rng, actor: Actor) -> Event {

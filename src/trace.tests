@@ -374,6 +374,33 @@ test "after contradictions too, each run is told, counted and listed as NOTES.md
   })
 }
 
+test "no run is told as queued for ticks that come after the finish of the run before it" (
+  seed: u64,
+  has_short_history: Bool,
+) {
+  hear_garbled(
+    seed,
+    max_history: if has_short_history { 4 } else { ample_history },
+    (trace, log) => {
+      task = log.size % machine.task_count
+      for ready in plain.announcements(log, task) {
+        number = log[ready].record.event.actor()?.run else panic("a ready has an actor")
+        told = trace.find_run(u8(task), number) else continue
+        finish = log.find_where(
+          it => it.record.event is :finish(actor)
+            and actor.task.id == task
+            and actor.run == number - 1
+        ) else continue
+
+        // The ticks may have gone back, so "after" goes by the order of the records.
+        for step in told.steps.filter(step => step.activity is :queued) {
+          expect ready < finish and log[ready..=finish].any(it => step.to <= it.record.tick)
+        }
+      }
+    },
+  )
+}
+
 test "no run is given up until it has taken more than the whole history itself" (seed: u64) {
   hear_garbled(seed, max_history: 4, (trace, log) => {
     if log.size % 10 == 0 {
