@@ -1,6 +1,7 @@
 # Notes
 
 ## Open questions about the spec
+- **May a run finish twice?** Yes, if the `switch` that gave its task the processor named that same run, as when a task starts again at run 1. After a `switch` that named run 0 or another finished run, it's a `finish` without the processor.
 - **Is a run asleep if its task went to sleep in run 0?** No, just as it isn't blocked by a wait in run 0. So a run that becomes ready meanwhile is interrupted, and can be inverted. A `ready` doesn't end the sleep, though, so for a chain of waiting that task still slept.
 
 ## Rules that must always hold
@@ -18,8 +19,9 @@ Rules 4 and 8, and the second half of rule 9, hold within README.md's limits.
 10. Each explained tick of a block's runs is charged to exactly one cause, so the block's ticks and inverted ticks add up exactly to its runs' own.
 11. A queued tick is never charged to something that no earlier run of its task was doing then.
 12. The ticks in which a run is known to be asleep are never told as an inversion of that run.
-13. A trace with no `sleep` or `wake` gets the same reports as it did before there were such records.
+13. A trace with no `sleep` or `wake` gets the same reports as it did before there were such records, except where those broke rule 6 or 15.
 14. The run number in a `wake` never changes any report.
+15. No run is told as queued for ticks that come after the `finish` of the run before it.
 
 ## Other rules
 - A run that finishes exactly at its deadline is on time. Of runs with the same margin, the earliest is the worst.
@@ -41,6 +43,7 @@ Rules 4 and 8, and the second half of rule 9, hold within README.md's limits.
 - A `wake` for a task that isn't known to be asleep ends nothing, and isn't in itself a contradiction. So after a loss, a holder that has only sent a `wake` may still be blocked too.
 - If a chain of waiting ends at a holder that's asleep, in whichever run, the step says that it slept in place of what ran.
 - A run that's queued behind an earlier run of its own task is interrupted. Any blockage or inversion then belongs to the earlier run. It's queued from its `ready` up to the latest tick that an earlier run is known to have lasted to, even if that run is incomplete or its `ready` never came. So a later record can change the sequence of an open run, or of one that a loss, the history or the backlog cut off. Unknown ticks stay unknown. A run that a contradiction came after isn't retold, unless the history or the backlog had already cut it off. Later means in the order of the records, even if the ticks have gone back.
+- While its task has the processor in run 0 or in a finished run, a run is `interrupted by` that task, like any other.
 - A tick is inverted if a holder in the run's chain is less urgent, or a less urgent task has the processor. In a deadlock, or if the last holder is asleep, only the holders count. Equal priorities never do, and a run that's asleep isn't inverted.
 - `inversions` and a task's count of inverted runs cover every run once, whether it has ended or not. An open run counts up to the latest tick. Of a task's runs that lost equally many ticks, the earliest is shown.
 - Dropping a trace's open runs for lack of memory or time also ends what's known of its incomplete runs, as a loss does.

@@ -43,3 +43,5 @@ An *actor* is a task (u8), its priority (u8) and a run number (u32).
 A sleep ends at its task's `wake`, or at any record that would end a wait: its `switch`, `take`, `wait`, `give up` or `finish`. Without a `wake`, the time that it spends wanting the processor again is told as part of the sleep. Send no `sleep` for the time between runs, since a `finish` has already left the processor.
 
 Every `wake` is taken as if it named run 0, so any run number will do. It ends its task's sleep, but shows nothing about whether any run began or lasted.
+
+Once a run's `finish` has come, a `switch`, `wait` or `sleep` that names it, or an earlier run of its task, is told as if it named run 0. So a task may go on for a moment under its old run number. A `sleep` without the processor is still a contradiction, and a `finish` has left the processor.

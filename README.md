@@ -135,7 +135,7 @@ These are about any one moment of the schedule, as it's rebuilt from the records
 - A sleep lasts from its `sleep` until its own task's `wake`, or what would end a wait. A task that's asleep neither has the processor nor is waiting, and a `wake` ends no wait.
 - A run is the first of these that applies, and otherwise it's interrupted:
   1. *Working,* if it has the processor.
-  2. *Queued,* if its task is running, waiting or asleep in an earlier run. That includes one that has finished, which can hide an inversion ([REVIEWS.md](REVIEWS.md)).
+  2. *Queued,* if its task is running, waiting or asleep in an earlier run.
   3. *Asleep,* if its task is asleep in this run.
   4. *Blocked,* if it waits for a lock that someone holds.
 - Every blockage has at least one lock and its holder. Each link is a wait that's going on, and the chain stops only at a holder that isn't known to be blocked, or at a deadlock. Short of a deadlock, it ends at a sleeper exactly when its last holder is asleep.

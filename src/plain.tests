@@ -29,6 +29,14 @@ fn running(log: [Heard]) -> Actor? {
   if last_dispatch(log) is some(:switch(actor)) { actor } else { none }
 }
 
+// Once a run's `finish` has come, a `switch`, `wait` or `sleep` that names it or an earlier run of
+// its task is told as if it named run 0.
+fn told_run(log: [Heard], actor: Actor) -> u32 {
+  has_finished =
+    log.any(it => it.record.event is :finish(_) and it.run_of(actor.task.id) >= actor.run)
+  if has_finished { 0 } else { actor.run }
+}
+
 fn holder(log: [Heard], lock: u16) -> Task? {
   last = last_event(log, event => match event {
     :acquire(_, named) | :release(_, named) | :wait(_, named, _) => named == lock
@@ -56,12 +64,20 @@ fn last_move(log: [Heard], task: u8, or_wake: Bool = false) -> Event? {
 
 // The run in which a task is asleep.
 fn sleeping(log: [Heard], task: u8) -> u32? {
-  if last_move(log, task, or_wake: true) is some(:sleep(actor)) { actor.run } else { none }
+  if last_move(log, task, or_wake: true) is some(:sleep(actor)) {
+    told_run(log, actor)
+  } else {
+    none
+  }
 }
 
 // The run in which a task is waiting, and the lock that it waits for.
 fn waiting(log: [Heard], task: u8) -> (u32, u16)? {
-  if last_move(log, task) is some(:wait(actor, lock, _)) { (actor.run, lock) } else { none }
+  if last_move(log, task) is some(:wait(actor, lock, _)) {
+    (told_run(log, actor), lock)
+  } else {
+    none
+  }
 }
 
 // Where each of a task's runs was announced. A `ready` for an old run number announces nothing.
@@ -116,7 +132,9 @@ pub fn ends_in_contradiction(log: [Heard]) -> Bool {
 
   // A run that began before a break may have been given the processor unnoticed.
   may_be_running = if running(before) is some(current) {
-    current.task.id == actor.task.id and current.run == actor.run
+    current.task.id == actor.task.id
+      and told_run(before, current) == told_run(before, actor)
+      and (record.event is not :finish(_) or actor.run == 0 or actor.run == current.run)
   } else {
     last_dispatch(before) is none and before.any(it => it.is_break()) and oldest_open != actor.run
   }
@@ -201,7 +219,7 @@ pub fn ticks(log: [Heard], ready: Int, explained: [Int], queued_to: Int) -> List
 fn doing(log: [Heard], actor: Actor) -> TrueTick {
   current = running(log)
   own_run = if current?.task.id == actor.task.id {
-    current?.run
+    current.map(it => told_run(log, it))
   } else {
     waiting(log, actor.task.id)?.0 else sleeping(log, actor.task.id)
   }

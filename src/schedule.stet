@@ -29,6 +29,7 @@ pub type Schedule {
   open: Map<TaskId, Backlog> = Map(),
   latest_runs: Map<TaskId, RunNumber> = Map(),
   finished_runs: Map<TaskId, RunNumber> = Map(),  // the latest whose `finish` came
+  switched_to: RunNumber = 0,  // the run that the latest `switch` named, even if it had finished
 
   // A task's oldest run that's known to be going on, if that isn't an open one. Runs finish in
   // order, so the later ones that have begun are going on too.
@@ -193,7 +194,7 @@ pub fn Schedule.apply(edit self, number: RecordNumber, record: Record) -> List<O
   }
 
   if not @resumed.is_empty() { outcome.append(edit outcomes, @end_overlong_stretches()) }
-  @kernel.apply(record.event)
+  @follow_kernel(record.event)
 
   outcome.append(edit outcomes, @follow_run(number, record.event))
   while @history.weight > @max_history {
@@ -207,10 +208,36 @@ pub fn Schedule.apply(edit self, number: RecordNumber, record: Record) -> List<O
   outcomes
 }
 
+fn Schedule.follow_kernel(edit self, event: Event) {
+  @kernel.apply(@as_told(event))
+  if event is :switch(actor) { @switched_to = actor.run }
+  if event is :finish(actor) and actor.run > @finished_run(actor.task.id) {
+    @finished_runs[actor.task.id] = actor.run
+  }
+}
+
+// An event as the kernel takes it. What a task does under a finished run's number is run 0's work.
+fn Schedule.as_told(self, event: Event) -> Event {
+  actor = event.actor() else return event
+  if actor.run > @finished_run(actor.task.id) { return event }
+  background = Actor { ..actor, run: 0 }
+  match event {
+    :switch(_) => :switch(background)
+    :wait(_, lock, holder) => :wait(background, lock, holder)
+    :sleep(_) => :sleep(background)
+
+    // A task that starts again at run 1 finishes its old numbers again, and has the processor then.
+    :finish(_) if actor.run == @switched_to => :finish(background)
+    else => event
+  }
+}
+
+fn Schedule.finished_run(self, task: TaskId) -> RunNumber { @finished_runs.get(task) else 0 }
+
 // The run that an event shows to be going on, unless it only begins there or has finished already.
 fn Schedule.witness(self, event: Event) -> Actor? {
   actor = try event.actor()
-  if actor.run <= (@finished_runs.get(actor.task.id) else 0) { return none }
+  if actor.run <= @finished_run(actor.task.id) { return none }
   if event is :ready(_, _) and actor.run > @latest_run(actor.task.id) { return none }
   actor
 }
@@ -237,7 +264,6 @@ fn Schedule.follow_lingering(edit self, actor: Actor, event: Event) -> List<Outc
   claim @reports(result, old self)
 
   task = actor.task.id
-  if event is :finish(_) { @finished_runs[task] = actor.run }
   if @oldest_open_run(task) == actor.run {
     _ = @lingering.swap_remove(task)
   } else if event is :finish(_) {
@@ -432,7 +458,7 @@ spec fn Schedule.is_in_order(self, event: Event) -> Bool {
 
 // A record that can't follow the earlier ones shows that the bench has left something out.
 fn Schedule.allows(self, record: Record) -> Bool {
-  if record.tick < @now or not @kernel.allows(record.event) { return false }
+  if record.tick < @now or not @kernel.allows(@as_told(record.event)) { return false }
   actor = record.event.actor() else return true
   oldest = @oldest_open_run(actor.task.id)
   if record.event is :ready(_, _) {

@@ -79,6 +79,24 @@ test "a run can't finish or sleep without a switch, even just after a loss" {
     == ["1.1 contradiction 0+0+0"]
 }
 
+test "after its finish, a run's number and run 0 stand for each other, except in another finish" {
+  var schedule = Schedule(max_history: 100)
+  for number in 1..=2 {
+    actor = job(high, u32(number))
+    _ = schedule.play(schedule.next, [
+      at(0, :ready(actor, 9)),
+      at(0, :switch(actor)),
+      at(0, :finish(actor)),
+    ])
+  }
+
+  switched = job(high, each(0, 1, 2))
+  named = job(high, each(1, 2))
+  event: Event = each(:wait(named, 5, low), :sleep(named), :sleep(job(high, 0)), :finish(named))
+  _ = schedule.play(6, [at(1, :switch(switched)), at(2, event)])
+  expect schedule.contradictions == if event is :finish(_) and named != switched { 1 } else { 0 }
+}
+
 test "only the run that outlasts the history is given up" {
   var schedule = Schedule(max_history: 3)
   expect schedule.play(0, [
