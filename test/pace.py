@@ -5,8 +5,8 @@ import itertools
 import time
 
 import rig
-from rig import (ask, clock, finish, lock_name, post, ready, release, run, send, sleep, switch, take,
-                 wait)
+from rig import (ask, clock, finish, idle, lock_name, post, ready, release, run, send, sleep, switch,
+                 take, wait)
 
 MARKER = 1000  # a trace that shows when all that was sent before has been read
 TICK = 100_000  # later than anything that a trace is filled with
@@ -71,6 +71,44 @@ def a_long_run_doesnt_make_each_loss_cost_more():
     assert long / short < 3, long / short
 
 
+def backlogs_of(behind): return [ready(0, (task, 30, number), 10)
+                                 for task in range(30) for number in range(1, behind + 1)]
+
+
+def turns(behind):
+    """30 tasks take turns. Each begins a run, and then finishes its oldest."""
+    for tick in itertools.count():
+        task, oldest = tick % 30, tick // 30 + 1
+        yield from [ready(tick, (task, 30, oldest + behind), 10), switch(tick, (task, 30, oldest)),
+                    finish(tick + 1, (task, 30, oldest))]
+
+
+def losses_in_a_backlog_cost_what_the_two_do_apart():
+    """The benches wait for the collector, so it's the processor time that shows it falling behind."""
+    healthy = [record for number in range(1, 2501) for task, at in [((0, 30, number), 10 * number)]
+               for record in (ready(at, task, 10), switch(at, task), finish(at + 5, task), idle(at + 5))]
+
+    def cost_of_benches(behind, has_losses):
+        first = send(1, backlogs_of(behind)) if behind else 0
+        began = cpu_seconds()
+        for at, record in zip(range(200_000), turns(behind)):
+            if not has_losses or at % 100 != 50: post(1, first + at, [record])
+            if at % 20 == 0: post(2, at // 20, [healthy[at // 20]])
+            if at % 200 == 199: send(MARKER, [clock(0)], first=rig.settled(MARKER))
+        send(1, [clock(TICK)], first + 200_000)
+        send(2, [clock(TICK)], 10_000)
+        spent = cpu_seconds() - began
+        lagging, beside = ask("traces")[:2]
+        assert f"lost {2000 if has_losses else 0}," in lagging and "lost 0," in beside
+        assert ask("tasks 2")[0].startswith("task 0: on time 2500, late 0, incomplete 0, open 0,")
+        for trace in 1, 2: ask(f"forget {trace}")
+        return spent
+
+    losses, backlogs, both = (cost_of_benches(*case) for case in [(0, True), (900, False), (900, True)])
+    print(losses, backlogs, both)
+    assert both < 1.5 * (losses + backlogs), (losses, backlogs, both)
+
+
 def late_runs_cost_the_same_whatever_came_before():
     def cost_of_backlog(waits, locks, are_queued):
         runs, low = [(1, 30, number) for number in range(1, 1001)], (3, 10, 0)
@@ -117,5 +155,6 @@ def nothing_that_a_trace_holds_slows_the_intake():
 
 run(a_few_losses_dont_slow_the_intake)
 run(a_long_run_doesnt_make_each_loss_cost_more)
+run(losses_in_a_backlog_cost_what_the_two_do_apart)
 run(late_runs_cost_the_same_whatever_came_before)
 run(nothing_that_a_trace_holds_slows_the_intake)

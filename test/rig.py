@@ -15,6 +15,7 @@ bench = socket.socket(type=socket.SOCK_DGRAM)
 def record(kind, tick, layout="", *fields): return struct.pack(">BQ" + layout, kind, tick, *fields)
 def ready(tick, actor, deadline): return record(1, tick, "BBIQ", *actor, deadline)
 def switch(tick, actor): return record(2, tick, "BBI", *actor)
+def idle(tick): return record(3, tick)
 def take(tick, actor, lock): return record(4, tick, "BBIH", *actor, lock)
 def release(tick, actor, lock): return record(5, tick, "BBIH", *actor, lock)
 def wait(tick, actor, lock, holder): return record(6, tick, "BBIHBB", *actor, lock, *holder[:2])
