@@ -109,6 +109,44 @@ def losses_in_a_backlog_cost_what_the_two_do_apart():
     assert both < 1.5 * (losses + backlogs), (losses, backlogs, both)
 
 
+def no_fault_costs_more_in_a_backlog():
+    """A fault gives what's sent in place of a turn's records, where None is one that's lost."""
+    def later(tick): return (tick % 30, 30, tick // 30 + 890)
+    faults = {
+        "a lost ready": lambda tick, turn: [None, *turn[1:]],
+        "a lost finish": lambda tick, turn: [*turn[:2], None],
+        "a finish that's left out": lambda tick, turn: turn[:2],
+        "a contradiction": lambda tick, turn: [*turn, finish(tick + 1, (99, 1, 0))],
+        "a stray tick": lambda tick, turn: [*turn, clock(2**40 - tick)],
+        "a run out of order": lambda tick, turn: [*turn[:2], switch(tick, later(tick)), *turn[1:]],
+    }
+
+    def cost_of_turns(behind, fault=None):
+        first = send(1, backlogs_of(behind)) if behind else 0
+        if fault: first = send(1, [clock(0)], first + 1)  # Every run is watched from here on.
+        records, sent = turns(behind), []
+        for tick in range(2000):
+            turn = list(itertools.islice(records, 3))
+            sent += fault(tick, turn) if fault and tick % 7 == 0 else turn
+        began = cpu_seconds()
+        for at, record in enumerate(sent):
+            if record: post(1, first + at, [record])
+            if at % 200 == 199: send(MARKER, [clock(0)], first=rig.settled(MARKER))
+        post(1, first + len(sent), [clock(TICK)])
+        while not ask("traces")[0].startswith(f"trace 1: tick {TICK},"): time.sleep(0.01)
+        spent = cpu_seconds() - began
+        ask("forget 1")
+        return spent
+
+    def best(*case): return min(cost_of_turns(*case) for _ in range(3))
+
+    backlogs = best(900)
+    ratios = {name: round(best(900, fault) / (best(0, fault) + backlogs), 1)
+              for name, fault in faults.items()}
+    print(ratios)
+    assert max(ratios.values()) < 2, ratios
+
+
 def late_runs_cost_the_same_whatever_came_before():
     def cost_of_backlog(waits, locks, are_queued):
         runs, low = [(1, 30, number) for number in range(1, 1001)], (3, 10, 0)
@@ -156,5 +194,6 @@ def nothing_that_a_trace_holds_slows_the_intake():
 run(a_few_losses_dont_slow_the_intake)
 run(a_long_run_doesnt_make_each_loss_cost_more)
 run(losses_in_a_backlog_cost_what_the_two_do_apart)
+run(no_fault_costs_more_in_a_backlog)
 run(late_runs_cost_the_same_whatever_came_before)
 run(nothing_that_a_trace_holds_slows_the_intake)
