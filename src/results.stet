@@ -52,7 +52,7 @@ pub spec fn Results.run_count(self, task: TaskId) -> Int { settled_runs(@tallies
 
 // How many of those are known to have passed their deadlines, given what's `ongoing`.
 pub spec fn Results.miss_count(self, task: TaskId, ongoing: Lasted?) -> Int {
-  stored_tally(@tallies, task).miss_count() + @watch.of(task).count(it => it.is_miss_given(ongoing))
+  stored_tally(@tallies, task).miss_count() + @watch.miss_count(task, @watch.of(task).size, ongoing)
 }
 
 // Whether every task has the same complete runs as before, apart from this one if it's complete.
@@ -288,7 +288,7 @@ fn Results.list_misses(self, task: TaskId, schedule: Schedule, edit misses: Jour
     invariant every i in at..runs.size { runs[i].is_filed_in(misses) }
     invariant misses.run_count(task)
       == stored_tally(@tallies, task).miss_count()
-        + @watch.of(task)[..at].count(it => it.is_miss_given(ongoing))
+        + @watch.miss_count(task, at, ongoing)
         + @watch.of(task)[at..].count(it => it.miss_place is not none)
     invariant every other: TaskId {
       other == task

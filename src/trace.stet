@@ -113,9 +113,7 @@ pub fn Trace.find_run(self, task: TaskId, number: RunNumber) -> Account? {
     return Account(@schedule.explain_open(task, place))
   }
 
-  if @results.watch.find(task, number) is some(watched) {
-    return @results.watch.told(watched, @schedule).run
-  }
+  if @results.watch.find_told(task, number, @schedule) is some(watched) { return watched.run }
 
   tally = @tally(task)
   for kept in [tally.worst, tally.most_inverted] {

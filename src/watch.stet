@@ -3,6 +3,7 @@
 import shared_state { Queue, Table, Visitor }
 import ./fifo { Fifo }
 import ./journal { Journal, id_of }
+import ./news { News, tick_for }
 import ./outcome { Lasted, Stretch }
 import ./records { RunNumber, TaskId, Tick }
 import ./run { Account, Rewind, Step }
@@ -23,11 +24,10 @@ pub fn Watched.task(self) -> TaskId { @run.summary.start.actor.task.id }
 
 pub fn Watched.number(self) -> RunNumber { @run.summary.start.actor.run }
 
-// Whether this is the same run as `before`, known to have lasted as long as any news of it says.
-pub spec fn Watched.has_learned(self, before: Watched, news: Lasted?) -> Bool {
+// Whether this is the same run as `before`, now known to have lasted to a tick as well.
+pub spec fn Watched.has_learned(self, before: Watched, heard: Int) -> Bool {
   after = @run.summary
   was = before.run.summary
-  heard = if news is some(it) and it.first <= was.start.actor.run <= it.last { it.tick } else { 0 }
   after.start == was.start
     and after.ending == was.ending
     and was.until <= after.until <= max(was.until, after.lasted)
@@ -36,24 +36,16 @@ pub spec fn Watched.has_learned(self, before: Watched, news: Lasted?) -> Bool {
     and @miss_place == before.miss_place
 }
 
-pub spec fn Watched.is_miss_given(self, news: Lasted?) -> Bool {
-  start = @run.summary.start
-  @run.summary.is_miss()
-    or (news is some(it)
-      and it.first <= start.actor.run <= it.last
-      and it.tick > start.tick + start.deadline)
-}
+fn Watched.learn(edit self, news: News) {
+  claim @has_learned(old self, news.lasted)
 
-fn Watched.learn(edit self, news: Lasted) {
-  claim @has_learned(old self, news)
-
-  if not (news.first <= @number() <= news.last) { return }
-  @run.note_lasted(news.tick)
+  @run.note_lasted(news.lasted)
 
   // An earlier run was still going on after this one was cut off.
+  consistent_since = news.behind_since else return
   is_retold = @run.summary.ending is :incomplete(:too_long | :backlog)
-    or @run.summary.start.record >= news.consistent_since
-  if news.first < @number() and is_retold {
+    or @run.summary.start.record >= consistent_since
+  if is_retold {
     @run.retell_as_queued()
     @queued_until = @explained_until
   }
@@ -104,6 +96,7 @@ pub fn Watched.update_misses(self, edit misses: Journal) {
 
 pub type Watch {
   tasks: Table<TaskId, Fifo<Watched>> = Table(),
+  news: Table<TaskId, Frozen<List<News>>> = Table(),  // of those runs, in the same places
 
   // These are kept apart from their runs, or each loss would copy all of a long run's sequence.
   stretches: Table<(TaskId, RunNumber), Queue<Frozen<Stretch>>> = Table(),
@@ -116,14 +109,53 @@ pub type Watch {
     }) and every i in 0..runs.size, j in i + 1..runs.size { runs[i].number() < runs[j].number() }
   }
 
+  claim every task: TaskId {
+    runs = runs_of(@tasks, task)
+    all = news_in(@news, task)
+    all.size == runs.size and every i in 0..runs.size { all[i].number == runs[i].number() }
+  }
+
 spec fn runs_of(tasks: Table<TaskId, Fifo<Watched>>, task: TaskId) -> [Watched] {
   if tasks.get(task) is some(runs) { runs.items } else { [] }
 }
 
+spec fn news_in(lists: Table<TaskId, Frozen<List<News>>>, task: TaskId) -> [News] {
+  if lists.get(task) is some(all) { all.value } else { [] }
+}
+
 pub spec fn Watch.of(self, task: TaskId) -> [Watched] { runs_of(@tasks, task) }
 
+spec fn Watch.news_of(self, task: TaskId) -> [News] { news_in(@news, task) }
+
+// The latest tick that a run is known to have lasted to, with its news and anything more that's
+// heard.
+spec fn Watch.lasted(self, task: TaskId, place: Int, heard: Lasted?) -> Int {
+  watched = @of(task)[place]
+  latest = max(@news_of(task)[place].lasted, tick_for(heard, watched.number()))
+  max(watched.run.summary.lasted, latest)
+}
+
+// Whether it's one of the watched runs, brought up to date.
+spec fn Watch.tells(self, told: Watched, task: TaskId, place: Int, ongoing: Lasted?) -> Bool {
+  told.has_learned(@of(task)[place], @lasted(task, place, ongoing))
+}
+
+// How many of a task's first `count` runs are known to have passed their deadlines.
+pub spec fn Watch.miss_count(self, task: TaskId, count: Int, ongoing: Lasted?) -> Int {
+  range_list(0, count).count(place => @is_miss(task, place, ongoing))
+}
+
+spec fn Watch.is_miss(self, task: TaskId, place: Int, ongoing: Lasted?) -> Bool {
+  watched = @of(task).get(place) else return false
+  summary = watched.run.summary
+  summary.is_miss() or @lasted(task, place, ongoing) > summary.start.tick + summary.start.deadline
+}
+
 spec fn Watch.differs_only_in(self, before: Watch, changed: TaskId) -> Bool {
-  every task: TaskId { task == changed or identical(@of(task), before.of(task)) }
+  every task: TaskId {
+    task == changed
+      or (identical(@of(task), before.of(task)) and @news_of(task) == before.news_of(task))
+  }
 }
 
 pub fn Watch.new() -> Watch {
@@ -136,6 +168,7 @@ pub fn Watch.visit_tables(edit self, edit visitor: Visitor) {
   claim every task: TaskId { identical(@of(task), (old self).of(task)) }
 
   @tasks.visit_with_rows(edit visitor, Fifo.visit)
+  @news.visit(edit visitor)
   @stretches.visit_with_rows(edit visitor, Queue.visit)
 }
 
@@ -158,55 +191,67 @@ pub fn Watch.add(edit self, take watched: Watched) {
   claim identical(@of(added.task()), (old self).of(added.task()) + [added])
   claim @differs_only_in(old self, added.task())
 
+  nothing = News { number: watched.number() }
+  @news.get_or_insert(watched.task(), Frozen.of([])).edit_value(it => it.push(nothing))
   @tasks.get_or_insert(watched.task(), Fifo()).push_back(watched)
 }
 
 // Returns the last word on it.
 pub fn Watch.remove_oldest(edit self, task: TaskId, schedule: Schedule) -> Watched {
   claim (old self).of(task).size > 0
-  claim result.has_learned((old self).of(task)[0], schedule.ongoing(task))
+  claim (old self).tells(result, task, 0, schedule.ongoing(task))
   claim identical(@of(task), (old self).of(task)[1..]) and @differs_only_in(old self, task)
+  claim @news_of(task) == (old self).news_of(task)[1..]
 
-  first = @tasks.at_to_edit(task).pop_front()
-  oldest = @told(first, schedule)
+  oldest = @told(task, 0, schedule)
+  _ = @tasks.at_to_edit(task).pop_front()
+  _ = @news.at_to_edit(task).edit_value(it => it.remove(0))
   @stretches.remove((task, oldest.number()))
-  if @tasks.at(task).size() == 0 { @tasks.remove(task) }
+  if @tasks.at(task).size() == 0 {
+    @tasks.remove(task)
+    @news.remove(task)
+  }
+
   oldest
 }
 
-pub fn Watch.learn(edit self, news: Lasted) {
-  claim have_learned(@of(news.task), (old self).of(news.task), news)
-  claim @differs_only_in(old self, news.task)
-
-  edit runs = @tasks.get_to_edit(news.task) else return
-  spec before = runs.items
-  for place in 0..runs.size() {
-    invariant runs.items.size == before.size
-    invariant every i in 0..place { runs.items[i].has_learned(before[i], news) }
-    invariant every i in place..before.size { identical(runs.items[i], before[i]) }
-
-    number = runs.update(place, watched => {
-      watched.learn(news)
-      watched.number()
-    })
-
-    if number >= news.last { break }
+pub fn Watch.learn(edit self, heard: Lasted) {
+  claim identical(@of(heard.task), (old self).of(heard.task))
+  claim every place in 0..@of(heard.task).size {
+    @lasted(heard.task, place, none) == (old self).lasted(heard.task, place, heard)
   }
-}
 
-pub spec fn have_learned(runs: [Watched], before: [Watched], news: Lasted?) -> Bool {
-  runs.size == before.size and every i in 0..runs.size { runs[i].has_learned(before[i], news) }
+  claim @differs_only_in(old self, heard.task)
+
+  edit all = @news.get_to_edit(heard.task) else return
+  all.edit_value(list => {
+    for edit it in list {
+      it.add(heard)
+      if it.number >= heard.last { break }
+    }
+  })
 }
 
 // Keeps what a run did after a loss, unless it's no longer watched.
 pub fn Watch.add_stretch(edit self, take stretch: Stretch) {
   spec changed = (old stretch).actor.task.id
-  claim have_learned(@of(changed), (old self).of(changed), none)
+  claim @of(changed).size == (old self).of(changed).size
+  claim every place, watched in @of(changed) {
+    before = (old self).of(changed)[place]
+    watched.has_learned(before, watched.run.summary.lasted)
+      and @lasted(changed, place, none) == (old self).lasted(changed, place, none)
+  }
+
   claim @differs_only_in(old self, changed)
 
   actor = stretch.actor
   place = @place_of(actor.task.id, actor.run) else return
+
+  // The news so far is no reason to retell this stretch, so it's taken in first.
+  earlier = @news.at_to_edit(actor.task.id)
+    .edit_value(it => replace(edit it[place], News { number: actor.run }))
   @tasks.at_to_edit(actor.task.id).update(place, watched => {
+    watched.learn(earlier)
     watched.entries = stretch.entries
     if stretch.steps.last() is some(step) { watched.explained_until = step.to }
   })
@@ -216,29 +261,28 @@ pub fn Watch.add_stretch(edit self, take stretch: Stretch) {
 }
 
 fn Watch.place_of(self, task: TaskId, number: RunNumber) -> Int? {
-  runs = try @tasks.get(task)
-  var low = 0, high = Int(runs.size())
-  while low < high {
-    middle = (low + high) / 2
-    found = runs.at(middle).number()
-    if found == number { return middle }
-    if found < number { low = middle + 1 } else { high = middle }
-  }
-
-  none
+  all = try @news.get(task)
+  place = all.partition_point(it => it.number < number)
+  if all.get(place)?.number == number { place } else { none }
 }
 
+// A run without its news or its stretches.
 pub fn Watch.find(self, task: TaskId, number: RunNumber) -> Watched? {
   place = try @place_of(task, number)
   @tasks.at(task).at(place)
 }
 
-// A run with all that's known of it now, and all its stretches in its sequence.
-pub fn Watch.told(self, take watched: Watched, schedule: Schedule) -> Watched {
-  claim result.has_learned(old watched, schedule.ongoing((old watched).task()))
+pub fn Watch.find_told(self, task: TaskId, number: RunNumber, schedule: Schedule) -> Watched? {
+  @told(task, try @place_of(task, number), schedule)
+}
 
-  task = watched.task()
-  if schedule.ongoing(task) is some(news) { watched.learn(news) }
+// A run with all that's known of it now, and all its stretches in its sequence.
+fn Watch.told(self, task: TaskId, place: Int, schedule: Schedule) -> Watched {
+  claim 0 <= place < @of(task).size and @tells(result, task, place, schedule.ongoing(task))
+
+  var watched = copy @tasks.at(task).at(place), latest = copy @news.at(task)[place]
+  if schedule.ongoing(task) is some(heard) { latest.add(heard) }
+  watched.learn(latest)
 
   var later = List<Step>()
   if @stretches.get((task, watched.number())) is some(stretches) {
@@ -261,8 +305,8 @@ pub fn Watch.told(self, take watched: Watched, schedule: Schedule) -> Watched {
 
 // A task's runs, each `told`.
 pub fn Watch.runs(self, task: TaskId, schedule: Schedule) -> List<Watched> {
-  claim have_learned(result, @of(task), schedule.ongoing(task))
+  claim result.size == @of(task).size
+  claim every place, watched in result { @tells(watched, task, place, schedule.ongoing(task)) }
 
-  runs = @tasks.get(task) else return []
-  List.filled_by(runs.size(), place => @told(runs.at(place), schedule))
+  List.filled_by(@size(task), place => @told(task, place, schedule))
 }
