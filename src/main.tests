@@ -1279,6 +1279,27 @@ test "a sleep straight after a finish is a contradiction, but queues no run" {
   })
 }
 
+test "a late datagram is waited for, however often those after it are repeated" {
+  (copies, ignored) = each((1, 0), (3, 802), (10, 3609))
+  with_collector(() => {
+    send(0, [at(0, :ready(job(high), 1000))])
+
+    // In turn these would take too long, and all at once they'd overflow the socket.
+    _ = tasks.map_index(401 * copies, i => {
+      _ = tasks.sleep(1ms * (i / 100))
+      send(2 + i / copies, [at(1 + i / copies, :clock)])
+    })
+
+    send(1, [at(0, :switch(job(high)))])
+    send(403, [at(500, :finish(job(high)))])
+    expect ask("traces")[0]
+      == "trace 7: tick 500, received 404, lost 0, ignored {ignored}, contradictions 0"
+    expect ask("worst 7 1")[0]
+      == "task 1 run 1: on time, ready at 0, deadline 1000, response 500, margin 500, "
+        + "working 500, interrupted 0, blocked 0, inverted 0"
+  })
+}
+
 test "benches send at once, backward and twice over, while an engineer asks" {
   with_collector(() => {
     story = pathfinder()
