@@ -23,6 +23,11 @@ pub type Sequencer {
     @held[i].first <= @held[j].first and @held[i].ticket != @held[j].ticket
   }
 
+  // **Repeats.** No datagram is held twice, so each counts once toward `max_held`.
+  claim every i in 0..@held.size, j in i + 1..@held.size {
+    @held[i].first != @held[j].first or @held[i].size != @held[j].size
+  }
+
   claim every held in @held {
     held.ticket < @next_ticket
       and @batches.get(held.ticket) is some(batch)

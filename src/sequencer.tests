@@ -39,6 +39,28 @@ test "datagrams in any order, repeated or overlapping, give each record once" (
   expect sequencer.lost == (passed.last() else -1) + 1 - passed.size
 }
 
+test "repeats change neither which records are passed on nor when, and are all ignored" (
+  sent: List<(Small, Small, Small, Small)>,
+) {
+  var now = Clock.monotonic(), once = Sequencer(), often = Sequencer(), repeated = 0
+  for at, (first, extra, pause, choice) in sent {
+    expect often.arrive(batch(first, 1 + extra % 4), now)
+      == once.arrive(batch(first, 1 + extra % 4), now)
+
+    now += 20ms * pause
+    expect often.drain(now) == once.drain(now)
+
+    (earlier, more, _, _) = sent[at - choice % (at + 1)]
+    for _ in 0..[0, 1, 2, max_held][choice % 4] {
+      expect often.arrive(batch(earlier, 1 + more % 4), now) == []
+      repeated += 1 + more % 4
+    }
+  }
+
+  expect often.drain(now + patience) == once.drain(now + patience)
+  expect often.lost == once.lost and often.ignored == once.ignored + repeated
+}
+
 test "a missing datagram is waited for, then lost, and ignored if it comes after all" {
   now = Clock.monotonic()
   var sequencer = Sequencer()
