@@ -3,6 +3,7 @@
 ## Open questions about the spec
 - **May a run finish twice?** Yes, if the `switch` that gave its task the processor named that same run, as when a task starts again at run 1. After a `switch` that named run 0 or another finished run, it's a `finish` without the processor.
 - **Is a run asleep if its task went to sleep in run 0?** No, just as it isn't blocked by a wait in run 0. So a run that becomes ready meanwhile is interrupted, and can be inverted. A `ready` doesn't end the sleep, though, so for a chain of waiting that task still slept.
+- **Is a datagram a repeat if its records are all waiting already, but in datagrams of other sizes?** No. It counts toward the 1,024, as any that overlaps does.
 
 ## Rules that must always hold
 Rules 4 and 8, and the second half of rule 9, hold within README.md's limits.
@@ -22,6 +23,7 @@ Rules 4 and 8, and the second half of rule 9, hold within README.md's limits.
 13. A trace with no `sleep` or `wake` gets the same reports as it did before there were such records, except where those broke rule 6 or 15.
 14. The run number in a `wake` never changes any report.
 15. No run is told as queued for ticks that come after the `finish` of the run before it.
+16. A datagram that's repeated while it waits never changes any run's result.
 
 ## Other rules
 - A run that finishes exactly at its deadline is on time. Of runs with the same margin, the earliest is the worst.

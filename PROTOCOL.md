@@ -13,7 +13,7 @@ The bench sends UDP datagrams, and gets no replies. Numbers are unsigned and big
 
 A datagram with anything wrong in it is dropped whole.
 
-Datagrams may be repeated, and may overlap. One that comes early waits 200 ms for those before it, or until more than 1,024 are waiting. Records that haven't come by then are lost, and are ignored if they turn up later.
+Datagrams may be repeated, and may overlap. One that comes early waits 200 ms for those before it, or until more than 1,024 are waiting. A repeat of one that's waiting, with the same `first` and as many records, is ignored at once. It doesn't count toward the 1,024, or change how long that one waits. Records that haven't come by then are lost, and are ignored if they turn up later.
 
 ## A record
 Each record is its kind (u8), its tick (u63), and then the fields below. A tick is any unit of time. Ticks never go back, and several records may share one.

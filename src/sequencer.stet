@@ -60,11 +60,23 @@ pub fn Sequencer.push(edit self, take batch: Batch, now: MonotonicTime) {
         or (old batch).first <= number < (old batch).first + (old batch).records.size)
   }
 
-  claim @keeps_records(old self) and any held in @held {
-    held.arrived == now and @batches.get(held.ticket)?.value == old batch
+  // A repeat of a held datagram is only counted. Any other is held from now.
+  spec size = (old batch).records.size
+  claim if any held in old @held { held.first == (old batch).first and held.size == size } {
+    identical(self, Sequencer { ..old self, ignored: old @ignored + size })
+  } else {
+    @keeps_records(old self) and any held in @held {
+      held.arrived == now and @batches.get(held.ticket)?.value == old batch
+    }
   }
 
+  alike = @held.partition_point(held => held.first < batch.first)
   place = @held.partition_point(held => held.first <= batch.first)
+  if @held[alike..place].any(held => held.size == batch.records.size) {
+    @ignored += batch.records.size
+    return
+  }
+
   @held.insert(place, Held {
     first: batch.first,
     size: batch.records.size,
