@@ -1279,6 +1279,54 @@ test "a sleep straight after a finish is a contradiction, but queues no run" {
   })
 }
 
+// Task 4 takes lock 5 and sleeps, and task 1 waits for the lock. Task 4 has a `ready` at tick 5.
+fn ready_while_holder_sleeps(holder: Actor, next: u32) -> List<Record> {
+  [
+    at(0, :switch(holder)),
+    at(0, :acquire(holder, 5)),
+    at(1, :sleep(holder)),
+    at(2, :ready(job(high), 10)),
+    at(2, :switch(job(high))),
+    at(3, :wait(job(high), 5, urgent)),
+    at(3, :switch(job(low, 0))),
+    at(5, :ready(job(urgent, next), 10)),
+    at(20, :clock),
+  ]
+}
+
+test "a ready ends its task's sleep in run 0, or in a run that has finished" {
+  slept_in: u32 = each(0, 1)
+  with_collector(() => {
+    holder = job(urgent, slept_in)
+    var story = List<Record>()
+    if slept_in > 0 {
+      story = [at(0, :ready(holder, 10)), at(0, :switch(holder)), at(0, :finish(holder))]
+    }
+
+    send(0, story + ready_while_holder_sleeps(holder, next: slept_in + 1))
+    expect ask("explain 7 1 1") == [
+      "task 1 run 1: open, ready at 2, deadline 10, followed for 18, already 8 overdue, "
+        + "working 1, interrupted 0, blocked 17, inverted 15",
+      "  2..3 working",
+      "  3..5 blocked on lock 5 held by task 4, while task 4 slept",
+      "  5..20 blocked on lock 5 held by task 4, while task 3 ran; "
+        + "INVERSION: task 3 has priority 10, below 30",
+      "ok",
+    ]
+    expect ask("explain 7 4 {slept_in + 1}")[1..]
+      == ["  5..20 interrupted by task 3; INVERSION: task 3 has priority 10, below 40", "ok"]
+  })
+}
+
+test "a ready doesn't end the sleep of a run that's going on" {
+  with_collector(() => {
+    send(0, [at(0, :ready(job(urgent), 10))] + ready_while_holder_sleeps(job(urgent), next: 2))
+    expect ask("inversions 7") == ["ok"]
+    expect ask("explain 7 1 1")[2..]
+      == ["  3..20 blocked on lock 5 held by task 4, while task 4 slept", "ok"]
+  })
+}
+
 test "a late datagram is waited for, however often those after it are repeated" {
   (copies, ignored) = each((1, 0), (3, 802), (10, 3609))
   with_collector(() => {
