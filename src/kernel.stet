@@ -2,6 +2,7 @@
 // is asleep.
 import bitset { BitSet }
 import shared_state { Table, Visitor }
+import ./activity
 import ./records { Actor, Event, LockId, RunNumber, Task, TaskId }
 import ./sleepers { Sleepers }
 
@@ -128,6 +129,11 @@ pub fn Kernel.apply(edit self, event: Event) {
   // **Sleeps.** A sleep lasts until its own task wakes, or does what would end a wait.
   claim every task: TaskId {
     @scene.sleepers.get(task) == sleep_after(event, task, (old @scene).sleepers.get(task))
+  }
+
+  // A run never begins held up while its task is still told as asleep to those that wait for it.
+  claim if event is :ready(actor, _) and @scene.sleepers.get(actor.task.id) is some(run) {
+    run > actor.run or activity.of(@scene, actor) is :queued | :asleep
   }
 
   claim every task: TaskId {
