@@ -2,8 +2,8 @@
 
 ## Open questions about the spec
 - **May a run finish twice?** Yes, if the `switch` that gave its task the processor named that same run, as when a task starts again at run 1. After a `switch` that named run 0 or another finished run, it's a `finish` without the processor.
-- **Is a run asleep if its task went to sleep in run 0?** No, just as it isn't blocked by a wait in run 0. So a run that becomes ready meanwhile is interrupted, and can be inverted. A `ready` doesn't end the sleep, though, so for a chain of waiting that task still slept.
 - **Is a datagram a repeat if its records are all waiting already, but in datagrams of other sizes?** No. It counts toward the 1,024, as any that overlaps does.
+- **Is a run asleep if its task goes to sleep in run 0, or in a finished run, after that run's `ready`?** No, just as it isn't blocked by a wait there. It's interrupted, and can be inverted, though for a chain of waiting its task slept in those same ticks.
 
 ## Rules that must always hold
 Rules 4 and 8, and the second half of rule 9, hold within README.md's limits.
@@ -41,7 +41,7 @@ Rules 4 and 8, and the second half of rule 9, hold within README.md's limits.
 - A run that begins after a loss is judged as usual. Its sequence says so where the loss has hidden who was running, or whether a holder was blocked too, and an inversion may be missed there. If the loss hid a deadlock or a holder's sleep, a less urgent task that has the processor is still blamed.
 - A record that contradicts earlier ones is treated as if records were lost before it. That's a tick that goes back, a lock with two holders, a wait, a sleep or a finish without the processor, or a run out of order: a `ready` for a run that was already mentioned, a `ready` that skips run numbers while a run is open, or any other record from a run that's behind an open one.
 - A waiter is blocked only while someone holds the lock. All other time without the processor is interrupted, even if no task runs. So is a sleep, whose step reads `asleep` whatever ran meanwhile.
-- A sleep ends at its task's `wake`, or at anything that would end a wait: its task's `switch`, `take`, `wait`, `give up` or `finish`, a loss or a contradiction. A sleeping task takes no entries of history.
+- A sleep ends at its task's `wake`, or at anything that would end a wait: its task's `switch`, `take`, `wait`, `give up` or `finish`, a loss or a contradiction. One in run 0 or in a finished run also ends at its task's `ready`. A sleeping task takes no entries of history.
 - A `wake` for a task that isn't known to be asleep ends nothing, and isn't in itself a contradiction. So after a loss, a holder that has only sent a `wake` may still be blocked too.
 - If a chain of waiting ends at a holder that's asleep, in whichever run, the step says that it slept in place of what ran.
 - A run that's queued behind an earlier run of its own task is interrupted. Any blockage or inversion then belongs to the earlier run. It's queued from its `ready` up to the latest tick that an earlier run is known to have lasted to, even if that run is incomplete or its `ready` never came. So a later record can change the sequence of an open run, or of one that a loss, the history or the backlog cut off. Unknown ticks stay unknown. A run that a contradiction came after isn't retold, unless the history or the backlog had already cut it off. Later means in the order of the records, even if the ticks have gone back.

@@ -40,7 +40,7 @@ An *actor* is a task (u8), its priority (u8) and a run number (u32).
 | 12 | sleep | actor | It leaves the processor to sleep. |
 | 13 | wake | actor | Its task wants the processor again. If the task isn't asleep, that ends nothing. |
 
-A sleep ends at its task's `wake`, or at any record that would end a wait: its `switch`, `take`, `wait`, `give up` or `finish`. Without a `wake`, the time that it spends wanting the processor again is told as part of the sleep. Send no `sleep` for the time between runs, since a `finish` has already left the processor.
+A sleep ends at its task's `wake`, or at any record that would end a wait: its `switch`, `take`, `wait`, `give up` or `finish`. A `ready` also ends its task's sleep if that's in run 0 or in a finished run, but it ends no other. Without a `wake`, the time that it spends wanting the processor again is told as part of the sleep. Send no `sleep` for the time between runs, since a `finish` has already left the processor.
 
 Every `wake` is taken as if it named run 0, so any run number will do. It ends its task's sleep, but shows nothing about whether any run began or lasted.
 

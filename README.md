@@ -132,7 +132,7 @@ These hold for any records, even senseless ones. They're about calls that return
 
 These are about any one moment of the schedule, as it's rebuilt from the records. That a report tells each tick from the right moment is only tested.
 - A wait names the task that last took its lock, or that a wait last named as the holder, until the lock is released. A wait ends only when its own task is heard to go on, or at a loss or a contradiction.
-- A sleep lasts from its `sleep` until its own task's `wake`, or what would end a wait. A task that's asleep neither has the processor nor is waiting, and a `wake` ends no wait.
+- A sleep lasts from its `sleep` until its own task's `wake`, or what would end a wait. One in run 0 also ends at its task's `ready`, so a run never begins held up while its task is told as asleep. A task that's asleep neither has the processor nor is waiting, and a `wake` ends no wait.
 - A run is the first of these that applies, and otherwise it's interrupted:
   1. *Working,* if it has the processor.
   2. *Queued,* if its task is running, waiting or asleep in an earlier run.

@@ -107,6 +107,7 @@ spec fn wait_after(event: Event, task: TaskId, before: Wait?) -> Wait? {
 spec fn sleep_after(event: Event, task: TaskId, before: RunNumber?) -> RunNumber? {
   if event is :sleep(actor) and actor.task.id == task { return actor.run }
   if event is :wake(woken) and woken.id == task { return none }
+  if event is :ready(actor, _) and actor.task.id == task and before == 0 { return none }
   if ends_wait(event, task) { none } else { before }
 }
 
@@ -126,7 +127,8 @@ pub fn Kernel.apply(edit self, event: Event) {
     @scene.waits.get(task) == wait_after(event, task, (old @scene).waits.get(task))
   }
 
-  // **Sleeps.** A sleep lasts until its own task wakes, or does what would end a wait.
+  // **Sleeps.** A sleep lasts until its own task wakes, or does what would end a wait. One in run 0
+  // also ends at its task's `ready`.
   claim every task: TaskId {
     @scene.sleepers.get(task) == sleep_after(event, task, (old @scene).sleepers.get(task))
   }
@@ -174,6 +176,8 @@ pub fn Kernel.apply(edit self, event: Event) {
       @end_wait(actor.task)
       @scene.processor = :idle
     }
+    :ready(actor, _) if @scene.sleepers.get(actor.task.id) == 0 =>
+      @scene.sleepers.set(actor.task.id, none)
     :ready(_, _) | :clock | :name(_, _) => {}
   }
 }

@@ -62,13 +62,13 @@ fn last_move(log: [Heard], task: u8, or_wake: Bool = false) -> Event? {
   )
 }
 
-// The run in which a task is asleep.
+// The run in which a task is asleep. A `ready` ends a sleep in run 0 or in a finished run.
 fn sleeping(log: [Heard], task: u8) -> u32? {
-  if last_move(log, task, or_wake: true) is some(:sleep(actor)) {
-    told_run(log, actor)
-  } else {
-    none
-  }
+  :sleep(actor) = try last_move(log, task, or_wake: true) else return none
+  run = told_run(log, actor)
+  latest =
+    last_event(log, event => event is :sleep(_) | :ready(_, _) and event.actor()?.task.id == task)
+  if run == 0 and latest is some(:ready(_, _)) { none } else { run }
 }
 
 // The run in which a task is waiting, and the lock that it waits for.
