@@ -48,7 +48,7 @@ spec fn has_processor(scene: Scene, actor: Actor) -> Bool {
 }
 
 // Whether an earlier run of its task is running, waiting or asleep. Run 0 isn't an earlier run.
-spec fn is_behind(scene: Scene, actor: Actor) -> Bool {
+pub spec fn is_behind(scene: Scene, actor: Actor) -> Bool {
   (scene.processor is :running(current)
       and current.task.id == actor.task.id
       and 0 < current.run < actor.run)

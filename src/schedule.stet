@@ -1,5 +1,6 @@
 // Follows each run from `ready` to `finish`, and gives up on those that it can't be sure of.
 import shared_state { Visitor }
+import ./activity
 import ./history { History }
 import ./kernel { Kernel }
 import ./outcome { Lasted, Outcome, Stretch, Unseen }
@@ -52,6 +53,12 @@ pub type Schedule {
     backlog.starts.size > 0 and every i, start in backlog.starts {
       start.actor.task.id == task and start.actor.run == latest - backlog.starts.size + i + 1
     }
+  }
+
+  // **Finished runs.** No scene has a run behind another once the one before it has finished.
+  claim every actor: Actor {
+    actor.run - 1 > (@finished_runs.get(actor.task.id) else 0)
+      or not activity.is_behind(@kernel.scene, actor)
   }
 
   // The history takes each task's oldest run up to now, and no further.
@@ -165,6 +172,12 @@ pub fn Schedule.apply(edit self, number: RecordNumber, record: Record) -> List<O
   }
 
   claim @reports(result, old self)
+
+  // A run is finished from its `finish` on, whatever comes after.
+  claim every task: TaskId {
+    named = if record.event is :finish(actor) and actor.task.id == task { actor.run } else { 0 }
+    @finished_run(task) == max((old self).finished_run(task), named)
+  }
 
   var outcomes = List<Outcome>()
   goes_back = record.tick < @now
