@@ -231,18 +231,19 @@ fn Schedule.follow_kernel(edit self, event: Event) {
 
 // An event as the kernel takes it. What a task does under a finished run's number is run 0's work.
 fn Schedule.as_told(self, event: Event) -> Event {
-  actor = event.actor() else return event
-  if actor.run > @finished_run(actor.task.id) { return event }
-  background = Actor { ..actor, run: 0 }
   match event {
-    :switch(_) => :switch(background)
-    :wait(_, lock, holder) => :wait(background, lock, holder)
-    :sleep(_) => :sleep(background)
+    :switch(actor) => :switch(@told_actor(actor))
+    :wait(actor, lock, holder) => :wait(@told_actor(actor), lock, holder)
+    :sleep(actor) => :sleep(@told_actor(actor))
 
     // A task that starts again at run 1 finishes its old numbers again, and has the processor then.
-    :finish(_) if actor.run == @switched_to => :finish(background)
+    :finish(actor) if actor.run == @switched_to => :finish(@told_actor(actor))
     else => event
   }
+}
+
+fn Schedule.told_actor(self, actor: Actor) -> Actor {
+  if actor.run <= @finished_run(actor.task.id) { Actor { ..actor, run: 0 } } else { actor }
 }
 
 fn Schedule.finished_run(self, task: TaskId) -> RunNumber { @finished_runs.get(task) else 0 }

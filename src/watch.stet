@@ -96,7 +96,9 @@ pub fn Watched.update_misses(self, edit misses: Journal) {
 
 pub type Watch {
   tasks: Table<TaskId, Fifo<Watched>> = Table(),
-  news: Table<TaskId, Frozen<List<News>>> = Table(),  // of those runs, in the same places
+
+  // Of those runs, in the same places. A change copies a task's list once, however much it hears.
+  news: Table<TaskId, List<News>> = Table(),
 
   // These are kept apart from their runs, or each loss would copy all of a long run's sequence.
   stretches: Table<(TaskId, RunNumber), Queue<Frozen<Stretch>>> = Table(),
@@ -119,8 +121,8 @@ spec fn runs_of(tasks: Table<TaskId, Fifo<Watched>>, task: TaskId) -> [Watched] 
   if tasks.get(task) is some(runs) { runs.items } else { [] }
 }
 
-spec fn news_in(lists: Table<TaskId, Frozen<List<News>>>, task: TaskId) -> [News] {
-  if lists.get(task) is some(all) { all.value } else { [] }
+spec fn news_in(lists: Table<TaskId, List<News>>, task: TaskId) -> [News] {
+  if lists.get(task) is some(all) { all } else { [] }
 }
 
 pub spec fn Watch.of(self, task: TaskId) -> [Watched] { runs_of(@tasks, task) }
@@ -166,6 +168,7 @@ pub fn Watch.new() -> Watch {
 
 pub fn Watch.visit_tables(edit self, edit visitor: Visitor) {
   claim every task: TaskId { identical(@of(task), (old self).of(task)) }
+  claim every task: TaskId { @news_of(task) == (old self).news_of(task) }
 
   @tasks.visit_with_rows(edit visitor, Fifo.visit)
   @news.visit(edit visitor)
@@ -189,10 +192,11 @@ pub fn Watch.add(edit self, take watched: Watched) {
   proved require every earlier in @of(watched.task()) { earlier.number() < watched.number() }
   spec added = old watched
   claim identical(@of(added.task()), (old self).of(added.task()) + [added])
+  claim @news_of(added.task())
+    == (old self).news_of(added.task()) + [News { number: added.number() }]
   claim @differs_only_in(old self, added.task())
 
-  nothing = News { number: watched.number() }
-  @news.get_or_insert(watched.task(), Frozen.of([])).edit_value(it => it.push(nothing))
+  @news.get_or_insert(watched.task(), []).push(News { number: watched.number() })
   @tasks.get_or_insert(watched.task(), Fifo()).push_back(watched)
 }
 
@@ -205,7 +209,7 @@ pub fn Watch.remove_oldest(edit self, task: TaskId, schedule: Schedule) -> Watch
 
   oldest = @told(task, 0, schedule)
   _ = @tasks.at_to_edit(task).pop_front()
-  _ = @news.at_to_edit(task).edit_value(it => it.remove(0))
+  _ = @news.at_to_edit(task).remove(0)
   @stretches.remove((task, oldest.number()))
   if @tasks.at(task).size() == 0 {
     @tasks.remove(task)
@@ -224,12 +228,10 @@ pub fn Watch.learn(edit self, heard: Lasted) {
   claim @differs_only_in(old self, heard.task)
 
   edit all = @news.get_to_edit(heard.task) else return
-  all.edit_value(list => {
-    for edit it in list {
-      it.add(heard)
-      if it.number >= heard.last { break }
-    }
-  })
+  for edit it in all {
+    it.add(heard)
+    if it.number >= heard.last { break }
+  }
 }
 
 // Keeps what a run did after a loss, unless it's no longer watched.
@@ -248,8 +250,7 @@ pub fn Watch.add_stretch(edit self, take stretch: Stretch) {
   place = @place_of(actor.task.id, actor.run) else return
 
   // The news so far is no reason to retell this stretch, so it's taken in first.
-  earlier = @news.at_to_edit(actor.task.id)
-    .edit_value(it => replace(edit it[place], News { number: actor.run }))
+  earlier = replace(edit @news.at_to_edit(actor.task.id)[place], News { number: actor.run })
   @tasks.at_to_edit(actor.task.id).update(place, watched => {
     watched.learn(earlier)
     watched.entries = stretch.entries
