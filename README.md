@@ -62,6 +62,8 @@ If the bench sends a `sleep`, the run's step reads `asleep`, whatever ran meanwh
       5..20 asleep
       22..30 blocked on lock 5 held by task 4 (imu), while task 4 (imu) slept
 
+A `wake` ends its task's sleep, whichever run it names. So does a `ready`, if the sleep is in run 0 or in a finished run.
+
 In `causes`, `asleep` is a cause, and `while task 4 (imu) slept` is a line under a blockage. A loss or a contradiction ends every sleep that was known. So a holder that hasn't gone on since then `may be blocked too`, even if it's really asleep, and a less urgent task that runs is blamed.
 
 ## Causes
@@ -106,7 +108,7 @@ The others:
 - A datagram is dropped and counted if it would begin a 257th trace, or memory is nearly full. `forget` makes room.
 - If taking in a datagram would exceed the memory limit (`STET_MEMORY`) or take 10 s, as when a loss ends many long runs, its trace's open runs are marked incomplete with no sequence, and aren't watched. Those that are already overdue are still misses. A run that was being explained again after a loss loses that stretch, and its account ends for good, though it's still watched. If that isn't enough, the watch on other runs ends too, a task at a time, and last of all that datagram is dropped and counted.
 
-On one core it took in 1.6 million records a second in datagrams of 80, with no loss. It kept up with 100,000 a second sent singly, even when one in a thousand was lost on the way. The worst case that we tried was 254 runs that each filled the history. That held up the intake for 1 to 2 s to list and 3 s to close, and took 1.2 GB.
+On one core it took in 1.6 million records a second in datagrams of 80, with no loss. It kept up with 100,000 a second sent singly, even when one in a thousand was lost on the way. Losses in a backlog cost no more than the two do apart: with 30 tasks that were each 900 runs behind, at 20,000 records a second sent singly and one in a hundred lost on the way, it was busy for under half the time and lost no more. The worst case that we tried was 254 runs that each filled the history. That held up the intake for 1 to 2 s to list and 3 s to close, and took 1.2 GB.
 
 To add up causes, batched intake takes about 20% more processor time if every run is late, and about twice as much if they're all queued too. A queued run costs more the more different causes it waited through. With 900 runs always queued, each blocked on a lock of its own, it took in 70,000 records a second.
 
@@ -138,6 +140,7 @@ These are about any one moment of the schedule, as it's rebuilt from the records
   2. *Queued,* if its task is running, waiting or asleep in an earlier run.
   3. *Asleep,* if its task is asleep in this run.
   4. *Blocked,* if it waits for a lock that someone holds.
+- Once a run's `finish` has come, its task is never running, waiting or asleep in that run or an earlier one, so none of those queues the next.
 - Every blockage has at least one lock and its holder. Each link is a wait that's going on, and the chain stops only at a holder that isn't known to be blocked, or at a deadlock. Short of a deadlock, it ends at a sleeper exactly when its last holder is asleep.
 - If a blocked run's chain of waiting leads to a less urgent holder, however long it is, that's an inversion, and the nearest such holder is blamed. Otherwise, except in a deadlock or if the last holder is asleep, a less urgent task that has the processor is blamed for a run that's blocked or able to run. Nobody else ever is.
 - Nobody is blamed for a run while it's asleep.
@@ -150,6 +153,7 @@ These are about any one moment of the schedule, as it's rebuilt from the records
 **Datagrams**
 - No record is passed on twice, out of order or under another number, and none is held back once all before it have been passed on or lost.
 - Only skipped records are counted as lost. A record that's waiting its turn is never skipped, unless its datagram is dropped at a limit.
+- A repeat of a waiting datagram changes nothing but the count of ignored records, and no datagram is held twice.
 - A missing record isn't skipped until a datagram has waited its time, or too many are waiting. That those limits are 200 ms and 1,024, and that the collector does go on then, is only tested.
 - No datagram can crash the decoder.
 
@@ -162,6 +166,8 @@ Drawn tests compare the collector with two models. A simulated flight computer n
 - How long an incomplete run is known to have lasted after it's given up, and so whether it becomes a miss and how far overdue. Also that `misses` lists just those open runs that are overdue, and that `incomplete` leaves no run out.
 - That a run is queued for as long as an earlier run of its task is known to have lasted, whether or not it has been cut off, and that no complete run is given an inversion that it didn't have, even after a loss, unless that hid a deadlock or a holder's sleep.
 - Which cause each tick is charged to, and so that a queued tick is never charged to something that no earlier run was doing then. Also the rest of a block: its counts of runs and of queued ticks, `enough for`, the lines under a blockage, and their order. Each block is compared with adding up by hand what `explain` says.
-- That a trace with no `sleep` or `wake` gets the reports that it did before there were such records. The older examples are such traces.
+- That no run is told as queued for ticks after the `finish` of the run before it, and that what's done under a finished run's number is told just as run 0's is.
+- That the run number in a `wake` changes no report. The decoder drops it.
+- That a trace with no `sleep` or `wake` gets the reports that it did before there were such records, as far as rule 13 in NOTES.md says. The older examples are such traces.
 - That repeated and shuffled datagrams change no report, even if the collector is held up while they arrive.
-- What the decoder reads, which run each command shows, the wording of reports, the limits and the network. That includes giving up an open run only at a limit, and going on after a datagram that's too costly. test/ runs the largest inputs through the built program, and checks that a datagram costs about the same whatever its trace holds.
+- What the decoder reads, which run each command shows, the wording of reports, the limits and the network. That includes giving up an open run only at a limit, and going on after a datagram that's too costly. test/ runs the largest inputs through the built program, and checks that a datagram costs about the same whatever its trace holds, and that a loss or a contradiction costs no more in a backlog.

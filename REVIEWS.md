@@ -1,4 +1,5 @@
 # Reviews
+Each is of the code at the commit that it names. Both bugs have been fixed since. So have the gaps about a `wake`'s run number and about repeats, and a `ready` now ends a sleep in run 0.
 
 ## 2027-01-08, at caa8d09
 I ran the built program, with a bench written from PROTOCOL.md. Below, tasks 1, 3 and 4 have priorities 30, 10 and 40. Tasks 3 and 4 are always run 0, a run is task 1's, and each deadline is 10.
