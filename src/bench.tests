@@ -50,6 +50,7 @@ fn actor_bytes(actor: Actor) -> List<u8> {
 pub const high: Task = Task { id: 1, priority: 30 }
 pub const medium: Task = Task { id: 2, priority: 20 }
 pub const low: Task = Task { id: 3, priority: 10 }
+pub const urgent: Task = Task { id: 4, priority: 40 }
 
 pub fn job(task: Task, run: u32 = 1) -> Actor { Actor { task, run } }
 

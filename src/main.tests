@@ -1,12 +1,12 @@
 // These tests run the real main on a simulated network and clock.
 import tasks
 import server/scenarios { checkpoint, send_sigterm, udp_connect_to, wait, write_bytes }
-import ./bench { at, datagram, high, job, low, medium, pathfinder }
+import ./bench { at, datagram, high, job, low, medium, pathfinder, urgent }
 import ./records { Actor, Event, Record, Task }
 
 with scenarios
 
-fn with_collector(scenario: fn(), options: [Text] = []) {
+pub fn with_collector(scenario: fn(), options: [Text] = []) {
   addresses: List<Text> = ["--records", "127.0.0.1:8091", "--reports", "127.0.0.1:8090"]
   scenarios.run(main, settings: addresses + options, scenario)
 }
@@ -17,11 +17,17 @@ fn send_bytes(bytes: [u8], from: Str = "bench") {
   expect write_bytes(from, bytes, 1ms).bytes().is_empty()
 }
 
-fn send(first: Int, batch: [Record], trace: u32 = 7) {
+pub fn send(first: Int, batch: [Record], trace: u32 = 7) {
   send_bytes(datagram(trace, first, batch), "bench-{trace}")
 }
 
-fn ask(command: Str, from: Str = "engineer") -> List<Text> {
+// Sends records that follow a loss, and waits until it's been declared.
+pub fn send_after_loss(first: Int, batch: [Record]) {
+  send(first, batch)
+  wait(250ms)
+}
+
+pub fn ask(command: Str, from: Str = "engineer") -> List<Text> {
   write_bytes(from, "{command}\n", 1s).bytes().utf8_lossy().lines().map(line => copy line)
 }
 
@@ -270,12 +276,6 @@ test "a run that looks on time across a loss is incomplete" {
 
 const cut_off = "incomplete because records were lost"
 const unknown = "unknown, because records were lost"
-
-// Sends records that follow a loss, and waits until it's been declared.
-fn send_after_loss(first: Int, batch: [Record]) {
-  send(first, batch)
-  wait(250ms)
-}
 
 // A run with a deadline of 50 works until tick 5, and then record 3 is lost.
 fn cut_off_then(batch: [Record]) {
@@ -938,8 +938,6 @@ test "a block's ticks may add up to more than a tick can be" {
   })
 }
 
-const urgent: Task = Task { id: 4, priority: 40 }
-
 // Run 1 is ready at tick 0, and works until it goes to sleep.
 fn work_then_sleep(deadline: Int, tick: Int) -> List<Record> {
   [at(0, :ready(job(high), deadline)), at(0, :switch(job(high))), at(tick, :sleep(job(high)))]
@@ -1385,6 +1383,13 @@ test "a line that isn't a command closes the connection" {
   with_collector(() => {
     reply = write_bytes("engineer", "why\ntraces\n", 1s)
     expect reply.bytes() == "error: that isn't a command\n" and reply.is_closed()
+  })
+}
+
+test "a line that's too long closes the connection" {
+  with_collector(() => {
+    reply = write_bytes("engineer", "{"a".repeat(300)}\n", 1s)
+    expect reply.bytes() == "error: that line is too long\n" and reply.is_closed()
   })
 }
 
