@@ -8,6 +8,12 @@ fn after(events: [Event], actor: Actor, start: Kernel = Kernel()) -> Activity {
   of(kernel.scene, actor)
 }
 
+fn Kernel.after_loss() -> Kernel {
+  var kernel = Kernel()
+  kernel.lose_track()
+  kernel
+}
+
 fn blocked(links: [(LockId, Task)], end: ChainEnd) -> Activity {
   :blocked(Blockage { links: links.map(((lock, holder)) => Link { lock, holder }), end })
 }

@@ -3,6 +3,7 @@
 import bitset { BitSet }
 import shared_state { Table, Visitor }
 import ./activity
+import ./finished { FinishedRuns, outside_runs }
 import ./records { Actor, Event, LockId, RunNumber, Task, TaskId }
 import ./sleepers { Sleepers }
 
@@ -11,7 +12,8 @@ pub type Processor = running(Actor) | idle | unknown
 // `holder` is none while the lock is free, and its waiter only lacks the processor.
 pub data Wait { run: RunNumber, lock: LockId, holder: Task? }
 
-// All that's needed to say what each run is doing at one moment.
+// All that's needed to say what each run is doing at one moment. It names no finished run, since
+// those are renumbered as `outside_runs`.
 pub data Scene {
   processor: Processor = :idle,
   waits: Map<TaskId, Wait> = Map(),
@@ -19,9 +21,19 @@ pub data Scene {
   unheard: BitSet = BitSet(),  // tasks that may have begun a wait or a sleep in lost records
 }
 
-pub type Kernel { pub readonly scene: Scene = Scene {}, holders: Table<LockId, TaskId> = Table() }
+pub type Kernel {
+  pub readonly scene: Scene = Scene {},
+  pub readonly finished: FinishedRuns = FinishedRuns(),
+  dispatch: Processor = :idle,  // who has the processor, under the number that the records gave
+  holders: Table<LockId, TaskId> = Table(),
+}
   // **Holders.** Each wait names whoever holds its lock now, or nobody if it's free.
   claim every _, wait in @scene.waits { wait.holder?.id == @holders.get(wait.lock) }
+
+  // **Finished runs.** No scene has a run behind another once the one before it has finished.
+  claim every actor: Actor {
+    actor.run - 1 > @finished.latest(actor.task.id) or not activity.is_behind(@scene, actor)
+  }
 
   // The task that has the processor isn't waiting.
   claim if @scene.processor is :running(actor) { not @scene.waits.has(actor.task.id) }
@@ -37,26 +49,31 @@ pub fn Kernel.new() -> Kernel { Kernel {} }
 
 pub fn Kernel.visit_tables(edit self, edit visitor: Visitor) { @holders.visit(edit visitor) }
 
-// Lost records could have changed anything, so nothing from before them is kept.
-pub fn Kernel.after_loss() -> Kernel {
-  claim result.scene.processor is :unknown
-  claim result.scene.waits.is_empty() and result.holders.is_empty()
+// Lost records could have changed anything, except that a finished run stays finished.
+pub fn Kernel.lose_track(edit self) {
+  claim @scene.processor is :unknown
+  claim @scene.waits.is_empty() and @holders.is_empty()
   claim every task: TaskId {
-    result.scene.unheard.has(task) and result.scene.sleepers.get(task) is none
+    @scene.unheard.has(task) and @scene.sleepers.get(task) is none
   }
 
   var unheard = BitSet()
   _ = unheard.add_range(0, Int(TaskId.max_value()) + 1)
-  Kernel { scene: Scene { processor: :unknown, unheard } }
+  @scene = Scene { unheard }
+  @holders = Table()
+  @set_processor(:unknown)
 }
 
-// Whether the event is possible, as far as is known.
+// Whether the event is possible, as far as is known. A `finish` isn't renumbered, so a finished run
+// can finish again only after a `switch` that named it, as when a task starts again at run 1.
 pub fn Kernel.allows(self, event: Event) -> Bool {
   match event {
     :acquire(_, lock) => not @holders.has(lock)
     :release(actor, lock) => @may_hold(actor.task, lock)
-    :wait(actor, lock, holder) => @may_be_running(actor) and @may_hold(holder, lock)
-    :sleep(actor) | :finish(actor) => @may_be_running(actor)
+    :wait(actor, lock, holder) =>
+      @may_be_running(@finished.renumber(actor)) and @may_hold(holder, lock)
+    :sleep(actor) => @may_be_running(@finished.renumber(actor))
+    :finish(actor) => @may_be_running(actor)
     :ready(_, _) | :switch(_) | :idle | :give_up(_) | :wake(_) | :clock | :name(_, _) => true
   }
 }
@@ -65,9 +82,11 @@ fn Kernel.may_hold(self, task: Task, lock: LockId) -> Bool {
   if @holders.get(lock) is some(holder) { holder == task.id } else { true }
 }
 
+// The task that has the processor answers to the run that its `switch` named, renumbered or not.
 fn Kernel.may_be_running(self, actor: Actor) -> Bool {
-  match @scene.processor {
-    :running(current) => current.task.id == actor.task.id and current.run == actor.run
+  match @dispatch {
+    :running(current) => current.task.id == actor.task.id
+      and (current.run == actor.run or @finished.renumber(current).run == actor.run)
     :idle => false
     :unknown => true
   }
@@ -89,9 +108,14 @@ spec fn ends_wait(event: Event, task: TaskId) -> Bool {
     and event.actor()?.task.id == task
 }
 
-spec fn wait_after(event: Event, task: TaskId, before: Wait?) -> Wait? {
+// The run that a scene has an actor in. That's run 0 if its own has finished.
+spec fn run_in_scene(actor: Actor, finished: FinishedRuns) -> RunNumber {
+  if actor.run > finished.latest(actor.task.id) { actor.run } else { 0 }
+}
+
+spec fn wait_after(event: Event, task: TaskId, before: Wait?, finished: FinishedRuns) -> Wait? {
   if event is :wait(actor, lock, holder) and actor.task.id == task {
-    return Wait { run: actor.run, lock, holder }
+    return Wait { run: run_in_scene(actor, finished), lock, holder }
   }
 
   if ends_wait(event, task) { return none }
@@ -104,8 +128,13 @@ spec fn wait_after(event: Event, task: TaskId, before: Wait?) -> Wait? {
 }
 
 // The run in which a task is asleep after an event.
-spec fn sleep_after(event: Event, task: TaskId, before: RunNumber?) -> RunNumber? {
-  if event is :sleep(actor) and actor.task.id == task { return actor.run }
+spec fn sleep_after(
+  event: Event,
+  task: TaskId,
+  before: RunNumber?,
+  finished: FinishedRuns,
+) -> RunNumber? {
+  if event is :sleep(actor) and actor.task.id == task { return run_in_scene(actor, finished) }
   if event is :wake(woken) and woken.id == task { return none }
   if event is :ready(actor, _) and actor.task.id == task and before == 0 { return none }
   if ends_wait(event, task) { none } else { before }
@@ -124,13 +153,14 @@ pub fn Kernel.apply(edit self, event: Event) {
 
   // **Waits.** A wait lasts until its own task is heard to go on, and follows its lock's holder.
   claim every task: TaskId {
-    @scene.waits.get(task) == wait_after(event, task, (old @scene).waits.get(task))
+    @scene.waits.get(task) == wait_after(event, task, (old @scene).waits.get(task), old @finished)
   }
 
   // **Sleeps.** A sleep lasts until its own task wakes, or does what would end a wait. One in run 0
-  // also ends at its task's `ready`.
+  // or in a finished run also ends at its task's `ready`.
   claim every task: TaskId {
-    @scene.sleepers.get(task) == sleep_after(event, task, (old @scene).sleepers.get(task))
+    @scene.sleepers.get(task)
+      == sleep_after(event, task, (old @scene).sleepers.get(task), old @finished)
   }
 
   // A run never begins held up while its task is still told as asleep to those that wait for it.
@@ -142,8 +172,15 @@ pub fn Kernel.apply(edit self, event: Event) {
     @scene.unheard.has(task) == ((old @scene).unheard.has(task) and not ends_wait(event, task))
   }
 
+  // A run is finished from its `finish` on, whatever comes after.
+  claim every task: TaskId {
+    named = if event is :finish(actor) and actor.task.id == task { actor.run } else { 0 }
+    @finished.latest(task) == max((old @finished).latest(task), named)
+  }
+
   claim match event {
-    :switch(actor) => @scene.processor == :running(actor)
+    :switch(actor) =>
+      @scene.processor == :running(Actor { ..actor, run: run_in_scene(actor, old @finished) })
     :idle | :wait(_, _, _) | :sleep(_) | :finish(_) => @scene.processor == :idle
     else => @scene.processor == old @scene.processor
   }
@@ -151,9 +188,9 @@ pub fn Kernel.apply(edit self, event: Event) {
   match event {
     :switch(actor) => {
       @end_wait(actor.task)
-      @scene.processor = :running(actor)
+      @set_processor(:running(actor))
     }
-    :idle => @scene.processor = :idle
+    :idle => @set_processor(:idle)
     :acquire(actor, lock) => {
       @end_wait(actor.task)
       @set_holder(lock, actor.task)
@@ -162,23 +199,37 @@ pub fn Kernel.apply(edit self, event: Event) {
     :wait(actor, lock, holder) => {
       @end_wait(actor.task)
       @set_holder(lock, holder)
-      @scene.waits[actor.task.id] = Wait { run: actor.run, lock, holder }
-      @scene.processor = :idle
+      @set_processor(:idle)
+      @scene.waits[actor.task.id] = Wait { run: @finished.renumber(actor).run, lock, holder }
     }
     :give_up(actor) => @end_wait(actor.task)
     :sleep(actor) => {
       @end_wait(actor.task)
-      @scene.sleepers.set(actor.task.id, actor.run)
-      @scene.processor = :idle
+      @set_processor(:idle)
+      @scene.sleepers.set(actor.task.id, @finished.renumber(actor).run)
     }
     :wake(task) => @scene.sleepers.set(task.id, none)
     :finish(actor) => {
       @end_wait(actor.task)
-      @scene.processor = :idle
+      @set_processor(:idle)
+      @finished.add(actor)
     }
-    :ready(actor, _) if @scene.sleepers.get(actor.task.id) == 0 =>
+    :ready(actor, _) if @scene.sleepers.get(actor.task.id) == outside_runs =>
       @scene.sleepers.set(actor.task.id, none)
     :ready(_, _) | :clock | :name(_, _) => {}
+  }
+}
+
+fn Kernel.set_processor(edit self, dispatch: Processor) {
+  proved require if dispatch is :running(actor) {
+    not @scene.waits.has(actor.task.id) and @scene.sleepers.get(actor.task.id) is none
+  }
+
+  @dispatch = dispatch
+  @scene.processor = if dispatch is :running(actor) {
+    :running(@finished.renumber(actor))
+  } else {
+    dispatch
   }
 }
 

@@ -20,5 +20,6 @@ test "what's known rules some events out, until records are lost" {
     :finish(job(high, 2)),
   )
   expect not kernel.allows(impossible)
-  expect Kernel.after_loss().allows(impossible)
+  kernel.lose_track()
+  expect kernel.allows(impossible)
 }

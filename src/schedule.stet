@@ -1,6 +1,5 @@
 // Follows each run from `ready` to `finish`, and gives up on those that it can't be sure of.
 import shared_state { Visitor }
-import ./activity
 import ./history { History }
 import ./kernel { Kernel }
 import ./outcome { Lasted, Outcome, Stretch, Unseen }
@@ -29,8 +28,6 @@ pub type Schedule {
   history: History = History(),
   open: Map<TaskId, Backlog> = Map(),
   latest_runs: Map<TaskId, RunNumber> = Map(),
-  finished_runs: Map<TaskId, RunNumber> = Map(),  // the latest whose `finish` came
-  switched_to: RunNumber = 0,  // the run that the latest `switch` named, even if it had finished
 
   // A task's oldest run that's known to be going on, if that isn't an open one. Runs finish in
   // order, so the later ones that have begun are going on too.
@@ -53,12 +50,6 @@ pub type Schedule {
     backlog.starts.size > 0 and every i, start in backlog.starts {
       start.actor.task.id == task and start.actor.run == latest - backlog.starts.size + i + 1
     }
-  }
-
-  // **Finished runs.** No scene has a run behind another once the one before it has finished.
-  claim every actor: Actor {
-    actor.run - 1 > (@finished_runs.get(actor.task.id) else 0)
-      or not activity.is_behind(@kernel.scene, actor)
   }
 
   // The history takes each task's oldest run up to now, and no further.
@@ -176,7 +167,7 @@ pub fn Schedule.apply(edit self, number: RecordNumber, record: Record) -> List<O
   // A run is finished from its `finish` on, whatever comes after.
   claim every task: TaskId {
     named = if record.event is :finish(actor) and actor.task.id == task { actor.run } else { 0 }
-    @finished_run(task) == max((old self).finished_run(task), named)
+    @kernel.finished.latest(task) == max((old @kernel).finished.latest(task), named)
   }
 
   var outcomes = List<Outcome>()
@@ -207,7 +198,7 @@ pub fn Schedule.apply(edit self, number: RecordNumber, record: Record) -> List<O
   }
 
   if not @resumed.is_empty() { outcome.append(edit outcomes, @end_overlong_stretches()) }
-  @follow_kernel(record.event)
+  @kernel.apply(record.event)
 
   outcome.append(edit outcomes, @follow_run(number, record.event))
   while @history.weight > @max_history {
@@ -221,37 +212,10 @@ pub fn Schedule.apply(edit self, number: RecordNumber, record: Record) -> List<O
   outcomes
 }
 
-fn Schedule.follow_kernel(edit self, event: Event) {
-  @kernel.apply(@as_told(event))
-  if event is :switch(actor) { @switched_to = actor.run }
-  if event is :finish(actor) and actor.run > @finished_run(actor.task.id) {
-    @finished_runs[actor.task.id] = actor.run
-  }
-}
-
-// An event as the kernel takes it. What a task does under a finished run's number is run 0's work.
-fn Schedule.as_told(self, event: Event) -> Event {
-  match event {
-    :switch(actor) => :switch(@told_actor(actor))
-    :wait(actor, lock, holder) => :wait(@told_actor(actor), lock, holder)
-    :sleep(actor) => :sleep(@told_actor(actor))
-
-    // A task that starts again at run 1 finishes its old numbers again, and has the processor then.
-    :finish(actor) if actor.run == @switched_to => :finish(@told_actor(actor))
-    else => event
-  }
-}
-
-fn Schedule.told_actor(self, actor: Actor) -> Actor {
-  if actor.run <= @finished_run(actor.task.id) { Actor { ..actor, run: 0 } } else { actor }
-}
-
-fn Schedule.finished_run(self, task: TaskId) -> RunNumber { @finished_runs.get(task) else 0 }
-
 // The run that an event shows to be going on, unless it only begins there or has finished already.
 fn Schedule.witness(self, event: Event) -> Actor? {
   actor = try event.actor()
-  if actor.run <= @finished_run(actor.task.id) { return none }
+  if @kernel.finished.is_outside_runs(actor) { return none }
   if event is :ready(_, _) and actor.run > @latest_run(actor.task.id) { return none }
   actor
 }
@@ -472,7 +436,7 @@ spec fn Schedule.is_in_order(self, event: Event) -> Bool {
 
 // A record that can't follow the earlier ones shows that the bench has left something out.
 fn Schedule.allows(self, record: Record) -> Bool {
-  if record.tick < @now or not @kernel.allows(@as_told(record.event)) { return false }
+  if record.tick < @now or not @kernel.allows(record.event) { return false }
   actor = record.event.actor() else return true
   oldest = @oldest_open_run(actor.task.id)
   if record.event is :ready(_, _) {
@@ -516,7 +480,7 @@ fn Schedule.break_off(edit self, cause: Cause) -> List<Outcome> {
   claim @open.is_empty() and are_given_up(result, @now)
   claim @reports(result, old self)
 
-  @kernel = Kernel.after_loss()
+  @kernel.lose_track()
   @close_all(cause)
 }
 
