@@ -27,7 +27,7 @@ fn Notebook.hear(edit self, record: Record, lost: Size) {
   var first = lost
   if @state.traces.get(7) is some(before) {
     first += before.sequencer.next
-    if record.tick < before.schedule.now { @era += 1 }
+    if record.tick < before.schedule.timeline.now { @era += 1 }
 
     // A run that's on time may not be kept, so it's caught as it ends.
     var schedule = copy before.schedule
@@ -155,7 +155,8 @@ fn Notebook.expect_as_added_up(self, task: TaskId) {
 
   misses = runs.filter(run => run.summary.has_missed_deadline())
   tally = trace.tally(task)
-  open = trace.schedule.open_runs(task).count(start => start.is_overdue(trace.schedule.now))
+  open =
+    trace.schedule.open_runs(task).count(start => start.is_overdue(trace.schedule.timeline.now))
   followed = misses.sum(run => run.ticks.count(tick => tick.words != unknown))
   heading =
     "task {task}: late {tally.late}, overdue {tally.overdue + open}, followed for {followed}"

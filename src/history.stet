@@ -11,18 +11,21 @@ import ./run { Run }
 data Span { until: Tick, scene: Scene }
 
 pub type History {
+  pub readonly max_weight: Size,
   spans: Fifo<Span> = Fifo(),
   start: Int = 0,                // the position of the first span that's still kept
   pub readonly weight: Int = 0,  // one for each span, and one for each wait in it
   pub readonly total: Int = 0,   // the weight of all that it has ever held
 }
 
-pub fn History.new() -> History { History {} }
+pub fn History.new(max_weight: Size) -> History { History { max_weight } }
 
 pub fn History.visit_tables(edit self, edit visitor: Visitor) { @spans.visit(edit visitor) }
 
 // The position that the next span will have.
 pub fn History.end(self) -> Int { @start + @spans.size() }
+
+pub fn History.is_overfull(self) -> Bool { @weight > @max_weight }
 
 // Whether the spans from a position on take a run from one tick to exactly another.
 pub spec fn History.leads(self, position: Int, from: Int, to: Int) -> Bool {

@@ -70,14 +70,14 @@ fn list_traces(state: State) -> List<Item> {
 
 fn trace_line(id: TraceId, trace: Trace) -> Text {
   counts = trace.sequencer
-  "trace {id}: tick {trace.schedule.now}, received {counts.received}, lost {counts.lost}, "
-    + "ignored {counts.ignored}, contradictions {trace.schedule.contradictions}"
+  "trace {id}: tick {trace.schedule.timeline.now}, received {counts.received}, lost {counts.lost}, "
+    + "ignored {counts.ignored}, contradictions {trace.schedule.timeline.contradictions}"
 }
 
 fn task_line(trace: Trace, task: TaskId) -> Text {
   tally = trace.tally_so_far(task)
   open = trace.schedule.open_runs(task)
-  overdue = tally.overdue + open.count(start => start.is_overdue(trace.schedule.now))
+  overdue = tally.overdue + open.count(start => start.is_overdue(trace.schedule.timeline.now))
   margin: Text = if tally.worst is some(worst) {
     "tightest margin {worst.summary.margin()} in run {worst.summary.start.actor.run}"
   } else {
@@ -131,7 +131,7 @@ fn list_overdue(trace: Trace) -> List<Item> {
   var items = List<Item>()
   for task in schedule.tasks() {
     for place, start in schedule.open_runs(task) {
-      if start.is_overdue(schedule.now) {
+      if start.is_overdue(schedule.timeline.now) {
         items.push(:summary(schedule.explain_open(task, place).summary))
       }
     }

@@ -180,7 +180,7 @@ test "repeated and shuffled datagrams change no report, even a faulty bench's" (
 }
 
 fn expect_same_reports(untidy: Trace, tidy: Trace) {
-  expect untidy.schedule.contradictions == tidy.schedule.contradictions
+  expect untidy.schedule.timeline.contradictions == tidy.schedule.timeline.contradictions
 
   var topics: List<Topic> = [:tasks, :misses, :incomplete, :inversions, :causes]
   for task in tidy.schedule.tasks() {

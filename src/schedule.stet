@@ -1,11 +1,11 @@
 // Follows each run from `ready` to `finish`, and gives up on those that it can't be sure of.
 import shared_state { Visitor }
-import ./history { History }
 import ./kernel { Kernel }
 import ./outcome { Lasted, Outcome, Stretch, Unseen }
 import ./records { Actor, Event, Record, RecordNumber, RunNumber, TaskId, Tick }
 import ./resumed { Resumed, Resumption }
 import ./run { Cause, Ending, Run, Start, Step }
+import ./timeline { Timeline }
 
 const max_backlog = 1000
 
@@ -17,15 +17,8 @@ data Backlog {
 }
 
 pub type Schedule {
-  pub readonly now: Tick = 0,
-  pub readonly contradictions: Int = 0,
-  pub readonly era: Int = 0,  // how many times the ticks have gone back
-  max_history: Size,
-  next: RecordNumber = 0,
-  unbroken_since: RecordNumber = 0,    // the record that followed the last loss or contradiction
-  consistent_since: RecordNumber = 0,  // the last contradiction
+  pub readonly timeline: Timeline,
   kernel: Kernel = Kernel(),
-  history: History = History(),
   open: Map<TaskId, Backlog> = Map(),
   latest_runs: Map<TaskId, RunNumber> = Map(),
 
@@ -33,15 +26,10 @@ pub type Schedule {
   // order, so the later ones that have begun are going on too.
   lingering: Map<TaskId, Int> = Map(),
   resumed: Resumed = Resumed(),  // the lingering runs that are being explained again
-  heard: ProofOnly<SpecMap<Int, Record>> = proof_only(SpecMap<Int, Record>()),  // by number
 }
-  claim @unbroken_since <= @next
-
   // No open run overlaps a loss or a contradiction, and each began as its `ready` said.
   claim every _, backlog in @open {
-    every start in backlog.starts {
-      @unbroken_since <= start.record < @next and is_announced(start, @heard)
-    }
+    every start in backlog.starts { @timeline.has_announced(start) }
   }
 
   // A task's open runs are its latest ones, in order and with none left out.
@@ -54,27 +42,14 @@ pub type Schedule {
 
   // The history takes each task's oldest run up to now, and no further.
   claim every _, backlog in @open {
-    @history.leads(backlog.turn_position, backlog.turn_tick, @now)
+    @timeline.history.leads(backlog.turn_position, backlog.turn_tick, @timeline.now)
   }
 
-spec fn is_announced(start: Start, heard: SpecMap<Int, Record>) -> Bool {
-  heard.get(start.record) is some(record)
-    and record.tick == start.tick
-    and record.event == :ready(start.actor, start.deadline)
-}
-
-pub fn Schedule.new(max_history: Size) -> Schedule { Schedule { max_history } }
+pub fn Schedule.new(max_history: Size) -> Schedule { Schedule { timeline: Timeline(max_history) } }
 
 pub fn Schedule.visit_tables(edit self, edit visitor: Visitor) {
   @kernel.visit_tables(edit visitor)
-  @history.visit_tables(edit visitor)
-}
-
-// Whether a run was followed without a break, from its `ready` up to now.
-spec fn Schedule.has_followed(self, run: Run) -> Bool {
-  run.summary.start.record >= @unbroken_since
-    and is_announced(run.summary.start, @heard)
-    and run.summary.until == @now
+  @timeline.visit_tables(edit visitor)
 }
 
 // Whether an outcome says that the run which an event finishes is complete.
@@ -90,7 +65,7 @@ spec fn completes(told: Outcome, event: Event) -> Bool {
 spec fn Schedule.vouches_for(self, outcomes: [Outcome], event: Event) -> Bool {
   every told in outcomes {
     if told is :ended(run) and run.summary.ending is not :incomplete(_) {
-      completes(told, event) and @has_followed(run)
+      completes(told, event) and @timeline.has_followed(run)
     }
   }
 }
@@ -130,16 +105,17 @@ pub spec fn Schedule.reports(self, outcomes: [Outcome], before: Schedule) -> Boo
 
 // Takes in a record, and returns the runs that it settles. Any numbers that are skipped are lost.
 pub fn Schedule.apply(edit self, number: RecordNumber, record: Record) -> List<Outcome> {
-  require @next <= number < Int.max_value()
+  require @timeline.next <= number < Int.max_value()
 
-  claim @next == number + 1 and @now == record.tick
-  claim @heard == (old @heard).with_entry(number, record)
+  claim @timeline.next == number + 1 and @timeline.now == record.tick
+  claim @timeline.heard == (old @timeline.heard).with_entry(number, record)
 
   // **Breaks.** A skipped number, a contradiction or a tick that goes back is a break.
-  claim if number == old @next and @contradictions == old @contradictions {
-    @unbroken_since == old @unbroken_since and record.tick >= old @now
+  claim if number == old @timeline.next
+      and @timeline.contradictions == old @timeline.contradictions {
+    @timeline.unbroken_since == old @timeline.unbroken_since and record.tick >= old @timeline.now
   } else {
-    @unbroken_since == number
+    @timeline.unbroken_since == number
   }
 
   // **Complete runs.** A run is complete only at its own `finish`, with no break since its `ready`.
@@ -147,7 +123,7 @@ pub fn Schedule.apply(edit self, number: RecordNumber, record: Record) -> List<O
   claim @vouches_for(result, record.event)
 
   // A task's oldest open run is complete if its `finish` comes with no break.
-  claim if @unbroken_since < number and (old self).has_turn(record.event) {
+  claim if @timeline.unbroken_since < number and (old self).has_turn(record.event) {
     any told in result { completes(told, record.event) }
   }
 
@@ -171,28 +147,21 @@ pub fn Schedule.apply(edit self, number: RecordNumber, record: Record) -> List<O
   }
 
   var outcomes = List<Outcome>()
-  goes_back = record.tick < @now
-  if number != @next {
+  if number != @timeline.next {
     outcomes = @break_off(:lost_records)
-    @now = record.tick
-    @unbroken_since = number
+    @timeline.skip_to(number, record.tick)
   }
 
-  @next = number + 1
-  @heard = proof_only(@heard.with_entry(number, record))
   if not @allows(record) {
     outcome.append(edit outcomes, @break_off(:contradiction))
-    @contradictions += 1
-    @unbroken_since = number
-    @consistent_since = number
+    @timeline.note_contradiction()
   }
 
-  if goes_back { @era += 1 }
   witness = @witness(record.event)
   if witness is some(actor) { outcome.append(edit outcomes, @leave_behind(actor)) }
   is_following = not @open.is_empty() or not @resumed.is_empty()
-  if record.tick > @now and is_following { @history.push(record.tick, @kernel.scene) }
-  @now = record.tick
+  if is_following { @timeline.keep_scene(@kernel.scene, until: record.tick) }
+  @timeline.add(record)
   if witness is some(actor) {
     outcome.append(edit outcomes, @follow_lingering(actor, record.event))
   }
@@ -201,7 +170,7 @@ pub fn Schedule.apply(edit self, number: RecordNumber, record: Record) -> List<O
   @kernel.apply(record.event)
 
   outcome.append(edit outcomes, @follow_run(number, record.event))
-  while @history.weight > @max_history {
+  while @timeline.history.is_overfull() {
     invariant @reports(outcomes, old self)
 
     task = @open.keys().min_by(task => @backlog(task).turn_position)
@@ -261,10 +230,10 @@ fn Schedule.follow_lingering(edit self, actor: Actor, event: Event) -> List<Outc
 // earlier run lasted, whatever the history says.
 fn Schedule.note_lasted(edit self, task: TaskId, first: Int, last: Int) -> Outcome {
   if edit @open.get(task) is some(backlog) and first < backlog.starts[0].actor.run {
-    backlog.turn_tick = @now
+    backlog.turn_tick = @timeline.now
   }
 
-  @resumed.note_lasted(task, first, @now)
+  @resumed.note_lasted(task, first, @timeline.now)
   :lasted(@lasted_until_now(task, first, last))
 }
 
@@ -274,7 +243,7 @@ pub fn Schedule.ongoing(self, task: TaskId) -> Lasted? {
 }
 
 fn Schedule.lasted_until_now(self, task: TaskId, first: Int, last: Int) -> Lasted {
-  Lasted { task, first, last, tick: @now, consistent_since: @consistent_since }
+  Lasted { task, first, last, tick: @timeline.now, consistent_since: @timeline.consistent_since }
 }
 
 // From here on, any lingering run may have finished unnoticed.
@@ -303,12 +272,12 @@ pub fn Schedule.reappearance(self, latest: Event) -> Actor? {
 // Takes up a run that has reappeared, unless a contradiction has come since it began. It has been
 // explained up to a tick, and its earlier stretches have taken some entries of history.
 pub fn Schedule.resume(edit self, start: Start, explained_until: Tick, entries: Size) {
-  if start.record < @consistent_since { return }
+  if start.record < @timeline.consistent_since { return }
   @resumed.add(Resumption {
-    start: Start { ..start, tick: max(@now, explained_until) },
-    position: @history.end(),
-    queued_until: @now,
-    limit: @history.total + @max_history - entries,
+    start: Start { ..start, tick: max(@timeline.now, explained_until) },
+    position: @timeline.history.end(),
+    queued_until: @timeline.now,
+    limit: @timeline.history.total + @timeline.history.max_weight - entries,
   })
 }
 
@@ -318,8 +287,8 @@ pub fn Schedule.stretch_so_far(self, task: TaskId, number: RunNumber) -> List<St
 }
 
 fn Schedule.explain_resumed(self, run: Resumption) -> List<Step> {
-  queued_until = if @is_behind(run.start.actor) { @now } else { run.queued_until }
-  Resumption { ..run, queued_until }.steps(@history)
+  queued_until = if @is_behind(run.start.actor) { @timeline.now } else { run.queued_until }
+  Resumption { ..run, queued_until }.steps(@timeline.history)
 }
 
 // Lets go of some of a task's resumed runs. If they're shed, their stretches aren't explained.
@@ -335,12 +304,12 @@ fn Schedule.end_stretches(
 
   var outcomes = List<Outcome>()
   for run in @resumed.remove_where(task, ends) {
-    spare = run.limit - @history.total
+    spare = run.limit - @timeline.history.total
     outcomes.push(:resumed(Stretch {
       actor: run.start.actor,
-      era: @era,
+      era: @timeline.era,
       steps: if is_shed { [] } else { @explain_resumed(run) },
-      entries: if is_shed or spare < 0 { none } else { @max_history - spare },
+      entries: if is_shed or spare < 0 { none } else { @timeline.history.max_weight - spare },
     }))
   }
 
@@ -354,8 +323,8 @@ fn Schedule.end_overlong_stretches(edit self) -> List<Outcome> {
   claim @reports(result, old self)
 
   var outcomes = List<Outcome>()
-  total = @history.total
-  while @resumed.overlong_task(@history) is some(task) {
+  total = @timeline.history.total
+  while @resumed.overlong_task(@timeline.history) is some(task) {
     outcome.append(edit outcomes, @end_stretches(task, it => total > it.limit))
   }
 
@@ -364,8 +333,8 @@ fn Schedule.end_overlong_stretches(edit self) -> List<Outcome> {
 
 // Begins or ends the event's run, and notices any runs that were never announced.
 fn Schedule.follow_run(edit self, number: RecordNumber, event: Event) -> List<Outcome> {
-  proved require @unbroken_since <= number < @next
-  proved require @heard.get(number) == Record { tick: @now, event }
+  proved require @timeline.unbroken_since <= number < @timeline.next
+  proved require @timeline.heard.get(number) == Record { tick: @timeline.now, event }
   proved require @is_in_order(event)
   claim @vouches_for(result, event)
   claim if (old self).has_turn(event) {
@@ -391,7 +360,7 @@ fn Schedule.follow_run(edit self, number: RecordNumber, event: Event) -> List<Ou
     outcomes = @abandon_backlog(task)
   }
 
-  @begin(Start { actor, tick: @now, deadline, record: number, era: @era })
+  @begin(Start { actor, tick: @timeline.now, deadline, record: number, era: @timeline.era })
   outcomes
 }
 
@@ -406,7 +375,7 @@ fn Schedule.skip_to(edit self, task: TaskId, last: RunNumber) -> Outcome {
 
 // Marks every open run incomplete without explaining it, for when that would cost too much.
 pub fn Schedule.shed(edit self) -> List<Outcome> {
-  claim @open.is_empty() and are_given_up(result, @now)
+  claim @open.is_empty() and are_given_up(result, @timeline.now)
   claim @reports(result, old self)
 
   @close_all(:overload)
@@ -436,7 +405,7 @@ spec fn Schedule.is_in_order(self, event: Event) -> Bool {
 
 // A record that can't follow the earlier ones shows that the bench has left something out.
 fn Schedule.allows(self, record: Record) -> Bool {
-  if record.tick < @now or not @kernel.allows(record.event) { return false }
+  if record.tick < @timeline.now or not @kernel.allows(record.event) { return false }
   actor = record.event.actor() else return true
   oldest = @oldest_open_run(actor.task.id)
   if record.event is :ready(_, _) {
@@ -451,25 +420,31 @@ fn Schedule.allows(self, record: Record) -> Bool {
 }
 
 fn Schedule.begin(edit self, start: Start) {
-  proved require @unbroken_since <= start.record < @next and is_announced(start, @heard)
+  proved require @timeline.has_announced(start)
   proved require start.actor.run == @latest_run(start.actor.task.id) + 1
 
   @latest_runs[start.actor.task.id] = start.actor.run
-  fresh = Backlog { starts: Frozen.of([]), turn_tick: @now, turn_position: @history.end() }
+  fresh = Backlog {
+    starts: Frozen.of([]),
+    turn_tick: @timeline.now,
+    turn_position: @timeline.history.end(),
+  }
+
   @open.get_or_insert(start.actor.task.id, fresh).starts.edit_value(it => it.push(start))
 }
 
 // Ends a task's oldest run, which gives the next one its turn.
 fn Schedule.end_oldest(edit self, task: TaskId, ending: Ending) -> Run {
-  claim @has_followed(result) and result.summary.ending == ending
-  claim result.summary.start == (old self).open_runs(task)[0] and result.summary.lasted == @now
+  claim @timeline.has_followed(result) and result.summary.ending == ending
+  claim result.summary.start == (old self).open_runs(task)[0]
+    and result.summary.lasted == @timeline.now
 
   var run = @explain_open(task, 0)
-  run.end(ending, lasted: @now)
+  run.end(ending, lasted: @timeline.now)
   edit backlog = @open.get(task) else panic("the task has an open run")
   _ = backlog.starts.edit_value(it => it.remove(0))
-  backlog.turn_tick = @now
-  backlog.turn_position = @history.end()
+  backlog.turn_tick = @timeline.now
+  backlog.turn_position = @timeline.history.end()
   if backlog.starts.is_empty() { _ = @open.swap_remove(task) }
   @trim_history()
   run
@@ -477,7 +452,7 @@ fn Schedule.end_oldest(edit self, task: TaskId, ending: Ending) -> Run {
 
 // Marks every open run incomplete, and forgets what the kernel was doing.
 fn Schedule.break_off(edit self, cause: Cause) -> List<Outcome> {
-  claim @open.is_empty() and are_given_up(result, @now)
+  claim @open.is_empty() and are_given_up(result, @timeline.now)
   claim @reports(result, old self)
 
   @kernel.lose_track()
@@ -485,7 +460,7 @@ fn Schedule.break_off(edit self, cause: Cause) -> List<Outcome> {
 }
 
 fn Schedule.close_all(edit self, cause: Cause) -> List<Outcome> {
-  claim @open.is_empty() and are_given_up(result, @now)
+  claim @open.is_empty() and are_given_up(result, @timeline.now)
   claim @reports(result, old self)
 
   var outcomes = @lose_sight(cause)
@@ -497,7 +472,7 @@ fn Schedule.close_all(edit self, cause: Cause) -> List<Outcome> {
 
 // Gives up the run that has outlasted the history. Those that are queued behind it have used none.
 fn Schedule.abandon_oldest(edit self, task: TaskId) -> List<Outcome> {
-  claim are_given_up(result, @now)
+  claim are_given_up(result, @timeline.now)
   claim @reports(result, old self)
 
   run = @end_oldest(task, :incomplete(:too_long))
@@ -506,7 +481,7 @@ fn Schedule.abandon_oldest(edit self, task: TaskId) -> List<Outcome> {
 }
 
 fn Schedule.abandon_backlog(edit self, task: TaskId) -> List<Outcome> {
-  claim are_given_up(result, @now)
+  claim are_given_up(result, @timeline.now)
   claim @reports(result, old self)
 
   @let_linger(@backlog(task).starts[0].actor)
@@ -521,18 +496,18 @@ fn Schedule.let_linger(edit self, actor: Actor) {
 }
 
 fn Schedule.close(edit self, task: TaskId, cause: Cause) -> List<Outcome> {
-  claim are_given_up(result, @now)
+  claim are_given_up(result, @timeline.now)
   claim @reports(result, old self)
 
   var outcomes = List<Outcome>()
   for place, start in @backlog(task).starts {
-    invariant are_given_up(outcomes, @now)
+    invariant are_given_up(outcomes, @timeline.now)
     invariant outcomes.size == place and every i, told in outcomes {
       told is :ended(run) and run.summary.start == @backlog(task).starts[i]
     }
 
     var run = if cause is :overload { Run(start) } else { @explain_open(task, place) }
-    run.end(:incomplete(cause), lasted: @now)
+    run.end(:incomplete(cause), lasted: @timeline.now)
     outcomes.push(:ended(run))
   }
 
@@ -547,16 +522,16 @@ fn Schedule.backlog(self, task: TaskId) -> read Backlog {
 // Accounts for one of `open_runs` up to now.
 pub fn Schedule.explain_open(self, task: TaskId, place: Int) -> Run {
   claim result.summary.ending is :open
-  claim @has_followed(result) and result.summary.start == @open_runs(task)[place]
+  claim @timeline.has_followed(result) and result.summary.start == @open_runs(task)[place]
   claim place == 0 or result.summary.inverted == 0
 
   backlog = @backlog(task)
   var run = Run(backlog.starts[place])
   if place == 0 and not @is_behind(run.summary.start.actor) {
     run.extend(backlog.turn_tick, :queued)
-    @history.replay(backlog.turn_position, edit run)
+    @timeline.history.replay(backlog.turn_position, edit run)
   } else {
-    run.extend(@now, :queued)
+    run.extend(@timeline.now, :queued)
   }
 
   run
@@ -568,7 +543,7 @@ fn Schedule.is_behind(self, actor: Actor) -> Bool {
 }
 
 fn Schedule.trim_history(edit self) {
-  var needed_from = @resumed.needed_from(@history)
+  var needed_from = @resumed.needed_from(@timeline.history)
   for _, backlog in @open { needed_from = min(needed_from, backlog.turn_position) }
-  @history.forget_before(needed_from)
+  @timeline.forget_before(needed_from)
 }

@@ -69,7 +69,7 @@ test "a record that can't be true makes the open runs incomplete" {
     at(7, :switch(job(high, 2))),
   )
   expect schedule.play(2, [wrong]).first() == "1.1 contradiction 0+1+0"
-  expect schedule.contradictions == 1
+  expect schedule.timeline.contradictions == 1
 }
 
 test "a run can't finish or sleep without a switch, even just after a loss" {
@@ -83,7 +83,7 @@ test "after its finish, a run's number and run 0 stand for each other, except in
   var schedule = Schedule(max_history: 100)
   for number in 1..=2 {
     actor = job(high, u32(number))
-    _ = schedule.play(schedule.next, [
+    _ = schedule.play(schedule.timeline.next, [
       at(0, :ready(actor, 9)),
       at(0, :switch(actor)),
       at(0, :finish(actor)),
@@ -94,7 +94,8 @@ test "after its finish, a run's number and run 0 stand for each other, except in
   named = job(high, each(1, 2))
   event: Event = each(:wait(named, 5, low), :sleep(named), :sleep(job(high, 0)), :finish(named))
   _ = schedule.play(6, [at(1, :switch(switched)), at(2, event)])
-  expect schedule.contradictions == if event is :finish(_) and named != switched { 1 } else { 0 }
+  expect schedule.timeline.contradictions
+    == if event is :finish(_) and named != switched { 1 } else { 0 }
 }
 
 test "only the run that outlasts the history is given up" {
@@ -108,7 +109,7 @@ test "only the run that outlasts the history is given up" {
   expect schedule.play(4, [at(4, :clock)]) == ["3.1 too_long 0+4+0"]
   expect schedule.play(5, [at(5, :finish(job(high)))]) == ["1.1 on_time 2+1+0"]
   expect schedule.play(6, [at(6, :switch(job(low))), at(7, :finish(job(low)))]) == []
-  expect schedule.contradictions == 0 and schedule.history.weight == 0
+  expect schedule.timeline.contradictions == 0 and schedule.timeline.history.weight == 0
 }
 
 test "a task can have a thousand runs open, and then they're given up" {

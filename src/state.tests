@@ -52,7 +52,7 @@ test "a trace gets past whatever is too costly, and loses only what it can never
 
   trace = state.traces.at(7)
   expect trace.sequencer.next == costs.size and trace.sequencer.lost == lost.size
-  expect state.refused == dropped and trace.schedule.contradictions == 0
+  expect state.refused == dropped and trace.schedule.timeline.contradictions == 0
 
   // Whatever was shed, a run that's judged or listed as a miss is judged rightly.
   for truth in computer.runs {

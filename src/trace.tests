@@ -79,7 +79,7 @@ test "every tick is told as it happened, and just the runs that overlap no loss 
     for place in 0..rebuilt.open_runs(task).size { told.push(rebuilt.explain_open(task, place)) }
   }
 
-  expect rebuilt.contradictions == 0
+  expect rebuilt.timeline.contradictions == 0
   for truth in computer.runs {
     accounts = told.filter(run => run.summary.is_named(u8(truth.task), truth.number))
     expect accounts.size == if lost.has(truth.ready_record) { 0 } else { 1 }
@@ -230,10 +230,10 @@ fn hear_garbled(seed: u64, max_history: Size, check: fn(Trace, [Heard])) {
   for record in machine.play(edit rng, moves: 300, is_brisk: true)
       .garbled_records(edit rng, rarity) {
     lost = if rng.below(60) == 0 { 1 } else { 0 }
-    before = trace.schedule.contradictions
+    before = trace.schedule.timeline.contradictions
     trace.receive(Batch { trace: 7, first: trace.sequencer.next + lost, records: [record] }, now)
     trace.take_next(now + 1s)
-    contradicts = trace.schedule.contradictions > before
+    contradicts = trace.schedule.timeline.contradictions > before
     log.push(Heard { record, follows_loss: lost > 0, contradicts })
     check(trace, log)
   }
@@ -251,7 +251,7 @@ test "the faulty bench contradicts itself in every way, and still completes runs
     hear_garbled(u64(seed), max_history: ample_history, (trace, log) => {
       last = log[log.size - 1]
       if last.contradicts { found.push(last.record.event) }
-      if log.size == 120 and trace.schedule.contradictions > 0 {
+      if log.size == 120 and trace.schedule.timeline.contradictions > 0 {
         late += trace.schedule.tasks().sum(task => trace.tally(task).late)
       }
     })

@@ -298,7 +298,7 @@ fn Watch.told(self, task: TaskId, place: Int, schedule: Schedule) -> Watched {
   }
 
   so_far = schedule.stretch_so_far(task, watched.number())
-  watched.note_era(schedule.era, so_far)
+  watched.note_era(schedule.timeline.era, so_far)
   later.append(so_far)
   if not later.is_empty() { watched.run.resume(later) }
   watched

@@ -44,7 +44,7 @@ test "a contradiction ends what's known, and the record that makes it counts as 
   trace.play([at(each(3, 90), :finish(job(low))), at(100, :clock)])
   expect trace.overdue_runs() == [(1, 10)]
   trace.play([at(200, :finish(job(high)))])
-  expect trace.schedule.contradictions == 2 and trace.overdue_runs() == [(1, 150)]
+  expect trace.schedule.timeline.contradictions == 2 and trace.overdue_runs() == [(1, 150)]
 }
 
 test "a tick that goes back neither excuses a run nor accuses a later one" {
@@ -59,7 +59,7 @@ test "a run isn't accused once its task has moved on, even if its finish was lef
   var trace = with_open_runs(1)
   trace.play([at(9, :switch(job(high))), at(50, :ready(job(high, 2), 900))], lost: 1)
   trace.play([at(60, :switch(job(high, 2))), at(100, :clock)])
-  expect trace.overdue_runs() == [] and trace.schedule.contradictions == 0
+  expect trace.overdue_runs() == [] and trace.schedule.timeline.contradictions == 0
   expect trace.find_run(high.id, 2)?.summary.working == 40
 }
 
