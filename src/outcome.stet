@@ -60,6 +60,12 @@ pub spec fn settle_in_turn(outcomes: [Outcome], task: TaskId, from: Int, to: Int
   }
 }
 
+// Whether they're all about runs that were settled before.
+pub spec fn settle_nothing(outcomes: [Outcome]) -> Bool {
+  outcomes.all(it => it is :resumed(_) | :lasted(_) | :gone(_))
+    and every task: TaskId, settled: Int { settle_in_turn(outcomes, task, settled, settled) }
+}
+
 pub fn append(edit outcomes: List<Outcome>, take more: List<Outcome>) {
   claim outcomes == old outcomes + old more
   claim every task: TaskId, from: Int, middle: Int, to: Int {

@@ -1,7 +1,9 @@
 // The runs that a loss cut off, and that are being followed again.
 import ./history { History }
+import ./outcome { Stretch }
 import ./records { RunNumber, TaskId, Tick }
 import ./run { Run, Start, Step }
+import ./timeline { Timeline }
 
 // One of them, from the `switch`, `wait` or `sleep` at which it was taken up.
 pub data Resumption {
@@ -11,16 +13,47 @@ pub data Resumption {
   limit: Int,          // It has outlasted the history once the history's total is above this.
 }
 
+pub fn Resumption.new(
+  start: Start,
+  explained_until: Tick,
+  entries: Size,
+  timeline: Timeline,
+) -> Resumption {
+  history = timeline.history
+  Resumption {
+    start: Start { ..start, tick: max(timeline.now, explained_until) },
+    position: history.end(),
+    queued_until: timeline.now,
+    limit: history.total + history.max_weight - entries,
+  }
+}
+
 pub fn Resumption.number(self) -> RunNumber { @start.actor.run }
 
-// What it did up to the end of the history.
-pub fn Resumption.steps(self, history: History) -> List<Step> {
+// What it did up to now. If it `is_queued` now, it has been all along.
+pub fn Resumption.steps(self, timeline: Timeline, is_queued: Bool) -> List<Step> {
   var run = Run(@start)
+  queued_until = if is_queued { timeline.now } else { @queued_until }
 
   // The ticks may have gone back in the loss, and those that were explained before it stay so.
-  if @queued_until > @start.tick { run.extend(@queued_until, :queued) }
-  history.replay(@position, edit run)
+  if queued_until > @start.tick { run.extend(queued_until, :queued) }
+  timeline.history.replay(@position, edit run)
   run.steps
+}
+
+pub fn Resumption.end(self, timeline: Timeline, is_queued: Bool) -> Stretch {
+  spare = @limit - timeline.history.total
+  Stretch {
+    actor: @start.actor,
+    era: timeline.era,
+    steps: @steps(timeline, is_queued),
+    entries: if spare < 0 { none } else { timeline.history.max_weight - spare },
+  }
+}
+
+// Ends it without explaining it, for when that would cost too much.
+pub fn Resumption.shed(self, timeline: Timeline) -> Stretch {
+  Stretch { actor: @start.actor, era: timeline.era, steps: [], entries: none }
 }
 
 // A task has more than one only if its runs act out of order. They're in the order that they were

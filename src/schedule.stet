@@ -1,9 +1,9 @@
 // Follows each run from `ready` to `finish`, and gives up on those that it can't be sure of.
 import shared_state { Visitor }
 import ./kernel { Kernel }
-import ./outcome { Lasted, Outcome, Stretch, Unseen }
+import ./lingering { Lingering }
+import ./outcome { Lasted, Outcome, Unseen, settle_nothing }
 import ./records { Actor, Event, Record, RecordNumber, RunNumber, TaskId, Tick }
-import ./resumed { Resumed, Resumption }
 import ./run { Cause, Ending, Run, Start, Step }
 import ./timeline { Timeline }
 
@@ -21,11 +21,7 @@ pub type Schedule {
   kernel: Kernel = Kernel(),
   open: Map<TaskId, Backlog> = Map(),
   latest_runs: Map<TaskId, RunNumber> = Map(),
-
-  // A task's oldest run that's known to be going on, if that isn't an open one. Runs finish in
-  // order, so the later ones that have begun are going on too.
-  lingering: Map<TaskId, Int> = Map(),
-  resumed: Resumed = Resumed(),  // the lingering runs that are being explained again
+  lingering: Lingering = Lingering(),
 }
   // No open run overlaps a loss or a contradiction, and each began as its `ready` said.
   claim every _, backlog in @open {
@@ -159,14 +155,10 @@ pub fn Schedule.apply(edit self, number: RecordNumber, record: Record) -> List<O
 
   witness = @witness(record.event)
   if witness is some(actor) { outcome.append(edit outcomes, @leave_behind(actor)) }
-  is_following = not @open.is_empty() or not @resumed.is_empty()
+  is_following = not @open.is_empty() or not @lingering.resumed.is_empty()
   if is_following { @timeline.keep_scene(@kernel.scene, until: record.tick) }
   @timeline.add(record)
-  if witness is some(actor) {
-    outcome.append(edit outcomes, @follow_lingering(actor, record.event))
-  }
-
-  if not @resumed.is_empty() { outcome.append(edit outcomes, @end_overlong_stretches()) }
+  outcome.append(edit outcomes, @follow_lingering(witness, record.event))
   @kernel.apply(record.event)
 
   outcome.append(edit outcomes, @follow_run(number, record.event))
@@ -189,146 +181,59 @@ fn Schedule.witness(self, event: Event) -> Actor? {
   actor
 }
 
-// If a task has moved on to a later run, the bench has left out a `finish`. The earlier runs lasted
-// until the record before, so call this before `now` moves on.
 fn Schedule.leave_behind(edit self, actor: Actor) -> List<Outcome> {
-  claim @has_same_open_runs(old self)
-  claim result.all(it => it is :resumed(_) | :lasted(_) | :gone(_))
-  claim @reports(result, old self)
+  claim @has_same_open_runs(old self) and settle_nothing(result)
 
-  task = actor.task.id
-  first = @lingering.get(task) else return []
-  if first >= actor.run { return [] }
-  var outcomes: List<Outcome> = [@note_lasted(task, first, last: actor.run)]
-  outcome.append(edit outcomes, @end_stretches(task, it => it.number() < actor.run))
+  outcomes = @lingering.leave_behind(actor, @timeline)
+  @heed_lingering(outcomes)
   outcomes
 }
 
-// Notes which of its task's runs are going on, now that this one has acted.
-fn Schedule.follow_lingering(edit self, actor: Actor, event: Event) -> List<Outcome> {
-  claim @has_same_open_runs(old self)
-  claim result.all(it => it is :resumed(_) | :lasted(_) | :gone(_))
-  claim @reports(result, old self)
-
-  task = actor.task.id
-  if @oldest_open_run(task) == actor.run {
-    _ = @lingering.swap_remove(task)
-  } else if event is :finish(_) {
-    next = Int(actor.run) + 1
-    @lingering[task] = next
-    var outcomes = @end_stretches(task, it => it.number() == actor.run)
-    outcome.append(edit outcomes, [@note_lasted(task, first: actor.run, last: next), :gone(actor)])
-    return outcomes
-  } else {
-    @lingering[task] = actor.run
-  }
-
-  []
-}
-
-// Notes that some of a task's runs have lasted until now. A later run was queued for as long as an
-// earlier run lasted, whatever the history says.
-fn Schedule.note_lasted(edit self, task: TaskId, first: Int, last: Int) -> Outcome {
-  if edit @open.get(task) is some(backlog) and first < backlog.starts[0].actor.run {
-    backlog.turn_tick = @timeline.now
-  }
-
-  @resumed.note_lasted(task, first, @timeline.now)
-  :lasted(@lasted_until_now(task, first, last))
-}
-
-// What's known now of a task's runs that aren't open, and that no outcome has told yet.
-pub fn Schedule.ongoing(self, task: TaskId) -> Lasted? {
-  @lasted_until_now(task, first: try @lingering.get(task), last: @latest_run(task))
-}
-
-fn Schedule.lasted_until_now(self, task: TaskId, first: Int, last: Int) -> Lasted {
-  Lasted { task, first, last, tick: @timeline.now, consistent_since: @timeline.consistent_since }
-}
-
-// From here on, any lingering run may have finished unnoticed.
-fn Schedule.lose_sight(edit self, cause: Cause) -> List<Outcome> {
-  claim result.all(it => it is :resumed(_) | :lasted(_) | :gone(_))
-  claim @reports(result, old self)
+fn Schedule.follow_lingering(edit self, witness: Actor?, event: Event) -> List<Outcome> {
+  claim @has_same_open_runs(old self) and settle_nothing(result)
 
   var outcomes = List<Outcome>()
-  for task in @lingering.keys() {
-    outcomes.push(@note_lasted(task, first: @lingering[task], last: @latest_run(task)))
-    outcome.append(edit outcomes, @end_stretches(task, _ => true, is_shed: cause is :overload))
+  if witness is some(actor) {
+    if @oldest_open_run(actor.task.id) == actor.run {
+      @lingering.remove(actor.task.id)
+    } else {
+      outcomes = @lingering.follow(actor, event, @timeline)
+    }
   }
 
-  @lingering = Map()
+  if not @lingering.resumed.is_empty() {
+    outcome.append(edit outcomes, @lingering.end_overlong_stretches(@timeline))
+  }
+
+  @heed_lingering(outcomes)
   outcomes
 }
 
-// The run that the latest record has switched to, made wait or put to sleep, if it's going on
-// unexplained.
-pub fn Schedule.reappearance(self, latest: Event) -> Actor? {
-  :switch(actor) | :wait(actor, _, _) | :sleep(actor) = latest else return none
-  is_lingering = @lingering.get(actor.task.id) == Int(actor.run)
-  if is_lingering and @resumed.find(actor.task.id, actor.run) is none { actor } else { none }
+// An open run was queued for as long as a lingering one lasted, and a stretch that has ended needs
+// no history.
+fn Schedule.heed_lingering(edit self, outcomes: [Outcome]) {
+  claim @has_same_open_runs(old self)
+
+  for it in outcomes {
+    :lasted(lasted) = it else continue
+    if edit @open.get(lasted.task) is some(backlog) and lasted.first < backlog.starts[0].actor.run {
+      backlog.turn_tick = @timeline.now
+    }
+  }
+
+  if outcomes.any(it => it is :resumed(_)) { @trim_history() }
 }
 
-// Takes up a run that has reappeared, unless a contradiction has come since it began. It has been
-// explained up to a tick, and its earlier stretches have taken some entries of history.
+pub fn Schedule.ongoing(self, task: TaskId) -> Lasted? { @lingering.ongoing(task, @timeline) }
+
+pub fn Schedule.reappearance(self, latest: Event) -> Actor? { @lingering.reappearance(latest) }
+
 pub fn Schedule.resume(edit self, start: Start, explained_until: Tick, entries: Size) {
-  if start.record < @timeline.consistent_since { return }
-  @resumed.add(Resumption {
-    start: Start { ..start, tick: max(@timeline.now, explained_until) },
-    position: @timeline.history.end(),
-    queued_until: @timeline.now,
-    limit: @timeline.history.total + @timeline.history.max_weight - entries,
-  })
+  @lingering.resume(start, explained_until, entries, @timeline)
 }
 
-// What a run has done since it was taken up again, if it's still being followed.
 pub fn Schedule.stretch_so_far(self, task: TaskId, number: RunNumber) -> List<Step> {
-  if @resumed.find(task, number) is some(run) { @explain_resumed(run) } else { [] }
-}
-
-fn Schedule.explain_resumed(self, run: Resumption) -> List<Step> {
-  queued_until = if @is_behind(run.start.actor) { @timeline.now } else { run.queued_until }
-  Resumption { ..run, queued_until }.steps(@timeline.history)
-}
-
-// Lets go of some of a task's resumed runs. If they're shed, their stretches aren't explained.
-fn Schedule.end_stretches(
-  edit self,
-  task: TaskId,
-  ends: fn(Resumption) -> Bool,
-  is_shed: Bool = false,
-) -> List<Outcome> {
-  claim @has_same_open_runs(old self)
-  claim result.all(it => it is :resumed(_))
-  claim @reports(result, old self)
-
-  var outcomes = List<Outcome>()
-  for run in @resumed.remove_where(task, ends) {
-    spare = run.limit - @timeline.history.total
-    outcomes.push(:resumed(Stretch {
-      actor: run.start.actor,
-      era: @timeline.era,
-      steps: if is_shed { [] } else { @explain_resumed(run) },
-      entries: if is_shed or spare < 0 { none } else { @timeline.history.max_weight - spare },
-    }))
-  }
-
-  if not outcomes.is_empty() { @trim_history() }
-  outcomes
-}
-
-fn Schedule.end_overlong_stretches(edit self) -> List<Outcome> {
-  claim @has_same_open_runs(old self)
-  claim result.all(it => it is :resumed(_))
-  claim @reports(result, old self)
-
-  var outcomes = List<Outcome>()
-  total = @timeline.history.total
-  while @resumed.overlong_task(@timeline.history) is some(task) {
-    outcome.append(edit outcomes, @end_stretches(task, it => total > it.limit))
-  }
-
-  outcomes
+  @lingering.stretch_so_far(task, number, @timeline)
 }
 
 // Begins or ends the event's run, and notices any runs that were never announced.
@@ -463,7 +368,8 @@ fn Schedule.close_all(edit self, cause: Cause) -> List<Outcome> {
   claim @open.is_empty() and are_given_up(result, @timeline.now)
   claim @reports(result, old self)
 
-  var outcomes = @lose_sight(cause)
+  var outcomes = @lingering.lose_sight(@timeline, is_shed: cause is :overload)
+  @heed_lingering(outcomes)
   while @open.keys().min() is some(task) { outcome.append(edit outcomes, @close(task, cause)) }
 
   @trim_history()
@@ -476,7 +382,7 @@ fn Schedule.abandon_oldest(edit self, task: TaskId) -> List<Outcome> {
   claim @reports(result, old self)
 
   run = @end_oldest(task, :incomplete(:too_long))
-  @let_linger(run.summary.start.actor)
+  @lingering.add(run.summary.start.actor)
   [:ended(run)]
 }
 
@@ -484,15 +390,10 @@ fn Schedule.abandon_backlog(edit self, task: TaskId) -> List<Outcome> {
   claim are_given_up(result, @timeline.now)
   claim @reports(result, old self)
 
-  @let_linger(@backlog(task).starts[0].actor)
+  @lingering.add(@backlog(task).starts[0].actor)
   outcomes = @close(task, :backlog)
   @trim_history()
   outcomes
-}
-
-// A run that's given up with nothing lost is known to go on.
-fn Schedule.let_linger(edit self, actor: Actor) {
-  if not @lingering.has(actor.task.id) { @lingering[actor.task.id] = actor.run }
 }
 
 fn Schedule.close(edit self, task: TaskId, cause: Cause) -> List<Outcome> {
@@ -527,7 +428,7 @@ pub fn Schedule.explain_open(self, task: TaskId, place: Int) -> Run {
 
   backlog = @backlog(task)
   var run = Run(backlog.starts[place])
-  if place == 0 and not @is_behind(run.summary.start.actor) {
+  if place == 0 and not @lingering.has_run_before(run.summary.start.actor) {
     run.extend(backlog.turn_tick, :queued)
     @timeline.history.replay(backlog.turn_position, edit run)
   } else {
@@ -537,13 +438,8 @@ pub fn Schedule.explain_open(self, task: TaskId, place: Int) -> Run {
   run
 }
 
-// Whether an earlier run of its task, which isn't open, is known to be going on.
-fn Schedule.is_behind(self, actor: Actor) -> Bool {
-  @lingering.get(actor.task.id) is some(first) and first < actor.run
-}
-
 fn Schedule.trim_history(edit self) {
-  var needed_from = @resumed.needed_from(@timeline.history)
+  var needed_from = @lingering.resumed.needed_from(@timeline.history)
   for _, backlog in @open { needed_from = min(needed_from, backlog.turn_position) }
   @timeline.forget_before(needed_from)
 }
