@@ -1,5 +1,5 @@
 // What the schedule tells the rest of a trace, as records settle its runs.
-import ./records { Actor, RecordNumber, RunNumber, TaskId, Tick }
+import ./records { Actor, Event, RecordNumber, RunNumber, TaskId, Tick }
 import ./run { Run, Step }
 
 // Runs whose `ready` never came, though a later record shows that they began.
@@ -28,6 +28,26 @@ pub type Outcome =
   | resumed(Stretch)
   | lasted(Lasted)  // news of runs that aren't open
   | gone(Actor)     // A run that wasn't open has finished.
+
+// Whether it says that the run which an event finishes is complete.
+pub spec fn Outcome.completes(self, event: Event) -> Bool {
+  self is :ended(run)
+    and run.summary.ending is :finished
+    and event is :finish(actor)
+    and run.summary.start.actor.task.id == actor.task.id
+    and run.summary.start.actor.run == actor.run
+}
+
+// Whether each run that they end is incomplete, and is a miss exactly if it's overdue by now.
+pub spec fn are_given_up(outcomes: [Outcome], now: Tick) -> Bool {
+  every it in outcomes {
+    if it is :ended(run) {
+      start = run.summary.start
+      run.summary.ending is :incomplete(_)
+        and run.summary.is_miss() == (now > start.tick + start.deadline)
+    }
+  }
+}
 
 // How many of a task's runs it settles.
 pub spec fn Outcome.run_count(self, task: TaskId) -> Int {

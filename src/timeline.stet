@@ -3,7 +3,8 @@
 import shared_state { Visitor }
 import ./history { History }
 import ./kernel { Scene }
-import ./records { Record, RecordNumber, Tick }
+import ./outcome { Outcome }
+import ./records { Event, Record, RecordNumber, Tick }
 import ./run { Run, Start }
 
 pub type Timeline {
@@ -18,6 +19,11 @@ pub type Timeline {
 }
   claim @unbroken_since <= @next
 
+// Whether its latest record has this event, with no break since.
+pub spec fn Timeline.ends_with(self, event: Event) -> Bool {
+  @unbroken_since < @next and @heard.get(@next - 1) == Record { tick: @now, event }
+}
+
 // Whether a run began as its `ready` said, with no break since.
 pub spec fn Timeline.has_announced(self, start: Start) -> Bool {
   @unbroken_since <= start.record < @next
@@ -29,6 +35,15 @@ pub spec fn Timeline.has_announced(self, start: Start) -> Bool {
 // Whether a run was followed without a break, from its `ready` up to now.
 pub spec fn Timeline.has_followed(self, run: Run) -> Bool {
   @has_announced(run.summary.start) and run.summary.until == @now
+}
+
+// Whether each run that they end is incomplete, or else was followed all the way to this `finish`.
+pub spec fn Timeline.vouches_for(self, outcomes: [Outcome], event: Event) -> Bool {
+  every it in outcomes {
+    if it is :ended(run) and run.summary.ending is not :incomplete(_) {
+      it.completes(event) and @has_followed(run)
+    }
+  }
 }
 
 pub fn Timeline.new(max_history: Size) -> Timeline { Timeline { history: History(max_history) } }
