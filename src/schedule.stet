@@ -1,5 +1,7 @@
-// Follows each run from `ready` to `finish`, and gives up on those that it can't be sure of.
+// Takes a trace's records in order, and hands each to the parts that rebuild the schedule: the
+// timeline, the kernel, the lingering runs and the open ones.
 import shared_state { Visitor }
+import ./contradiction { contradicts }
 import ./kernel { Kernel }
 import ./lingering { Lingering }
 import ./open_runs { OpenRuns }
@@ -65,25 +67,62 @@ pub fn Schedule.apply(edit self, number: RecordNumber, record: Record) -> List<O
     @kernel.finished.latest(task) == max((old @kernel).finished.latest(task), named)
   }
 
+  // These end runs at the record before, so they come before the timeline moves on.
+  var outcomes = @break_if_needed(number, record)
+  witness = @witness(record.event)
+  if witness is some(actor) { outcome.append(edit outcomes, @leave_behind(actor)) }
+
+  @advance(record)
+
+  // An open run's outcome can end the watch on earlier runs, so theirs have to come first.
+  outcome.append(edit outcomes, @follow_lingering(witness, record.event))
+  outcome.append(edit outcomes, @follow_open(record.event))
+  outcomes
+}
+
+// Gives up what's known if records were lost before this one, or if it contradicts earlier ones.
+fn Schedule.break_if_needed(edit self, number: RecordNumber, record: Record) -> List<Outcome> {
+  claim @open.report(result, old @open)
+
   var outcomes = List<Outcome>()
   if number != @timeline.next {
     outcomes = @break_off(:lost_records)
     @timeline.skip_to(number, record.tick)
   }
 
-  if not @allows(record) {
+  if contradicts(record, @timeline.now, @kernel, @open) {
     outcome.append(edit outcomes, @break_off(:contradiction))
     @timeline.note_contradiction()
   }
 
-  witness = @witness(record.event)
-  if witness is some(actor) { outcome.append(edit outcomes, @leave_behind(actor)) }
-  is_following = not @open.is_empty() or not @lingering.resumed.is_empty()
-  if is_following { @timeline.keep_scene(@kernel.scene, until: record.tick) }
-  @timeline.add(record)
-  outcome.append(edit outcomes, @follow_lingering(witness, record.event))
-  @kernel.apply(record.event)
-  outcome.append(edit outcomes, @follow_open(record.event))
+  outcomes
+}
+
+// Marks every open run incomplete, and forgets what the kernel was doing.
+fn Schedule.break_off(edit self, cause: Cause) -> List<Outcome> {
+  claim @open.is_empty() and are_given_up(result, @timeline.now)
+  claim @open.report(result, old @open)
+
+  @kernel.lose_track()
+  @give_up_all(cause)
+}
+
+// Marks every open run incomplete without explaining it, for when that would cost too much.
+pub fn Schedule.shed(edit self) -> List<Outcome> {
+  claim @open.is_empty() and are_given_up(result, @timeline.now)
+  claim @open.report(result, old @open)
+
+  @give_up_all(:overload)
+}
+
+fn Schedule.give_up_all(edit self, cause: Cause) -> List<Outcome> {
+  claim @open.is_empty() and are_given_up(result, @timeline.now)
+  claim @open.report(result, old @open)
+
+  var outcomes = @lingering.lose_sight(@timeline, is_shed: cause is :overload)
+  @heed_lingering(outcomes)
+  outcome.append(edit outcomes, @open.give_up_all(cause, @timeline, @lingering))
+  @trim_history()
   outcomes
 }
 
@@ -101,6 +140,18 @@ fn Schedule.leave_behind(edit self, actor: Actor) -> List<Outcome> {
   outcomes = @lingering.leave_behind(actor, @timeline)
   @heed_lingering(outcomes)
   outcomes
+}
+
+// Moves on to just after a record. The scene that held until then is kept if a run needs it.
+fn Schedule.advance(edit self, record: Record) {
+  proved require @open.is_empty() or record.tick >= @timeline.now
+
+  if not @open.is_empty() or not @lingering.resumed.is_empty() {
+    @timeline.keep_scene(@kernel.scene, until: record.tick)
+  }
+
+  @timeline.add(record)
+  @kernel.apply(record.event)
 }
 
 fn Schedule.follow_lingering(edit self, witness: Actor?, event: Event) -> List<Outcome> {
@@ -135,18 +186,6 @@ fn Schedule.heed_lingering(edit self, outcomes: [Outcome]) {
   if outcomes.any(it => it is :resumed(_)) { @trim_history() }
 }
 
-pub fn Schedule.ongoing(self, task: TaskId) -> Lasted? { @lingering.ongoing(task, @timeline) }
-
-pub fn Schedule.reappearance(self, latest: Event) -> Actor? { @lingering.reappearance(latest) }
-
-pub fn Schedule.resume(edit self, start: Start, explained_until: Tick, entries: Size) {
-  @lingering.resume(start, explained_until, entries, @timeline)
-}
-
-pub fn Schedule.stretch_so_far(self, task: TaskId, number: RunNumber) -> List<Step> {
-  @lingering.stretch_so_far(task, number, @timeline)
-}
-
 fn Schedule.follow_open(edit self, event: Event) -> List<Outcome> {
   proved require @open.is_in_order(event) and @timeline.ends_with(event)
   claim @timeline.vouches_for(result, event)
@@ -168,12 +207,9 @@ fn Schedule.follow_open(edit self, event: Event) -> List<Outcome> {
   outcomes
 }
 
-// Marks every open run incomplete without explaining it, for when that would cost too much.
-pub fn Schedule.shed(edit self) -> List<Outcome> {
-  claim @open.is_empty() and are_given_up(result, @timeline.now)
-  claim @open.report(result, old @open)
-
-  @close_all(:overload)
+fn Schedule.trim_history(edit self) {
+  resumed_from = @lingering.resumed.needed_from(@timeline.history)
+  @timeline.forget_before(min(@open.needed_from(@timeline.history), resumed_from))
 }
 
 pub fn Schedule.tasks(self) -> List<TaskId> { @open.tasks() }
@@ -181,42 +217,6 @@ pub fn Schedule.tasks(self) -> List<TaskId> { @open.tasks() }
 pub fn Schedule.latest_run(self, task: TaskId) -> RunNumber { @open.latest_run(task) }
 
 pub fn Schedule.open_runs(self, task: TaskId) -> [Start] { @open.of(task) }
-
-// A record that can't follow the earlier ones shows that the bench has left something out.
-fn Schedule.allows(self, record: Record) -> Bool {
-  if record.tick < @timeline.now or not @kernel.allows(record.event) { return false }
-  actor = record.event.actor() else return true
-  oldest = @open.oldest_run(actor.task.id)
-  if record.event is :ready(_, _) {
-    ahead = Int(actor.run) - @latest_run(actor.task.id)
-    return ahead == 1 or (ahead > 1 and oldest is none)
-  }
-
-  // An open run began after the last loss, so its switch would have been seen.
-  needs_processor = record.event is :wait(_, _, _) | :sleep(_) | :finish(_)
-  if needs_processor and oldest == actor.run { return @kernel.scene.processor is not :unknown }
-  if oldest is some(run) { actor.run <= run } else { true }
-}
-
-// Marks every open run incomplete, and forgets what the kernel was doing.
-fn Schedule.break_off(edit self, cause: Cause) -> List<Outcome> {
-  claim @open.is_empty() and are_given_up(result, @timeline.now)
-  claim @open.report(result, old @open)
-
-  @kernel.lose_track()
-  @close_all(cause)
-}
-
-fn Schedule.close_all(edit self, cause: Cause) -> List<Outcome> {
-  claim @open.is_empty() and are_given_up(result, @timeline.now)
-  claim @open.report(result, old @open)
-
-  var outcomes = @lingering.lose_sight(@timeline, is_shed: cause is :overload)
-  @heed_lingering(outcomes)
-  outcome.append(edit outcomes, @open.give_up_all(cause, @timeline, @lingering))
-  @trim_history()
-  outcomes
-}
 
 // Accounts for one of `open_runs` up to now.
 pub fn Schedule.explain_open(self, task: TaskId, place: Int) -> Run {
@@ -227,7 +227,14 @@ pub fn Schedule.explain_open(self, task: TaskId, place: Int) -> Run {
   @open.explain(task, place, @timeline, @lingering)
 }
 
-fn Schedule.trim_history(edit self) {
-  resumed_from = @lingering.resumed.needed_from(@timeline.history)
-  @timeline.forget_before(min(@open.needed_from(@timeline.history), resumed_from))
+pub fn Schedule.ongoing(self, task: TaskId) -> Lasted? { @lingering.ongoing(task, @timeline) }
+
+pub fn Schedule.reappearance(self, latest: Event) -> Actor? { @lingering.reappearance(latest) }
+
+pub fn Schedule.resume(edit self, start: Start, explained_until: Tick, entries: Size) {
+  @lingering.resume(start, explained_until, entries, @timeline)
+}
+
+pub fn Schedule.stretch_so_far(self, task: TaskId, number: RunNumber) -> List<Step> {
+  @lingering.stretch_so_far(task, number, @timeline)
 }
