@@ -1,6 +1,6 @@
 // The ticks of some of a task's runs, added up by cause.
 import shared_state { Table, Visitor }
-import ./charge { Charge, Meanwhile, TickCause }
+import ./charge { Charge, Meanwhile, Cause }
 import ./fifo { Fifo }
 import ./run { Account, Step, Summary, inverted_ticks, unknown_ticks }
 import ./records { Tick }
@@ -17,7 +17,7 @@ fn Ticks.add(edit self, more: Ticks) {
 }
 
 pub data Line {
-  cause: TickCause,
+  cause: Cause,
   ticks: Ticks = Ticks {},
   splits: Map<Meanwhile, i128> = Map(),
   runs: Int = 0,
@@ -45,7 +45,7 @@ pub type Block {
   pub readonly overdue: Int = 0,  // open and incomplete runs that have missed their deadlines
   pub readonly followed: i128 = 0,
   pub readonly lines: Fifo<Line> = Fifo(),  // in the order that their causes came
-  places: Table<TickCause, Int> = Table(),
+  places: Table<Cause, Int> = Table(),
   pub readonly other: Ticks = Ticks {},  // those of the causes that came too late to fit
 }
   // **Adding up.** Its lines and its other causes have all the ticks that its runs were followed
@@ -54,7 +54,7 @@ pub type Block {
 
   // **Causes.** Each has one line at most, and none goes without until the block is full.
   claim every place, line in @lines.items { @places.get(line.cause) == place }
-  claim every cause: TickCause {
+  claim every cause: Cause {
     if @places.get(cause) is some(place) { @lines.items.get(place)?.cause == cause }
   }
 
@@ -143,7 +143,7 @@ fn Block.add_ticks(edit self, run: Summary, charged: Charge, ticks: Ticks) {
 }
 
 // Finds a cause's line, or else begins one if there's room.
-fn Block.place_for(edit self, cause: TickCause) -> Int? {
+fn Block.place_for(edit self, cause: Cause) -> Int? {
   if @places.get(cause) is some(place) { return place }
   place = @lines.size()
   if place >= max_causes { return none }

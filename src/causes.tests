@@ -1,7 +1,7 @@
 // Compares `causes` with adding up by hand what `explain` says, and with what the machine really
 // did.
 import random
-import ./charge { TickCause }
+import ./charge { Cause }
 import ./machine { TrueTick }
 import ./names { Names }
 import ./records { Batch, Record, RunNumber }
@@ -189,7 +189,7 @@ test "each block is what its runs' sequences add up to, even for a faulty bench"
 }
 
 // Whether a cause is true of a tick. A loss may have hidden the end of its chain.
-fn fits(cause: TickCause, tick: TrueTick, is_whole: Bool) -> Bool {
+fn fits(cause: Cause, tick: TrueTick, is_whole: Bool) -> Bool {
   match cause {
     :working => tick.kind is :working
     :interrupted(_) => tick.kind is :interrupted

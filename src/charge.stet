@@ -27,10 +27,10 @@ pub fn Chain.links(self) -> List<Hold> {
 
 pub type Meanwhile = ran(TaskId) | slept(TaskId) | idle | unknown | deadlock
 
-pub type TickCause = working | queued | interrupted(Meanwhile) | asleep | blocked(Chain)
+pub type Cause = working | queued | interrupted(Meanwhile) | asleep | blocked(Chain)
 
 // Only a blockage has a `meanwhile`, by which its ticks are split.
-pub data Charge { cause: TickCause, meanwhile: Meanwhile? = none }
+pub data Charge { cause: Cause, meanwhile: Meanwhile? = none }
 
 pub data Share { charge: Charge, ticks: Tick }
 

@@ -103,7 +103,7 @@ spec fn handover(event: Event) -> (LockId, Task?)? {
 }
 
 // Whether an event shows that a task has stopped waiting or sleeping, if it was.
-spec fn ends_wait(event: Event, task: TaskId) -> Bool {
+spec fn ends_wait_or_sleep(event: Event, task: TaskId) -> Bool {
   event is :switch(_) | :acquire(_, _) | :wait(_, _, _) | :give_up(_) | :finish(_) | :sleep(_)
     and event.actor()?.task.id == task
 }
@@ -118,7 +118,7 @@ spec fn wait_after(event: Event, task: TaskId, before: Wait?, finished: Finished
     return Wait { run: run_in_scene(actor, finished), lock, holder }
   }
 
-  if ends_wait(event, task) { return none }
+  if ends_wait_or_sleep(event, task) { return none }
   wait = try before
   if handover(event) is some((lock, holder)) and lock == wait.lock {
     Wait { ..wait, holder }
@@ -137,7 +137,7 @@ spec fn sleep_after(
   if event is :sleep(actor) and actor.task.id == task { return run_in_scene(actor, finished) }
   if event is :wake(woken) and woken.id == task { return none }
   if event is :ready(actor, _) and actor.task.id == task and before == 0 { return none }
-  if ends_wait(event, task) { none } else { before }
+  if ends_wait_or_sleep(event, task) { none } else { before }
 }
 
 pub fn Kernel.apply(edit self, event: Event) {
@@ -169,7 +169,8 @@ pub fn Kernel.apply(edit self, event: Event) {
   }
 
   claim every task: TaskId {
-    @scene.unheard.has(task) == ((old @scene).unheard.has(task) and not ends_wait(event, task))
+    @scene.unheard.has(task)
+      == ((old @scene).unheard.has(task) and not ends_wait_or_sleep(event, task))
   }
 
   // A run is finished from its `finish` on, whatever comes after.
@@ -187,30 +188,30 @@ pub fn Kernel.apply(edit self, event: Event) {
 
   match event {
     :switch(actor) => {
-      @end_wait(actor.task)
+      @end_wait_or_sleep(actor.task)
       @set_processor(:running(actor))
     }
     :idle => @set_processor(:idle)
     :acquire(actor, lock) => {
-      @end_wait(actor.task)
+      @end_wait_or_sleep(actor.task)
       @set_holder(lock, actor.task)
     }
     :release(_, lock) => @set_holder(lock, none)
     :wait(actor, lock, holder) => {
-      @end_wait(actor.task)
+      @end_wait_or_sleep(actor.task)
       @set_holder(lock, holder)
       @set_processor(:idle)
       @scene.waits[actor.task.id] = Wait { run: @finished.renumber(actor).run, lock, holder }
     }
-    :give_up(actor) => @end_wait(actor.task)
+    :give_up(actor) => @end_wait_or_sleep(actor.task)
     :sleep(actor) => {
-      @end_wait(actor.task)
+      @end_wait_or_sleep(actor.task)
       @set_processor(:idle)
       @scene.sleepers.set(actor.task.id, @finished.renumber(actor).run)
     }
     :wake(task) => @scene.sleepers.set(task.id, none)
     :finish(actor) => {
-      @end_wait(actor.task)
+      @end_wait_or_sleep(actor.task)
       @set_processor(:idle)
       @finished.add(actor)
     }
@@ -233,8 +234,7 @@ fn Kernel.set_processor(edit self, dispatch: Processor) {
   }
 }
 
-// Whatever ends a wait ends a sleep too.
-fn Kernel.end_wait(edit self, task: Task) {
+fn Kernel.end_wait_or_sleep(edit self, task: Task) {
   _ = @scene.waits.swap_remove(task.id)
   @scene.sleepers.set(task.id, none)
   @scene.unheard.remove(task.id)

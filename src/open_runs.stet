@@ -3,7 +3,7 @@ import ./history { History }
 import ./lingering { Lingering }
 import ./outcome { Outcome, Unseen, are_given_up }
 import ./records { Event, RunNumber, TaskId, Tick }
-import ./run { Cause, Ending, Run, Start }
+import ./run { CutoffReason, Ending, Run, Start }
 import ./timeline { Timeline }
 
 const max_backlog = 1000
@@ -240,7 +240,7 @@ pub fn OpenRuns.give_up_longest(
 
 pub fn OpenRuns.give_up_all(
   edit self,
-  cause: Cause,
+  reason: CutoffReason,
   timeline: Timeline,
   lingering: Lingering,
 ) -> List<Outcome> {
@@ -250,7 +250,7 @@ pub fn OpenRuns.give_up_all(
 
   var outcomes = List<Outcome>()
   while @backlogs.keys().min() is some(task) {
-    outcome.append(edit outcomes, @give_up_task(task, cause, timeline, lingering))
+    outcome.append(edit outcomes, @give_up_task(task, reason, timeline, lingering))
   }
 
   outcomes
@@ -259,7 +259,7 @@ pub fn OpenRuns.give_up_all(
 fn OpenRuns.give_up_task(
   edit self,
   task: TaskId,
-  cause: Cause,
+  reason: CutoffReason,
   timeline: Timeline,
   lingering: Lingering,
 ) -> List<Outcome> {
@@ -274,13 +274,13 @@ fn OpenRuns.give_up_task(
       it is :ended(run) and run.summary.start == @backlog(task).starts[i]
     }
 
-    var run = if cause is :overload {
+    var run = if reason is :overload {
       Run(start)
     } else {
       @explain(task, place, timeline, lingering)
     }
 
-    run.end(:incomplete(cause), lasted: timeline.now)
+    run.end(:incomplete(reason), lasted: timeline.now)
     outcomes.push(:ended(run))
   }
 

@@ -26,7 +26,7 @@ pub type Outcome =
   | ended(Run)
   | unseen(Unseen)
   | resumed(Stretch)
-  | lasted(Lasted)  // news of runs that aren't open
+  | lasted(Lasted)  // Runs that aren't open have gone on.
   | gone(Actor)     // A run that wasn't open has finished.
 
 // Whether it says that the run which an event finishes is complete.

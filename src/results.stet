@@ -88,26 +88,26 @@ pub fn Results.settle_all(edit self, take outcomes: List<Outcome>, schedule: Sch
 
   claim every task: TaskId { @run_count(task) == schedule.settled(task) }
 
-  for at, news in take outcomes {
+  for at, it in take outcomes {
     invariant every task: TaskId {
       @run_count(task) == (old self).run_count(task) + outcome.run_count((old outcomes)[..at], task)
     }
 
-    @settle(news, schedule)
+    @settle(it, schedule)
   }
 }
 
-fn Results.settle(edit self, take news: Outcome, schedule: Schedule) {
-  proved require every task: TaskId { news.comes_after(task, @run_count(task)) }
+fn Results.settle(edit self, take outcome: Outcome, schedule: Schedule) {
+  proved require every task: TaskId { outcome.comes_after(task, @run_count(task)) }
 
   // **Counting.** Each run that's settled is counted once, and nothing else changes a count.
   claim every task: TaskId {
-    @run_count(task) == (old self).run_count(task) + (old news).run_count(task)
+    @run_count(task) == (old self).run_count(task) + (old outcome).run_count(task)
   }
 
-  claim @has_judged(old self, if old news is :ended(run) { some(run.summary) } else { none })
+  claim @has_judged(old self, if old outcome is :ended(run) { some(run.summary) } else { none })
 
-  match take news {
+  match take outcome {
     :ended(run) => @add_run(Account(run), schedule)
     :lasted(lasted) => @watch.learn(lasted)
     :resumed(stretch) => @watch.add_stretch(stretch)
@@ -130,7 +130,7 @@ fn Results.add_run(edit self, take run: Account, schedule: Schedule) {
 
   task = run.summary.start.actor.task.id
   if run.summary.ending is :finished { @release(run.summary.start.actor, schedule) }
-  if run.summary.ending is :incomplete(cause) and cause is not :overload {
+  if run.summary.ending is :incomplete(reason) and reason is not :overload {
     @begin_watching(run)
     if @watch.size(task) > max_watched { @conclude_oldest(task, schedule) }
   } else {

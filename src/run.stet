@@ -17,15 +17,15 @@ pub fn Start.is_overdue(self, now: Tick) -> Bool {
 }
 
 // Why a run couldn't be followed to its end.
-pub table Cause | text: Str {
-  lost_records  | "records were lost"
-  contradiction | "a record contradicted earlier ones"
-  too_long      | "it outlasted the history"
-  backlog       | "its task had too many runs open"
-  overload      | "the collector ran out of memory or time"
+pub table CutoffReason | text: Str {
+  lost_records         | "records were lost"
+  contradiction        | "a record contradicted earlier ones"
+  too_long             | "it outlasted the history"
+  backlog              | "its task had too many runs open"
+  overload             | "the collector ran out of memory or time"
 }
 
-pub type Ending = open | finished | incomplete(Cause)
+pub type Ending = open | finished | incomplete(CutoffReason)
 pub type Verdict = on_time | late | open | incomplete
 
 pub data Summary {

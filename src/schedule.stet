@@ -7,7 +7,7 @@ import ./lingering { Lingering }
 import ./open_runs { OpenRuns }
 import ./outcome { Lasted, Outcome, are_given_up, settle_nothing }
 import ./records { Actor, Event, Record, RecordNumber, RunNumber, TaskId, Tick }
-import ./run { Cause, Run, Start, Step }
+import ./run { CutoffReason, Run, Start, Step }
 import ./timeline { Timeline }
 
 pub type Schedule {
@@ -99,12 +99,12 @@ fn Schedule.break_if_needed(edit self, number: RecordNumber, record: Record) -> 
 }
 
 // Marks every open run incomplete, and forgets what the kernel was doing.
-fn Schedule.break_off(edit self, cause: Cause) -> List<Outcome> {
+fn Schedule.break_off(edit self, reason: CutoffReason) -> List<Outcome> {
   claim @open.is_empty() and are_given_up(result, @timeline.now)
   claim @open.report(result, old @open)
 
   @kernel.lose_track()
-  @give_up_all(cause)
+  @give_up_all(reason)
 }
 
 // Marks every open run incomplete without explaining it, for when that would cost too much.
@@ -115,13 +115,13 @@ pub fn Schedule.shed(edit self) -> List<Outcome> {
   @give_up_all(:overload)
 }
 
-fn Schedule.give_up_all(edit self, cause: Cause) -> List<Outcome> {
+fn Schedule.give_up_all(edit self, reason: CutoffReason) -> List<Outcome> {
   claim @open.is_empty() and are_given_up(result, @timeline.now)
   claim @open.report(result, old @open)
 
-  var outcomes = @lingering.lose_sight(@timeline, is_shed: cause is :overload)
+  var outcomes = @lingering.lose_sight(@timeline, is_shed: reason is :overload)
   @heed_lingering(outcomes)
-  outcome.append(edit outcomes, @open.give_up_all(cause, @timeline, @lingering))
+  outcome.append(edit outcomes, @open.give_up_all(reason, @timeline, @lingering))
   @trim_history()
   outcomes
 }

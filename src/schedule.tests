@@ -1,14 +1,14 @@
 import ./bench { at, high, job, low, pathfinder }
 
 fn Schedule.play(edit self, first: RecordNumber, batch: [Record]) -> List<Text> {
-  var told = List<Text>()
+  var briefs = List<Text>()
   for i, record in batch {
     for outcome in @apply(first + i, record) {
-      if brief(outcome) is some(text) { told.push(text) }
+      if brief(outcome) is some(text) { briefs.push(text) }
     }
   }
 
-  told
+  briefs
 }
 
 // The task and run, how it ended, and its working, interrupted and blocked ticks.
@@ -18,7 +18,7 @@ fn brief(outcome: Outcome) -> Text? {
     :unseen(runs) => "{runs.task}.{runs.first} to {runs.last} unseen"
     :ended(run) => {
       it = run.summary
-      ending: Str = if it.ending is :incomplete(cause) { cause.name } else { it.verdict().name }
+      ending: Str = if it.ending is :incomplete(reason) { reason.name } else { it.verdict().name }
       actor = it.start.actor
       "{actor.task.id}.{actor.run} {ending} {it.working}+{it.interrupted}+{it.blocked}"
     }
@@ -115,7 +115,7 @@ test "only the run that outlasts the history is given up" {
 test "a task can have a thousand runs open, and then they're given up" {
   var schedule = Schedule(max_history: 100)
   expect schedule.play(0, List.filled_by(1000, i => at(0, :ready(job(high, u32(i + 1)), 1)))) == []
-  told = schedule.play(1000, [at(2, :ready(job(high, 1001), 1))])
-  expect told.size == 1000 and told.last() == "1.1000 backlog 0+2+0"
+  briefs = schedule.play(1000, [at(2, :ready(job(high, 1001), 1))])
+  expect briefs.size == 1000 and briefs.last() == "1.1000 backlog 0+2+0"
   expect schedule.open_runs(high.id).size == 1
 }

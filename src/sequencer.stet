@@ -46,7 +46,7 @@ spec fn Sequencer.keeps_records(self, before: Sequencer) -> Bool {
 }
 
 // Records that are numbered on from `first`.
-pub data Stretch { first: RecordNumber, records: List<Record> }
+pub data Delivery { first: RecordNumber, records: List<Record> }
 
 pub fn Sequencer.new() -> Sequencer { Sequencer {} }
 
@@ -95,28 +95,28 @@ pub fn Sequencer.is_due(self, now: MonotonicTime) -> Bool {
 }
 
 // Returns the next records that are due. Any that it skips are lost for good.
-pub fn Sequencer.pop(edit self, now: MonotonicTime) -> Stretch? {
+pub fn Sequencer.pop(edit self, now: MonotonicTime) -> Delivery? {
   // **Once each.** No record is passed on twice, or after a later one.
-  claim if result is some(stretch) {
-    old @next <= stretch.first and @next == stretch.first + stretch.records.size
+  claim if result is some(delivery) {
+    old @next <= delivery.first and @next == delivery.first + delivery.records.size
   } else {
     @next == old @next
   }
 
   // Each record is passed on under the number that it came with.
-  claim if result is some(stretch) {
+  claim if result is some(delivery) {
     any held in old @held {
-      held.has(stretch.first)
+      held.has(delivery.first)
         and (old @batches).get(held.ticket) is some(batch)
-        and stretch.records[..] == batch.records[stretch.first - held.first..]
+        and delivery.records[..] == batch.records[delivery.first - held.first..]
     }
   }
 
   claim @keeps_records(old self)
 
   // **Losses.** No record that's here is called lost, and a gap is waited for first.
-  claim if result is some(stretch) and stretch.first > old @next {
-    (every held in old @held, number in old @next..stretch.first { not held.has(number) })
+  claim if result is some(delivery) and delivery.first > old @next {
+    (every held in old @held, number in old @next..delivery.first { not held.has(number) })
       and ((old @held).size > max_held or any held in old @held { now - held.arrived >= patience })
   }
 
@@ -141,7 +141,7 @@ pub fn Sequencer.pop(edit self, now: MonotonicTime) -> Stretch? {
     @lost += first - @next
     @received += records.size
     @next = first + records.size
-    return Stretch { first, records }
+    return Delivery { first, records }
   }
 
   none

@@ -7,9 +7,9 @@ fn batch(first: RecordNumber, size: Size) -> Batch {
 
 fn Sequencer.drain(edit self, now: MonotonicTime) -> List<Int> {
   var numbers = List<Int>()
-  while @pop(now) is some(stretch) {
-    for i, record in stretch.records {
-      expect record.tick == stretch.first + i
+  while @pop(now) is some(delivery) {
+    for i, record in delivery.records {
+      expect record.tick == delivery.first + i
       numbers.push(record.tick)
     }
   }

@@ -36,10 +36,10 @@ pub fn Trace.receive(edit self, take batch: Batch, now: MonotonicTime) {
 
 // Takes in the next datagram's records, if they have nothing left to wait for.
 pub fn Trace.take_next(edit self, now: MonotonicTime) {
-  stretch = @sequencer.pop(now) else return
-  for i, record in stretch.records {
+  delivery = @sequencer.pop(now) else return
+  for i, record in delivery.records {
     if record.event is :name(subject, name) { @names.give(subject, name) }
-    outcomes = @schedule.apply(stretch.first + i, record)
+    outcomes = @schedule.apply(delivery.first + i, record)
     @results.settle_all(outcomes, @schedule)
     if @schedule.reappearance(record.event) is some(actor) { @resume(actor) }
   }
@@ -113,7 +113,7 @@ pub fn Trace.find_run(self, task: TaskId, number: RunNumber) -> Account? {
     return Account(@schedule.explain_open(task, place))
   }
 
-  if @results.watch.find_told(task, number, @schedule) is some(watched) { return watched.run }
+  if @results.watch.find_revised(task, number, @schedule) is some(watched) { return watched.run }
 
   tally = @tally(task)
   for kept in [tally.worst, tally.most_inverted] {

@@ -314,7 +314,7 @@ fn read_plainly(
 fn expect_as_read(told: Account, reading: Reading) {
   summary = told.summary
   ending: Str = match summary.ending {
-    :incomplete(cause) => cause.name
+    :incomplete(reason) => reason.name
     :finished => "finished"
     :open => "open"
   }

@@ -11,13 +11,13 @@ import ./schedule { Schedule }
 
 // A run, and the places that the journals gave it when it was cut off.
 pub data Watched {
-  run: Account,  // It has the stretches that were explained after losses only once it's `told`.
+  run: Account,  // It has the stretches that were explained after losses only once it's `revised`.
   incomplete_place: Int,
   miss_place: Int?,
   explained_until: Tick,       // the end of its latest stretch, or else of its run's sequence
   queued_until: Tick = 0,      // Its stretches up to here turned out to be behind an earlier run.
   entries: Size?,              // the history that they've taken, or none if it can have no more
-  rewinds: List<Rewind> = [],  // Like the stretches, these are there only once it's `told`.
+  rewinds: List<Rewind> = [],  // Like the stretches, these are there only once it's `revised`.
 }
 
 pub fn Watched.task(self) -> TaskId { @run.summary.start.actor.task.id }
@@ -138,8 +138,14 @@ spec fn Watch.lasted(self, task: TaskId, place: Int, heard: Lasted?) -> Int {
 }
 
 // Whether it's one of the watched runs, brought up to date.
-spec fn Watch.tells(self, told: Watched, task: TaskId, place: Int, ongoing: Lasted?) -> Bool {
-  told.has_learned(@of(task)[place], @lasted(task, place, ongoing))
+spec fn Watch.is_revision(
+  self,
+  revised: Watched,
+  task: TaskId,
+  place: Int,
+  ongoing: Lasted?,
+) -> Bool {
+  revised.has_learned(@of(task)[place], @lasted(task, place, ongoing))
 }
 
 // How many of a task's first `count` runs are known to have passed their deadlines.
@@ -203,11 +209,11 @@ pub fn Watch.add(edit self, take watched: Watched) {
 // Returns the last word on it.
 pub fn Watch.remove_oldest(edit self, task: TaskId, schedule: Schedule) -> Watched {
   claim (old self).of(task).size > 0
-  claim (old self).tells(result, task, 0, schedule.ongoing(task))
+  claim (old self).is_revision(result, task, 0, schedule.ongoing(task))
   claim identical(@of(task), (old self).of(task)[1..]) and @differs_only_in(old self, task)
   claim @news_of(task) == (old self).news_of(task)[1..]
 
-  oldest = @told(task, 0, schedule)
+  oldest = @revised(task, 0, schedule)
   _ = @tasks.at_to_edit(task).pop_front()
   _ = @news.at_to_edit(task).remove(0)
   @stretches.remove((task, oldest.number()))
@@ -273,13 +279,13 @@ pub fn Watch.find(self, task: TaskId, number: RunNumber) -> Watched? {
   @tasks.at(task).at(place)
 }
 
-pub fn Watch.find_told(self, task: TaskId, number: RunNumber, schedule: Schedule) -> Watched? {
-  @told(task, try @place_of(task, number), schedule)
+pub fn Watch.find_revised(self, task: TaskId, number: RunNumber, schedule: Schedule) -> Watched? {
+  @revised(task, try @place_of(task, number), schedule)
 }
 
 // A run with all that's known of it now, and all its stretches in its sequence.
-fn Watch.told(self, task: TaskId, place: Int, schedule: Schedule) -> Watched {
-  claim 0 <= place < @of(task).size and @tells(result, task, place, schedule.ongoing(task))
+fn Watch.revised(self, task: TaskId, place: Int, schedule: Schedule) -> Watched {
+  claim 0 <= place < @of(task).size and @is_revision(result, task, place, schedule.ongoing(task))
 
   var watched = copy @tasks.at(task).at(place), latest = copy @news.at(task)[place]
   if schedule.ongoing(task) is some(heard) { latest.add(heard) }
@@ -304,10 +310,12 @@ fn Watch.told(self, task: TaskId, place: Int, schedule: Schedule) -> Watched {
   watched
 }
 
-// A task's runs, each `told`.
+// A task's runs, each `revised`.
 pub fn Watch.runs(self, task: TaskId, schedule: Schedule) -> List<Watched> {
   claim result.size == @of(task).size
-  claim every place, watched in result { @tells(watched, task, place, schedule.ongoing(task)) }
+  claim every place, watched in result {
+    @is_revision(watched, task, place, schedule.ongoing(task))
+  }
 
-  List.filled_by(@size(task), place => @told(task, place, schedule))
+  List.filled_by(@size(task), place => @revised(task, place, schedule))
 }

@@ -1,7 +1,7 @@
 // Puts runs, their steps and their causes into words.
 import ./activity { Activity }
 import ./block { Line, Ticks }
-import ./charge { Meanwhile, TickCause }
+import ./charge { Meanwhile, Cause }
 import ./names { Names }
 import ./records { Task }
 import ./run { Step, Summary }
@@ -12,7 +12,7 @@ pub fn summary(names: Names, run: Summary) -> Text {
   verdict: Text = match run.ending {
     :finished => if run.verdict() is :on_time { "on time" } else { "late" }
     :open => "open"
-    :incomplete(cause) => "incomplete because {cause.text}"
+    :incomplete(reason) => "incomplete because {reason.text}"
   }
 
   // Only a complete run has a response time and a margin.
@@ -57,7 +57,7 @@ fn doing(names: Names, what: Activity) -> Text {
   text
 }
 
-fn cause_text(names: Names, cause: TickCause) -> Text {
+fn cause_text(names: Names, cause: Cause) -> Text {
   match cause {
     :working => "working"
     :queued => "interrupted by its own earlier run"
