@@ -1,9 +1,9 @@
 // Follows the runs that aren't open but are known to be going on, such as one that acts again after
 // a loss cut it off. Some of them are resumed, which means that they're being explained again.
 import ./outcome { Lasted, Outcome, settle_nothing }
-import ./records { Actor, Event, RunNumber, TaskId, Tick }
-import ./resumed { Resumed, Resumption }
-import ./run { Start, Step }
+import ./records { Actor, Event, RunNumber, TaskId }
+import ./resumed { Bookmark, Resumed, Resumption }
+import ./run { Step }
 import ./timeline { Timeline }
 
 const last_run: Int = RunNumber.max_value()
@@ -106,17 +106,10 @@ pub fn Lingering.reappearance(self, latest: Event) -> Actor? {
   if is_lingering and @resumed.find(actor.task.id, actor.run) is none { actor } else { none }
 }
 
-// Takes up a run that has reappeared, unless a contradiction has come since it began. It has been
-// explained up to a tick, and its earlier stretches have taken some entries of history.
-pub fn Lingering.resume(
-  edit self,
-  start: Start,
-  explained_until: Tick,
-  entries: Size,
-  timeline: Timeline,
-) {
-  if start.record < timeline.consistent_since { return }
-  @resumed.add(Resumption(start, explained_until, entries, timeline))
+// Takes up a run that has reappeared, unless a contradiction has come since it began.
+pub fn Lingering.resume(edit self, bookmark: Bookmark, timeline: Timeline) {
+  if bookmark.start.record < timeline.consistent_since { return }
+  @resumed.add(Resumption(bookmark, timeline))
 }
 
 // What a run has done since it was taken up again, if it's still being followed.

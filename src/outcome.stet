@@ -14,13 +14,11 @@ pub data Lasted {
   consistent_since: RecordNumber,  // the last contradiction before this was known, or else 0
 }
 
+// Whether an incomplete run may be explained again. If so, all its stretches share one history.
+pub type Resumability = resumable(entries_used: Size) | never_again
+
 // What a run that a loss had cut off did, from when it was taken up again until it was let go.
-pub data Stretch {
-  actor: Actor,
-  era: Int,
-  steps: List<Step>,
-  entries: Size?,  // the history that its stretches have taken, or none if a limit ended this one
-}
+pub data Stretch { actor: Actor, era: Int, steps: List<Step>, resumability: Resumability }
 
 pub type Outcome =
   | ended(Run)

@@ -4,10 +4,12 @@ import ./causes { Causes }
 import ./journal { Journal, id_of }
 import ./outcome { Lasted, Outcome }
 import ./records { Actor, TaskId }
+import ./revised { Filing }
 import ./run { Account, Summary }
 import ./schedule { Schedule }
 import ./tally { Tally }
-import ./watch { Watch, Watched }
+import ./watch { Watch }
+import ./watched { Watched }
 
 const max_watched = 1000  // for each task
 
@@ -23,7 +25,7 @@ pub type Results {
   claim every task: TaskId {
     every watched in @watch.of(task) {
       watched.number() <= settled_runs(@tallies, @watch, task)
-        and watched.is_filed(@misses, @incomplete)
+        and watched.filing.fits(watched.until_cutoff, @misses, @incomplete)
     }
   }
 
@@ -36,7 +38,7 @@ pub type Results {
   claim every task: TaskId {
     @misses.run_count(task)
       == stored_tally(@tallies, task).miss_count()
-        + @watch.of(task).count(it => it.miss_place is not none)
+        + @watch.of(task).count(it => it.filing.miss_place is not none)
   }
 
 spec fn stored_tally(tallies: Table<TaskId, Tally>, task: TaskId) -> Tally {
@@ -109,7 +111,7 @@ fn Results.settle(edit self, take outcome: Outcome, schedule: Schedule) {
 
   match take outcome {
     :ended(run) => @add_run(Account(run), schedule)
-    :lasted(lasted) => @watch.learn(lasted)
+    :lasted(lasted) => @watch.gather_news(lasted)
     :resumed(stretch) => @watch.add_stretch(stretch)
     :gone(actor) => @release(actor, schedule)
     :unseen(runs) => {
@@ -171,13 +173,8 @@ fn Results.begin_watching(edit self, run: Account) {
   claim @has_added(old self, run) and @has_judged(old self, none)
 
   miss_place = list_if_missed(edit @misses, run)
-  @watch.add(Watched {
-    run,
-    incomplete_place: @incomplete.add(:run(run)),
-    miss_place,
-    explained_until: run.summary.until,
-    entries: if run.summary.ending is :incomplete(:lost_records) { 0 } else { none },
-  })
+  incomplete_place = @incomplete.add(:run(run))
+  @watch.add(Watched(run, Filing { incomplete_place, miss_place }))
 }
 
 fn list_if_missed(edit misses: Journal, run: Account) -> Int? {
@@ -210,11 +207,11 @@ fn Results.conclude_oldest(edit self, task: TaskId, schedule: Schedule) {
   claim every any_task: TaskId { @run_count(any_task) == (old self).run_count(any_task) }
   claim @has_judged(old self, none)
 
-  var watched = @watch.remove_oldest(task, schedule)
-  @causes.add(edit watched.run, schedule, watched.rewinds)
-  count(edit @tallies, watched.run)
-  watched.update_misses(edit @misses)
-  watched.update_incomplete(edit @incomplete)
+  var revised = @watch.remove_oldest(task, schedule)
+  @causes.add(edit revised.run, schedule, revised.rewinds)
+  count(edit @tallies, revised.run)
+  revised.update_misses(edit @misses)
+  revised.update_incomplete(edit @incomplete)
 }
 
 fn count(edit tallies: Table<TaskId, Tally>, run: Account) {
@@ -238,7 +235,7 @@ pub fn Results.tally(self, task: TaskId, schedule: Schedule) -> Tally {
   claim result.has_judged(stored_tally(@tallies, task), none)
 
   var tally = @tallies.get(task) else Tally()
-  for watched in @watch.runs(task, schedule) { tally.add(watched.run) }
+  for revised in @watch.all_revised(task, schedule) { tally.add(revised.run) }
   tally
 }
 
@@ -267,8 +264,9 @@ pub fn Results.all_misses(self, schedule: Schedule) -> Journal {
 
 // Whether a copy of the misses has a task's runs just as the original does.
 spec fn Results.has_filed(self, task: TaskId, misses: Journal) -> Bool {
-  misses.run_count(task) == @misses.run_count(task)
-    and every watched in @watch.of(task) { watched.is_filed_in(misses) }
+  misses.run_count(task) == @misses.run_count(task) and every watched in @watch.of(task) {
+    watched.filing.fits_misses(watched.until_cutoff, misses)
+  }
 }
 
 fn Results.list_misses(self, task: TaskId, schedule: Schedule, edit misses: Journal) {
@@ -282,21 +280,21 @@ fn Results.list_misses(self, task: TaskId, schedule: Schedule, edit misses: Jour
         and (not @has_filed(other, old misses) or @has_filed(other, misses)))
   }
 
-  runs = @watch.runs(task, schedule)
-  for at, watched in runs {
+  runs = @watch.all_revised(task, schedule)
+  for at, revised in runs {
     invariant misses.has_no_repeats() and misses.has_only_misses()
-    invariant every i in at..runs.size { runs[i].is_filed_in(misses) }
+    invariant every i in at..runs.size { runs[i].filing.fits_misses(runs[i].run, misses) }
     invariant misses.run_count(task)
       == stored_tally(@tallies, task).miss_count()
         + @watch.miss_count(task, at, ongoing)
-        + @watch.of(task)[at..].count(it => it.miss_place is not none)
+        + @watch.of(task)[at..].count(it => it.filing.miss_place is not none)
     invariant every other: TaskId {
       other == task
         or (misses.run_count(other) == (old misses).run_count(other)
           and (not @has_filed(other, old misses) or @has_filed(other, misses)))
     }
 
-    watched.update_misses(edit misses)
+    revised.update_misses(edit misses)
   }
 }
 
@@ -305,7 +303,7 @@ pub fn Results.all_incomplete(self, schedule: Schedule) -> Journal {
 
   var incomplete = @incomplete.brief_copy()
   for task in schedule.tasks() {
-    for watched in @watch.runs(task, schedule) { watched.update_incomplete(edit incomplete) }
+    for revised in @watch.all_revised(task, schedule) { revised.update_incomplete(edit incomplete) }
   }
 
   incomplete

@@ -5,7 +5,10 @@ import ./records { RunNumber, TaskId, Tick }
 import ./run { Run, Start, Step }
 import ./timeline { Timeline }
 
-// One of them, from the `switch`, `wait` or `sleep` at which it was taken up.
+// How far a run has been explained, and how many entries of history its stretches have taken.
+pub data Bookmark { start: Start, explained_until: Tick, entries_used: Size }
+
+// A run that's being followed, from the `switch`, `wait` or `sleep` at which it was taken up.
 pub data Resumption {
   start: Start,        // Its tick is the first that's still to be explained.
   position: Int,       // where the history ended then
@@ -13,18 +16,13 @@ pub data Resumption {
   limit: Int,          // It has outlasted the history once the history's total is above this.
 }
 
-pub fn Resumption.new(
-  start: Start,
-  explained_until: Tick,
-  entries: Size,
-  timeline: Timeline,
-) -> Resumption {
+pub fn Resumption.new(bookmark: Bookmark, timeline: Timeline) -> Resumption {
   history = timeline.history
   Resumption {
-    start: Start { ..start, tick: max(timeline.now, explained_until) },
+    start: Start { ..bookmark.start, tick: max(timeline.now, bookmark.explained_until) },
     position: history.end(),
     queued_until: timeline.now,
-    limit: history.total + history.max_weight - entries,
+    limit: history.total + history.max_weight - bookmark.entries_used,
   }
 }
 
@@ -47,13 +45,17 @@ pub fn Resumption.end(self, timeline: Timeline, is_queued: Bool) -> Stretch {
     actor: @start.actor,
     era: timeline.era,
     steps: @steps(timeline, is_queued),
-    entries: if spare < 0 { none } else { timeline.history.max_weight - spare },
+    resumability: if spare < 0 {
+      :never_again
+    } else {
+      :resumable(timeline.history.max_weight - spare)
+    },
   }
 }
 
 // Ends it without explaining it, for when that would cost too much.
 pub fn Resumption.shed(self, timeline: Timeline) -> Stretch {
-  Stretch { actor: @start.actor, era: timeline.era, steps: [], entries: none }
+  Stretch { actor: @start.actor, era: timeline.era, steps: [], resumability: :never_again }
 }
 
 // A task has more than one only if its runs act out of order. They're in the order that they were

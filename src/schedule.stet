@@ -6,7 +6,8 @@ import ./kernel { Kernel }
 import ./lingering { Lingering }
 import ./open_runs { OpenRuns }
 import ./outcome { Lasted, Outcome, are_given_up, settle_nothing }
-import ./records { Actor, Event, Record, RecordNumber, RunNumber, TaskId, Tick }
+import ./records { Actor, Event, Record, RecordNumber, RunNumber, TaskId }
+import ./resumed { Bookmark }
 import ./run { CutoffReason, Run, Start, Step }
 import ./timeline { Timeline }
 
@@ -231,9 +232,7 @@ pub fn Schedule.ongoing(self, task: TaskId) -> Lasted? { @lingering.ongoing(task
 
 pub fn Schedule.reappearance(self, latest: Event) -> Actor? { @lingering.reappearance(latest) }
 
-pub fn Schedule.resume(edit self, start: Start, explained_until: Tick, entries: Size) {
-  @lingering.resume(start, explained_until, entries, @timeline)
-}
+pub fn Schedule.resume(edit self, bookmark: Bookmark) { @lingering.resume(bookmark, @timeline) }
 
 pub fn Schedule.stretch_so_far(self, task: TaskId, number: RunNumber) -> List<Step> {
   @lingering.stretch_so_far(task, number, @timeline)

@@ -47,9 +47,8 @@ pub fn Trace.take_next(edit self, now: MonotonicTime) {
 
 // Has a run explained again, if a loss cut it off and it's still within the limits.
 fn Trace.resume(edit self, actor: Actor) {
-  watched = @results.watch.find(actor.task.id, actor.run) else return
-  entries = watched.entries else return
-  @schedule.resume(watched.run.summary.start, watched.explained_until, entries)
+  bookmark = @results.watch.bookmark(actor.task.id, actor.run) else return
+  @schedule.resume(bookmark)
 }
 
 // Makes the next datagram cheaper to take in, by giving up the open runs, or else some of the
@@ -113,7 +112,7 @@ pub fn Trace.find_run(self, task: TaskId, number: RunNumber) -> Account? {
     return Account(@schedule.explain_open(task, place))
   }
 
-  if @results.watch.find_revised(task, number, @schedule) is some(watched) { return watched.run }
+  if @results.watch.find_revised(task, number, @schedule) is some(revised) { return revised.run }
 
   tally = @tally(task)
   for kept in [tally.worst, tally.most_inverted] {
@@ -138,9 +137,9 @@ pub fn Trace.block(self, task: TaskId) -> Block? {
 // The causes, with a task's watched and open runs added as they're told now. Each is then visited.
 fn Trace.causes_so_far(self, task: TaskId, visit: fn(Account)) -> Causes {
   var causes = copy @results.causes
-  for watched in @results.watch.runs(task, @schedule) {
-    var run = copy watched.run
-    causes.add(edit run, @schedule, watched.rewinds)
+  for revised in @results.watch.all_revised(task, @schedule) {
+    var run = copy revised.run
+    causes.add(edit run, @schedule, revised.rewinds)
     visit(run)
   }
 
