@@ -93,5 +93,5 @@ pub fn append(edit outcomes: List<Outcome>, take more: List<Outcome>) {
     }
   }
 
-  outcomes.append(more)
+  if not more.is_empty() { outcomes.append(more) }  // Most records have none.
 }
