@@ -1,27 +1,38 @@
 // The bench's side of PROTOCOL.md, for tests.
-import ./records { Actor, Event, Record, Task }
+import ./records { Actor, Event, Record, RecordNumber, Task, Tick }
 
-pub fn at(tick: records.Tick, event: Event) -> Record { Record { tick, event } }
+pub fn at(tick: Tick, event: Event) -> Record { Record { tick, event } }
 
-pub fn datagram(trace: u32, first: records.RecordNumber, batch: [Record]) -> List<u8> {
-  var out = concat(["LATE", [1]])
-  out.put_be32(trace)
-  out.put_be64(u64(first))
+pub const wake_kind: u8 = 13
+
+pub fn datagram(trace: u32, first: RecordNumber, batch: [Record]) -> List<u8> {
+  var out = header_bytes(trace, first)
   for record in batch {
     (kind, fields) = kind_and_fields(record.event)
-    out.push(kind)
-    out.put_be64(u64(record.tick))
-    out.extend(fields)
+    out.extend(record_bytes(kind, record.tick, fields))
   }
 
   out
 }
 
-// A datagram with one `wake` that names a run, as an Event can't. Its fields are a `switch`'s.
-pub fn wake_datagram(trace: u32, first: records.RecordNumber, tick: Int, actor: Actor) -> List<u8> {
-  var out = datagram(trace, first, [at(tick, :switch(actor))])
-  out[17] = 13
-  out
+// A datagram with one record of any kind, whose fields are an actor. It can say what an Event
+// can't, such as a `wake` that names a run.
+pub fn datagram_of_kind(
+  trace: u32,
+  first: RecordNumber,
+  kind: u8,
+  tick: Tick,
+  actor: Actor,
+) -> List<u8> {
+  header_bytes(trace, first) + record_bytes(kind, tick, actor_bytes(actor))
+}
+
+fn header_bytes(trace: u32, first: RecordNumber) -> List<u8> {
+  concat(["LATE", [1], trace.be_bytes(), u64(first).be_bytes()])
+}
+
+fn record_bytes(kind: u8, tick: Tick, fields: [u8]) -> List<u8> {
+  concat([[kind], u64(tick).be_bytes(), fields])
 }
 
 fn kind_and_fields(event: Event) -> (u8, List<u8>) {
@@ -39,7 +50,7 @@ fn kind_and_fields(event: Event) -> (u8, List<u8>) {
     :name(:task(id), name) => (10, concat([[id, u8(name.size)], name]))
     :name(:lock(id), name) => (11, concat([id.be_bytes(), [u8(name.size)], name]))
     :sleep(actor) => (12, actor_bytes(actor))
-    :wake(task) => (13, actor_bytes(job(task, 0)))
+    :wake(task) => (wake_kind, actor_bytes(job(task, 0)))
   }
 }
 
@@ -53,6 +64,14 @@ pub const low: Task = Task { id: 3, priority: 10 }
 pub const urgent: Task = Task { id: 4, priority: 40 }
 
 pub fn job(task: Task, run: u32 = 1) -> Actor { Actor { task, run } }
+
+// The high task's run 1 is ready at a tick, and gets the processor. If it works `until` a later
+// tick, a `clock` comes then.
+pub fn work(deadline: Tick, from: Tick = 0, until: Tick? = none) -> List<Record> {
+  var story: List<Record> = [at(from, :ready(job(high), deadline)), at(from, :switch(job(high)))]
+  if until is some(tick) { story.push(at(tick, :clock)) }
+  story
+}
 
 // Mars Pathfinder's bug. The urgent task waits for a lock whose holder is kept off the processor.
 pub fn pathfinder() -> List<Record> {

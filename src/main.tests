@@ -1,7 +1,9 @@
 // These tests run the real main on a simulated network and clock.
 import tasks
 import server/scenarios { checkpoint, send_sigterm, udp_connect_to, wait, write_bytes }
-import ./bench { at, datagram, high, job, low, medium, pathfinder, urgent }
+import ./bench {
+  at, datagram, datagram_of_kind, high, job, low, medium, pathfinder, urgent, wake_kind, work,
+}
 import ./records { Actor, Event, Record, Task }
 
 with scenarios
@@ -27,6 +29,12 @@ pub fn send_after_loss(first: Int, batch: [Record]) {
   wait(250ms)
 }
 
+// Sends a trace's first records, loses the next one, and then sends some more.
+pub fn send_around_loss(before: [Record], after: [Record]) {
+  send(0, before)
+  send_after_loss(before.size + 1, after)
+}
+
 pub fn ask(command: Str, from: Str = "engineer") -> List<Text> {
   write_bytes(from, "{command}\n", 1s).bytes().utf8_lossy().lines().map(line => copy line)
 }
@@ -47,8 +55,7 @@ test "each trace's records are counted, and so is a malformed datagram" {
 
 test "a loss is declared even if the bench falls silent" {
   with_collector(() => {
-    send(3, [at(1, :clock)])
-    wait(250ms)
+    send_after_loss(3, [at(1, :clock)])
     expect ask("traces")[0] == "trace 7: tick 1, received 1, lost 3, ignored 0, contradictions 0"
   })
 }
@@ -111,19 +118,19 @@ test "an inversion is caught even if the run is on time" {
 }
 
 // A run that waits for some ticks while a less urgent task runs, and then works for some.
-fn delayed_run(number: u32, ready: Int, delay: Int, work: Int) -> List<Record> {
+fn delayed_run(number: u32, ready: Int, delay: Int, worked: Int) -> List<Record> {
   [
     at(ready, :switch(job(low, 0))),
     at(ready, :ready(job(high, number), 50)),
     at(ready + delay, :switch(job(high, number))),
-    at(ready + delay + work, :finish(job(high, number))),
+    at(ready + delay + worked, :finish(job(high, number))),
   ]
 }
 
 test "the worst run and the most inverted one are each shown, and the earlier wins a tie" {
   with_collector(() => {
-    for i, (delay, work) in [(1, 5), (2, 40), (9, 1), (0, 42), (9, 2), (0, 3)] {
-      send(4 * i, delayed_run(u32(i + 1), ready: 100 * i, delay, work))
+    for i, (delay, worked) in [(1, 5), (2, 40), (9, 1), (0, 42), (9, 2), (0, 3)] {
+      send(4 * i, delayed_run(u32(i + 1), ready: 100 * i, delay, worked))
     }
 
     worst = ask("worst 7 1")
@@ -179,8 +186,7 @@ test "a run that never finishes is a miss once it's overdue, and stays one after
     expect ask("tasks 7")[0]
       == "task 1: on time 0, late 0, incomplete 0, open 1, overdue 1, inverted 1, no complete run"
 
-    send(12, [at(70, :clock)])
-    wait(250ms)
+    send_after_loss(12, [at(70, :clock)])
     expect ask("misses 7") == ["task 1 run 1: incomplete because records were lost, {so_far}", "ok"]
     expect ask("tasks 7")[0]
       == "task 1: on time 0, late 0, incomplete 1, open 0, overdue 1, inverted 1, no complete run"
@@ -260,9 +266,8 @@ test "an open run is shown once it has lost more ticks than an earlier one, and 
 
 test "a run that looks on time across a loss is incomplete" {
   with_collector(() => {
-    send(0, [at(0, :ready(job(high), 100)), at(0, :switch(job(high)))])
-    send(9, [at(4, :finish(job(high))), at(5, :ready(job(low, 3), 100))])
-    wait(250ms)
+    send(0, work(deadline: 100))
+    send_after_loss(9, [at(4, :finish(job(high))), at(5, :ready(job(low, 3), 100))])
     expect ask("incomplete 7") == [
       "task 1 run 1: incomplete because records were lost, ready at 0, deadline 100, "
         + "followed for 0, working 0, interrupted 0, blocked 0, inverted 0",
@@ -277,13 +282,8 @@ test "a run that looks on time across a loss is incomplete" {
 const cut_off = "incomplete because records were lost"
 const unknown = "unknown, because records were lost"
 
-// A run with a deadline of 50 works until tick 5, and then record 3 is lost.
-fn cut_off_then(batch: [Record]) {
-  send(0, [at(0, :ready(job(high), 50)), at(0, :switch(job(high))), at(5, :clock)])
-  send_after_loss(4, batch)
-}
-
-// `steps` tell of the ticks that it was blocked or worked for after the loss.
+// Run 1 worked until tick 5. `steps` tell of the ticks that it was blocked or worked for after the
+// loss.
 fn expect_cut_off_and_overdue(by: Int, blocked: Int = 0, worked: Int = 0, steps: [Text] = []) {
   line = "task 1 run 1: incomplete because records were lost, ready at 0, deadline 50, "
     + "followed for {5 + blocked + worked}, already {by} overdue, working {5 + worked}, "
@@ -305,7 +305,7 @@ fn hung_from_9(until: Int) -> List<Text> {
 
 test "a run that finishes late after a loss is a miss" {
   with_collector(() => {
-    cut_off_then([at(200, :finish(job(high)))])
+    send_around_loss(work(deadline: 50, until: 5), [at(200, :finish(job(high)))])
     expect_cut_off_and_overdue(by: 150)
   })
 }
@@ -314,9 +314,9 @@ test "a run that finished in time after a loss, or may have, isn't a miss" {
   finishes = each(true, false)
   with_collector(() => {
     if finishes {
-      cut_off_then([at(50, :finish(job(high))), at(200, :clock)])
+      send_around_loss(work(deadline: 50, until: 5), [at(50, :finish(job(high))), at(200, :clock)])
     } else {
-      cut_off_then([at(200, :clock)])
+      send_around_loss(work(deadline: 50, until: 5), [at(200, :clock)])
     }
 
     expect ask("misses 7") == ["ok"]
@@ -327,14 +327,20 @@ test "a run that finished in time after a loss, or may have, isn't a miss" {
 
 test "a run that hangs after a loss is a miss" {
   with_collector(() => {
-    cut_off_then([at(9, :wait(job(high), 7, low)), at(10_000, :clock)])
+    send_around_loss(work(deadline: 50, until: 5), [
+      at(9, :wait(job(high), 7, low)),
+      at(10_000, :clock),
+    ])
     expect_cut_off_and_overdue(by: 9950, blocked: 9991, steps: hung_from_9(until: 10_000))
   })
 }
 
 test "a run is known to last until the next loss, and again once it's heard from" {
   with_collector(() => {
-    cut_off_then([at(9, :wait(job(high), 7, low)), at(60, :clock)])
+    send_around_loss(work(deadline: 50, until: 5), [
+      at(9, :wait(job(high), 7, low)),
+      at(60, :clock),
+    ])
     send_after_loss(7, [at(10_000, :clock)])
     expect_cut_off_and_overdue(by: 10, blocked: 51, steps: hung_from_9(until: 60))
 
@@ -346,7 +352,7 @@ test "a run is known to last until the next loss, and again once it's heard from
 
 test "a run that outlasts the history and then its deadline is a miss" {
   with_collector(options: ["--history", "3"], scenario: () => {
-    send(0, [at(0, :ready(job(high), 50)), at(0, :switch(job(high)))])
+    send(0, work(deadline: 50))
     send(2, List.filled_by(5, i => at(i + 1, :clock)))
     send(7, [at(80, :finish(job(high)))])
     expect ask("misses 7") == [
@@ -372,16 +378,18 @@ test "a run that's queued behind one that outlasts the history is still judged" 
   })
 }
 
-// Run 1 is cut off by the loss of record 2, and run 2 becomes ready while a less urgent task runs.
-fn second_run_ready_then(batch: [Record]) {
-  send(0, [at(0, :ready(job(high), 10)), at(0, :switch(job(high)))])
-  send_after_loss(3, [at(5, :switch(job(low, 0))), at(10, :ready(job(high, 2), 10))])
-  send(5, batch)
+// Records 0 to 4. A loss cuts run 1 off, and run 2 becomes ready while a less urgent task runs.
+fn begin_second_run(deadline: Int, low_from: Int, ready: Int) {
+  send_around_loss(work(deadline), [
+    at(low_from, :switch(job(low, 0))),
+    at(ready, :ready(job(high, 2), deadline)),
+  ])
 }
 
 test "a run behind an incomplete one of its own task isn't given an inversion" {
   with_collector(() => {
-    second_run_ready_then([
+    begin_second_run(deadline: 10, low_from: 5, ready: 10)
+    send(5, [
       at(15, :switch(job(high))),
       at(16, :finish(job(high))),
       at(16, :switch(job(high, 2))),
@@ -405,7 +413,8 @@ test "a run behind an incomplete one of its own task isn't given an inversion" {
 
 test "a run keeps its inversion if the earlier one is never heard of again" {
   with_collector(() => {
-    second_run_ready_then([at(15, :switch(job(high, 2))), at(17, :finish(job(high, 2)))])
+    begin_second_run(deadline: 10, low_from: 5, ready: 10)
+    send(5, [at(15, :switch(job(high, 2))), at(17, :finish(job(high, 2)))])
     expect ask("misses 7") == ["ok"]
     expect ask("worst 7 1") == [
       "task 1 run 2: on time, ready at 10, deadline 10, response 7, margin 3, "
@@ -417,18 +426,12 @@ test "a run keeps its inversion if the earlier one is never heard of again" {
   })
 }
 
-// Run 2 seems to wait for a less urgent task from 30 to 40, and then a loss cuts it off too.
-fn second_run_cut_off_then(batch: [Record]) {
-  send(0, [at(0, :ready(job(high), 50)), at(0, :switch(job(high)))])
-  send_after_loss(3, [at(20, :switch(job(low, 0))), at(30, :ready(job(high, 2), 50))])
-  send(5, [at(40, :clock)])
-  send_after_loss(7, batch)
-}
-
 test "a run that a loss cut off loses its inversion once an earlier run turns out to have gone on" {
   finishes = each(true, false)
   with_collector(() => {
-    second_run_cut_off_then([at(45, :switch(job(high)))])
+    begin_second_run(deadline: 50, low_from: 20, ready: 30)
+    send(5, [at(40, :clock)])
+    send_after_loss(7, [at(45, :switch(job(high)))])
     if finishes { send(8, [at(48, :finish(job(high)))]) }
     expect ask("inversions 7") == ["ok"]
     expect ask("explain 7 1 2") == [
@@ -442,7 +445,9 @@ test "a run that a loss cut off loses its inversion once an earlier run turns ou
 
 test "a run that's retold keeps its unknown ticks, and is explained again in its turn" {
   with_collector(() => {
-    second_run_cut_off_then([
+    begin_second_run(deadline: 50, low_from: 20, ready: 30)
+    send(5, [at(40, :clock)])
+    send_after_loss(7, [
       at(45, :switch(job(high))),
       at(48, :finish(job(high))),
       at(48, :switch(job(high, 2))),
@@ -470,21 +475,17 @@ test "a run that's retold keeps its unknown ticks, and is explained again in its
 
 test "a run that a contradiction came after isn't retold" {
   with_collector(() => {
-    second_run_cut_off_then([at(44, :clock), at(43, :clock), at(45, :switch(job(high)))])
+    begin_second_run(deadline: 50, low_from: 20, ready: 30)
+    send(5, [at(40, :clock)])
+    send_after_loss(7, [at(44, :clock), at(43, :clock), at(45, :switch(job(high)))])
     expect ask("inversions 7")[1..]
       == ["  30..40 interrupted by task 3; INVERSION: task 3 has priority 10, below 30", "ok"]
   })
 }
 
-// A run works from 10 to 12, and then record 3 is lost.
-fn work_then_lose_one(batch: [Record]) {
-  send(0, [at(10, :ready(job(high), 50)), at(10, :switch(job(high))), at(12, :clock)])
-  send_after_loss(4, batch)
-}
-
-// Its wait at 15 arrives, and so does a `clock` at a later tick.
+// A run works from 10 to 12, and then a record is lost. It waits from 15 until a later tick.
 fn wait_after_loss(until: Int) {
-  work_then_lose_one([
+  send_around_loss(work(deadline: 50, from: 10, until: 12), [
     at(15, :wait(job(high), 5, low)),
     at(15, :switch(job(low, 0))),
     at(until, :clock),
@@ -524,7 +525,7 @@ test "a run is explained again after each loss" {
 
 test "only a switch, a wait or a sleep has a run explained again" {
   with_collector(() => {
-    work_then_lose_one([
+    send_around_loss(work(deadline: 50, from: 10, until: 12), [
       at(15, :release(job(high), 5)),
       at(16, :wake(high)),
       at(90, :finish(job(high))),
@@ -566,7 +567,7 @@ test "names are shown beside numbers, even if they come after the run" {
 
 test "a chain is told link by link, with what a loss has left unknown" {
   with_collector(() => {
-    send(50, [
+    send_after_loss(50, [
       at(0, :ready(job(high), 9)),
       at(1, :switch(job(high))),
       at(1, :wait(job(high), 5, medium)),
@@ -575,7 +576,6 @@ test "a chain is told link by link, with what a loss has left unknown" {
       at(3, :switch(job(high))),
       at(3, :finish(job(high))),
     ])
-    wait(250ms)
     inversion = "INVERSION: task 2 has priority 20, below 30"
     expect ask("worst 7 1")[1..] == [
       "  0..1 interrupted while it's unknown what ran",
@@ -766,8 +766,7 @@ test "an open run joins its task's block once it's overdue, with each chain as a
 
 test "a run that's retold or explained again changes its task's block" {
   with_collector(() => {
-    send(0, [at(0, :ready(job(high), 100)), at(0, :switch(job(high)))])
-    send_after_loss(3, [
+    send_around_loss(work(deadline: 100), [
       at(20, :switch(job(low, 0))),
       at(30, :ready(job(high, 2), 5)),
       at(40, :clock),
@@ -863,8 +862,7 @@ test "the earlier run may be on time, and a cause is enough only for a late run 
 
 test "the earlier run may be incomplete, and its unknown ticks explain nothing" {
   with_collector(() => {
-    send(0, [at(0, :ready(job(high), 25)), at(0, :switch(job(high))), at(2, :clock)])
-    send_after_loss(4, [
+    send_around_loss(work(deadline: 25, until: 2), [
       at(10, :ready(job(high, 2), 15)),
       at(20, :switch(job(high))),
       at(22, :wait(job(high), 5, low)),
@@ -940,7 +938,7 @@ test "a block's ticks may add up to more than a tick can be" {
 
 // Run 1 is ready at tick 0, and works until it goes to sleep.
 fn work_then_sleep(deadline: Int, tick: Int) -> List<Record> {
-  [at(0, :ready(job(high), deadline)), at(0, :switch(job(high))), at(tick, :sleep(job(high)))]
+  work(deadline) + [at(tick, :sleep(job(high)))]
 }
 
 test "a sleep is no inversion, whatever runs meanwhile, and needs no wake" {
@@ -1087,8 +1085,7 @@ test "a run that sleeps past its deadline is a miss, with no inversion" {
 
 test "a run that a loss cut off is explained again from its sleep" {
   with_collector(() => {
-    send(0, [at(0, :ready(job(high), 100)), at(0, :switch(job(high))), at(2, :clock)])
-    send_after_loss(4, [
+    send_around_loss(work(deadline: 100, until: 2), [
       at(10, :sleep(job(high))),
       at(20, :wake(high)),
       at(20, :switch(job(high))),
@@ -1141,9 +1138,7 @@ test "a wake with no sleep is harmless, but a sleep without the processor is a c
     ])
     expect ask("incomplete 7")[0].starts_with("task 1 run 2: incomplete because a record contra")
 
-    var kind_14 = datagram(7, 7, [at(13, :wake(high))])
-    kind_14[17] = 14
-    send_bytes(kind_14)
+    send_bytes(datagram_of_kind(7, first: 7, kind: 14, tick: 13, job(high, 0)))
     expect ask("traces") == [
       "trace 7: tick 12, received 7, lost 0, ignored 0, contradictions 1",
       "datagrams dropped: malformed 1, no room 0",
@@ -1153,7 +1148,7 @@ test "a wake with no sleep is harmless, but a sleep without the processor is a c
 }
 
 fn send_wake(first: Int, tick: Int, actor: Actor) {
-  send_bytes(bench.wake_datagram(7, first, tick, actor), "bench-7")
+  send_bytes(datagram_of_kind(7, first, wake_kind, tick, actor), "bench-7")
 }
 
 test "a wake just before each ready hides no miss" {
@@ -1207,8 +1202,7 @@ test "a wake that names a queued run ends its task's sleep, and is no contradict
 
 test "a wake doesn't make a miss of a run whose finish was lost" {
   with_collector(() => {
-    send(0, [at(0, :ready(job(high), 10)), at(0, :switch(job(high)))])
-    send_after_loss(3, [at(5, :idle)])
+    send_around_loss(work(deadline: 10), [at(5, :idle)])
     send_wake(4, 100, job(high))
     expect ask("misses 7") == ["ok"]
     expect ask("incomplete 7") == [

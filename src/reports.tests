@@ -207,7 +207,10 @@ test "the run number in a wake never changes any report" (seed: u64) {
     tidy.take_datagram(bench.datagram(7, first, [record]))
     if record.event is :wake(task) {
       run = u32(rng.below(tidy.schedule.latest_run(task.id) + 3))
-      untidy.take_datagram(bench.wake_datagram(7, first, record.tick, Actor { task, run }))
+      untidy.take_datagram(bench.datagram_of_kind(7, first, bench.wake_kind, record.tick, Actor {
+        task,
+        run,
+      }))
     } else {
       untidy.take_datagram(bench.datagram(7, first, [record]))
     }
