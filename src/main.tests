@@ -1,10 +1,12 @@
-// These tests run the real main on a simulated network and clock.
+// A scene runs the real main on a simulated network and clock. Here are the helpers for all of
+// them, and the scenes about the network. The others are in scenes/, by subject.
 import tasks
 import server/scenarios { checkpoint, send_sigterm, udp_connect_to, wait, write_bytes }
 import ./bench {
   at, datagram, datagram_of_kind, high, job, low, medium, pathfinder, urgent, wake_kind, work,
 }
 import ./records { Actor, Event, Record, Task }
+import ./scenes/replies { behind_low, cut_off, pathfinder_explained, unknown }
 
 with scenarios
 
@@ -39,6 +41,95 @@ pub fn ask(command: Str, from: Str = "engineer") -> List<Text> {
   write_bytes(from, "{command}\n", 1s).bytes().utf8_lossy().lines().map(line => copy line)
 }
 
+// Run 1 worked until tick 5. `steps` tell of the ticks that it was blocked or worked for after the
+// loss.
+fn expect_cut_off_and_overdue(by: Int, blocked: Int = 0, worked: Int = 0, steps: [Text] = []) {
+  line = "task 1 run 1: incomplete because records were lost, ready at 0, deadline 50, "
+    + "followed for {5 + blocked + worked}, already {by} overdue, working {5 + worked}, "
+    + "interrupted 0, blocked {blocked}, inverted {blocked}"
+  expect ask("misses 7") == [line, "ok"] and ask("incomplete 7") == [line, "ok"]
+  expect ask("explain 7 1 1") == [line, "  0..5 working"] + steps + ["ok"]
+  expect ask("tasks 7")[0]
+    == "task 1: on time 0, late 0, incomplete 1, open 0, overdue 1, "
+      + "inverted {min(blocked, 1)}, no complete run"
+}
+
+fn hung_from_9(until: Int) -> List<Text> {
+  [
+    "  5..9 {unknown}",
+    "  9..{until} blocked on lock 7 held by task 3, which may be blocked too, while no task ran; "
+      + "INVERSION: task 3 has priority 10, below 30",
+  ]
+}
+
+// Records 0 to 4. A loss cuts run 1 off, and run 2 becomes ready while a less urgent task runs.
+fn begin_second_run(deadline: Int, low_from: Int, ready: Int) {
+  send_around_loss(work(deadline), [
+    at(low_from, :switch(job(low, 0))),
+    at(ready, :ready(job(high, 2), deadline)),
+  ])
+}
+
+// A run works from 10 to 12, and then a record is lost. It waits from 15 until a later tick.
+fn wait_after_loss(until: Int) {
+  send_around_loss(work(deadline: 50, from: 10, until: 12), [
+    at(15, :wait(job(high), 5, low)),
+    at(15, :switch(job(low, 0))),
+    at(until, :clock),
+  ])
+}
+
+fn steps_after_loss(until: Int) -> List<Text> {
+  ["  10..12 working", "  12..15 {unknown}", "  15..{until} {behind_low}"]
+}
+
+// Run 1 begins at tick 0, and then works for a tick and waits for a tick for each lock in turn.
+fn wait_for_locks(count: Size) -> List<Record> {
+  [at(0, :ready(job(high), 9))]
+    + List
+      .filled_by(count, lock => [
+        at(2 * lock, :switch(job(high))),
+        at(2 * lock + 1, :wait(job(high), u16(lock), low)),
+      ])
+      .flat_map(pair => copy pair[..])
+}
+
+// Run 1 is ready at tick 0, and works until it goes to sleep.
+fn work_then_sleep(deadline: Int, tick: Int) -> List<Record> {
+  work(deadline) + [at(tick, :sleep(job(high)))]
+}
+
+fn send_wake(first: Int, tick: Int, actor: Actor) {
+  send_bytes(datagram_of_kind(7, first, wake_kind, tick, actor), "bench-7")
+}
+
+// Task 3 takes lock 5. Run 1 finishes at tick 5, and then has another `switch`.
+fn go_on_after_finish() -> List<Record> {
+  [
+    at(0, :switch(job(low, 0))),
+    at(0, :acquire(job(low, 0), 5)),
+    at(0, :ready(job(high), 10)),
+    at(0, :switch(job(high))),
+    at(5, :finish(job(high))),
+    at(5, :switch(job(high))),
+  ]
+}
+
+// Task 4 takes lock 5 and sleeps, and task 1 waits for the lock. Task 4 has a `ready` at tick 5.
+fn ready_while_holder_sleeps(holder: Actor, next: u32) -> List<Record> {
+  [
+    at(0, :switch(holder)),
+    at(0, :acquire(holder, 5)),
+    at(1, :sleep(holder)),
+    at(2, :ready(job(high), 10)),
+    at(2, :switch(job(high))),
+    at(3, :wait(job(high), 5, urgent)),
+    at(3, :switch(job(low, 0))),
+    at(5, :ready(job(urgent, next), 10)),
+    at(20, :clock),
+  ]
+}
+
 test "each trace's records are counted, and so is a malformed datagram" {
   with_collector(() => {
     send(0, [at(1, :clock)], trace: 9)
@@ -57,94 +148,6 @@ test "a loss is declared even if the bench falls silent" {
   with_collector(() => {
     send_after_loss(3, [at(1, :clock)])
     expect ask("traces")[0] == "trace 7: tick 1, received 1, lost 3, ignored 0, contradictions 0"
-  })
-}
-
-fn pathfinder_explained() -> List<Text> {
-  inversion = "INVERSION: task 3 has priority 10, below 30"
-  [
-    "task 1 run 1: late, ready at 10, deadline 50, response 85, margin -35, "
-      + "working 13, interrupted 2, blocked 70, inverted 72",
-    "  10..12 interrupted by task 3; {inversion}",
-    "  12..15 working",
-    "  15..20 blocked on lock 5 held by task 3, while task 3 ran; {inversion}",
-    "  20..80 blocked on lock 5 held by task 3, while task 2 ran; {inversion}",
-    "  80..85 blocked on lock 5 held by task 3, while task 3 ran; {inversion}",
-    "  85..95 working",
-    "ok",
-  ]
-}
-
-test "each task has its tightest margin, and its worst run is explained" {
-  with_collector(() => {
-    send(0, pathfinder())
-    none_unfinished = "incomplete 0, open 0, overdue 0"
-    expect ask("tasks 7") == [
-      "task 1: on time 0, late 1, {none_unfinished}, inverted 1, tightest margin -35 in run 1",
-      "task 2: on time 1, late 0, {none_unfinished}, inverted 0, tightest margin 40 in run 1",
-      "task 3: on time 1, late 0, {none_unfinished}, inverted 0, tightest margin 100 in run 1",
-      "ok",
-    ]
-    expect ask("worst 7 1") == pathfinder_explained()
-    expect ask("worst 7 4") == ["error: that task has no complete run"]
-    expect ask("tasks 8") == ["error: there's no such trace"]
-  })
-}
-
-test "a miss is listed and explained, and a run that was on time isn't kept" {
-  with_collector(() => {
-    send(0, pathfinder())
-    send(18, [at(100, :ready(job(low, 2), 200)), at(100, :switch(job(low, 2)))])
-    send(20, [at(101, :finish(job(low, 2)))])
-    expect ask("misses 7") == [pathfinder_explained()[0], "ok"]
-    expect ask("explain 7 1 1") == pathfinder_explained()
-    expect ask("explain 7 3 2") == ["error: that run isn't kept"]
-    expect ask("incomplete 7") == ["ok"]
-  })
-}
-
-test "an inversion is caught even if the run is on time" {
-  with_collector(() => {
-    var story = pathfinder()
-    story[3] = at(10, :ready(job(high), 85))
-    send(0, story)
-    expect ask("misses 7") == ["ok"]
-    told = ask("inversions 7")
-    expect told[0].starts_with(
-      "task 1 run 1: on time, ready at 10, deadline 85, response 85, margin 0,"
-    )
-    expect told[1..] == pathfinder_explained()[1..]
-  })
-}
-
-// A run that waits for some ticks while a less urgent task runs, and then works for some.
-fn delayed_run(number: u32, ready: Int, delay: Int, worked: Int) -> List<Record> {
-  [
-    at(ready, :switch(job(low, 0))),
-    at(ready, :ready(job(high, number), 50)),
-    at(ready + delay, :switch(job(high, number))),
-    at(ready + delay + worked, :finish(job(high, number))),
-  ]
-}
-
-test "the worst run and the most inverted one are each shown, and the earlier wins a tie" {
-  with_collector(() => {
-    for i, (delay, worked) in [(1, 5), (2, 40), (9, 1), (0, 42), (9, 2), (0, 3)] {
-      send(4 * i, delayed_run(u32(i + 1), ready: 100 * i, delay, worked))
-    }
-
-    worst = ask("worst 7 1")
-    expect worst[0]
-      == "task 1 run 2: on time, ready at 100, deadline 50, response 42, margin 8, "
-        + "working 40, interrupted 2, blocked 0, inverted 2"
-    inverted = ask("inversions 7")
-    expect inverted[0]
-      == "task 1 run 3: on time, ready at 200, deadline 50, response 10, margin 40, "
-        + "working 1, interrupted 9, blocked 0, inverted 9"
-    expect ask("explain 7 1 2") == worst and ask("explain 7 1 3") == inverted
-    expect ask("tasks 7")[0]
-      == "task 1: on time 6, late 0, incomplete 0, open 0, overdue 0, "
-        + "inverted 4, tightest margin 8 in run 2"
   })
 }
 
@@ -172,98 +175,6 @@ test "a contradiction is counted, and named as what cut its runs off" {
   })
 }
 
-test "a run that never finishes is a miss once it's overdue, and stays one after a loss" {
-  with_collector(() => {
-    send(0, pathfinder()[..9])
-    send(9, [at(60, :clock)])
-    expect ask("misses 7") == ["ok"]
-
-    send(10, [at(61, :clock)])
-    so_far = "ready at 10, deadline 50, followed for 51, already 1 overdue, "
-      + "working 3, interrupted 2, blocked 46, inverted 48"
-    expect ask("misses 7") == ["task 1 run 1: open, {so_far}", "ok"]
-    expect ask("explain 7 1 1")[4].starts_with("  20..61 blocked on lock 5 held by task 3")
-    expect ask("tasks 7")[0]
-      == "task 1: on time 0, late 0, incomplete 0, open 1, overdue 1, inverted 1, no complete run"
-
-    send_after_loss(12, [at(70, :clock)])
-    expect ask("misses 7") == ["task 1 run 1: incomplete because records were lost, {so_far}", "ok"]
-    expect ask("tasks 7")[0]
-      == "task 1: on time 0, late 0, incomplete 1, open 0, overdue 1, inverted 1, no complete run"
-  })
-}
-
-const behind_low = "blocked on lock 5 held by task 3, while task 3 ran; "
-  + "INVERSION: task 3 has priority 10, below 30"
-
-// The urgent task begins to wait for the lock at tick 15, and is still waiting at 100.
-fn get_stuck() {
-  send(0, [
-    at(0, :switch(job(low, 0))),
-    at(1, :acquire(job(low, 0), 5)),
-    at(10, :ready(job(high), 50)),
-    at(10, :switch(job(high))),
-    at(15, :wait(job(high), 5, low)),
-    at(15, :switch(job(low, 0))),
-    at(100, :clock),
-  ])
-}
-
-test "a task that's still stuck is among the inversions" {
-  with_collector(() => {
-    get_stuck()
-    expect ask("inversions 7") == [
-      "task 1 run 1: open, ready at 10, deadline 50, followed for 90, already 40 overdue, "
-        + "working 5, interrupted 0, blocked 85, inverted 85",
-      "  10..15 working",
-      "  15..100 {behind_low}",
-      "ok",
-    ]
-    expect ask("tasks 7")[0]
-      == "task 1: on time 0, late 0, incomplete 0, open 1, overdue 1, inverted 1, no complete run"
-  })
-}
-
-test "an open run is shown once it has lost more ticks than an earlier one, and each counts once" {
-  with_collector(() => {
-    get_stuck()
-    send(7, [
-      at(100, :release(job(low, 0), 5)),
-      at(100, :switch(job(high))),
-      at(100, :acquire(job(high), 5)),
-      at(105, :release(job(high), 5)),
-      at(105, :finish(job(high))),
-      at(105, :switch(job(low, 0))),
-      at(105, :acquire(job(low, 0), 5)),
-      at(200, :ready(job(high, 2), 500)),
-      at(200, :switch(job(high, 2))),
-      at(200, :wait(job(high, 2), 5, low)),
-      at(200, :switch(job(low, 0))),
-      at(285, :clock),
-    ])
-    counts = "task 1: on time 0, late 1, incomplete 0, open 1, overdue 0, inverted 2, "
-      + "tightest margin -45 in run 1"
-    expect ask("inversions 7") == [
-      "task 1 run 1: late, ready at 10, deadline 50, response 95, margin -45, "
-        + "working 10, interrupted 0, blocked 85, inverted 85",
-      "  10..15 working",
-      "  15..100 {behind_low}",
-      "  100..105 working",
-      "ok",
-    ]
-    expect ask("tasks 7")[0] == counts
-
-    send(19, [at(286, :clock)])
-    expect ask("inversions 7") == [
-      "task 1 run 2: open, ready at 200, deadline 500, followed for 86, "
-        + "working 0, interrupted 0, blocked 86, inverted 86",
-      "  200..286 {behind_low}",
-      "ok",
-    ]
-    expect ask("tasks 7")[0] == counts
-  })
-}
-
 test "a run that looks on time across a loss is incomplete" {
   with_collector(() => {
     send(0, work(deadline: 100))
@@ -277,30 +188,6 @@ test "a run that looks on time across a loss is incomplete" {
     expect ask("tasks 7")[0]
       == "task 1: on time 0, late 0, incomplete 1, open 0, overdue 0, inverted 0, no complete run"
   })
-}
-
-const cut_off = "incomplete because records were lost"
-const unknown = "unknown, because records were lost"
-
-// Run 1 worked until tick 5. `steps` tell of the ticks that it was blocked or worked for after the
-// loss.
-fn expect_cut_off_and_overdue(by: Int, blocked: Int = 0, worked: Int = 0, steps: [Text] = []) {
-  line = "task 1 run 1: incomplete because records were lost, ready at 0, deadline 50, "
-    + "followed for {5 + blocked + worked}, already {by} overdue, working {5 + worked}, "
-    + "interrupted 0, blocked {blocked}, inverted {blocked}"
-  expect ask("misses 7") == [line, "ok"] and ask("incomplete 7") == [line, "ok"]
-  expect ask("explain 7 1 1") == [line, "  0..5 working"] + steps + ["ok"]
-  expect ask("tasks 7")[0]
-    == "task 1: on time 0, late 0, incomplete 1, open 0, overdue 1, "
-      + "inverted {min(blocked, 1)}, no complete run"
-}
-
-fn hung_from_9(until: Int) -> List<Text> {
-  [
-    "  5..9 {unknown}",
-    "  9..{until} blocked on lock 7 held by task 3, which may be blocked too, while no task ran; "
-      + "INVERSION: task 3 has priority 10, below 30",
-  ]
 }
 
 test "a run that finishes late after a loss is a miss" {
@@ -376,14 +263,6 @@ test "a run that's queued behind one that outlasts the history is still judged" 
       "ok",
     ]
   })
-}
-
-// Records 0 to 4. A loss cuts run 1 off, and run 2 becomes ready while a less urgent task runs.
-fn begin_second_run(deadline: Int, low_from: Int, ready: Int) {
-  send_around_loss(work(deadline), [
-    at(low_from, :switch(job(low, 0))),
-    at(ready, :ready(job(high, 2), deadline)),
-  ])
 }
 
 test "a run behind an incomplete one of its own task isn't given an inversion" {
@@ -483,19 +362,6 @@ test "a run that a contradiction came after isn't retold" {
   })
 }
 
-// A run works from 10 to 12, and then a record is lost. It waits from 15 until a later tick.
-fn wait_after_loss(until: Int) {
-  send_around_loss(work(deadline: 50, from: 10, until: 12), [
-    at(15, :wait(job(high), 5, low)),
-    at(15, :switch(job(low, 0))),
-    at(until, :clock),
-  ])
-}
-
-fn steps_after_loss(until: Int) -> List<Text> {
-  ["  10..12 working", "  12..15 {unknown}", "  15..{until} {behind_low}"]
-}
-
 test "an inversion that begins after a loss is in every report" {
   with_collector(() => {
     wait_after_loss(until: 200)
@@ -549,77 +415,6 @@ test "a contradiction ends a run's account for good" {
   })
 }
 
-test "names are shown beside numbers, even if they come after the run" {
-  with_collector(() => {
-    send(0, pathfinder())
-    send(18, [
-      at(100, :name(:task(3), "old name")),
-      at(100, :name(:task(3), "weather")),
-      at(100, :name(:lock(5), "bus")),
-      at(100, :name(:lock(2), "radio")),
-    ])
-    expect ask("worst 7 1")[4]
-      == "  20..80 blocked on lock 5 (bus) held by task 3 (weather), while task 2 ran; "
-        + "INVERSION: task 3 (weather) has priority 10, below 30"
-    expect ask("tasks 7")[2].starts_with("task 3 (weather): on time 1,")
-  })
-}
-
-test "a chain is told link by link, with what a loss has left unknown" {
-  with_collector(() => {
-    send_after_loss(50, [
-      at(0, :ready(job(high), 9)),
-      at(1, :switch(job(high))),
-      at(1, :wait(job(high), 5, medium)),
-      at(2, :switch(job(medium, 0))),
-      at(2, :wait(job(medium, 0), 6, high)),
-      at(3, :switch(job(high))),
-      at(3, :finish(job(high))),
-    ])
-    inversion = "INVERSION: task 2 has priority 20, below 30"
-    expect ask("worst 7 1")[1..] == [
-      "  0..1 interrupted while it's unknown what ran",
-      "  1..2 blocked on lock 5 held by task 2, which may be blocked too, while no task ran; {inversion}",
-      "  2..3 blocked on lock 5 held by task 2, which is blocked on lock 6 held by task 1, "
-        + "in a DEADLOCK; {inversion}",
-      "ok",
-    ]
-  })
-}
-
-test "if a loss may have hidden a deadlock, a less urgent task that runs is still blamed" {
-  with_collector(() => {
-    send_after_loss(1, [
-      at(0, :ready(job(high), 9)),
-      at(0, :switch(job(high))),
-      at(0, :wait(job(high), 5, Task { id: 8, priority: 30 })),
-      at(0, :switch(job(low, 0))),
-      at(1, :switch(job(high))),
-      at(1, :finish(job(high))),
-    ])
-    expect ask("worst 7 1")[1]
-      == "  0..1 blocked on lock 5 held by task 8, which may be blocked too, while task 3 ran; "
-        + "INVERSION: task 3 has priority 10, below 30"
-  })
-}
-
-test "each link of a long chain names its own lock and holder" {
-  with_collector(() => {
-    chain = [high, Task { id: 8, priority: 30 }, Task { id: 9, priority: 40 }, low]
-    send(0, [at(0, :ready(job(high), 9))])
-    for i in 0..3 {
-      waiter = job(chain[i])
-      send(1 + 2 * i, [at(0, :switch(waiter)), at(0, :wait(waiter, u16(5 + i), chain[i + 1]))])
-    }
-
-    send(7, [at(4, :clock)])
-    expect ask("explain 7 1 1")[1]
-      == "  0..4 blocked on lock 5 held by task 8, which is blocked on lock 6 held by task 9, "
-        + "which is blocked on lock 7 held by task 3, while no task ran; "
-        + "INVERSION: task 3 has priority 10, below 30"
-  })
-}
-
 test "a run's ticks are added up by cause, and a blockage's by what ran" {
   with_collector(() => {
     send(0, pathfinder())
@@ -670,17 +465,6 @@ test "only the wording without names tells causes apart, and breaks their ties" 
       "ok",
     ]
   })
-}
-
-// Run 1 begins at tick 0, and then works for a tick and waits for a tick for each lock in turn.
-fn wait_for_locks(count: Size) -> List<Record> {
-  [at(0, :ready(job(high), 9))]
-    + List
-      .filled_by(count, lock => [
-        at(2 * lock, :switch(job(high))),
-        at(2 * lock + 1, :wait(job(high), u16(lock), low)),
-      ])
-      .flat_map(pair => copy pair[..])
 }
 
 test "the causes after the thousandth share a line, and the others go on adding up" {
@@ -936,11 +720,6 @@ test "a block's ticks may add up to more than a tick can be" {
   })
 }
 
-// Run 1 is ready at tick 0, and works until it goes to sleep.
-fn work_then_sleep(deadline: Int, tick: Int) -> List<Record> {
-  work(deadline) + [at(tick, :sleep(job(high)))]
-}
-
 test "a sleep is no inversion, whatever runs meanwhile, and needs no wake" {
   has_wake = each(true, false)
   with_collector(() => {
@@ -1147,10 +926,6 @@ test "a wake with no sleep is harmless, but a sleep without the processor is a c
   })
 }
 
-fn send_wake(first: Int, tick: Int, actor: Actor) {
-  send_bytes(datagram_of_kind(7, first, wake_kind, tick, actor), "bench-7")
-}
-
 test "a wake just before each ready hides no miss" {
   with_collector(() => {
     for i in 0..3 {
@@ -1213,18 +988,6 @@ test "a wake doesn't make a miss of a run whose finish was lost" {
   })
 }
 
-// Task 3 takes lock 5. Run 1 finishes at tick 5, and then has another `switch`.
-fn go_on_after_finish() -> List<Record> {
-  [
-    at(0, :switch(job(low, 0))),
-    at(0, :acquire(job(low, 0), 5)),
-    at(0, :ready(job(high), 10)),
-    at(0, :switch(job(high))),
-    at(5, :finish(job(high))),
-    at(5, :switch(job(high))),
-  ]
-}
-
 test "a run isn't queued behind a finished one that waits or sleeps, and its inversion is told" {
   leaves: Event = each(:wait(job(high), 5, low), :sleep(job(high)))
   with_collector(() => {
@@ -1269,21 +1032,6 @@ test "a sleep straight after a finish is a contradiction, but queues no run" {
     expect ask("traces")[0].ends_with("contradictions 1")
     expect ask("explain 7 1 2")[1..] == ["  10..15 interrupted while no task ran", "ok"]
   })
-}
-
-// Task 4 takes lock 5 and sleeps, and task 1 waits for the lock. Task 4 has a `ready` at tick 5.
-fn ready_while_holder_sleeps(holder: Actor, next: u32) -> List<Record> {
-  [
-    at(0, :switch(holder)),
-    at(0, :acquire(holder, 5)),
-    at(1, :sleep(holder)),
-    at(2, :ready(job(high), 10)),
-    at(2, :switch(job(high))),
-    at(3, :wait(job(high), 5, urgent)),
-    at(3, :switch(job(low, 0))),
-    at(5, :ready(job(urgent, next), 10)),
-    at(20, :clock),
-  ]
 }
 
 test "a ready ends its task's sleep in run 0, or in a run that has finished" {
