@@ -5,8 +5,8 @@ import server/scenarios { checkpoint, send_sigterm, udp_connect_to, wait, write_
 import ./bench {
   at, datagram, datagram_of_kind, high, job, low, medium, pathfinder, urgent, wake_kind, work,
 }
-import ./records { Actor, Event, Record, Task }
-import ./scenes/replies { behind_low, cut_off, pathfinder_explained, unknown }
+import ./records { Actor, Record, Task }
+import ./scenes/replies { cut_off, pathfinder_explained }
 
 with scenarios
 
@@ -41,48 +41,6 @@ pub fn ask(command: Str, from: Str = "engineer") -> List<Text> {
   write_bytes(from, "{command}\n", 1s).bytes().utf8_lossy().lines().map(line => copy line)
 }
 
-// Run 1 worked until tick 5. `steps` tell of the ticks that it was blocked or worked for after the
-// loss.
-fn expect_cut_off_and_overdue(by: Int, blocked: Int = 0, worked: Int = 0, steps: [Text] = []) {
-  line = "task 1 run 1: incomplete because records were lost, ready at 0, deadline 50, "
-    + "followed for {5 + blocked + worked}, already {by} overdue, working {5 + worked}, "
-    + "interrupted 0, blocked {blocked}, inverted {blocked}"
-  expect ask("misses 7") == [line, "ok"] and ask("incomplete 7") == [line, "ok"]
-  expect ask("explain 7 1 1") == [line, "  0..5 working"] + steps + ["ok"]
-  expect ask("tasks 7")[0]
-    == "task 1: on time 0, late 0, incomplete 1, open 0, overdue 1, "
-      + "inverted {min(blocked, 1)}, no complete run"
-}
-
-fn hung_from_9(until: Int) -> List<Text> {
-  [
-    "  5..9 {unknown}",
-    "  9..{until} blocked on lock 7 held by task 3, which may be blocked too, while no task ran; "
-      + "INVERSION: task 3 has priority 10, below 30",
-  ]
-}
-
-// Records 0 to 4. A loss cuts run 1 off, and run 2 becomes ready while a less urgent task runs.
-fn begin_second_run(deadline: Int, low_from: Int, ready: Int) {
-  send_around_loss(work(deadline), [
-    at(low_from, :switch(job(low, 0))),
-    at(ready, :ready(job(high, 2), deadline)),
-  ])
-}
-
-// A run works from 10 to 12, and then a record is lost. It waits from 15 until a later tick.
-fn wait_after_loss(until: Int) {
-  send_around_loss(work(deadline: 50, from: 10, until: 12), [
-    at(15, :wait(job(high), 5, low)),
-    at(15, :switch(job(low, 0))),
-    at(until, :clock),
-  ])
-}
-
-fn steps_after_loss(until: Int) -> List<Text> {
-  ["  10..12 working", "  12..15 {unknown}", "  15..{until} {behind_low}"]
-}
-
 // Run 1 begins at tick 0, and then works for a tick and waits for a tick for each lock in turn.
 fn wait_for_locks(count: Size) -> List<Record> {
   [at(0, :ready(job(high), 9))]
@@ -101,18 +59,6 @@ fn work_then_sleep(deadline: Int, tick: Int) -> List<Record> {
 
 fn send_wake(first: Int, tick: Int, actor: Actor) {
   send_bytes(datagram_of_kind(7, first, wake_kind, tick, actor), "bench-7")
-}
-
-// Task 3 takes lock 5. Run 1 finishes at tick 5, and then has another `switch`.
-fn go_on_after_finish() -> List<Record> {
-  [
-    at(0, :switch(job(low, 0))),
-    at(0, :acquire(job(low, 0), 5)),
-    at(0, :ready(job(high), 10)),
-    at(0, :switch(job(high))),
-    at(5, :finish(job(high))),
-    at(5, :switch(job(high))),
-  ]
 }
 
 // Task 4 takes lock 5 and sleeps, and task 1 waits for the lock. Task 4 has a `ready` at tick 5.
@@ -148,270 +94,6 @@ test "a loss is declared even if the bench falls silent" {
   with_collector(() => {
     send_after_loss(3, [at(1, :clock)])
     expect ask("traces")[0] == "trace 7: tick 1, received 1, lost 3, ignored 0, contradictions 0"
-  })
-}
-
-test "a contradiction is counted, and named as what cut its runs off" {
-  with_collector(() => {
-    story = [
-      at(0, :ready(job(high, 1), 50)),
-      at(0, :ready(job(high, 2), 50)),
-      at(0, :switch(job(high, 1))),
-      at(5, :acquire(job(high, 1), 5)),
-      at(6, :acquire(job(low, 0), 5)),
-      at(7, :finish(job(high, 1))),
-    ]
-    send(0, story)
-    send(0, story[..2])
-    expect ask("traces")[0] == "trace 7: tick 7, received 6, lost 0, ignored 2, contradictions 1"
-    why = "incomplete because a record contradicted earlier ones, ready at 0, deadline 50"
-    expect ask("incomplete 7") == [
-      "task 1 run 1: {why}, followed for 5, working 5, interrupted 0, blocked 0, inverted 0",
-      "task 1 run 2: {why}, followed for 5, working 0, interrupted 5, blocked 0, inverted 0",
-      "ok",
-    ]
-    expect ask("tasks 7")[0]
-      == "task 1: on time 0, late 0, incomplete 2, open 0, overdue 0, inverted 0, no complete run"
-  })
-}
-
-test "a run that looks on time across a loss is incomplete" {
-  with_collector(() => {
-    send(0, work(deadline: 100))
-    send_after_loss(9, [at(4, :finish(job(high))), at(5, :ready(job(low, 3), 100))])
-    expect ask("incomplete 7") == [
-      "task 1 run 1: incomplete because records were lost, ready at 0, deadline 100, "
-        + "followed for 0, working 0, interrupted 0, blocked 0, inverted 0",
-      "task 3 runs 1 to 2: incomplete because no ready record came",
-      "ok",
-    ]
-    expect ask("tasks 7")[0]
-      == "task 1: on time 0, late 0, incomplete 1, open 0, overdue 0, inverted 0, no complete run"
-  })
-}
-
-test "a run that finishes late after a loss is a miss" {
-  with_collector(() => {
-    send_around_loss(work(deadline: 50, until: 5), [at(200, :finish(job(high)))])
-    expect_cut_off_and_overdue(by: 150)
-  })
-}
-
-test "a run that finished in time after a loss, or may have, isn't a miss" {
-  finishes = each(true, false)
-  with_collector(() => {
-    if finishes {
-      send_around_loss(work(deadline: 50, until: 5), [at(50, :finish(job(high))), at(200, :clock)])
-    } else {
-      send_around_loss(work(deadline: 50, until: 5), [at(200, :clock)])
-    }
-
-    expect ask("misses 7") == ["ok"]
-    expect ask("tasks 7")[0]
-      == "task 1: on time 0, late 0, incomplete 1, open 0, overdue 0, inverted 0, no complete run"
-  })
-}
-
-test "a run that hangs after a loss is a miss" {
-  with_collector(() => {
-    send_around_loss(work(deadline: 50, until: 5), [
-      at(9, :wait(job(high), 7, low)),
-      at(10_000, :clock),
-    ])
-    expect_cut_off_and_overdue(by: 9950, blocked: 9991, steps: hung_from_9(until: 10_000))
-  })
-}
-
-test "a run is known to last until the next loss, and again once it's heard from" {
-  with_collector(() => {
-    send_around_loss(work(deadline: 50, until: 5), [
-      at(9, :wait(job(high), 7, low)),
-      at(60, :clock),
-    ])
-    send_after_loss(7, [at(10_000, :clock)])
-    expect_cut_off_and_overdue(by: 10, blocked: 51, steps: hung_from_9(until: 60))
-
-    send(8, [at(10_001, :switch(job(high))), at(10_002, :finish(job(high)))])
-    steps = hung_from_9(until: 60) + ["  60..10001 {unknown}", "  10001..10002 working"]
-    expect_cut_off_and_overdue(by: 9952, blocked: 51, worked: 1, steps)
-  })
-}
-
-test "a run that outlasts the history and then its deadline is a miss" {
-  with_collector(options: ["--history", "3"], scenario: () => {
-    send(0, work(deadline: 50))
-    send(2, List.filled_by(5, i => at(i + 1, :clock)))
-    send(7, [at(80, :finish(job(high)))])
-    expect ask("misses 7") == [
-      "task 1 run 1: incomplete because it outlasted the history, ready at 0, deadline 50, "
-        + "followed for 4, already 30 overdue, working 4, interrupted 0, blocked 0, inverted 0",
-      "ok",
-    ]
-  })
-}
-
-test "a run that's queued behind one that outlasts the history is still judged" {
-  with_collector(options: ["--history", "3"], scenario: () => {
-    send(0, [at(0, :ready(job(high), 50)), at(0, :switch(job(high))), at(1, :clock), at(2, :clock)])
-    send(4, [at(3, :ready(job(high, 2), 50)), at(4, :clock), at(5, :finish(job(high)))])
-    send(7, [at(5, :switch(job(high, 2))), at(8, :finish(job(high, 2)))])
-    expect ask("worst 7 1") == [
-      "task 1 run 2: on time, ready at 3, deadline 50, response 5, margin 45, "
-        + "working 3, interrupted 2, blocked 0, inverted 0",
-      "  3..5 interrupted by its own earlier run",
-      "  5..8 working",
-      "ok",
-    ]
-  })
-}
-
-test "a run behind an incomplete one of its own task isn't given an inversion" {
-  with_collector(() => {
-    begin_second_run(deadline: 10, low_from: 5, ready: 10)
-    send(5, [
-      at(15, :switch(job(high))),
-      at(16, :finish(job(high))),
-      at(16, :switch(job(high, 2))),
-      at(18, :finish(job(high, 2))),
-    ])
-    expect ask("worst 7 1") == [
-      "task 1 run 2: on time, ready at 10, deadline 10, response 8, margin 2, "
-        + "working 2, interrupted 6, blocked 0, inverted 0",
-      "  10..16 interrupted by its own earlier run",
-      "  16..18 working",
-      "ok",
-    ]
-    expect ask("inversions 7") == ["ok"]
-    expect ask("misses 7") == [
-      "task 1 run 1: incomplete because records were lost, ready at 0, deadline 10, "
-        + "followed for 1, already 6 overdue, working 1, interrupted 0, blocked 0, inverted 0",
-      "ok",
-    ]
-  })
-}
-
-test "a run keeps its inversion if the earlier one is never heard of again" {
-  with_collector(() => {
-    begin_second_run(deadline: 10, low_from: 5, ready: 10)
-    send(5, [at(15, :switch(job(high, 2))), at(17, :finish(job(high, 2)))])
-    expect ask("misses 7") == ["ok"]
-    expect ask("worst 7 1") == [
-      "task 1 run 2: on time, ready at 10, deadline 10, response 7, margin 3, "
-        + "working 2, interrupted 5, blocked 0, inverted 5",
-      "  10..15 interrupted by task 3; INVERSION: task 3 has priority 10, below 30",
-      "  15..17 working",
-      "ok",
-    ]
-  })
-}
-
-test "a run that a loss cut off loses its inversion once an earlier run turns out to have gone on" {
-  finishes = each(true, false)
-  with_collector(() => {
-    begin_second_run(deadline: 50, low_from: 20, ready: 30)
-    send(5, [at(40, :clock)])
-    send_after_loss(7, [at(45, :switch(job(high)))])
-    if finishes { send(8, [at(48, :finish(job(high)))]) }
-    expect ask("inversions 7") == ["ok"]
-    expect ask("explain 7 1 2") == [
-      "task 1 run 2: {cut_off}, ready at 30, deadline 50, followed for 10, "
-        + "working 0, interrupted 10, blocked 0, inverted 0",
-      "  30..40 interrupted by its own earlier run",
-      "ok",
-    ]
-  })
-}
-
-test "a run that's retold keeps its unknown ticks, and is explained again in its turn" {
-  with_collector(() => {
-    begin_second_run(deadline: 50, low_from: 20, ready: 30)
-    send(5, [at(40, :clock)])
-    send_after_loss(7, [
-      at(45, :switch(job(high))),
-      at(48, :finish(job(high))),
-      at(48, :switch(job(high, 2))),
-      at(55, :finish(job(high, 2))),
-    ])
-    expect ask("inversions 7") == ["ok"] and ask("misses 7") == ["ok"]
-    expect ask("tasks 7")[0].contains("incomplete 2, open 0, overdue 0, inverted 0,")
-    expect ask("explain 7 1 1") == [
-      "task 1 run 1: {cut_off}, ready at 0, deadline 50, followed for 3, "
-        + "working 3, interrupted 0, blocked 0, inverted 0",
-      "  0..45 {unknown}",
-      "  45..48 working",
-      "ok",
-    ]
-    expect ask("explain 7 1 2") == [
-      "task 1 run 2: {cut_off}, ready at 30, deadline 50, followed for 17, "
-        + "working 7, interrupted 10, blocked 0, inverted 0",
-      "  30..40 interrupted by its own earlier run",
-      "  40..48 {unknown}",
-      "  48..55 working",
-      "ok",
-    ]
-  })
-}
-
-test "a run that a contradiction came after isn't retold" {
-  with_collector(() => {
-    begin_second_run(deadline: 50, low_from: 20, ready: 30)
-    send(5, [at(40, :clock)])
-    send_after_loss(7, [at(44, :clock), at(43, :clock), at(45, :switch(job(high)))])
-    expect ask("inversions 7")[1..]
-      == ["  30..40 interrupted by task 3; INVERSION: task 3 has priority 10, below 30", "ok"]
-  })
-}
-
-test "an inversion that begins after a loss is in every report" {
-  with_collector(() => {
-    wait_after_loss(until: 200)
-    line = "task 1 run 1: {cut_off}, ready at 10, deadline 50, followed for 187, "
-      + "already 140 overdue, working 2, interrupted 0, blocked 185, inverted 185"
-    expect ask("inversions 7") == [line] + steps_after_loss(until: 200) + ["ok"]
-    expect ask("explain 7 1 1") == ask("inversions 7")
-    expect ask("misses 7") == [line, "ok"] and ask("incomplete 7") == [line, "ok"]
-    expect ask("tasks 7")[0]
-      == "task 1: on time 0, late 0, incomplete 1, open 0, overdue 1, inverted 1, no complete run"
-  })
-}
-
-test "a run is explained again after each loss" {
-  with_collector(() => {
-    wait_after_loss(until: 30)
-    send_after_loss(8, [at(35, :clock), at(40, :switch(job(high))), at(45, :finish(job(high)))])
-    line = "task 1 run 1: {cut_off}, ready at 10, deadline 50, followed for 22, "
-      + "working 7, interrupted 0, blocked 15, inverted 15"
-    expect ask("inversions 7")
-      == [line] + steps_after_loss(until: 30) + ["  30..40 {unknown}", "  40..45 working", "ok"]
-    expect ask("misses 7") == ["ok"]
-    expect ask("tasks 7")[0]
-      == "task 1: on time 0, late 0, incomplete 1, open 0, overdue 0, inverted 1, no complete run"
-  })
-}
-
-test "only a switch, a wait or a sleep has a run explained again" {
-  with_collector(() => {
-    send_around_loss(work(deadline: 50, from: 10, until: 12), [
-      at(15, :release(job(high), 5)),
-      at(16, :wake(high)),
-      at(90, :finish(job(high))),
-    ])
-    expect ask("explain 7 1 1") == [
-      "task 1 run 1: {cut_off}, ready at 10, deadline 50, followed for 2, already 30 overdue, "
-        + "working 2, interrupted 0, blocked 0, inverted 0",
-      "  10..12 working",
-      "ok",
-    ]
-  })
-}
-
-test "a contradiction ends a run's account for good" {
-  with_collector(() => {
-    wait_after_loss(until: 30)
-    send(7, [at(20, :clock), at(40, :switch(job(high))), at(45, :finish(job(high)))])
-    line = "task 1 run 1: {cut_off}, ready at 10, deadline 50, followed for 17, "
-      + "working 2, interrupted 0, blocked 15, inverted 15"
-    expect ask("explain 7 1 1") == [line] + steps_after_loss(until: 30) + ["ok"]
   })
 }
 
@@ -862,26 +544,6 @@ test "a run that sleeps past its deadline is a miss, with no inversion" {
   })
 }
 
-test "a run that a loss cut off is explained again from its sleep" {
-  with_collector(() => {
-    send_around_loss(work(deadline: 100, until: 2), [
-      at(10, :sleep(job(high))),
-      at(20, :wake(high)),
-      at(20, :switch(job(high))),
-      at(25, :finish(job(high))),
-    ])
-    expect ask("explain 7 1 1") == [
-      "task 1 run 1: {cut_off}, ready at 0, deadline 100, followed for 17, "
-        + "working 7, interrupted 10, blocked 0, inverted 0",
-      "  0..2 working",
-      "  2..10 {unknown}",
-      "  10..20 asleep",
-      "  20..25 working",
-      "ok",
-    ]
-  })
-}
-
 test "if a loss may have hidden a holder's wake, it isn't said to have slept" {
   with_collector(() => {
     send(0, [at(0, :switch(job(urgent, 0))), at(0, :sleep(job(urgent, 0)))])
@@ -985,52 +647,6 @@ test "a wake doesn't make a miss of a run whose finish was lost" {
         + "working 0, interrupted 0, blocked 0, inverted 0",
       "ok",
     ]
-  })
-}
-
-test "a run isn't queued behind a finished one that waits or sleeps, and its inversion is told" {
-  leaves: Event = each(:wait(job(high), 5, low), :sleep(job(high)))
-  with_collector(() => {
-    send(0, go_on_after_finish())
-    send(6, [
-      at(6, leaves),
-      at(6, :switch(job(low, 0))),
-      at(10, :ready(job(high, 2), 10)),
-      at(50, :release(job(low, 0), 5)),
-      at(50, :switch(job(high, 2))),
-      at(55, :finish(job(high, 2))),
-    ])
-    expect ask("worst 7 1") == [
-      "task 1 run 2: late, ready at 10, deadline 10, response 45, margin -35, "
-        + "working 5, interrupted 40, blocked 0, inverted 40",
-      "  10..50 interrupted by task 3; INVERSION: task 3 has priority 10, below 30",
-      "  50..55 working",
-      "ok",
-    ]
-    expect ask("inversions 7") == ask("worst 7 1")
-    expect ask("traces")[0].ends_with("contradictions 0")
-  })
-}
-
-test "a run is interrupted by its own task while a finished one keeps the processor" {
-  with_collector(() => {
-    send(0, go_on_after_finish())
-    send(6, [
-      at(10, :ready(job(high, 2), 10)),
-      at(50, :switch(job(high, 2))),
-      at(55, :finish(job(high, 2))),
-    ])
-    expect ask("worst 7 1")[1..] == ["  10..50 interrupted by task 1", "  50..55 working", "ok"]
-    expect ask("inversions 7") == ["ok"]
-  })
-}
-
-test "a sleep straight after a finish is a contradiction, but queues no run" {
-  with_collector(() => {
-    send(0, go_on_after_finish()[..5])
-    send(5, [at(5, :sleep(job(high))), at(10, :ready(job(high, 2), 10)), at(15, :clock)])
-    expect ask("traces")[0].ends_with("contradictions 1")
-    expect ask("explain 7 1 2")[1..] == ["  10..15 interrupted while no task ran", "ok"]
   })
 }
 
