@@ -2,9 +2,10 @@
 // did.
 import random
 import ./charge { Cause }
+import ./feeding { feed_singly, feed_state }
 import ./machine { TrueTick }
 import ./names { Names }
-import ./records { Batch, Record, RunNumber }
+import ./records { Record, RunNumber }
 import ./reports { Topic }
 import ./run { Summary }
 import ./state { State }
@@ -23,7 +24,6 @@ data ToldRun { summary: Summary, ticks: List<ToldTick> }
 data Notebook { state: State, era: Int = 0, runs: Map<(TaskId, RunNumber), ToldRun> = Map() }
 
 fn Notebook.hear(edit self, record: Record, lost: Size) {
-  now = Clock.monotonic()
   var first = lost
   if @state.traces.get(7) is some(before) {
     first += before.sequencer.next
@@ -36,8 +36,7 @@ fn Notebook.hear(edit self, record: Record, lost: Size) {
     }
   }
 
-  @state.receive(Batch { trace: 7, first, records: [record] }, now)
-  @state.take_next(7, now + 1s)
+  feed_state(edit @state, first, [record])
   trace = copy @state.traces.at(7)
   for task in trace.schedule.tasks() {
     for number in 1..=trace.schedule.latest_run(task) {
@@ -208,12 +207,7 @@ test "a queued tick is charged to nothing that the machine's earlier runs weren'
   var rng = random.new(seed), trace = Trace(max_history: 10_000)
   computer = machine.play(edit rng, moves: 600)
   lost = computer.choose_losses(edit rng, most: [0, 12][rng.below(2)])
-  now = Clock.monotonic()
-  for first, record in computer.records {
-    if lost.has(first) { continue }
-    trace.receive(Batch { trace: 7, first, records: [record] }, now)
-    trace.take_next(now + 1s)
-  }
+  feed_singly(edit trace, computer.records, lost)
 
   for truth in computer.runs {
     run = trace.find_run_with_causes(u8(truth.task), truth.number) else continue

@@ -2,6 +2,7 @@
 // end.
 import random
 import ./bench
+import ./feeding { feed }
 import ./machine { Machine, TrueRun }
 import ./records { Actor, Batch }
 import ./wording
@@ -15,11 +16,9 @@ fn run_trial(seed: u64, check: fn(Trial), is_faultless: Bool = false) {
   lost = computer.choose_losses(edit rng, most: if is_faultless { 0 } else { 12 })
   max_history = if is_faultless { 10_000 } else { [3, 20, 10_000][rng.below(3)] }
   var trial = Trial { computer, lost, trace: Trace(max_history) }
-  now = Clock.monotonic()
   for first, record in computer.records {
     if lost.has(first) { continue }
-    trial.trace.receive(Batch { trace: 7, first, records: [record] }, now)
-    trial.trace.take_next(now + 1s)
+    feed(edit trial.trace, first, [record])
     trial.end = first + 1
     if rng.below(30) == 0 or trial.end == computer.records.size { check(trial) }
   }
@@ -168,8 +167,7 @@ test "repeated and shuffled datagrams change no report, even a faulty bench's" (
   rng.shuffle(edit batches)
   now = Clock.monotonic()
   var tidy = Trace(max_history: 20), untidy = Trace(max_history: 20)
-  tidy.receive(Batch { trace: 7, first: 0, records: sent }, now)
-  tidy.take_next(now)
+  feed(edit tidy, 0, sent)
   for batch in batches {
     untidy.receive(batch, now)
     while untidy.sequencer.is_due(now) { untidy.take_next(now) }
@@ -194,9 +192,8 @@ fn expect_same_reports(untidy: Trace, tidy: Trace) {
 }
 
 fn Trace.take_datagram(edit self, datagram: [u8]) {
-  now = Clock.monotonic()
-  @receive(records.decode(datagram) else panic("it's well formed"), now)
-  @take_next(now + 1s)
+  batch = records.decode(datagram) else panic("it's well formed")
+  feed(edit self, batch.first, batch.records)
 }
 
 test "the run number in a wake never changes any report" (seed: u64) {

@@ -1,4 +1,5 @@
 import random
+import ./feeding { end_of_wait }
 import ./machine
 
 type Cost = light | heavy | hopeless
@@ -47,7 +48,7 @@ test "a trace gets past whatever is too costly, and loses only what it can never
     }
 
     state.receive(Batch { trace: 7, first, records: copy batch }, now)
-    if is_last or rng.below(4) == 0 { state.struggle(costs, now + 1s) }
+    if is_last or rng.below(4) == 0 { state.struggle(costs, end_of_wait()) }
   }
 
   trace = state.traces.at(7)

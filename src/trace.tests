@@ -2,6 +2,7 @@
 import random
 import ./activity { Activity }
 import ./bench
+import ./feeding { end_of_wait, feed, feed_singly }
 import ./machine { TrueRun, TrueTick }
 import ./plain { Heard }
 import ./records { Actor, Event, Record, Task }
@@ -94,12 +95,7 @@ test "however much is lost, each tick that the records leave no doubt of is told
   var rng = random.new(seed), trace = Trace(max_history: ample_history)
   computer = machine.play(edit rng, moves: 600)
   lost = computer.choose_losses(edit rng, most: 20)
-  now = Clock.monotonic()
-  for first, record in computer.records {
-    if lost.has(first) { continue }
-    trace.receive(Batch { trace: 7, first, records: [record] }, now)
-    trace.take_next(now + 1s)
-  }
+  feed_singly(edit trace, computer.records, lost)
 
   for truth in computer.runs {
     if lost.has(truth.ready_record) or truth.is_complete(lost) { continue }
@@ -144,7 +140,7 @@ test "the tallies are right, whatever is lost, repeated or out of order" (seed: 
     while trace.sequencer.is_due(now) { trace.take_next(now) }
   }
 
-  while trace.sequencer.is_due(now + 1s) { trace.take_next(now + 1s) }
+  while trace.sequencer.is_due(end_of_wait()) { trace.take_next(end_of_wait()) }
 
   expect trace.sequencer.lost == lost.size
   for task in 0..machine.task_count {
@@ -214,8 +210,7 @@ test "records that make no sense never cause a panic" (
     tick = if keeps_time { first } else { record.tick }
     records = [Record { tick, event: crowded(record.event, task, number, lock) }, record]
     size = if keeps_time { 1 } else { 2 }
-    trace.receive(Batch { trace: 7, first, records: copy records[..size] }, Clock.monotonic())
-    trace.take_next(Clock.monotonic() + 1s)
+    feed(edit trace, first, records[..size])
     first += size + skip / 2
     for run in 1..4 { _ = trace.find_run(u8(task + 1), u32(run)) }
     _ = (trace.all_misses(), trace.all_incomplete())
@@ -226,13 +221,11 @@ test "records that make no sense never cause a panic" (
 fn hear_garbled(seed: u64, max_history: Size, check: fn(Trace, [Heard])) {
   var rng = random.new(seed), trace = Trace(max_history), log = List<Heard>()
   rarity = [3, 10, 30][rng.below(3)]
-  now = Clock.monotonic()
   for record in machine.play(edit rng, moves: 300, is_brisk: true)
       .garbled_records(edit rng, rarity) {
     lost = if rng.below(60) == 0 { 1 } else { 0 }
     before = trace.schedule.timeline.contradictions
-    trace.receive(Batch { trace: 7, first: trace.sequencer.next + lost, records: [record] }, now)
-    trace.take_next(now + 1s)
+    feed(edit trace, trace.sequencer.next + lost, [record])
     contradicts = trace.schedule.timeline.contradictions > before
     log.push(Heard { record, follows_loss: lost > 0, contradicts })
     check(trace, log)

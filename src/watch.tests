@@ -1,14 +1,13 @@
 // The odd records and the limits, which the simulated flight computer never reaches.
 import ./activity { Activity }
 import ./bench { at, high, job, low }
-import ./records { Batch, Record }
+import ./feeding { feed }
+import ./records { Record }
 import ./run { Ending }
 import ./trace { Trace }
 
 fn Trace.play(edit self, batch: [Record], lost: Size = 0) {
-  now = Clock.monotonic()
-  @receive(Batch { trace: 7, first: @sequencer.next + lost, records: copy batch }, now)
-  @take_next(now + 1s)
+  feed(edit self, @sequencer.next + lost, batch)
 }
 
 // Each listed miss's run number, and how far overdue it is.
