@@ -6,9 +6,8 @@ import time
 
 import rig
 from rig import (ask, clock, finish, idle, lock_name, post, ready, release, run, send, sleep, switch,
-                 take, wait)
+                 take, wait, wait_until_read)
 
-MARKER = 1000  # a trace that shows when all that was sent before has been read
 TICK = 100_000  # later than anything that a trace is filled with
 
 
@@ -23,15 +22,28 @@ def cpu_seconds():
     return time.clock_gettime(~rig.server.pid << 3 | 2)  # Linux's CPU clock for that process
 
 
-def cost(trace, first=0, lose_every=None):
-    """Sends each record in a datagram of its own, and returns the processor time for each."""
-    records = list(frames())
-    marks = itertools.count(rig.settled(MARKER))
+def cost_of_posting(datagrams, then, burst=200):
+    """Posts each (trace, first, records), calls `then`, and returns the collector's processor time.
+
+    It waits after each burst of datagrams, so that a slow machine loses none."""
     began = cpu_seconds()
-    for at, record in enumerate(records):
-        if not lose_every or at % lose_every > 0: post(trace, first + at, [record])
-        if at % 200 == 199: send(MARKER, [clock(0)], first=next(marks))
-    return (cpu_seconds() - began) / len(records)
+    for count, datagram in enumerate(datagrams, 1):
+        post(*datagram)
+        if count % burst == 0: wait_until_read()
+    then()
+    return cpu_seconds() - began
+
+
+def singly(trace, first, records):
+    """Puts each record in a datagram of its own. None is a record that's lost."""
+    return ((trace, first + at, [record]) for at, record in enumerate(records) if record)
+
+
+def cost(trace, first=0, lose_every=None):
+    """Returns the processor time for `frames`, when they're sent singly."""
+    records = [None if lose_every and at % lose_every == 0 else record
+               for at, record in enumerate(frames())]
+    return cost_of_posting(singly(trace, first, records), then=wait_until_read)
 
 
 def slowdown(fill=(), lose_every=None):
@@ -56,12 +68,10 @@ def a_long_run_doesnt_make_each_loss_cost_more():
         task, handler = (1, 10, 1), (2, 200, 0)
         first = send(3, [ready(0, task, 5)])
         first = send(3, [switch(at, handler if at % 2 else task) for at in range(ticks)], first + 1)
-        began = cpu_seconds()
-        for at in range(0, 3000, 3):  # Each datagram follows a loss.
-            post(3, first + at + 1, [switch(TICK + at, task), clock(TICK + at + 1)])
-            if at % 300 == 0: send(MARKER, [clock(0)], first=rig.settled(MARKER))
-        send(3, [clock(TICK + 2998)], first + 3000)
-        spent = cpu_seconds() - began
+        each_after_a_loss = ((3, first + at + 1, [switch(TICK + at, task), clock(TICK + at + 1)])
+                             for at in range(0, 3000, 3))
+        spent = cost_of_posting(each_after_a_loss, burst=100,
+                                then=lambda: send(3, [clock(TICK + 2998)], first + 3000))
         assert f"followed for {ticks - 1 + 1000}," in ask("incomplete 3")[0]
         ask("forget 3")
         return spent
@@ -90,14 +100,17 @@ def losses_in_a_backlog_cost_what_the_two_do_apart():
 
     def cost_of_benches(behind, has_losses):
         first = send(1, backlogs_of(behind)) if behind else 0
-        began = cpu_seconds()
-        for at, record in zip(range(200_000), turns(behind)):
-            if not has_losses or at % 100 != 50: post(1, first + at, [record])
-            if at % 20 == 0: post(2, at // 20, [healthy[at // 20]])
-            if at % 200 == 199: send(MARKER, [clock(0)], first=rig.settled(MARKER))
-        send(1, [clock(TICK)], first + 200_000)
-        send(2, [clock(TICK)], 10_000)
-        spent = cpu_seconds() - began
+
+        def datagrams():
+            for at, record in zip(range(200_000), turns(behind)):
+                if not has_losses or at % 100 != 50: yield 1, first + at, [record]
+                if at % 20 == 0: yield 2, at // 20, [healthy[at // 20]]
+
+        def end_both():
+            send(1, [clock(TICK)], first + 200_000)
+            send(2, [clock(TICK)], 10_000)
+
+        spent = cost_of_posting(datagrams(), then=end_both)
         lagging, beside = ask("traces")[:2]
         assert f"lost {2000 if has_losses else 0}," in lagging and "lost 0," in beside
         assert ask("tasks 2")[0].startswith("task 0: on time 2500, late 0, incomplete 0, open 0,")
@@ -128,13 +141,12 @@ def no_fault_costs_more_in_a_backlog():
         for tick in range(2000):
             turn = list(itertools.islice(records, 3))
             sent += fault(tick, turn) if fault and tick % 7 == 0 else turn
-        began = cpu_seconds()
-        for at, record in enumerate(sent):
-            if record: post(1, first + at, [record])
-            if at % 200 == 199: send(MARKER, [clock(0)], first=rig.settled(MARKER))
-        post(1, first + len(sent), [clock(TICK)])
-        while not ask("traces")[0].startswith(f"trace 1: tick {TICK},"): time.sleep(0.01)
-        spent = cpu_seconds() - began
+
+        def end():  # `send` would refuse a trace that has contradictions.
+            post(1, first + len(sent), [clock(TICK)])
+            while not ask("traces")[0].startswith(f"trace 1: tick {TICK},"): time.sleep(0.01)
+
+        spent = cost_of_posting(singly(1, first, sent), then=end)
         ask("forget 1")
         return spent
 
@@ -155,12 +167,9 @@ def late_runs_cost_the_same_whatever_came_before():
         later = [ready(0 if are_queued else TICK, run, 0) for run in runs[1:]]
         first = send(3, [ready(0, runs[0], 0), *(later + blocked if are_queued else blocked + later),
                          switch(TICK, runs[0]), finish(TICK, runs[0])])
-        began = cpu_seconds()
-        for at, run in enumerate(runs[1:]):
-            post(3, first + 2 * at, [switch(TICK + at, run), finish(TICK + at + 1, run)])
-            if at % 200 == 0: send(MARKER, [clock(0)], first=rig.settled(MARKER))
-        send(3, [clock(TICK + 999)], first + 2 * 999)
-        spent = cpu_seconds() - began
+        finishes = ((3, first + 2 * at, [switch(TICK + at, run), finish(TICK + at + 1, run)])
+                    for at, run in enumerate(runs[1:]))
+        spent = cost_of_posting(finishes, then=lambda: send(3, [clock(TICK + 999)], first + 2 * 999))
         assert ask("causes 3")[0].startswith("task 1: late 1000,")
         ask("forget 3")
         return spent

@@ -8,6 +8,7 @@ import time
 
 ADDRESS = ("127.0.0.1", int(os.environ["PORT"]))
 MAX_RECORD_BYTES = 65507 - 17  # the largest datagram, less its header
+MARKER = 1000  # a trace that shows when all that was sent before has been read
 
 bench = socket.socket(type=socket.SOCK_DGRAM)
 
@@ -56,6 +57,11 @@ def send(trace, records, first=0):
         batch.append(item)
         size += len(item)
     return flush(batch)
+
+
+def wait_until_read():
+    """Returns once the collector has read every datagram that was posted before."""
+    send(MARKER, [clock(0)], first=settled(MARKER))
 
 
 def settled(trace):

@@ -6,11 +6,10 @@ import signal
 import time
 
 import rig
-from rig import ask, clock, finish, post, ready, run, send, switch
+from rig import ask, clock, finish, post, ready, run, switch, wait_until_read
 
 TASK = (1, 30, 1)
 RECORDS = [ready(0, TASK, 50), switch(1, TASK), clock(5), finish(9, TASK)]
-MARKER = 1000  # a trace that shows when all that was sent before has been read
 
 
 def stall_between(cases):
@@ -19,17 +18,17 @@ def stall_between(cases):
         began = time.monotonic()
         for trace, (before, _) in enumerate(cases):
             for number in before: post(trace, number, [RECORDS[number]])
-        send(MARKER, [clock(0)])
+        wait_until_read()
         rig.server.send_signal(signal.SIGSTOP)
         for trace, (_, during) in enumerate(cases):
             for number in during: post(trace, number, [RECORDS[number]])
         was_prompt = time.monotonic() - began < 0.19
         time.sleep(0.3)
         rig.server.send_signal(signal.SIGCONT)
-        send(MARKER, [clock(0)], first=1)
+        wait_until_read()
 
         told = [ask(f"tasks {trace}") for trace in range(len(cases))]
-        for trace in [*range(len(cases)), MARKER]: ask(f"forget {trace}")
+        for trace in range(len(cases)): ask(f"forget {trace}")
         if was_prompt: return told
     raise AssertionError("this machine couldn't send the datagrams within the collector's 200 ms")
 
