@@ -52,7 +52,7 @@ Rules 4 and 8, and the second half of rule 9, hold within README.md's limits.
 ### Run 0, finished runs and sleeps
 - A run counts as *finished* once its own `finish` has come, or that of a later run of its task.
 - A run may finish twice, if the `switch` that gave its task the processor named that same run, as when a task starts again at run 1. After a `switch` that named run 0 or another finished run, it's a `finish` without the processor.
-- What a task does in run 0 or in a finished run isn't the doing of any other run. While it has the processor there, its other runs are `interrupted by` it, as by any task. While it waits there, or sleeps there from after a run's `ready`, that run is interrupted and can be inverted. For a chain of waiting, the task still waited or slept in those same ticks.
+- What a task does in run 0 or in a finished run isn't the doing of any other run. While it has the processor there, the run whose turn it is reads `interrupted by` that task, like any other. While it waits there, or sleeps there from after a run's `ready`, that run is interrupted and can be inverted. For a chain of waiting, the task still waited or slept in those same ticks.
 - A `wake` for a task that isn't known to be asleep ends nothing, and isn't in itself a contradiction. So after a loss, a holder that has only sent a `wake` may still be blocked too.
 
 ### Queued runs

@@ -18,10 +18,15 @@ Datagrams may be repeated, and may overlap. One that comes early waits 200 ms fo
 ## A record
 Each record is its kind (u8), its tick (u63), and then the fields below. A tick is any unit of time. Ticks never go back, and several records may share one.
 
-A trace begins with no task running or asleep, and no lock held or waited for. If a test starts while some are, send their `take`, `switch`, `wait` and `sleep` records first.
+A trace begins with no task running or asleep, and no lock held or waited for. If a test starts in some other state, send these records first, in this order:
+1. A `take` for each lock that's held.
+2. For each task that's waiting or asleep, a `switch` to it, and then its `wait` or `sleep`.
+3. A `switch` to the task that's running, if there is one.
+
+Each `wait` and `sleep` needs its own `switch`, since only the task that has the processor can leave it. Without one it's a contradiction, which makes the collector forget the locks, waits and sleeps before it.
 
 An *actor* is a task (u8), its priority (u8) and a run number (u32).
-- A higher priority is more urgent. Send the task's own priority, and not one that it has inherited.
+- A higher priority is more urgent. Send the task's own priority, and not one that it has inherited. A run is judged by the priority in its `ready`, whatever its later records give.
 - Each task numbers its runs 1, 2, 3, …, and finishes them in that order. Run 0 is for work with no deadline, such as an interrupt handler or a background task, and has no `ready`.
 
 | Kind | | Fields | Means |
@@ -35,7 +40,7 @@ An *actor* is a task (u8), its priority (u8) and a run number (u32).
 | 7 | give up | actor | It stops waiting without the lock, as at a timeout. |
 | 8 | finish | actor | The run ends, and leaves the processor. |
 | 9 | clock | | Nothing happened. Send one now and then, and at the end of a test, since only a later record can reveal a loss or an overdue run. |
-| 10 | task name | task (u8), size (u8), name | Optional. A name is 1 to 64 bytes of printable ASCII. Repeat it now and then, in case it's lost. |
+| 10 | task name | task (u8), size (u8), name | Optional. A name is 1 to 64 bytes of printable ASCII. Repeat it now and then, in case it's lost. A new name replaces the old one, even in reports of earlier runs. |
 | 11 | lock name | lock (u16), size (u8), name | The same, for a lock. |
 | 12 | sleep | actor | It leaves the processor to sleep. |
 | 13 | wake | actor | Its task wants the processor again. If the task isn't asleep, that ends nothing. |
