@@ -1,11 +1,19 @@
 // The runs that have finished. A task may go on for a moment under a finished run's number, and
 // what it does then is outside any run, just as what it does in run 0 is.
-import ./records { Actor, RunNumber, TaskId }
+import ./records { Actor, Event, RunNumber, TaskId }
 
 // A scene has this number for run 0 and for every finished run.
 pub const outside_runs: RunNumber = 0
 
 pub type FinishedRuns { latest_runs: Map<TaskId, RunNumber> = Map() }
+
+// Whether it has just the runs that it had before, and any that an event finishes.
+pub spec fn FinishedRuns.follows(self, before: FinishedRuns, event: Event) -> Bool {
+  every task: TaskId {
+    named = if event is :finish(actor) and actor.task.id == task { actor.run } else { 0 }
+    @latest(task) == max(before.latest(task), named)
+  }
+}
 
 pub fn FinishedRuns.new() -> FinishedRuns { FinishedRuns {} }
 

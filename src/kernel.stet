@@ -174,10 +174,7 @@ pub fn Kernel.apply(edit self, event: Event) {
   }
 
   // A run is finished from its `finish` on, whatever comes after.
-  claim every task: TaskId {
-    named = if event is :finish(actor) and actor.task.id == task { actor.run } else { 0 }
-    @finished.latest(task) == max((old @finished).latest(task), named)
-  }
+  claim @finished.follows(old @finished, event)
 
   claim match event {
     :switch(actor) =>

@@ -143,7 +143,7 @@ fn Lingering.end_stretches(
   timeline: Timeline,
   is_shed: Bool = false,
 ) -> List<Outcome> {
-  claim settle_nothing(result)
+  claim settle_nothing(result) and result.all(it => it is :resumed(_))
 
   var outcomes = List<Outcome>()
   for run in @resumed.remove_where(task, ends) {

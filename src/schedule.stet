@@ -63,10 +63,7 @@ pub fn Schedule.apply(edit self, number: RecordNumber, record: Record) -> List<O
   claim @open.report(result, old @open)
 
   // A run is finished from its `finish` on, whatever comes after.
-  claim every task: TaskId {
-    named = if record.event is :finish(actor) and actor.task.id == task { actor.run } else { 0 }
-    @kernel.finished.latest(task) == max((old @kernel).finished.latest(task), named)
-  }
+  claim @kernel.finished.follows(old @kernel.finished, record.event)
 
   // These end runs at the record before, so they come before the timeline moves on.
   var outcomes = @break_if_needed(number, record)

@@ -15,6 +15,8 @@ pub type Timeline {
   pub readonly unbroken_since: RecordNumber = 0,    // the record that followed the last break
   pub readonly consistent_since: RecordNumber = 0,  // the last contradiction
   pub readonly history: History,
+
+  // Each record that came, by its number.
   pub readonly heard: ProofOnly<SpecMap<Int, Record>> = proof_only(SpecMap<Int, Record>()),
 }
   claim @unbroken_since <= @next
