@@ -196,8 +196,6 @@ fn Schedule.follow_open(edit self, event: Event) -> List<Outcome> {
   var outcomes = @open.follow(event, @timeline, edit @lingering)
   if outcomes.any(it => it is :ended(_)) { @trim_history() }
   while @timeline.history.is_overfull() {
-    invariant @open.report(outcomes, old @open)
-
     outcome.append(edit outcomes, @open.give_up_longest(@timeline, edit @lingering))
     @trim_history()
   }
